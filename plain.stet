@@ -1,0 +1,127 @@
+// The plain integer version, which defines every byte of a frame. It tries every light on every
+// pixel, with no tiles, vectors or wrapping, and shares no arithmetic with the fast version.
+//
+// A fraction is written "in Qn" when 2^n stands for 1.
+import ./lights { Color, Lamp, Light, Style }
+import ./surface { Green, Surface }
+
+pub type Channel = Int where 0 <= it < 3
+
+// A fraction from 0 to 1, in Q16.
+type Fraction = Int where 0 <= it <= 65_535
+
+// x is to the right, y is down, and z is toward the viewer.
+data Vector { x: Int, y: Int, z: Int }
+
+// A place in the world, and the color of the normal map there.
+pub data Pixel { x: Int, y: Int, normal: Color, green: Green }
+
+pub fn render(surface: Surface, lights: [Light], style: Style) -> List<u8> {
+  var frame = List<u8>()
+  for row in 0..surface.height {
+    for column in 0..surface.width {
+      at = 4 * (row * surface.width + column)
+      pixel = Pixel {
+        x: surface.left + column,
+        y: surface.top + row,
+        normal: [surface.normals[at], surface.normals[at + 1], surface.normals[at + 2]],
+        green: surface.green,
+      }
+
+      for channel in 0..3 {
+        frame.push(lit(surface.colors[at + channel], channel, pixel, lights, style))
+      }
+
+      frame.push(surface.colors[at + 3])
+    }
+  }
+
+  frame
+}
+
+// Lights one channel of one pixel. Light is counted in sixteenths of a step of color.
+pub fn lit(paint: u8, channel: Channel, pixel: Pixel, lights: [Light], style: Style) -> u8 {
+  background = (Int(paint) * style.ambient[channel] + 127) / 255
+  matte = min(lights.sum(light => matte_light(light, channel, pixel)), 65_535)
+  u8(min(background + (scale(Int(paint) * 257, matte) + 8) / 16, 255))
+}
+
+// The light that a pixel scatters, which takes on its painted color.
+fn matte_light(light: Light, channel: Channel, pixel: Pixel) -> Fraction {
+  facing = dot(direction_to(light, pixel), unit_normal(pixel))
+  scale(scale(4 * facing.clamp(0, 16_383), arriving(light, pixel)), power(light, channel))
+}
+
+fn power(light: Light, channel: Channel) -> Fraction {
+  16 * Int(light.color[channel]) * light.intensity / 100
+}
+
+// How much of a light gets as far as the pixel.
+fn arriving(light: Light, pixel: Pixel) -> Fraction {
+  match light.source {
+    :lamp(lamp) => falloff(lamp.x - pixel.x, lamp.y - pixel.y, lamp.radius)
+  }
+}
+
+// (1 - distance² / radius²)², which comes down to 0 with no visible rim.
+fn falloff(x: Int, y: Int, radius: Int) -> Fraction {
+  left = max(65_535 - squared_ratio(x.abs(), radius) - squared_ratio(y.abs(), radius), 0)
+  scale(left, left)
+}
+
+fn squared_ratio(distance: Int, radius: Int) -> Fraction {
+  if distance >= radius { return 65_535 }
+  ratio = (distance * (0xffff_ffff / radius)) >> 16
+  scale(ratio, ratio)
+}
+
+// A vector in Q15 that points at the light. Its squared length is from 3/4 to 3.
+fn direction_to(light: Light, pixel: Pixel) -> Vector {
+  match light.source {
+    :lamp(lamp) => direction_to_lamp(lamp, pixel)
+  }
+}
+
+// Stretching the longest component to nearly 1 keeps as much precision beside the lamp as far away.
+fn direction_to_lamp(lamp: Lamp, pixel: Pixel) -> Vector {
+  (x, y) = (lamp.x - pixel.x, lamp.y - pixel.y)
+  stretch = 32_767 / max(max(x.abs(), y.abs()), lamp.height)
+  Vector { x: x * stretch, y: y * stretch, z: lamp.height * stretch }
+}
+
+// The way that a pixel faces, in Q14. Bytes are too coarse to hold a length of exactly 1, so the
+// length is corrected here.
+fn unit_normal(pixel: Pixel) -> Vector {
+  x = (Int(pixel.normal[0]) - 128) * 128
+  y = (Int(pixel.normal[1]) - 128) * if pixel.green is :up { -128 } else { 128 }
+  z = max(Int(pixel.normal[2]) - 128, 0) * 128
+  long = Vector { x: 2 * x, y: 2 * y, z: 2 * z }
+  Vector { x: normalized(x, long), y: normalized(y, long), z: normalized(z, long) }
+}
+
+// The cosine of the angle between a direction and a unit vector, in Q14.
+fn dot(direction: Vector, unit: Vector) -> Int {
+  sum = times(direction.x, unit.x) + times(direction.y, unit.y) + times(direction.z, unit.z)
+  normalized(sum, direction)
+}
+
+// Divides a value by the length of a vector in Q15. The polynomial is a minimax fit of
+// 1 / sqrt(s) - 1 for s from 3/4 to 3, in powers of (s - 15/8) / 2, and is within 0.07%.
+fn normalized(value: Int, vector: Vector) -> Int {
+  squared = high(vector.x, vector.x) + high(vector.y, vector.y) + high(vector.z, vector.z)
+  t = max(squared, 12_288) - 30_720
+  var correction = -15_198
+  for coefficient in [14_338, -7802, 9415, -12_816, -8823] {
+    correction = times(correction, t) + coefficient
+  }
+
+  value + times(value, correction)
+}
+
+// Multiplies by a number in Q15, and rounds to the nearest.
+fn times(a: Int, b: Int) -> Int { (a * b + 16_384) >> 15 }
+
+// Multiplies two numbers in Q15 to give one in Q14, and rounds down.
+fn high(a: Int, b: Int) -> Int { (a * b) >> 16 }
+
+fn scale(a: Fraction, b: Fraction) -> Fraction { (a * b) >> 16 }

@@ -1,0 +1,84 @@
+import arrays
+import ./lights { Height, Radius }
+
+type Offset = Int where -1000 <= it <= 1000
+
+const dark = Style { ambient: [0, 0, 0] }
+
+fn pixel_at(x: Int, y: Int, normal: Color = [128, 128, 255]) -> Pixel {
+  Pixel { x, y, normal, green: :up }
+}
+
+test "the background is the paint times the ambient light, to the nearest step" {
+  for paint in 0..256 {
+    for ambient in 0..256 {
+      shown = lit(u8(paint), 1, pixel_at(0, 0), [], Style { ambient: [0, u8(ambient), 0] })
+      expect F64(shown) == (F64(paint * ambient) / 255.0).round()
+    }
+  }
+}
+
+test "a white lamp shows the painted color straight below it" (height: Height) {
+  for paint in 0..256 {
+    expect lit(u8(paint), 0, pixel_at(5, 7), [Light.lamp(5, 7, 50, height)], dark) == paint
+  }
+}
+
+test "a ridge is lit on the side that faces the lamp" {
+  lamps = [Light.lamp(-30, 0, 200, height: 10)]
+  expect lit(255, 0, pixel_at(0, 0, [38, 128, 218]), lamps, dark) > 200
+  expect lit(255, 0, pixel_at(0, 0, [218, 128, 218]), lamps, dark) == 0
+}
+
+test "green can mean up or down" {
+  above = [Light.lamp(0, -30, 200, height: 10)]
+  pixel = pixel_at(0, 0, [128, 218, 218])
+  expect lit(255, 0, pixel, above, dark) > 200
+  expect lit(255, 0, Pixel { ..pixel, green: :down }, above, dark) == 0
+}
+
+test "a frame has each pixel's lit color, and keeps its alpha" {
+  colors: [u8] = [200, 100, 50, 7, 200, 100, 50, 8]
+  normals: [u8] = [128, 128, 255, 0, 128, 128, 255, 0]
+  surface = Surface(1, 2, colors, normals, left: -4, top: 9)
+  frame = render(surface, [Light.lamp(-4, 10, 1, color: [255, 0, 255])], dark)
+  expect frame == [0, 0, 0, 7, 200, 0, 50, 8]
+}
+
+// The tests below compare the integers with the textbook formulas, in floating point.
+
+fn unit(x: F64, y: F64, z: F64) -> [F64; 3] {
+  length = (x * x + y * y + z * z).sqrt()
+  [x / length, y / length, z / length]
+}
+
+fn cosine(a: [F64; 3], b: [F64; 3]) -> F64 { a[0] * b[0] + a[1] * b[1] + a[2] * b[2] }
+
+fn true_normal(color: Color) -> [F64; 3] {
+  unit(F64(color[0]) - 128.0, 128.0 - F64(color[1]), F64(color[2]) - 128.0)
+}
+
+// What a paint program would store for a pixel that leans right and up by these amounts.
+fn normal_color(right: i8, up: i8) -> Color {
+  arrays.map(unit(F64(right), F64(up), 40.0), part => u8(byte_for(part)))
+}
+
+fn byte_for(part: F64) -> Int { ((part + 1.0) * 127.5).round().to_int_clamped(0, 255) }
+
+// The offsets are in thousandths of the radius, so that most pixels are within reach.
+test "a lamp follows Lambert's law to within a step" (
+  radius: Radius,
+  height: Height,
+  across: Offset,
+  down: Offset,
+  right: i8,
+  up: i8,
+  paint: u8,
+) {
+  (x, y) = (across * radius / 1000, down * radius / 1000)
+  normal = normal_color(right, up)
+  fade = if radius == 0 { 0.0 } else { max(1.0 - F64(x * x + y * y) / F64(radius * radius), 0.0) }
+  facing = max(cosine(unit(F64(x), F64(y), F64(height)), true_normal(normal)), 0.0)
+  shown = lit(paint, 0, pixel_at(0, 0, normal), [Light.lamp(x, y, radius, height)], dark)
+  expect (F64(shown) - F64(paint) * facing * fade * fade).abs() <= 1.0
+}
