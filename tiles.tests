@@ -1,0 +1,21 @@
+const tile = Area { left: 0, top: 0, right: 31, bottom: 15 }
+
+test "a lamp reaches a tile when the nearest pixel is inside its radius" {
+  // These are 5 pixels from each side, and from two of the corners.
+  (x, y) = each((-5, 8), (36, 8), (16, -5), (16, 20), (-3, -4), (35, 18))
+  expect not may_reach(Light.lamp(x, y, 5), tile)
+  expect may_reach(Light.lamp(x, y, 6), tile)
+}
+
+test "a lamp with no radius reaches nothing" { expect not may_reach(Light.lamp(8, 8, 0), tile) }
+
+test "a lamp at the far end of the world is skipped" {
+  far = (1 << 31) - 1
+  corner = Area { left: -far, top: -far, right: -far, bottom: -far }
+  expect not may_reach(Light.lamp(far, far, 4096), corner)
+}
+
+test "a tile keeps just the lights that reach it" {
+  (inside, beside, far) = (Light.lamp(8, 8, 2), Light.lamp(40, 8, 20), Light.lamp(90, 8, 20))
+  expect lights_reaching(tile, [inside, far, beside]) == [inside, beside]
+}
