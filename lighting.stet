@@ -3,6 +3,7 @@
 
 pub module
 
+import ./fast
 import ./lights
 import ./plain
 import ./surface
@@ -23,5 +24,21 @@ pub type Style = lights.Style
 
 // Returns the lit frame, as RGBA bytes in the surface's order.
 pub fn render(surface: Surface, lights: [Light], style: Style = Style {}) -> List<u8> {
-  plain.render(surface, lights, style)
+  tested claim same as plain.render
+
+  var frame = List.filled(surface.colors.size, u8(0))
+  fast.render_into(edit frame, surface, lights, style)
+  frame
+}
+
+// Like `render`, but overwrites a frame that the caller keeps, which saves allocating one each
+// time. If the frame is the wrong size, it's left alone.
+pub fn render_into(edit frame: [u8], surface: Surface, lights: [Light], style: Style = Style {})
+    fails WrongSize {
+  claim fails == (old frame.size != surface.colors.size)
+  claim if fails { frame == old frame }
+
+  expected = surface.colors.size
+  if frame.size != expected { fail WrongSize { grid: :frame, expected, found: frame.size } }
+  fast.render_into(edit frame, surface, lights, style)
 }

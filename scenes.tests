@@ -1,0 +1,75 @@
+// Random scenes for the other tests. They favor the ends of each range.
+import arrays
+import random { Rng }
+import ./lights { Color, Light, Style }
+import ./surface { Green, Surface }
+
+pub data Scene {
+  width: Int,
+  height: Int,
+  left: Int,
+  top: Int,
+  green: Green,
+  colors: List<u8>,
+  normals: List<u8>,
+  lights: List<Light>,
+  style: Style,
+}
+
+pub fn Scene.surface(self) -> Surface {
+  Surface(@width, @height, @colors, @normals, @left, @top, @green)
+}
+
+// A scene of up to three tiles each way, whose last tiles are usually cut short.
+pub fn any_scene(seed: Int) -> Scene {
+  var rng = random.new(seed)
+  (width, height) = (between(edit rng, 1, 70), between(edit rng, 1, 35))
+  far = (1 << 31) - 10_000
+  (left, top) = (between(edit rng, -far, far), between(edit rng, -far, far))
+  Scene {
+    width,
+    height,
+    left,
+    top,
+    green: if rng.chance(0.5) { :up } else { :down },
+    colors: List.filled_by(4 * width * height, _ => any_byte(edit rng)),
+    normals: List.filled_by(4 * width * height, _ => any_byte(edit rng)),
+    lights: List.filled_by(between(edit rng, 1, 6), _ => {
+      any_light(edit rng, left + rng.below(width), top + rng.below(height))
+    }),
+    style: any_style(edit rng),
+  }
+}
+
+// A light that reaches this point, or only just misses it.
+fn any_light(edit rng: Rng, near_x: Int, near_y: Int) -> Light {
+  radius = between(edit rng, 0, any_limit(edit rng))
+  x = near_x + rng.below(2 * radius + 1) - radius
+  y = near_y + rng.below(2 * radius + 1) - radius
+  height = between(edit rng, 1, any_limit(edit rng))
+  color = any_color(edit rng)
+  intensity = between(edit rng, 0, if rng.chance(0.3) { 1600 } else { 100 })
+  Light.lamp(x, y, radius, height, color, intensity)
+}
+
+fn any_style(edit rng: Rng) -> Style {
+  Style {
+    ambient: arrays.map(any_color(edit rng), part => if rng.chance(0.7) { part / 4 } else { part }),
+  }
+}
+
+fn any_limit(edit rng: Rng) -> Int { [8, 40, 300, 4096][rng.below(4)] }
+
+fn any_color(edit rng: Rng) -> Color {
+  [any_byte(edit rng), any_byte(edit rng), any_byte(edit rng)]
+}
+
+fn any_byte(edit rng: Rng) -> u8 { u8(between(edit rng, 0, 255)) }
+
+fn between(edit rng: Rng, low: Int, high: Int) -> Int {
+  match rng.below(10) {
+    0 => low
+    1 => high
+    else => low + rng.below(high - low + 1)
+  }
+}
