@@ -62,7 +62,9 @@ fn render_band(edit band: [u8], start: Size, surface: Surface, lights: [Light], 
 simd fn start_tile(edit tile: Tile, normals: [u8], window: Window, green: Green) {
   y_scale: i16 = if green is :up { -128 } else { 128 }
   for row in 0..window.rows {
-    pixels = load(normals[window.start + row * window.stride..][..window.row_size])
+    at = window.start + row * window.stride
+    prefetch_next_tile(normals, at)
+    pixels = load(normals[at..][..window.row_size])
     (red, green_bytes, blue) = (channel_of(pixels, 0), channel_of(pixels, 1), channel_of(pixels, 2))
     edit strip = tile.strips[row]
     for k in 0..tile_width {
@@ -92,6 +94,8 @@ simd fn paint_tile(
 ) {
   for row in 0..window.rows {
     at = window.start + row * window.stride
+    prefetch_next_tile(colors, at)
+    prefetch_next_tile(band, at)
     pixels = load(colors[at..][..window.row_size])
     var shown = [[u16(0); tile_width]; 3]
     for channel in 0..3 {
@@ -117,6 +121,12 @@ simd fn paint_tile(
 
     store(edit band[at..][..window.row_size], packed)
   }
+}
+
+// A tile's rows are far apart, and are too many for the processor to follow by itself.
+inline fn prefetch_next_tile(bytes: [u8], at: Int) {
+  bytes.prefetch(at + strip_size)
+  bytes.prefetch(at + strip_size + 64)
 }
 
 inline fn channel_of(pixels: [u32; tile_width], channel: Int) -> UnsignedRow {

@@ -1,11 +1,16 @@
 // Adds up the light on one tile, a row of 32 pixels at a time. plain.stet explains the formulas.
+//
+// Each light takes a few short passes over the tile. One long pass is slower, since its
+// multiplications all wait for each other.
+import arrays
 import ./lanes { Row, UnsignedRow, corrected, length_correction, scale, times }
 import ./lights { Lamp, Light, max_distance }
 
 pub const tile_width = lanes.count
 pub const tile_height = 16
 
-pub type RowIndex = Int where 0 <= it < tile_height
+// Some of a tile's rows, from `first` up to but not including `end`.
+data Rows { first: Size, end: Size } where end <= tile_height
 
 pub data Vectors { x: Row = [0; tile_width], y: Row = [0; tile_width], z: Row = [0; tile_width] }
 
@@ -15,8 +20,16 @@ pub type Totals = [UnsignedRow; 3]
 
 pub const no_light: Totals = [[0; tile_width]; 3]
 
-// One row of a tile: the way that its pixels face, and the light that has fallen on them so far.
-pub data Strip { normals: Vectors = Vectors {}, matte: Totals = no_light }
+// Where one light is, as each pixel of a row sees it, and how much of it gets that far.
+pub data Rays {
+  direction: Vectors = Vectors {},
+  correction: Row = [0; tile_width],
+  arriving: UnsignedRow = [0; tile_width],
+}
+
+// One row of a tile: the way that its pixels face, the light that's being added, and the light that
+// has fallen on them so far.
+pub data Strip { normals: Vectors = Vectors {}, rays: Rays = Rays {}, matte: Totals = no_light }
 
 // A tile is small enough to stay in the first-level cache while all of its lights are added.
 pub data Tile {
@@ -38,39 +51,43 @@ data Axis { offsets: Row, stretches: Row, squared_ratios: UnsignedRow }
 
 // The light must be one that may reach the tile.
 pub fn Tile.add(edit self, light: Light) {
-  power = [channel_power(light, 0), channel_power(light, 1), channel_power(light, 2)]
-  match light.source {
-    :lamp(lamp) => add_lamp(edit self, lamp, power)
+  rows = match light.source {
+    :lamp(lamp) => trace_lamp(edit self, lamp)
   }
+
+  add_matte(edit self, rows, power(light))
 }
 
-fn channel_power(light: Light, channel: Int) -> u16 {
-  u16(16 * Int(light.color[channel]) * light.intensity / 100)
+fn power(light: Light) -> [u16; 3] {
+  arrays.map(light.color, part => u16(16 * Int(part) * light.intensity / 100))
 }
 
-simd fn add_lamp(edit tile: Tile, lamp: Lamp, power: [u16; 3]) {
-  require lamp.radius > 0
-
-  columns = axis(lamp.x - tile.left, lamp)
-  rows = axis(lamp.y - tile.top, lamp)
+// Sets the rays of the rows that the lamp may reach, and returns those rows.
+simd fn trace_lamp(edit tile: Tile, lamp: Lamp) -> Rows {
+  (across, down) = (axis(lamp.x - tile.left, lamp), axis(lamp.y - tile.top, lamp))
   height = i16(lamp.height)
-  first_row = max(lamp.y - lamp.radius + 1 - tile.top, 0)
-  end_row = min(lamp.y + lamp.radius - tile.top, tile_height)
-  for row in first_row..end_row {
-    var direction = Vectors {}, correction: Row = [0; tile_width]
-    var arriving: UnsignedRow = [0; tile_width]
-    for k in 0..tile_width {
-      stretch = min(columns.stretches[k], rows.stretches[row])
-      direction.x[k] = columns.offsets[k] *% stretch
-      direction.y[k] = rows.offsets[row] *% stretch
-      direction.z[k] = height *% stretch
-      correction[k] = length_correction(direction.x[k], direction.y[k], direction.z[k])
-      left = (~columns.squared_ratios[k]).saturating_sub(rows.squared_ratios[row])
-      arriving[k] = scale(left, left)
-    }
-
-    shade(edit tile.strips[row], direction, correction, arriving, power)
+  rows = Rows {
+    first: max(lamp.y - lamp.radius + 1 - tile.top, 0),
+    end: min(lamp.y + lamp.radius - tile.top, tile_height),
   }
+
+  for row in rows.first..rows.end {
+    edit rays = tile.strips[row].rays
+    for k in 0..tile_width {
+      stretch = min(across.stretches[k], down.stretches[row])
+      x = across.offsets[k] *% stretch
+      y = down.offsets[row] *% stretch
+      z = height *% stretch
+      rays.direction.x[k] = x
+      rays.direction.y[k] = y
+      rays.direction.z[k] = z
+      rays.correction[k] = length_correction(x, y, z)
+      left = (~across.squared_ratios[k]).saturating_sub(down.squared_ratios[row])
+      rays.arriving[k] = scale(left, left)
+    }
+  }
+
+  rows
 }
 
 // `offset` is how far the lamp is past the tile's first column or row.
@@ -101,23 +118,21 @@ inline fn axis(offset: Int, lamp: Lamp) -> Axis {
   out
 }
 
-inline fn shade(
-  edit strip: Strip,
-  direction: Vectors,
-  correction: Row,
-  arriving: UnsignedRow,
-  power: [u16; 3],
-) {
-  var matte: UnsignedRow = [0; tile_width]
-  for k in 0..tile_width {
-    dot = times(direction.x[k], strip.normals.x[k])
-      +% times(direction.y[k], strip.normals.y[k])
-      +% times(direction.z[k], strip.normals.z[k])
-    facing = u16(corrected(dot, correction[k]).clamp(0, 16_383))
-    matte[k] = scale(facing << 2, arriving[k])
-  }
+simd fn add_matte(edit tile: Tile, rows: Rows, power: [u16; 3]) {
+  for row in rows.first..rows.end {
+    edit strip = tile.strips[row]
+    var strength: UnsignedRow = [0; tile_width]
+    for k in 0..tile_width {
+      facing = corrected(dot(strip.rays.direction, strip.normals, k), strip.rays.correction[k])
+      strength[k] = scale(u16(facing.clamp(0, 16_383)) << 2, strip.rays.arriving[k])
+    }
 
-  accumulate(edit strip.matte, matte, power)
+    accumulate(edit strip.matte, strength, power)
+  }
+}
+
+inline fn dot(a: Vectors, b: Vectors, k: Int) -> i16 {
+  times(a.x[k], b.x[k]) +% times(a.y[k], b.y[k]) +% times(a.z[k], b.z[k])
 }
 
 inline fn accumulate(edit totals: Totals, strength: UnsignedRow, power: [u16; 3]) {
