@@ -20,6 +20,9 @@ pub type Color = lights.Color
 pub type Radius = lights.Radius
 pub type Height = lights.Height
 pub type Intensity = lights.Intensity
+pub type Degrees = lights.Degrees
+pub type Spread = lights.Spread
+pub type Percent = lights.Percent
 pub type Style = lights.Style
 
 // Returns the lit frame, as RGBA bytes in the surface's order.

@@ -16,7 +16,26 @@ pub type Color = [u8; 3]
 
 const white: Color = [255, 255, 255]
 
-pub data Lamp { x: Coordinate, y: Coordinate, radius: Radius, height: Height }
+// An angle on the screen, clockwise from the right: 0 is right, 90 is down and 270 is up.
+pub type Degrees = F64 where it.is_finite()
+
+// The angle between a cone's two edges, in degrees.
+pub type Spread = F64 where 0.0 <= it <= 180.0
+pub type Percent = Int where 0 <= it <= 100
+
+// One component of a vector in Q15, where 2^15 stands for 1.
+pub type Component = Int where -32_767 <= it <= 32_767
+
+// A straight side of a cone, as a vector that points squarely out of it.
+pub data Edge { x: Component, y: Component }
+
+// The part of a lamp's circle that's inside both edges. The light comes up to full strength at
+// `gain` times the rate that a pixel's depth inside the nearer edge grows.
+pub data Beam { first: Edge, second: Edge, gain: Gain }
+pub type Gain = Int where 1 <= it <= 4096
+
+// A cone is a lamp with a beam.
+pub data Lamp { x: Coordinate, y: Coordinate, radius: Radius, height: Height, beam: Beam? = none }
 pub type Source = lamp(Lamp)
 pub type Light { internal source: Source, internal color: Color, internal intensity: Intensity }
 
@@ -37,3 +56,39 @@ pub fn Light.lamp(
 ) -> Light {
   Light { source: :lamp(Lamp { x, y, radius, height }), color, intensity }
 }
+
+// A lamp that only shines toward `aim`, like a flashlight. `softness` is how far the fade at each
+// edge comes in toward the middle, so 0 gives hard edges.
+pub fn Light.cone(
+  x: Coordinate,
+  y: Coordinate,
+  radius: Radius,
+  aim: Degrees,
+  spread: Spread,
+  softness: Percent = 30,
+  height: Height = 32,
+  color: Color = white,
+  intensity: Intensity = 100,
+) -> Light {
+  lamp = Lamp { x, y, radius, height, beam: Beam(aim, spread, softness) }
+  Light { source: :lamp(lamp), color, intensity }
+}
+
+fn Beam.new(aim: Degrees, spread: Spread, softness: Percent) -> Beam {
+  // A depth is a sine in Q14, and the gain has to turn the fade's own sine into 1 in Q16. It's a
+  // whole number, so it's rounded up, and the edges are shortened to make up for that.
+  fade = (spread / 2.0 * F64(softness) / 100.0).to_radians().sin()
+  exact_gain = 4.0 / max(fade, 1.0 / 1024.0)
+  gain = exact_gain.ceil().to_int_clamped(1, 4096)
+  length = exact_gain / F64(gain)
+  middle = aim.floor_mod(360.0)
+  turn = spread / 2.0 + 90.0
+  Beam { first: Edge(middle - turn, length), second: Edge(middle + turn, length), gain }
+}
+
+fn Edge.new(degrees: F64, length: F64) -> Edge {
+  angle = degrees.to_radians()
+  Edge { x: component(length * angle.cos()), y: component(length * angle.sin()) }
+}
+
+fn component(value: F64) -> Component { (value * 32_767.0).round().to_int_clamped(-32_767, 32_767) }

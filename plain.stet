@@ -2,7 +2,7 @@
 // pixel, with no tiles, vectors or wrapping, and shares no arithmetic with the fast version.
 //
 // A fraction is written "in Qn" when 2^n stands for 1.
-import ./lights { Color, Lamp, Light, Style }
+import ./lights { Beam, Color, Edge, Lamp, Light, Style }
 import ./surface { Green, Surface }
 
 pub type Channel = Int where 0 <= it < 3
@@ -59,8 +59,25 @@ fn power(light: Light, channel: Channel) -> Fraction {
 // How much of a light gets as far as the pixel.
 fn arriving(light: Light, pixel: Pixel) -> Fraction {
   match light.source {
-    :lamp(lamp) => falloff(lamp.x - pixel.x, lamp.y - pixel.y, lamp.radius)
+    :lamp(lamp) => {
+      faded = falloff(lamp.x - pixel.x, lamp.y - pixel.y, lamp.radius)
+      beam = lamp.beam else return faded
+      scale(faded, inside_beam(beam, direction_to_lamp(lamp, pixel)))
+    }
   }
+}
+
+// Goes from 0 at a cone's edge to 1 inside it, along the curve 3t² - 2t³.
+fn inside_beam(beam: Beam, direction: Vector) -> Fraction {
+  depth = max(min(depth_inside(beam.first, direction), depth_inside(beam.second, direction)), 0)
+  t = min(normalized(depth, direction) * beam.gain, 65_535)
+  square = scale(t, t)
+  square + 2 * scale(square, 65_535 - t)
+}
+
+// Rounding down means that a pixel outside the edge never has a depth above 0.
+fn depth_inside(edge: Edge, direction: Vector) -> Int {
+  high(direction.x, edge.x) + high(direction.y, edge.y)
 }
 
 // (1 - distance² / radius²)², which comes down to 0 with no visible rim.

@@ -1,7 +1,8 @@
 import arrays
-import ./lights { Height, Radius }
+import ./lights { Height, Percent, Radius }
 
 type Offset = Int where -1000 <= it <= 1000
+type Tenths = Int where 0 <= it <= 1800
 
 const dark = Style { ambient: [0, 0, 0] }
 
@@ -45,6 +46,23 @@ test "a frame has each pixel's lit color, and keeps its alpha" {
   expect frame == [0, 0, 0, 7, 200, 0, 50, 8]
 }
 
+test "a cone's aim goes clockwise from the right, and may be any number of turns" {
+  (aim, x, y) = each((0.0, 40, 0), (90.0, 0, 40), (180.0, -40, 0), (-90.0, 0, -40), (3.6e17, 40, 0))
+  cone = [Light.cone(0, 0, 100, aim, 60.0)]
+  expect lit(255, 0, pixel_at(x, y), cone, dark)
+    == lit(255, 0, pixel_at(x, y), [Light.lamp(0, 0, 100)], dark)
+  for pixel in [pixel_at(-x, -y), pixel_at(y, x), pixel_at(-y, -x)] {
+    expect lit(255, 0, pixel, cone, dark) == 0
+  }
+}
+
+test "a cone with no spread lights nothing" {
+  cone = [Light.cone(0, 0, 4096, each(0.0, 45.0, 90.0, 225.0), 0.0, intensity: 1600)]
+  for x in -9..=9 {
+    for y in -9..=9 { expect lit(255, 0, pixel_at(x, y), cone, dark) == 0 }
+  }
+}
+
 // The tests below compare the integers with the textbook formulas, in floating point.
 
 fn unit(x: F64, y: F64, z: F64) -> [F64; 3] {
@@ -81,4 +99,32 @@ test "a lamp follows Lambert's law to within a step" (
   facing = max(cosine(unit(F64(x), F64(y), F64(height)), true_normal(normal)), 0.0)
   shown = lit(paint, 0, pixel_at(0, 0, normal), [Light.lamp(x, y, radius, height)], dark)
   expect (F64(shown) - F64(paint) * facing * fade * fade).abs() <= 1.0
+}
+
+// The integers can put an edge a fiftieth of a degree off, so the answer is held between two
+// others.
+test "a cone fades smoothly between the angles that it was given" (
+  aim: i16,
+  spread_tenths: Tenths,
+  softness: Percent,
+  across: Offset,
+  down: Offset,
+) {
+  (x, y, spread) = (F64(across), F64(down), F64(spread_tenths) / 10.0)
+  off_axis = ((y.atan2(x).to_degrees() - F64(aim) + 180.0).floor_mod(360.0) - 180.0).abs()
+  depth = (spread / 2.0 - off_axis).to_radians().sin() * x.hypot(y) / x.hypot(y).hypot(32.0)
+  fade = max((spread / 2.0 * F64(softness) / 100.0).to_radians().sin(), 1.0 / 1024.0)
+  slack = (0.02).to_radians()
+
+  pixel = pixel_at(across, down)
+  whole = F64(arriving(Light.lamp(0, 0, 4096), pixel))
+  share = F64(arriving(Light.cone(0, 0, 4096, F64(aim), spread, softness), pixel)) / whole
+  expect smoothstep((depth - slack) / fade) - 0.002 <= share
+  expect share <= smoothstep((depth + slack) / fade) + 0.002
+  if off_axis > spread / 2.0 { expect share == 0.0 }
+}
+
+fn smoothstep(x: F64) -> F64 {
+  t = x.clamp(0.0, 1.0)
+  t * t * (3.0 - 2.0 * t)
 }

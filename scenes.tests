@@ -49,8 +49,16 @@ fn any_light(edit rng: Rng, near_x: Int, near_y: Int) -> Light {
   height = between(edit rng, 1, any_limit(edit rng))
   color = any_color(edit rng)
   intensity = between(edit rng, 0, if rng.chance(0.3) { 1600 } else { 100 })
-  Light.lamp(x, y, radius, height, color, intensity)
+  if rng.chance(0.5) { return Light.lamp(x, y, radius, height, color, intensity) }
+
+  // Most cones have the point somewhere between their edges.
+  spread = F64(between(edit rng, 0, 1800)) / 10.0
+  toward = F64(near_y - y).atan2(F64(near_x - x)).to_degrees()
+  aim = if rng.chance(0.7) { toward + spread * (rng.float() - 0.5) } else { any_angle(edit rng) }
+  Light.cone(x, y, radius, aim, spread, between(edit rng, 0, 100), height, color, intensity)
 }
+
+fn any_angle(edit rng: Rng) -> F64 { F64(rng.below(48)) * 7.5 }
 
 fn any_style(edit rng: Rng) -> Style {
   Style {

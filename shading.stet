@@ -3,8 +3,8 @@
 // Each light takes a few short passes over the tile. One long pass is slower, since its
 // multiplications all wait for each other.
 import arrays
-import ./lanes { Row, UnsignedRow, corrected, length_correction, scale, times }
-import ./lights { Lamp, Light, max_distance }
+import ./lanes { Row, UnsignedRow, corrected, high, length_correction, scale, times }
+import ./lights { Beam, Lamp, Light, max_distance }
 
 pub const tile_width = lanes.count
 pub const tile_height = 16
@@ -52,7 +52,11 @@ data Axis { offsets: Row, stretches: Row, squared_ratios: UnsignedRow }
 // The light must be one that may reach the tile.
 pub fn Tile.add(edit self, light: Light) {
   rows = match light.source {
-    :lamp(lamp) => trace_lamp(edit self, lamp)
+    :lamp(lamp) => {
+      reached = trace_lamp(edit self, lamp)
+      if lamp.beam is some(beam) { narrow_to_beam(edit self, reached, beam) }
+      reached
+    }
   }
 
   add_matte(edit self, rows, power(light))
@@ -116,6 +120,25 @@ inline fn axis(offset: Int, lamp: Lamp) -> Axis {
   }
 
   out
+}
+
+simd fn narrow_to_beam(edit tile: Tile, rows: Rows, beam: Beam) {
+  (first_x, first_y) = (i16(beam.first.x), i16(beam.first.y))
+  (second_x, second_y) = (i16(beam.second.x), i16(beam.second.y))
+  gain = u16(beam.gain)
+  fade_depth = 65_535 / gain
+  for row in rows.first..rows.end {
+    edit rays = tile.strips[row].rays
+    for k in 0..tile_width {
+      (x, y) = (rays.direction.x[k], rays.direction.y[k])
+      first = high(x, first_x) +% high(y, first_y)
+      second = high(x, second_x) +% high(y, second_y)
+      depth = u16.wrap(corrected(max(min(first, second), 0), rays.correction[k]))
+      t = if depth > fade_depth { 65_535 } else { depth *% gain }
+      square = scale(t, t)
+      rays.arriving[k] = scale(rays.arriving[k], square +% (scale(square, ~t) <<% 1))
+    }
+  }
 }
 
 simd fn add_matte(edit tile: Tile, rows: Rows, power: [u16; 3]) {

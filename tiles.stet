@@ -1,5 +1,5 @@
 // Works out which lights reach a part of the screen.
-import ./lights { Lamp, Light }
+import ./lights { Edge, Lamp, Light }
 
 // A rectangle of pixels in the world, which includes all four of its edges.
 pub data Area { left: Int, top: Int, right: Int, bottom: Int }
@@ -11,8 +11,19 @@ pub fn lights_reaching(area: Area, lights: [Light]) -> List<Light> {
 // If this is false, the light adds nothing to any pixel of the area.
 pub fn may_reach(light: Light, area: Area) -> Bool {
   match light.source {
-    :lamp(lamp) => is_within_radius(lamp, area)
+    :lamp(lamp) => {
+      if not is_within_radius(lamp, area) { return false }
+      beam = lamp.beam else return true
+      is_partly_inside(beam.first, lamp, area) and is_partly_inside(beam.second, lamp, area)
+    }
   }
+}
+
+// Tests the corner of the area that's deepest inside the edge.
+fn is_partly_inside(edge: Edge, lamp: Lamp, area: Area) -> Bool {
+  x = if edge.x > 0 { area.left } else { area.right }
+  y = if edge.y > 0 { area.top } else { area.bottom }
+  edge.x * (lamp.x - x) + edge.y * (lamp.y - y) > 0
 }
 
 // Tests the area's nearest pixel. Comparing each gap first keeps the squares from overflowing.

@@ -19,3 +19,11 @@ test "a tile keeps just the lights that reach it" {
   (inside, beside, far) = (Light.lamp(8, 8, 2), Light.lamp(40, 8, 20), Light.lamp(90, 8, 20))
   expect lights_reaching(tile, [inside, far, beside]) == [inside, beside]
 }
+
+test "a cone skips the tiles beside it and behind it" {
+  expect may_reach(Light.cone(-50, 8, 200, aim: each(-20.0, 0.0, 20.0), spread: 30.0), tile)
+  expect not may_reach(
+    Light.cone(-50, 8, 200, aim: each(30.0, 90.0, 180.0, 330.0), spread: 30.0),
+    tile,
+  )
+}

@@ -11,6 +11,13 @@ fn lamps(count: Int, radius: Int) -> List<Light> {
   List.filled_by(count, _ => Light.lamp(rng.below(width), rng.below(height), radius))
 }
 
+fn cones(count: Int, radius: Int) -> List<Light> {
+  var rng = random.new(count)
+  List.filled_by(count, _ => {
+    Light.cone(rng.below(width), rng.below(height), radius, 360.0 * rng.float(), 50.0)
+  })
+}
+
 // Prints the median time for a frame, and returns the frame.
 fn time(name: Str, screen: Surface, lights: [Light], style: Style = Style {}) -> List<u8> {
   var frame = List.filled(screen.colors.size, u8(0)), times = List<Duration>()
@@ -36,6 +43,7 @@ fn main() -> u8 {
   _ = time("1 lamp over the whole screen", screen, lamps(1, 4096))
   _ = time("16 lamps over the whole screen", screen, lamps(16, 4096))
   _ = time("10,000 lamps of radius 16", screen, lamps(10_000, 16))
+  _ = time("64 cones of radius 600", screen, cones(64, 600))
 
   lights = lamps(64, 200)
   frame = time("64 lamps of radius 200", screen, lights)
