@@ -22,6 +22,7 @@ pub type Height = lights.Height
 pub type Intensity = lights.Intensity
 pub type Degrees = lights.Degrees
 pub type Spread = lights.Spread
+pub type Elevation = lights.Elevation
 pub type Percent = lights.Percent
 pub type Style = lights.Style
 

@@ -21,6 +21,9 @@ pub type Degrees = F64 where it.is_finite()
 
 // The angle between a cone's two edges, in degrees.
 pub type Spread = F64 where 0.0 <= it <= 180.0
+
+// An angle above the picture, in degrees. 0 only grazes it, and 90 is from behind the viewer.
+pub type Elevation = F64 where 0.0 <= it <= 90.0
 pub type Percent = Int where 0 <= it <= 100
 
 // One component of a vector in Q15, where 2^15 stands for 1.
@@ -36,7 +39,10 @@ pub type Gain = Int where 1 <= it <= 4096
 
 // A cone is a lamp with a beam.
 pub data Lamp { x: Coordinate, y: Coordinate, radius: Radius, height: Height, beam: Beam? = none }
-pub type Source = lamp(Lamp)
+
+// A unit vector that points at the sun. z is toward the viewer.
+pub data Sun { x: Component, y: Component, z: Component }
+pub type Source = lamp(Lamp) | sun(Sun)
 pub type Light { internal source: Source, internal color: Color, internal intensity: Intensity }
 
 pub data Style {
@@ -72,6 +78,23 @@ pub fn Light.cone(
 ) -> Light {
   lamp = Lamp { x, y, radius, height, beam: Beam(aim, spread, softness) }
   Light { source: :lamp(lamp), color, intensity }
+}
+
+// Light that reaches every pixel with the same strength, and from the same side.
+pub fn Light.sun(
+  from: Degrees,
+  elevation: Elevation,
+  color: Color = white,
+  intensity: Intensity = 100,
+) -> Light {
+  (around, up) = (from.floor_mod(360.0).to_radians(), elevation.to_radians())
+  sun = Sun {
+    x: component(around.cos() * up.cos()),
+    y: component(around.sin() * up.cos()),
+    z: component(up.sin()),
+  }
+
+  Light { source: :sun(sun), color, intensity }
 }
 
 fn Beam.new(aim: Degrees, spread: Spread, softness: Percent) -> Beam {

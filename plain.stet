@@ -64,6 +64,7 @@ fn arriving(light: Light, pixel: Pixel) -> Fraction {
       beam = lamp.beam else return faded
       scale(faded, inside_beam(beam, direction_to_lamp(lamp, pixel)))
     }
+    :sun(_) => 65_535
   }
 }
 
@@ -96,6 +97,7 @@ fn squared_ratio(distance: Int, radius: Int) -> Fraction {
 fn direction_to(light: Light, pixel: Pixel) -> Vector {
   match light.source {
     :lamp(lamp) => direction_to_lamp(lamp, pixel)
+    :sun(sun) => Vector { x: sun.x, y: sun.y, z: sun.z }
   }
 }
 

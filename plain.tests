@@ -101,6 +101,25 @@ test "a lamp follows Lambert's law to within a step" (
   expect (F64(shown) - F64(paint) * facing * fade * fade).abs() <= 1.0
 }
 
+test "the sun follows Lambert's law to within a step, anywhere in the world" (
+  from: i16,
+  tilt: Tenths,
+  x: i32,
+  y: i32,
+  right: i8,
+  up: i8,
+) {
+  elevation = 90.0 - F64(tilt) / 20.0
+  normal = normal_color(right, up)
+  facing = max(cosine(toward_sun(F64(from), elevation), true_normal(normal)), 0.0)
+  shown = lit(255, 0, pixel_at(x, y, normal), [Light.sun(F64(from), elevation)], dark)
+  expect (F64(shown) - 255.0 * facing).abs() <= 1.0
+}
+
+fn toward_sun(from: F64, elevation: F64) -> [F64; 3] {
+  unit(from.to_radians().cos(), from.to_radians().sin(), elevation.to_radians().tan())
+}
+
 // The integers can put an edge a fiftieth of a degree off, so the answer is held between two
 // others.
 test "a cone fades smoothly between the angles that it was given" (

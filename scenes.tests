@@ -49,6 +49,10 @@ fn any_light(edit rng: Rng, near_x: Int, near_y: Int) -> Light {
   height = between(edit rng, 1, any_limit(edit rng))
   color = any_color(edit rng)
   intensity = between(edit rng, 0, if rng.chance(0.3) { 1600 } else { 100 })
+  if rng.chance(0.1) {
+    return Light.sun(any_angle(edit rng), F64(between(edit rng, 0, 90)), color, intensity)
+  }
+
   if rng.chance(0.5) { return Light.lamp(x, y, radius, height, color, intensity) }
 
   // Most cones have the point somewhere between their edges.

@@ -4,7 +4,7 @@
 // multiplications all wait for each other.
 import arrays
 import ./lanes { Row, UnsignedRow, corrected, high, length_correction, scale, times }
-import ./lights { Beam, Lamp, Light, max_distance }
+import ./lights { Beam, Lamp, Light, Sun, max_distance }
 
 pub const tile_width = lanes.count
 pub const tile_height = 16
@@ -57,6 +57,7 @@ pub fn Tile.add(edit self, light: Light) {
       if lamp.beam is some(beam) { narrow_to_beam(edit self, reached, beam) }
       reached
     }
+    :sun(sun) => trace_sun(edit self, sun)
   }
 
   add_matte(edit self, rows, power(light))
@@ -139,6 +140,22 @@ simd fn narrow_to_beam(edit tile: Tile, rows: Rows, beam: Beam) {
       rays.arriving[k] = scale(rays.arriving[k], square +% (scale(square, ~t) <<% 1))
     }
   }
+}
+
+simd fn trace_sun(edit tile: Tile, sun: Sun) -> Rows {
+  (x, y, z) = (i16(sun.x), i16(sun.y), i16(sun.z))
+  correction = length_correction(x, y, z)
+  for edit strip in tile.strips {
+    for k in 0..tile_width {
+      strip.rays.direction.x[k] = x
+      strip.rays.direction.y[k] = y
+      strip.rays.direction.z[k] = z
+      strip.rays.correction[k] = correction
+      strip.rays.arriving[k] = 65_535
+    }
+  }
+
+  Rows { first: 0, end: tile_height }
 }
 
 simd fn add_matte(edit tile: Tile, rows: Rows, power: [u16; 3]) {

@@ -16,6 +16,7 @@ pub fn may_reach(light: Light, area: Area) -> Bool {
       beam = lamp.beam else return true
       is_partly_inside(beam.first, lamp, area) and is_partly_inside(beam.second, lamp, area)
     }
+    :sun(_) => true
   }
 }
 

@@ -27,3 +27,7 @@ test "a cone skips the tiles beside it and behind it" {
     tile,
   )
 }
+
+test "the sun reaches every tile" {
+  expect may_reach(Light.sun(each(0.0, 225.0), each(0.0, 90.0)), tile)
+}

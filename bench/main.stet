@@ -40,6 +40,7 @@ fn main() -> u8 {
   (colors, normals) = (rng.bytes(4 * width * height), rng.bytes(4 * width * height))
   screen = Surface(width, height, colors, normals)
   _ = time("no lights", screen, [])
+  _ = time("the sun", screen, [Light.sun(225.0, 40.0)])
   _ = time("1 lamp over the whole screen", screen, lamps(1, 4096))
   _ = time("16 lamps over the whole screen", screen, lamps(16, 4096))
   _ = time("10,000 lamps of radius 16", screen, lamps(10_000, 16))
