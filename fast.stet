@@ -51,7 +51,7 @@ fn render_band(edit band: [u8], start: Size, surface: Surface, lights: [Light], 
       if not tiles.may_reach(light, area) { continue }
       if not is_lit { start_tile(edit tile, normals, window, surface.green) }
       is_lit = true
-      tile.add(light)
+      tile.add(light, style)
     }
 
     paint_tile(edit band, colors, window, tile, is_lit, style.ambient)
@@ -80,6 +80,7 @@ simd fn start_tile(edit tile: Tile, normals: [u8], window: Window, green: Green)
     }
 
     strip.matte = no_light
+    strip.gloss = no_light
   }
 }
 
@@ -107,7 +108,8 @@ simd fn paint_tile(
 
       if is_lit {
         for k in 0..tile_width {
-          added = scale(paint[k] *% 257, tile.strips[row].matte[channel][k])
+          matte = scale(paint[k] *% 257, tile.strips[row].matte[channel][k])
+          added = matte.saturating_add(tile.strips[row].gloss[channel][k])
           shown[channel][k] = min(shown[channel][k] +% (added.saturating_add(8) >> 4), 255)
         }
       }

@@ -45,9 +45,18 @@ pub data Sun { x: Component, y: Component, z: Component }
 pub type Source = lamp(Lamp) | sun(Sun)
 pub type Light { internal source: Source, internal color: Color, internal intensity: Intensity }
 
+// Beyond this, a highlight would be narrower than a normal map's bytes can describe smoothly.
+pub type Polish = Int where 1 <= it <= 64
+
 pub data Style {
   // The background lighting, which every pixel gets whichever way it faces.
   ambient: Color = [32, 32, 32],
+
+  // How bright the highlights are. They have the light's color and not the paint's.
+  shine: Percent = 0,
+
+  // How small the highlights are, from 1 for a broad sheen to 64 for a sharp glint.
+  polish: Polish = 8,
 }
 
 // A light that shines all around, and fades to nothing at `radius` pixels. It hangs `height` pixels

@@ -43,13 +43,26 @@ pub fn render(surface: Surface, lights: [Light], style: Style) -> List<u8> {
 pub fn lit(paint: u8, channel: Channel, pixel: Pixel, lights: [Light], style: Style) -> u8 {
   background = (Int(paint) * style.ambient[channel] + 127) / 255
   matte = min(lights.sum(light => matte_light(light, channel, pixel)), 65_535)
-  u8(min(background + (scale(Int(paint) * 257, matte) + 8) / 16, 255))
+  gloss = lights.sum(light => gloss_light(light, channel, pixel, style))
+  u8(min(background + (scale(Int(paint) * 257, matte) + gloss + 8) / 16, 255))
 }
 
 // The light that a pixel scatters, which takes on its painted color.
 fn matte_light(light: Light, channel: Channel, pixel: Pixel) -> Fraction {
-  facing = dot(direction_to(light, pixel), unit_normal(pixel))
+  direction = direction_to(light, pixel)
+  facing = normalized(dot(direction, unit_normal(pixel)), direction)
   scale(scale(4 * facing.clamp(0, 16_383), arriving(light, pixel)), power(light, channel))
+}
+
+// The light that a pixel mirrors toward the viewer, as in Phong's model. It's brightest where the
+// mirrored ray comes straight out, and ends where that ray's z is down to 1 - 1 / polish.
+fn gloss_light(light: Light, channel: Channel, pixel: Pixel, style: Style) -> Fraction {
+  (direction, normal) = (direction_to(light, pixel), unit_normal(pixel))
+  mirrored = normalized(4 * times(dot(direction, normal), normal.z) - (direction.z >> 1), direction)
+  rim = 16_383 - 16_383 / style.polish
+  t = (mirrored.clamp(rim, 16_383) - rim) * 4 * style.polish
+  strength = scale(scale(t, t), arriving(light, pixel))
+  scale(strength, power(light, channel) * style.shine / 100)
 }
 
 fn power(light: Light, channel: Channel) -> Fraction {
@@ -118,10 +131,9 @@ fn unit_normal(pixel: Pixel) -> Vector {
   Vector { x: normalized(x, long), y: normalized(y, long), z: normalized(z, long) }
 }
 
-// The cosine of the angle between a direction and a unit vector, in Q14.
+// The dot product of a direction and a unit vector, in Q14.
 fn dot(direction: Vector, unit: Vector) -> Int {
-  sum = times(direction.x, unit.x) + times(direction.y, unit.y) + times(direction.z, unit.z)
-  normalized(sum, direction)
+  times(direction.x, unit.x) + times(direction.y, unit.y) + times(direction.z, unit.z)
 }
 
 // Divides a value by the length of a vector in Q15. The polynomial is a minimax fit of

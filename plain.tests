@@ -1,5 +1,5 @@
 import arrays
-import ./lights { Height, Percent, Radius }
+import ./lights { Height, Percent, Polish, Radius }
 
 type Offset = Int where -1000 <= it <= 1000
 type Tenths = Int where 0 <= it <= 1800
@@ -63,6 +63,17 @@ test "a cone with no spread lights nothing" {
   }
 }
 
+test "a highlight has the light's color, even on black paint" {
+  lamp = [Light.lamp(0, 0, 100, color: [255, 128, 0])]
+  style = Style { ..dark, shine: 50, polish: 1 }
+  expect [0, 1, 2].map(channel => lit(0, channel, pixel_at(0, 0), lamp, style)) == [127, 64, 0]
+}
+
+test "a pixel that faces away from a light has no highlight" (normal: Color, polish: Polish) {
+  away = pixel_at(0, 0, [max(normal[0], 130), normal[1], normal[2]])
+  expect lit(255, 0, away, [Light.sun(180.0, 0.0)], Style { ..dark, shine: 100, polish }) == 0
+}
+
 // The tests below compare the integers with the textbook formulas, in floating point.
 
 fn unit(x: F64, y: F64, z: F64) -> [F64; 3] {
@@ -114,6 +125,33 @@ test "the sun follows Lambert's law to within a step, anywhere in the world" (
   facing = max(cosine(toward_sun(F64(from), elevation), true_normal(normal)), 0.0)
   shown = lit(255, 0, pixel_at(x, y, normal), [Light.sun(F64(from), elevation)], dark)
   expect (F64(shown) - 255.0 * facing).abs() <= 1.0
+}
+
+// Each pixel leans about halfway toward the sun, so that it's in or near the highlight.
+test "a highlight is where the mirrored ray points at the viewer" (
+  from: i16,
+  tilt: Tenths,
+  polish: Polish,
+) {
+  elevation = 90.0 - F64(tilt) / 20.0
+  ray = toward_sun(F64(from), elevation)
+  for miss in 0..30 {
+    leaning = unit(ray[0] + F64(miss) / 50.0, -ray[1], ray[2] + 1.0)
+    color = arrays.map(leaning, part => u8(byte_for(part)))
+    normal = true_normal(color)
+    mirrored = 2.0 * cosine(ray, normal) * normal[2] - ray[2]
+    style = Style { ..dark, shine: 100, polish }
+    shown = F64(lit(0, 0, pixel_at(0, 0, color), [Light.sun(F64(from), elevation)], style))
+
+    // Each length may be 0.07% off, and the normal's counts up to four times.
+    expect highlight(mirrored - 0.004, polish) - 1.0
+      <= shown
+      <= highlight(mirrored + 0.004, polish) + 1.0
+  }
+}
+
+fn highlight(mirrored: F64, polish: Polish) -> F64 {
+  255.0 * (1.0 - (1.0 - mirrored) * F64(polish)).clamp(0.0, 1.0).powi(2)
 }
 
 fn toward_sun(from: F64, elevation: F64) -> [F64; 3] {

@@ -67,10 +67,13 @@ fn any_angle(edit rng: Rng) -> F64 { F64(rng.below(48)) * 7.5 }
 fn any_style(edit rng: Rng) -> Style {
   Style {
     ambient: arrays.map(any_color(edit rng), part => if rng.chance(0.7) { part / 4 } else { part }),
+    shine: if rng.chance(0.3) { 0 } else { between(edit rng, 0, 100) },
+    polish: between(edit rng, 1, any_of(edit rng, [4, 64])),
   }
 }
 
-fn any_limit(edit rng: Rng) -> Int { [8, 40, 300, 4096][rng.below(4)] }
+fn any_of(edit rng: Rng, numbers: [Int]) -> Int { numbers[rng.below(numbers.size)] }
+fn any_limit(edit rng: Rng) -> Int { any_of(edit rng, [8, 40, 300, 4096]) }
 
 fn any_color(edit rng: Rng) -> Color {
   [any_byte(edit rng), any_byte(edit rng), any_byte(edit rng)]

@@ -4,7 +4,7 @@
 // multiplications all wait for each other.
 import arrays
 import ./lanes { Row, UnsignedRow, corrected, high, length_correction, scale, times }
-import ./lights { Beam, Lamp, Light, Sun, max_distance }
+import ./lights { Beam, Lamp, Light, Polish, Style, Sun, max_distance }
 
 pub const tile_width = lanes.count
 pub const tile_height = 16
@@ -29,7 +29,12 @@ pub data Rays {
 
 // One row of a tile: the way that its pixels face, the light that's being added, and the light that
 // has fallen on them so far.
-pub data Strip { normals: Vectors = Vectors {}, rays: Rays = Rays {}, matte: Totals = no_light }
+pub data Strip {
+  normals: Vectors = Vectors {},
+  rays: Rays = Rays {},
+  matte: Totals = no_light,
+  gloss: Totals = no_light,
+}
 
 // A tile is small enough to stay in the first-level cache while all of its lights are added.
 pub data Tile {
@@ -50,7 +55,7 @@ const stretches: List<i16> =
 data Axis { offsets: Row, stretches: Row, squared_ratios: UnsignedRow }
 
 // The light must be one that may reach the tile.
-pub fn Tile.add(edit self, light: Light) {
+pub fn Tile.add(edit self, light: Light, style: Style) {
   rows = match light.source {
     :lamp(lamp) => {
       reached = trace_lamp(edit self, lamp)
@@ -60,11 +65,12 @@ pub fn Tile.add(edit self, light: Light) {
     :sun(sun) => trace_sun(edit self, sun)
   }
 
-  add_matte(edit self, rows, power(light))
-}
-
-fn power(light: Light) -> [u16; 3] {
-  arrays.map(light.color, part => u16(16 * Int(part) * light.intensity / 100))
+  power = arrays.map(light.color, part => u16(16 * Int(part) * light.intensity / 100))
+  add_matte(edit self, rows, power)
+  if style.shine > 0 {
+    gloss_power = arrays.map(power, part => u16(Int(part) * style.shine / 100))
+    add_gloss(edit self, rows, gloss_power, style.polish)
+  }
 }
 
 // Sets the rays of the rows that the lamp may reach, and returns those rows.
@@ -168,6 +174,23 @@ simd fn add_matte(edit tile: Tile, rows: Rows, power: [u16; 3]) {
     }
 
     accumulate(edit strip.matte, strength, power)
+  }
+}
+
+simd fn add_gloss(edit tile: Tile, rows: Rows, power: [u16; 3], polish: Polish) {
+  (rim, gain) = (i16(16_383 - 16_383 / polish), u16(4 * polish))
+  for row in rows.first..rows.end {
+    edit strip = tile.strips[row]
+    var strength: UnsignedRow = [0; tile_width]
+    for k in 0..tile_width {
+      // The product can wrap, but the difference fits, so it comes out right.
+      product = times(dot(strip.rays.direction, strip.normals, k), strip.normals.z[k]) *% 4
+      mirrored = corrected(product -% (strip.rays.direction.z[k] >> 1), strip.rays.correction[k])
+      t = u16.wrap(max(min(mirrored, 16_383), rim) -% rim) *% gain
+      strength[k] = scale(scale(t, t), strip.rays.arriving[k])
+    }
+
+    accumulate(edit strip.gloss, strength, power)
   }
 }
 

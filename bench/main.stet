@@ -47,9 +47,11 @@ fn main() -> u8 {
   _ = time("64 cones of radius 600", screen, cones(64, 600))
 
   lights = lamps(64, 200)
-  frame = time("64 lamps of radius 200", screen, lights)
+  _ = time("64 lamps of radius 200", screen, lights)
+  style = Style { shine: 50 }
+  frame = time("the same, with shine", screen, lights, style)
   start = Clock.monotonic()
-  expected = plain.render(screen, lights, Style {})
+  expected = plain.render(screen, lights, style)
   report("the same, by the plain version", Clock.monotonic() - start)
   if frame == expected { return 0 }
   Log.line("the frame differs from the plain version's")
