@@ -25,6 +25,7 @@ pub type Spread = lights.Spread
 pub type Elevation = lights.Elevation
 pub type Percent = lights.Percent
 pub type Polish = lights.Polish
+pub type Bands = lights.Bands
 pub type Style = lights.Style
 
 // Returns the lit frame, as RGBA bytes in the surface's order.

@@ -34,9 +34,11 @@ test "a pile of lights stays white" {
 
 test "a pixel beyond a lamp's radius gets exactly the background" {
   radius = each(0, 1, 5, 13, 25)
+  ambient: Color = [10, 51, 255]
   (colors, normals) = (List.filled(4 * 70 * 40, u8(200)), flat_normals(70 * 40))
   lamps = List.filled(3, Light.lamp(30, 14, radius, intensity: 1600))
-  frame = render(Surface(70, 40, colors, normals), lamps, Style { ambient: [10, 51, 255] })
+  style = each(Style { ambient }, Style { ambient, shine: 100, polish: 1, bands: 255 })
+  frame = render(Surface(70, 40, colors, normals), lamps, style)
   for y in 0..40 {
     for x in 0..70 {
       is_background = frame[4 * (70 * y + x)..][..4] == [8, 40, 200, 200]

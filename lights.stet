@@ -48,6 +48,9 @@ pub type Light { internal source: Source, internal color: Color, internal intens
 // Beyond this, a highlight would be narrower than a normal map's bytes can describe smoothly.
 pub type Polish = Int where 1 <= it <= 64
 
+// A byte of color can't show more steps than this.
+pub type Bands = Int where 1 <= it <= 255
+
 pub data Style {
   // The background lighting, which every pixel gets whichever way it faces.
   ambient: Color = [32, 32, 32],
@@ -57,6 +60,9 @@ pub data Style {
 
   // How small the highlights are, from 1 for a broad sheen to 64 for a sharp glint.
   polish: Polish = 8,
+
+  // For a cartoon look, rounds each light and its highlight to this many strengths, besides off.
+  bands: Bands? = none,
 }
 
 // A light that shines all around, and fades to nothing at `radius` pixels. It hangs `height` pixels

@@ -2,7 +2,7 @@
 // pixel, with no tiles, vectors or wrapping, and shares no arithmetic with the fast version.
 //
 // A fraction is written "in Qn" when 2^n stands for 1.
-import ./lights { Beam, Color, Edge, Lamp, Light, Style }
+import ./lights { Bands, Beam, Color, Edge, Lamp, Light, Style }
 import ./surface { Green, Surface }
 
 pub type Channel = Int where 0 <= it < 3
@@ -42,16 +42,17 @@ pub fn render(surface: Surface, lights: [Light], style: Style) -> List<u8> {
 // Lights one channel of one pixel. Light is counted in sixteenths of a step of color.
 pub fn lit(paint: u8, channel: Channel, pixel: Pixel, lights: [Light], style: Style) -> u8 {
   background = (Int(paint) * style.ambient[channel] + 127) / 255
-  matte = min(lights.sum(light => matte_light(light, channel, pixel)), 65_535)
+  matte = min(lights.sum(light => matte_light(light, channel, pixel, style)), 65_535)
   gloss = lights.sum(light => gloss_light(light, channel, pixel, style))
   u8(min(background + (scale(Int(paint) * 257, matte) + gloss + 8) / 16, 255))
 }
 
 // The light that a pixel scatters, which takes on its painted color.
-fn matte_light(light: Light, channel: Channel, pixel: Pixel) -> Fraction {
+fn matte_light(light: Light, channel: Channel, pixel: Pixel, style: Style) -> Fraction {
   direction = direction_to(light, pixel)
   facing = normalized(dot(direction, unit_normal(pixel)), direction)
-  scale(scale(4 * facing.clamp(0, 16_383), arriving(light, pixel)), power(light, channel))
+  strength = scale(4 * facing.clamp(0, 16_383), arriving(light, pixel))
+  scale(banded(strength, style.bands), power(light, channel))
 }
 
 // The light that a pixel mirrors toward the viewer, as in Phong's model. It's brightest where the
@@ -62,7 +63,14 @@ fn gloss_light(light: Light, channel: Channel, pixel: Pixel, style: Style) -> Fr
   rim = 16_383 - 16_383 / style.polish
   t = (mirrored.clamp(rim, 16_383) - rim) * 4 * style.polish
   strength = scale(scale(t, t), arriving(light, pixel))
-  scale(strength, power(light, channel) * style.shine / 100)
+  scale(banded(strength, style.bands), power(light, channel) * style.shine / 100)
+}
+
+// Rounds to the nearest band. Doing so before the light is colored keeps its hue, and leaves the
+// background alone.
+fn banded(strength: Fraction, bands: Bands?) -> Fraction {
+  count = bands else return strength
+  (scale(strength, 2 * count) + 1) / 2 * (65_535 / count)
 }
 
 fn power(light: Light, channel: Channel) -> Fraction {

@@ -74,6 +74,21 @@ test "a pixel that faces away from a light has no highlight" (normal: Color, pol
   expect lit(255, 0, away, [Light.sun(180.0, 0.0)], Style { ..dark, shine: 100, polish }) == 0
 }
 
+test "banding leaves a lamp with evenly spaced rings" {
+  (bands, expected) =
+    each((1, [255, 0][..]), (3, [255, 170, 85, 0][..]), (5, [255, 204, 153, 102, 51, 0][..]))
+  lamp = [Light.lamp(0, 0, 200, height: 100)]
+  var rings =
+    List.filled_by(210, x => Int(lit(255, 0, pixel_at(x, 0), lamp, Style { ..dark, bands })))
+  rings.dedup()
+  expect rings == expected
+}
+
+test "banding rounds to the nearest band" (strength: u16, bands: Bands) {
+  exact = F64(strength) * F64(bands) / 65_536.0
+  expect banded(strength, bands) == exact.round().to_int_clamped(0, 255) * (65_535 / bands)
+}
+
 // The tests below compare the integers with the textbook formulas, in floating point.
 
 fn unit(x: F64, y: F64, z: F64) -> [F64; 3] {

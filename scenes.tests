@@ -69,6 +69,7 @@ fn any_style(edit rng: Rng) -> Style {
     ambient: arrays.map(any_color(edit rng), part => if rng.chance(0.7) { part / 4 } else { part }),
     shine: if rng.chance(0.3) { 0 } else { between(edit rng, 0, 100) },
     polish: between(edit rng, 1, any_of(edit rng, [4, 64])),
+    bands: if rng.chance(0.7) { none } else { between(edit rng, 1, any_of(edit rng, [6, 255])) },
   }
 }
 

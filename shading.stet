@@ -4,7 +4,7 @@
 // multiplications all wait for each other.
 import arrays
 import ./lanes { Row, UnsignedRow, corrected, high, length_correction, scale, times }
-import ./lights { Beam, Lamp, Light, Polish, Style, Sun, max_distance }
+import ./lights { Bands, Beam, Lamp, Light, Percent, Polish, Style, Sun, max_distance }
 
 pub const tile_width = lanes.count
 pub const tile_height = 16
@@ -54,6 +54,16 @@ const stretches: List<i16> =
 // What a lamp's formulas need to know about each column of a tile, or about each row.
 data Axis { offsets: Row, stretches: Row, squared_ratios: UnsignedRow }
 
+// How a light's strength at a pixel becomes red, green and blue. `half_bands` is twice the number
+// of bands, or 0 for smooth light.
+data Tint { power: [u16; 3], half_bands: u16 = 0, band_size: u16 = 0 }
+
+fn Tint.new(light: Light, share: Percent, bands: Bands?) -> Tint {
+  power = arrays.map(light.color, part => u16(16 * Int(part) * light.intensity / 100 * share / 100))
+  count = bands else return Tint { power }
+  Tint { power, half_bands: u16(2 * count), band_size: u16(65_535 / count) }
+}
+
 // The light must be one that may reach the tile.
 pub fn Tile.add(edit self, light: Light, style: Style) {
   rows = match light.source {
@@ -65,11 +75,9 @@ pub fn Tile.add(edit self, light: Light, style: Style) {
     :sun(sun) => trace_sun(edit self, sun)
   }
 
-  power = arrays.map(light.color, part => u16(16 * Int(part) * light.intensity / 100))
-  add_matte(edit self, rows, power)
+  add_matte(edit self, rows, Tint(light, 100, style.bands))
   if style.shine > 0 {
-    gloss_power = arrays.map(power, part => u16(Int(part) * style.shine / 100))
-    add_gloss(edit self, rows, gloss_power, style.polish)
+    add_gloss(edit self, rows, Tint(light, style.shine, style.bands), style.polish)
   }
 }
 
@@ -164,7 +172,7 @@ simd fn trace_sun(edit tile: Tile, sun: Sun) -> Rows {
   Rows { first: 0, end: tile_height }
 }
 
-simd fn add_matte(edit tile: Tile, rows: Rows, power: [u16; 3]) {
+simd fn add_matte(edit tile: Tile, rows: Rows, tint: Tint) {
   for row in rows.first..rows.end {
     edit strip = tile.strips[row]
     var strength: UnsignedRow = [0; tile_width]
@@ -173,11 +181,11 @@ simd fn add_matte(edit tile: Tile, rows: Rows, power: [u16; 3]) {
       strength[k] = scale(u16(facing.clamp(0, 16_383)) << 2, strip.rays.arriving[k])
     }
 
-    accumulate(edit strip.matte, strength, power)
+    accumulate(edit strip.matte, strength, tint)
   }
 }
 
-simd fn add_gloss(edit tile: Tile, rows: Rows, power: [u16; 3], polish: Polish) {
+simd fn add_gloss(edit tile: Tile, rows: Rows, tint: Tint, polish: Polish) {
   (rim, gain) = (i16(16_383 - 16_383 / polish), u16(4 * polish))
   for row in rows.first..rows.end {
     edit strip = tile.strips[row]
@@ -190,7 +198,7 @@ simd fn add_gloss(edit tile: Tile, rows: Rows, power: [u16; 3], polish: Polish) 
       strength[k] = scale(scale(t, t), strip.rays.arriving[k])
     }
 
-    accumulate(edit strip.gloss, strength, power)
+    accumulate(edit strip.gloss, strength, tint)
   }
 }
 
@@ -198,10 +206,17 @@ inline fn dot(a: Vectors, b: Vectors, k: Int) -> i16 {
   times(a.x[k], b.x[k]) +% times(a.y[k], b.y[k]) +% times(a.z[k], b.z[k])
 }
 
-inline fn accumulate(edit totals: Totals, strength: UnsignedRow, power: [u16; 3]) {
+inline fn accumulate(edit totals: Totals, strength: UnsignedRow, tint: Tint) {
+  var banded = strength
+  if tint.half_bands > 0 {
+    for k in 0..tile_width {
+      banded[k] = ((scale(strength[k], tint.half_bands) +% 1) >> 1) *% tint.band_size
+    }
+  }
+
   for channel in 0..3 {
     for k in 0..tile_width {
-      totals[channel][k] = totals[channel][k].saturating_add(scale(strength[k], power[channel]))
+      totals[channel][k] = totals[channel][k].saturating_add(scale(banded[k], tint.power[channel]))
     }
   }
 }

@@ -48,8 +48,8 @@ fn main() -> u8 {
 
   lights = lamps(64, 200)
   _ = time("64 lamps of radius 200", screen, lights)
-  style = Style { shine: 50 }
-  frame = time("the same, with shine", screen, lights, style)
+  style = Style { shine: 50, bands: 4 }
+  frame = time("the same, with shine and banding", screen, lights, style)
   start = Clock.monotonic()
   expected = plain.render(screen, lights, style)
   report("the same, by the plain version", Clock.monotonic() - start)
