@@ -48,3 +48,23 @@ pub fn render_into(edit frame: [u8], surface: Surface, lights: [Light], style: S
   if frame.size != expected { fail WrongSize { grid: :frame, expected, found: frame.size } }
   fast.render_into(edit frame, surface, lights, style)
 }
+
+// How brightly lit a character is, from 0 for pitch dark to 255 for full white light. That's the
+// average brightness that its sprite would have if it were painted matte white, with each pixel
+// counting by its alpha. Returns none if every pixel is transparent.
+pub fn brightness(character: Surface, lights: [Light], style: Style = Style {}) -> u8? {
+  white = List.filled(character.colors.size, u8(255))
+  frame = render(character.repainted(white), lights, Style { ..style, shine: 0 })
+  var total = 0, coverage = 0
+  for at in 0..frame.size by 4 {
+    alpha = Int(character.colors[at + 3])
+    total += alpha * luma(frame[at], frame[at + 1], frame[at + 2])
+    coverage += alpha
+  }
+
+  if coverage == 0 { return none }
+  u8((total + 500 * coverage) / (1000 * coverage))
+}
+
+// How bright a color looks, in thousandths of a step. The weights are Rec. 601's.
+fn luma(red: u8, green: u8, blue: u8) -> Int { 299 * Int(red) + 587 * Int(green) + 114 * Int(blue) }

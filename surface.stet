@@ -55,3 +55,10 @@ pub fn Surface.new(
 
   Surface { width, height, colors, normals, left, top, green }
 }
+
+// The same shape in the same place, painted with other colors.
+internal fn Surface.repainted(self, colors: [u8]) -> Surface {
+  require colors.size == @colors.size
+
+  Surface { ..self, colors }
+}
