@@ -1,6 +1,6 @@
 import arrays
 import random
-import ./scenes { Scene, any_scene }
+import ./compare/scenes { Scene, any_scene }
 
 fn flat_normals(pixels: Int) -> List<u8> {
   List.filled_by(4 * pixels, i => if i % 4 < 2 { u8(128) } else { u8(255) })
@@ -123,8 +123,7 @@ test "a character's brightness is that of its white silhouette in the plain vers
     coverage += alpha
   }
 
-  match brightness(scene.surface(), scene.lights, scene.style) {
-    some(level) => expect (F64(level) - total / coverage).abs() <= 0.500_001
-    none => expect coverage == 0.0
-  }
+  level = brightness(scene.surface(), scene.lights, scene.style)
+  expect (level is none) == (coverage == 0.0)
+  if level is some(found) { expect (F64(found) - total / coverage).abs() <= 0.500_001 }
 }

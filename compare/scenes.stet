@@ -1,8 +1,7 @@
-// Random scenes for the other tests. They favor the ends of each range.
+// Random scenes for the tests and for main.stet. They favor the ends of each range.
 import arrays
 import random { Rng }
-import ./lights { Color, Light, Style }
-import ./surface { Green, Surface }
+import ../lighting { Color, Green, Light, Style, Surface }
 
 pub data Scene {
   width: Int,

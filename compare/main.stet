@@ -1,0 +1,46 @@
+// Compares the SIMD frame with the plain one in a built program. The other tests run vector code a
+// lane at a time, so this is what tries the processor's own instructions, and its threads.
+import random
+import ../lighting { Light, Style, Surface }
+import ../plain
+import ./scenes
+
+const scene_count = 3000
+
+type Mismatch { scene: Text }
+
+Mismatch is Shown {
+  fn text(self) -> Text { "the frame of {@scene} differs from the plain version's" }
+}
+
+fn compare(scene: Str, surface: Surface, lights: [Light], style: Style) {
+  if lighting.render(surface, lights, style) != plain.render(surface, lights, style) {
+    fail Mismatch { scene }
+  }
+}
+
+// A 4K screen, with every kind of light and every effect.
+fn compare_large_screen() {
+  var rng = random.new(1)
+  (colors, normals) = (rng.bytes(4 * 3840 * 2160), rng.bytes(4 * 3840 * 2160))
+  lights = [
+    Light.lamp(0, 0, 4096, height: 300),
+    Light.cone(3800, 1000, 3000, aim: 170.0, spread: 50.0, intensity: 1600),
+    Light.sun(225.0, 10.0, intensity: 30),
+  ]
+
+  compare("the 4K screen", Surface(3840, 2160, colors, normals), lights, Style {
+    shine: 60,
+    bands: 200,
+  })
+}
+
+fn main() {
+  for seed in 0..scene_count {
+    scene = scenes.any_scene(seed)
+    compare("seed {seed}", scene.surface(), scene.lights, scene.style)
+  }
+
+  compare_large_screen()
+  Console.print("{scene_count} random scenes and a 4K screen match")
+}

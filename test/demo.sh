@@ -1,0 +1,13 @@
+#!/bin/sh
+# Builds the demo, and checks that the torch gives the slime away as it comes closer.
+set -e
+work=$(mktemp -d)
+trap 'rm -rf "$work"' EXIT
+stet build demo/main.stet --quiet -o "$work/demo"
+cd "$work"
+./demo > said
+grep -q '^torch-0: the slime is hidden (45/255)$' said
+grep -q '^torch-2: the slime is seen' said
+for name in torch-0 torch-1 torch-2 flashlight dawn cartoon; do
+  test "$(wc -c < "frames/$name.bmp")" -eq $((54 + 4 * 640 * 360))
+done
