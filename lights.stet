@@ -45,6 +45,26 @@ pub data Sun { x: Component, y: Component, z: Component }
 pub type Source = lamp(Lamp) | sun(Sun)
 pub type Light { internal source: Source, internal color: Color, internal intensity: Intensity }
 
+// What it means for a light to reach a pixel, in exact geometry. The rim and the edges are outside.
+internal spec fn reaches(light: Light, x: Int, y: Int) -> Bool {
+  match light.source {
+    :lamp(lamp) => is_in_circle(lamp.x - x, lamp.y - y, lamp.radius) and is_in_beam(lamp, x, y)
+    :sun(_) => true
+  }
+}
+
+internal spec fn is_in_circle(x: Int, y: Int, radius: Int) -> Bool {
+  x * x + y * y < radius * radius
+}
+
+internal spec fn is_in_beam(lamp: Lamp, x: Int, y: Int) -> Bool {
+  beam = lamp.beam else return true
+  is_inside(beam.first, lamp.x - x, lamp.y - y) and is_inside(beam.second, lamp.x - x, lamp.y - y)
+}
+
+// x and y go from the pixel to the lamp.
+internal spec fn is_inside(edge: Edge, x: Int, y: Int) -> Bool { edge.x * x + edge.y * y > 0 }
+
 // Beyond this, a highlight would be narrower than a normal map's bytes can describe smoothly.
 pub type Polish = Int where 1 <= it <= 64
 

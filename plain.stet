@@ -2,19 +2,22 @@
 // pixel, with no tiles, vectors or wrapping, and shares no arithmetic with the fast version.
 //
 // A fraction is written "in Qn" when 2^n stands for 1.
-import ./lights { Bands, Beam, Color, Edge, Lamp, Light, Style }
-import ./surface { Green, Surface }
+import ./lights {
+  Bands, Beam, Color, Edge, Lamp, Light, Radius, Style, is_in_circle, is_inside, reaches,
+}
+import ./surface { Green, Position, Surface }
 
 pub type Channel = Int where 0 <= it < 3
 
 // A fraction from 0 to 1, in Q16.
-type Fraction = Int where 0 <= it <= 65_535
+pub type Fraction = Int where 0 <= it <= 65_535
 
 // x is to the right, y is down, and z is toward the viewer.
-data Vector { x: Int, y: Int, z: Int }
+data Vector { x: Part, y: Part, z: Part }
+type Part = Int where -32_768 <= it <= 32_768
 
 // A place in the world, and the color of the normal map there.
-pub data Pixel { x: Int, y: Int, normal: Color, green: Green }
+pub data Pixel { x: Position, y: Position, normal: Color, green: Green }
 
 pub fn render(surface: Surface, lights: [Light], style: Style) -> List<u8> {
   var frame = List<u8>()
@@ -39,16 +42,31 @@ pub fn render(surface: Surface, lights: [Light], style: Style) -> List<u8> {
   frame
 }
 
-// Lights one channel of one pixel. Light is counted in sixteenths of a step of color.
+// Lights one channel of one pixel.
 pub fn lit(paint: u8, channel: Channel, pixel: Pixel, lights: [Light], style: Style) -> u8 {
-  background = (Int(paint) * style.ambient[channel] + 127) / 255
-  matte = min(lights.sum(light => matte_light(light, channel, pixel, style)), 65_535)
+  claim result == shown(
+    paint,
+    style.ambient[channel],
+    min(lights.sum(light => matte_light(light, channel, pixel, style)), 65_535),
+    min(lights.sum(light => gloss_light(light, channel, pixel, style)), 65_535),
+  )
+
+  matte = lights.sum(light => matte_light(light, channel, pixel, style))
   gloss = lights.sum(light => gloss_light(light, channel, pixel, style))
+  shown(paint, style.ambient[channel], min(matte, 65_535), min(gloss, 65_535))
+}
+
+// Adds light, which is counted in sixteenths of a step of color, to the background.
+pub fn shown(paint: u8, ambient: u8, matte: Fraction, gloss: Fraction) -> u8 {
+  background = (Int(paint) * ambient + 127) / 255
   u8(min(background + (scale(Int(paint) * 257, matte) + gloss + 8) / 16, 255))
 }
 
 // The light that a pixel scatters, which takes on its painted color.
-fn matte_light(light: Light, channel: Channel, pixel: Pixel, style: Style) -> Fraction {
+pub fn matte_light(light: Light, channel: Channel, pixel: Pixel, style: Style) -> Fraction {
+  claim never panics
+  claim if not reaches(light, pixel.x, pixel.y) { result == 0 }
+
   direction = direction_to(light, pixel)
   facing = normalized(dot(direction, unit_normal(pixel)), direction)
   strength = scale(4 * facing.clamp(0, 16_383), arriving(light, pixel))
@@ -57,7 +75,10 @@ fn matte_light(light: Light, channel: Channel, pixel: Pixel, style: Style) -> Fr
 
 // The light that a pixel mirrors toward the viewer, as in Phong's model. It's brightest where the
 // mirrored ray comes straight out, and ends where that ray's z is down to 1 - 1 / polish.
-fn gloss_light(light: Light, channel: Channel, pixel: Pixel, style: Style) -> Fraction {
+pub fn gloss_light(light: Light, channel: Channel, pixel: Pixel, style: Style) -> Fraction {
+  claim never panics
+  claim if not reaches(light, pixel.x, pixel.y) { result == 0 }
+
   (direction, normal) = (direction_to(light, pixel), unit_normal(pixel))
   mirrored = normalized(4 * times(dot(direction, normal), normal.z) - (direction.z >> 1), direction)
   rim = 16_383 - 16_383 / style.polish
@@ -79,18 +100,38 @@ fn power(light: Light, channel: Channel) -> Fraction {
 
 // How much of a light gets as far as the pixel.
 fn arriving(light: Light, pixel: Pixel) -> Fraction {
+  claim if not reaches(light, pixel.x, pixel.y) { result == 0 }
+
   match light.source {
     :lamp(lamp) => {
       faded = falloff(lamp.x - pixel.x, lamp.y - pixel.y, lamp.radius)
       beam = lamp.beam else return faded
-      scale(faded, inside_beam(beam, direction_to_lamp(lamp, pixel)))
+      direction = direction_to_lamp(lamp, pixel)
+      proof stretching_stays_outside(beam.first, lamp, pixel, direction)
+      proof stretching_stays_outside(beam.second, lamp, pixel, direction)
+      scale(faded, inside_beam(beam, direction))
     }
     :sun(_) => 65_535
   }
 }
 
+proof fn stretching_stays_outside(edge: Edge, lamp: Lamp, pixel: Pixel, direction: Vector) {
+  spec x = lamp.x - pixel.x
+  spec y = lamp.y - pixel.y
+  spec stretch = 32_767 / max(max(x.abs(), y.abs()), lamp.height)
+
+  require direction.x == x * stretch, direction.y == y * stretch
+
+  claim if is_inside(edge, direction.x, direction.y) { is_inside(edge, x, y) }
+
+  prove edge.x * direction.x + edge.y * direction.y == (edge.x * x + edge.y * y) * stretch
+}
+
 // Goes from 0 at a cone's edge to 1 inside it, along the curve 3t² - 2t³.
 fn inside_beam(beam: Beam, direction: Vector) -> Fraction {
+  claim if not is_inside(beam.first, direction.x, direction.y) { result == 0 }
+  claim if not is_inside(beam.second, direction.x, direction.y) { result == 0 }
+
   depth = max(min(depth_inside(beam.first, direction), depth_inside(beam.second, direction)), 0)
   t = min(normalized(depth, direction) * beam.gain, 65_535)
   square = scale(t, t)
@@ -99,18 +140,34 @@ fn inside_beam(beam: Beam, direction: Vector) -> Fraction {
 
 // Rounding down means that a pixel outside the edge never has a depth above 0.
 fn depth_inside(edge: Edge, direction: Vector) -> Int {
+  claim if result > 0 { is_inside(edge, direction.x, direction.y) }
+
   high(direction.x, edge.x) + high(direction.y, edge.y)
 }
 
 // (1 - distance² / radius²)², which comes down to 0 with no visible rim.
-fn falloff(x: Int, y: Int, radius: Int) -> Fraction {
+fn falloff(x: Int, y: Int, radius: Radius) -> Fraction {
+  claim if not is_in_circle(x, y, radius) { result == 0 }
+
   left = max(65_535 - squared_ratio(x.abs(), radius) - squared_ratio(y.abs(), radius), 0)
   scale(left, left)
 }
 
-fn squared_ratio(distance: Int, radius: Int) -> Fraction {
+fn squared_ratio(distance: Int, radius: Radius) -> Fraction {
+  require distance >= 0
+  claim if distance >= radius {
+    result == 65_535
+  } else {
+    (result + 6) * radius * radius >= 65_536 * distance * distance
+  }
+
   if distance >= radius { return 65_535 }
   ratio = (distance * (0xffff_ffff / radius)) >> 16
+  prove (0xffff_ffff / radius + 1) * radius >= 1 << 32
+  prove (distance * (0xffff_ffff / radius) + distance) * radius >= distance * (1 << 32)
+  prove (ratio + 2) * radius >= 65_536 * distance
+  prove (ratio + 2) * (ratio + 2) * radius * radius >= 65_536 * 65_536 * distance * distance
+  prove 65_536 * (scale(ratio, ratio) + 6) >= (ratio + 2) * (ratio + 2)
   scale(ratio, ratio)
 }
 
@@ -147,14 +204,23 @@ fn dot(direction: Vector, unit: Vector) -> Int {
 // Divides a value by the length of a vector in Q15. The polynomial is a minimax fit of
 // 1 / sqrt(s) - 1 for s from 3/4 to 3, in powers of (s - 15/8) / 2, and is within 0.07%.
 fn normalized(value: Int, vector: Vector) -> Int {
+  require -(1 << 20) <= value <= 1 << 20
+  claim never panics
+  claim if value >= 0 { 0 <= result <= 2 * value } else { 2 * value <= result <= 0 }
+
   squared = high(vector.x, vector.x) + high(vector.y, vector.y) + high(vector.z, vector.z)
   t = max(squared, 12_288) - 30_720
-  var correction = -15_198
-  for coefficient in [14_338, -7802, 9415, -12_816, -8823] {
-    correction = times(correction, t) + coefficient
-  }
-
+  upper = horner(horner(times(-15_198, t) + 14_338, t, -7802), t, 9415)
+  correction = horner(horner(upper, t, -12_816), t, -8823)
   value + times(value, correction)
+}
+
+// One step in working out a polynomial of t.
+fn horner(so_far: Int, t: Int, coefficient: i16) -> Int {
+  require -(1 << 15) <= so_far <= 1 << 15, -18_432 <= t <= 18_432
+  claim -18_432 <= result - coefficient <= 18_432
+
+  times(so_far, t) + coefficient
 }
 
 // Multiplies by a number in Q15, and rounds to the nearest.

@@ -1,8 +1,11 @@
 // Works out which lights reach a part of the screen.
-import ./lights { Edge, Lamp, Light }
+import ./lights { Edge, Lamp, Light, is_in_circle, is_inside, reaches }
+import ./surface { Position }
 
 // A rectangle of pixels in the world, which includes all four of its edges.
-pub data Area { left: Int, top: Int, right: Int, bottom: Int }
+pub data Area { left: Position, top: Position, right: Position, bottom: Position }
+
+pub spec fn Area.has(self, x: Int, y: Int) -> Bool { @left <= x <= @right and @top <= y <= @bottom }
 
 pub fn lights_reaching(area: Area, lights: [Light]) -> List<Light> {
   lights.filter(light => may_reach(light, area))
@@ -10,6 +13,11 @@ pub fn lights_reaching(area: Area, lights: [Light]) -> List<Light> {
 
 // If this is false, the light adds nothing to any pixel of the area.
 pub fn may_reach(light: Light, area: Area) -> Bool {
+  claim never panics
+  claim every x: Int, y: Int {
+    if area.has(x, y) and reaches(light, x, y) { result }
+  }
+
   match light.source {
     :lamp(lamp) => {
       if not is_within_radius(lamp, area) { return false }
@@ -22,6 +30,10 @@ pub fn may_reach(light: Light, area: Area) -> Bool {
 
 // Tests the corner of the area that's deepest inside the edge.
 fn is_partly_inside(edge: Edge, lamp: Lamp, area: Area) -> Bool {
+  claim every px: Int, py: Int {
+    if area.has(px, py) and is_inside(edge, lamp.x - px, lamp.y - py) { result }
+  }
+
   x = if edge.x > 0 { area.left } else { area.right }
   y = if edge.y > 0 { area.top } else { area.bottom }
   edge.x * (lamp.x - x) + edge.y * (lamp.y - y) > 0
@@ -29,9 +41,27 @@ fn is_partly_inside(edge: Edge, lamp: Lamp, area: Area) -> Bool {
 
 // Tests the area's nearest pixel. Comparing each gap first keeps the squares from overflowing.
 fn is_within_radius(lamp: Lamp, area: Area) -> Bool {
+  claim every px: Int, py: Int {
+    if area.has(px, py) and is_in_circle(lamp.x - px, lamp.y - py, lamp.radius) { result }
+  }
+
   x = gap(lamp.x, area.left, area.right)
   y = gap(lamp.y, area.top, area.bottom)
+  prove every px in area.left..area.right + 1 { x * x <= (lamp.x - px) * (lamp.x - px) } by {
+    squares_keep_order(x, lamp.x - px)
+  }
+
+  prove every py in area.top..area.bottom + 1 { y * y <= (lamp.y - py) * (lamp.y - py) } by {
+    squares_keep_order(y, lamp.y - py)
+  }
+
+  proof squares_keep_order(lamp.radius, x)
+  proof squares_keep_order(lamp.radius, y)
   x < lamp.radius and y < lamp.radius and x * x + y * y < lamp.radius * lamp.radius
 }
 
 fn gap(at: Int, first: Int, last: Int) -> Int { max(max(first - at, at - last), 0) }
+
+proof fn squares_keep_order(a: Int, b: Int) {
+  claim if 0 <= a <= b or 0 <= a <= -b { a * a <= b * b }
+}
