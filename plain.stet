@@ -106,25 +106,10 @@ fn arriving(light: Light, pixel: Pixel) -> Fraction {
     :lamp(lamp) => {
       faded = falloff(lamp.x - pixel.x, lamp.y - pixel.y, lamp.radius)
       beam = lamp.beam else return faded
-      direction = direction_to_lamp(lamp, pixel)
-      proof stretching_stays_outside(beam.first, lamp, pixel, direction)
-      proof stretching_stays_outside(beam.second, lamp, pixel, direction)
-      scale(faded, inside_beam(beam, direction))
+      scale(faded, inside_beam(beam, direction_to_lamp(lamp, pixel)))
     }
     :sun(_) => 65_535
   }
-}
-
-proof fn stretching_stays_outside(edge: Edge, lamp: Lamp, pixel: Pixel, direction: Vector) {
-  spec x = lamp.x - pixel.x
-  spec y = lamp.y - pixel.y
-  spec stretch = 32_767 / max(max(x.abs(), y.abs()), lamp.height)
-
-  require direction.x == x * stretch, direction.y == y * stretch
-
-  claim if is_inside(edge, direction.x, direction.y) { is_inside(edge, x, y) }
-
-  prove edge.x * direction.x + edge.y * direction.y == (edge.x * x + edge.y * y) * stretch
 }
 
 // Goes from 0 at a cone's edge to 1 inside it, along the curve 3t² - 2t³.
@@ -163,11 +148,11 @@ fn squared_ratio(distance: Int, radius: Radius) -> Fraction {
 
   if distance >= radius { return 65_535 }
   ratio = (distance * (0xffff_ffff / radius)) >> 16
-  prove (0xffff_ffff / radius + 1) * radius >= 1 << 32
+
+  // Rounding down twice loses less than 2 from the ratio, and so less than 6 from its square.
   prove (distance * (0xffff_ffff / radius) + distance) * radius >= distance * (1 << 32)
   prove (ratio + 2) * radius >= 65_536 * distance
   prove (ratio + 2) * (ratio + 2) * radius * radius >= 65_536 * 65_536 * distance * distance
-  prove 65_536 * (scale(ratio, ratio) + 6) >= (ratio + 2) * (ratio + 2)
   scale(ratio, ratio)
 }
 

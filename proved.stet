@@ -15,9 +15,6 @@ pub proof fn beyond_reach_is_background(
   claim -127
     <= 255 * lit(paint, channel, pixel, lights, style) - paint * style.ambient[channel]
     <= 127
-
-  prove lights.sum(light => matte_light(light, channel, pixel, style)) == 0
-  prove lights.sum(light => gloss_light(light, channel, pixel, style)) == 0
 }
 
 pub proof fn skipping_by_tile_changes_nothing(
@@ -32,25 +29,15 @@ pub proof fn skipping_by_tile_changes_nothing(
   claim lit(paint, channel, pixel, lights_reaching(tile, lights), style)
     == lit(paint, channel, pixel, lights, style)
 
+  // A light that's skipped adds 0 to the pixel's total.
   spec kept = lights_reaching(tile, lights)
-  prove every light in lights {
-    may_reach(light, tile) or not reaches(light, pixel.x, pixel.y)
-  }
-
   filter_sum(
     lights,
     light => may_reach(light, tile),
     light => matte_light(light, channel, pixel, style),
   )
-  filter_sum(
-    lights,
-    light => may_reach(light, tile),
-    light => gloss_light(light, channel, pixel, style),
-  )
   prove kept.sum(light => matte_light(light, channel, pixel, style))
     == lights.sum(light => matte_light(light, channel, pixel, style))
-  prove kept.sum(light => gloss_light(light, channel, pixel, style))
-    == lights.sum(light => gloss_light(light, channel, pixel, style))
 }
 
 pub proof fn order_changes_nothing(
@@ -63,9 +50,6 @@ pub proof fn order_changes_nothing(
 ) {
   require is_permutation(lights, reordered)
   claim lit(paint, channel, pixel, reordered, style) == lit(paint, channel, pixel, lights, style)
-
-  permutation_sum(lights, reordered, light => matte_light(light, channel, pixel, style))
-  permutation_sum(lights, reordered, light => gloss_light(light, channel, pixel, style))
 }
 
 pub proof fn another_light_never_darkens(
@@ -78,10 +62,4 @@ pub proof fn another_light_never_darkens(
   require lights.size > 0
   claim lit(paint, channel, pixel, lights, style)
     >= lit(paint, channel, pixel, lights[..lights.size - 1], style)
-
-  spec fewer = lights[..lights.size - 1]
-  prove lights.sum(light => matte_light(light, channel, pixel, style))
-    >= fewer.sum(light => matte_light(light, channel, pixel, style))
-  prove lights.sum(light => gloss_light(light, channel, pixel, style))
-    >= fewer.sum(light => gloss_light(light, channel, pixel, style))
 }

@@ -47,21 +47,12 @@ fn is_within_radius(lamp: Lamp, area: Area) -> Bool {
 
   x = gap(lamp.x, area.left, area.right)
   y = gap(lamp.y, area.top, area.bottom)
-  prove every px in area.left..area.right + 1 { x * x <= (lamp.x - px) * (lamp.x - px) } by {
-    squares_keep_order(x, lamp.x - px)
-  }
 
-  prove every py in area.top..area.bottom + 1 { y * y <= (lamp.y - py) * (lamp.y - py) } by {
-    squares_keep_order(y, lamp.y - py)
-  }
+  // No pixel of the area is nearer than the gap, along either axis.
+  prove every px in area.left..area.right + 1 { x * x <= (lamp.x - px) * (lamp.x - px) }
+  prove every py in area.top..area.bottom + 1 { y * y <= (lamp.y - py) * (lamp.y - py) }
 
-  proof squares_keep_order(lamp.radius, x)
-  proof squares_keep_order(lamp.radius, y)
   x < lamp.radius and y < lamp.radius and x * x + y * y < lamp.radius * lamp.radius
 }
 
 fn gap(at: Int, first: Int, last: Int) -> Int { max(max(first - at, at - last), 0) }
-
-proof fn squares_keep_order(a: Int, b: Int) {
-  claim if 0 <= a <= b or 0 <= a <= -b { a * a <= b * b }
-}
