@@ -58,8 +58,19 @@ test "the widest lamp can reach a tile from any side" {
   expect render(tile, lamps) == plain.render(tile, lamps, Style {})
 }
 
+test "a surface can run past the edge of the world" {
+  (low, high) = (-(1 << 31), (1 << 31) - 1)
+  corner = each(low, high)
+  normals = flat_normals(40 * 20)
+  edge = Surface(40, 20, normals, normals, left: corner, top: corner)
+  lights = [Light.lamp(low, low, 4096), Light.cone(high, high, 4096, 45.0, 90.0)]
+  frame = render(edge, lights)
+  expect frame == plain.render(edge, lights, Style {})
+  expect frame != render(edge, [])
+}
+
 test "a surface with no pixels gives an empty frame" {
-  (width, height) = each((0, 0), (0, 5), (5, 0))
+  (width, height) = each((0, 0), (0, 5), (5, 0), (0, (1 << 30) - 1))
   expect render(Surface(width, height, [], []), [Light.lamp(0, 0, 9)]) == []
 }
 

@@ -21,22 +21,20 @@ pub data Pixel { x: Position, y: Position, normal: Color, green: Green }
 
 pub fn render(surface: Surface, lights: [Light], style: Style) -> List<u8> {
   var frame = List<u8>()
-  for row in 0..surface.height {
-    for column in 0..surface.width {
-      at = 4 * (row * surface.width + column)
-      pixel = Pixel {
-        x: surface.left + column,
-        y: surface.top + row,
-        normal: [surface.normals[at], surface.normals[at + 1], surface.normals[at + 2]],
-        green: surface.green,
-      }
-
-      for channel in 0..3 {
-        frame.push(lit(surface.colors[at + channel], channel, pixel, lights, style))
-      }
-
-      frame.push(surface.colors[at + 3])
+  for index in 0..surface.width * surface.height {
+    at = 4 * index
+    pixel = Pixel {
+      x: surface.left + index % surface.width,
+      y: surface.top + index / surface.width,
+      normal: [surface.normals[at], surface.normals[at + 1], surface.normals[at + 2]],
+      green: surface.green,
     }
+
+    for channel in 0..3 {
+      frame.push(lit(surface.colors[at + channel], channel, pixel, lights, style))
+    }
+
+    frame.push(surface.colors[at + 3])
   }
 
   frame
