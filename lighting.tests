@@ -1,4 +1,3 @@
-import arrays
 import random
 import ./compare/scenes { Scene, any_scene }
 
@@ -102,7 +101,7 @@ test "an unlit character is as bright as the background, whatever it wears" (pai
 test "green light looks brighter than red, and red than blue" {
   (color, expected) = each(([255, 0, 0], 76), ([0, 255, 0], 150), ([0, 0, 255], 29))
   normals = flat_normals(1)
-  sun = Light.sun(0.0, 90.0, arrays.map(color, part => u8(part)))
+  sun = Light.sun(0.0, 90.0, [u8(color[0]), u8(color[1]), u8(color[2])])
   expect brightness(Surface(1, 1, normals, normals), [sun], dark) == u8(expected)
 }
 

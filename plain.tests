@@ -1,4 +1,3 @@
-import arrays
 import ./lights { Height, Percent, Polish, Radius }
 
 type Offset = Int where -1000 <= it <= 1000
@@ -103,11 +102,13 @@ fn true_normal(color: Color) -> [F64; 3] {
 }
 
 // What a paint program would store for a pixel that leans right and up by these amounts.
-fn normal_color(right: i8, up: i8) -> Color {
-  arrays.map(unit(F64(right), F64(up), 40.0), part => u8(byte_for(part)))
+fn normal_color(right: i8, up: i8) -> Color { color_for(unit(F64(right), F64(up), 40.0)) }
+
+fn color_for(vector: [F64; 3]) -> Color {
+  [byte_for(vector[0]), byte_for(vector[1]), byte_for(vector[2])]
 }
 
-fn byte_for(part: F64) -> Int { ((part + 1.0) * 127.5).round().to_int_clamped(0, 255) }
+fn byte_for(part: F64) -> u8 { u8(((part + 1.0) * 127.5).round().to_int_clamped(0, 255)) }
 
 // The offsets are in thousandths of the radius, so that most pixels are within reach.
 test "a lamp follows Lambert's law to within a step" (
@@ -152,7 +153,7 @@ test "a highlight is where the mirrored ray points at the viewer" (
   ray = toward_sun(F64(from), elevation)
   for miss in 0..30 {
     leaning = unit(ray[0] + F64(miss) / 50.0, -ray[1], ray[2] + 1.0)
-    color = arrays.map(leaning, part => u8(byte_for(part)))
+    color = color_for(leaning)
     normal = true_normal(color)
     mirrored = 2.0 * cosine(ray, normal) * normal[2] - ray[2]
     style = Style { ..dark, shine: 100, polish }

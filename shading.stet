@@ -2,7 +2,6 @@
 //
 // Each light takes a few short passes over the tile. One long pass is slower, since its
 // multiplications all wait for each other.
-import arrays
 import ./lanes { Row, UnsignedRow, corrected, high, length_correction, scale, times }
 import ./lights { Bands, Beam, Lamp, Light, Percent, Polish, Style, Sun, max_distance }
 
@@ -59,7 +58,11 @@ data Axis { offsets: Row, stretches: Row, squared_ratios: UnsignedRow }
 data Tint { power: [u16; 3], half_bands: u16 = 0, band_size: u16 = 0 }
 
 fn Tint.new(light: Light, share: Percent, bands: Bands?) -> Tint {
-  power = arrays.map(light.color, part => u16(16 * Int(part) * light.intensity / 100 * share / 100))
+  var power = [u16(0); 3]
+  for channel, part in light.color {
+    power[channel] = u16(16 * Int(part) * light.intensity / 100 * share / 100)
+  }
+
   count = bands else return Tint { power }
   Tint { power, half_bands: u16(2 * count), band_size: u16(65_535 / count) }
 }

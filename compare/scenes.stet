@@ -1,5 +1,4 @@
 // Random scenes for the tests and for main.stet. They favor the ends of each range.
-import arrays
 import random { Rng }
 import ../lighting { Color, Green, Light, Style, Surface }
 
@@ -64,8 +63,14 @@ fn any_light(edit rng: Rng, near_x: Int, near_y: Int) -> Light {
 fn any_angle(edit rng: Rng) -> F64 { F64(rng.below(48)) * 7.5 }
 
 fn any_style(edit rng: Rng) -> Style {
+  // A bright background would hide the lights.
+  var ambient = any_color(edit rng)
+  for edit part in ambient {
+    if rng.chance(0.7) { part /= 4 }
+  }
+
   Style {
-    ambient: arrays.map(any_color(edit rng), part => if rng.chance(0.7) { part / 4 } else { part }),
+    ambient,
     shine: if rng.chance(0.3) { 0 } else { between(edit rng, 0, 100) },
     polish: between(edit rng, 1, any_of(edit rng, [4, 64])),
     bands: if rng.chance(0.7) { none } else { between(edit rng, 1, any_of(edit rng, [6, 255])) },
