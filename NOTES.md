@@ -13,3 +13,18 @@
 4. The SIMD frame matches the plain integer version byte for byte.
 5. Adding a light never darkens a pixel, however many lights pile up.
 6. A character's brightness agrees with how it's drawn.
+
+## Other rules
+- A pixel exactly on a lamp's rim or a cone's edge is beyond its reach, and so is a cone's own pixel.
+  A radius or a spread of 0 lights nothing.
+- A soft cone comes up to full strength gradually near its tip, over a distance that grows with its
+  height.
+- Light is added to the stored bytes, with no gamma conversion, and each channel stops at 255.
+- The light on a pixel stops adding up at about 16 times full white, so very dark paint can't be
+  driven to white without shine.
+- Banding rounds each light by itself, before its color and intensity are applied. It leaves the
+  background alone, and overlapping lights show overlapping rings.
+- A normal is scaled to length 1, unless it's shorter than about 0.87, when it catches less light.
+  Blue below 128 counts as 128, since no visible pixel faces away from the viewer. A normal map's
+  alpha is ignored.
+- A character's brightness includes the background lighting and banding, but not shine.
