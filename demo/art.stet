@@ -77,3 +77,22 @@ pub fn slime(radius: Int) -> Art {
 
   art
 }
+
+// A rounded figure in a striped coat. About a third of its pixels are transparent.
+pub fn figure(width: Int, height: Int) -> Art {
+  var art = Art { width, height }
+  for row in 0..height {
+    for column in 0..width {
+      x = ((2.0 * F64(column) + 1.0) / F64(width) - 1.0) / 0.85
+      y = 1.0 - (2.0 * F64(row) + 1.0) / F64(height)
+      depth = 1.0 - x * x - y * y
+      if depth <= 0.0 {
+        art.push([0.0, 0.0, 0.0, 0.0], 0.0, 0.0, 1.0)
+      } else {
+        art.push([90.0 + 30.0 * F64(row / 4 % 3), 120.0, 200.0, 255.0], x, y, depth.sqrt())
+      }
+    }
+  }
+
+  art
+}

@@ -1,0 +1,148 @@
+// Plays 600 frames of a busy night level, as a game would, and says where the time went.
+//
+// With the argument `check`, it also hashes every byte that it gets, so that two builds can be
+// compared.
+import lighting { Color, Light, Style, Surface }
+import random { Rng }
+import ../demo/art { Art }
+
+const width = 1920
+const height = 1080
+const frame_count = 600
+
+// Something that drifts across the screen, and comes back on the other side.
+data Mover { x: Int, y: Int, right: Int, down: Int }
+
+data Spark { mover: Mover, radius: Int, height: Int, color: Color }
+data Character { mover: Mover, sprite: Art }
+
+fn Mover.new(edit rng: Rng) -> Mover {
+  Mover {
+    x: rng.below(width),
+    y: rng.below(height),
+    right: between(edit rng, -4, 4),
+    down: between(edit rng, -4, 4),
+  }
+}
+
+fn Mover.place(self, tick: Int, camera: (Int, Int)) -> (Int, Int) {
+  (
+    camera.0 + (@x + @right * tick).floor_mod(width),
+    camera.1 + (@y + @down * tick).floor_mod(height),
+  )
+}
+
+fn between(edit rng: Rng, low: Int, high: Int) -> Int { low + rng.below(high - low + 1) }
+
+fn any_color(edit rng: Rng) -> Color {
+  [u8(between(edit rng, 60, 255)), u8(between(edit rng, 60, 255)), u8(between(edit rng, 60, 255))]
+}
+
+// The lights that stay put, on a level that's three screens wide and three high.
+fn fixed_lights(edit rng: Rng) -> List<Light> {
+  var lights: List<Light> = [Light.sun(225.0, 35.0, color: [150, 170, 255], intensity: 12)]
+  for _ in 0..240 {
+    (x, y) = (rng.below(3 * width), rng.below(3 * height))
+    (radius, above) = (between(edit rng, 100, 400), between(edit rng, 24, 96))
+    lights.push(Light.lamp(x, y, radius, above, any_color(edit rng), between(edit rng, 60, 160)))
+  }
+
+  for _ in 0..60 {
+    (x, y) = (rng.below(3 * width), rng.below(3 * height))
+    (radius, above) = (between(edit rng, 300, 900), between(edit rng, 24, 96))
+    (aim, spread) = (360.0 * rng.float(), 30.0 + 50.0 * rng.float())
+    softness = between(edit rng, 30, 80)
+    lights.push(Light.cone(x, y, radius, aim, spread, softness, above, any_color(edit rng), 150))
+  }
+
+  lights
+}
+
+fn any_spark(edit rng: Rng) -> Spark {
+  Spark {
+    mover: Mover(edit rng),
+    radius: between(edit rng, 8, 40),
+    height: between(edit rng, 8, 32),
+    color: [255, u8(between(edit rng, 120, 220)), u8(between(edit rng, 20, 90))],
+  }
+}
+
+fn any_character(edit rng: Rng) -> Character {
+  sprite = art.figure(between(edit rng, 44, 52), between(edit rng, 60, 68))
+  Character { mover: Mover(edit rng), sprite }
+}
+
+// A screen of the demo's wall. Painting it is slow, so one patch is repeated.
+fn brickwork() -> Art {
+  patch = art.wall(320, 180)
+  var screen = Art { width, height }
+  screen.colors.reserve(4 * width * height)
+  screen.normals.reserve(4 * width * height)
+  for y in 0..height {
+    start = 4 * patch.width * (y % patch.height)
+    for _ in 0..width / patch.width {
+      screen.colors.extend(patch.colors[start..][..4 * patch.width])
+      screen.normals.extend(patch.normals[start..][..4 * patch.width])
+    }
+  }
+
+  screen
+}
+
+fn mix(edit hash: u64, bytes: [u8]) {
+  for at in 0..bytes.size by 4 { hash = (hash ^ bytes.load_le32(at)) *% 0x100_0000_01b3 }
+}
+
+fn report(name: Str, total: Duration) {
+  each_frame = total.float_seconds() * 1000.0 / F64(frame_count)
+  Console.print("{name.pad_end(20)}{each_frame.to_fixed(2).pad_start(6)} ms a frame")
+}
+
+fn main() {
+  is_checking = Env.args().size > 0
+  var rng = random.new(1)
+  wall = brickwork()
+  var lights = fixed_lights(edit rng)
+  fixed_count = lights.size
+  sparks = List.filled_by(1500, _ => any_spark(edit rng))
+  characters = List.filled_by(200, _ => any_character(edit rng))
+
+  var frame = List.filled(wall.colors.size, u8(0)), hash = u64(0)
+  var on_screen = 0s, on_sprites = 0s, on_brightness = 0s
+  start = Clock.monotonic()
+  for tick in 0..frame_count {
+    camera = (2 * width * tick / frame_count, 2 * height * tick / frame_count)
+    style = Style { ambient: [20, 24, 40], shine: 30, bands: if tick % 4 == 3 { 4 } else { none } }
+    lights.truncate(fixed_count)
+    for spark in sparks {
+      (x, y) = spark.mover.place(tick, camera)
+      lights.push(Light.lamp(x, y, spark.radius, spark.height, spark.color, 120))
+    }
+
+    before_screen = Clock.monotonic()
+    screen = Surface(width, height, wall.colors, wall.normals, camera.0, camera.1)
+    lighting.render_into(edit frame, screen, lights, style)
+    on_screen += Clock.monotonic() - before_screen
+    if is_checking { mix(edit hash, frame) }
+
+    for character in characters {
+      (x, y) = character.mover.place(tick, camera)
+      sprite = character.sprite
+      surface = Surface(sprite.width, sprite.height, sprite.colors, sprite.normals, x, y)
+      before_sprite = Clock.monotonic()
+      lit = lighting.render(surface, lights, style)
+      before_brightness = Clock.monotonic()
+      level = lighting.brightness(surface, lights, style) else panic("a figure is transparent")
+      on_brightness += Clock.monotonic() - before_brightness
+      on_sprites += before_brightness - before_sprite
+      mix(edit hash, [level, lit[0], lit[lit.size / 2], frame[4 * width * (y - camera.1)]])
+      if is_checking { mix(edit hash, lit) }
+    }
+  }
+
+  report("the screen", on_screen)
+  report("200 sprites", on_sprites)
+  report("their brightness", on_brightness)
+  report("all of it", Clock.monotonic() - start)
+  Console.print("hash {hash.hex(16)}")
+}
