@@ -2,6 +2,7 @@
 // the lights that reach it.
 import ./lanes { Row, UnsignedRow, corrected, length_correction, scale }
 import ./lights { Color, Light, Style }
+import ./search
 import ./shading { Strip, Tile, Vectors, no_light, tile_height, tile_width }
 import ./surface { Green, Surface }
 import ./tiles { Area }
@@ -18,8 +19,9 @@ pub fn render_into(edit frame: [u8], surface: Surface, lights: [Light], style: S
   require frame.size == surface.colors.size
 
   if frame.is_empty() { return }
+  nearby = search.lights_reaching(tiles.area_of(surface), lights)
   frame.parallel_chunks(4 * surface.width * tile_height, (start, edit band) => {
-    render_band(edit band, start, surface, lights, style)
+    render_band(edit band, start, surface, nearby, style)
   })
 }
 
@@ -36,7 +38,7 @@ fn render_band(edit band: [u8], start: Size, surface: Surface, lights: [Light], 
     bottom: top + rows - 1,
   }
 
-  band_lights = tiles.lights_reaching(whole, lights)
+  band_lights = search.lights_reaching(whole, lights)
 
   var tile = Tile { top }
   for column in 0..surface.width by tile_width {
@@ -47,8 +49,7 @@ fn render_band(edit band: [u8], start: Size, surface: Surface, lights: [Light], 
 
     // A tile that no light reaches never reads its normals.
     var is_lit = false
-    for light in band_lights {
-      if not tiles.may_reach(light, area) { continue }
+    for light in search.lights_reaching(area, band_lights) {
       if not is_lit { start_tile(edit tile, normals, window, surface.green) }
       is_lit = true
       tile.add(light, style)

@@ -43,11 +43,49 @@ pub data Lamp { x: Coordinate, y: Coordinate, radius: Radius, height: Height, be
 // A unit vector that points at the sun. z is toward the viewer.
 pub data Sun { x: Component, y: Component, z: Component }
 pub type Source = lamp(Lamp) | sun(Sun)
-pub type Light { internal source: Source, internal color: Color, internal intensity: Intensity }
+
+// Every call reads the caller's whole list to find the few lights that matter, so a light is packed
+// into 32 bytes. `source` unpacks it.
+pub type Light {
+  // x, y, radius and height, as an array so that one vector load gets all four.
+  internal place: [i32; 4],
+  internal kind: Kind,
+  internal color: Color,
+  internal intensity: u16 where it <= 1600,
+  internal gain: u16 where 1 <= it <= 4096,
+
+  // A cone's two edges, or the sun's x, y and z.
+  internal components: [PackedComponent; 4],
+}
+  where if kind is :sun { place[2] == sun_radius } else { 0 <= place[2] <= max_distance },
+    1 <= place[3] <= max_distance
+
+pub type Kind = lamp | cone | sun
+type PackedComponent = i16 where it >= -32_767
+
+// With this radius, the search for nearby lights always finds the sun.
+const sun_radius = 0x7fff_ffff
+
+internal fn Light.source(self) -> Source {
+  if @kind is :sun {
+    return :sun(Sun { x: @components[0], y: @components[1], z: @components[2] })
+  }
+
+  beam: Beam? = if @kind is :cone { @beam() } else { none }
+  :lamp(Lamp { x: @place[0], y: @place[1], radius: @place[2], height: @place[3], beam })
+}
+
+internal fn Light.beam(self) -> Beam {
+  Beam {
+    first: Edge { x: @components[0], y: @components[1] },
+    second: Edge { x: @components[2], y: @components[3] },
+    gain: @gain,
+  }
+}
 
 // What it means for a light to reach a pixel, in exact geometry. The rim and the edges are outside.
 internal spec fn reaches(light: Light, x: Int, y: Int) -> Bool {
-  match light.source {
+  match light.source() {
     :lamp(lamp) => is_in_circle(lamp.x - x, lamp.y - y, lamp.radius) and is_in_beam(lamp, x, y)
     :sun(_) => true
   }
@@ -95,7 +133,14 @@ pub fn Light.lamp(
   color: Color = white,
   intensity: Intensity = 100,
 ) -> Light {
-  Light { source: :lamp(Lamp { x, y, radius, height }), color, intensity }
+  Light {
+    place: [i32(x), i32(y), i32(radius), i32(height)],
+    kind: :lamp,
+    color,
+    intensity: u16(intensity),
+    gain: 1,
+    components: [0; 4],
+  }
 }
 
 // A lamp that only shines toward `aim`, like a flashlight. `softness` is how far the fade at each
@@ -111,8 +156,13 @@ pub fn Light.cone(
   color: Color = white,
   intensity: Intensity = 100,
 ) -> Light {
-  lamp = Lamp { x, y, radius, height, beam: Beam(aim, spread, softness) }
-  Light { source: :lamp(lamp), color, intensity }
+  Beam { first, second, gain } = Beam(aim, spread, softness)
+  Light {
+    ..Light.lamp(x, y, radius, height, color, intensity),
+    kind: :cone,
+    gain: u16(gain),
+    components: [i16(first.x), i16(first.y), i16(second.x), i16(second.y)],
+  }
 }
 
 // Light that reaches every pixel with the same strength, and from the same side.
@@ -123,13 +173,15 @@ pub fn Light.sun(
   intensity: Intensity = 100,
 ) -> Light {
   (around, up) = (from.floor_mod(360.0).to_radians(), elevation.to_radians())
-  sun = Sun {
-    x: component(around.cos() * up.cos()),
-    y: component(around.sin() * up.cos()),
-    z: component(up.sin()),
+  (x, y) = (component(around.cos() * up.cos()), component(around.sin() * up.cos()))
+  Light {
+    place: [0, 0, sun_radius, 1],
+    kind: :sun,
+    color,
+    intensity: u16(intensity),
+    gain: 1,
+    components: [i16(x), i16(y), i16(component(up.sin())), 0],
   }
-
-  Light { source: :sun(sun), color, intensity }
 }
 
 fn Beam.new(aim: Degrees, spread: Spread, softness: Percent) -> Beam {

@@ -100,7 +100,7 @@ fn power(light: Light, channel: Channel) -> Fraction {
 fn arriving(light: Light, pixel: Pixel) -> Fraction {
   claim if not reaches(light, pixel.x, pixel.y) { result == 0 }
 
-  match light.source {
+  match light.source() {
     :lamp(lamp) => {
       faded = falloff(lamp.x - pixel.x, lamp.y - pixel.y, lamp.radius)
       beam = lamp.beam else return faded
@@ -156,7 +156,7 @@ fn squared_ratio(distance: Int, radius: Radius) -> Fraction {
 
 // A vector in Q15 that points at the light. Its squared length is from 3/4 to 3.
 fn direction_to(light: Light, pixel: Pixel) -> Vector {
-  match light.source {
+  match light.source() {
     :lamp(lamp) => direction_to_lamp(lamp, pixel)
     :sun(sun) => Vector { x: sun.x, y: sun.y, z: sun.z }
   }

@@ -69,7 +69,7 @@ fn Tint.new(light: Light, share: Percent, bands: Bands?) -> Tint {
 
 // The light must be one that may reach the tile.
 pub fn Tile.add(edit self, light: Light, style: Style) {
-  rows = match light.source {
+  rows = match light.source() {
     :lamp(lamp) => {
       reached = trace_lamp(edit self, lamp)
       if lamp.beam is some(beam) { narrow_to_beam(edit self, reached, beam) }

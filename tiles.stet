@@ -1,11 +1,20 @@
 // Works out which lights reach a part of the screen.
 import ./lights { Edge, Lamp, Light, is_in_circle, is_inside, reaches }
-import ./surface { Position }
+import ./surface { Position, Surface }
 
 // A rectangle of pixels in the world, which includes all four of its edges.
 pub data Area { left: Position, top: Position, right: Position, bottom: Position }
 
 pub spec fn Area.has(self, x: Int, y: Int) -> Bool { @left <= x <= @right and @top <= y <= @bottom }
+
+pub fn area_of(surface: Surface) -> Area {
+  Area {
+    left: surface.left,
+    top: surface.top,
+    right: surface.left + surface.width - 1,
+    bottom: surface.top + surface.height - 1,
+  }
+}
 
 pub fn lights_reaching(area: Area, lights: [Light]) -> List<Light> {
   lights.filter(light => may_reach(light, area))
@@ -18,7 +27,7 @@ pub fn may_reach(light: Light, area: Area) -> Bool {
     if area.has(x, y) and reaches(light, x, y) { result }
   }
 
-  match light.source {
+  match light.source() {
     :lamp(lamp) => {
       if not is_within_radius(lamp, area) { return false }
       beam = lamp.beam else return true
