@@ -23,7 +23,11 @@ pub inline fn scale(a: u16, b: u16) -> u16 { u16((u32(a) * u32(b)) >> 16) }
 pub inline fn length_correction(x: i16, y: i16, z: i16) -> i16 {
   // The squared length is up to 3 in Q14, so it only fits once the middle of its range is taken
   // off.
-  t = max(high(x, x) -% 30_720 +% high(y, y) +% high(z, z), 12_288 - 30_720)
+  correction_for(max(high(x, x) -% 30_720 +% high(y, y) +% high(z, z), 12_288 - 30_720))
+}
+
+// The same, from a squared length in Q14 that's at least 3/4, less 30,720.
+pub inline fn correction_for(t: i16) -> i16 {
   upper = times(times(times(-15_198, t) +% 14_338, t) -% 7802, t) +% 9415
   times(times(upper, t) -% 12_816, t) -% 8823
 }

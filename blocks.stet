@@ -1,0 +1,101 @@
+// The fast version's geometry. A vector holds a block of 8 by 4 pixels, row by row, which wastes
+// far fewer lanes on a small light or a sprite than a long row would. A tile is 8 by 8 blocks.
+import masks
+import ./lanes { UnsignedRow }
+
+pub const block_width = 8
+pub const block_height = 4
+pub const tile_columns = 8
+pub const tile_rows = 8
+pub const tile_blocks = tile_columns * tile_rows
+pub const tile_width = tile_columns * block_width
+pub const tile_height = tile_rows * block_height
+
+// The bytes in one row of a block.
+pub const line_size = 4 * block_width
+
+// A tile's blocks are numbered row by row.
+pub type Index = Int where 0 <= it < tile_blocks
+
+// Some of a tile's blocks, with a bit for each.
+pub type Selection = u64
+
+// The blocks that cover the top left corner of a tile, when it's cut down to this many pixels.
+pub fn covering(width: Int, height: Int) -> Selection {
+  require 1 <= width <= tile_width, 1 <= height <= tile_height
+
+  first_row = (u64(1) << width.ceil_div(block_width)) - 1
+  rows = height.ceil_div(block_height)
+  (first_row *% 0x0101_0101_0101_0101) >> (tile_blocks - tile_columns * rows)
+}
+
+pub inline fn each_of(selection: Selection, visit: fn(Index)) {
+  var left = selection
+  while left != 0 {
+    visit(masks.first_set_bit(left) & (tile_blocks - 1))
+    left = masks.clear_first_set_bit(left)
+  }
+}
+
+// A block's pixels, as the two halves of their four bytes.
+pub data Pixels { red_green: UnsignedRow, blue_alpha: UnsignedRow }
+
+// Reads the block that starts at byte `at`. A block that sticks out of the picture gets the start
+// of the next row there, or zeros at the very end, and the caller has to ignore those lanes.
+pub inline fn load(bytes: [u8], at: Size, stride: Size) -> Pixels {
+  if at + (block_height - 1) * stride + line_size <= bytes.size {
+    return load_whole(bytes, at, stride)
+  }
+
+  var padded = [u8(0); block_height * line_size]
+  for row in 0..block_height {
+    start = min(at + row * stride, bytes.size)
+    size = min(bytes.size - start, line_size)
+    padded[row * line_size..][..size].copy_from(bytes[start..][..size])
+  }
+
+  load_whole(padded, 0, line_size)
+}
+
+inline fn load_whole(bytes: [u8], at: Size, stride: Size) -> Pixels {
+  var halves = [u16(0); 2 * lanes.count]
+  for row in 0..block_height {
+    line = bytes[at + row * stride..][..line_size]
+    for k in 0..16 { halves[16 * row + k] = line.load_le16(2 * k) }
+  }
+
+  var pixels = Pixels { red_green: [0; lanes.count], blue_alpha: [0; lanes.count] }
+  for k in 0..lanes.count {
+    pixels.red_green[k] = halves[2 * k]
+    pixels.blue_alpha[k] = halves[2 * k + 1]
+  }
+
+  pixels
+}
+
+// Writes the block that starts at byte `at`, or the first `size` bytes of the rows that are there.
+pub inline fn store(edit bytes: [u8], at: Size, stride: Size, size: Size, pixels: Pixels) {
+  require size <= line_size
+
+  var halves = [u16(0); 2 * lanes.count]
+  for k in 0..lanes.count {
+    halves[2 * k] = pixels.red_green[k]
+    halves[2 * k + 1] = pixels.blue_alpha[k]
+  }
+
+  if size == line_size and at + (block_height - 1) * stride + line_size <= bytes.size {
+    for row in 0..block_height {
+      edit line = bytes[at + row * stride..][..line_size]
+      for k in 0..16 { line.store_le16(2 * k, halves[16 * row + k]) }
+    }
+  } else {
+    for row in 0..block_height {
+      start = at + row * stride
+      if start < bytes.size {
+        var line = [u8(0); line_size]
+        for k in 0..16 { line.store_le16(2 * k, halves[16 * row + k]) }
+        bytes[start..][..size].copy_from(line[..size])
+      }
+    }
+  }
+}

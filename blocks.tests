@@ -1,0 +1,27 @@
+test "the blocks that cover a corner are those with a pixel in it" {
+  for width in 1..=tile_width {
+    for height in 1..=tile_height {
+      selection = covering(width, height)
+      for index in 0..tile_blocks {
+        (x, y) = (index % tile_columns * block_width, index / tile_columns * block_height)
+        expect ((selection >> index) & 1 == 1) == (x < width and y < height)
+      }
+    }
+  }
+}
+
+test "copying a picture block by block writes each pixel, and in any order" {
+  (width, height) = (each(1, 7, 8, 9, 20), each(1, 3, 4, 5, 8))
+  stride = 4 * width
+  picture = List.filled_by(stride * height, at => u8(at % 251))
+  var copied = List.filled(picture.size, u8(255))
+  for row in reverse 0..height.ceil_div(block_height) {
+    for column in 0..width.ceil_div(block_width) {
+      at = row * block_height * stride + column * line_size
+      size = min(stride - column * line_size, line_size)
+      store(edit copied, at, stride, size, load(picture, at, stride))
+    }
+  }
+
+  expect copied == picture
+}
