@@ -1,12 +1,11 @@
 // The fast version's geometry. A vector holds a block of 8 by 4 pixels, row by row, which wastes
-// far fewer lanes on a small light or a sprite than a long row would. A tile is 8 by 8 blocks.
-import masks
+// far fewer lanes on a small light or a sprite than a long row would. A tile is 8 by 4 blocks.
 import ./lanes { UnsignedRow }
 
 pub const block_width = 8
 pub const block_height = 4
 pub const tile_columns = 8
-pub const tile_rows = 8
+pub const tile_rows = 4
 pub const tile_blocks = tile_columns * tile_rows
 pub const tile_width = tile_columns * block_width
 pub const tile_height = tile_rows * block_height
@@ -18,23 +17,43 @@ pub const line_size = 4 * block_width
 pub type Index = Int where 0 <= it < tile_blocks
 
 // Some of a tile's blocks, with a bit for each.
-pub type Selection = u64
+pub type Selection = u32
 
 // The blocks that cover the top left corner of a tile, when it's cut down to this many pixels.
 pub fn covering(width: Int, height: Int) -> Selection {
   require 1 <= width <= tile_width, 1 <= height <= tile_height
 
-  first_row = (u64(1) << width.ceil_div(block_width)) - 1
-  rows = height.ceil_div(block_height)
-  (first_row *% 0x0101_0101_0101_0101) >> (tile_blocks - tile_columns * rows)
+  first_row = (u32(1) << width.ceil_div(block_width)) - 1
+  (first_row * 0x0101_0101) >> (tile_blocks - tile_columns * height.ceil_div(block_height))
 }
 
 pub inline fn each_of(selection: Selection, visit: fn(Index)) {
   var left = selection
   while left != 0 {
-    visit(masks.first_set_bit(left) & (tile_blocks - 1))
-    left = masks.clear_first_set_bit(left)
+    visit(left.trailing_zeros())
+    left &= left - 1
   }
+}
+
+// Like `each_of`, for work that's one long chain of multiplications. The processor can't look far
+// enough ahead to overlap two such chains, so each block is started before the last is finished.
+pub inline fn each_overlapped<T: Plain>(
+  selection: Selection,
+  start: fn(Index) -> T,
+  finish: fn(Index, T),
+) {
+  if selection == 0 { return }
+  var index: Index = selection.trailing_zeros()
+  var started = start(index), left = selection & (selection - 1)
+  while left != 0 {
+    next: Index = left.trailing_zeros()
+    next_started = start(next)
+    finish(index, started)
+    (index, started) = (next, next_started)
+    left &= left - 1
+  }
+
+  finish(index, started)
 }
 
 // A block's pixels, as the two halves of their four bytes.

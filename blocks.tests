@@ -10,6 +10,16 @@ test "the blocks that cover a corner are those with a pixel in it" {
   }
 }
 
+test "overlapped work finishes each selected block once, with what it started" (selection: u32) {
+  var finished = List<(Int, Int)>(), expected = List<(Int, Int)>()
+  each_overlapped(selection, index => 10 * index, (index, begun) => finished.push((index, begun)))
+  for index in 0..tile_blocks {
+    if (selection >> index) & 1 == 1 { expected.push((index, 10 * index)) }
+  }
+
+  expect finished == expected
+}
+
 test "copying a picture block by block writes each pixel, and in any order" {
   (width, height) = (each(1, 7, 8, 9, 20), each(1, 3, 4, 5, 8))
   stride = 4 * width

@@ -20,13 +20,7 @@ pub fn render_into(edit frame: [u8], surface: Surface, lights: [Light], style: S
   if frame.is_empty() { return }
   nearby = search.lights_reaching(tiles.area_of(surface), lights)
   look = Look(style)
-  rows = if surface.height >= 4 * tile_height {
-    tile_height
-  } else {
-    surface.height.ceil_div(16) * 4
-  }
-
-  frame.parallel_chunks(4 * surface.width * rows, (start, edit band) => {
+  frame.parallel_chunks(4 * surface.width * tile_height, (start, edit band) => {
     render_band(edit band, start, surface, nearby, look, style.ambient)
   })
 }
@@ -63,7 +57,7 @@ simd fn render_band(
 
     // A tile that no light reaches never reads its normals.
     if not tile_lights.is_empty() { load_normals(edit tile, normals, window, surface.green) }
-    for light in tile_lights { tile.add(light, spot, look) }
+    tile.add(tile_lights, spot, look)
     paint_tile(edit band, colors, window, edit tile, ambient)
   }
 }
@@ -126,8 +120,13 @@ simd fn paint_tile(edit band: [u8], colors: [u8], window: Window, edit tile: Til
         pixels.blue_alpha[k] = blue | (pixels.blue_alpha[k] & 0xff00)
       }
 
-      block.matte = [[0; lanes.count]; 3]
-      block.gloss = [[0; lanes.count]; 3]
+      for channel in 0..3 {
+        for k in 0..lanes.count {
+          block.matte[channel][k] = 0
+          block.gloss[channel][k] = 0
+        }
+      }
+
       size = min(window.stride - window.start - column * line_size, line_size)
       blocks.store(edit band, at, window.stride, size, pixels)
     }

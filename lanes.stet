@@ -8,6 +8,7 @@ pub const count = 32
 
 pub type Row = [i16; count]
 pub type UnsignedRow = [u16; count]
+pub data Vectors { x: Row = [0; count], y: Row = [0; count], z: Row = [0; count] }
 
 // Multiplies by a number in Q15, and rounds to the nearest.
 pub inline fn times(a: i16, b: i16) -> i16 { i16.wrap((i32(a) * i32(b) + 16_384) >> 15) }

@@ -1,13 +1,9 @@
 // Adds up the light on one tile, a block at a time. plain.stet explains the formulas.
 import masks
-import ./blocks {
-  Index, Selection, block_height, block_width, tile_blocks, tile_columns, tile_height, tile_rows,
-  tile_width,
-}
-import ./lanes { Row, UnsignedRow, corrected, high, length_correction, scale, times }
-import ./lights { Light, Style, max_distance }
-
-pub data Vectors { x: Row = [0; lanes.count], y: Row = [0; lanes.count], z: Row = [0; lanes.count] }
+import ./blocks { Index, Selection, tile_blocks }
+import ./lamps { Axes, Lamp, Rays }
+import ./lanes { Row, UnsignedRow, Vectors, corrected, length_correction, scale, times }
+import ./lights { Light, Style }
 
 // Red, green and blue light, in sixteenths of a step of color. Adding stops at the lane's limit,
 // which gives the same total in any order, since no light is negative.
@@ -20,18 +16,30 @@ pub data Block {
   gloss: Totals = [[0; lanes.count]; 3],
 }
 
-// What a lamp's formulas need to know about 32 columns or rows.
-data Axis {
-  offsets: Row = [0; lanes.count],
-  stretches: Row = [0; lanes.count],
-  squared_ratios: UnsignedRow = [0; lanes.count],
-}
+// A highlight that one light makes in one block. `mirrored` is the z of each mirrored ray.
+data Glint { mirrored: Row = [0; lanes.count], arriving: UnsignedRow = [0; lanes.count] }
+
+// Most blocks get no highlight from a light, but a branch on that would often be mispredicted. So
+// every block's glint is written to the end of a queue, and the queue only grows if it shows.
+const queue_size = tile_blocks + 16
 
 // A tile is small enough to stay in the first-level cache while all of its lights are added.
-pub type Tile { pub blocks: [Block; tile_blocks], columns: [Axis; 2], rows: [Axis; tile_rows] }
+pub type Tile {
+  pub blocks: [Block; tile_blocks],
+  glints: [Glint; queue_size],
+
+  // For each glint, its block's index and then its red, green and blue, in 16 bits each.
+  glint_tags: [u64; queue_size],
+  glint_count: Size,
+}
 
 pub inline fn Tile.new() -> Tile {
-  Tile { blocks: [Block {}; tile_blocks], columns: [Axis {}; 2], rows: [Axis {}; tile_rows] }
+  Tile {
+    blocks: [Block {}; tile_blocks],
+    glints: [Glint {}; queue_size],
+    glint_tags: [0; queue_size],
+    glint_count: 0,
+  }
 }
 
 // Where a tile is in the world, and which of its blocks are wanted.
@@ -60,70 +68,37 @@ pub fn Look.new(style: Style) -> Look {
   }
 }
 
-// A light's red, green and blue at full strength.
-data Tint { matte: [u16; 3], gloss: [u16; 3] }
+// A light's red, green and blue at full strength. Its highlights' are packed as in a glint's tag.
+data Tint { matte: [u16; 3], gloss: u64 }
 
 inline fn Tint.new(light: Light, look: Look) -> Tint {
-  var tint = Tint { matte: [0; 3], gloss: [0; 3] }
+  var tint = Tint { matte: [0; 3], gloss: 0 }
   for channel in 0..3 {
     power = 16 * u32(light.color[channel]) * u32(light.intensity) / 100
-    tint.matte[channel] = u16.wrap(power)
-    tint.gloss[channel] = u16.wrap(power *% look.shine / 100)
+    tint.matte[channel] = u16(power)
+    tint.gloss |= u64(power * look.shine / 100) << (16 * channel + 16)
   }
 
   tint
 }
 
-// Where one light is, as each pixel of a block sees it, and how much of it gets that far.
-data Rays {
-  direction: Vectors = Vectors {},
-  correction: Row = [0; lanes.count],
-  arriving: UnsignedRow = [0; lanes.count],
-}
+// Adds lights, each of which must be one that may reach the tile.
+pub simd fn Tile.add(edit self, lights: [Light], spot: Spot, look: Look) {
+  var axes = Axes()
+  for light in lights {
+    if light.kind is :sun {
+      @add_sun(light, spot, look)
+    } else {
+      @add_lamp(edit axes, light, spot, look)
+    }
 
-// The furthest that a pixel can be from a lamp, along one axis, if the lamp reaches its tile.
-const max_offset = max_distance + tile_width
-
-// For each offset from -max_offset up, the most that it can be multiplied by and still fit in a
-// lane. A tile's columns are neighbors here, so a load stands in for 32 divisions.
-const stretches: List<i16> =
-  List.filled_by(2 * max_offset + 1, i => { i16(32_767 / max((i - max_offset).abs(), 1)) })
-
-// A lamp, as one tile sees it. x and y are how far it is past the tile's first column and row.
-data Lamp {
-  x: i16,
-  y: i16,
-  radius: u16,
-  height: i16,
-  height_stretch: i16,
-  step_high: u16,
-  step_low: u16,
-}
-
-inline fn Lamp.new(light: Light, spot: Spot) -> Lamp {
-  // distance * step >> 16 is done in halves, so that it stays in 16-bit lanes.
-  step = 0xffff_ffff / u32(light.place[2])
-  Lamp {
-    x: i16(light.place[0] - spot.left),
-    y: i16(light.place[1] - spot.top),
-    radius: u16(light.place[2]),
-    height: i16(light.place[3]),
-    height_stretch: stretches[max_offset + Int(light.place[3])],
-    step_high: u16(step >> 16),
-    step_low: u16.wrap(step),
+    if @glint_count > queue_size - tile_blocks { @add_glints(look) }
   }
+
+  @add_glints(look)
 }
 
-// The light must be one that may reach the tile.
-pub inline fn Tile.add(edit self, light: Light, spot: Spot, look: Look) {
-  if light.kind is :sun {
-    add_sun(edit self, light, spot, look)
-  } else {
-    add_lamp(edit self, light, spot, look)
-  }
-}
-
-simd fn add_sun(edit tile: Tile, light: Light, spot: Spot, look: Look) {
+inline fn Tile.add_sun(edit self, light: Light, spot: Spot, look: Look) {
   (x, y, z) = (light.components[0], light.components[1], light.components[2])
   rays = Rays {
     direction: Vectors { x: [x; lanes.count], y: [y; lanes.count], z: [z; lanes.count] },
@@ -132,168 +107,74 @@ simd fn add_sun(edit tile: Tile, light: Light, spot: Spot, look: Look) {
   }
 
   tint = Tint(light, look)
-  blocks.each_of(spot.wanted, index => shade(edit tile.blocks[index], rays, tint, look))
+  blocks.each_of(spot.wanted, index => @shade(index, rays, tint, look))
 }
 
-simd fn add_lamp(edit tile: Tile, light: Light, spot: Spot, look: Look) {
-  lamp = Lamp(light, spot)
-  var reached = spot.wanted & within_radius(lamp, look)
-  if light.kind is :cone {
-    reached &= partly_inside(lamp, light.components[0], light.components[1])
-    reached &= partly_inside(lamp, light.components[2], light.components[3])
-  }
-
-  tile.columns[0] = axis(lamp.x, lamp)
-  tile.columns[1] = axis(lamp.x -% lanes.count, lamp)
-  down = axis(lamp.y, lamp)
-  for row in 0..tile_rows {
-    for k in 0..lanes.count {
-      from = block_height * row + k / block_width
-      tile.rows[row].offsets[k] = down.offsets[from]
-      tile.rows[row].stretches[k] = down.stretches[from]
-      tile.rows[row].squared_ratios[k] = ~down.squared_ratios[from]
-    }
-  }
-
+inline fn Tile.add_lamp(edit self, edit axes: Axes, light: Light, spot: Spot, look: Look) {
+  lamp = Lamp(light, spot.left, spot.top)
+  var reached = spot.wanted & lamp.blocks_within(look.faintest)
+  axes.set(lamp)
   tint = Tint(light, look)
   if light.kind is :cone {
-    blocks.each_of(reached, index => {
-      var rays = trace_lamp(tile, index, lamp)
-      narrow_to_beam(edit rays, light)
-      shade(edit tile.blocks[index], rays, tint, look)
-    })
+    reached &= lamp.blocks_inside(light.components[0], light.components[1])
+    reached &= lamp.blocks_inside(light.components[2], light.components[3])
+    blocks.each_overlapped(
+      reached,
+      index => {
+        var rays = axes.rays(index, lamp)
+        rays.narrow_to_beam(light)
+        rays
+      },
+      (index, rays) => @shade(index, rays, tint, look),
+    )
   } else {
-    blocks.each_of(reached, index => {
-      rays = trace_lamp(tile, index, lamp)
-      shade(edit tile.blocks[index], rays, tint, look)
-    })
+    blocks.each_overlapped(
+      reached,
+      index => axes.rays(index, lamp),
+      (index, rays) => @shade(index, rays, tint, look),
+    )
   }
 }
 
-// Where each block is in its tile.
-const block_lefts: [i16; tile_blocks] = corners(block_width, 0)
-const block_tops: [i16; tile_blocks] = corners(0, block_height)
-
-fn corners(per_column: Int, per_row: Int) -> [i16; tile_blocks] {
-  var out = [i16(0); tile_blocks]
-  for index in 0..tile_blocks {
-    out[index] = i16(index % tile_columns * per_column + index / tile_columns * per_row)
-  }
-
-  out
-}
-
-// The blocks whose nearest pixel may get enough light to show.
-inline fn within_radius(lamp: Lamp, look: Look) -> Selection {
-  var selection = u64(0)
-  for half in 0..2 {
-    bits = masks.bitmask_x32(k => {
-      across = gap(lamp.x -% block_lefts[k], block_width)
-      down = gap(lamp.y -% block_tops[32 * half + k], block_height)
-      (x, y) =
-        (min(across, lamp.radius) *% lamp.step_high, min(down, lamp.radius) *% lamp.step_high)
-      (~look.faintest).saturating_sub(scale(x, x)) >= scale(y, y)
-    })
-
-    selection |= u64(bits) <<% (32 * half)
-  }
-
-  selection
-}
-
-// How far a lamp is from a run of pixels, when it's `offset` past the first of them.
-inline fn gap(offset: i16, size: i16) -> u16 {
-  u16.wrap(max(max(0 -% offset, offset -% (size -% 1)), 0))
-}
-
-// The blocks whose deepest corner may be inside an edge.
-inline fn partly_inside(lamp: Lamp, edge_x: i16, edge_y: i16) -> Selection {
-  x = if edge_x > 0 { lamp.x } else { lamp.x -% (block_width - 1) }
-  y = if edge_y > 0 { lamp.y } else { lamp.y -% (block_height - 1) }
-  var selection = u64(0)
-  for half in 0..2 {
-    bits = masks.bitmask_x32(k => {
-      across = x *% 4 -% 4 *% block_lefts[k]
-      down = y *% 4 -% 4 *% block_tops[32 * half + k]
-      high(down, edge_y) > -2 -% high(across, edge_x)
-    })
-
-    selection |= u64(bits) <<% (32 * half)
-  }
-
-  selection
-}
-
-// `offset` is how far the lamp is past the first column or row.
-inline fn axis(offset: i16, lamp: Lamp) -> Axis {
-  nearby = stretches[max_offset - Int(offset)..][..lanes.count]
-  var out = Axis {}
-  for k in 0..lanes.count {
-    out.offsets[k] = offset -% i16(k)
-    out.stretches[k] = min(nearby[k], lamp.height_stretch)
-    distance = min(out.offsets[k].abs(), lamp.radius)
-    ratio = distance *% lamp.step_high +% scale(distance, lamp.step_low)
-    out.squared_ratios[k] = scale(ratio, ratio)
-  }
-
-  out
-}
-
-inline fn trace_lamp(tile: Tile, index: Index, lamp: Lamp) -> Rays {
-  across = tile.columns[index / 4 % 2]
-  first = block_width * (index % 4)
-  down = tile.rows[index / tile_columns]
-  var rays = Rays {}
-  for k in 0..lanes.count {
-    column = first + k % block_width
-    stretch = min(across.stretches[column], down.stretches[k])
-    x = across.offsets[column] *% stretch
-    y = down.offsets[k] *% stretch
-    z = lamp.height *% stretch
-    rays.direction.x[k] = x
-    rays.direction.y[k] = y
-    rays.direction.z[k] = z
-    rays.correction[k] = lanes.correction_for(high(z, z) -% 30_720 +% high(x, x) +% high(y, y))
-    left = down.squared_ratios[k].saturating_sub(across.squared_ratios[column])
-    rays.arriving[k] = scale(left, left)
-  }
-
-  rays
-}
-
-inline fn narrow_to_beam(edit rays: Rays, cone: Light) {
-  edges = cone.components
-  fade_depth = 65_535 / cone.gain
-  for k in 0..lanes.count {
-    (x, y) = (rays.direction.x[k], rays.direction.y[k])
-    first = high(x, edges[0]) +% high(y, edges[1])
-    second = high(x, edges[2]) +% high(y, edges[3])
-    depth = u16.wrap(corrected(max(min(first, second), 0), rays.correction[k]))
-    t = if depth > fade_depth { 65_535 } else { depth *% cone.gain }
-    square = scale(t, t)
-    rays.arriving[k] = scale(rays.arriving[k], square +% (scale(square, ~t) <<% 1))
-  }
-}
-
-inline fn shade(edit block: Block, rays: Rays, tint: Tint, look: Look) {
+inline fn Tile.shade(edit self, index: Index, rays: Rays, tint: Tint, look: Look) {
   var dots: Row = [0; lanes.count], strength: UnsignedRow = [0; lanes.count]
   for k in 0..lanes.count {
-    dots[k] = dot(rays.direction, block.normals, k)
+    dots[k] = dot(rays.direction, @blocks[index].normals, k)
     facing = corrected(dots[k], rays.correction[k])
     strength[k] = scale(u16(facing.clamp(0, 16_383)) << 2, rays.arriving[k])
   }
 
-  accumulate(edit block.matte, strength, tint.matte, look)
-  if look.shine == 0 { return }
-  for k in 0..lanes.count {
-    // The product can wrap, but the difference fits, so it comes out right.
-    product = times(dots[k], block.normals.z[k]) *% 4
-    mirrored = corrected(product -% (rays.direction.z[k] >> 1), rays.correction[k])
-    t = u16.wrap(max(min(mirrored, 16_383), look.rim) -% look.rim) *% look.polish_gain
-    strength[k] = scale(scale(t, t), rays.arriving[k])
+  if look.shine > 0 {
+    var mirrored: Row = [0; lanes.count]
+    for k in 0..lanes.count {
+      // The product can wrap, but the difference fits, so it comes out right.
+      product = times(dots[k], @blocks[index].normals.z[k]) *% 4
+      mirrored[k] = corrected(product -% (rays.direction.z[k] >> 1), rays.correction[k])
+    }
+
+    count = @glint_count
+    @glints[count] = Glint { mirrored, arriving: rays.arriving }
+    @glint_tags[count] = tint.gloss | u64(index)
+    @glint_count = count + Int(masks.bitmask_x32(k => mirrored[k] > look.rim) != 0)
   }
 
-  accumulate(edit block.gloss, strength, tint.gloss, look)
+  accumulate(edit @blocks[index].matte, strength, tint.matte, look)
+}
+
+inline fn Tile.add_glints(edit self, look: Look) {
+  for at in 0..@glint_count {
+    (glint, tag) = (@glints[at], @glint_tags[at])
+    var strength: UnsignedRow = [0; lanes.count]
+    for k in 0..lanes.count {
+      t = u16.wrap(max(min(glint.mirrored[k], 16_383), look.rim) -% look.rim) *% look.polish_gain
+      strength[k] = scale(scale(t, t), glint.arriving[k])
+    }
+
+    power = [u16.wrap(tag >> 16), u16.wrap(tag >> 32), u16.wrap(tag >> 48)]
+    accumulate(edit @blocks[u16.wrap(tag)].gloss, strength, power, look)
+  }
+
+  @glint_count = 0
 }
 
 inline fn dot(a: Vectors, b: Vectors, k: Int) -> i16 {

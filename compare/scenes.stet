@@ -18,7 +18,8 @@ pub fn Scene.surface(self) -> Surface {
   Surface(@width, @height, @colors, @normals, @left, @top, @green)
 }
 
-// A scene of up to two tiles each way, whose last tiles and blocks are usually cut short.
+// A scene of up to two tiles across and three down, whose last tiles and blocks are usually cut
+// short.
 pub fn any_scene(seed: Int) -> Scene {
   var rng = random.new(seed)
   (width, height) = (between(edit rng, 1, 70), between(edit rng, 1, 35))

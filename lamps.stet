@@ -1,0 +1,174 @@
+// Traces a lamp's or a cone's light to the blocks of one tile. plain.stet explains the formulas.
+import masks
+import ./blocks {
+  Index, Selection, block_height, block_width, tile_blocks, tile_columns, tile_rows, tile_width,
+}
+import ./lanes { Row, UnsignedRow, Vectors, corrected, correction_for, high, scale }
+import ./lights { Light, max_distance }
+
+// Where one light is, as each pixel of a block sees it, and how much of it gets that far.
+pub data Rays {
+  direction: Vectors = Vectors {},
+  correction: Row = [0; lanes.count],
+  arriving: UnsignedRow = [0; lanes.count],
+}
+
+// The furthest that a pixel can be from a lamp, along one axis, if the lamp reaches its tile.
+const max_offset = max_distance + tile_width
+
+// For each offset from -max_offset up, the most that it can be multiplied by and still fit in a
+// lane. A tile's columns are neighbors here, so a load stands in for 32 divisions.
+const stretches: List<i16> =
+  List.filled_by(2 * max_offset + 1, i => { i16(32_767 / max((i - max_offset).abs(), 1)) })
+
+// A lamp, as one tile sees it. x and y are how far it is past the tile's first column and row.
+pub type Lamp {
+  x: i16,
+  y: i16,
+  radius: u16,
+  height: i16,
+  height_stretch: i16,
+  step_high: u16,
+  step_low: u16,
+}
+
+// The light must be a lamp or a cone that may reach the tile with this corner.
+pub inline fn Lamp.new(light: Light, left: Int, top: Int) -> Lamp {
+  // distance * step >> 16 is done in halves, so that it stays in 16-bit lanes.
+  step = 0xffff_ffff / u32(light.place[2])
+  Lamp {
+    x: i16(light.place[0] - left),
+    y: i16(light.place[1] - top),
+    radius: u16(light.place[2]),
+    height: i16(light.place[3]),
+    height_stretch: stretches[max_offset + Int(light.place[3])],
+    step_high: u16(step >> 16),
+    step_low: u16.wrap(step),
+  }
+}
+
+// Where each block is in its tile.
+const block_lefts: [i16; tile_blocks] = block_corners(block_width, 0)
+const block_tops: [i16; tile_blocks] = block_corners(0, block_height)
+
+fn block_corners(per_column: Int, per_row: Int) -> [i16; tile_blocks] {
+  var corners = [i16(0); tile_blocks]
+  for index in 0..tile_blocks {
+    corners[index] = i16(index % tile_columns * per_column + index / tile_columns * per_row)
+  }
+
+  corners
+}
+
+// The blocks where 1 - distance² / radius² may be as high as `faintest`, in Q16.
+pub inline fn Lamp.blocks_within(self, faintest: u16) -> Selection {
+  masks.bitmask_x32(k => {
+    x = min(gap(@x -% block_lefts[k], block_width), @radius) *% @step_high
+    y = min(gap(@y -% block_tops[k], block_height), @radius) *% @step_high
+    (~faintest).saturating_sub(scale(x, x)) >= scale(y, y)
+  })
+}
+
+// How far a lamp is from a run of pixels, when it's `offset` past the first of them.
+inline fn gap(offset: i16, size: i16) -> u16 {
+  u16.wrap(max(max(0 -% offset, offset -% (size -% 1)), 0))
+}
+
+// The blocks whose deepest corner may be inside one of a cone's edges.
+pub inline fn Lamp.blocks_inside(self, edge_x: i16, edge_y: i16) -> Selection {
+  x = if edge_x > 0 { @x } else { @x -% (block_width - 1) }
+  y = if edge_y > 0 { @y } else { @y -% (block_height - 1) }
+
+  // Each product is rounded down, so a sum that's just above 0 can come out as -1.
+  masks.bitmask_x32(k => {
+    high((x -% block_lefts[k]) <<% 2, edge_x) +% high((y -% block_tops[k]) <<% 2, edge_y) >= -1
+  })
+}
+
+// What a lamp's formulas need to know about some columns or rows. `falloffs` are distance² /
+// radius² for rows, and 1 less that for columns.
+data Axis<n> {
+  offsets: [i16; n] = [0; n],
+  stretches: [i16; n] = [0; n],
+  falloffs: [u16; n] = [0; n],
+}
+
+const row_lanes = tile_rows * lanes.count
+
+// The parts of a lamp's formulas that depend on just a column or a row. A block's columns are
+// repeated down it as they're loaded, at no cost, but its rows are stored for every lane.
+pub type Axes { columns: Axis<tile_width>, rows: Axis<row_lanes> }
+
+pub inline fn Axes.new() -> Axes { Axes { columns: Axis {}, rows: Axis {} } }
+
+pub inline fn Axes.set(edit self, lamp: Lamp) {
+  for half in 0..2 {
+    across = lamp.axis(lamp.x -% i16(lanes.count * half))
+    for k in 0..lanes.count {
+      @columns.offsets[lanes.count * half + k] = across.offsets[k]
+      @columns.stretches[lanes.count * half + k] = across.stretches[k]
+      @columns.falloffs[lanes.count * half + k] = ~across.falloffs[k]
+    }
+  }
+
+  down = lamp.axis(lamp.y)
+  for row in 0..tile_rows {
+    for k in 0..lanes.count {
+      from = block_height * row + k / block_width
+      @rows.offsets[lanes.count * row + k] = down.offsets[from]
+      @rows.stretches[lanes.count * row + k] = down.stretches[from]
+      @rows.falloffs[lanes.count * row + k] = down.falloffs[from]
+    }
+  }
+}
+
+// `offset` is how far the lamp is past the first column or row.
+inline fn Lamp.axis(self, offset: i16) -> Axis<32> {
+  nearby = stretches[max_offset - Int(offset)..][..lanes.count]
+  var axis = Axis<32> {}
+  for k in 0..lanes.count {
+    axis.offsets[k] = offset -% i16(k)
+    axis.stretches[k] = min(nearby[k], @height_stretch)
+
+    // At the radius this comes to 65,534 and not 65,535, but what's left squares to 0 either way.
+    distance = min(axis.offsets[k].abs(), @radius)
+    ratio = distance *% @step_high +% scale(distance, @step_low)
+    axis.falloffs[k] = scale(ratio, ratio)
+  }
+
+  axis
+}
+
+pub inline fn Axes.rays(self, index: Index, lamp: Lamp) -> Rays {
+  (first_column, first_lane) = (block_width * (index & 7), lanes.count * (index >> 3))
+  var rays = Rays {}
+  for k in 0..lanes.count {
+    (column, lane) = (first_column + k % block_width, first_lane + k)
+    stretch = min(@columns.stretches[column], @rows.stretches[lane])
+    x = @columns.offsets[column] *% stretch
+    y = @rows.offsets[lane] *% stretch
+    z = lamp.height *% stretch
+    rays.direction.x[k] = x
+    rays.direction.y[k] = y
+    rays.direction.z[k] = z
+    rays.correction[k] = correction_for(high(z, z) -% 30_720 +% high(x, x) +% high(y, y))
+    left = @columns.falloffs[column].saturating_sub(@rows.falloffs[lane])
+    rays.arriving[k] = scale(left, left)
+  }
+
+  rays
+}
+
+pub inline fn Rays.narrow_to_beam(edit self, cone: Light) {
+  edges = cone.components
+  fade_depth = 65_535 / cone.gain
+  for k in 0..lanes.count {
+    (x, y) = (@direction.x[k], @direction.y[k])
+    first = high(x, edges[0]) +% high(y, edges[1])
+    second = high(x, edges[2]) +% high(y, edges[3])
+    depth = u16.wrap(corrected(max(min(first, second), 0), @correction[k]))
+    t = if depth > fade_depth { 65_535 } else { depth *% cone.gain }
+    square = scale(t, t)
+    @arriving[k] = scale(@arriving[k], square +% (scale(square, ~t) <<% 1))
+  }
+}
