@@ -1,6 +1,6 @@
 // The fast version's geometry. A vector holds a block of 8 by 4 pixels, row by row, which wastes
 // far fewer lanes on a small light or a sprite than a long row would. A tile is 8 by 4 blocks.
-import ./lanes { UnsignedRow }
+import ./lanes { Row, UnsignedRow }
 
 pub const block_width = 8
 pub const block_height = 4
@@ -59,9 +59,42 @@ pub inline fn each_overlapped<T: Plain>(
 // A block's pixels, as the two halves of their four bytes.
 pub data Pixels { red_green: UnsignedRow, blue_alpha: UnsignedRow }
 
-// Reads the block that starts at byte `at`. A block that sticks out of the picture gets the start
-// of the next row there, or zeros at the very end, and the caller has to ignore those lanes.
-pub inline fn load(bytes: [u8], at: Size, stride: Size) -> Pixels {
+// Each lane's column and row in its block.
+pub const lane_columns: Row = numbered(lane => lane % block_width)
+pub const lane_rows: Row = numbered(lane => lane / block_width)
+
+pub fn numbered(number_for: fn(Int) -> Int) -> Row {
+  var row: Row = [0; lanes.count]
+  for k in 0..lanes.count { row[k] = i16(number_for(k)) }
+  row
+}
+
+// Where a tile's pixels are in a grid's bytes. At the surface's edges, it may have fewer rows or
+// columns than a whole tile.
+pub data Window { start: Size, stride: Size, width: Size, height: Size }
+  where stride < 1 << 32, width <= tile_width, height <= tile_height
+
+inline fn Window.start_of(self, index: Index) -> Int {
+  @start + (index >> 3) * block_height * @stride + (index & 7) * line_size
+}
+
+// How many columns and rows the window has, from a block's corner on.
+pub inline fn Window.room_at(self, index: Index) -> (i16, i16) {
+  (i16(@width - (index & 7) * block_width), i16(@height - (index >> 3) * block_height))
+}
+
+// Fetches one block's share of the next tile. A tile's rows are far apart, and are too many for the
+// processor to follow by itself.
+pub inline fn Window.prefetch_next(self, bytes: [u8], index: Index) {
+  at = @start_of(index) + 4 * tile_width + (index & 1) * 2 * @stride
+  bytes.prefetch(at)
+  bytes.prefetch(at + @stride)
+}
+
+// A block that sticks out of the picture gets the start of the next row there, or zeros at the very
+// end, and the caller has to ignore those lanes.
+pub inline fn Window.load(self, bytes: [u8], index: Index) -> Pixels {
+  (at, stride) = (@start_of(index), @stride)
   if at + (block_height - 1) * stride + line_size <= bytes.size {
     return load_whole(bytes, at, stride)
   }
@@ -92,10 +125,10 @@ inline fn load_whole(bytes: [u8], at: Size, stride: Size) -> Pixels {
   pixels
 }
 
-// Writes the block that starts at byte `at`, or the first `size` bytes of the rows that are there.
-pub inline fn store(edit bytes: [u8], at: Size, stride: Size, size: Size, pixels: Pixels) {
-  require size <= line_size
-
+// Writes the part of a block that's in the picture, whose last row has to be the last in `bytes`.
+pub inline fn Window.store(self, edit bytes: [u8], index: Index, pixels: Pixels) {
+  (at, stride) = (@start_of(index), @stride)
+  size = 4 * min(Int(@room_at(index).0), block_width)
   var halves = [u16(0); 2 * lanes.count]
   for k in 0..lanes.count {
     halves[2 * k] = pixels.red_green[k]

@@ -25,12 +25,10 @@ test "copying a picture block by block writes each pixel, and in any order" {
   stride = 4 * width
   picture = List.filled_by(stride * height, at => u8(at % 251))
   var copied = List.filled(picture.size, u8(255))
-  for row in reverse 0..height.ceil_div(block_height) {
-    for column in 0..width.ceil_div(block_width) {
-      at = row * block_height * stride + column * line_size
-      size = min(stride - column * line_size, line_size)
-      store(edit copied, at, stride, size, load(picture, at, stride))
-    }
+  window = Window { start: 0, stride, width, height }
+  for index in reverse 0..tile_blocks {
+    if (covering(width, height) >> index) & 1 == 0 { continue }
+    window.store(edit copied, index, window.load(picture, index))
   }
 
   expect copied == picture

@@ -1,18 +1,13 @@
-// Draws a frame tile by tile. Each band of tiles is a job for one core, and each tile only shades
-// the lights that reach it.
-import ./blocks {
-  Pixels, block_height, block_width, line_size, tile_columns, tile_height, tile_width,
-}
-import ./lanes { UnsignedRow, corrected, length_correction, scale, times }
+// Draws a frame tile by tile. Each tile only shades the lights that reach it.
+import ./blocks { Selection, Window, line_size, tile_width }
+import ./highlights { Highlights }
+import ./lanes { times }
 import ./lights { Color, Light, Style }
 import ./search
-import ./shading { Look, Spot, Tile }
-import ./surface { Green, Surface }
-import ./tiles { Area }
-
-// Where a tile's pixels are in a grid's bytes, and how many blocks they fill each way.
-data Window { start: Size, stride: Size, columns: Size, rows: Size }
-  where columns <= tile_columns, rows <= blocks.tile_rows, stride < 1 << 32
+import ./shading { Look, Tile }
+import ./surface { Surface }
+import ./tiles
+import ./walk
 
 pub fn render_into(edit frame: [u8], surface: Surface, lights: [Light], style: Style) {
   require frame.size == surface.colors.size
@@ -20,69 +15,36 @@ pub fn render_into(edit frame: [u8], surface: Surface, lights: [Light], style: S
   if frame.is_empty() { return }
   nearby = search.lights_reaching(tiles.area_of(surface), lights)
   look = Look(style)
-  frame.parallel_chunks(4 * surface.width * tile_height, (start, edit band) => {
-    render_band(edit band, start, surface, nearby, look, style.ambient)
+  frame.parallel_chunks(4 * surface.width * walk.rows_per_job(surface), (start, edit part) => {
+    render_job(edit part, start, surface, nearby, look)
   })
 }
 
-simd fn render_band(
-  edit band: [u8],
-  start: Size,
-  surface: Surface,
-  lights: [Light],
-  look: Look,
-  ambient: Color,
-) {
-  stride = 4 * surface.width
-  height = band.size / stride
-  (colors, normals) = (surface.colors[start..], surface.normals[start..])
-  top = surface.top + start / stride
-  whole = Area { ..tiles.area_of(surface), top, bottom: top + height - 1 }
-  band_lights = search.lights_reaching(whole, lights)
-
-  var tile = Tile.new()
-  for number in 0..surface.width.ceil_div(tile_width) {
-    column = number * tile_width
-    width = min(surface.width - column, tile_width)
-    window = Window {
-      start: 4 * column,
-      stride,
-      columns: width.ceil_div(block_width),
-      rows: height.ceil_div(block_height),
-    }
-
-    spot = Spot { left: surface.left + column, top, wanted: blocks.covering(width, height) }
-    area = Area { ..whole, left: spot.left, right: spot.left + width - 1 }
-    tile_lights = search.lights_reaching(area, band_lights)
-
+// `part` is the frame's bytes from `start` on, as far as the job goes.
+simd fn render_job(edit part: [u8], start: Size, surface: Surface, lights: [Light], look: Look) {
+  var tile = Tile(), highlights = Highlights()
+  walk.each_tile(surface, start / (4 * surface.width), lights, (window, spot, reaching) => {
     // A tile that no light reaches never reads its normals.
-    if not tile_lights.is_empty() { load_normals(edit tile, normals, window, surface.green) }
-    tile.add(tile_lights, spot, look)
-    paint_tile(edit band, colors, window, edit tile, ambient)
-  }
-}
-
-simd fn load_normals(edit tile: Tile, normals: [u8], window: Window, green: Green) {
-  y_scale: i16 = if green is :up { -128 } else { 128 }
-  for row in 0..window.rows {
-    for column in 0..window.columns {
-      at = window.start + row * block_height * window.stride + column * line_size
-      prefetch_next_tile(normals, at, window.stride, column)
-      pixels = blocks.load(normals, at, window.stride)
-      edit unit = tile.blocks[row * tile_columns + column].normals
-      for k in 0..lanes.count {
-        x = (i16.wrap(pixels.red_green[k] & 255) -% 128) *% 128
-        y = (i16.wrap(pixels.red_green[k] >> 8) -% 128) *% y_scale
-        z = i16.wrap((pixels.blue_alpha[k] & 255).saturating_sub(128)) *% 128
-
-        // Doubling a y of 1 wraps to -1, which has the same square.
-        correction = length_correction(x +% x, y +% y, z +% z)
-        unit.x[k] = corrected(x, correction)
-        unit.y[k] = corrected(y, correction)
-        unit.z[k] = corrected(z, correction)
+    if not reaching.is_empty() {
+      tile.load_normals(surface.normals, window, spot.wanted, surface.green)
+      if look.shine > 0 {
+        tile.add_shiny(reaching, spot, look, edit highlights)
+      } else {
+        tile.add_matte(reaching, spot, look)
       }
     }
-  }
+
+    in_part = Window { ..window, start: window.start - start }
+    paint(
+      edit part,
+      surface.colors[start..],
+      in_part,
+      spot.wanted,
+      edit tile,
+      edit highlights,
+      look.ambient,
+    )
+  })
 }
 
 // For each level of background light, a number in Q15 that gives paint * level / 255, rounded to
@@ -99,48 +61,43 @@ fn background_factor(level: Int) -> i16 {
 }
 
 // Writes the tile's finished pixels, and clears its light for the next tile.
-simd fn paint_tile(edit band: [u8], colors: [u8], window: Window, edit tile: Tile, ambient: Color) {
+simd fn paint(
+  edit frame: [u8],
+  colors: [u8],
+  window: Window,
+  selection: Selection,
+  edit tile: Tile,
+  edit highlights: Highlights,
+  ambient: Color,
+) {
   factors = [
     background_factors[ambient[0]],
     background_factors[ambient[1]],
     background_factors[ambient[2]],
   ]
-  for row in 0..window.rows {
-    for column in 0..window.columns {
-      at = window.start + row * block_height * window.stride + column * line_size
-      prefetch_next_tile(colors, at, window.stride, column)
-      prefetch_next_tile(band, at, window.stride, column)
-      var pixels = blocks.load(colors, at, window.stride)
-      edit block = tile.blocks[row * tile_columns + column]
-      for k in 0..lanes.count {
-        red = shown(pixels.red_green[k] & 255, factors[0], block.matte[0][k], block.gloss[0][k])
-        green = shown(pixels.red_green[k] >> 8, factors[1], block.matte[1][k], block.gloss[1][k])
-        blue = shown(pixels.blue_alpha[k] & 255, factors[2], block.matte[2][k], block.gloss[2][k])
-        pixels.red_green[k] = red | (green <<% 8)
-        pixels.blue_alpha[k] = blue | (pixels.blue_alpha[k] & 0xff00)
-      }
 
-      for channel in 0..3 {
-        for k in 0..lanes.count {
-          block.matte[channel][k] = 0
-          block.gloss[channel][k] = 0
-        }
-      }
-
-      size = min(window.stride - window.start - column * line_size, line_size)
-      blocks.store(edit band, at, window.stride, size, pixels)
+  blocks.each_of(selection, index => {
+    window.prefetch_next(colors, index)
+    window.prefetch_next(frame, index)
+    var pixels = window.load(colors, index)
+    edit matte = tile.blocks[index].matte
+    edit gloss = highlights.totals[index]
+    for k in 0..lanes.count {
+      red = shown(pixels.red_green[k] & 255, factors[0], matte[0][k], gloss[0][k])
+      green = shown(pixels.red_green[k] >> 8, factors[1], matte[1][k], gloss[1][k])
+      blue = shown(pixels.blue_alpha[k] & 255, factors[2], matte[2][k], gloss[2][k])
+      pixels.red_green[k] = red | (green <<% 8)
+      pixels.blue_alpha[k] = blue | (pixels.blue_alpha[k] & 0xff00)
     }
-  }
+
+    lanes.clear(edit matte)
+    lanes.clear(edit gloss)
+    window.store(edit frame, index, pixels)
+  })
 }
 
 inline fn shown(paint: u16, background_factor: i16, matte: u16, gloss: u16) -> u16 {
   // 4,096 sixteenths are already past white. Multiplying by 2,048 divides by 16, to the nearest.
-  added = min(scale(paint *% 257, matte).saturating_add(gloss), 4096)
+  added = min(lanes.scale(paint *% 257, matte).saturating_add(gloss), 4096)
   u16.wrap(min(times(i16.wrap(paint), background_factor) +% times(i16.wrap(added), 2048), 255))
-}
-
-// A tile's rows are far apart, and are too many for the processor to follow by itself.
-inline fn prefetch_next_tile(bytes: [u8], at: Int, stride: Int, column: Int) {
-  bytes.prefetch(at + 4 * tile_width + column % 2 * 2 * stride)
-  bytes.prefetch(at + 4 * tile_width + (column % 2 * 2 + 1) * stride)
 }

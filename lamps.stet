@@ -48,17 +48,8 @@ pub inline fn Lamp.new(light: Light, left: Int, top: Int) -> Lamp {
 }
 
 // Where each block is in its tile.
-const block_lefts: [i16; tile_blocks] = block_corners(block_width, 0)
-const block_tops: [i16; tile_blocks] = block_corners(0, block_height)
-
-fn block_corners(per_column: Int, per_row: Int) -> [i16; tile_blocks] {
-  var corners = [i16(0); tile_blocks]
-  for index in 0..tile_blocks {
-    corners[index] = i16(index % tile_columns * per_column + index / tile_columns * per_row)
-  }
-
-  corners
-}
+const block_lefts: Row = blocks.numbered(index => index % tile_columns * block_width)
+const block_tops: Row = blocks.numbered(index => index / tile_columns * block_height)
 
 // The blocks where 1 - distance² / radius² may be as high as `faintest`, in Q16.
 pub inline fn Lamp.blocks_within(self, faintest: u16) -> Selection {

@@ -10,6 +10,16 @@ pub type Row = [i16; count]
 pub type UnsignedRow = [u16; count]
 pub data Vectors { x: Row = [0; count], y: Row = [0; count], z: Row = [0; count] }
 
+// Red, green and blue light, in sixteenths of a step of color. Adding stops at the lane's limit,
+// which gives the same total in any order, since no light is negative.
+pub type Totals = [UnsignedRow; 3]
+
+pub inline fn clear(edit totals: Totals) {
+  for channel in 0..3 {
+    for k in 0..count { totals[channel][k] = 0 }
+  }
+}
+
 // Multiplies by a number in Q15, and rounds to the nearest.
 pub inline fn times(a: i16, b: i16) -> i16 { i16.wrap((i32(a) * i32(b) + 16_384) >> 15) }
 

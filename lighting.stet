@@ -5,6 +5,7 @@ pub module
 
 import ./fast
 import ./lights
+import ./meter
 import ./plain
 import ./surface
 
@@ -53,18 +54,7 @@ pub fn render_into(edit frame: [u8], surface: Surface, lights: [Light], style: S
 // average brightness that its sprite would have if it were painted matte white, with each pixel
 // counting by its alpha. Returns none if every pixel is transparent.
 pub fn brightness(character: Surface, lights: [Light], style: Style = Style {}) -> u8? {
-  white = List.filled(character.colors.size, u8(255))
-  frame = render(character.repainted(white), lights, Style { ..style, shine: 0 })
-  var total = 0, coverage = 0
-  for at in 0..frame.size by 4 {
-    alpha = Int(character.colors[at + 3])
-    total += alpha * luma(frame[at], frame[at + 1], frame[at + 2])
-    coverage += alpha
-  }
+  tested claim same as plain.brightness
 
-  if coverage == 0 { return none }
-  u8((total + 500 * coverage) / (1000 * coverage))
+  meter.brightness(character, lights, style)
 }
-
-// How bright a color looks, in thousandths of a step. The weights are Rec. 601's.
-fn luma(red: u8, green: u8, blue: u8) -> Int { 299 * Int(red) + 587 * Int(green) + 114 * Int(blue) }

@@ -40,6 +40,22 @@ pub fn render(surface: Surface, lights: [Light], style: Style) -> List<u8> {
   frame
 }
 
+// The average brightness that a sprite would have if it were painted matte white, with each pixel
+// counting by its alpha. The weights of red, green and blue are Rec. 601's.
+pub fn brightness(character: Surface, lights: [Light], style: Style) -> u8? {
+  white = List.filled(character.colors.size, u8(255))
+  frame = render(character.repainted(white), lights, Style { ..style, shine: 0 })
+  var total = 0, coverage = 0
+  for at in 0..frame.size by 4 {
+    alpha = Int(character.colors[at + 3])
+    total += alpha * (299 * Int(frame[at]) + 587 * Int(frame[at + 1]) + 114 * Int(frame[at + 2]))
+    coverage += alpha
+  }
+
+  if coverage == 0 { return none }
+  u8((total + 500 * coverage) / (1000 * coverage))
+}
+
 // Lights one channel of one pixel.
 pub fn lit(paint: u8, channel: Channel, pixel: Pixel, lights: [Light], style: Style) -> u8 {
   claim result == shown(

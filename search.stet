@@ -24,9 +24,16 @@ fn Target.new(area: Area) -> Target {
 }
 
 // The area must be part of a surface.
-pub simd fn lights_reaching(area: Area, lights: [Light]) -> List<Light> {
-  target = Target(area)
+pub fn lights_reaching(area: Area, lights: [Light]) -> List<Light> {
   var found = List<Light>()
+  find_reaching(edit found, area, lights)
+  found
+}
+
+// Like `lights_reaching`, but overwrites a list that the caller keeps.
+pub simd fn find_reaching(edit found: List<Light>, area: Area, lights: [Light]) {
+  target = Target(area)
+  found.clear()
   found.reserve(min(lights.size, 32))
 
   // Each entry has a group's number in its upper half, and a bit for each near light below that.
@@ -54,8 +61,6 @@ pub simd fn lights_reaching(area: Area, lights: [Light]) -> List<Light> {
   for light in lights[whole_groups.size..] {
     if may_reach(light, area) { found.push(light) }
   }
-
-  found
 }
 
 // Returns a bit for each light whose bounding square touches the area.

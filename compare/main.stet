@@ -1,5 +1,5 @@
-// Compares the SIMD frame with the plain one in a built program. The other tests run vector code a
-// lane at a time, so this is what tries the processor's own instructions, and its threads.
+// Compares the SIMD answers with the plain ones in a built program. The other tests run vector code
+// a lane at a time, so this is what tries the processor's own instructions, and its threads.
 import random
 import ../lighting { Light, Style, Surface }
 import ../plain
@@ -7,15 +7,19 @@ import ./scenes
 
 const scene_count = 3000
 
-type Mismatch { scene: Text }
+type Mismatch { scene: Text, answer: Text }
 
 Mismatch is Shown {
-  fn text(self) -> Text { "the frame of {@scene} differs from the plain version's" }
+  fn text(self) -> Text { "the {@answer} of {@scene} differs from the plain version's" }
 }
 
 fn compare(scene: Str, surface: Surface, lights: [Light], style: Style) {
   if lighting.render(surface, lights, style) != plain.render(surface, lights, style) {
-    fail Mismatch { scene }
+    fail Mismatch { scene, answer: "frame" }
+  }
+
+  if lighting.brightness(surface, lights, style) != plain.brightness(surface, lights, style) {
+    fail Mismatch { scene, answer: "brightness" }
   }
 }
 

@@ -31,13 +31,23 @@ pub fn any_scene(seed: Int) -> Scene {
     left,
     top,
     green: if rng.chance(0.5) { :up } else { :down },
-    colors: List.filled_by(4 * width * height, _ => any_byte(edit rng)),
+    colors: any_colors(edit rng, width * height),
     normals: List.filled_by(4 * width * height, _ => any_byte(edit rng)),
     lights: List.filled_by(between(edit rng, 1, 6), _ => {
       any_light(edit rng, left + rng.below(width), top + rng.below(height))
     }),
     style: any_style(edit rng),
   }
+}
+
+// Some pictures are nearly all transparent, so that whole blocks of them are.
+fn any_colors(edit rng: Rng, pixels: Int) -> List<u8> {
+  visible = if rng.chance(0.3) { 0.03 } else { 1.0 }
+  List.filled_by(4 * pixels, at => if at % 4 < 3 or rng.chance(visible) {
+    any_byte(edit rng)
+  } else {
+    0
+  })
 }
 
 // A light that reaches this point, or only just misses it.

@@ -1,0 +1,42 @@
+// Splits a surface into jobs for the cores, and walks through a job's tiles with their lights.
+import ./blocks { Window, block_height, tile_height, tile_width }
+import ./lights { Light }
+import ./search
+import ./shading { Spot }
+import ./surface { Surface }
+import ./tiles { Area }
+
+// A job costs about as much to start as a tile does to light, so a sprite is only cut in four.
+pub fn rows_per_job(surface: Surface) -> Int {
+  quarter = surface.height.ceil_div(4 * block_height) * block_height
+  if surface.width > 2 * tile_width { min(quarter, tile_height) } else { quarter }
+}
+
+// Visits the tiles of the job that starts at row `first`.
+pub inline fn each_tile(
+  surface: Surface,
+  first: Size,
+  lights: [Light],
+  visit: fn(Window, Spot, [Light]),
+) {
+  end = min(first + rows_per_job(surface), surface.height)
+  stride = 4 * surface.width
+  var band_lights = List<Light>(), tile_lights = List<Light>()
+  for row in first..end by tile_height {
+    (top, height) = (surface.top + row, min(end - row, tile_height))
+    band = Area { ..tiles.area_of(surface), top, bottom: top + height - 1 }
+    search.find_reaching(edit band_lights, band, lights)
+    is_one_tile = surface.width <= tile_width
+    for column in 0..surface.width by tile_width {
+      (left, width) = (surface.left + column, min(surface.width - column, tile_width))
+      if not is_one_tile {
+        area = Area { ..band, left, right: left + width - 1 }
+        search.find_reaching(edit tile_lights, area, band_lights)
+      }
+
+      window = Window { start: row * stride + 4 * column, stride, width, height }
+      spot = Spot { left, top, wanted: blocks.covering(width, height) }
+      visit(window, spot, if is_one_tile { band_lights[..] } else { tile_lights[..] })
+    }
+  }
+}
