@@ -1,7 +1,7 @@
 // Traces a lamp's or a cone's light to the blocks of one tile. plain.stet explains the formulas.
 import masks
 import ./blocks {
-  Index, Selection, block_height, block_width, tile_blocks, tile_columns, tile_rows, tile_width,
+  Index, Selection, block_height, block_width, tile_columns, tile_height, tile_rows, tile_width,
 }
 import ./lanes { Row, UnsignedRow, Vectors, corrected, correction_for, high, scale }
 import ./lights { Light, max_distance }
@@ -53,11 +53,14 @@ const block_tops: Row = blocks.numbered(index => index / tile_columns * block_he
 
 // The blocks where 1 - distance² / radius² may be as high as `faintest`, in Q16.
 pub inline fn Lamp.blocks_within(self, faintest: u16) -> Selection {
-  masks.bitmask_x32(k => {
+  var left: UnsignedRow = [0; lanes.count]
+  for k in 0..lanes.count {
     x = min(gap(@x -% block_lefts[k], block_width), @radius) *% @step_high
     y = min(gap(@y -% block_tops[k], block_height), @radius) *% @step_high
-    (~faintest).saturating_sub(scale(x, x)) >= scale(y, y)
-  })
+    left[k] = (~scale(x, x)).saturating_sub(scale(y, y))
+  }
+
+  masks.bitmask_x32(k => left[k] >= faintest)
 }
 
 // How far a lamp is from a run of pixels, when it's `offset` past the first of them.
@@ -76,12 +79,34 @@ pub inline fn Lamp.blocks_inside(self, edge_x: i16, edge_y: i16) -> Selection {
   })
 }
 
-// What a lamp's formulas need to know about some columns or rows. `falloffs` are distance² /
-// radius² for rows, and 1 less that for columns.
+// A ray's stretch is set by its longest component. If that's known for a whole tile, then most of
+// the ray depends on just the pixel's column, or on just its row, and is worked out once for each.
+pub type Lead = columns | rows | mixed
+
+// Pixels beyond the radius get no light, so it doesn't matter what their stretch is.
+pub inline fn Lamp.lead(self) -> Lead {
+  (nearest_x, furthest_x) = @span(@x, tile_width)
+  (nearest_y, furthest_y) = @span(@y, tile_height)
+  if nearest_x >= furthest_y { :columns } else if nearest_y >= furthest_x { :rows } else { :mixed }
+}
+
+inline fn Lamp.span(self, offset: Int, size: Int) -> (Int, Int) {
+  furthest = max(offset, size - 1 - offset)
+  (max(furthest - (size - 1), @height), min(furthest, @radius))
+}
+
+// What a lamp's formulas need to know about some columns or rows.
 data Axis<n> {
+  // If this axis leads, these are already stretched.
   offsets: [i16; n] = [0; n],
   stretches: [i16; n] = [0; n],
+
+  // distance² / radius² for rows, and 1 less that for columns.
   falloffs: [u16; n] = [0; n],
+
+  // If this axis leads, each ray's z, and its squared length without the other axis.
+  heights: [i16; n] = [0; n],
+  squares: [i16; n] = [0; n],
 }
 
 const row_lanes = tile_rows * lanes.count
@@ -92,37 +117,50 @@ pub type Axes { columns: Axis<tile_width>, rows: Axis<row_lanes> }
 
 pub inline fn Axes.new() -> Axes { Axes { columns: Axis {}, rows: Axis {} } }
 
-pub inline fn Axes.set(edit self, lamp: Lamp) {
+pub inline fn Axes.set(edit self, lamp: Lamp, lead: Lead) {
   for half in 0..2 {
-    across = lamp.axis(lamp.x -% i16(lanes.count * half))
+    across = lamp.axis(lamp.x -% i16(lanes.count * half), lead is :columns)
     for k in 0..lanes.count {
-      @columns.offsets[lanes.count * half + k] = across.offsets[k]
-      @columns.stretches[lanes.count * half + k] = across.stretches[k]
-      @columns.falloffs[lanes.count * half + k] = ~across.falloffs[k]
+      column = lanes.count * half + k
+      @columns.offsets[column] = across.offsets[k]
+      @columns.falloffs[column] = ~across.falloffs[k]
+      if lead is not :rows { @columns.stretches[column] = across.stretches[k] }
+      if lead is :columns {
+        @columns.heights[column] = across.heights[k]
+        @columns.squares[column] = across.squares[k]
+      }
     }
   }
 
-  down = lamp.axis(lamp.y)
+  down = lamp.axis(lamp.y, lead is :rows)
   for row in 0..tile_rows {
     for k in 0..lanes.count {
-      from = block_height * row + k / block_width
-      @rows.offsets[lanes.count * row + k] = down.offsets[from]
-      @rows.stretches[lanes.count * row + k] = down.stretches[from]
-      @rows.falloffs[lanes.count * row + k] = down.falloffs[from]
+      (lane, from) = (lanes.count * row + k, block_height * row + k / block_width)
+      @rows.offsets[lane] = down.offsets[from]
+      @rows.falloffs[lane] = down.falloffs[from]
+      if lead is not :columns { @rows.stretches[lane] = down.stretches[from] }
+      if lead is :rows {
+        @rows.heights[lane] = down.heights[from]
+        @rows.squares[lane] = down.squares[from]
+      }
     }
   }
 }
 
-// `offset` is how far the lamp is past the first column or row.
-inline fn Lamp.axis(self, offset: i16) -> Axis<32> {
-  nearby = stretches[max_offset - Int(offset)..][..lanes.count]
+// `first` is how far the lamp is past the first column or row.
+inline fn Lamp.axis(self, first: i16, is_leading: Bool) -> Axis<32> {
+  nearby = stretches[max_offset - Int(first)..][..lanes.count]
   var axis = Axis<32> {}
   for k in 0..lanes.count {
-    axis.offsets[k] = offset -% i16(k)
-    axis.stretches[k] = min(nearby[k], @height_stretch)
+    (offset, stretch) = (first -% i16(k), min(nearby[k], @height_stretch))
+    (along, z) = (offset *% stretch, @height *% stretch)
+    axis.offsets[k] = if is_leading { along } else { offset }
+    axis.stretches[k] = stretch
+    axis.heights[k] = z
+    axis.squares[k] = high(z, z) -% 30_720 +% high(along, along)
 
     // At the radius this comes to 65,534 and not 65,535, but what's left squares to 0 either way.
-    distance = min(axis.offsets[k].abs(), @radius)
+    distance = min(offset.abs(), @radius)
     ratio = distance *% @step_high +% scale(distance, @step_low)
     axis.falloffs[k] = scale(ratio, ratio)
   }
@@ -130,19 +168,32 @@ inline fn Lamp.axis(self, offset: i16) -> Axis<32> {
   axis
 }
 
-pub inline fn Axes.rays(self, index: Index, lamp: Lamp) -> Rays {
-  (first_column, first_lane) = (block_width * (index & 7), lanes.count * (index >> 3))
+pub inline fn Axes.rays(self, index: Index, lamp: Lamp, lead: Lead) -> Rays {
+  (first_column, first_lane) = (block_width * (index & 7), 4 * (index & 24))
   var rays = Rays {}
   for k in 0..lanes.count {
     (column, lane) = (first_column + k % block_width, first_lane + k)
-    stretch = min(@columns.stretches[column], @rows.stretches[lane])
-    x = @columns.offsets[column] *% stretch
-    y = @rows.offsets[lane] *% stretch
-    z = lamp.height *% stretch
+    var x = @columns.offsets[column], y = @rows.offsets[lane], z = i16(0), squared = i16(0)
+    match lead {
+      :columns => {
+        y *%= @columns.stretches[column]
+        (z, squared) = (@columns.heights[column], @columns.squares[column] +% high(y, y))
+      }
+      :rows => {
+        x *%= @rows.stretches[lane]
+        (z, squared) = (@rows.heights[lane], @rows.squares[lane] +% high(x, x))
+      }
+      :mixed => {
+        stretch = min(@columns.stretches[column], @rows.stretches[lane])
+        (x, y, z) = (x *% stretch, y *% stretch, lamp.height *% stretch)
+        squared = high(z, z) -% 30_720 +% high(x, x) +% high(y, y)
+      }
+    }
+
     rays.direction.x[k] = x
     rays.direction.y[k] = y
     rays.direction.z[k] = z
-    rays.correction[k] = correction_for(high(z, z) -% 30_720 +% high(x, x) +% high(y, y))
+    rays.correction[k] = correction_for(squared)
     left = @columns.falloffs[column].saturating_sub(@rows.falloffs[lane])
     rays.arriving[k] = scale(left, left)
   }

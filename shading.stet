@@ -1,7 +1,7 @@
 // Adds up the light on one tile, a block at a time. plain.stet explains the formulas.
 import ./blocks { Index, Selection, Window, tile_blocks }
 import ./highlights { Highlights, tag_for }
-import ./lamps { Axes, Lamp, Rays }
+import ./lamps { Axes, Lamp, Lead, Rays }
 import ./lanes { Row, Totals, UnsignedRow, Vectors, corrected, length_correction, scale, times }
 import ./lights { Color, Light, Style }
 import ./surface { Green }
@@ -123,17 +123,36 @@ inline fn each_lit(light: Light, spot: Spot, look: Look, edit axes: Axes, shade:
 
   lamp = Lamp(light, spot.left, spot.top)
   var reached = spot.wanted & lamp.blocks_within(look.faintest)
-  axes.set(lamp)
   if light.kind is :cone {
     reached &= lamp.blocks_inside(light.components[0], light.components[1])
     reached &= lamp.blocks_inside(light.components[2], light.components[3])
+  }
+
+  // Each call gets its own copy of the loops, with the lead built in.
+  match lamp.lead() {
+    :columns => each_traced(light, lamp, :columns, reached, edit axes, shade)
+    :rows => each_traced(light, lamp, :rows, reached, edit axes, shade)
+    :mixed => each_traced(light, lamp, :mixed, reached, edit axes, shade)
+  }
+}
+
+inline fn each_traced(
+  light: Light,
+  lamp: Lamp,
+  lead: Lead,
+  reached: Selection,
+  edit axes: Axes,
+  shade: fn(Index, Rays),
+) {
+  axes.set(lamp, lead)
+  if light.kind is :cone {
     blocks.each_overlapped(reached, index => {
-      var rays = axes.rays(index, lamp)
+      var rays = axes.rays(index, lamp, lead)
       rays.narrow_to_beam(light)
       rays
     }, shade)
   } else {
-    blocks.each_overlapped(reached, index => axes.rays(index, lamp), shade)
+    blocks.each_overlapped(reached, index => axes.rays(index, lamp, lead), shade)
   }
 }
 
