@@ -30,31 +30,34 @@ pub fn covering(width: Int, height: Int) -> Selection {
 pub inline fn each_of(selection: Selection, visit: fn(Index)) {
   var left = selection
   while left != 0 {
-    visit(left.trailing_zeros())
-    left &= left - 1
+    visit(first_of(left))
+    left = without_first(left)
   }
 }
 
 // Like `each_of`, for work that's one long chain of multiplications. The processor can't look far
-// enough ahead to overlap two such chains, so each block is started before the last is finished.
-pub inline fn each_overlapped<T: Plain>(
+// enough ahead to overlap such chains, so three blocks are in hand at once, each at its own stage.
+// Near the end, the first two stages are also run on block 0, and their answers are dropped.
+pub inline fn each_staged<A: Plain, B: Plain>(
   selection: Selection,
-  start: fn(Index) -> T,
-  finish: fn(Index, T),
+  begin: fn(Index) -> A,
+  advance: fn(A) -> B,
+  finish: fn(Index, B),
 ) {
-  if selection == 0 { return }
-  var index: Index = selection.trailing_zeros()
-  var started = start(index), left = selection & (selection - 1)
+  var left = selection, ahead = without_first(selection)
+  var advanced = advance(begin(first_of(left))), begun = begin(first_of(ahead))
   while left != 0 {
-    next: Index = left.trailing_zeros()
-    next_started = start(next)
-    finish(index, started)
-    (index, started) = (next, next_started)
-    left &= left - 1
+    ahead = without_first(ahead)
+    next_begun = begin(first_of(ahead))
+    next_advanced = advance(begun)
+    finish(first_of(left), advanced)
+    (begun, advanced) = (next_begun, next_advanced)
+    left = without_first(left)
   }
-
-  finish(index, started)
 }
+
+inline fn first_of(selection: Selection) -> Index { selection.trailing_zeros() & (tile_blocks - 1) }
+inline fn without_first(selection: Selection) -> Selection { selection & (selection -% 1) }
 
 // A block's pixels, as the two halves of their four bytes.
 pub data Pixels { red_green: UnsignedRow, blue_alpha: UnsignedRow }

@@ -10,11 +10,11 @@ test "the blocks that cover a corner are those with a pixel in it" {
   }
 }
 
-test "overlapped work finishes each selected block once, with what it started" (selection: u32) {
+test "staged work finishes each selected block once, with its own answers" (selection: u32) {
   var finished = List<(Int, Int)>(), expected = List<(Int, Int)>()
-  each_overlapped(selection, index => 10 * index, (index, begun) => finished.push((index, begun)))
+  each_staged(selection, index => 10 * index, n => n + 1, (index, n) => finished.push((index, n)))
   for index in 0..tile_blocks {
-    if (selection >> index) & 1 == 1 { expected.push((index, 10 * index)) }
+    if (selection >> index) & 1 == 1 { expected.push((index, 10 * index + 1)) }
   }
 
   expect finished == expected

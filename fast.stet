@@ -80,7 +80,7 @@ simd fn paint(
     window.prefetch_next(colors, index)
     window.prefetch_next(frame, index)
     var pixels = window.load(colors, index)
-    edit matte = tile.blocks[index].matte
+    edit matte = tile.matte[index]
     edit gloss = highlights.totals[index]
     for k in 0..lanes.count {
       red = shown(pixels.red_green[k] & 255, factors[0], matte[0][k], gloss[0][k])

@@ -1,9 +1,8 @@
 // Adds up the highlights on one tile. plain.stet explains the formulas.
 import masks
 import ./blocks { Index, tile_blocks }
-import ./lamps { Rays }
-import ./lanes { Row, Totals, UnsignedRow, corrected, scale, times }
-import ./shading { Look, accumulate }
+import ./lanes { Row, Totals, UnsignedRow, corrected, scale }
+import ./shading { Hits, Look, accumulate }
 
 // A highlight that one light makes in one block. `mirrored` is the z of each mirrored ray.
 data Glint { mirrored: Row = [0; lanes.count], arriving: UnsignedRow = [0; lanes.count] }
@@ -40,24 +39,13 @@ pub inline fn tag_for(power: [u16; 3], look: Look) -> u64 {
   tag
 }
 
-// `dots` are the dot products of the rays and the block's normals.
-pub inline fn Highlights.note(
-  edit self,
-  index: Index,
-  tag: u64,
-  rays: Rays,
-  dots: Row,
-  normal_z: Row,
-  look: Look,
-) {
+pub inline fn Highlights.note(edit self, index: Index, tag: u64, hits: Hits, look: Look) {
   var mirrored: Row = [0; lanes.count]
   for k in 0..lanes.count {
-    // The product can wrap, but the difference fits, so it comes out right.
-    product = times(dots[k], normal_z[k]) *% 4
-    mirrored[k] = corrected(product -% (rays.direction.z[k] >> 1), rays.correction[k])
+    mirrored[k] = corrected(hits.mirrored[k], hits.corrections[k])
   }
 
-  @queue[@count] = Glint { mirrored, arriving: rays.arriving }
+  @queue[@count] = Glint { mirrored, arriving: hits.arriving }
   @tags[@count] = tag | u64(index)
   @count += Int(masks.bitmask_x32(k => mirrored[k] > look.rim) != 0)
 }

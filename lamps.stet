@@ -3,13 +3,13 @@ import masks
 import ./blocks {
   Index, Selection, block_height, block_width, tile_columns, tile_height, tile_rows, tile_width,
 }
-import ./lanes { Row, UnsignedRow, Vectors, corrected, correction_for, high, scale }
+import ./lanes { Row, UnsignedRow, Vectors, high, middle_square, scale }
 import ./lights { Light, max_distance }
 
 // Where one light is, as each pixel of a block sees it, and how much of it gets that far.
 pub data Rays {
   direction: Vectors = Vectors {},
-  correction: Row = [0; lanes.count],
+  squared_lengths: Row = [0; lanes.count],
   arriving: UnsignedRow = [0; lanes.count],
 }
 
@@ -53,14 +53,13 @@ const block_tops: Row = blocks.numbered(index => index / tile_columns * block_he
 
 // The blocks where 1 - distance² / radius² may be as high as `faintest`, in Q16.
 pub inline fn Lamp.blocks_within(self, faintest: u16) -> Selection {
-  var left: UnsignedRow = [0; lanes.count]
-  for k in 0..lanes.count {
+  // Halving keeps the sum in 16 bits.
+  most = ~faintest >> 1
+  masks.bitmask_x32(k => {
     x = min(gap(@x -% block_lefts[k], block_width), @radius) *% @step_high
     y = min(gap(@y -% block_tops[k], block_height), @radius) *% @step_high
-    left[k] = (~scale(x, x)).saturating_sub(scale(y, y))
-  }
-
-  masks.bitmask_x32(k => left[k] >= faintest)
+    (scale(x, x) >> 1) +% (scale(y, y) >> 1) <= most
+  })
 }
 
 // How far a lamp is from a run of pixels, when it's `offset` past the first of them.
@@ -157,7 +156,7 @@ inline fn Lamp.axis(self, first: i16, is_leading: Bool) -> Axis<32> {
     axis.offsets[k] = if is_leading { along } else { offset }
     axis.stretches[k] = stretch
     axis.heights[k] = z
-    axis.squares[k] = high(z, z) -% 30_720 +% high(along, along)
+    axis.squares[k] = high(z, z) -% middle_square +% high(along, along)
 
     // At the radius this comes to 65,534 and not 65,535, but what's left squares to 0 either way.
     distance = min(offset.abs(), @radius)
@@ -186,14 +185,14 @@ pub inline fn Axes.rays(self, index: Index, lamp: Lamp, lead: Lead) -> Rays {
       :mixed => {
         stretch = min(@columns.stretches[column], @rows.stretches[lane])
         (x, y, z) = (x *% stretch, y *% stretch, lamp.height *% stretch)
-        squared = high(z, z) -% 30_720 +% high(x, x) +% high(y, y)
+        squared = high(z, z) -% middle_square +% high(x, x) +% high(y, y)
       }
     }
 
     rays.direction.x[k] = x
     rays.direction.y[k] = y
     rays.direction.z[k] = z
-    rays.correction[k] = correction_for(squared)
+    rays.squared_lengths[k] = squared
     left = @columns.falloffs[column].saturating_sub(@rows.falloffs[lane])
     rays.arriving[k] = scale(left, left)
   }
@@ -201,16 +200,23 @@ pub inline fn Axes.rays(self, index: Index, lamp: Lamp, lead: Lead) -> Rays {
   rays
 }
 
-pub inline fn Rays.narrow_to_beam(edit self, cone: Light) {
+// How far inside a cone's nearer edge each ray is, times the ray's length.
+pub inline fn Rays.depths(self, cone: Light) -> Row {
   edges = cone.components
-  fade_depth = 65_535 / cone.gain
+  var depths: Row = [0; lanes.count]
   for k in 0..lanes.count {
     (x, y) = (@direction.x[k], @direction.y[k])
     first = high(x, edges[0]) +% high(y, edges[1])
     second = high(x, edges[2]) +% high(y, edges[3])
-    depth = u16.wrap(corrected(max(min(first, second), 0), @correction[k]))
-    t = if depth > fade_depth { 65_535 } else { depth *% cone.gain }
-    square = scale(t, t)
-    @arriving[k] = scale(@arriving[k], square +% (scale(square, ~t) <<% 1))
+    depths[k] = max(min(first, second), 0)
   }
+
+  depths
+}
+
+// Goes from 0 at a cone's edge to 1 inside it.
+pub inline fn inside_beam(depth: i16, cone: Light) -> u16 {
+  t = if u16.wrap(depth) > 65_535 / cone.gain { 65_535 } else { u16.wrap(depth) *% cone.gain }
+  square = scale(t, t)
+  square +% (scale(square, ~t) <<% 1)
 }

@@ -29,18 +29,24 @@ pub inline fn high(a: i16, b: i16) -> i16 { i16.wrap((i32(a) * i32(b)) >> 16) }
 // Multiplies by a fraction in Q16, and rounds down.
 pub inline fn scale(a: u16, b: u16) -> u16 { u16((u32(a) * u32(b)) >> 16) }
 
-// Returns 1 / length - 1 in Q15, for a vector in Q15 whose squared length is at least 3/4. A
-// shorter one is treated as if it were that long.
-pub inline fn length_correction(x: i16, y: i16, z: i16) -> i16 {
-  // The squared length is up to 3 in Q14, so it only fits once the middle of its range is taken
-  // off.
-  correction_for(max(high(x, x) -% 30_720 +% high(y, y) +% high(z, z), 12_288 - 30_720))
+// The squared length of a vector in Q15, or 3/4 if it's less. It's up to 3 in Q14, so it only fits
+// once the middle of its range is taken off.
+pub inline fn squared_length(x: i16, y: i16, z: i16) -> i16 {
+  max(high(x, x) -% middle_square +% high(y, y) +% high(z, z), 12_288 - middle_square)
 }
 
-// The same, from a squared length in Q14 that's at least 3/4, less 30,720.
-pub inline fn correction_for(t: i16) -> i16 {
-  upper = times(times(times(-15_198, t) +% 14_338, t) -% 7802, t) +% 9415
-  times(times(upper, t) -% 12_816, t) -% 8823
+pub const middle_square = 30_720
+
+// Turns each `squared_length` into 1 / length - 1, in Q15.
+pub inline fn corrections_for(squared_lengths: Row) -> Row {
+  var corrections: Row = [0; count]
+  for k in 0..count {
+    t = squared_lengths[k]
+    upper = times(times(times(-15_198, t) +% 14_338, t) -% 7802, t) +% 9415
+    corrections[k] = times(times(upper, t) -% 12_816, t) -% 8823
+  }
+
+  corrections
 }
 
 // Divides a value by the length that the correction was made for.

@@ -84,7 +84,7 @@ inline fn measure(edit tile: Tile, alphas: Alphas, visible: Selection, ambient: 
   var coverage = [i32(0); 16], sums = [[i32(0); 16]; 3]
   blocks.each_of(visible, index => {
     alpha = alphas[index]
-    edit matte = tile.blocks[index].matte
+    edit matte = tile.matte[index]
     add_products(edit coverage, alpha, [1; lanes.count])
     for channel in 0..3 {
       // White paint shows all of the background, and all but a sixteenth of a step of the light.

@@ -1,18 +1,21 @@
 // Adds up the light on one tile, a block at a time. plain.stet explains the formulas.
-import ./blocks { Index, Selection, Window, tile_blocks }
+import ./blocks { Index, Pixels, Selection, Window, tile_blocks }
 import ./highlights { Highlights, tag_for }
 import ./lamps { Axes, Lamp, Lead, Rays }
-import ./lanes { Row, Totals, UnsignedRow, Vectors, corrected, length_correction, scale, times }
+import ./lanes {
+  Row, Totals, UnsignedRow, Vectors, corrected, corrections_for, scale, squared_length, times,
+}
 import ./lights { Color, Light, Style }
 import ./surface { Green }
 
-// The way that a block's pixels face, and the light that they've scattered so far.
-pub data Block { normals: Vectors = Vectors {}, matte: Totals = [[0; lanes.count]; 3] }
+// For each block, the way that its pixels face, and the light that they've scattered so far. A tile
+// is small enough to stay in the first-level cache while all of its lights are added.
+pub data Tile { normals: Normals, matte: [Totals; tile_blocks] }
+type Normals = [Vectors; tile_blocks]
 
-// A tile is small enough to stay in the first-level cache while all of its lights are added.
-pub data Tile { blocks: [Block; tile_blocks] }
-
-pub inline fn Tile.new() -> Tile { Tile { blocks: [Block {}; tile_blocks] } }
+pub inline fn Tile.new() -> Tile {
+  Tile { normals: [Vectors {}; tile_blocks], matte: [[[0; lanes.count]; 3]; tile_blocks] }
+}
 
 // Where a tile is in the world, and which of its blocks are wanted.
 pub data Spot { left: Int, top: Int, wanted: Selection }
@@ -42,6 +45,31 @@ pub fn Look.new(style: Style) -> Look {
   }
 }
 
+// A block of a normal map, in Q14. `corrections` will scale each normal to a length of 1.
+data RawNormals {
+  vectors: Vectors = Vectors {},
+  squared_lengths: Row = [0; lanes.count],
+  corrections: Row = [0; lanes.count],
+}
+
+inline fn RawNormals.new(pixels: Pixels, green: Green) -> RawNormals {
+  half: i16 = 16_384
+  y_factor = if green is :up { -half } else { half }
+  var raw = RawNormals {}
+  for k in 0..lanes.count {
+    // Each byte becomes a number in Q15, where 128 stands for 0.
+    x = i16.wrap((pixels.red_green[k] <<% 8) ^ 0x8000)
+    y = i16.wrap((pixels.red_green[k] & 0xff00) ^ 0x8000)
+    z = max(i16.wrap((pixels.blue_alpha[k] <<% 8) ^ 0x8000), 0)
+    raw.vectors.x[k] = times(x, half)
+    raw.vectors.y[k] = times(y, y_factor)
+    raw.vectors.z[k] = times(z, half)
+    raw.squared_lengths[k] = squared_length(x, y, z)
+  }
+
+  raw
+}
+
 pub simd fn Tile.load_normals(
   edit self,
   normals: [u8],
@@ -49,23 +77,22 @@ pub simd fn Tile.load_normals(
   selection: Selection,
   green: Green,
 ) {
-  y_scale: i16 = if green is :up { -128 } else { 128 }
-  blocks.each_of(selection, index => {
-    window.prefetch_next(normals, index)
-    pixels = window.load(normals, index)
-    edit unit = @blocks[index].normals
-    for k in 0..lanes.count {
-      x = (i16.wrap(pixels.red_green[k] & 255) -% 128) *% 128
-      y = (i16.wrap(pixels.red_green[k] >> 8) -% 128) *% y_scale
-      z = i16.wrap((pixels.blue_alpha[k] & 255).saturating_sub(128)) *% 128
-
-      // Doubling a y of 1 wraps to -1, which has the same square.
-      correction = length_correction(x +% x, y +% y, z +% z)
-      unit.x[k] = corrected(x, correction)
-      unit.y[k] = corrected(y, correction)
-      unit.z[k] = corrected(z, correction)
-    }
-  })
+  blocks.each_staged(
+    selection,
+    index => {
+      window.prefetch_next(normals, index)
+      RawNormals(window.load(normals, index), green)
+    },
+    raw => RawNormals { ..raw, corrections: corrections_for(raw.squared_lengths) },
+    (index, raw) => {
+      edit unit = @normals[index]
+      for k in 0..lanes.count {
+        unit.x[k] = corrected(raw.vectors.x[k], raw.corrections[k])
+        unit.y[k] = corrected(raw.vectors.y[k], raw.corrections[k])
+        unit.z[k] = corrected(raw.vectors.z[k], raw.corrections[k])
+      }
+    },
+  )
 }
 
 // Adds lights without their highlights. Each must be one that may reach the tile.
@@ -73,8 +100,8 @@ pub simd fn Tile.add_matte(edit self, lights: [Light], spot: Spot, look: Look) {
   var axes = Axes()
   for light in lights {
     power = power_of(light)
-    each_lit(light, spot, look, edit axes, (index, rays) => {
-      @blocks[index].scatter(@blocks[index].dots(rays), rays, power, look)
+    each_lit(light, @normals, spot, look, edit axes, (index, hits) => {
+      scatter(edit @matte[index], hits, power, look)
     })
   }
 }
@@ -92,11 +119,9 @@ pub simd fn Tile.add_shiny(
     power = power_of(light)
     tag = tag_for(power, look)
     if not highlights.has_room_for_a_light() { highlights.flush(look) }
-    each_lit(light, spot, look, edit axes, (index, rays) => {
-      edit block = @blocks[index]
-      dots = block.dots(rays)
-      highlights.note(index, tag, rays, dots, block.normals.z, look)
-      block.scatter(dots, rays, power, look)
+    each_lit(light, @normals, spot, look, edit axes, (index, hits) => {
+      highlights.note(index, tag, hits, look)
+      scatter(edit @matte[index], hits, power, look)
     })
   }
 
@@ -113,11 +138,64 @@ inline fn power_of(light: Light) -> [u16; 3] {
   power
 }
 
-// Visits each wanted block that the light may show in, with its rays.
-inline fn each_lit(light: Light, spot: Spot, look: Look, edit axes: Axes, shade: fn(Index, Rays)) {
+// How one light's rays meet one block's pixels. The first three are still multiplied by each ray's
+// length, and `corrections` divides that out.
+pub data Hits {
+  facing: Row = [0; lanes.count],
+
+  // The z of each mirrored ray.
+  mirrored: Row = [0; lanes.count],
+  beam_depths: Row = [0; lanes.count],
+  squared_lengths: Row = [0; lanes.count],
+  corrections: Row = [0; lanes.count],
+  arriving: UnsignedRow = [0; lanes.count],
+}
+
+inline fn Hits.new(rays: Rays, normals: Vectors) -> Hits {
+  var hits = Hits { squared_lengths: rays.squared_lengths, arriving: rays.arriving }
+  for k in 0..lanes.count {
+    hits.facing[k] = dot(rays.direction, normals, k)
+
+    // The product can wrap, but the difference fits, so it comes out right.
+    hits.mirrored[k] = times(hits.facing[k], normals.z[k]) *% 4 -% (rays.direction.z[k] >> 1)
+  }
+
+  hits
+}
+
+inline fn dot(a: Vectors, b: Vectors, k: Int) -> i16 {
+  times(a.x[k], b.x[k]) +% times(a.y[k], b.y[k]) +% times(a.z[k], b.z[k])
+}
+
+inline fn Hits.with_corrections(self) -> Hits {
+  Hits { ..self, corrections: corrections_for(@squared_lengths) }
+}
+
+inline fn Hits.within_beam(self, cone: Light) -> Hits {
+  var arriving = @arriving
+  for k in 0..lanes.count {
+    arriving[k] =
+      scale(arriving[k], lamps.inside_beam(corrected(@beam_depths[k], @corrections[k]), cone))
+  }
+
+  Hits { ..self, arriving }
+}
+
+// Visits each wanted block that the light may show in.
+inline fn each_lit(
+  light: Light,
+  normals: Normals,
+  spot: Spot,
+  look: Look,
+  edit axes: Axes,
+  shade: fn(Index, Hits),
+) {
   if light.kind is :sun {
     rays = sun_rays(light)
-    blocks.each_of(spot.wanted, index => shade(index, rays))
+    blocks.each_of(
+      spot.wanted,
+      index => shade(index, Hits(rays, normals[index]).with_corrections()),
+    )
     return
   }
 
@@ -130,29 +208,39 @@ inline fn each_lit(light: Light, spot: Spot, look: Look, edit axes: Axes, shade:
 
   // Each call gets its own copy of the loops, with the lead built in.
   match lamp.lead() {
-    :columns => each_traced(light, lamp, :columns, reached, edit axes, shade)
-    :rows => each_traced(light, lamp, :rows, reached, edit axes, shade)
-    :mixed => each_traced(light, lamp, :mixed, reached, edit axes, shade)
+    :columns => each_traced(light, normals, lamp, :columns, reached, edit axes, shade)
+    :rows => each_traced(light, normals, lamp, :rows, reached, edit axes, shade)
+    :mixed => each_traced(light, normals, lamp, :mixed, reached, edit axes, shade)
   }
 }
 
 inline fn each_traced(
   light: Light,
+  normals: Normals,
   lamp: Lamp,
   lead: Lead,
   reached: Selection,
   edit axes: Axes,
-  shade: fn(Index, Rays),
+  shade: fn(Index, Hits),
 ) {
   axes.set(lamp, lead)
   if light.kind is :cone {
-    blocks.each_overlapped(reached, index => {
-      var rays = axes.rays(index, lamp, lead)
-      rays.narrow_to_beam(light)
-      rays
-    }, shade)
+    blocks.each_staged(
+      reached,
+      index => {
+        rays = axes.rays(index, lamp, lead)
+        Hits { ..Hits(rays, normals[index]), beam_depths: rays.depths(light) }
+      },
+      hits => hits.with_corrections(),
+      (index, hits) => shade(index, hits.within_beam(light)),
+    )
   } else {
-    blocks.each_overlapped(reached, index => axes.rays(index, lamp, lead), shade)
+    blocks.each_staged(
+      reached,
+      index => Hits(axes.rays(index, lamp, lead), normals[index]),
+      hits => hits.with_corrections(),
+      shade,
+    )
   }
 }
 
@@ -160,30 +248,19 @@ inline fn sun_rays(sun: Light) -> Rays {
   (x, y, z) = (sun.components[0], sun.components[1], sun.components[2])
   Rays {
     direction: Vectors { x: [x; lanes.count], y: [y; lanes.count], z: [z; lanes.count] },
-    correction: [length_correction(x, y, z); lanes.count],
+    squared_lengths: [squared_length(x, y, z); lanes.count],
     arriving: [65_535; lanes.count],
   }
 }
 
-inline fn Block.dots(self, rays: Rays) -> Row {
-  (ray, normal) = (rays.direction, @normals)
-  var dots: Row = [0; lanes.count]
-  for k in 0..lanes.count {
-    dots[k] =
-      times(ray.x[k], normal.x[k]) +% times(ray.y[k], normal.y[k]) +% times(ray.z[k], normal.z[k])
-  }
-
-  dots
-}
-
-inline fn Block.scatter(edit self, dots: Row, rays: Rays, power: [u16; 3], look: Look) {
+inline fn scatter(edit matte: Totals, hits: Hits, power: [u16; 3], look: Look) {
   var strength: UnsignedRow = [0; lanes.count]
   for k in 0..lanes.count {
-    facing = corrected(dots[k], rays.correction[k])
-    strength[k] = scale(u16(facing.clamp(0, 16_383)) << 2, rays.arriving[k])
+    facing = corrected(hits.facing[k], hits.corrections[k])
+    strength[k] = scale(u16(facing.clamp(0, 16_383)) << 2, hits.arriving[k])
   }
 
-  accumulate(edit @matte, strength, power, look)
+  accumulate(edit matte, strength, power, look)
 }
 
 pub inline fn accumulate(edit totals: Totals, strength: UnsignedRow, power: [u16; 3], look: Look) {
