@@ -94,6 +94,13 @@ pub inline fn Window.prefetch_next(self, bytes: [u8], index: Index) {
   bytes.prefetch(at + @stride)
 }
 
+// Fetches a band's first tile, which has no tile before it to do so.
+pub inline fn Window.prefetch(self, bytes: [u8]) {
+  for row in 0..@height {
+    for line in 0..4 { bytes.prefetch(@start + row * @stride + 64 * line) }
+  }
+}
+
 // A block that sticks out of the picture gets the start of the next row there, or zeros at the very
 // end, and the caller has to ignore those lanes.
 pub inline fn Window.load(self, bytes: [u8], index: Index) -> Pixels {

@@ -26,7 +26,10 @@ simd fn render_job(edit part: [u8], start: Size, surface: Surface, lights: [Ligh
   walk.each_tile(surface, start / (4 * surface.width), lights, (window, spot, reaching) => {
     // A tile that no light reaches never reads its normals.
     if not reaching.is_empty() {
+      is_first = spot.left == surface.left
+      if is_first { window.prefetch(surface.normals) }
       tile.load_normals(surface.normals, window, spot.wanted, surface.green)
+      if is_first { window.prefetch(surface.colors) }
       if look.shine > 0 {
         tile.add_shiny(reaching, spot, look, edit highlights)
       } else {

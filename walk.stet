@@ -6,10 +6,16 @@ import ./shading { Spot }
 import ./surface { Surface }
 import ./tiles { Area }
 
-// A job costs about as much to start as a tile does to light, so a sprite is only cut in four.
+// Starting a job costs about as much as lighting this many pixels.
+const startup_pixels = 256
+
+// A large surface is cut into whole bands of tiles. A sprite is cut in four at most, since its jobs
+// are too short for the cores to even out a fifth. The surface can't be empty.
 pub fn rows_per_job(surface: Surface) -> Int {
-  quarter = surface.height.ceil_div(4 * block_height) * block_height
-  if surface.width > 2 * tile_width { min(quarter, tile_height) } else { quarter }
+  rows = tile_height * max(32 * startup_pixels / (tile_height * surface.width), 1)
+  if surface.height >= 8 * rows { return rows }
+  jobs = (surface.width * surface.height / (2 * startup_pixels)).clamp(1, 4)
+  surface.height.ceil_div(jobs).round_up(block_height)
 }
 
 // Visits the tiles of the job that starts at row `first`.
