@@ -206,6 +206,8 @@ inline fn each_lit(
     reached &= lamp.blocks_inside(light.components[2], light.components[3])
   }
 
+  if reached == 0 { return }
+
   // Each call gets its own copy of the loops, with the lead built in.
   match lamp.lead() {
     :columns => each_traced(light, normals, lamp, :columns, reached, edit axes, shade)
