@@ -1,7 +1,7 @@
 // Draws a frame tile by tile. Each tile only shades the lights that reach it.
-import ./blocks { Selection, Window, line_size, tile_width }
+import ./blocks { Selection, Window }
 import ./highlights { Highlights }
-import ./lanes { times }
+import ./lanes { scale, times }
 import ./lights { Color, Light, Style }
 import ./search
 import ./shading { Look, Tile }
@@ -101,6 +101,6 @@ simd fn paint(
 
 inline fn shown(paint: u16, background_factor: i16, matte: u16, gloss: u16) -> u16 {
   // 4,096 sixteenths are already past white. Multiplying by 2,048 divides by 16, to the nearest.
-  added = min(lanes.scale(paint *% 257, matte).saturating_add(gloss), 4096)
+  added = min(scale(paint *% 257, matte).saturating_add(gloss), 4096)
   u16.wrap(min(times(i16.wrap(paint), background_factor) +% times(i16.wrap(added), 2048), 255))
 }

@@ -58,9 +58,10 @@ test "a pixel beyond a lamp's radius gets exactly the background" {
 }
 
 test "the widest lamp can reach a tile from any side" {
-  (x, y) = each((-4095, 8), (31 + 4095, 8), (16, -4095), (16, 15 + 4095), (-4000, 0))
-  (colors, normals) = (List.filled(4 * 32 * 16, u8(255)), flat_normals(32 * 16))
-  tile = Surface(32, 16, colors, normals)
+  width = each(32, 64)
+  (x, y) = each((-4095, 8), (width - 1 + 4095, 8), (16, -4095), (16, 15 + 4095), (-4000, 0))
+  (colors, normals) = (List.filled(4 * width * 16, u8(255)), flat_normals(width * 16))
+  tile = Surface(width, 16, colors, normals)
   lamps = [Light.lamp(x, y, 4096, height: 4096, intensity: 1600)]
   expect render(tile, lamps) == plain.render(tile, lamps, Style {})
 }

@@ -1,11 +1,13 @@
 // Compares the SIMD answers with the plain ones in a built program. The other tests run vector code
 // a lane at a time, so this is what tries the processor's own instructions, and its threads.
 import random
+import ../demo/art
 import ../lighting { Light, Style, Surface }
 import ../plain
 import ./scenes
 
 const scene_count = 3000
+const crowded_count = 200
 
 type Mismatch { scene: Text, answer: Text }
 
@@ -39,12 +41,38 @@ fn compare_large_screen() {
   })
 }
 
+// Random normals give nearly every block a highlight, and these give few.
+fn compare_artwork() {
+  var rng = random.new(2)
+  var lights: List<Light> = [
+    Light.sun(225.0, 35.0, intensity: 12),
+    Light.lamp(-60, 40, 300, color: [255, 190, 110]),
+    Light.cone(100, -200, 700, aim: 100.0, spread: 40.0, softness: 60),
+  ]
+
+  for _ in 0..40 {
+    lights.push(Light.lamp(rng.below(200), rng.below(130), 8 + rng.below(33)))
+  }
+
+  for picture in [art.wall(200, 130), art.figure(48, 64), art.figure(45, 67)] {
+    surface = Surface(picture.width, picture.height, picture.colors, picture.normals)
+    compare("the artwork", surface, lights, Style { shine: 30 })
+    compare("the banded artwork", surface, lights, Style { shine: 30, bands: 4 })
+  }
+}
+
 fn main() {
   for seed in 0..scene_count {
     scene = scenes.any_scene(seed)
     compare("seed {seed}", scene.surface(), scene.lights, scene.style)
   }
 
+  for seed in 0..crowded_count {
+    scene = scenes.crowded_scene(seed)
+    compare("crowded seed {seed}", scene.surface(), scene.lights, scene.style)
+  }
+
+  compare_artwork()
   compare_large_screen()
-  Console.print("{scene_count} random scenes and a 4K screen match")
+  Console.print("{scene_count + crowded_count} random scenes, the artwork and a 4K screen match")
 }

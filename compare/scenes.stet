@@ -20,9 +20,14 @@ pub fn Scene.surface(self) -> Surface {
 
 // A scene of up to two tiles across and three down, whose last tiles and blocks are usually cut
 // short.
-pub fn any_scene(seed: Int) -> Scene {
+pub fn any_scene(seed: Int) -> Scene { scene_up_to(seed, 70, 35, 6) }
+
+// A scene with enough lights for the vector search, and with several tiles in each job.
+pub fn crowded_scene(seed: Int) -> Scene { scene_up_to(seed, 140, 90, 50) }
+
+fn scene_up_to(seed: Int, max_width: Int, max_height: Int, max_lights: Int) -> Scene {
   var rng = random.new(seed)
-  (width, height) = (between(edit rng, 1, 70), between(edit rng, 1, 35))
+  (width, height) = (between(edit rng, 1, max_width), between(edit rng, 1, max_height))
   far = (1 << 31) - 10_000
   (left, top) = (between(edit rng, -far, far), between(edit rng, -far, far))
   Scene {
@@ -33,7 +38,7 @@ pub fn any_scene(seed: Int) -> Scene {
     green: if rng.chance(0.5) { :up } else { :down },
     colors: any_colors(edit rng, width * height),
     normals: List.filled_by(4 * width * height, _ => any_byte(edit rng)),
-    lights: List.filled_by(between(edit rng, 1, 6), _ => {
+    lights: List.filled_by(between(edit rng, 1, max_lights), _ => {
       any_light(edit rng, left + rng.below(width), top + rng.below(height))
     }),
     style: any_style(edit rng),
