@@ -1,5 +1,5 @@
 // Draws a frame tile by tile. Each tile only shades the lights that reach it.
-import ./blocks { Selection, Window }
+import ./blocks { Index, Selection, Window }
 import ./highlights { Highlights }
 import ./lanes { scale, times }
 import ./lights { Color, Light, Style }
@@ -22,31 +22,27 @@ pub fn render_into(edit frame: [u8], surface: Surface, lights: [Light], style: S
 
 // `part` is the frame's bytes from `start` on, as far as the job goes.
 simd fn render_job(edit part: [u8], start: Size, surface: Surface, lights: [Light], look: Look) {
+  factors = factors_for(look.ambient)
   var tile = Tile(), highlights = Highlights()
   walk.each_tile(surface, start / (4 * surface.width), lights, (window, spot, reaching) => {
-    // A tile that no light reaches never reads its normals.
-    if not reaching.is_empty() {
-      is_first = spot.left == surface.left
-      if is_first { window.prefetch(surface.normals) }
-      tile.load_normals(surface.normals, window, spot.wanted, surface.green)
-      if is_first { window.prefetch(surface.colors) }
-      if look.shine > 0 {
-        tile.add_shiny(reaching, spot, look, edit highlights)
-      } else {
-        tile.add_matte(reaching, spot, look)
-      }
+    colors = surface.colors[start..]
+    in_part = Window { ..window, start: window.start - start }
+    if reaching.is_empty() {
+      paint_background(edit part, colors, in_part, spot.wanted, factors)
+      return
     }
 
-    in_part = Window { ..window, start: window.start - start }
-    paint(
-      edit part,
-      surface.colors[start..],
-      in_part,
-      spot.wanted,
-      edit tile,
-      edit highlights,
-      look.ambient,
-    )
+    is_first = spot.left == surface.left
+    if is_first { window.prefetch(surface.normals) }
+    tile.load_normals(surface.normals, window, spot.wanted, surface.green)
+    if is_first { window.prefetch(surface.colors) }
+    if look.shine > 0 {
+      tile.add_shiny(reaching, spot, look, edit highlights)
+    } else {
+      tile.add_matte(reaching, spot, look)
+    }
+
+    paint(edit part, colors, in_part, spot.wanted, edit tile, edit highlights, factors)
   })
 }
 
@@ -63,6 +59,32 @@ fn background_factor(level: Int) -> i16 {
   below
 }
 
+// The background factors for red, green and blue.
+type Factors = [i16; 3]
+
+fn factors_for(ambient: Color) -> Factors {
+  [background_factors[ambient[0]], background_factors[ambient[1]], background_factors[ambient[2]]]
+}
+
+// Writes a tile that no light reaches, without reading its normals.
+simd fn paint_background(
+  edit frame: [u8],
+  colors: [u8],
+  window: Window,
+  selection: Selection,
+  factors: Factors,
+) {
+  blocks.each_of(selection, index => {
+    repaint(
+      edit frame,
+      colors,
+      window,
+      index,
+      (paint, channel, _) => u16.wrap(times(i16.wrap(paint), factors[channel])),
+    )
+  })
+}
+
 // Writes the tile's finished pixels, and clears its light for the next tile.
 simd fn paint(
   edit frame: [u8],
@@ -71,32 +93,38 @@ simd fn paint(
   selection: Selection,
   edit tile: Tile,
   edit highlights: Highlights,
-  ambient: Color,
+  factors: Factors,
 ) {
-  factors = [
-    background_factors[ambient[0]],
-    background_factors[ambient[1]],
-    background_factors[ambient[2]],
-  ]
-
   blocks.each_of(selection, index => {
-    window.prefetch_next(colors, index)
-    window.prefetch_next(frame, index)
-    var pixels = window.load(colors, index)
     edit matte = tile.matte[index]
     edit gloss = highlights.totals[index]
-    for k in 0..lanes.count {
-      red = shown(pixels.red_green[k] & 255, factors[0], matte[0][k], gloss[0][k])
-      green = shown(pixels.red_green[k] >> 8, factors[1], matte[1][k], gloss[1][k])
-      blue = shown(pixels.blue_alpha[k] & 255, factors[2], matte[2][k], gloss[2][k])
-      pixels.red_green[k] = red | (green <<% 8)
-      pixels.blue_alpha[k] = blue | (pixels.blue_alpha[k] & 0xff00)
-    }
+    repaint(edit frame, colors, window, index, (paint, channel, k) => {
+      shown(paint, factors[channel], matte[channel][k], gloss[channel][k])
+    })
 
     lanes.clear(edit matte)
     lanes.clear(edit gloss)
-    window.store(edit frame, index, pixels)
   })
+}
+
+// Copies a block to the frame, with each paint replaced by `lit(paint, channel, lane)`.
+inline fn repaint(
+  edit frame: [u8],
+  colors: [u8],
+  window: Window,
+  index: Index,
+  lit: fn(u16, Int, Int) -> u16,
+) {
+  window.prefetch_next(colors, index)
+  window.prefetch_next(frame, index)
+  var pixels = window.load(colors, index)
+  for k in 0..lanes.count {
+    (red_green, blue_alpha) = (pixels.red_green[k], pixels.blue_alpha[k])
+    pixels.red_green[k] = lit(red_green & 255, 0, k) | (lit(red_green >> 8, 1, k) <<% 8)
+    pixels.blue_alpha[k] = lit(blue_alpha & 255, 2, k) | (blue_alpha & 0xff00)
+  }
+
+  window.store(edit frame, index, pixels)
 }
 
 inline fn shown(paint: u16, background_factor: i16, matte: u16, gloss: u16) -> u16 {
