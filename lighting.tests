@@ -35,7 +35,8 @@ test "a pile of lights stays white" {
 test "highlights in every block from many lights are all added" {
   (colors, normals) = (List.filled(4 * 64 * 16, u8(0)), flat_normals(64 * 16))
   tile = Surface(64, 16, colors, normals)
-  lamps = List.filled_by(9, n => Light.lamp(8 * n, n, each(12, 500), height: 200, intensity: 9))
+  radii = [each(12, 500), each(12, 500), each(12, 500)]
+  lamps = List.filled_by(9, n => Light.lamp(8 * n, n, radii[n % 3], height: 200, intensity: 9))
   style = Style { shine: 100, polish: 1 }
   expect render(tile, lamps, style) == plain.render(tile, lamps, style)
 }
