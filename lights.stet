@@ -133,6 +133,9 @@ pub fn Light.lamp(
   color: Color = white,
   intensity: Intensity = 100,
 ) -> Light {
+  claim result.source() == :lamp(Lamp { x, y, radius, height })
+  claim result.color == color, result.intensity == intensity
+
   Light {
     place: [i32(x), i32(y), i32(radius), i32(height)],
     kind: :lamp,
@@ -156,6 +159,9 @@ pub fn Light.cone(
   color: Color = white,
   intensity: Intensity = 100,
 ) -> Light {
+  claim result.source() == :lamp(Lamp { x, y, radius, height, beam: Beam(aim, spread, softness) })
+  claim result.color == color, result.intensity == intensity
+
   Beam { first, second, gain } = Beam(aim, spread, softness)
   Light {
     ..Light.lamp(x, y, radius, height, color, intensity),
@@ -172,6 +178,15 @@ pub fn Light.sun(
   color: Color = white,
   intensity: Intensity = 100,
 ) -> Light {
+  spec turn = from.floor_mod(360.0).to_radians()
+  spec rise = elevation.to_radians()
+
+  claim result.source() is :sun(sun)
+    and is_nearest(sun.x, turn.cos() * rise.cos())
+    and is_nearest(sun.y, turn.sin() * rise.cos())
+    and is_nearest(sun.z, rise.sin())
+  claim result.color == color, result.intensity == intensity
+
   (around, up) = (from.floor_mod(360.0).to_radians(), elevation.to_radians())
   (x, y) = (component(around.cos() * up.cos()), component(around.sin() * up.cos()))
   Light {
@@ -185,20 +200,58 @@ pub fn Light.sun(
 }
 
 fn Beam.new(aim: Degrees, spread: Spread, softness: Percent) -> Beam {
+  // Each edge points a quarter turn further from the aim than its side of the cone does.
+  spec heading = aim.floor_mod(360.0)
+  spec outward = spread / 2.0 + 90.0
+
+  claim if (spread / 2.0 * F64(softness) / 100.0).to_radians().sin() <= 1.0 {
+    any size: F64 {
+      0.79 <= size <= 1.001
+        and points_toward(result.first, heading - outward, size)
+        and points_toward(result.second, heading + outward, size)
+    }
+  }
+
   // A depth is a sine in Q14, and the gain has to turn the fade's own sine into 1 in Q16. It's a
   // whole number, so it's rounded up, and the edges are shortened to make up for that.
   fade = (spread / 2.0 * F64(softness) / 100.0).to_radians().sin()
   exact_gain = 4.0 / max(fade, 1.0 / 1024.0)
   gain = exact_gain.ceil().to_int_clamped(1, 4096)
   length = exact_gain / F64(gain)
+  proof if fade <= 1.0 { rounding_up_shortens_little(exact_gain) }
   middle = aim.floor_mod(360.0)
   turn = spread / 2.0 + 90.0
   Beam { first: Edge(middle - turn, length), second: Edge(middle + turn, length), gain }
 }
 
+proof fn rounding_up_shortens_little(gain: F64) {
+  require 3.999 <= gain <= 4096.0
+  claim 0.79 <= gain / F64(gain.ceil().to_int_clamped(1, 4096)) <= 1.001
+
+  spec whole = F64(gain.ceil().to_int_clamped(1, 4096))
+  prove 3.99 <= whole <= 4096.0
+  prove gain - 0.001 <= whole <= gain + 1.001
+}
+
 fn Edge.new(degrees: F64, length: F64) -> Edge {
+  claim points_toward(result, degrees, length)
+
   angle = degrees.to_radians()
   Edge { x: component(length * angle.cos()), y: component(length * angle.sin()) }
 }
 
-fn component(value: F64) -> Component { (value * 32_767.0).round().to_int_clamped(-32_767, 32_767) }
+fn component(value: F64) -> Component {
+  claim is_nearest(result, value)
+
+  (value * 32_767.0).round().to_int_clamped(-32_767, 32_767)
+}
+
+// std claims nothing about `sin` and `cos`, so these two take them to be from -1 to 1.
+spec fn is_nearest(stored: Component, value: F64) -> Bool {
+  if value.abs() <= 1.0 { (F64(stored) - 32_767.0 * value).abs() <= 0.501 }
+}
+
+spec fn points_toward(edge: Edge, degrees: F64, length: F64) -> Bool {
+  angle = degrees.to_radians()
+  is_nearest(edge.x, length * angle.cos()) and is_nearest(edge.y, length * angle.sin())
+}

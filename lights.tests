@@ -1,0 +1,34 @@
+// The proofs take `sin` and `cos` on trust, so these measure the stored vectors back in degrees.
+
+type Thousandths = Int where 0 <= it <= 1000
+
+// How far a vector is clockwise from an angle, from -180 to 180 degrees.
+fn degrees_past(x: Int, y: Int, angle: F64) -> F64 {
+  (F64(y).atan2(F64(x)).to_degrees() - angle.floor_mod(360.0) + 180.0).floor_mod(360.0) - 180.0
+}
+
+test "a cone's edges are square to its sides, to within 0.002 degrees" (
+  aim: Degrees,
+  share: Thousandths,
+  softness: Percent,
+) {
+  spread = 180.0 * F64(share) / 1000.0
+  Beam { first, second, .. } = Light.cone(0, 0, 9, aim, spread, softness).beam()
+  heading = aim.floor_mod(360.0)
+  expect degrees_past(first.x, first.y, heading - spread / 2.0 - 90.0).abs() <= 0.002
+  expect degrees_past(second.x, second.y, heading + spread / 2.0 + 90.0).abs() <= 0.002
+}
+
+test "the sun is stored as a unit vector at the angles that it was given" (
+  from: Degrees,
+  share: Thousandths,
+) {
+  elevation = 90.0 * F64(share) / 1000.0
+  :sun(sun) = Light.sun(from, elevation).source() else panic("the sun isn't a sun")
+  across = F64(sun.x).hypot(F64(sun.y))
+  expect (across.hypot(F64(sun.z)) - 32_767.0).abs() <= 1.0
+  expect (F64(sun.z).atan2(across).to_degrees() - elevation).abs() <= 0.002
+
+  // Near the zenith, a small step sideways is a large turn.
+  expect degrees_past(sun.x, sun.y, from).to_radians().abs() * across <= 1.0
+}
