@@ -5,6 +5,7 @@
 import ./lights {
   Bands, Beam, Color, Edge, Lamp, Light, Radius, Style, is_in_circle, is_inside, reaches,
 }
+import ./model { frame_byte, is_frame, lit_byte, pixel_of }
 import ./surface { Green, Position, Surface }
 
 pub type Channel = Int where 0 <= it < 3
@@ -20,8 +21,13 @@ type Part = Int where -32_768 <= it <= 32_768
 pub data Pixel { x: Position, y: Position, normal: Color, green: Green }
 
 pub fn render(surface: Surface, lights: [Light], style: Style) -> List<u8> {
+  claim is_frame(result, surface, lights, style)
+
   var frame = List<u8>()
   for index in 0..surface.width * surface.height {
+    invariant frame.size == 4 * index
+    invariant every i in 0..frame.size { frame[i] == frame_byte(surface, lights, style, i) }
+
     at = 4 * index
     pixel = Pixel {
       x: surface.left + index % surface.width,
@@ -30,7 +36,11 @@ pub fn render(surface: Surface, lights: [Light], style: Style) -> List<u8> {
       green: surface.green,
     }
 
+    prove pixel == pixel_of(surface, index)
     for channel in 0..3 {
+      invariant frame.size == at + channel
+      invariant every i in 0..frame.size { frame[i] == frame_byte(surface, lights, style, i) }
+
       frame.push(lit(surface.colors[at + channel], channel, pixel, lights, style))
     }
 
@@ -58,12 +68,7 @@ pub fn brightness(character: Surface, lights: [Light], style: Style) -> u8? {
 
 // Lights one channel of one pixel.
 pub fn lit(paint: u8, channel: Channel, pixel: Pixel, lights: [Light], style: Style) -> u8 {
-  claim result == shown(
-    paint,
-    style.ambient[channel],
-    min(lights.sum(light => matte_light(light, channel, pixel, style)), 65_535),
-    min(lights.sum(light => gloss_light(light, channel, pixel, style)), 65_535),
-  )
+  claim result == lit_byte(paint, channel, pixel, lights, style)
 
   matte = lights.sum(light => matte_light(light, channel, pixel, style))
   gloss = lights.sum(light => gloss_light(light, channel, pixel, style))
