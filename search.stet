@@ -2,7 +2,7 @@
 // lights' bounding squares rules out most of them, and the exact test in tiles.stet does the rest.
 import masks
 import ./lights { Light }
-import ./tiles { Area, may_reach }
+import ./tiles { Area, may_reach, reaching }
 
 const group_size = 16
 
@@ -23,8 +23,12 @@ fn Target.new(area: Area) -> Target {
   }
 }
 
-// The area must be part of a surface.
 pub fn lights_reaching(area: Area, lights: [Light]) -> List<Light> {
+  proved require area.fits_a_surface()
+  claim never panics
+  claim terminates
+  claim result == reaching(area, lights)
+
   var found = List<Light>()
   find_reaching(edit found, area, lights)
   found
@@ -32,30 +36,24 @@ pub fn lights_reaching(area: Area, lights: [Light]) -> List<Light> {
 
 // Like `lights_reaching`, but overwrites a list that the caller keeps.
 pub simd fn find_reaching(edit found: List<Light>, area: Area, lights: [Light]) {
+  proved require area.fits_a_surface()
+  claim never panics
+  claim terminates
+  claim found == reaching(area, lights)
+
   target = Target(area)
   found.clear()
   found.reserve(min(lights.size, 32))
 
-  // Each entry has a group's number in its upper half, and a bit for each near light below that.
   var near_groups = [u32(0); batch_size]
   whole_groups = lights[..lights.size / group_size * group_size]
-  for batch in whole_groups.chunks(group_size * batch_size) {
-    // Few groups have a light that's near, so a branch on that would often be mispredicted.
-    var count = 0
-    for group in 0..batch.size / group_size {
-      near = target.near_lights(batch[group_size * group..][..group_size])
-      near_groups[count] = u32(group << 16) | near
-      count += Int(near != 0)
-    }
+  for start in 0..whole_groups.size by group_size * batch_size {
+    invariant found == reaching(area, lights[..min(start, whole_groups.size)])
 
-    for entry in near_groups[..count] {
-      var near = u64(entry & 0xffff)
-      while near != 0 {
-        light = batch[group_size * Int(entry >> 16) + masks.first_set_bit(near)]
-        if may_reach(light, area) { found.push(light) }
-        near = masks.clear_first_set_bit(near)
-      }
-    }
+    batch = whole_groups[start..min(start + group_size * batch_size, whole_groups.size)]
+    count = list_near_groups(edit near_groups, target, batch)
+    proof reaching_are_near(area, batch)
+    add_listed(edit found, area, batch, near_groups[..count])
   }
 
   for light in lights[whole_groups.size..] {
@@ -63,13 +61,85 @@ pub simd fn find_reaching(edit found: List<Light>, area: Area, lights: [Light]) 
   }
 }
 
+// Lists the groups that have a near light, and returns how many do. Each entry has a group's number
+// in its upper half, and a bit for each near light below that.
+inline fn list_near_groups(
+  edit entries: [u32; batch_size],
+  target: Target,
+  batch: [Light],
+) -> Size {
+  proved require batch.size <= group_size * batch_size, batch.size % group_size == 0
+  claim never panics
+  claim result <= batch_size and are_in(entries[..result], batch)
+  claim listed(entries[..result], batch) == batch.filter(light => target.is_near(light))
+
+  // Few groups have a light that's near, so a branch on that would often be mispredicted.
+  var count = 0
+  for group in 0..batch.size / group_size {
+    invariant 0 <= count <= group and are_in(entries[..count], batch)
+    invariant listed(entries[..count], batch)
+      == batch[..group_size * group].filter(light => target.is_near(light))
+
+    near = target.near_lights(batch[group_size * group..][..group_size])
+    spec before = entries[..count]
+    entries[count] = u32(group << 16) | near
+    prove entries[..count] == before
+    prove entries[count] >> 16 == group and entries[count] & 0xffff == near
+    proof picked_is_filter(batch, group_size * group, near, target, group_size)
+    count += Int(near != 0)
+  }
+
+  count
+}
+
+// Adds the listed lights that pass the exact test.
+inline fn add_listed(edit found: List<Light>, area: Area, batch: [Light], entries: [u32]) {
+  proved require are_in(entries, batch)
+  proved require found.size + listed(entries, batch).size <= 1 << 48
+  claim never panics
+  claim terminates
+  claim found == old found + reaching(area, listed(entries, batch))
+
+  for at, entry in entries {
+    invariant found == old found + reaching(area, listed(entries[..at], batch))
+
+    var near = u64(entry & 0xffff)
+    spec var from = 0
+    spec before = found
+    spec first = group_size * (entry >> 16)
+    while near != 0 {
+      invariant 0 <= from <= group_size
+      invariant every k in 0..64 {
+        has_bit(near, k) == (k >= from and has_bit(entry & 0xffff, k))
+      }
+
+      invariant found == before + reaching(area, picked(batch, first, entry & 0xffff, from))
+      decreases near
+
+      light = batch[group_size * Int(entry >> 16) + masks.first_set_bit(near)]
+      proof picked_skips(batch, first, entry & 0xffff, from, masks.first_set_bit(near))
+      if may_reach(light, area) { found.push(light) }
+      spec from = masks.first_set_bit(near) + 1
+      near = masks.clear_first_set_bit(near)
+    }
+
+    proof picked_skips(batch, first, entry & 0xffff, from, group_size)
+  }
+}
+
 // Returns a bit for each light whose bounding square touches the area.
 inline fn Target.near_lights(self, group: [Light]) -> u16 {
   require group.size == group_size
+  claim never panics
+  claim every k in 0..group_size { has_bit(result, k) == @is_near(group[k]) }
 
   var places = [i32(0); 4 * group_size]
   for index in 0..group_size {
     for k in 0..4 { places[4 * index + k] = group[index].place[k] }
+  }
+
+  prove every i in 0..group_size {
+    every k in 0..3 { places[4 * i + k] == group[i].place[k] }
   }
 
   masks.bitmask_x16(k => {
@@ -77,4 +147,70 @@ inline fn Target.near_lights(self, group: [Light]) -> u16 {
     down = i32.wrap((@y -% places[4 * k + 1]).abs()) -% @half_height
     max(across, down) <= places[4 * k + 2]
   })
+}
+
+spec fn Target.is_near(self, light: Light) -> Bool {
+  across = i32.wrap((@x -% light.place[0]).abs()) -% @half_width
+  down = i32.wrap((@y -% light.place[1]).abs()) -% @half_height
+  max(across, down) <= light.place[2]
+}
+
+// The quick test never rules out a light that the exact one would keep.
+proof fn reaching_is_near(area: Area, light: Light) {
+  require area.fits_a_surface(), may_reach(light, area)
+  claim Target(area).is_near(light)
+}
+
+proof fn reaching_are_near(area: Area, lights: [Light]) {
+  require area.fits_a_surface()
+  claim reaching(area, lights.filter(light => Target(area).is_near(light)))
+    == reaching(area, lights)
+
+  if lights.last() is some(last) {
+    if may_reach(last, area) { reaching_is_near(area, last) }
+    reaching_are_near(area, lights[..lights.size - 1])
+  }
+}
+
+spec fn are_in(entries: [u32], batch: [Light]) -> Bool {
+  every entry in entries { group_size * (entry >> 16) + group_size <= batch.size }
+}
+
+// The lights that some entries stand for.
+spec fn listed(entries: [u32], batch: [Light]) -> [Light] {
+  entry = entries.last() else return []
+  listed(entries[..entries.size - 1], batch)
+    + picked(batch, group_size * (entry >> 16), entry & 0xffff, group_size)
+}
+
+// Of the `count` lights from `first` on, those whose bits are set.
+spec fn picked(batch: [Light], first: Int, bits: u64, count: Int) -> [Light] {
+  decreases count
+
+  if count <= 0 { return [] }
+  earlier = picked(batch, first, bits, count - 1)
+  if has_bit(bits, count - 1) and batch.get(first + count - 1) is some(light) {
+    earlier + [light]
+  } else {
+    earlier
+  }
+}
+
+proof fn picked_skips(batch: [Light], first: Int, bits: u64, from: Int, to: Int) {
+  require 0 <= from <= to, every k in from..to { not has_bit(bits, k) }
+  decreases to
+  claim picked(batch, first, bits, to) == picked(batch, first, bits, from)
+
+  if to > from { picked_skips(batch, first, bits, from, to - 1) }
+}
+
+proof fn picked_is_filter(batch: [Light], first: Int, bits: u64, target: Target, count: Int) {
+  require 0 <= first, 0 <= count, first + count <= batch.size
+  require every k in 0..count { has_bit(bits, k) == target.is_near(batch[first + k]) }
+  decreases count
+  claim batch[..first + count].filter(light => target.is_near(light))
+    == batch[..first].filter(light => target.is_near(light)) + picked(batch, first, bits, count)
+  claim if bits == 0 { picked(batch, first, bits, count) == [] }
+
+  if count > 0 { picked_is_filter(batch, first, bits, target, count - 1) }
 }

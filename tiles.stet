@@ -7,6 +7,11 @@ pub data Area { left: Position, top: Position, right: Position, bottom: Position
 
 pub spec fn Area.has(self, x: Int, y: Int) -> Bool { @left <= x <= @right and @top <= y <= @bottom }
 
+// It has a pixel, and is no larger than a surface can be.
+pub spec fn Area.fits_a_surface(self) -> Bool {
+  0 <= @right - @left < 1 << 30 and 0 <= @bottom - @top < 1 << 30
+}
+
 pub fn area_of(surface: Surface) -> Area {
   Area {
     left: surface.left,
@@ -17,6 +22,12 @@ pub fn area_of(surface: Surface) -> Area {
 }
 
 pub fn lights_reaching(area: Area, lights: [Light]) -> List<Light> {
+  claim result == reaching(area, lights)
+
+  lights.filter(light => may_reach(light, area))
+}
+
+pub spec fn reaching(area: Area, lights: [Light]) -> [Light] {
   lights.filter(light => may_reach(light, area))
 }
 
