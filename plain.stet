@@ -14,8 +14,8 @@ pub type Channel = Int where 0 <= it < 3
 pub type Fraction = Int where 0 <= it <= 65_535
 
 // x is to the right, y is down, and z is toward the viewer.
-data Vector { x: Part, y: Part, z: Part }
-type Part = Int where -32_768 <= it <= 32_768
+pub data Vector { x: Part, y: Part, z: Part }
+pub type Part = Int where -32_768 <= it <= 32_768
 
 // A place in the world, and the color of the normal map there.
 pub data Pixel { x: Position, y: Position, normal: Color, green: Green }
@@ -108,17 +108,17 @@ pub fn gloss_light(light: Light, channel: Channel, pixel: Pixel, style: Style) -
 
 // Rounds to the nearest band. Doing so before the light is colored keeps its hue, and leaves the
 // background alone.
-fn banded(strength: Fraction, bands: Bands?) -> Fraction {
+pub fn banded(strength: Fraction, bands: Bands?) -> Fraction {
   count = bands else return strength
   (scale(strength, 2 * count) + 1) / 2 * (65_535 / count)
 }
 
-fn power(light: Light, channel: Channel) -> Fraction {
+pub fn power(light: Light, channel: Channel) -> Fraction {
   16 * Int(light.color[channel]) * light.intensity / 100
 }
 
 // How much of a light gets as far as the pixel.
-fn arriving(light: Light, pixel: Pixel) -> Fraction {
+pub fn arriving(light: Light, pixel: Pixel) -> Fraction {
   claim if not reaches(light, pixel.x, pixel.y) { result == 0 }
 
   match light.source() {
@@ -132,7 +132,7 @@ fn arriving(light: Light, pixel: Pixel) -> Fraction {
 }
 
 // Goes from 0 at a cone's edge to 1 inside it, along the curve 3t² - 2t³.
-fn inside_beam(beam: Beam, direction: Vector) -> Fraction {
+pub fn inside_beam(beam: Beam, direction: Vector) -> Fraction {
   claim if not is_inside(beam.first, direction.x, direction.y) { result == 0 }
   claim if not is_inside(beam.second, direction.x, direction.y) { result == 0 }
 
@@ -143,21 +143,21 @@ fn inside_beam(beam: Beam, direction: Vector) -> Fraction {
 }
 
 // Rounding down means that a pixel outside the edge never has a depth above 0.
-fn depth_inside(edge: Edge, direction: Vector) -> Int {
+pub fn depth_inside(edge: Edge, direction: Vector) -> Int {
   claim if result > 0 { is_inside(edge, direction.x, direction.y) }
 
   high(direction.x, edge.x) + high(direction.y, edge.y)
 }
 
 // (1 - distance² / radius²)², which comes down to 0 with no visible rim.
-fn falloff(x: Int, y: Int, radius: Radius) -> Fraction {
+pub fn falloff(x: Int, y: Int, radius: Radius) -> Fraction {
   claim if not is_in_circle(x, y, radius) { result == 0 }
 
   left = max(65_535 - squared_ratio(x.abs(), radius) - squared_ratio(y.abs(), radius), 0)
   scale(left, left)
 }
 
-fn squared_ratio(distance: Int, radius: Radius) -> Fraction {
+pub fn squared_ratio(distance: Int, radius: Radius) -> Fraction {
   require distance >= 0
   claim if distance >= radius {
     result == 65_535
@@ -176,7 +176,7 @@ fn squared_ratio(distance: Int, radius: Radius) -> Fraction {
 }
 
 // A vector in Q15 that points at the light. Its squared length is from 3/4 to 3.
-fn direction_to(light: Light, pixel: Pixel) -> Vector {
+pub fn direction_to(light: Light, pixel: Pixel) -> Vector {
   match light.source() {
     :lamp(lamp) => direction_to_lamp(lamp, pixel)
     :sun(sun) => Vector { x: sun.x, y: sun.y, z: sun.z }
@@ -184,7 +184,7 @@ fn direction_to(light: Light, pixel: Pixel) -> Vector {
 }
 
 // Stretching the longest component to nearly 1 keeps as much precision beside the lamp as far away.
-fn direction_to_lamp(lamp: Lamp, pixel: Pixel) -> Vector {
+pub fn direction_to_lamp(lamp: Lamp, pixel: Pixel) -> Vector {
   (x, y) = (lamp.x - pixel.x, lamp.y - pixel.y)
   stretch = 32_767 / max(max(x.abs(), y.abs()), lamp.height)
   Vector { x: x * stretch, y: y * stretch, z: lamp.height * stretch }
@@ -192,7 +192,7 @@ fn direction_to_lamp(lamp: Lamp, pixel: Pixel) -> Vector {
 
 // The way that a pixel faces, in Q14. Bytes are too coarse to hold a length of exactly 1, so the
 // length is corrected here.
-fn unit_normal(pixel: Pixel) -> Vector {
+pub fn unit_normal(pixel: Pixel) -> Vector {
   x = (Int(pixel.normal[0]) - 128) * 128
   y = (Int(pixel.normal[1]) - 128) * if pixel.green is :up { -128 } else { 128 }
   z = max(Int(pixel.normal[2]) - 128, 0) * 128
@@ -201,22 +201,32 @@ fn unit_normal(pixel: Pixel) -> Vector {
 }
 
 // The dot product of a direction and a unit vector, in Q14.
-fn dot(direction: Vector, unit: Vector) -> Int {
+pub fn dot(direction: Vector, unit: Vector) -> Int {
   times(direction.x, unit.x) + times(direction.y, unit.y) + times(direction.z, unit.z)
 }
 
-// Divides a value by the length of a vector in Q15. The polynomial is a minimax fit of
-// 1 / sqrt(s) - 1 for s from 3/4 to 3, in powers of (s - 15/8) / 2, and is within 0.07%.
-fn normalized(value: Int, vector: Vector) -> Int {
+// Divides a value by the length of a vector in Q15.
+pub fn normalized(value: Int, vector: Vector) -> Int {
   require -(1 << 20) <= value <= 1 << 20
   claim never panics
   claim if value >= 0 { 0 <= result <= 2 * value } else { 2 * value <= result <= 0 }
 
   squared = high(vector.x, vector.x) + high(vector.y, vector.y) + high(vector.z, vector.z)
-  t = max(squared, 12_288) - 30_720
+  value + times(value, correction_for(max(squared, 12_288)))
+}
+
+// A squared length from 3/4 to 3, in Q14.
+pub type Square = Int where 12_288 <= it <= 49_152
+
+// 1 / sqrt(s) - 1, in Q15. The polynomial is a minimax fit in powers of (s - 15/8) / 2, and is
+// within 0.07%.
+pub fn correction_for(squared: Square) -> Int {
+  claim never panics
+  claim -27_255 <= result <= 9609
+
+  t = squared - 30_720
   upper = horner(horner(times(-15_198, t) + 14_338, t, -7802), t, 9415)
-  correction = horner(horner(upper, t, -12_816), t, -8823)
-  value + times(value, correction)
+  horner(horner(upper, t, -12_816), t, -8823)
 }
 
 // One step in working out a polynomial of t.
@@ -228,9 +238,9 @@ fn horner(so_far: Int, t: Int, coefficient: i16) -> Int {
 }
 
 // Multiplies by a number in Q15, and rounds to the nearest.
-fn times(a: Int, b: Int) -> Int { (a * b + 16_384) >> 15 }
+pub fn times(a: Int, b: Int) -> Int { (a * b + 16_384) >> 15 }
 
 // Multiplies two numbers in Q15 to give one in Q14, and rounds down.
-fn high(a: Int, b: Int) -> Int { (a * b) >> 16 }
+pub fn high(a: Int, b: Int) -> Int { (a * b) >> 16 }
 
-fn scale(a: Fraction, b: Fraction) -> Fraction { (a * b) >> 16 }
+pub fn scale(a: Fraction, b: Fraction) -> Fraction { (a * b) >> 16 }
