@@ -19,9 +19,17 @@ pub type Index = Int where 0 <= it < tile_blocks
 // Some of a tile's blocks, with a bit for each.
 pub type Selection = u32
 
+// The column and row in its tile of a block's lane.
+pub spec fn column_of(index: Int, lane: Int) -> Int { index % 8 * 8 + lane % 8 }
+pub spec fn row_of(index: Int, lane: Int) -> Int { index / 8 * 4 + lane / 8 }
+
 // The blocks that cover the top left corner of a tile, when it's cut down to this many pixels.
 pub fn covering(width: Int, height: Int) -> Selection {
   require 1 <= width <= tile_width, 1 <= height <= tile_height
+  claim never panics
+  claim every index in 0..tile_blocks {
+    has_bit32(result, index) == (column_of(index, 0) < width and row_of(index, 0) < height)
+  }
 
   first_row = (u32(1) << width.ceil_div(block_width)) - 1
   (first_row * 0x0101_0101) >> (tile_blocks - tile_columns * height.ceil_div(block_height))
@@ -30,6 +38,8 @@ pub fn covering(width: Int, height: Int) -> Selection {
 pub inline fn each_of(selection: Selection, visit: fn(Index)) {
   var left = selection
   while left != 0 {
+    decreases left
+
     visit(first_of(left))
     left = without_first(left)
   }
@@ -47,6 +57,11 @@ pub inline fn each_staged<A: Plain, B: Plain>(
   var left = selection, ahead = without_first(selection)
   var advanced = advance(begin(first_of(left))), begun = begin(first_of(ahead))
   while left != 0 {
+    invariant ahead == without_first(left)
+    invariant identical(advanced, advance(begin(first_of(left))))
+    invariant identical(begun, begin(first_of(ahead)))
+    decreases left
+
     ahead = without_first(ahead)
     next_begun = begin(first_of(ahead))
     next_advanced = advance(begun)
@@ -56,11 +71,32 @@ pub inline fn each_staged<A: Plain, B: Plain>(
   }
 }
 
-inline fn first_of(selection: Selection) -> Index { selection.trailing_zeros() & (tile_blocks - 1) }
-inline fn without_first(selection: Selection) -> Selection { selection & (selection -% 1) }
+pub inline fn first_of(selection: Selection) -> Index {
+  claim if selection != 0 { has_bit32(selection, result) }
+  claim every index in 0..result { not has_bit32(selection, index) }
+
+  selection.trailing_zeros() & (tile_blocks - 1)
+}
+
+pub inline fn without_first(selection: Selection) -> Selection {
+  claim every index in 0..tile_blocks {
+    has_bit32(result, index) == (has_bit32(selection, index) and index != first_of(selection))
+  }
+
+  claim if selection != 0 { result < selection }
+
+  selection & (selection -% 1)
+}
 
 // A block's pixels, as the two halves of their four bytes.
 pub data Pixels { red_green: UnsignedRow, blue_alpha: UnsignedRow }
+
+pub spec fn Pixels.byte(self, lane: Int, channel: Int) -> u8 {
+  require 0 <= lane < lanes.count
+
+  half = if channel < 2 { @red_green[lane] } else { @blue_alpha[lane] }
+  u8(if channel % 2 == 0 { half % 256 } else { half / 256 })
+}
 
 // Each lane's column and row in its block.
 pub const lane_columns: Row = numbered(lane => lane % block_width)
@@ -77,7 +113,97 @@ pub fn numbered(number_for: fn(Int) -> Int) -> Row {
 pub data Window { start: Size, stride: Size, width: Size, height: Size }
   where stride < 1 << 32, width <= tile_width, height <= tile_height
 
+// Where a lane's pixel starts in the bytes.
+pub spec fn Window.offset(self, index: Int, lane: Int) -> Int {
+  opaque
+
+  claim if index >= 0 and lane >= 0 { result >= 0 }
+
+  @start + row_of(index, lane) * @stride + 4 * column_of(index, lane)
+}
+
+// The column and row of the pixel that a byte belongs to, counted from the window's corner.
+pub spec fn Window.column_at(self, at: Int) -> Int {
+  grid_column(@stride, at) - grid_column(@stride, @start)
+}
+
+pub spec fn Window.row_at(self, at: Int) -> Int {
+  grid_row(@stride, at) - grid_row(@stride, @start)
+}
+
+pub spec fn grid_column(stride: Int, at: Int) -> Int {
+  opaque
+
+  if stride > 0 { at % stride / 4 } else { 0 }
+}
+
+pub spec fn grid_row(stride: Int, at: Int) -> Int {
+  opaque
+
+  if stride > 0 { at / stride } else { 0 }
+}
+
+pub proof fn place_in_grid(stride: Int, at: Int) {
+  require stride > 0, stride % 4 == 0, at >= 0
+  claim at == grid_row(stride, at) * stride + 4 * grid_column(stride, at) + at % 4
+  claim grid_row(stride, at) >= 0 and 0 <= 4 * grid_column(stride, at) < stride
+
+  unfold grid_row(stride, at)
+  unfold grid_column(stride, at)
+  prove at / stride * stride == 4 * (at / stride * (stride / 4))
+}
+
+pub proof fn place_is_unique(stride: Int, row: Int, byte: Int) {
+  require row >= 0, 0 <= byte < stride
+  claim grid_row(stride, row * stride + byte) == row
+  claim grid_column(stride, row * stride + byte) == byte / 4
+
+  unfold grid_row(stride, row * stride + byte)
+  unfold grid_column(stride, row * stride + byte)
+  prove (row * stride + byte) / stride == row
+}
+
+pub spec fn Window.has(self, at: Int) -> Bool {
+  0 <= @column_at(at) < @width and 0 <= @row_at(at) < @height
+}
+
+pub spec fn Window.block_at(self, at: Int) -> Int { @row_at(at) / 4 * 8 + @column_at(at) / 8 }
+pub spec fn Window.lane_at(self, at: Int) -> Int { @row_at(at) % 4 * 8 + @column_at(at) % 8 }
+
+// The window is inside a grid of this many bytes, and ends with a whole block or with the grid.
+pub spec fn Window.fits(self, size: Int) -> Bool {
+  bottom = grid_row(@stride, @start) + @height
+  @stride > 0
+    and @stride % 4 == 0
+    and @start % 4 == 0
+    and 4 * (grid_column(@stride, @start) + @width) <= @stride
+    and bottom * @stride <= size
+    and (@height % block_height == 0 or bottom * @stride == size)
+}
+
+pub spec fn Window.has_block(self, index: Int) -> Bool {
+  column_of(index, 0) < @width and row_of(index, 0) < @height
+}
+
+pub proof fn offset_of_byte(window: Window, size: Int, at: Int) {
+  spec (index, lane) = (window.block_at(at), window.lane_at(at))
+
+  require window.fits(size), at >= 0, window.has(at)
+
+  claim 0 <= index < tile_blocks and 0 <= lane < lanes.count and window.has_block(index)
+  claim column_of(index, lane) == window.column_at(at) and row_of(index, lane) == window.row_at(at)
+  claim at == window.offset(index, lane) + at % 4
+
+  place_in_grid(window.stride, at)
+  place_in_grid(window.stride, window.start)
+  prove row_of(index, lane) == window.row_at(at)
+  unfold window.offset(index, lane)
+}
+
 inline fn Window.start_of(self, index: Index) -> Int {
+  claim result == @offset(index, 0) and 0 <= result <= 1 << 57
+
+  proof unfold @offset(index, 0)
   @start + (index >> 3) * block_height * @stride + (index & 7) * line_size
 }
 
@@ -104,13 +230,35 @@ pub inline fn Window.prefetch(self, bytes: [u8]) {
 // A block that sticks out of the picture gets the start of the next row there, or zeros at the very
 // end, and the caller has to ignore those lanes.
 pub inline fn Window.load(self, bytes: [u8], index: Index) -> Pixels {
+  claim never panics
+  claim every lane in 0..lanes.count {
+    every channel in 0..4 {
+      if @offset(index, lane) + channel < bytes.size {
+        result.byte(lane, channel) == bytes[@offset(index, lane) + channel]
+      }
+    }
+  }
+
   (at, stride) = (@start_of(index), @stride)
+  prove every lane in 0..lanes.count {
+    @offset(index, lane) == at + lane / 8 * stride + 4 * (lane % 8)
+  } by {
+    unfold @offset(index, lane)
+    unfold @offset(index, 0)
+  }
+
   if at + (block_height - 1) * stride + line_size <= bytes.size {
     return load_whole(bytes, at, stride)
   }
 
   var padded = [u8(0); block_height * line_size]
   for row in 0..block_height {
+    invariant every i in 0..row * line_size {
+      if at + i / 32 * stride + i % 32 < bytes.size {
+        padded[i] == bytes[at + i / 32 * stride + i % 32]
+      }
+    }
+
     start = min(at + row * stride, bytes.size)
     size = min(bytes.size - start, line_size)
     padded[row * line_size..][..size].copy_from(bytes[start..][..size])
@@ -120,6 +268,14 @@ pub inline fn Window.load(self, bytes: [u8], index: Index) -> Pixels {
 }
 
 inline fn load_whole(bytes: [u8], at: Size, stride: Size) -> Pixels {
+  proved require at + (block_height - 1) * stride + line_size <= bytes.size
+  claim never panics
+  claim every lane in 0..lanes.count {
+    every channel in 0..4 {
+      result.byte(lane, channel) == bytes[at + lane / 8 * stride + 4 * (lane % 8) + channel]
+    }
+  }
+
   var halves = [u16(0); 2 * lanes.count]
   for row in 0..block_height {
     line = bytes[at + row * stride..][..line_size]
@@ -137,6 +293,17 @@ inline fn load_whole(bytes: [u8], at: Size, stride: Size) -> Pixels {
 
 // Writes the part of a block that's in the picture, whose last row has to be the last in `bytes`.
 pub inline fn Window.store(self, edit bytes: [u8], index: Index, pixels: Pixels) {
+  proved require @fits(bytes.size), @has_block(index)
+  claim never panics
+  claim every i in 0..bytes.size {
+    bytes[i]
+      == if @has(i) and @block_at(i) == index {
+        pixels.byte(@lane_at(i), i % 4)
+      } else {
+        (old bytes)[i]
+      }
+  }
+
   (at, stride) = (@start_of(index), @stride)
   size = 4 * min(Int(@room_at(index).0), block_width)
   var halves = [u16(0); 2 * lanes.count]
@@ -147,17 +314,145 @@ pub inline fn Window.store(self, edit bytes: [u8], index: Index, pixels: Pixels)
 
   if size == line_size and at + (block_height - 1) * stride + line_size <= bytes.size {
     for row in 0..block_height {
-      edit line = bytes[at + row * stride..][..line_size]
-      for k in 0..16 { line.store_le16(2 * k, halves[16 * row + k]) }
+      invariant @has_stored(bytes, old bytes, index, pixels, row)
+
+      spec before = bytes
+      store_line(edit bytes[at + row * stride..][..line_size], halves, row)
+      proof row_is_stored(self, bytes, before, old bytes, index, pixels, halves, row)
     }
   } else {
     for row in 0..block_height {
+      invariant @has_stored(bytes, old bytes, index, pixels, row)
+
+      spec before = bytes
       start = at + row * stride
+      proof row_is_inside(self, bytes.size, index, row)
       if start < bytes.size {
         var line = [u8(0); line_size]
-        for k in 0..16 { line.store_le16(2 * k, halves[16 * row + k]) }
+        store_line(edit line, halves, row)
         bytes[start..][..size].copy_from(line[..size])
       }
+
+      proof row_is_stored(self, bytes, before, old bytes, index, pixels, halves, row)
     }
+  }
+}
+
+type Halves = [u16; 2 * lanes.count]
+
+inline fn store_line(edit line: [u8], halves: Halves, row: Int) {
+  proved require line.size == line_size, 0 <= row < block_height
+  claim never panics
+  claim every i in 0..line_size { line[i] == byte_of(halves, line_size * row + i) }
+
+  for k in 0..16 {
+    invariant every i in 0..2 * k { line[i] == byte_of(halves, line_size * row + i) }
+
+    line.store_le16(2 * k, halves[16 * row + k])
+  }
+}
+
+spec fn byte_of(halves: Halves, at: Int) -> u8 {
+  require 0 <= at < block_height * line_size
+
+  u8(if at % 2 == 0 { halves[at / 2] % 256 } else { halves[at / 2] / 256 })
+}
+
+// The first `rows` rows of a block have been written, and nothing else has changed.
+spec fn Window.has_stored(
+  self,
+  bytes: [u8],
+  first: [u8],
+  index: Index,
+  pixels: Pixels,
+  rows: Int,
+) -> Bool {
+  bytes.size == first.size and every i in 0..bytes.size {
+    is_written = @has(i) and @block_at(i) == index and @row_at(i) % 4 < rows
+    bytes[i] == if is_written { pixels.byte(@lane_at(i), i % 4) } else { first[i] }
+  }
+}
+
+spec fn Window.line_bytes(self, index: Index) -> Int {
+  4 * min(@width - column_of(index, 0), block_width)
+}
+
+// A block's row is either all in the bytes or all past their end.
+proof fn row_is_inside(window: Window, size: Int, index: Index, row: Int) {
+  spec start = window.offset(index, 0) + row * window.stride
+
+  require window.fits(size), window.has_block(index), 0 <= row < block_height
+
+  claim if row_of(index, 0) + row < window.height {
+    start + window.line_bytes(index) <= size
+  } else {
+    start >= size
+  }
+
+  unfold window.offset(index, 0)
+  place_in_grid(window.stride, window.start)
+  if row_of(index, 0) + row < window.height {
+    mul_monotonic(row_of(index, 0) + row + 1, window.height, window.stride)
+  } else {
+    mul_monotonic(window.height, row_of(index, 0) + row, window.stride)
+  }
+}
+
+// Which bytes a block's row has.
+proof fn byte_in_row(window: Window, size: Int, index: Index, row: Int, at: Int) {
+  spec start = window.offset(index, 0) + row * window.stride
+  spec is_in_row = start <= at < start + window.line_bytes(index)
+
+  require window.fits(size), window.has_block(index), 0 <= row < block_height, 0 <= at < size
+
+  claim is_in_row
+    == (window.has(at) and window.block_at(at) == index and window.row_at(at) % 4 == row)
+  claim if is_in_row { at - start == 4 * (window.lane_at(at) - 8 * row) + at % 4 }
+
+  unfold window.offset(index, 0)
+  row_is_inside(window, size, index, row)
+  place_in_grid(window.stride, window.start)
+  place_in_grid(window.stride, at)
+  y = grid_row(window.stride, window.start) + row_of(index, 0) + row
+  x = grid_column(window.stride, window.start) + column_of(index, 0)
+  prove start == y * window.stride + 4 * x
+  if is_in_row {
+    place_is_unique(window.stride, y, 4 * x + at - start)
+    prove grid_row(window.stride, at) == y
+  } else if window.has(at) and window.block_at(at) == index and window.row_at(at) % 4 == row {
+    prove grid_row(window.stride, at) == y
+  }
+}
+
+proof fn row_is_stored(
+  window: Window,
+  bytes: [u8],
+  before: [u8],
+  first: [u8],
+  index: Index,
+  pixels: Pixels,
+  halves: Halves,
+  row: Int,
+) {
+  spec start = window.offset(index, 0) + row * window.stride
+
+  require window.fits(bytes.size), window.has_block(index), 0 <= row < block_height
+  require bytes.size == before.size, window.has_stored(before, first, index, pixels, row)
+  require every k in 0..lanes.count {
+    halves[2 * k] == pixels.red_green[k] and halves[2 * k + 1] == pixels.blue_alpha[k]
+  }
+
+  require every i in 0..bytes.size {
+    is_in_row = start <= i < start + window.line_bytes(index)
+    bytes[i] == if is_in_row { byte_of(halves, line_size * row + i - start) } else { before[i] }
+  }
+
+  claim window.has_stored(bytes, first, index, pixels, row + 1)
+
+  prove every i in 0..bytes.size {
+    is_written = window.has(i) and window.block_at(i) == index and window.row_at(i) % 4 < row + 1
+    bytes[i] == if is_written { pixels.byte(window.lane_at(i), i % 4) } else { first[i] }
+  } by {
+    byte_in_row(window, bytes.size, index, row, i)
   }
 }
