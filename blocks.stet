@@ -35,12 +35,15 @@ pub fn covering(width: Int, height: Int) -> Selection {
   (first_row * 0x0101_0101) >> (tile_blocks - tile_columns * height.ceil_div(block_height))
 }
 
-pub inline fn each_of(selection: Selection, visit: fn(Index)) {
+// Visits the selected blocks in order. An invariant in `visit` can say what's been done to the
+// blocks below its index, which it sees as `tile_blocks` once they're all done.
+pub inline fn each_of(selection: Selection, visit: fn(Int)) {
   var left = selection
   while left != 0 {
+    invariant is_rest_of(selection, left)
     decreases left
 
-    visit(first_of(left))
+    visit(next_of(left))
     left = without_first(left)
   }
 }
@@ -52,12 +55,12 @@ pub inline fn each_staged<A: Plain, B: Plain>(
   selection: Selection,
   begin: fn(Index) -> A,
   advance: fn(A) -> B,
-  finish: fn(Index, B),
+  finish: fn(Int, B),
 ) {
   var left = selection, ahead = without_first(selection)
   var advanced = advance(begin(first_of(left))), begun = begin(first_of(ahead))
   while left != 0 {
-    invariant ahead == without_first(left)
+    invariant is_rest_of(selection, left) and ahead == without_first(left)
     invariant identical(advanced, advance(begin(first_of(left))))
     invariant identical(begun, begin(first_of(ahead)))
     decreases left
@@ -65,25 +68,37 @@ pub inline fn each_staged<A: Plain, B: Plain>(
     ahead = without_first(ahead)
     next_begun = begin(first_of(ahead))
     next_advanced = advance(begun)
-    finish(first_of(left), advanced)
+    finish(next_of(left), advanced)
     (begun, advanced) = (next_begun, next_advanced)
     left = without_first(left)
   }
 }
 
-pub inline fn first_of(selection: Selection) -> Index {
-  claim if selection != 0 { has_bit32(selection, result) }
+spec fn is_rest_of(selection: Selection, left: Selection) -> Bool {
+  every index in 0..tile_blocks {
+    has_bit32(left, index) == (has_bit32(selection, index) and index >= next_of(left))
+  }
+}
+
+inline fn next_of(selection: Selection) -> Int {
+  claim if selection == 0 { result == tile_blocks } else { has_bit32(selection, result) }
   claim every index in 0..result { not has_bit32(selection, index) }
+
+  selection.trailing_zeros()
+}
+
+inline fn first_of(selection: Selection) -> Index {
+  claim if selection != 0 { result == next_of(selection) }
 
   selection.trailing_zeros() & (tile_blocks - 1)
 }
 
-pub inline fn without_first(selection: Selection) -> Selection {
+inline fn without_first(selection: Selection) -> Selection {
   claim every index in 0..tile_blocks {
-    has_bit32(result, index) == (has_bit32(selection, index) and index != first_of(selection))
+    has_bit32(result, index) == (has_bit32(selection, index) and index != next_of(selection))
   }
 
-  claim if selection != 0 { result < selection }
+  claim if selection != 0 { result < selection and next_of(result) > next_of(selection) }
 
   selection & (selection -% 1)
 }
@@ -96,6 +111,12 @@ pub spec fn Pixels.byte(self, lane: Int, channel: Int) -> u8 {
 
   half = if channel < 2 { @red_green[lane] } else { @blue_alpha[lane] }
   u8(if channel % 2 == 0 { half % 256 } else { half / 256 })
+}
+
+pub spec fn Pixels.color(self, lane: Int) -> [u8; 3] {
+  require 0 <= lane < lanes.count
+
+  [@byte(lane, 0), @byte(lane, 1), @byte(lane, 2)]
 }
 
 // Each lane's column and row in its block.

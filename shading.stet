@@ -1,11 +1,14 @@
 // Adds up the light on one tile, a block at a time. plain.stet explains the formulas.
 import ./blocks { Index, Pixels, Selection, Window, tile_blocks }
+import ./bounds { square_of }
 import ./highlights { Highlights, tag_for }
 import ./lamps { Axes, Lamp, Lead, Rays }
 import ./lanes {
   Row, Totals, UnsignedRow, Vectors, corrected, corrections_for, scale, squared_length, times,
 }
 import ./lights { Color, Light, Style }
+import ./plain { Vector }
+import ./shares { normal_of }
 import ./surface { Green }
 
 // For each block, the way that its pixels face, and the light that they've scattered so far. A tile
@@ -53,14 +56,22 @@ data RawNormals {
 }
 
 inline fn RawNormals.new(pixels: Pixels, green: Green) -> RawNormals {
+  claim never panics
+  claim every k in 0..lanes.count { result.is_decoded(k, pixels, green) }
+
   half: i16 = 16_384
   y_factor = if green is :up { -half } else { half }
   var raw = RawNormals {}
   for k in 0..lanes.count {
+    invariant every j in 0..k { raw.is_decoded(j, pixels, green) }
+
     // Each byte becomes a number in Q15, where 128 stands for 0.
     x = i16.wrap((pixels.red_green[k] <<% 8) ^ 0x8000)
     y = i16.wrap((pixels.red_green[k] & 0xff00) ^ 0x8000)
     z = max(i16.wrap((pixels.blue_alpha[k] <<% 8) ^ 0x8000), 0)
+    prove x == 256 * (pixels.byte(k, 0) - 128) and y == 256 * (pixels.byte(k, 1) - 128)
+    prove z == 256 * max(pixels.byte(k, 2) - 128, 0)
+    proof halves_are_decoded(pixels.color(k), green, Vector { x, y, z })
     raw.vectors.x[k] = times(x, half)
     raw.vectors.y[k] = times(y, y_factor)
     raw.vectors.z[k] = times(z, half)
@@ -70,6 +81,78 @@ inline fn RawNormals.new(pixels: Pixels, green: Green) -> RawNormals {
   raw
 }
 
+spec fn RawNormals.is_decoded(self, k: Int, pixels: Pixels, green: Green) -> Bool {
+  require 0 <= k < lanes.count
+
+  decodes_to(@vectors.at(k), @squared_lengths[k], normal_of(pixels.color(k), green))
+}
+
+// Correcting this vector for this squared length gives the normal.
+spec fn decodes_to(raw: Vector, t: i16, normal: Vector) -> Bool {
+  opaque
+
+  -18_432 <= t <= 18_432 and bounds.longest(raw) <= 16_384 and {
+    factor = i16(bounds.correction(t + lanes.middle_square))
+    normal == Vector {
+      x: corrected(i16(raw.x), factor),
+      y: corrected(i16(raw.y), factor),
+      z: corrected(i16(raw.z), factor),
+    }
+  }
+}
+
+proof fn halves_are_decoded(color: Color, green: Green, long: Vector) {
+  spec raw = Vector {
+    x: long.x / 2,
+    y: if green is :up { -long.y / 2 } else { long.y / 2 },
+    z: long.z / 2,
+  }
+
+  require long.x == 256 * (color[0] - 128), long.y == 256 * (color[1] - 128)
+  require long.z == 256 * max(color[2] - 128, 0)
+
+  claim decodes_to(raw, i16(square_of(long) - lanes.middle_square), normal_of(color, green))
+
+  doubled = Vector { x: 2 * raw.x, y: 2 * raw.y, z: 2 * raw.z }
+  prove square_of(doubled) == square_of(long)
+  prove normal_of(color, green) == Vector {
+    x: plain.normalized(raw.x, doubled),
+    y: plain.normalized(raw.y, doubled),
+    z: plain.normalized(raw.z, doubled),
+  }
+
+  factor = i16(bounds.correction(square_of(long)))
+  lanes.corrected_is_normalized(i16(raw.x), factor, doubled)
+  lanes.corrected_is_normalized(i16(raw.y), factor, doubled)
+  lanes.corrected_is_normalized(i16(raw.z), factor, doubled)
+}
+
+inline fn RawNormals.with_corrections(self) -> RawNormals {
+  RawNormals { ..self, corrections: corrections_for(@squared_lengths) }
+}
+
+inline fn RawNormals.write_to(self, edit unit: Vectors) {
+  claim never panics
+  claim every k in 0..lanes.count {
+    unit.x[k] == corrected(@vectors.x[k], @corrections[k])
+      and unit.y[k] == corrected(@vectors.y[k], @corrections[k])
+      and unit.z[k] == corrected(@vectors.z[k], @corrections[k])
+  }
+
+  for k in 0..lanes.count {
+    unit.x[k] = corrected(@vectors.x[k], @corrections[k])
+    unit.y[k] = corrected(@vectors.y[k], @corrections[k])
+    unit.z[k] = corrected(@vectors.z[k], @corrections[k])
+  }
+}
+
+// These are the normals that a block of a normal map stands for.
+pub spec fn are_normals_of(normals: Vectors, pixels: Pixels, green: Green) -> Bool {
+  opaque
+
+  every k in 0..lanes.count { normals.at(k) == normal_of(pixels.color(k), green) }
+}
+
 pub simd fn Tile.load_normals(
   edit self,
   normals: [u8],
@@ -77,20 +160,44 @@ pub simd fn Tile.load_normals(
   selection: Selection,
   green: Green,
 ) {
+  claim never panics
+  claim terminates
+  claim @matte == old @matte
+  claim every index in 0..tile_blocks {
+    if has_bit32(selection, index) {
+      are_normals_of(@normals[index], window.load(normals, index), green)
+    }
+  }
+
   blocks.each_staged(
     selection,
     index => {
       window.prefetch_next(normals, index)
       RawNormals(window.load(normals, index), green)
     },
-    raw => RawNormals { ..raw, corrections: corrections_for(raw.squared_lengths) },
+    raw => raw.with_corrections(),
     (index, raw) => {
-      edit unit = @normals[index]
-      for k in 0..lanes.count {
-        unit.x[k] = corrected(raw.vectors.x[k], raw.corrections[k])
-        unit.y[k] = corrected(raw.vectors.y[k], raw.corrections[k])
-        unit.z[k] = corrected(raw.vectors.z[k], raw.corrections[k])
+      invariant every i in 0..tile_blocks {
+        if has_bit32(selection, i) and i < index {
+          are_normals_of(@normals[i], window.load(normals, i), green)
+        }
       }
+
+      raw.write_to(edit @normals[index])
+      spec pixels = window.load(normals, index)
+      prove every k in 0..lanes.count { raw.is_decoded(k, pixels, green) }
+      prove every k in 0..lanes.count { lanes.corrects(raw.corrections[k], raw.squared_lengths[k]) }
+      prove every k in 0..lanes.count {
+        @normals[index].at(k) == normal_of(pixels.color(k), green)
+      } by {
+        unfold decodes_to(
+          raw.vectors.at(k),
+          raw.squared_lengths[k],
+          normal_of(pixels.color(k), green),
+        )
+      }
+
+      prove are_normals_of(@normals[index], pixels, green)
     },
   )
 }
