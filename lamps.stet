@@ -1,16 +1,37 @@
 // Traces a lamp's or a cone's light to the blocks of one tile. plain.stet explains the formulas.
 import masks
 import ./blocks {
-  Index, Selection, block_height, block_width, tile_columns, tile_height, tile_rows, tile_width,
+  Index, Selection, block_height, block_width, column_of, row_of, tile_blocks, tile_columns,
+  tile_height, tile_rows, tile_width,
 }
+import ./bounds { square_of }
 import ./lanes { Row, UnsignedRow, Vectors, high, middle_square, scale }
-import ./lights { Light, max_distance }
+import ./lights { Edge, Light, is_inside, max_distance }
+import ./plain { Vector }
+import ./shares { beam_depth, fade, lamp_ray, nearness, smoothed, squared_ratio }
 
 // Where one light is, as each pixel of a block sees it, and how much of it gets that far.
 pub data Rays {
   direction: Vectors = Vectors {},
   squared_lengths: Row = [0; lanes.count],
   arriving: UnsignedRow = [0; lanes.count],
+}
+
+// One lane has the plain version's ray, for a pixel that the lamp is x and y past. Its direction
+// doesn't matter if no light arrives.
+pub spec fn Rays.has_ray(self, k: Int, lamp: Lamp, x: Int, y: Int) -> Bool {
+  require 0 <= k < lanes.count
+
+  is_ray(@direction.at(k), @squared_lengths[k], @arriving[k], lamp, x, y)
+}
+
+pub spec fn is_ray(direction: Vector, t: i16, arriving: u16, lamp: Lamp, x: Int, y: Int) -> Bool {
+  opaque
+
+  arriving == fade(x, y, lamp.radius)
+    and if arriving > 0 {
+      direction == lamp_ray(x, y, lamp.height) and t == square_of(direction) - middle_square
+    }
 }
 
 // The furthest that a pixel can be from a lamp, along one axis, if the lamp reaches its tile.
@@ -23,17 +44,39 @@ const stretches: List<i16> =
 
 // A lamp, as one tile sees it. x and y are how far it is past the tile's first column and row.
 pub type Lamp {
-  x: i16,
-  y: i16,
-  radius: u16,
-  height: i16,
+  pub readonly x: i16,
+  pub readonly y: i16,
+  pub readonly radius: u16,
+  pub readonly height: i16,
   height_stretch: i16,
   step_high: u16,
   step_low: u16,
 }
+  claim is_beside_tile(@x, @y, @radius), 1 <= @height <= max_distance
+  claim @height_stretch == 32_767 / @height
+  claim 65_536 * @step_high + @step_low == 0xffff_ffff / @radius
 
-// The light must be a lamp or a cone that may reach the tile with this corner.
+// The lamp's bounding square touches the tile.
+pub spec fn is_beside_tile(x: Int, y: Int, radius: Int) -> Bool {
+  1 <= radius <= max_distance
+    and -radius < x < tile_width + radius
+    and -radius < y < tile_height + radius
+}
+
+proof fn stretch_is_listed(offset: Int) {
+  require -max_offset <= offset <= max_offset
+  claim stretches.size == 2 * max_offset + 1
+  claim stretches[max_offset + offset] == 32_767 / max(offset.abs(), 1)
+}
+
 pub inline fn Lamp.new(light: Light, left: Int, top: Int) -> Lamp {
+  proved require is_beside_tile(light.place[0] - left, light.place[1] - top, light.place[2])
+  claim never panics
+  claim result.x == light.place[0] - left, result.y == light.place[1] - top
+  claim result.radius == light.place[2], result.height == light.place[3]
+
+  proof stretch_is_listed(light.place[3])
+
   // distance * step >> 16 is done in halves, so that it stays in 16-bit lanes.
   step = 0xffff_ffff / u32(light.place[2])
   Lamp {
@@ -116,10 +159,80 @@ pub type Axes { columns: Axis<tile_width>, rows: Axis<row_lanes> }
 
 pub inline fn Axes.new() -> Axes { Axes { columns: Axis {}, rows: Axis {} } }
 
+// What an axis holds for a column or a row that the lamp is `offset` past.
+spec fn Lamp.stretch_at(self, offset: Int) -> Int {
+  opaque
+
+  32_767 / max(offset.abs(), @height)
+}
+
+spec fn Lamp.offset_at(self, offset: Int, is_leading: Bool) -> Int {
+  opaque
+
+  if is_leading { offset * @stretch_at(offset) } else { offset }
+}
+
+spec fn Lamp.height_at(self, offset: Int) -> Int {
+  opaque
+
+  @height * @stretch_at(offset)
+}
+
+spec fn Lamp.square_at(self, offset: Int) -> Int {
+  opaque
+
+  (z, along) = (@height_at(offset), @offset_at(offset, true))
+  ((z * z) >> 16) + ((along * along) >> 16) - middle_square
+}
+
+spec fn Lamp.falloff_at(self, offset: Int) -> Int {
+  opaque
+
+  if offset.abs() >= @radius { 65_534 } else { squared_ratio(offset.abs(), @radius) }
+}
+
+// Holds what `rays` reads of an axis that leads, that follows, or (with neither) that's mixed.
+spec fn Axis.holds(self, k: Int, lamp: Lamp, offset: Int, leads: Bool, follows: Bool) -> Bool {
+  require 0 <= k < n
+
+  @offsets[k] == lamp.offset_at(offset, leads)
+    and (follows or @stretches[k] == lamp.stretch_at(offset))
+    and (not leads
+      or (@heights[k] == lamp.height_at(offset) and @squares[k] == lamp.square_at(offset)))
+}
+
+spec fn Axes.has_column(self, column: Int, lamp: Lamp, lead: Lead) -> Bool {
+  require 0 <= column < tile_width
+
+  @columns.holds(column, lamp, lamp.x - column, lead is :columns, lead is :rows)
+    and @columns.falloffs[column] == 65_535 - lamp.falloff_at(lamp.x - column)
+}
+
+spec fn Axes.has_row(self, lane: Int, lamp: Lamp, lead: Lead) -> Bool {
+  require 0 <= lane < row_lanes
+
+  @rows.holds(lane, lamp, lamp.y - lane / block_width, lead is :rows, lead is :columns)
+    and @rows.falloffs[lane] == lamp.falloff_at(lamp.y - lane / block_width)
+}
+
+pub spec fn Axes.are_set(self, lamp: Lamp, lead: Lead) -> Bool {
+  opaque
+
+  (every column in 0..tile_width { @has_column(column, lamp, lead) })
+    and (every lane in 0..row_lanes { @has_row(lane, lamp, lead) })
+}
+
 pub inline fn Axes.set(edit self, lamp: Lamp, lead: Lead) {
+  claim never panics
+  claim @are_set(lamp, lead)
+
   for half in 0..2 {
+    invariant every j in 0..lanes.count * half { @has_column(j, lamp, lead) }
+
     across = lamp.axis(lamp.x -% i16(lanes.count * half), lead is :columns)
     for k in 0..lanes.count {
+      invariant every j in 0..lanes.count * half + k { @has_column(j, lamp, lead) }
+
       column = lanes.count * half + k
       @columns.offsets[column] = across.offsets[k]
       @columns.falloffs[column] = ~across.falloffs[k]
@@ -133,7 +246,11 @@ pub inline fn Axes.set(edit self, lamp: Lamp, lead: Lead) {
 
   down = lamp.axis(lamp.y, lead is :rows)
   for row in 0..tile_rows {
+    invariant every j in 0..lanes.count * row { @has_row(j, lamp, lead) }
+
     for k in 0..lanes.count {
+      invariant every j in 0..lanes.count * row + k { @has_row(j, lamp, lead) }
+
       (lane, from) = (lanes.count * row + k, block_height * row + k / block_width)
       @rows.offsets[lane] = down.offsets[from]
       @rows.falloffs[lane] = down.falloffs[from]
@@ -148,66 +265,253 @@ pub inline fn Axes.set(edit self, lamp: Lamp, lead: Lead) {
 
 // `first` is how far the lamp is past the first column or row.
 inline fn Lamp.axis(self, first: i16, is_leading: Bool) -> Axis<32> {
+  proved require -max_distance - lanes.count <= first <= max_offset
+  claim never panics
+  claim every k in 0..lanes.count {
+    result.holds(k, self, first - k, is_leading, false)
+      and result.falloffs[k] == @falloff_at(first - k)
+  }
+
   nearby = stretches[max_offset - Int(first)..][..lanes.count]
   var axis = Axis<32> {}
   for k in 0..lanes.count {
+    invariant every j in 0..k {
+      axis.holds(j, self, first - j, is_leading, false)
+        and axis.falloffs[j] == @falloff_at(first - j)
+    }
+
     (offset, stretch) = (first -% i16(k), min(nearby[k], @height_stretch))
     (along, z) = (offset *% stretch, @height *% stretch)
+    proof stretch_is_listed(k - first)
+    proof axis_is_exact(self, offset, stretch)
     axis.offsets[k] = if is_leading { along } else { offset }
     axis.stretches[k] = stretch
     axis.heights[k] = z
     axis.squares[k] = high(z, z) -% middle_square +% high(along, along)
-
-    // At the radius this comes to 65,534 and not 65,535, but what's left squares to 0 either way.
-    distance = min(offset.abs(), @radius)
-    ratio = distance *% @step_high +% scale(distance, @step_low)
-    axis.falloffs[k] = scale(ratio, ratio)
+    axis.falloffs[k] = @falloff(offset)
   }
 
   axis
 }
 
+// At the radius this comes to 65,534 and not 65,535, but what's left squares to 0 either way.
+inline fn Lamp.falloff(self, offset: i16) -> u16 {
+  claim never panics
+  claim result == @falloff_at(offset)
+
+  distance = min(offset.abs(), @radius)
+  ratio = distance *% @step_high +% scale(distance, @step_low)
+  proof ratio_fits(self, distance)
+  prove ratio == (Int(distance) * (0xffff_ffff / Int(@radius))) >> 16
+  proof unfold @falloff_at(offset)
+  proof unfold squared_ratio(offset.abs(), @radius)
+  scale(ratio, ratio)
+}
+
+proof fn ratio_fits(lamp: Lamp, distance: Int) {
+  spec exact = distance * (0xffff_ffff / lamp.radius)
+
+  require 0 <= distance <= lamp.radius
+
+  claim exact == 65_536 * distance * lamp.step_high + distance * lamp.step_low
+  claim 0 <= exact <= 0xffff_ffff
+  claim if distance == lamp.radius { exact >= 0xffff_0000 }
+
+  mul_monotonic(distance, lamp.radius, 0xffff_ffff / lamp.radius)
+}
+
+proof fn larger_stretches_less(small: Int, large: Int) {
+  require 1 <= small <= large
+  claim 32_767 / large <= 32_767 / small
+}
+
+// A stretched part fits in a lane.
+proof fn stretched_fits(part: Int, longest: Int) {
+  require longest >= 1, part.abs() <= longest
+  claim -32_767 <= part * (32_767 / longest) <= 32_767, 0 <= 32_767 / longest <= 32_767
+
+  mul_monotonic(part.abs(), longest, 32_767 / longest)
+}
+
+proof fn axis_is_exact(lamp: Lamp, offset: i16, stretch: i16) {
+  spec (along, z) = (offset *% stretch, lamp.height *% stretch)
+
+  require stretch == min(32_767 / max(offset.abs(), 1), lamp.height_stretch)
+
+  claim stretch == lamp.stretch_at(offset)
+  claim along == lamp.offset_at(offset, true), offset == lamp.offset_at(offset, false)
+  claim z == lamp.height_at(offset)
+  claim high(z, z) -% middle_square +% high(along, along) == lamp.square_at(offset)
+
+  longest = max(offset.abs(), lamp.height)
+  larger_stretches_less(max(offset.abs(), 1), longest)
+  larger_stretches_less(lamp.height, longest)
+  prove stretch == 32_767 / longest
+  stretched_fits(offset, longest)
+  stretched_fits(lamp.height, longest)
+  unfold lamp.stretch_at(offset)
+  unfold lamp.offset_at(offset, true)
+  unfold lamp.height_at(offset)
+  unfold lamp.square_at(offset)
+  prove along == offset * stretch and z == lamp.height * stretch
+}
+
 pub inline fn Axes.rays(self, index: Index, lamp: Lamp, lead: Lead) -> Rays {
+  claim never panics
+  claim if @are_set(lamp, lead) and lead == lamp.lead() {
+    every k in 0..lanes.count {
+      result.has_ray(k, lamp, lamp.x - column_of(index, k), lamp.y - row_of(index, k))
+    }
+  }
+
   (first_column, first_lane) = (block_width * (index & 7), 4 * (index & 24))
   var rays = Rays {}
   for k in 0..lanes.count {
-    (column, lane) = (first_column + k % block_width, first_lane + k)
-    var x = @columns.offsets[column], y = @rows.offsets[lane], z = i16(0), squared = i16(0)
-    match lead {
-      :columns => {
-        y *%= @columns.stretches[column]
-        (z, squared) = (@columns.heights[column], @columns.squares[column] +% high(y, y))
-      }
-      :rows => {
-        x *%= @rows.stretches[lane]
-        (z, squared) = (@rows.heights[lane], @rows.squares[lane] +% high(x, x))
-      }
-      :mixed => {
-        stretch = min(@columns.stretches[column], @rows.stretches[lane])
-        (x, y, z) = (x *% stretch, y *% stretch, lamp.height *% stretch)
-        squared = high(z, z) -% middle_square +% high(x, x) +% high(y, y)
+    invariant if @are_set(lamp, lead) and lead == lamp.lead() {
+      every j in 0..k {
+        rays.has_ray(j, lamp, lamp.x - column_of(index, j), lamp.y - row_of(index, j))
       }
     }
 
+    (column, lane) = (first_column + k % block_width, first_lane + k)
+    prove column == column_of(index, k) and lane / block_width == row_of(index, k)
+    (x, y, z, squared, arriving) = @ray(column, lane, lamp, lead)
     rays.direction.x[k] = x
     rays.direction.y[k] = y
     rays.direction.z[k] = z
     rays.squared_lengths[k] = squared
-    left = @columns.falloffs[column].saturating_sub(@rows.falloffs[lane])
-    rays.arriving[k] = scale(left, left)
+    rays.arriving[k] = arriving
   }
 
   rays
 }
 
+// One lane of `rays`: its direction, its squared length, and how much light arrives.
+inline fn Axes.ray(
+  self,
+  column: Int,
+  lane: Int,
+  lamp: Lamp,
+  lead: Lead,
+) -> (i16, i16, i16, i16, u16) {
+  spec across = lamp.x - column
+  spec down = lamp.y - lane / block_width
+
+  proved require 0 <= column < tile_width, 0 <= lane < row_lanes
+  claim never panics
+  claim if @are_set(lamp, lead) and lead == lamp.lead() {
+    is_ray(Vector { x: result.0, y: result.1, z: result.2 }, result.3, result.4, lamp, across, down)
+  }
+
+  var x = @columns.offsets[column], y = @rows.offsets[lane], z = i16(0), squared = i16(0)
+  match lead {
+    :columns => {
+      y *%= @columns.stretches[column]
+      (z, squared) = (@columns.heights[column], @columns.squares[column] +% high(y, y))
+    }
+    :rows => {
+      x *%= @rows.stretches[lane]
+      (z, squared) = (@rows.heights[lane], @rows.squares[lane] +% high(x, x))
+    }
+    :mixed => {
+      stretch = min(@columns.stretches[column], @rows.stretches[lane])
+      (x, y, z) = (x *% stretch, y *% stretch, lamp.height *% stretch)
+      squared = high(z, z) -% middle_square +% high(x, x) +% high(y, y)
+    }
+  }
+
+  left = @columns.falloffs[column].saturating_sub(@rows.falloffs[lane])
+  proof if @are_set(lamp, lead) and lead == lamp.lead() {
+    prove @has_column(column, lamp, lead) and @has_row(lane, lamp, lead) by {
+      unfold @are_set(lamp, lead)
+    }
+
+    fade_is_exact(lamp, across, down, left)
+    if scale(left, left) > 0 {
+      stretch_is_shared(lamp, across, down)
+      spec ray = lamp_ray(across, down, lamp.height)
+      prove x == ray.x and y == ray.y and z == ray.z
+      prove squared == square_of(ray) - middle_square
+    }
+
+    unfold is_ray(Vector { x, y, z }, squared, scale(left, left), lamp, across, down)
+  }
+
+  (x, y, z, squared, scale(left, left))
+}
+
+proof fn fade_is_exact(lamp: Lamp, x: Int, y: Int, left: u16) {
+  require left == max(65_535 - lamp.falloff_at(x) - lamp.falloff_at(y), 0)
+  claim scale(left, left) == fade(x, y, lamp.radius)
+  claim if scale(left, left) > 0 { x.abs() < lamp.radius and y.abs() < lamp.radius }
+
+  unfold lamp.falloff_at(x)
+  unfold lamp.falloff_at(y)
+  unfold fade(x, y, lamp.radius)
+  cases x.abs() < lamp.radius and y.abs() < lamp.radius
+}
+
+// Inside the radius, a ray's stretch is its leading axis's, or else the smaller of the two.
+proof fn stretch_is_shared(lamp: Lamp, x: Int, y: Int) {
+  spec ray = lamp_ray(x, y, lamp.height)
+  spec stretch = min(lamp.stretch_at(x), lamp.stretch_at(y))
+  spec (xx, yy, zz) = (plain.high(ray.x, ray.x), plain.high(ray.y, ray.y), plain.high(ray.z, ray.z))
+
+  require 0 <= lamp.x - x < tile_width, 0 <= lamp.y - y < tile_height
+  require x.abs() < lamp.radius, y.abs() < lamp.radius
+
+  claim ray.x == x * stretch, ray.y == y * stretch, ray.z == lamp.height * stretch
+  claim bounds.longest(ray) <= 32_767
+  claim square_of(ray) == xx + yy + zz
+  claim lamp.offset_at(x, false) == x, lamp.offset_at(y, false) == y
+  claim if lamp.lead() is :columns {
+    stretch == lamp.stretch_at(x)
+      and ray.x == lamp.offset_at(x, true)
+      and ray.z == lamp.height_at(x)
+      and lamp.square_at(x) == xx + zz - middle_square
+  }
+
+  claim if lamp.lead() is :rows {
+    stretch == lamp.stretch_at(y)
+      and ray.y == lamp.offset_at(y, true)
+      and ray.z == lamp.height_at(y)
+      and lamp.square_at(y) == yy + zz - middle_square
+  }
+
+  longest = max(max(x.abs(), y.abs()), lamp.height)
+  unfold lamp.stretch_at(x)
+  unfold lamp.stretch_at(y)
+  larger_stretches_less(max(x.abs(), lamp.height), longest)
+  larger_stretches_less(max(y.abs(), lamp.height), longest)
+  prove stretch == 32_767 / longest
+  prove if lamp.lead() is :columns { longest == max(x.abs(), lamp.height) }
+  prove if lamp.lead() is :rows { longest == max(y.abs(), lamp.height) }
+  unfold lamp_ray(x, y, lamp.height)
+  stretched_fits(x, longest)
+  stretched_fits(y, longest)
+  stretched_fits(lamp.height, longest)
+
+  // The longest part is stretched to within 4,096 of the limit, so the square is at least 3/4.
+  prove longest * stretch >= 28_672
+  prove bounds.longest(ray) >= 28_672
+  unfold square_of(ray)
+}
+
 // How far inside a cone's nearer edge each ray is, times the ray's length.
 pub inline fn Rays.depths(self, cone: Light) -> Row {
+  claim never panics
+  claim every k in 0..lanes.count { result[k] == beam_depth(cone.beam(), @direction.at(k)) }
+
   edges = cone.components
   var depths: Row = [0; lanes.count]
   for k in 0..lanes.count {
     (x, y) = (@direction.x[k], @direction.y[k])
     first = high(x, edges[0]) +% high(y, edges[1])
     second = high(x, edges[2]) +% high(y, edges[3])
+    prove max(min(first, second), 0) == beam_depth(cone.beam(), @direction.at(k)) by {
+      unfold beam_depth(cone.beam(), @direction.at(k))
+    }
+
     depths[k] = max(min(first, second), 0)
   }
 
@@ -216,7 +520,12 @@ pub inline fn Rays.depths(self, cone: Light) -> Row {
 
 // Goes from 0 at a cone's edge to 1 inside it.
 pub inline fn inside_beam(depth: i16, cone: Light) -> u16 {
+  claim never panics
+  claim result == smoothed(min(u16.wrap(depth) * cone.gain, 65_535))
+
   t = if u16.wrap(depth) > 65_535 / cone.gain { 65_535 } else { u16.wrap(depth) *% cone.gain }
+  prove t == min(u16.wrap(depth) * cone.gain, 65_535)
+  proof unfold smoothed(t)
   square = scale(t, t)
   square +% (scale(square, ~t) <<% 1)
 }
