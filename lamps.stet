@@ -6,7 +6,7 @@ import ./blocks {
 }
 import ./bounds { square_of }
 import ./lanes { Row, UnsignedRow, Vectors, high, middle_square, scale }
-import ./lights { Edge, Light, is_inside, max_distance }
+import ./lights { Light, max_distance }
 import ./plain { Vector }
 import ./shares { beam_depth, fade, lamp_ray, nearness, smoothed, squared_ratio }
 
@@ -96,13 +96,70 @@ const block_tops: Row = blocks.numbered(index => index / tile_columns * block_he
 
 // The blocks where 1 - distance² / radius² may be as high as `faintest`, in Q16.
 pub inline fn Lamp.blocks_within(self, faintest: u16) -> Selection {
+  proved require faintest > 0
+  claim never panics
+  claim every index in 0..tile_blocks { has_bit32(result, index) or @is_below(faintest, index) }
+
+  masks.bitmask_x32(k => @may_be_within(faintest, k))
+}
+
+pub spec fn Lamp.is_below(self, faintest: Int, index: Int) -> Bool {
+  opaque
+
+  every k in 0..lanes.count {
+    nearness(@x - column_of(index, k), @y - row_of(index, k), @radius) < faintest
+  }
+}
+
+inline fn Lamp.may_be_within(self, faintest: u16, index: Index) -> Bool {
+  claim never panics
+  claim if faintest > 0 { result or @is_below(faintest, index) }
+
+  proof block_is_listed(index)
+  x = @least_ratio(gap(@x -% block_lefts[index], block_width))
+  y = @least_ratio(gap(@y -% block_tops[index], block_height))
+  prove every k in 0..lanes.count {
+    x <= squared_ratio((@x - column_of(index, k)).abs(), @radius)
+      and y <= squared_ratio((@y - row_of(index, k)).abs(), @radius)
+  }
+
   // Halving keeps the sum in 16 bits.
-  most = ~faintest >> 1
-  masks.bitmask_x32(k => {
-    x = min(gap(@x -% block_lefts[k], block_width), @radius) *% @step_high
-    y = min(gap(@y -% block_tops[k], block_height), @radius) *% @step_high
-    (scale(x, x) >> 1) +% (scale(y, y) >> 1) <= most
-  })
+  (x >> 1) +% (y >> 1) <= ~faintest >> 1
+}
+
+// distance² / radius², rounded down further than for any pixel that's at least this far away.
+inline fn Lamp.least_ratio(self, distance: u16) -> u16 {
+  claim every further in distance..65_536 { result <= squared_ratio(further, @radius) }
+
+  ratio = min(distance, @radius) *% @step_high
+  prove every further in distance..65_536 {
+    scale(ratio, ratio) <= squared_ratio(further, @radius)
+  } by {
+    least_ratio_is_least(self, distance, further)
+  }
+
+  scale(ratio, ratio)
+}
+
+proof fn least_ratio_is_least(lamp: Lamp, distance: u16, further: Int) {
+  spec ratio = min(distance, lamp.radius) *% lamp.step_high
+
+  require further >= distance
+
+  claim scale(ratio, ratio) <= squared_ratio(further, lamp.radius)
+
+  if further < lamp.radius {
+    ratio_fits(lamp, further)
+    mul_monotonic(distance, further, lamp.step_high)
+    exact = (further * (0xffff_ffff / Int(lamp.radius))) >> 16
+    prove ratio <= exact
+    prove ratio * ratio <= exact * exact
+    unfold squared_ratio(further, lamp.radius)
+  }
+}
+
+proof fn block_is_listed(index: Index) {
+  claim block_lefts[index] == column_of(index, 0), block_tops[index] == row_of(index, 0)
 }
 
 // How far a lamp is from a run of pixels, when it's `offset` past the first of them.
@@ -112,13 +169,36 @@ inline fn gap(offset: i16, size: i16) -> u16 {
 
 // The blocks whose deepest corner may be inside one of a cone's edges.
 pub inline fn Lamp.blocks_inside(self, edge_x: i16, edge_y: i16) -> Selection {
+  claim never panics
+  claim every index in 0..tile_blocks {
+    has_bit32(result, index) or @is_outside(edge_x, edge_y, index)
+  }
+
+  masks.bitmask_x32(k => @may_be_inside(edge_x, edge_y, k))
+}
+
+pub spec fn Lamp.is_outside(self, edge_x: i16, edge_y: i16, index: Int) -> Bool {
+  opaque
+
+  every k in 0..lanes.count {
+    edge_x * (@x - column_of(index, k)) + edge_y * (@y - row_of(index, k)) <= 0
+  }
+}
+
+inline fn Lamp.may_be_inside(self, edge_x: i16, edge_y: i16, index: Index) -> Bool {
+  claim never panics
+  claim result or @is_outside(edge_x, edge_y, index)
+
   x = if edge_x > 0 { @x } else { @x -% (block_width - 1) }
   y = if edge_y > 0 { @y } else { @y -% (block_height - 1) }
+  (across, down) = (x -% block_lefts[index], y -% block_tops[index])
+  proof block_is_listed(index)
+  prove every k in 0..lanes.count { edge_x * (@x - column_of(index, k)) <= edge_x * across }
+  prove every k in 0..lanes.count { edge_y * (@y - row_of(index, k)) <= edge_y * down }
+  prove across <<% 2 == 4 * across and down <<% 2 == 4 * down
 
   // Each product is rounded down, so a sum that's just above 0 can come out as -1.
-  masks.bitmask_x32(k => {
-    high((x -% block_lefts[k]) <<% 2, edge_x) +% high((y -% block_tops[k]) <<% 2, edge_y) >= -1
-  })
+  high(across <<% 2, edge_x) +% high(down <<% 2, edge_y) >= -1
 }
 
 // A ray's stretch is set by its longest component. If that's known for a whole tile, then most of

@@ -1,5 +1,5 @@
 // Adds up the light on one tile, a block at a time. plain.stet explains the formulas.
-import ./blocks { Index, Pixels, Selection, Window, tile_blocks }
+import ./blocks { Index, Pixels, Selection, Window, column_of, row_of, tile_blocks }
 import ./bounds { square_of }
 import ./highlights { Highlights, tag_for }
 import ./lamps { Axes, Lamp, Lead, Rays }
@@ -8,7 +8,7 @@ import ./lanes {
 }
 import ./lights { Color, Light, Style }
 import ./plain { Vector }
-import ./shares { normal_of }
+import ./shares { Point, gloss_share, is_too_faint, matte_share, normal_of }
 import ./surface { Green }
 
 // For each block, the way that its pixels face, and the light that they've scattered so far. A tile
@@ -21,23 +21,46 @@ pub inline fn Tile.new() -> Tile {
 }
 
 // Where a tile is in the world, and which of its blocks are wanted.
-pub data Spot { left: Int, top: Int, wanted: Selection }
+pub data Spot { left: Corner, top: Corner, wanted: Selection }
+pub type Corner = Int where -(1 << 31) <= it < 3 << 30
+
+// The pixel in one lane of one block, given the block's normals.
+pub spec fn Spot.point(self, normals: Vectors, index: Int, k: Int) -> Point {
+  require 0 <= k < lanes.count
+
+  Point { x: @left + column_of(index, k), y: @top + row_of(index, k), normal: normals.at(k) }
+}
+
+// The light is the sun, or its bounding square touches the tile.
+pub spec fn Spot.is_near(self, light: Light) -> Bool {
+  light.kind is :sun
+    or lamps.is_beside_tile(light.place[0] - @left, light.place[1] - @top, light.place[2])
+}
 
 // A style, as the lanes use it. `half_bands` is twice the number of bands, or 0 for smooth light.
 // A lamp adds nothing where 1 - distance² / radius² is below `faintest`, in Q16.
-pub data Look {
-  ambient: Color,
-  shine: u8,
-  rim: i16,
-  polish_gain: u16,
+pub type Look {
+  pub readonly style: ProofOnly<Style>,
+  pub readonly ambient: Color,
+  pub readonly shine: u8,
+  pub readonly rim: i16,
+  pub readonly polish_gain: u16,
   half_bands: u16,
   band_size: u16,
   faintest: u16,
 }
+  claim @ambient == @style.ambient, @shine == @style.shine
+  claim @rim == 16_383 - 16_383 / @style.polish, @polish_gain == 4 * @style.polish
+  claim @half_bands == 2 * (@style.bands else 0), @band_size == 65_535 / (@style.bands else 1)
+  claim @faintest > 0 and is_too_faint(plain.scale(@faintest - 1, @faintest - 1), @style.bands)
 
 pub fn Look.new(style: Style) -> Look {
+  claim never panics
+  claim result.style == style
+
   bands = style.bands else 0
   Look {
+    style: proof_only(style),
     ambient: style.ambient,
     shine: u8(style.shine),
     rim: i16(16_383 - 16_383 / style.polish),
@@ -288,6 +311,85 @@ inline fn Hits.within_beam(self, cone: Light) -> Hits {
   Hits { ..self, arriving }
 }
 
+// The wanted blocks that a lamp or a cone may show in.
+inline fn blocks_reached(light: Light, lamp: Lamp, spot: Spot, look: Look) -> Selection {
+  proved require is_placed(lamp, light, spot)
+  claim never panics
+  claim every index in 0..tile_blocks {
+    if has_bit32(result, index) { has_bit32(spot.wanted, index) }
+  }
+
+  // A wanted block is only skipped if the light would have added nothing to it.
+  claim every index in 0..tile_blocks {
+    if has_bit32(spot.wanted, index) and not has_bit32(result, index) {
+      adds_nothing(light, spot, index, look.style)
+    }
+  }
+
+  var reached = spot.wanted & lamp.blocks_within(look.faintest)
+  if light.kind is :cone {
+    reached &= lamp.blocks_inside(light.components[0], light.components[1])
+    reached &= lamp.blocks_inside(light.components[2], light.components[3])
+  }
+
+  prove every index in 0..tile_blocks {
+    if has_bit32(spot.wanted, index) and not has_bit32(reached, index) {
+      adds_nothing(light, spot, index, look.style)
+    }
+  } by {
+    missed_block_is_unlit(light, lamp, spot, look, index)
+  }
+
+  reached
+}
+
+// This is the light, as the tile sees it.
+spec fn is_placed(lamp: Lamp, light: Light, spot: Spot) -> Bool {
+  light.kind is not :sun
+    and lamp.x == light.place[0] - spot.left
+    and lamp.y == light.place[1] - spot.top
+    and lamp.radius == light.place[2]
+    and lamp.height == light.place[3]
+}
+
+// The light has no share of any pixel in the block, whichever way that faces.
+spec fn adds_nothing(light: Light, spot: Spot, index: Int, style: Style) -> Bool {
+  opaque
+
+  every k in 0..lanes.count {
+    shares.is_unlit(light, spot.left + column_of(index, k), spot.top + row_of(index, k), style)
+  }
+}
+
+proof fn missed_block_is_unlit(light: Light, lamp: Lamp, spot: Spot, look: Look, index: Index) {
+  spec edges = light.components
+
+  require is_placed(lamp, light, spot)
+  require lamp.is_below(look.faintest, index)
+    or (light.kind is :cone
+      and (lamp.is_outside(edges[0], edges[1], index)
+        or lamp.is_outside(edges[2], edges[3], index)))
+
+  claim adds_nothing(light, spot, index, look.style)
+
+  unfold lamp.is_below(look.faintest, index)
+  unfold lamp.is_outside(edges[0], edges[1], index)
+  unfold lamp.is_outside(edges[2], edges[3], index)
+  prove every k in 0..lanes.count {
+    shares.is_unlit(light, spot.left + column_of(index, k), spot.top + row_of(index, k), look.style)
+  } by {
+    (x, y) = (spot.left + column_of(index, k), spot.top + row_of(index, k))
+    if lamp.is_below(look.faintest, index) {
+      prove shares.nearness(lamp.x - column_of(index, k), lamp.y - row_of(index, k), lamp.radius)
+        < look.faintest
+      shares.faint_is_unlit(light, x, y, look.style, look.faintest)
+    } else {
+      prove not lights.reaches(light, x, y)
+      shares.beyond_reach_is_unlit(light, x, y, look.style)
+    }
+  }
+}
+
 // Visits each wanted block that the light may show in.
 inline fn each_lit(
   light: Light,
@@ -307,12 +409,7 @@ inline fn each_lit(
   }
 
   lamp = Lamp(light, spot.left, spot.top)
-  var reached = spot.wanted & lamp.blocks_within(look.faintest)
-  if light.kind is :cone {
-    reached &= lamp.blocks_inside(light.components[0], light.components[1])
-    reached &= lamp.blocks_inside(light.components[2], light.components[3])
-  }
-
+  reached = blocks_reached(light, lamp, spot, look)
   if reached == 0 { return }
 
   // Each call gets its own copy of the loops, with the lead built in.

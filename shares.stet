@@ -4,7 +4,7 @@
 import ./bounds { correction, is_unit, mirror, square_of }
 import ./lights { Bands, Beam, Color, Height, Light, Polish, Radius, Style }
 import ./plain { Channel, Fraction, Pixel, Vector, banded, dot, high, scale, times }
-import ./surface { Green }
+import ./surface { Green, Position }
 
 pub spec data Point { x: Int, y: Int, normal: Vector }
 
@@ -201,4 +201,39 @@ pub proof fn over_length_is_plain(value: Int, vector: Vector) {
 
   bounds.normalized_is(value, vector)
   unfold over_length(value, vector)
+}
+
+// So little of the light arrives here that it adds nothing.
+pub spec fn is_unlit(light: Light, x: Int, y: Int, style: Style) -> Bool {
+  is_too_faint(arrival(light, x, y), style.bands)
+}
+
+pub proof fn unlit_has_no_share(light: Light, channel: Channel, point: Point, style: Style) {
+  require is_unlit(light, point.x, point.y, style)
+  claim matte_share(light, channel, point, style) == 0
+  claim gloss_share(light, channel, point, style) == 0
+
+  unfold matte_share(light, channel, point, style)
+  unfold gloss_share(light, channel, point, style)
+}
+
+pub proof fn faint_is_unlit(light: Light, x: Int, y: Int, style: Style, faintest: Int) {
+  require 0 < faintest <= 65_535, is_too_faint(scale(faintest - 1, faintest - 1), style.bands)
+  require light.source() is :lamp(lamp) and nearness(lamp.x - x, lamp.y - y, lamp.radius) < faintest
+  claim is_unlit(light, x, y, style)
+
+  if light.source() is :lamp(lamp) {
+    unfold arrival(light, x, y)
+    unfold fade(lamp.x - x, lamp.y - y, lamp.radius)
+    left = nearness(lamp.x - x, lamp.y - y, lamp.radius)
+    prove left * left <= (faintest - 1) * (faintest - 1)
+    prove arrival(light, x, y) <= fade(lamp.x - x, lamp.y - y, lamp.radius)
+  }
+}
+
+pub proof fn beyond_reach_is_unlit(light: Light, x: Position, y: Position, style: Style) {
+  require not lights.reaches(light, x, y)
+  claim is_unlit(light, x, y, style)
+
+  arrival_is_plain(light, Pixel { x, y, normal: [0, 0, 0], green: :up })
 }
