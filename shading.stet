@@ -1,6 +1,6 @@
 // Adds up the light on one tile, a block at a time. plain.stet explains the formulas.
 import ./blocks { Index, Pixels, Selection, Window, column_of, row_of, tile_blocks }
-import ./bounds { square_of }
+import ./bounds { is_unit, mirror, square_of }
 import ./highlights { Highlights, tag_for }
 import ./lamps { Axes, Lamp, Lead, Rays }
 import ./lanes {
@@ -8,7 +8,10 @@ import ./lanes {
 }
 import ./lights { Color, Light, Style }
 import ./plain { Vector }
-import ./shares { Point, gloss_share, is_too_faint, matte_share, normal_of }
+import ./shares {
+  Point, gloss_share, is_too_faint, matte_share, matte_strength, matte_total, normal_of,
+  over_length, share,
+}
 import ./surface { Green }
 
 // For each block, the way that its pixels face, and the light that they've scattered so far. A tile
@@ -29,6 +32,12 @@ pub spec fn Spot.point(self, normals: Vectors, index: Int, k: Int) -> Point {
   require 0 <= k < lanes.count
 
   Point { x: @left + column_of(index, k), y: @top + row_of(index, k), normal: normals.at(k) }
+}
+
+pub spec fn Spot.has_units(self, normals: [Vectors; tile_blocks]) -> Bool {
+  every index in 0..tile_blocks {
+    if has_bit32(@wanted, index) { are_units(normals[index]) }
+  }
 }
 
 // The light is the sun, or its bounding square touches the tile.
@@ -69,6 +78,13 @@ pub fn Look.new(style: Style) -> Look {
     band_size: u16(65_535 / max(bands, 1)),
     faintest: if bands == 0 { 256 } else { u16(((1 << 31) / bands).isqrt()) },
   }
+}
+
+inline fn Look.banded(self, strength: u16) -> u16 {
+  claim never panics
+  claim if @half_bands > 0 { result == plain.banded(strength, @style.bands) }
+
+  u16((u32(scale(strength, @half_bands)) + 1) >> 1) *% @band_size
 }
 
 // A block of a normal map, in Q14. `corrections` will scale each normal to a length of 1.
@@ -225,14 +241,210 @@ pub simd fn Tile.load_normals(
   )
 }
 
-// Adds lights without their highlights. Each must be one that may reach the tile.
+pub spec fn Tile.is_clear(self) -> Bool {
+  every index in 0..tile_blocks { lanes.is_clear(@matte[index]) }
+}
+
+// The wanted blocks have just these lights' scattered light, and the others have none.
+pub spec fn Tile.has_matte(self, lights: [Light], spot: Spot, style: Style) -> Bool {
+  every index in 0..tile_blocks {
+    if has_bit32(spot.wanted, index) {
+      is_matte_of(@matte[index], lights, spot, @normals[index], index, style)
+    } else {
+      lanes.is_clear(@matte[index])
+    }
+  }
+}
+
+pub spec fn is_matte_of(
+  matte: Totals,
+  lights: [Light],
+  spot: Spot,
+  normals: Vectors,
+  index: Int,
+  style: Style,
+) -> Bool {
+  opaque
+
+  every channel in 0..3 {
+    every k in 0..lanes.count {
+      matte[channel][k] == matte_total(lights, channel, spot.point(normals, index, k), style)
+    }
+  }
+}
+
+// Adds lights to a clear tile, without their highlights.
 pub simd fn Tile.add_matte(edit self, lights: [Light], spot: Spot, look: Look) {
+  proved require @is_clear(),
+    spot.has_units(@normals),
+    every light in lights { spot.is_near(light) }
+  claim never panics
+  claim terminates
+  claim @normals == old @normals and @has_matte(lights, spot, look.style)
+
   var axes = Axes()
-  for light in lights {
-    power = power_of(light)
-    each_lit(light, @normals, spot, look, edit axes, (index, hits) => {
-      scatter(edit @matte[index], hits, power, look)
-    })
+  proof clear_tile_has_no_lights(self, lights[..0], spot, look.style)
+  for done, light in lights {
+    invariant @has_matte(lights[..done], spot, look.style)
+
+    spec before = self
+    @add_one_matte(light, spot, look, edit axes)
+    proof matte_has_one_more(self, before, lights, done, spot, look.style)
+  }
+}
+
+inline fn Tile.add_one_matte(edit self, light: Light, spot: Spot, look: Look, edit axes: Axes) {
+  proved require spot.is_near(light), spot.has_units(@normals)
+  claim never panics
+  claim terminates
+  claim @normals == old @normals and @has_added(old self, light, spot, look.style, tile_blocks)
+
+  power = power_of(light)
+  spec first = self
+  proof nothing_is_added(self, light, spot, look.style)
+  each_lit(light, @normals, spot, look, edit axes, (index, hits) => {
+    invariant @has_added(first, light, spot, look.style, index)
+
+    spec before = @matte[index]
+    scatter(edit @matte[index], hits, power, look)
+    proof scattering_adds(@matte[index], before, hits, light, spot, @normals[index], index, look)
+  })
+}
+
+// The light has been added to the wanted blocks below `end`, and the others are as they were.
+spec fn Tile.has_added(
+  self,
+  first: Tile,
+  light: Light,
+  spot: Spot,
+  style: Style,
+  end: Int,
+) -> Bool {
+  every index in 0..tile_blocks {
+    if index < end and has_bit32(spot.wanted, index) {
+      is_added(@matte[index], first.matte[index], light, spot, first.normals[index], index, style)
+    } else {
+      @matte[index] == first.matte[index]
+    }
+  }
+}
+
+spec fn is_added(
+  matte: Totals,
+  before: Totals,
+  light: Light,
+  spot: Spot,
+  normals: Vectors,
+  index: Int,
+  style: Style,
+) -> Bool {
+  opaque
+
+  every channel in 0..3 {
+    every k in 0..lanes.count {
+      added = matte_share(light, channel, spot.point(normals, index, k), style)
+      matte[channel][k] == min(before[channel][k] + added, 65_535)
+    }
+  }
+}
+
+proof fn scattering_adds(
+  matte: Totals,
+  before: Totals,
+  hits: Hits,
+  light: Light,
+  spot: Spot,
+  normals: Vectors,
+  index: Int,
+  look: Look,
+) {
+  require hits.are_of(light, spot, normals, index)
+  require every channel in 0..3 {
+    every k in 0..lanes.count {
+      matte[channel][k]
+        == min(before[channel][k] + hits.scattered(k, power_of(light)[channel], look), 65_535)
+    }
+  }
+
+  claim is_added(matte, before, light, spot, normals, index, look.style)
+
+  unfold hits.are_of(light, spot, normals, index)
+  prove every channel in 0..3, k in 0..lanes.count {
+    hits.scattered(k, power_of(light)[channel], look)
+      == matte_share(light, channel, spot.point(normals, index, k), look.style)
+  } by {
+    prove hits.is_lane_of(k, light, spot.point(normals, index, k))
+    unfold matte_share(light, channel, spot.point(normals, index, k), look.style)
+  }
+}
+
+proof fn skipped_block_has_no_share(
+  light: Light,
+  spot: Spot,
+  normals: Vectors,
+  index: Int,
+  style: Style,
+) {
+  require adds_nothing(light, spot, index, style)
+  claim every channel in 0..3, k in 0..lanes.count {
+    matte_share(light, channel, spot.point(normals, index, k), style) == 0
+      and gloss_share(light, channel, spot.point(normals, index, k), style) == 0
+  } by {
+    unfold adds_nothing(light, spot, index, style)
+    shares.unlit_has_no_share(light, channel, spot.point(normals, index, k), style)
+  }
+}
+
+proof fn nothing_is_added(tile: Tile, light: Light, spot: Spot, style: Style) {
+  claim every index in 0..tile_blocks {
+    if adds_nothing(light, spot, index, style) {
+      is_added(tile.matte[index], tile.matte[index], light, spot, tile.normals[index], index, style)
+    }
+  } by {
+    skipped_block_has_no_share(light, spot, tile.normals[index], index, style)
+  }
+}
+
+pub proof fn clear_tile_has_no_lights(tile: Tile, lights: [Light], spot: Spot, style: Style) {
+  require tile.is_clear(), lights.size == 0
+  claim tile.has_matte(lights, spot, style)
+}
+
+proof fn matte_has_one_more(
+  tile: Tile,
+  before: Tile,
+  lights: [Light],
+  done: Int,
+  spot: Spot,
+  style: Style,
+) {
+  require 0 <= done < lights.size, tile.normals == before.normals
+  require before.has_matte(lights[..done], spot, style)
+  require tile.has_added(before, lights[done], spot, style, tile_blocks)
+  claim tile.has_matte(lights[..done + 1], spot, style)
+
+  prove every index in 0..tile_blocks {
+    if has_bit32(spot.wanted, index) {
+      is_matte_of(tile.matte[index], lights[..done + 1], spot, tile.normals[index], index, style)
+    }
+  } by {
+    normals = tile.normals[index]
+    unfold is_matte_of(before.matte[index], lights[..done], spot, normals, index, style)
+    unfold is_added(
+      tile.matte[index],
+      before.matte[index],
+      lights[done],
+      spot,
+      normals,
+      index,
+      style,
+    )
+    prove every channel in 0..3, k in 0..lanes.count {
+      tile.matte[index][channel][k]
+        == matte_total(lights[..done + 1], channel, spot.point(normals, index, k), style)
+    } by {
+      shares.totals_of_one_more(lights, done, channel, spot.point(normals, index, k), style)
+    }
   }
 }
 
@@ -260,6 +472,9 @@ pub simd fn Tile.add_shiny(
 
 // A light's red, green and blue at full strength.
 inline fn power_of(light: Light) -> [u16; 3] {
+  claim never panics
+  claim every channel in 0..3 { result[channel] == plain.power(light, channel) }
+
   var power = [u16(0); 3]
   for channel in 0..3 {
     power[channel] = u16(16 * u32(light.color[channel]) * u32(light.intensity) / 100)
@@ -282,12 +497,23 @@ pub data Hits {
 }
 
 inline fn Hits.new(rays: Rays, normals: Vectors) -> Hits {
+  claim never panics
+  claim result.squared_lengths == rays.squared_lengths, result.arriving == rays.arriving
+  claim every k in 0..lanes.count {
+    meets(result.facing[k], result.mirrored[k], rays.direction.at(k), normals.at(k))
+  }
+
   var hits = Hits { squared_lengths: rays.squared_lengths, arriving: rays.arriving }
   for k in 0..lanes.count {
+    invariant every j in 0..k {
+      meets(hits.facing[j], hits.mirrored[j], rays.direction.at(j), normals.at(j))
+    }
+
     hits.facing[k] = dot(rays.direction, normals, k)
 
     // The product can wrap, but the difference fits, so it comes out right.
     hits.mirrored[k] = times(hits.facing[k], normals.z[k]) *% 4 -% (rays.direction.z[k] >> 1)
+    proof sums_are_exact(hits.facing[k], hits.mirrored[k], rays.direction, normals, k)
   }
 
   hits
@@ -297,11 +523,178 @@ inline fn dot(a: Vectors, b: Vectors, k: Int) -> i16 {
   times(a.x[k], b.x[k]) +% times(a.y[k], b.y[k]) +% times(a.z[k], b.z[k])
 }
 
+spec fn meets(facing: i16, mirrored: i16, ray: Vector, normal: Vector) -> Bool {
+  opaque
+
+  if is_unit(normal) {
+    facing == plain.dot(ray, normal) and mirrored == mirror(ray, normal)
+  }
+}
+
+proof fn sums_are_exact(facing: i16, mirrored: i16, rays: Vectors, normals: Vectors, k: Int) {
+  require 0 <= k < lanes.count, facing == dot(rays, normals, k)
+  require mirrored == times(facing, normals.z[k]) *% 4 -% (rays.z[k] >> 1)
+  claim meets(facing, mirrored, rays.at(k), normals.at(k))
+
+  (ray, normal) = (rays.at(k), normals.at(k))
+  if is_unit(normal) {
+    bounds.dot_is_within(ray, normal)
+    bounds.mirror_is_within(ray, normal)
+    prove facing == plain.dot(ray, normal)
+    prove mirrored == mirror(ray, normal)
+  }
+
+  unfold meets(facing, mirrored, ray, normal)
+}
+
+// Each lane has the plain version's numbers for this light, on this block's pixels.
+pub spec fn Hits.are_of(self, light: Light, spot: Spot, normals: Vectors, index: Int) -> Bool {
+  opaque
+
+  every k in 0..lanes.count { @is_lane_of(k, light, spot.point(normals, index, k)) }
+}
+
+spec fn Hits.is_lane_of(self, k: Int, light: Light, point: Point) -> Bool {
+  require 0 <= k < lanes.count
+
+  ray = shares.ray(light, point.x, point.y)
+  @arriving[k] == shares.arrival(light, point.x, point.y)
+    and if @arriving[k] > 0 {
+      corrected(@facing[k], @corrections[k]) == over_length(plain.dot(ray, point.normal), ray)
+        and corrected(@mirrored[k], @corrections[k]) == over_length(mirror(ray, point.normal), ray)
+    }
+}
+
+pub spec fn are_units(normals: Vectors) -> Bool {
+  opaque
+
+  every k in 0..lanes.count { is_unit(normals.at(k)) }
+}
+
+// Dividing by the ray's length gives the plain version's numbers.
+proof fn lane_is_corrected(hits: Hits, k: Int, ray: Vector, normal: Vector) {
+  require 0 <= k < lanes.count,
+    is_unit(normal),
+    meets(hits.facing[k], hits.mirrored[k], ray, normal)
+  require hits.corrections[k] == bounds.correction(square_of(ray))
+  claim corrected(hits.facing[k], hits.corrections[k]) == over_length(plain.dot(ray, normal), ray)
+  claim corrected(hits.mirrored[k], hits.corrections[k]) == over_length(mirror(ray, normal), ray)
+
+  unfold meets(hits.facing[k], hits.mirrored[k], ray, normal)
+  bounds.dot_is_within(ray, normal)
+  bounds.mirror_is_within(ray, normal)
+  lanes.corrected_is_normalized(hits.facing[k], hits.corrections[k], ray)
+  lanes.corrected_is_normalized(hits.mirrored[k], hits.corrections[k], ray)
+  shares.over_length_is_plain(hits.facing[k], ray)
+  shares.over_length_is_plain(hits.mirrored[k], ray)
+}
+
+proof fn sun_hits_are_right(sun: Light, spot: Spot, normals: Vectors, index: Int) {
+  spec hits = Hits(sun_rays(sun), normals).with_corrections()
+
+  require sun.kind is :sun, are_units(normals)
+
+  claim hits.are_of(sun, spot, normals, index)
+
+  unfold are_units(normals)
+  prove every k in 0..lanes.count { hits.is_lane_of(k, sun, spot.point(normals, index, k)) } by {
+    point = spot.point(normals, index, k)
+    unfold shares.ray(sun, point.x, point.y)
+    unfold shares.arrival(sun, point.x, point.y)
+    prove sun_rays(sun).direction.at(k) == shares.ray(sun, point.x, point.y)
+    lane_is_corrected(hits, k, sun_rays(sun).direction.at(k), point.normal)
+  }
+}
+
+spec fn are_rays_of(rays: Rays, lamp: Lamp, index: Int) -> Bool {
+  every k in 0..lanes.count {
+    rays.has_ray(k, lamp, lamp.x - column_of(index, k), lamp.y - row_of(index, k))
+  }
+}
+
+proof fn lamp_hits_are_right(
+  light: Light,
+  lamp: Lamp,
+  spot: Spot,
+  rays: Rays,
+  normals: Vectors,
+  index: Int,
+) {
+  spec hits = Hits(rays, normals).with_corrections()
+
+  require light.kind is :lamp,
+    is_placed(lamp, light, spot),
+    are_units(normals),
+    are_rays_of(rays, lamp, index)
+
+  claim hits.are_of(light, spot, normals, index)
+
+  unfold are_units(normals)
+  prove every k in 0..lanes.count { hits.is_lane_of(k, light, spot.point(normals, index, k)) } by {
+    point = spot.point(normals, index, k)
+    (x, y) = (lamp.x - column_of(index, k), lamp.y - row_of(index, k))
+    unfold lamps.is_ray(rays.direction.at(k), rays.squared_lengths[k], rays.arriving[k], lamp, x, y)
+    unfold shares.ray(light, point.x, point.y)
+    unfold shares.arrival(light, point.x, point.y)
+    if rays.arriving[k] > 0 {
+      lane_is_corrected(hits, k, rays.direction.at(k), point.normal)
+    }
+  }
+}
+
+proof fn cone_hits_are_right(
+  light: Light,
+  lamp: Lamp,
+  spot: Spot,
+  rays: Rays,
+  normals: Vectors,
+  index: Int,
+) {
+  spec hits = Hits { ..Hits(rays, normals), beam_depths: rays.depths(light) }.with_corrections()
+    .within_beam(light)
+
+  require light.kind is :cone,
+    is_placed(lamp, light, spot),
+    are_units(normals),
+    are_rays_of(rays, lamp, index)
+
+  claim hits.are_of(light, spot, normals, index)
+
+  unfold are_units(normals)
+  prove every k in 0..lanes.count { hits.is_lane_of(k, light, spot.point(normals, index, k)) } by {
+    point = spot.point(normals, index, k)
+    (x, y) = (lamp.x - column_of(index, k), lamp.y - row_of(index, k))
+    unfold lamps.is_ray(rays.direction.at(k), rays.squared_lengths[k], rays.arriving[k], lamp, x, y)
+    unfold shares.ray(light, point.x, point.y)
+    unfold shares.arrival(light, point.x, point.y)
+    if rays.arriving[k] > 0 {
+      lane_is_corrected(hits, k, rays.direction.at(k), point.normal)
+      depth_is_corrected(hits.beam_depths[k], hits.corrections[k], rays.direction.at(k))
+      unfold shares.beam_share(light.beam(), rays.direction.at(k))
+    }
+  }
+}
+
+// A corrected depth can pass a signed lane's limit, but not an unsigned one's.
+proof fn depth_is_corrected(depth: i16, correction: i16, ray: Vector) {
+  require depth >= 0, correction == bounds.correction(square_of(ray))
+  claim u16.wrap(corrected(depth, correction)) == over_length(depth, ray)
+
+  unfold over_length(depth, ray)
+}
+
 inline fn Hits.with_corrections(self) -> Hits {
   Hits { ..self, corrections: corrections_for(@squared_lengths) }
 }
 
 inline fn Hits.within_beam(self, cone: Light) -> Hits {
+  claim never panics
+  claim result == Hits { ..self, arriving: result.arriving }
+  claim every k in 0..lanes.count {
+    result.arriving[k]
+      == scale(@arriving[k], lamps.inside_beam(corrected(@beam_depths[k], @corrections[k]), cone))
+  }
+
   var arriving = @arriving
   for k in 0..lanes.count {
     arriving[k] =
@@ -397,14 +790,18 @@ inline fn each_lit(
   spot: Spot,
   look: Look,
   edit axes: Axes,
-  shade: fn(Index, Hits),
+  shade: fn(Int, Hits),
 ) {
+  proved require spot.is_near(light), spot.has_units(normals)
+
   if light.kind is :sun {
     rays = sun_rays(light)
-    blocks.each_of(
-      spot.wanted,
-      index => shade(index, Hits(rays, normals[index]).with_corrections()),
-    )
+    blocks.each_of(spot.wanted, index => {
+      hits = Hits(rays, normals[index]).with_corrections()
+      proof sun_hits_are_right(light, spot, normals[index], index)
+      shade(index, hits)
+    })
+
     return
   }
 
@@ -414,21 +811,25 @@ inline fn each_lit(
 
   // Each call gets its own copy of the loops, with the lead built in.
   match lamp.lead() {
-    :columns => each_traced(light, normals, lamp, :columns, reached, edit axes, shade)
-    :rows => each_traced(light, normals, lamp, :rows, reached, edit axes, shade)
-    :mixed => each_traced(light, normals, lamp, :mixed, reached, edit axes, shade)
+    :columns => each_traced(light, normals, spot, lamp, :columns, reached, edit axes, shade)
+    :rows => each_traced(light, normals, spot, lamp, :rows, reached, edit axes, shade)
+    :mixed => each_traced(light, normals, spot, lamp, :mixed, reached, edit axes, shade)
   }
 }
 
 inline fn each_traced(
   light: Light,
   normals: Normals,
+  _spot: Spot,
   lamp: Lamp,
   lead: Lead,
   reached: Selection,
   edit axes: Axes,
-  shade: fn(Index, Hits),
+  shade: fn(Int, Hits),
 ) {
+  proved require is_placed(lamp, light, _spot), lead == lamp.lead()
+  proved require Spot { .._spot, wanted: reached }.has_units(normals)
+
   axes.set(lamp, lead)
   if light.kind is :cone {
     blocks.each_staged(
@@ -438,14 +839,36 @@ inline fn each_traced(
         Hits { ..Hits(rays, normals[index]), beam_depths: rays.depths(light) }
       },
       hits => hits.with_corrections(),
-      (index, hits) => shade(index, hits.within_beam(light)),
+      (index, hits) => {
+        proof cone_hits_are_right(
+          light,
+          lamp,
+          _spot,
+          axes.rays(index, lamp, lead),
+          normals[index],
+          index,
+        )
+        prove hits.within_beam(light).are_of(light, _spot, normals[index], index)
+        shade(index, hits.within_beam(light))
+      },
     )
   } else {
     blocks.each_staged(
       reached,
       index => Hits(axes.rays(index, lamp, lead), normals[index]),
       hits => hits.with_corrections(),
-      shade,
+      (index, hits) => {
+        proof lamp_hits_are_right(
+          light,
+          lamp,
+          _spot,
+          axes.rays(index, lamp, lead),
+          normals[index],
+          index,
+        )
+        prove hits.are_of(light, _spot, normals[index], index)
+        shade(index, hits)
+      },
     )
   }
 }
@@ -460,20 +883,58 @@ inline fn sun_rays(sun: Light) -> Rays {
 }
 
 inline fn scatter(edit matte: Totals, hits: Hits, power: [u16; 3], look: Look) {
+  claim never panics
+  claim every channel in 0..3 {
+    every k in 0..lanes.count {
+      matte[channel][k]
+        == min((old matte)[channel][k] + hits.scattered(k, power[channel], look), 65_535)
+    }
+  }
+
   var strength: UnsignedRow = [0; lanes.count]
   for k in 0..lanes.count {
+    invariant every j in 0..k {
+      strength[j]
+        == matte_strength(corrected(hits.facing[j], hits.corrections[j]), hits.arriving[j])
+    }
+
     facing = corrected(hits.facing[k], hits.corrections[k])
+    proof unfold matte_strength(facing, hits.arriving[k])
     strength[k] = scale(u16(facing.clamp(0, 16_383)) << 2, hits.arriving[k])
   }
 
   accumulate(edit matte, strength, power, look)
 }
 
+spec fn Hits.scattered(self, k: Int, power: u16, look: Look) -> Int {
+  require 0 <= k < lanes.count
+
+  share(
+    matte_strength(corrected(@facing[k], @corrections[k]), @arriving[k]),
+    look.style.bands,
+    power,
+  )
+}
+
 pub inline fn accumulate(edit totals: Totals, strength: UnsignedRow, power: [u16; 3], look: Look) {
+  claim never panics
+  claim every channel in 0..3 {
+    every k in 0..lanes.count {
+      totals[channel][k] == min(
+        (old totals)[channel][k] + share(strength[k], look.style.bands, power[channel]),
+        65_535,
+      )
+    }
+  }
+
   var banded = strength
   if look.half_bands > 0 {
-    for k in 0..lanes.count {
-      banded[k] = u16((u32(scale(strength[k], look.half_bands)) + 1) >> 1) *% look.band_size
+    for k in 0..lanes.count { banded[k] = look.banded(strength[k]) }
+  }
+
+  prove every channel in 0..3 {
+    every k in 0..lanes.count {
+      scale(banded[k], power[channel]) == share(strength[k], look.style.bands, power[channel])
     }
   }
 

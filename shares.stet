@@ -237,3 +237,41 @@ pub proof fn beyond_reach_is_unlit(light: Light, x: Position, y: Position, style
 
   arrival_is_plain(light, Pixel { x, y, normal: [0, 0, 0], green: :up })
 }
+
+pub spec fn matte_total(lights: [Light], channel: Channel, point: Point, style: Style) -> Fraction {
+  opaque
+
+  claim if lights.size == 0 { result == 0 }
+
+  min(lights.sum(light => matte_share(light, channel, point, style)), 65_535)
+}
+
+pub spec fn gloss_total(lights: [Light], channel: Channel, point: Point, style: Style) -> Fraction {
+  opaque
+
+  claim if lights.size == 0 { result == 0 }
+
+  min(lights.sum(light => gloss_share(light, channel, point, style)), 65_535)
+}
+
+// Stopping at the limit after each light gives the same total as stopping once, at the end.
+pub proof fn totals_of_one_more(
+  lights: [Light],
+  done: Int,
+  channel: Channel,
+  point: Point,
+  style: Style,
+) {
+  spec (before, after) = (lights[..done], lights[..done + 1])
+
+  require 0 <= done < lights.size
+
+  claim matte_total(after, channel, point, style) == min(
+    matte_total(before, channel, point, style) + matte_share(lights[done], channel, point, style),
+    65_535,
+  )
+  claim gloss_total(after, channel, point, style) == min(
+    gloss_total(before, channel, point, style) + gloss_share(lights[done], channel, point, style),
+    65_535,
+  )
+}
