@@ -1,7 +1,7 @@
 // Adds up the light on one tile, a block at a time. plain.stet explains the formulas.
 import ./blocks { Index, Pixels, Selection, Window, column_of, row_of, tile_blocks }
 import ./bounds { is_unit, mirror, square_of }
-import ./highlights { Highlights, tag_for }
+import ./highlights { Backlog, Highlights, glint_share, power_in, tag_for }
 import ./lamps { Axes, Lamp, Lead, Rays }
 import ./lanes {
   Row, Totals, UnsignedRow, Vectors, corrected, corrections_for, scale, squared_length, times,
@@ -9,8 +9,8 @@ import ./lanes {
 import ./lights { Color, Light, Style }
 import ./plain { Vector }
 import ./shares {
-  Point, gloss_share, is_too_faint, matte_share, matte_strength, matte_total, normal_of,
-  over_length, share,
+  Point, gloss_share, gloss_total, is_too_faint, matte_share, matte_strength, matte_total,
+  normal_of, over_length, share,
 }
 import ./surface { Green }
 
@@ -456,18 +456,279 @@ pub simd fn Tile.add_shiny(
   look: Look,
   edit highlights: Highlights,
 ) {
+  proved require @is_clear(),
+    spot.has_units(@normals),
+    every light in lights { spot.is_near(light) }
+  proved require highlights.is_clear()
+  claim never panics
+  claim terminates
+  claim @normals == old @normals and @has_matte(lights, spot, look.style)
+  claim highlights.count == 0 and @has_gloss(highlights, lights, spot, look.style)
+
   var axes = Axes()
-  for light in lights {
-    power = power_of(light)
-    tag = tag_for(power, look)
-    if not highlights.has_room_for_a_light() { highlights.flush(look) }
-    each_lit(light, @normals, spot, look, edit axes, (index, hits) => {
-      highlights.note(index, tag, hits, look)
-      scatter(edit @matte[index], hits, power, look)
-    })
+  proof clear_tile_has_no_lights(self, lights[..0], spot, look.style)
+  proof clear_highlights_have_no_lights(self, highlights, lights[..0], spot, look.style)
+  for done, light in lights {
+    invariant @has_matte(lights[..done], spot, look.style)
+    invariant @has_gloss(highlights, lights[..done], spot, look.style)
+
+    if not highlights.has_room_for_a_light() {
+      spec full = highlights
+      highlights.flush(look)
+      proof flushing_keeps_gloss(self, highlights, full, lights[..done], spot, look.style)
+    }
+
+    spec (before, earlier) = (self, highlights)
+    @add_one_shiny(light, spot, look, edit axes, edit highlights)
+    proof matte_has_one_more(self, before, lights, done, spot, look.style)
+    proof gloss_has_one_more(self, before, highlights, earlier, lights, done, spot, look.style)
   }
 
+  spec last = highlights
   highlights.flush(look)
+  proof flushing_keeps_gloss(self, highlights, last, lights, spot, look.style)
+}
+
+inline fn Tile.add_one_shiny(
+  edit self,
+  light: Light,
+  spot: Spot,
+  look: Look,
+  edit axes: Axes,
+  edit highlights: Highlights,
+) {
+  proved require spot.is_near(light), spot.has_units(@normals), highlights.has_room_for_a_light()
+  claim never panics
+  claim terminates
+  claim @normals == old @normals and @has_added(old self, light, spot, look.style, tile_blocks)
+  claim (old self).has_noted(highlights, old highlights, light, spot, look.style, tile_blocks)
+
+  power = power_of(light)
+  tag = tag_for(power, look)
+  spec (first, earlier) = (self, highlights)
+  proof nothing_is_added(self, light, spot, look.style)
+  proof nothing_is_noted(self, highlights, light, spot, look.style)
+  each_lit(light, @normals, spot, look, edit axes, (index, hits) => {
+    invariant highlights.count <= earlier.count + index
+    invariant @has_added(first, light, spot, look.style, index)
+    invariant first.has_noted(highlights, earlier, light, spot, look.style, index)
+
+    spec (before, backlog) = (@matte[index], highlights.backlog(index))
+    highlights.note(index, tag, hits, look)
+    proof noting_adds(
+      highlights.backlog(index),
+      backlog,
+      hits,
+      light,
+      spot,
+      @normals[index],
+      index,
+      look,
+    )
+    scatter(edit @matte[index], hits, power, look)
+    proof scattering_adds(@matte[index], before, hits, light, spot, @normals[index], index, look)
+  })
+}
+
+// The wanted blocks have just these lights' highlights, added up or queued, and the others have
+// none.
+pub spec fn Tile.has_gloss(
+  self,
+  highlights: Highlights,
+  lights: [Light],
+  spot: Spot,
+  style: Style,
+) -> Bool {
+  every index in 0..tile_blocks {
+    shown = if has_bit32(spot.wanted, index) { lights } else { lights[..0] }
+    is_gloss_of(highlights.backlog(index), shown, spot, @normals[index], index, style)
+  }
+}
+
+pub spec fn is_gloss_of(
+  backlog: Backlog,
+  lights: [Light],
+  spot: Spot,
+  normals: Vectors,
+  index: Int,
+  style: Style,
+) -> Bool {
+  opaque
+
+  every channel in 0..3, k in 0..lanes.count {
+    backlog.level(channel, k, style)
+      == gloss_total(lights, channel, spot.point(normals, index, k), style)
+  }
+}
+
+spec fn Tile.has_noted(
+  self,
+  highlights: Highlights,
+  earlier: Highlights,
+  light: Light,
+  spot: Spot,
+  style: Style,
+  end: Int,
+) -> Bool {
+  every index in 0..tile_blocks {
+    if index < end and has_bit32(spot.wanted, index) {
+      is_noted(
+        highlights.backlog(index),
+        earlier.backlog(index),
+        light,
+        spot,
+        @normals[index],
+        index,
+        style,
+      )
+    } else {
+      highlights.backlog(index) == earlier.backlog(index)
+    }
+  }
+}
+
+spec fn is_noted(
+  backlog: Backlog,
+  before: Backlog,
+  light: Light,
+  spot: Spot,
+  normals: Vectors,
+  index: Int,
+  style: Style,
+) -> Bool {
+  opaque
+
+  every channel in 0..3, k in 0..lanes.count {
+    added = gloss_share(light, channel, spot.point(normals, index, k), style)
+    backlog.level(channel, k, style) == min(before.level(channel, k, style) + added, 65_535)
+  }
+}
+
+proof fn noting_adds(
+  backlog: Backlog,
+  before: Backlog,
+  hits: Hits,
+  light: Light,
+  spot: Spot,
+  normals: Vectors,
+  index: Int,
+  look: Look,
+) {
+  spec tag = tag_for(power_of(light), look)
+
+  require hits.are_of(light, spot, normals, index)
+  require every channel in 0..3, k in 0..lanes.count {
+    mirrored_z = corrected(hits.mirrored[k], hits.corrections[k])
+    added = glint_share(mirrored_z, hits.arriving[k], power_in(tag, channel), look.style)
+    backlog.level(channel, k, look.style)
+      == min(before.level(channel, k, look.style) + added, 65_535)
+  }
+
+  claim is_noted(backlog, before, light, spot, normals, index, look.style)
+
+  unfold hits.are_of(light, spot, normals, index)
+  prove every channel in 0..3, k in 0..lanes.count {
+    glint_share(
+      corrected(hits.mirrored[k], hits.corrections[k]),
+      hits.arriving[k],
+      power_in(tag, channel),
+      look.style,
+    ) == gloss_share(light, channel, spot.point(normals, index, k), look.style)
+  } by {
+    prove hits.is_lane_of(k, light, spot.point(normals, index, k))
+    prove power_in(tag, channel) == shares.gloss_power(light, channel, look.style)
+    unfold gloss_share(light, channel, spot.point(normals, index, k), look.style)
+  }
+}
+
+proof fn nothing_is_noted(
+  tile: Tile,
+  highlights: Highlights,
+  light: Light,
+  spot: Spot,
+  style: Style,
+) {
+  claim every index in 0..tile_blocks {
+    if adds_nothing(light, spot, index, style) {
+      is_noted(
+        highlights.backlog(index),
+        highlights.backlog(index),
+        light,
+        spot,
+        tile.normals[index],
+        index,
+        style,
+      )
+    }
+  } by {
+    skipped_block_has_no_share(light, spot, tile.normals[index], index, style)
+  }
+}
+
+pub proof fn clear_highlights_have_no_lights(
+  tile: Tile,
+  highlights: Highlights,
+  lights: [Light],
+  spot: Spot,
+  style: Style,
+) {
+  require highlights.is_clear(), lights.size == 0
+  claim tile.has_gloss(highlights, lights, spot, style)
+}
+
+proof fn flushing_keeps_gloss(
+  tile: Tile,
+  highlights: Highlights,
+  earlier: Highlights,
+  lights: [Light],
+  spot: Spot,
+  style: Style,
+) {
+  require tile.has_gloss(earlier, lights, spot, style), highlights.count == 0
+  require every index in 0..tile_blocks, channel in 0..3, k in 0..lanes.count {
+    highlights.totals[index][channel][k] == earlier.backlog(index).level(channel, k, style)
+  }
+
+  claim tile.has_gloss(highlights, lights, spot, style)
+}
+
+proof fn gloss_has_one_more(
+  tile: Tile,
+  before: Tile,
+  highlights: Highlights,
+  earlier: Highlights,
+  lights: [Light],
+  done: Int,
+  spot: Spot,
+  style: Style,
+) {
+  require 0 <= done < lights.size, tile.normals == before.normals
+  require before.has_gloss(earlier, lights[..done], spot, style)
+  require before.has_noted(highlights, earlier, lights[done], spot, style, tile_blocks)
+  claim tile.has_gloss(highlights, lights[..done + 1], spot, style)
+
+  prove every index in 0..tile_blocks {
+    if has_bit32(spot.wanted, index) {
+      is_gloss_of(
+        highlights.backlog(index),
+        lights[..done + 1],
+        spot,
+        tile.normals[index],
+        index,
+        style,
+      )
+    }
+  } by {
+    (normals, backlog) = (tile.normals[index], highlights.backlog(index))
+    unfold is_gloss_of(earlier.backlog(index), lights[..done], spot, normals, index, style)
+    unfold is_noted(backlog, earlier.backlog(index), lights[done], spot, normals, index, style)
+    prove every channel in 0..3, k in 0..lanes.count {
+      backlog.level(channel, k, style)
+        == gloss_total(lights[..done + 1], channel, spot.point(normals, index, k), style)
+    } by {
+      shares.totals_of_one_more(lights, done, channel, spot.point(normals, index, k), style)
+    }
+  }
 }
 
 // A light's red, green and blue at full strength.
