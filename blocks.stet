@@ -206,6 +206,19 @@ pub spec fn Window.has_block(self, index: Int) -> Bool {
   column_of(index, 0) < @width and row_of(index, 0) < @height
 }
 
+pub spec fn Window.is_covered_by(self, selection: Selection) -> Bool {
+  every index in 0..tile_blocks { has_bit32(selection, index) == @has_block(index) }
+}
+
+pub proof fn covering_has_every_byte(window: Window, size: Int, selection: Selection) {
+  require window.fits(size), window.is_covered_by(selection)
+  claim every at in 0..size {
+    if window.has(at) { has_bit32(selection, window.block_at(at)) }
+  } by {
+    offset_of_byte(window, size, at)
+  }
+}
+
 pub proof fn offset_of_byte(window: Window, size: Int, at: Int) {
   spec (index, lane) = (window.block_at(at), window.lane_at(at))
 

@@ -16,10 +16,13 @@ import ./surface { Green }
 
 // For each block, the way that its pixels face, and the light that they've scattered so far. A tile
 // is small enough to stay in the first-level cache while all of its lights are added.
-pub data Tile { normals: Normals, matte: [Totals; tile_blocks] }
+pub data Tile { normals: Normals, matte: TileTotals }
+pub type TileTotals = [Totals; tile_blocks]
 type Normals = [Vectors; tile_blocks]
 
 pub inline fn Tile.new() -> Tile {
+  claim result.is_clear()
+
   Tile { normals: [Vectors {}; tile_blocks], matte: [[[0; lanes.count]; 3]; tile_blocks] }
 }
 
@@ -243,6 +246,22 @@ pub simd fn Tile.load_normals(
 
 pub spec fn Tile.is_clear(self) -> Bool {
   every index in 0..tile_blocks { lanes.is_clear(@matte[index]) }
+}
+
+// The selected blocks below `end` are clear, and the others are as they were.
+pub spec fn are_cleared(
+  totals: TileTotals,
+  before: TileTotals,
+  selection: Selection,
+  end: Int,
+) -> Bool {
+  every index in 0..tile_blocks {
+    if index < end and has_bit32(selection, index) {
+      lanes.is_clear(totals[index])
+    } else {
+      totals[index] == before[index]
+    }
+  }
 }
 
 // The wanted blocks have just these lights' scattered light, and the others have none.
