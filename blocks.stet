@@ -74,13 +74,13 @@ pub inline fn each_staged<A: Plain, B: Plain>(
   }
 }
 
-spec fn is_rest_of(selection: Selection, left: Selection) -> Bool {
+pub spec fn is_rest_of(selection: Selection, left: Selection) -> Bool {
   every index in 0..tile_blocks {
     has_bit32(left, index) == (has_bit32(selection, index) and index >= next_of(left))
   }
 }
 
-inline fn next_of(selection: Selection) -> Int {
+pub inline fn next_of(selection: Selection) -> Int {
   claim if selection == 0 { result == tile_blocks } else { has_bit32(selection, result) }
   claim every index in 0..result { not has_bit32(selection, index) }
 
@@ -93,7 +93,7 @@ inline fn first_of(selection: Selection) -> Index {
   selection.trailing_zeros() & (tile_blocks - 1)
 }
 
-inline fn without_first(selection: Selection) -> Selection {
+pub inline fn without_first(selection: Selection) -> Selection {
   claim every index in 0..tile_blocks {
     has_bit32(result, index) == (has_bit32(selection, index) and index != next_of(selection))
   }

@@ -1,50 +1,446 @@
 // Draws a frame tile by tile. Each tile only shades the lights that reach it.
-import ./blocks { Index, Selection, Window, tile_blocks }
+import ./blocks {
+  Index, Selection, Window, grid_column, grid_row, tile_blocks, tile_height, tile_width,
+}
 import ./highlights { Highlights }
-import ./lanes { scale, times }
+import ./lanes { Vectors, scale, times }
 import ./lights { Color, Light, Style }
+import ./model { frame_byte, is_frame, pixel_of }
 import ./plain
 import ./search
-import ./shading { Look, Tile, TileTotals, are_cleared }
+import ./shading { Look, Spot, Tile, TileTotals, are_cleared, are_normals_of }
+import ./shares { point_of }
 import ./surface { Surface }
 import ./tiles
 import ./walk
 
 pub fn render_into(edit frame: [u8], surface: Surface, lights: [Light], style: Style) {
   require frame.size == surface.colors.size
+  claim never panics
+  claim terminates
+  claim is_frame(frame, surface, lights, style)
 
   if frame.is_empty() { return }
   nearby = search.lights_reaching(tiles.area_of(surface), lights)
   look = Look(style)
   frame.parallel_chunks(4 * surface.width * walk.rows_per_job(surface), (start, edit part) => {
+    invariant every at in 0..min(start, frame.size) {
+      frame[at] == frame_byte(surface, nearby, style, at)
+    }
+
+    proof chunk_is_job(surface, start, part.size)
     render_job(edit part, start, surface, nearby, look)
   })
+
+  prove every at in 0..frame.size { frame[at] == frame_byte(surface, lights, style, at) } by {
+    model.skipping_keeps_frame_byte(surface, lights, style, at)
+  }
+}
+
+// These bytes of the frame are one job's rows.
+spec fn is_job(surface: Surface, start: Int, size: Int) -> Bool {
+  opaque
+
+  stride = 4 * surface.width
+  stride > 0
+    and 0 <= start / stride < surface.height
+    and start == start / stride * stride
+    and start + size == walk.job_end(surface, start / stride) * stride
+}
+
+proof fn chunk_is_job(surface: Surface, start: Int, size: Int) {
+  spec stride = 4 * surface.width
+
+  require surface.width > 0, surface.height > 0, 0 <= start < surface.colors.size
+  require start % (stride * walk.rows_per_job(surface)) == 0
+  require size == min(stride * walk.rows_per_job(surface), surface.colors.size - start)
+
+  claim is_job(surface, start, size)
+
+  rows = walk.rows_per_job(surface)
+  first = start / (stride * rows) * rows
+  prove start == first * stride
+  prove start / stride == first
+  prove first < surface.height
+  cases first + rows <= surface.height
+  unfold is_job(surface, start, size)
 }
 
 // `part` is the frame's bytes from `start` on, as far as the job goes.
 simd fn render_job(edit part: [u8], start: Size, surface: Surface, lights: [Light], look: Look) {
+  proved require is_job(surface, start, part.size), start + part.size <= surface.colors.size
+  claim never panics
+  claim terminates
+  claim every at in 0..part.size {
+    part[at] == frame_byte(surface, lights, look.style, start + at)
+  }
+
+  proof unfold is_job(surface, start, part.size)
   factors = factors_for(look.ambient)
   var tile = Tile(), highlights = Highlights()
-  walk.each_tile(surface, start / (4 * surface.width), lights, (window, spot, reaching) => {
-    colors = surface.colors[start..]
-    in_part = Window { ..window, start: window.start - start }
-    if reaching.is_empty() {
-      paint_background(edit part, colors, in_part, spot.wanted, factors)
-      return
+  first = start / (4 * surface.width)
+  spec end = walk.job_end(surface, first)
+  prove every at in 0..part.size {
+    0 <= grid_row(4 * surface.width, at) < end - first
+      and 0 <= grid_column(4 * surface.width, at) < surface.width
+  } by {
+    byte_is_in_rows(surface.width, end - first, at)
+  }
+
+  walk.each_tile(surface, first, lights, (_row, _column, window, spot, reaching) => {
+    invariant first <= _row <= end + tile_height and 0 <= _column <= surface.width + tile_width
+    invariant _column % tile_width == 0
+    invariant tile.is_clear() and highlights.is_clear()
+    invariant every at in 0..part.size {
+      (x, y) = (grid_column(4 * surface.width, at), first + grid_row(4 * surface.width, at))
+      if y < _row or (y < _row + tile_height and x < _column) {
+        part[at] == frame_byte(surface, lights, look.style, start + at)
+      }
     }
 
-    is_first = spot.left == surface.left
-    if is_first { window.prefetch(surface.normals) }
-    tile.load_normals(surface.normals, window, spot.wanted, surface.green)
-    if is_first { window.prefetch(surface.colors) }
-    if look.shine > 0 {
-      tile.add_shiny(reaching, spot, look, edit highlights)
-    } else {
-      tile.add_matte(reaching, spot, look)
+    prove walk.is_tile(surface, end, _row, _column, window, spot)
+    proof walk.band_has_tile_lights(surface, window, spot, lights)
+    prove reaching == tiles.reaching(walk.tile_area(window, spot), lights)
+    prove is_in_job(surface, start, part.size, window, spot)
+    proof tile_is_in_part(surface, start, part.size, window, spot)
+    proof walk.tile_lights_are_near(window, spot, lights)
+    render_tile(
+      edit part,
+      start,
+      surface,
+      window,
+      spot,
+      reaching,
+      look,
+      factors,
+      edit tile,
+      edit highlights,
+    )
+    prove every at in 0..part.size {
+      if within(window, start).has(at) {
+        part[at] == frame_byte(surface, lights, look.style, start + at)
+      }
+    } by {
+      tile_lights_are_enough(surface, start, part.size, window, spot, lights, look.style, at)
     }
-
-    paint(edit part, colors, in_part, spot.wanted, edit tile, edit highlights, factors)
   })
+}
+
+proof fn byte_is_in_rows(width: Int, rows: Int, at: Int) {
+  require width > 0, 0 <= at < rows * (4 * width)
+  claim 0 <= grid_row(4 * width, at) < rows and 0 <= grid_column(4 * width, at) < width
+
+  blocks.place_in_grid(4 * width, at)
+}
+
+// This is one of the tiles of the job that has these bytes of the frame.
+spec fn is_in_job(surface: Surface, start: Int, size: Int, window: Window, spot: Spot) -> Bool {
+  opaque
+
+  (row, column) = (spot.top - surface.top, spot.left - surface.left)
+  surface.width > 0 and surface.height > 0 and is_job(surface, start, size) and {
+    first = start / (4 * surface.width)
+    row >= first and walk.is_tile(surface, walk.job_end(surface, first), row, column, window, spot)
+  }
+}
+
+// The same window, in the bytes from `start` on.
+inline fn within(window: Window, start: Size) -> Window {
+  require start <= window.start
+
+  Window { ..window, start: window.start - start }
+}
+
+proof fn tile_is_in_part(surface: Surface, start: Size, size: Int, window: Window, spot: Spot) {
+  require is_in_job(surface, start, size, window, spot)
+  claim start <= window.start and start + size <= surface.colors.size
+  claim within(window, start).fits(size) and window.is_covered_by(spot.wanted)
+  claim window.stride == 4 * surface.width
+    and window.width > 0
+    and window.height > 0
+    and start % 4 == 0
+  claim grid_column(window.stride, window.start - start) == spot.left - surface.left
+  claim start / window.stride + grid_row(window.stride, window.start - start)
+    == spot.top - surface.top
+
+  unfold is_in_job(surface, start, size, window, spot)
+  unfold is_job(surface, start, size)
+  (row, column) = (spot.top - surface.top, spot.left - surface.left)
+  first = start / window.stride
+  end = walk.job_end(surface, first)
+  prove start == 4 * (first * surface.width)
+  prove window.start - start == (row - first) * window.stride + 4 * column
+  prove window.start - start == 4 * ((row - first) * surface.width + column)
+  mul_monotonic(first, row, window.stride)
+  mul_monotonic(row + window.height, end, window.stride)
+  mul_monotonic(end, surface.height, window.stride)
+  blocks.place_is_unique(window.stride, row - first, 4 * column)
+}
+
+// One of the tile's bytes belongs to the pixel in its lane.
+proof fn byte_has_lane(
+  surface: Surface,
+  start: Size,
+  size: Int,
+  window: Window,
+  spot: Spot,
+  normals: Vectors,
+  at: Int,
+) {
+  spec in_part = within(window, start)
+  spec pixel = pixel_of(surface, (start + at) / 4)
+
+  require is_in_job(surface, start, size, window, spot), start <= window.start
+  require 0 <= at < size, in_part.has(at)
+
+  claim start + at < surface.colors.size and (start + at) % 4 == at % 4
+  claim has_bit32(spot.wanted, in_part.block_at(at))
+  claim walk.tile_area(window, spot).has(pixel.x, pixel.y)
+  claim if are_normals_of(
+    normals,
+    window.load(surface.normals, in_part.block_at(at)),
+    surface.green,
+  ) {
+    point_of(pixel) == spot.point(normals, in_part.block_at(at), in_part.lane_at(at))
+  }
+
+  tile_is_in_part(surface, start, size, window, spot)
+  blocks.offset_of_byte(in_part, size, at)
+  (index, k) = (in_part.block_at(at), in_part.lane_at(at))
+  (row, column) = (spot.top - surface.top, spot.left - surface.left)
+  unfold is_in_job(surface, start, size, window, spot)
+  end = walk.job_end(surface, start / window.stride)
+  walk.lane_has_pixel(surface, end, row, column, window, spot, normals, index, k)
+  prove window.offset(index, k) == start + in_part.offset(index, k) by {
+    unfold window.offset(index, k)
+    unfold in_part.offset(index, k)
+  }
+
+  (x, y) = (column + blocks.column_of(index, k), row + blocks.row_of(index, k))
+  prove (start + at) / 4 == y * surface.width + x
+  model.place_of_pixel(surface, x, y)
+}
+
+proof fn tile_lights_are_enough(
+  surface: Surface,
+  start: Size,
+  size: Int,
+  window: Window,
+  spot: Spot,
+  lights: [Light],
+  style: Style,
+  at: Int,
+) {
+  spec area = walk.tile_area(window, spot)
+
+  require is_in_job(surface, start, size, window, spot),
+    start <= window.start,
+    start + size <= surface.colors.size
+  require 0 <= at < size, within(window, start).has(at)
+
+  claim frame_byte(surface, tiles.reaching(area, lights), style, start + at)
+    == frame_byte(surface, lights, style, start + at)
+
+  byte_has_lane(surface, start, size, window, spot, Vectors {}, at)
+  unfold frame_byte(surface, tiles.reaching(area, lights), style, start + at)
+  unfold frame_byte(surface, lights, style, start + at)
+  if at % 4 < 3 {
+    model.skipping_keeps_lit_byte(
+      surface.colors[start + at],
+      at % 4,
+      pixel_of(surface, (start + at) / 4),
+      lights,
+      style,
+      area,
+    )
+  }
+}
+
+inline fn render_tile(
+  edit part: [u8],
+  start: Size,
+  surface: Surface,
+  window: Window,
+  spot: Spot,
+  lights: [Light],
+  look: Look,
+  factors: Factors,
+  edit tile: Tile,
+  edit highlights: Highlights,
+) {
+  proved require is_in_job(surface, start, part.size, window, spot), start <= window.start
+  proved require start + part.size <= surface.colors.size
+  proved require every light in lights { spot.is_near(light) }
+  proved require are_factors_of(factors, look.ambient),
+    are_in_range(factors),
+    tile.is_clear(),
+    highlights.is_clear()
+  claim never panics
+  claim terminates
+  claim tile.is_clear() and highlights.is_clear()
+  claim every at in 0..part.size {
+    part[at]
+      == if within(window, start).has(at) {
+        frame_byte(surface, lights, look.style, start + at)
+      } else {
+        (old part)[at]
+      }
+  }
+
+  proof tile_is_in_part(surface, start, part.size, window, spot)
+  (colors, in_part) = (surface.colors[start..], within(window, start))
+  if lights.is_empty() {
+    paint_background(edit part, colors, in_part, spot.wanted, factors)
+    prove every at in 0..part.size {
+      if in_part.has(at) {
+        unlit_byte(colors, at, factors) == frame_byte(surface, lights, look.style, start + at)
+      }
+    } by {
+      unlit_byte_is_right(surface, start, lights, look.style, factors, at)
+    }
+
+    return
+  }
+
+  is_first = spot.left == surface.left
+  if is_first { window.prefetch(surface.normals) }
+  tile.load_normals(surface.normals, window, spot.wanted, surface.green)
+  proof shading.loaded_normals_are_units(tile, surface.normals, window, spot, surface.green)
+  if is_first { window.prefetch(surface.colors) }
+  if look.shine > 0 {
+    tile.add_shiny(lights, spot, look, edit highlights)
+  } else {
+    tile.add_matte(lights, spot, look)
+  }
+
+  prove if look.shine > 0 {
+    tile.has_gloss(highlights, lights, spot, look.style)
+  } else {
+    highlights.is_clear()
+  }
+
+  prove every at in 0..part.size {
+    if in_part.has(at) {
+      painted_byte(colors, in_part, at, tile.matte, highlights.totals, factors)
+        == frame_byte(surface, lights, look.style, start + at)
+    }
+  } by {
+    painted_byte_is_right(
+      surface, start, part.size, window, spot, lights, look.style, factors, tile, highlights, at,
+    )
+  }
+
+  proof if look.shine > 0 {
+    shading.unwanted_gloss_is_clear(tile, highlights, lights, spot, look.style)
+  }
+
+  paint(edit part, colors, in_part, spot.wanted, edit tile, edit highlights, factors)
+}
+
+proof fn unlit_byte_is_right(
+  surface: Surface,
+  start: Size,
+  lights: [Light],
+  style: Style,
+  factors: Factors,
+  at: Int,
+) {
+  require lights.size == 0, start % 4 == 0, at >= 0, start + at < surface.colors.size
+  require are_factors_of(factors, style.ambient)
+  claim unlit_byte(surface.colors[start..], at, factors)
+    == frame_byte(surface, lights, style, start + at)
+
+  if at % 4 < 3 {
+    background_is_exact(style.ambient[at % 4], surface.colors[start + at])
+  }
+
+  unfold frame_byte(surface, lights, style, start + at)
+}
+
+proof fn painted_byte_is_right(
+  surface: Surface,
+  start: Size,
+  size: Int,
+  window: Window,
+  spot: Spot,
+  lights: [Light],
+  style: Style,
+  factors: Factors,
+  tile: Tile,
+  highlights: Highlights,
+  at: Int,
+) {
+  spec in_part = within(window, start)
+
+  require is_in_job(surface, start, size, window, spot),
+    start <= window.start,
+    start + size <= surface.colors.size
+  require 0 <= at < size,
+    in_part.has(at),
+    are_factors_of(factors, style.ambient),
+    are_in_range(factors)
+  require every index in 0..tile_blocks {
+    if has_bit32(spot.wanted, index) {
+      are_normals_of(tile.normals[index], window.load(surface.normals, index), surface.green)
+    }
+  }
+
+  require tile.has_matte(lights, spot, style), highlights.count == 0
+  require if style.shine > 0 {
+    tile.has_gloss(highlights, lights, spot, style)
+  } else {
+    highlights.is_clear()
+  }
+
+  claim painted_byte(surface.colors[start..], in_part, at, tile.matte, highlights.totals, factors)
+    == frame_byte(surface, lights, style, start + at)
+
+  (index, channel, k) = (in_part.block_at(at), at % 4, in_part.lane_at(at))
+  prove 0 <= index < tile_blocks and 0 <= k < lanes.count
+  normals = tile.normals[index]
+  byte_has_lane(surface, start, size, window, spot, normals, at)
+  unfold painted_byte(surface.colors[start..], in_part, at, tile.matte, highlights.totals, factors)
+  unfold frame_byte(surface, lights, style, start + at)
+  if channel < 3 {
+    (paint, pixel) = (surface.colors[start + at], pixel_of(surface, (start + at) / 4))
+    model.totals_give_lit_byte(paint, channel, pixel, lights, style)
+    prove point_of(pixel) == spot.point(normals, index, k)
+    prove tile.matte[index][channel][k]
+        == shares.matte_total(lights, channel, point_of(pixel), style) by {
+      unfold shading.is_matte_of(tile.matte[index], lights, spot, normals, index, style)
+    }
+
+    prove highlights.totals[index][channel][k]
+        == shares.gloss_total(lights, channel, point_of(pixel), style) by {
+      unfold shading.is_gloss_of(highlights.backlog(index), lights, spot, normals, index, style)
+      prove highlights.backlog(index).level(channel, k, style)
+        == highlights.totals[index][channel][k]
+    }
+
+    shown_is_plain(
+      paint,
+      channel,
+      factors,
+      style.ambient,
+      tile.matte[index][channel][k],
+      highlights.totals[index][channel][k],
+    )
+  }
+}
+
+proof fn shown_is_plain(
+  paint: u8,
+  channel: Int,
+  factors: Factors,
+  ambient: Color,
+  matte: u16,
+  gloss: u16,
+) {
+  require 0 <= channel < 3, are_factors_of(factors, ambient), are_in_range(factors)
+  claim shown(paint, factors[channel], matte, gloss)
+    == plain.shown(paint, ambient[channel], matte, gloss)
+
+  background_is_exact(ambient[channel], paint)
 }
 
 // For each level of background light, a number in Q15 that gives paint * level / 255, rounded to
@@ -84,22 +480,11 @@ fn factors_for(ambient: Color) -> Factors {
   claim never panics
   claim are_factors_of(result, ambient) and are_in_range(result)
 
-  prove every channel in 0..3, paint in 0..256 {
-    times(i16(paint), background_factors[ambient[channel]])
-      == (paint * ambient[channel] + 127) / 255
-  } by {
-    background_is_exact(ambient[channel], u8(paint))
-  }
-
   [background_factors[ambient[0]], background_factors[ambient[1]], background_factors[ambient[2]]]
 }
 
 spec fn are_factors_of(factors: Factors, ambient: Color) -> Bool {
-  opaque
-
-  every channel in 0..3, paint in 0..256 {
-    times(i16(paint), factors[channel]) == (paint * ambient[channel] + 127) / 255
-  }
+  every channel in 0..3 { factors[channel] == background_factors[ambient[channel]] }
 }
 
 // Writes a tile that no light reaches, without reading its normals.
@@ -119,12 +504,19 @@ simd fn paint_background(
   }
 
   proof blocks.covering_has_every_byte(window, frame.size, selection)
-  blocks.each_of(selection, index => {
+  var left = selection
+  while left != 0 {
+    spec done = blocks.next_of(left)
+
+    invariant blocks.is_rest_of(selection, left)
     invariant every at in 0..frame.size {
-      is_done = window.has(at) and window.block_at(at) < index
+      is_done = window.has(at) and window.block_at(at) < done
       frame[at] == if is_done { unlit_byte(colors, at, factors) } else { (old frame)[at] }
     }
 
+    decreases left
+
+    index = blocks.next_of(left)
     repaint(
       edit frame,
       colors,
@@ -132,7 +524,8 @@ simd fn paint_background(
       index,
       (paint, channel, _) => u16.wrap(times(i16.wrap(paint), factors[channel])),
     )
-  })
+    left = blocks.without_first(left)
+  }
 }
 
 spec fn are_in_range(factors: Factors) -> Bool {
@@ -176,9 +569,13 @@ simd fn paint(
   claim are_cleared(highlights.totals, all_gloss, selection, tile_blocks)
 
   proof blocks.covering_has_every_byte(window, frame.size, selection)
-  blocks.each_of(selection, index => {
+  var left = selection
+  while left != 0 {
+    spec done = blocks.next_of(left)
+
+    invariant blocks.is_rest_of(selection, left)
     invariant every at in 0..frame.size {
-      is_done = window.has(at) and window.block_at(at) < index
+      is_done = window.has(at) and window.block_at(at) < done
       frame[at]
         == if is_done {
           painted_byte(colors, window, at, all_matte, all_gloss, factors)
@@ -187,9 +584,11 @@ simd fn paint(
         }
     }
 
-    invariant are_cleared(tile.matte, all_matte, selection, index)
-    invariant are_cleared(highlights.totals, all_gloss, selection, index)
+    invariant are_cleared(tile.matte, all_matte, selection, done)
+    invariant are_cleared(highlights.totals, all_gloss, selection, done)
+    decreases left
 
+    index = blocks.next_of(left)
     prove tile.matte[index] == all_matte[index] and highlights.totals[index] == all_gloss[index]
     edit matte = tile.matte[index]
     edit gloss = highlights.totals[index]
@@ -207,7 +606,8 @@ simd fn paint(
 
     lanes.clear(edit matte)
     lanes.clear(edit gloss)
-  })
+    left = blocks.without_first(left)
+  }
 }
 
 spec fn painted_byte(

@@ -6,6 +6,7 @@ pub module
 import ./fast
 import ./lights
 import ./meter
+import ./model { is_frame }
 import ./plain
 import ./surface
 
@@ -31,7 +32,9 @@ pub type Style = lights.Style
 
 // Returns the lit frame, as RGBA bytes in the surface's order.
 pub fn render(surface: Surface, lights: [Light], style: Style = Style {}) -> List<u8> {
-  tested claim same as plain.render
+  claim same as plain.render
+  claim never panics
+  claim is_frame(result, surface, lights, style)
 
   var frame = List.filled(surface.colors.size, u8(0))
   fast.render_into(edit frame, surface, lights, style)
@@ -44,6 +47,8 @@ pub fn render_into(edit frame: [u8], surface: Surface, lights: [Light], style: S
     fails WrongSize {
   claim fails == (old frame.size != surface.colors.size)
   claim if fails { frame == old frame }
+  claim if succeeds { frame == plain.render(surface, lights, style) }
+  claim never panics
 
   expected = surface.colors.size
   if frame.size != expected { fail WrongSize { grid: :frame, expected, found: frame.size } }

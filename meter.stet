@@ -41,7 +41,7 @@ type Alphas = [Row; tile_blocks]
 
 simd fn measure_job(character: Surface, first: Size, lights: [Light], look: Look) -> Reading {
   var total = Reading {}, tile = Tile(), alphas: Alphas = [[0; lanes.count]; tile_blocks]
-  walk.each_tile(character, first, lights, (window, spot, reaching) => {
+  walk.each_tile(character, first, lights, (_, _, window, spot, reaching) => {
     visible = load_alphas(edit alphas, character.colors, window, spot.wanted)
     if not reaching.is_empty() {
       tile.load_normals(character.normals, window, visible, character.green)

@@ -244,6 +244,47 @@ pub simd fn Tile.load_normals(
   )
 }
 
+pub proof fn loaded_normals_are_units(
+  tile: Tile,
+  normals: [u8],
+  window: Window,
+  spot: Spot,
+  green: Green,
+) {
+  require every index in 0..tile_blocks {
+    if has_bit32(spot.wanted, index) {
+      are_normals_of(tile.normals[index], window.load(normals, index), green)
+    }
+  }
+
+  claim spot.has_units(tile.normals)
+}
+
+pub proof fn unwanted_gloss_is_clear(
+  tile: Tile,
+  highlights: Highlights,
+  lights: [Light],
+  spot: Spot,
+  style: Style,
+) {
+  require highlights.count == 0, tile.has_gloss(highlights, lights, spot, style)
+  claim every index in 0..tile_blocks {
+    has_bit32(spot.wanted, index) or lanes.is_clear(highlights.totals[index])
+  } by {
+    unfold is_gloss_of(
+      highlights.backlog(index),
+      lights[..0],
+      spot,
+      tile.normals[index],
+      index,
+      style,
+    )
+    prove every channel in 0..3, k in 0..lanes.count {
+      highlights.backlog(index).level(channel, k, style) == highlights.totals[index][channel][k]
+    }
+  }
+}
+
 pub spec fn Tile.is_clear(self) -> Bool {
   every index in 0..tile_blocks { lanes.is_clear(@matte[index]) }
 }

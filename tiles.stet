@@ -7,6 +7,11 @@ pub data Area { left: Position, top: Position, right: Position, bottom: Position
 
 pub spec fn Area.has(self, x: Int, y: Int) -> Bool { @left <= x <= @right and @top <= y <= @bottom }
 
+// The other area has a pixel, and is all inside this one.
+pub spec fn Area.holds(self, other: Area) -> Bool {
+  @left <= other.left <= other.right <= @right and @top <= other.top <= other.bottom <= @bottom
+}
+
 // It has a pixel, and is no larger than a surface can be.
 pub spec fn Area.fits_a_surface(self) -> Bool {
   0 <= @right - @left < 1 << 30 and 0 <= @bottom - @top < 1 << 30
@@ -29,6 +34,29 @@ pub fn lights_reaching(area: Area, lights: [Light]) -> List<Light> {
 
 pub spec fn reaching(area: Area, lights: [Light]) -> [Light] {
   lights.filter(light => may_reach(light, area))
+}
+
+pub proof fn reaching_twice(inner: Area, outer: Area, lights: [Light]) {
+  require outer.holds(inner)
+  claim reaching(inner, reaching(outer, lights)) == reaching(inner, lights)
+
+  if lights.last() is some(last) {
+    if may_reach(last, inner) { larger_area_is_reached(last, inner, outer) }
+    reaching_twice(inner, outer, lights[..lights.size - 1])
+  }
+}
+
+proof fn larger_area_is_reached(light: Light, inner: Area, outer: Area) {
+  require outer.holds(inner), may_reach(light, inner)
+  claim may_reach(light, outer)
+
+  if light.source() is :lamp(lamp) {
+    prove is_within_radius(lamp, outer)
+    if lamp.beam is some(beam) {
+      prove is_partly_inside(beam.first, lamp, outer)
+      prove is_partly_inside(beam.second, lamp, outer)
+    }
+  }
 }
 
 // If this is false, the light adds nothing to any pixel of the area.

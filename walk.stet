@@ -1,39 +1,55 @@
 // Splits a surface into jobs for the cores, and walks through a job's tiles with their lights.
-import ./blocks { Window, block_height, tile_height, tile_width }
+import ./blocks { Index, Window, block_height, column_of, row_of, tile_height, tile_width }
+import ./lanes { Vectors }
 import ./lights { Light }
+import ./model { pixel_of }
 import ./search
-import ./shading { Spot }
+import ./shading { Spot, are_normals_of }
+import ./shares { point_of }
 import ./surface { Surface }
-import ./tiles { Area }
+import ./tiles { Area, reaching }
 
 // Starting a job costs about as much as lighting this many pixels.
 const startup_pixels = 256
 
 // A large surface is cut into whole bands of tiles. A sprite is cut in four at most, since its jobs
-// are too short for the cores to even out a fifth. The surface can't be empty.
+// are too short for the cores to even out a fifth.
 pub fn rows_per_job(surface: Surface) -> Int {
+  proved require surface.width > 0, surface.height > 0
+  claim never panics
+  claim 0 < result <= 1 << 17
+
   rows = tile_height * max(32 * startup_pixels / (tile_height * surface.width), 1)
   if surface.height >= 8 * rows { return rows }
   jobs = (surface.width * surface.height / (2 * startup_pixels)).clamp(1, 4)
   surface.height.ceil_div(jobs).round_up(block_height)
 }
 
-// Visits the tiles of the job that starts at row `first`.
+// The row after the last one of the job that starts at row `first`.
+pub spec fn job_end(surface: Surface, first: Int) -> Int {
+  require surface.width > 0, surface.height > 0
+
+  min(first + rows_per_job(surface), surface.height)
+}
+
+// Visits the tiles of the job that starts at row `first`. `visit` gets each one's row and column
+// first, so that an invariant there can say what's been done to the pixels before it.
 pub inline fn each_tile(
   surface: Surface,
   first: Size,
   lights: [Light],
-  visit: fn(Window, Spot, [Light]),
+  visit: fn(Int, Int, Window, Spot, [Light]),
 ) {
   end = min(first + rows_per_job(surface), surface.height)
   stride = 4 * surface.width
   var band_lights = List<Light>(), tile_lights = List<Light>()
-  for row in first..end by tile_height {
+  var row: Int = first, column = 0
+  while row < end {
     (top, height) = (surface.top + row, min(end - row, tile_height))
     band = Area { ..tiles.area_of(surface), top, bottom: top + height - 1 }
     search.find_reaching(edit band_lights, band, lights)
     is_one_tile = surface.width <= tile_width
-    for column in 0..surface.width by tile_width {
+    while column < surface.width {
       (left, width) = (surface.left + column, min(surface.width - column, tile_width))
       if not is_one_tile {
         area = Area { ..band, left, right: left + width - 1 }
@@ -42,7 +58,92 @@ pub inline fn each_tile(
 
       window = Window { start: row * stride + 4 * column, stride, width, height }
       spot = Spot { left, top, wanted: blocks.covering(width, height) }
-      visit(window, spot, if is_one_tile { band_lights[..] } else { tile_lights[..] })
+      visit(row, column, window, spot, if is_one_tile { band_lights[..] } else { tile_lights[..] })
+      column += tile_width
     }
+
+    (row, column) = (row + tile_height, 0)
   }
+}
+
+// The window and the spot are those of the tile at this row and column, in a job that ends at
+// `end`.
+pub spec fn is_tile(
+  surface: Surface,
+  end: Int,
+  row: Int,
+  column: Int,
+  window: Window,
+  spot: Spot,
+) -> Bool {
+  0 <= row < end <= surface.height
+    and 0 <= column < surface.width
+    and window.stride == 4 * surface.width
+    and window.start == row * window.stride + 4 * column
+    and window.width == min(surface.width - column, tile_width)
+    and window.height == min(end - row, tile_height)
+    and spot.left == surface.left + column
+    and spot.top == surface.top + row
+    and window.is_covered_by(spot.wanted)
+}
+
+pub spec fn tile_area(window: Window, spot: Spot) -> Area {
+  Area {
+    left: spot.left,
+    top: spot.top,
+    right: spot.left + window.width - 1,
+    bottom: spot.top + window.height - 1,
+  }
+}
+
+// Searching a band's lights for a tile's finds what searching all of them would.
+pub proof fn band_has_tile_lights(surface: Surface, window: Window, spot: Spot, lights: [Light]) {
+  spec band = Area { ..tiles.area_of(surface), top: spot.top, bottom: spot.top + window.height - 1 }
+  spec area = tile_area(window, spot)
+
+  require band.holds(area)
+
+  claim reaching(area, reaching(band, lights)) == reaching(area, lights)
+
+  tiles.reaching_twice(area, band, lights)
+}
+
+pub proof fn tile_lights_are_near(window: Window, spot: Spot, lights: [Light]) {
+  require window.width > 0, window.height > 0
+  claim every light in reaching(tile_area(window, spot), lights) { spot.is_near(light) }
+}
+
+// A lane that's in the window holds this pixel of the surface.
+pub proof fn lane_has_pixel(
+  surface: Surface,
+  end: Int,
+  row: Int,
+  column: Int,
+  window: Window,
+  spot: Spot,
+  normals: Vectors,
+  index: Index,
+  k: Int,
+) {
+  spec (x, y) = (column + column_of(index, k), row + row_of(index, k))
+
+  require is_tile(surface, end, row, column, window, spot), 0 <= k < lanes.count
+  require column_of(index, k) < window.width, row_of(index, k) < window.height
+
+  claim window.offset(index, k) == 4 * (y * surface.width + x)
+  claim 0 <= window.offset(index, k) and window.offset(index, k) + 4 <= surface.colors.size
+  claim if are_normals_of(normals, window.load(surface.normals, index), surface.green) {
+    point_of(pixel_of(surface, y * surface.width + x)) == spot.point(normals, index, k)
+  }
+
+  unfold window.offset(index, k)
+  model.place_of_pixel(surface, x, y)
+  prove window.offset(index, k) == 4 * (y * surface.width + x)
+  pixels = window.load(surface.normals, index)
+  pixel = pixel_of(surface, y * surface.width + x)
+  prove pixel.normal == pixels.color(k) and pixel.green == surface.green by {
+    unfold pixel_of(surface, y * surface.width + x)
+  }
+
+  unfold are_normals_of(normals, pixels, surface.green)
 }
