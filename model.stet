@@ -63,6 +63,14 @@ pub proof fn place_of_pixel(surface: Surface, x: Int, y: Int) {
   prove index / surface.width == y
 }
 
+pub proof fn pixel_is_in_area(surface: Surface, index: Int) {
+  require 0 <= 4 * index < surface.colors.size
+  claim tiles.area_of(surface).has(pixel_of(surface, index).x, pixel_of(surface, index).y)
+
+  unfold pixel_of(surface, index)
+  prove index / surface.width < surface.height
+}
+
 // The lanes' totals give the same byte.
 pub proof fn totals_give_lit_byte(
   paint: u8,
@@ -139,8 +147,7 @@ pub proof fn skipping_keeps_frame_byte(surface: Surface, lights: [Light], style:
   claim frame_byte(surface, reaching(tiles.area_of(surface), lights), style, at)
     == frame_byte(surface, lights, style, at)
 
-  unfold pixel_of(surface, at / 4)
-  prove at / 4 / surface.width < surface.height
+  pixel_is_in_area(surface, at / 4)
   if at % 4 < 3 {
     skipping_keeps_lit_byte(
       surface.colors[at],

@@ -2,6 +2,7 @@
 // pixel, with no tiles, vectors or wrapping, and shares no arithmetic with the fast version.
 //
 // A fraction is written "in Qn" when 2^n stands for 1.
+import ./average { coverage_of, is_brightness, luma_of }
 import ./lights {
   Bands, Beam, Color, Edge, Lamp, Light, Radius, Style, is_in_circle, is_inside, reaches,
 }
@@ -53,10 +54,16 @@ pub fn render(surface: Surface, lights: [Light], style: Style) -> List<u8> {
 // The average brightness that a sprite would have if it were painted matte white, with each pixel
 // counting by its alpha. The weights of red, green and blue are Rec. 601's.
 pub fn brightness(character: Surface, lights: [Light], style: Style) -> u8? {
+  claim is_brightness(result, character, lights, style)
+
   white = List.filled(character.colors.size, u8(255))
   frame = render(character.repainted(white), lights, Style { ..style, shine: 0 })
   var total = 0, coverage = 0
   for at in 0..frame.size by 4 {
+    invariant coverage == coverage_of(character, lights, style, at / 4)
+    invariant total == luma_of(character, lights, style, at / 4)
+
+    proof average.white_pixel_adds(character, white, lights, style, frame, at / 4)
     alpha = Int(character.colors[at + 3])
     total += alpha * (299 * Int(frame[at]) + 587 * Int(frame[at + 1]) + 114 * Int(frame[at + 2]))
     coverage += alpha
