@@ -1,7 +1,9 @@
 // What a character's brightness is, in terms of its lit pixels. The plain version and the meter are
 // each proved to give this.
+import ./blocks { Window }
 import ./lights { Light, Style }
 import ./model { lit_byte, pixel_of }
+import ./shading { Spot }
 import ./surface { Extent, Surface }
 import ./tiles { reaching }
 
@@ -106,6 +108,14 @@ pub spec fn Measure.of_rectangle(self, x: Int, y: Int, width: Int, height: Int) 
     - @of_corner(x, y + height)
     - @of_corner(x + width, y)
     + @of_corner(x, y)
+}
+
+// The sum over a tile's pixels that are left of its column x and above its row y.
+pub spec fn Measure.of_tile(self, window: Window, spot: Spot, x: Int, y: Int) -> Int {
+  opaque
+
+  (row, column) = (spot.top - @character.top, spot.left - @character.left)
+  @of_rectangle(column, row, min(x, window.width), min(y, window.height))
 }
 
 pub proof fn rectangle_of_one_pixel(measure: Measure, x: Extent, y: Extent) {

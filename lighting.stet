@@ -3,6 +3,7 @@
 
 pub module
 
+import ./average { is_brightness }
 import ./fast
 import ./lights
 import ./meter
@@ -59,7 +60,9 @@ pub fn render_into(edit frame: [u8], surface: Surface, lights: [Light], style: S
 // average brightness that its sprite would have if it were painted matte white, with each pixel
 // counting by its alpha. Returns none if every pixel is transparent.
 pub fn brightness(character: Surface, lights: [Light], style: Style = Style {}) -> u8? {
-  tested claim same as plain.brightness
+  claim same as plain.brightness
+  claim never panics
+  claim is_brightness(result, character, lights, style)
 
   meter.brightness(character, lights, style)
 }

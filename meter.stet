@@ -2,28 +2,48 @@
 // and adds them up without drawing them.
 import masks
 import parallel
-import ./blocks { Selection, Window, block_height, block_width, tile_blocks }
-import ./lanes { Row }
+import ./average { Measure, Part, coverage_of, is_brightness, luma_of }
+import ./blocks {
+  Index, Selection, Window, column_of, row_of, tile_blocks, tile_height, tile_width,
+}
+import ./lanes { Row, Totals, UnsignedRow }
 import ./lights { Color, Light, Style }
+import ./model
+import ./plain
 import ./search
-import ./shading { Look, Spot, Tile }
+import ./shading { Look, Spot, Tile, TileTotals, are_cleared, are_normals_of }
+import ./shares
 import ./surface { Surface }
 import ./tiles
 import ./walk
 
 // Sums over some pixels: their alpha, and their alpha times how bright they'd look if they were
-// white, in thousandths of a step.
-data Reading { coverage: Int = 0, luma: Int = 0 }
+// white, in thousandths of a step. The largest surface's would overflow an Int.
+data Reading { coverage: i128 = 0, luma: i128 = 0 }
 
-fn Reading.add(edit self, other: Reading) {
+inline fn Reading.add(edit self, other: Reading) {
   @coverage += other.coverage
   @luma += other.luma
+}
+
+// It's made of these four sums, which are numbered as in a Measure.
+spec fn Reading.has_parts(self, sum: fn(Part) -> Int) -> Bool {
+  @coverage == sum(3) and @luma == 299 * sum(0) + 587 * sum(1) + 114 * sum(2)
+}
+
+// It's the reading of no more than this many pixels.
+spec fn Reading.is_within(self, pixels: Int) -> Bool {
+  0 <= @coverage <= 65_025 * pixels and 0 <= @luma <= 65_025_000 * pixels
 }
 
 // How much red, green and blue count toward brightness, in thousandths. These are Rec. 601's.
 const luma_weights = [299, 587, 114]
 
 pub fn brightness(character: Surface, lights: [Light], style: Style) -> u8? {
+  claim never panics
+  claim terminates
+  claim is_brightness(result, character, lights, style)
+
   if character.colors.is_empty() { return none }
   nearby = search.lights_reaching(tiles.area_of(character), lights)
   (look, rows) = (Look(style), walk.rows_per_job(character))
@@ -32,26 +52,448 @@ pub fn brightness(character: Surface, lights: [Light], style: Style) -> u8? {
   })
 
   var total = Reading {}
-  for reading in readings { total.add(reading) }
+  for job, reading in readings {
+    invariant total.has_parts(part => {
+      Measure { character, lights: nearby, style, part }.of_first(
+        min(job * rows, character.height) * character.width
+      )
+    })
+
+    prove reading == measure_job(character, job * rows, nearby, look)
+    prove walk.job_end(character, job * rows) == min((job + 1) * rows, character.height)
+    total.add(reading)
+  }
+
+  spec pixels = character.width * character.height
+  prove total.has_parts(part => Measure { character, lights: nearby, style, part }.of_first(pixels))
+  proof nearby_lights_are_enough(character, lights, style, total)
+  proof average.luma_is_at_most_white(character, lights, style, pixels)
   if total.coverage == 0 { return none }
   u8((total.luma + 500 * total.coverage) / (1000 * total.coverage))
+}
+
+proof fn nearby_lights_are_enough(
+  character: Surface,
+  lights: [Light],
+  style: Style,
+  total: Reading,
+) {
+  spec pixels = character.width * character.height
+  spec nearby = tiles.reaching(tiles.area_of(character), lights)
+
+  require total.has_parts(
+    part => Measure { character, lights: nearby, style, part }.of_first(pixels)
+  )
+
+  claim total.coverage == coverage_of(character, lights, style, pixels)
+  claim total.luma == luma_of(character, lights, style, pixels)
+
+  average.skipping_keeps_measure(Measure { character, lights, style, part: 0 }, pixels)
+  average.skipping_keeps_measure(Measure { character, lights, style, part: 1 }, pixels)
+  average.skipping_keeps_measure(Measure { character, lights, style, part: 2 }, pixels)
+  average.skipping_keeps_measure(Measure { character, lights, style, part: 3 }, pixels)
 }
 
 type Alphas = [Row; tile_blocks]
 
 simd fn measure_job(character: Surface, first: Size, lights: [Light], look: Look) -> Reading {
-  var total = Reading {}, tile = Tile(), alphas: Alphas = [[0; lanes.count]; tile_blocks]
-  walk.each_tile(character, first, lights, (_, _, window, spot, reaching) => {
-    visible = load_alphas(edit alphas, character.colors, window, spot.wanted)
-    if not reaching.is_empty() {
-      tile.load_normals(character.normals, window, visible, character.green)
-      tile.add_matte(reaching, Spot { ..spot, wanted: visible }, look)
-    }
+  spec end = walk.job_end(character, first)
 
-    total.add(measure(edit tile, alphas, visible, look.ambient))
+  proved require character.width > 0, first < character.height
+  claim never panics
+  claim terminates
+  claim result.has_parts(part => {
+    measure = Measure { character, lights, style: look.style, part }
+    measure.of_first(end * character.width) - measure.of_first(first * character.width)
   })
 
+  var total = Reading {}, tile = Tile(), alphas: Alphas = [[0; lanes.count]; tile_blocks]
+  walk.each_tile(character, first, lights, (_row, _column, window, spot, reaching) => {
+    invariant first <= _row <= end + tile_height and 0 <= _column <= character.width + tile_width
+    invariant _column % tile_width == 0
+    invariant tile.is_clear() and total.is_within(((_row - first) << 31) + 16 * _column)
+    invariant total.has_parts(part => {
+      before_tile(Measure { character, lights, style: look.style, part }, first, end, _row, _column)
+    })
+
+    prove walk.is_tile(character, end, _row, _column, window, spot)
+    proof walk.band_has_tile_lights(character, window, spot, lights)
+    prove reaching == tiles.reaching(walk.tile_area(window, spot), lights)
+    proof walk.tile_lights_are_near(window, spot, lights)
+    reading = measure_tile(character, window, spot, reaching, look, edit tile, edit alphas)
+    proof tile_is_read(reading, character, end, window, spot, lights, look.style)
+    total.add(reading)
+  })
+
+  proof job_is_read(total, character, first, end, lights, look.style)
   total
+}
+
+// The sum over a job's pixels that come before the tile at this row and column.
+spec fn before_tile(measure: Measure, first: Int, end: Int, row: Int, column: Int) -> Int {
+  (top, width) = (min(row, end), measure.character.width)
+  measure.of_rectangle(0, first, width, top - first)
+    + measure.of_rectangle(0, top, min(column, width), min(end - top, tile_height))
+}
+
+proof fn job_is_read(
+  total: Reading,
+  character: Surface,
+  first: Int,
+  end: Int,
+  lights: [Light],
+  style: Style,
+) {
+  require 0 <= first <= end
+  require total.has_parts(
+    part => Measure { character, lights, style, part }.of_rectangle(
+      0,
+      first,
+      character.width,
+      end - first,
+    )
+  )
+  claim total.has_parts(part => {
+    measure = Measure { character, lights, style, part }
+    measure.of_first(end * character.width) - measure.of_first(first * character.width)
+  })
+
+  prove every part in 0..4 {
+    measure = Measure { character, lights, style, part }
+    measure.of_rectangle(0, first, character.width, end - first)
+      == measure.of_first(end * character.width) - measure.of_first(first * character.width)
+  } by {
+    average.corners_of_whole_rows(Measure { character, lights, style, part }, first)
+    average.corners_of_whole_rows(Measure { character, lights, style, part }, end)
+  }
+}
+
+// The tile is somewhere in the surface.
+spec fn is_tile_of(character: Surface, window: Window, spot: Spot) -> Bool {
+  (row, column) = (spot.top - character.top, spot.left - character.left)
+  window.height > 0 and walk.is_tile(character, row + window.height, row, column, window, spot)
+}
+
+inline fn measure_tile(
+  character: Surface,
+  window: Window,
+  spot: Spot,
+  lights: [Light],
+  look: Look,
+  edit tile: Tile,
+  edit alphas: Alphas,
+) -> Reading {
+  proved require is_tile_of(character, window, spot), tile.is_clear()
+  proved require every light in lights { spot.is_near(light) }
+  claim never panics
+  claim terminates
+  claim tile.is_clear() and result.is_within(tile_width * tile_height)
+  claim every all: List<Light> {
+    if lights == tiles.reaching(walk.tile_area(window, spot), all) {
+      result.has_parts(part => {
+        Measure { character, lights: all, style: look.style, part }.of_tile(
+          window, spot, tile_width, tile_height,
+        )
+      })
+    }
+  }
+
+  visible = load_alphas(edit alphas, character.colors, window, spot.wanted)
+  spec seen = Spot { ..spot, wanted: visible }
+  if not lights.is_empty() {
+    tile.load_normals(character.normals, window, visible, character.green)
+    proof shading.loaded_normals_are_units(tile, character.normals, window, seen, character.green)
+    tile.add_matte(lights, Spot { ..spot, wanted: visible }, look)
+  } else {
+    proof shading.clear_tile_has_no_lights(tile, lights, seen, look.style)
+  }
+
+  spec lit = tile
+  prove is_ready(character, window, spot, lights, look.style, tile, alphas, visible)
+  reading = add_up(edit tile, alphas, visible, look.ambient)
+  prove every all: List<Light> {
+    if lights == tiles.reaching(walk.tile_area(window, spot), all) {
+      reading.has_parts(part => {
+        Measure { character, lights: all, style: look.style, part }.of_tile(
+          window, spot, tile_width, tile_height,
+        )
+      })
+    }
+  } by {
+    blocks_add_up(
+      Measure { character, lights: all, style: look.style, part: 0 },
+      window,
+      spot,
+      lit,
+      alphas,
+      visible,
+      tile_blocks,
+    )
+    blocks_add_up(
+      Measure { character, lights: all, style: look.style, part: 1 },
+      window,
+      spot,
+      lit,
+      alphas,
+      visible,
+      tile_blocks,
+    )
+    blocks_add_up(
+      Measure { character, lights: all, style: look.style, part: 2 },
+      window,
+      spot,
+      lit,
+      alphas,
+      visible,
+      tile_blocks,
+    )
+    blocks_add_up(
+      Measure { character, lights: all, style: look.style, part: 3 },
+      window,
+      spot,
+      lit,
+      alphas,
+      visible,
+      tile_blocks,
+    )
+  }
+
+  reading
+}
+
+proof fn tile_is_read(
+  reading: Reading,
+  character: Surface,
+  end: Int,
+  window: Window,
+  spot: Spot,
+  lights: [Light],
+  style: Style,
+) {
+  spec row = spot.top - character.top
+  spec column = spot.left - character.left
+
+  require walk.is_tile(character, end, row, column, window, spot)
+  require reading.has_parts(
+    part => Measure { character, lights, style, part }.of_tile(
+      window, spot, tile_width, tile_height,
+    )
+  )
+
+  claim reading.has_parts(
+    part => Measure { character, lights, style, part }.of_rectangle(
+      column, row, window.width, window.height,
+    )
+  )
+}
+
+// The tile has its alphas and its light, and can be added up.
+spec fn is_ready(
+  character: Surface,
+  window: Window,
+  spot: Spot,
+  lights: [Light],
+  style: Style,
+  tile: Tile,
+  alphas: Alphas,
+  visible: Selection,
+) -> Bool {
+  opaque
+
+  is_tile_of(character, window, spot)
+    and are_loaded(alphas, visible, character.colors, window, spot.wanted, tile_blocks)
+    and tile.has_matte(lights, Spot { ..spot, wanted: visible }, style)
+    and (lights.size == 0 or every index in 0..tile_blocks {
+      if has_bit32(visible, index) {
+        are_normals_of(tile.normals[index], window.load(character.normals, index), character.green)
+      }
+    })
+}
+
+// What one lane adds to a sum.
+spec fn lane_product(part: Part, matte: Totals, alpha: Row, ambient: Color, k: Int) -> Int {
+  require 0 <= k < lanes.count
+
+  Int(alpha[k]) * factors_of(part, matte, ambient)[k]
+}
+
+// One lane adds its pixel's part, or nothing if it has no visible pixel.
+proof fn lane_adds_up(
+  measure: Measure,
+  window: Window,
+  spot: Spot,
+  tile: Tile,
+  alphas: Alphas,
+  visible: Selection,
+  index: Index,
+  k: Int,
+) {
+  spec character = measure.character
+  spec lights = tiles.reaching(walk.tile_area(window, spot), measure.lights)
+  spec x = column_of(index, k)
+  spec y = row_of(index, k)
+
+  require 0 <= k < lanes.count,
+    is_ready(character, window, spot, lights, measure.style, tile, alphas, visible)
+
+  claim (if has_bit32(visible, index) {
+    lane_product(measure.part, tile.matte[index], alphas[index], measure.style.ambient, k)
+  } else {
+    0
+  })
+    == measure.of_tile(window, spot, x + 1, y + 1)
+      - measure.of_tile(window, spot, x, y + 1)
+      - measure.of_tile(window, spot, x + 1, y)
+      + measure.of_tile(window, spot, x, y)
+
+  unfold is_ready(character, window, spot, lights, measure.style, tile, alphas, visible)
+  unfold measure.of_tile(window, spot, x + 1, y + 1)
+  unfold measure.of_tile(window, spot, x, y + 1)
+  unfold measure.of_tile(window, spot, x + 1, y)
+  unfold measure.of_tile(window, spot, x, y)
+  unfold are_alphas_of(alphas[index], character.colors, window, index)
+  if x < window.width and y < window.height {
+    (row, column) = (spot.top - character.top, spot.left - character.left)
+    at = (row + y) * character.width + column + x
+    walk.lane_has_pixel(
+      character,
+      row + window.height,
+      row,
+      column,
+      window,
+      spot,
+      tile.normals[index],
+      index,
+      k,
+    )
+    average.rectangle_of_one_pixel(measure, column + x, row + y)
+    prove has_bit32(spot.wanted, index)
+    prove alphas[index][k] == character.colors[4 * at + 3]
+    unfold measure.of_pixel(at)
+    if has_bit32(visible, index) and measure.part < 3 {
+      model.place_of_pixel(character, column + x, row + y)
+      pixel = model.pixel_of(character, at)
+      unfold shading.is_matte_of(
+        tile.matte[index],
+        lights,
+        Spot { ..spot, wanted: visible },
+        tile.normals[index],
+        index,
+        measure.style,
+      )
+      prove tile.matte[index][measure.part][k]
+        == shares.matte_total(lights, measure.part, shares.point_of(pixel), measure.style)
+      white_is_plain(
+        measure.part,
+        pixel,
+        measure.lights,
+        measure.style,
+        walk.tile_area(window, spot),
+        tile.matte[index][measure.part][k],
+      )
+    }
+  }
+}
+
+proof fn white_is_plain(
+  channel: plain.Channel,
+  pixel: plain.Pixel,
+  lights: [Light],
+  style: Style,
+  area: tiles.Area,
+  matte: u16,
+) {
+  spec kept = tiles.reaching(area, lights)
+  spec dull = Style { ..style, shine: 0 }
+
+  require area.has(pixel.x, pixel.y),
+    matte == shares.matte_total(kept, channel, shares.point_of(pixel), style)
+
+  claim on_white(matte, style.ambient[channel]) == model.lit_byte(255, channel, pixel, lights, dull)
+
+  point = shares.point_of(pixel)
+  model.skipping_keeps_lit_byte(255, channel, pixel, lights, dull, area)
+  model.totals_give_lit_byte(255, channel, pixel, kept, dull)
+  shares.matte_ignores_shine(kept, channel, point, style)
+  prove on_white(matte, style.ambient[channel])
+    == plain.shown(255, style.ambient[channel], matte, 0)
+}
+
+proof fn lanes_add_up(
+  measure: Measure,
+  window: Window,
+  spot: Spot,
+  tile: Tile,
+  alphas: Alphas,
+  visible: Selection,
+  index: Index,
+  count: Int,
+) {
+  spec lights = tiles.reaching(walk.tile_area(window, spot), measure.lights)
+  spec left = column_of(index, 0)
+  spec top = row_of(index, 0)
+  spec x = left + count % 8
+  spec y = top + count / 8
+
+  require 0 <= count <= lanes.count,
+    is_ready(measure.character, window, spot, lights, measure.style, tile, alphas, visible)
+  decreases count
+
+  claim (if has_bit32(visible, index) {
+    products(
+      alphas[index],
+      factors_of(measure.part, tile.matte[index], measure.style.ambient),
+      count,
+    )
+  } else {
+    0
+  })
+    == measure.of_tile(window, spot, left + 8, y)
+      - measure.of_tile(window, spot, left + 8, top)
+      + measure.of_tile(window, spot, left, top)
+      - measure.of_tile(window, spot, left, y + 1)
+      + measure.of_tile(window, spot, x, y + 1)
+      - measure.of_tile(window, spot, x, y)
+
+  if count > 0 {
+    lanes_add_up(measure, window, spot, tile, alphas, visible, index, count - 1)
+    lane_adds_up(measure, window, spot, tile, alphas, visible, index, count - 1)
+    cases count % 8 == 0
+  }
+}
+
+proof fn blocks_add_up(
+  measure: Measure,
+  window: Window,
+  spot: Spot,
+  tile: Tile,
+  alphas: Alphas,
+  visible: Selection,
+  count: Int,
+) {
+  spec lights = tiles.reaching(walk.tile_area(window, spot), measure.lights)
+  spec x = column_of(count, 0)
+  spec y = row_of(count, 0)
+
+  require 0 <= count <= tile_blocks,
+    is_ready(measure.character, window, spot, lights, measure.style, tile, alphas, visible)
+  decreases count
+
+  claim block_sums(measure.part, tile.matte, alphas, visible, measure.style.ambient, count)
+    == measure.of_tile(window, spot, tile_width, y)
+      + measure.of_tile(window, spot, x, y + 4)
+      - measure.of_tile(window, spot, x, y)
+  claim measure.of_tile(window, spot, 0, y) == 0 and measure.of_tile(window, spot, 0, y + 4) == 0
+
+  unfold measure.of_tile(window, spot, 0, y)
+  unfold measure.of_tile(window, spot, 0, y + 4)
+  if count > 0 {
+    blocks_add_up(measure, window, spot, tile, alphas, visible, count - 1)
+    lanes_add_up(measure, window, spot, tile, alphas, visible, count - 1, lanes.count)
+    cases count % 8 == 0
+  } else {
+    unfold measure.of_tile(window, spot, tile_width, 0)
+  }
 }
 
 // Returns the blocks that have a visible pixel.
@@ -61,61 +503,293 @@ inline fn load_alphas(
   window: Window,
   selection: Selection,
 ) -> Selection {
+  claim never panics
+  claim terminates
+  claim are_loaded(alphas, result, colors, window, selection, tile_blocks)
+
   var visible = u32(0)
   blocks.each_of(selection, index => {
-    pixels = window.load(colors, index)
-    (width, height) = window.room_at(index)
-    var alpha: Row = [0; lanes.count]
-    for k in 0..lanes.count {
-      is_inside = (blocks.lane_columns[k] < width) & (blocks.lane_rows[k] < height)
-      alpha[k] = if is_inside { i16(pixels.blue_alpha[k] >> 8) } else { 0 }
-    }
+    invariant are_loaded(alphas, visible, colors, window, selection, index)
 
+    alpha = alphas_of(colors, window, index)
     alphas[index] = alpha
-    visible |= u32(masks.bitmask_x32(k => alpha[k] != 0) != 0) << index
+    is_visible = masks.bitmask_x32(k => alpha[k] != 0) != 0
+    prove is_visible or alpha == [0; lanes.count]
+    spec before = visible
+    visible |= u32(is_visible) << index
+    prove every i in 0..tile_blocks {
+      has_bit32(visible, i) == (has_bit32(before, i) or (is_visible and i == index))
+    }
   })
 
   visible
 }
 
+// The selected blocks below `end` have their alphas, which are all 0 unless the block is visible.
+spec fn are_loaded(
+  alphas: Alphas,
+  visible: Selection,
+  colors: [u8],
+  window: Window,
+  selection: Selection,
+  end: Int,
+) -> Bool {
+  every index in 0..tile_blocks {
+    if index < end and has_bit32(selection, index) {
+      are_alphas_of(alphas[index], colors, window, index)
+        and are_bytes(alphas[index])
+        and (has_bit32(visible, index) or alphas[index] == [0; lanes.count])
+    } else {
+      not has_bit32(visible, index)
+    }
+  }
+}
+
+inline fn alphas_of(colors: [u8], window: Window, index: Index) -> Row {
+  claim never panics
+  claim are_alphas_of(result, colors, window, index) and are_bytes(result)
+
+  pixels = window.load(colors, index)
+  (width, height) = window.room_at(index)
+  var alpha: Row = [0; lanes.count]
+  for k in 0..lanes.count {
+    invariant every j in 0..k {
+      alpha[j]
+        == if column_of(index, j) < window.width and row_of(index, j) < window.height {
+          pixels.byte(j, 3)
+        } else {
+          0
+        }
+    }
+
+    prove blocks.lane_columns[k] == k % 8 and blocks.lane_rows[k] == k / 8
+    is_inside = (blocks.lane_columns[k] < width) & (blocks.lane_rows[k] < height)
+    alpha[k] = if is_inside { i16(pixels.blue_alpha[k] >> 8) } else { 0 }
+  }
+
+  alpha
+}
+
+// A lane that's outside the window has an alpha of 0.
+spec fn are_alphas_of(alpha: Row, colors: [u8], window: Window, index: Index) -> Bool {
+  opaque
+
+  every k in 0..lanes.count {
+    is_inside = column_of(index, k) < window.width and row_of(index, k) < window.height
+    alpha[k] == if is_inside { window.load(colors, index).byte(k, 3) } else { 0 }
+  }
+}
+
 // Adds up the tile's visible blocks, and clears their light for the next tile.
-inline fn measure(edit tile: Tile, alphas: Alphas, visible: Selection, ambient: Color) -> Reading {
+inline fn add_up(edit tile: Tile, alphas: Alphas, visible: Selection, ambient: Color) -> Reading {
+  spec all_matte = old tile.matte
+
+  proved require every index in 0..tile_blocks {
+    if has_bit32(visible, index) { are_bytes(alphas[index]) }
+  }
+
+  claim never panics
+  claim terminates
+  claim are_cleared(tile.matte, all_matte, visible, tile_blocks)
+  claim result.has_parts(part => block_sums(part, all_matte, alphas, visible, ambient, tile_blocks))
+  claim result.is_within(tile_width * tile_height)
+
   // A lane sums two pixels from each block, which is at most 64 * 255 * 255.
   var coverage = [i32(0); 16], sums = [[i32(0); 16]; 3]
+  spec var done = 0
   blocks.each_of(visible, index => {
+    invariant 0 <= done <= index and every i in done..index { not has_bit32(visible, i) }
+    invariant are_cleared(tile.matte, all_matte, visible, index)
+    invariant add_up_to(coverage, block_sums(3, all_matte, alphas, visible, ambient, done), done)
+    invariant every channel in 0..3 {
+      add_up_to(sums[channel], block_sums(channel, all_matte, alphas, visible, ambient, done), done)
+    }
+
+    proof unseen_blocks_add_nothing(all_matte, alphas, visible, ambient, done, index)
+    prove tile.matte[index] == all_matte[index]
     alpha = alphas[index]
     edit matte = tile.matte[index]
     add_products(edit coverage, alpha, [1; lanes.count])
+    spec before = sums
     for channel in 0..3 {
-      // White paint shows all of the background, and all but a sixteenth of a step of the light.
-      background = 16 * u16(ambient[channel]) + 7
-      var white: Row = [0; lanes.count]
-      for k in 0..lanes.count {
-        white[k] = i16(min(matte[channel][k].saturating_add(background) >> 4, 255))
+      invariant every c in 0..3 {
+        if c < channel {
+          add_up_to(
+            sums[c],
+            block_sums(c, all_matte, alphas, visible, ambient, index + 1),
+            index + 1,
+          )
+        } else {
+          sums[c] == before[c]
+        }
       }
 
-      add_products(edit sums[channel], alpha, white)
+      add_products(edit sums[channel], alpha, whites(matte[channel], ambient[channel]))
     }
 
     lanes.clear(edit matte)
+    spec done = index + 1
   })
 
-  var reading = Reading { coverage: sum_of(coverage) }
-  for channel in 0..3 {
-    reading.luma += luma_weights[channel] * sum_of(sums[channel])
-  }
-
-  reading
+  proof unseen_blocks_add_nothing(all_matte, alphas, visible, ambient, done, tile_blocks)
+  var luma = 0
+  for channel in 0..3 { luma += luma_weights[channel] * sum_of(sums[channel]) }
+  Reading { coverage: sum_of(coverage), luma }
 }
 
-inline fn add_products(edit sums: [i32; 16], a: Row, b: Row) {
+// What white paint shows under this light.
+inline fn whites(matte: UnsignedRow, ambient: u8) -> Row {
+  claim never panics
+  claim are_bytes(result) and every k in 0..lanes.count { result[k] == on_white(matte[k], ambient) }
+
+  var white: Row = [0; lanes.count]
+  for k in 0..lanes.count { white[k] = on_white(matte[k], ambient) }
+  white
+}
+
+// White paint shows all of the background, and all but a sixteenth of a step of the light.
+inline fn on_white(matte: u16, ambient: u8) -> i16 {
+  i16(min(matte.saturating_add(16 * u16(ambient) + 7) >> 4, 255))
+}
+
+spec fn are_bytes(row: Row) -> Bool {
+  opaque
+
+  every k in 0..lanes.count { 0 <= row[k] <= 255 }
+}
+
+// What each lane's alpha is multiplied by, for one of the four sums.
+spec fn factors_of(part: Part, matte: Totals, ambient: Color) -> Row {
+  if part == 3 { [1; lanes.count] } else { whites(matte[part], ambient[part]) }
+}
+
+spec fn products(a: Row, b: Row, count: Int) -> Int {
+  require count <= lanes.count
+  decreases count
+  claim if are_bytes(a) and are_bytes(b) { 0 <= result <= 65_025 * max(count, 0) }
+
+  if count <= 0 { 0 } else { products(a, b, count - 1) + Int(a[count - 1]) * b[count - 1] }
+}
+
+// One of the four sums, over the visible blocks below `end`.
+spec fn block_sums(
+  part: Part,
+  matte: TileTotals,
+  alphas: Alphas,
+  visible: Selection,
+  ambient: Color,
+  end: Int,
+) -> Int {
+  require end <= tile_blocks
+  decreases end
+
+  if end <= 0 { return 0 }
+  earlier = block_sums(part, matte, alphas, visible, ambient, end - 1)
+  if not has_bit32(visible, end - 1) { return earlier }
+  earlier + products(alphas[end - 1], factors_of(part, matte[end - 1], ambient), lanes.count)
+}
+
+proof fn unseen_blocks_add_nothing(
+  matte: TileTotals,
+  alphas: Alphas,
+  visible: Selection,
+  ambient: Color,
+  from: Int,
+  to: Int,
+) {
+  require 0 <= from <= to <= tile_blocks, every index in from..to { not has_bit32(visible, index) }
+  decreases to
+  claim every part in 0..4 {
+    block_sums(part, matte, alphas, visible, ambient, to)
+      == block_sums(part, matte, alphas, visible, ambient, from)
+  }
+
+  if to > from {
+    unseen_blocks_add_nothing(matte, alphas, visible, ambient, from, to - 1)
+  }
+}
+
+type Sums = [i32; 16]
+
+// The lanes hold this total, which came from no more than this many blocks.
+spec fn add_up_to(sums: Sums, total: Int, block_count: Int) -> Bool {
+  are_counts(sums) and lane_total(sums, 16) == total and total <= 32 * 65_025 * block_count
+}
+
+spec fn are_counts(sums: Sums) -> Bool {
+  opaque
+
+  every k in 0..16 { sums[k] >= 0 }
+}
+
+spec fn lane_total(sums: Sums, count: Int) -> Int {
+  require count <= 16
+  decreases count
+  claim if are_counts(sums) {
+    result >= 0 and every k in 0..count { sums[k] <= result }
+  }
+
+  if count <= 0 { 0 } else { lane_total(sums, count - 1) + sums[count - 1] }
+}
+
+inline fn add_products(edit sums: Sums, a: Row, b: Row) {
+  claim never panics
+  claim if are_bytes(a)
+      and are_bytes(b)
+      and are_counts(old sums)
+      and lane_total(old sums, 16) <= 1 << 30 {
+    are_counts(sums)
+      and lane_total(sums, 16) == lane_total(old sums, 16) + products(a, b, lanes.count)
+  }
+
+  spec before = sums
   for k in 0..16 {
     sums[k] +%= i32(a[2 * k]) * i32(b[2 * k]) +% i32(a[2 * k + 1]) * i32(b[2 * k + 1])
   }
+
+  proof if are_bytes(a)
+      and are_bytes(b)
+      and are_counts(before)
+      and lane_total(before, 16) <= 1 << 30 {
+    prove every k in 0..16 {
+      sums[k] == before[k] + Int(a[2 * k]) * b[2 * k] + Int(a[2 * k + 1]) * b[2 * k + 1]
+        and sums[k] >= 0
+    } by {
+      unfold are_bytes(a)
+      unfold are_bytes(b)
+      unfold are_counts(before)
+    }
+
+    pairs_add_up(sums, before, a, b, 16)
+  }
 }
 
-inline fn sum_of(sums: [i32; 16]) -> Int {
+proof fn pairs_add_up(sums: Sums, before: Sums, a: Row, b: Row, count: Int) {
+  require 0 <= count <= 16
+  require every k in 0..16 {
+    sums[k] == before[k] + Int(a[2 * k]) * b[2 * k] + Int(a[2 * k + 1]) * b[2 * k + 1]
+  }
+
+  decreases count
+  claim lane_total(sums, count) == lane_total(before, count) + products(a, b, 2 * count)
+
+  if count > 0 {
+    pairs_add_up(sums, before, a, b, count - 1)
+    unfold products(a, b, 2 * count) 2
+  }
+}
+
+inline fn sum_of(sums: Sums) -> Int {
+  claim never panics
+  claim -(1 << 31) <= result < 1 << 31
+  claim if 0 <= lane_total(sums, 16) < 1 << 31 { result == lane_total(sums, 16) }
+
   var total = i32(0)
-  for k in 0..16 { total +%= sums[k] }
+  for k in 0..16 {
+    invariant (total - lane_total(sums, k)) % (1 << 32) == 0
+
+    total +%= sums[k]
+  }
+
   total
 }

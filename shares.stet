@@ -275,3 +275,19 @@ pub proof fn totals_of_one_more(
     65_535,
   )
 }
+
+pub proof fn matte_ignores_shine(lights: [Light], channel: Channel, point: Point, style: Style) {
+  spec dull = Style { ..style, shine: 0 }
+
+  claim matte_total(lights, channel, point, dull) == matte_total(lights, channel, point, style)
+
+  prove every light in lights {
+    matte_share(light, channel, point, dull) == matte_share(light, channel, point, style)
+  }
+
+  sum_same(
+    lights,
+    light => matte_share(light, channel, point, dull),
+    light => matte_share(light, channel, point, style),
+  )
+}

@@ -34,7 +34,7 @@ pub spec fn job_end(surface: Surface, first: Int) -> Int {
 
 // Visits the tiles of the job that starts at row `first`. `visit` gets each one's row and column
 // first, so that an invariant there can say what's been done to the pixels before it.
-pub inline fn each_tile(
+internal inline fn each_tile(
   surface: Surface,
   first: Size,
   lights: [Light],
