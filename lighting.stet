@@ -34,8 +34,9 @@ pub type Style = lights.Style
 // Returns the lit frame, as RGBA bytes in the surface's order.
 pub fn render(surface: Surface, lights: [Light], style: Style = Style {}) -> List<u8> {
   claim same as plain.render
-  claim never panics
   claim is_frame(result, surface, lights, style)
+  claim never panics
+  claim terminates
 
   var frame = List.filled(surface.colors.size, u8(0))
   fast.render_into(edit frame, surface, lights, style)
@@ -48,8 +49,9 @@ pub fn render_into(edit frame: [u8], surface: Surface, lights: [Light], style: S
     fails WrongSize {
   claim fails == (old frame.size != surface.colors.size)
   claim if fails { frame == old frame }
-  claim if succeeds { frame == plain.render(surface, lights, style) }
+  claim if succeeds { frame == render(surface, lights, style) }
   claim never panics
+  claim terminates
 
   expected = surface.colors.size
   if frame.size != expected { fail WrongSize { grid: :frame, expected, found: frame.size } }
@@ -61,8 +63,9 @@ pub fn render_into(edit frame: [u8], surface: Surface, lights: [Light], style: S
 // counting by its alpha. Returns none if every pixel is transparent.
 pub fn brightness(character: Surface, lights: [Light], style: Style = Style {}) -> u8? {
   claim same as plain.brightness
-  claim never panics
   claim is_brightness(result, character, lights, style)
+  claim never panics
+  claim terminates
 
   meter.brightness(character, lights, style)
 }

@@ -135,6 +135,7 @@ pub fn Light.lamp(
 ) -> Light {
   claim result.source() == :lamp(Lamp { x, y, radius, height })
   claim result.color == color, result.intensity == intensity
+  claim never panics
 
   Light {
     place: [i32(x), i32(y), i32(radius), i32(height)],
@@ -161,6 +162,7 @@ pub fn Light.cone(
 ) -> Light {
   claim result.source() == :lamp(Lamp { x, y, radius, height, beam: Beam(aim, spread, softness) })
   claim result.color == color, result.intensity == intensity
+  claim never panics
 
   Beam { first, second, gain } = Beam(aim, spread, softness)
   Light {
@@ -186,6 +188,7 @@ pub fn Light.sun(
     and is_nearest(sun.y, turn.sin() * rise.cos())
     and is_nearest(sun.z, rise.sin())
   claim result.color == color, result.intensity == intensity
+  claim never panics
 
   (around, up) = (from.floor_mod(360.0).to_radians(), elevation.to_radians())
   (x, y) = (component(around.cos() * up.cos()), component(around.sin() * up.cos()))

@@ -244,10 +244,13 @@ fn horner(so_far: Int, t: Int, coefficient: i16) -> Int {
   times(so_far, t) + coefficient
 }
 
+// Any two of these can be multiplied without overflow.
+type Factor = Int where -(1 << 20) <= it <= 1 << 20
+
 // Multiplies by a number in Q15, and rounds to the nearest.
-pub fn times(a: Int, b: Int) -> Int { (a * b + 16_384) >> 15 }
+pub fn times(a: Factor, b: Factor) -> Int { (a * b + 16_384) >> 15 }
 
 // Multiplies two numbers in Q15 to give one in Q14, and rounds down.
-pub fn high(a: Int, b: Int) -> Int { (a * b) >> 16 }
+pub fn high(a: Factor, b: Factor) -> Int { (a * b) >> 16 }
 
 pub fn scale(a: Fraction, b: Fraction) -> Fraction { (a * b) >> 16 }

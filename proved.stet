@@ -1,8 +1,11 @@
-// The package's rules, proved for whole frames, and below those for one channel of one pixel.
-import ./lights { Light, Style, reaches }
-import ./model { frame_byte, lit_byte, pixel_of }
-import ./plain { Channel, Pixel, gloss_light, lit, matte_light, render }
-import ./surface { Extent, Surface }
+// The package's rules, proved of the answers that a caller gets, and below those of the plain
+// formula for one channel of one pixel.
+import ./average { coverage_of, luma_of }
+import ./lighting { brightness, render }
+import ./lights { Color, Height, Intensity, Light, Radius, Style, reaches }
+import ./model
+import ./plain { Channel, Pixel, gloss_light, lit, matte_light }
+import ./surface { Coordinate, Extent, Surface }
 import ./tiles { Area, lights_reaching, may_reach }
 
 // The pixel in column x and row y keeps its alpha, and its colors are paint * ambient / 255,
@@ -29,6 +32,21 @@ pub proof fn frame_beyond_reach_is_background(
   model.place_of_pixel(surface, x, y)
 }
 
+// A lamp reaches just the inside of the circle that its caller asked for.
+pub proof fn lamp_reaches_its_circle(
+  x: Coordinate,
+  y: Coordinate,
+  radius: Radius,
+  height: Height,
+  color: Color,
+  intensity: Intensity,
+  at_x: Int,
+  at_y: Int,
+) {
+  claim reaches(Light.lamp(x, y, radius, height, color, intensity), at_x, at_y)
+    == ((at_x - x) * (at_x - x) + (at_y - y) * (at_y - y) < radius * radius)
+}
+
 pub proof fn frame_ignores_order(
   surface: Surface,
   lights: [Light],
@@ -49,6 +67,66 @@ pub proof fn frame_never_darkens(
 ) {
   require removed < lights.size, at < surface.colors.size
   claim render(surface, lights, style)[at] >= render(surface, lights.without(removed), style)[at]
+}
+
+// A character's brightness is the average of its white, matte silhouette as `render` draws it,
+// weighted by alpha and rounded to the nearest. It has none only if it's all transparent.
+pub proof fn brightness_agrees_with_drawing(
+  character: Surface,
+  white: [u8],
+  lights: [Light],
+  style: Style,
+) {
+  spec pixels = character.colors.size / 4
+  spec drawn = render(character.repainted(white), lights, Style { ..style, shine: 0 })
+  spec coverage = weighted_sum(character.colors, drawn, pixels).0
+  spec luma = weighted_sum(character.colors, drawn, pixels).1
+
+  require white.size == character.colors.size, every byte in white { byte == 255 }
+
+  claim (brightness(character, lights, style) is none) == (coverage == 0)
+  claim if brightness(character, lights, style) is some(level) {
+    (1000 * level * coverage - luma).abs() <= 500 * coverage
+  }
+
+  drawing_has_the_same_sums(character, white, lights, style, drawn, pixels)
+}
+
+// Over the first pixels of a sprite: the sum of its alpha, and of that times the luma that's drawn.
+spec fn weighted_sum(colors: [u8], drawn: [u8], pixels: Int) -> (Int, Int) {
+  require 4 * pixels <= colors.size, colors.size == drawn.size
+  decreases pixels
+
+  if pixels <= 0 { return (0, 0) }
+  at = 4 * (pixels - 1)
+  (coverage, luma) = weighted_sum(colors, drawn, pixels - 1)
+  alpha = Int(colors[at + 3])
+  (
+    coverage + alpha,
+    luma + alpha * (299 * Int(drawn[at]) + 587 * Int(drawn[at + 1]) + 114 * Int(drawn[at + 2])),
+  )
+}
+
+proof fn drawing_has_the_same_sums(
+  character: Surface,
+  white: [u8],
+  lights: [Light],
+  style: Style,
+  drawn: [u8],
+  pixels: Int,
+) {
+  require white.size == character.colors.size, every byte in white { byte == 255 }
+  require model.is_frame(drawn, character.repainted(white), lights, Style { ..style, shine: 0 })
+  require 0 <= 4 * pixels <= drawn.size
+  decreases pixels
+  claim weighted_sum(character.colors, drawn, pixels).0
+    == coverage_of(character, lights, style, pixels)
+  claim weighted_sum(character.colors, drawn, pixels).1 == luma_of(character, lights, style, pixels)
+
+  if pixels > 0 {
+    drawing_has_the_same_sums(character, white, lights, style, drawn, pixels - 1)
+    average.white_pixel_adds(character, white, lights, style, drawn, pixels - 1)
+  }
 }
 
 // The background is paint * ambient / 255, rounded to the nearest.

@@ -46,6 +46,11 @@ pub fn Surface.new(
   green: Green = :up,
 ) -> Surface fails WrongSize {
   claim succeeds == (colors.size == 4 * width * height and normals.size == 4 * width * height)
+  claim if succeeds {
+    result == Surface { width, height, colors, normals, left, top, green }
+  }
+
+  claim never panics
 
   expected = 4 * width * height
   if colors.size != expected {
