@@ -1,5 +1,7 @@
 // What a character's brightness is, in terms of its lit pixels. The plain version and the meter are
 // each proved to give this.
+part proofs/average
+
 import ./blocks { Window }
 import ./lights { Light, Style }
 import ./model { lit_byte, pixel_of }
@@ -50,126 +52,4 @@ pub spec fn Measure.of_pixel(self, index: Int) -> Int {
   alpha = Int(@character.colors[4 * index + 3])
   if @part == 3 { return alpha }
   alpha * lit_byte(255, @part, pixel_of(@character, index), @lights, Style { ..@style, shine: 0 })
-}
-
-pub proof fn luma_is_at_most_white(character: Surface, lights: [Light], style: Style, pixels: Int) {
-  decreases pixels
-  claim luma_of(character, lights, style, pixels)
-    <= 255_000 * coverage_of(character, lights, style, pixels)
-
-  if pixels > 0 {
-    luma_is_at_most_white(character, lights, style, pixels - 1)
-    prove every part in 0..3 {
-      Measure { character, lights, style, part }.of_pixel(pixels - 1)
-        <= 255 * Measure { character, lights, style, part: 3 }.of_pixel(pixels - 1)
-    }
-  }
-}
-
-pub proof fn skipping_keeps_measure(measure: Measure, pixels: Int) {
-  spec area = tiles.area_of(measure.character)
-  spec nearby = Measure { ..measure, lights: reaching(area, measure.lights) }
-
-  decreases pixels
-
-  claim nearby.of_first(pixels) == measure.of_first(pixels)
-
-  if pixels > 0 {
-    skipping_keeps_measure(measure, pixels - 1)
-    unfold nearby.of_pixel(pixels - 1)
-    unfold measure.of_pixel(pixels - 1)
-    if 4 * (pixels - 1) < measure.character.colors.size and measure.part < 3 {
-      model.pixel_is_in_area(measure.character, pixels - 1)
-      pixel = pixel_of(measure.character, pixels - 1)
-      model.skipping_keeps_lit_byte(
-        255,
-        measure.part,
-        pixel,
-        measure.lights,
-        Style { ..measure.style, shine: 0 },
-        area,
-      )
-    }
-  }
-}
-
-// The sum over the pixels that are left of column x and above row y. Four of these give the sum
-// over any rectangle, so rectangles add up by plain arithmetic.
-pub spec fn Measure.of_corner(self, x: Int, y: Int) -> Int {
-  decreases y
-
-  if y <= 0 { return 0 }
-  start = (y - 1) * @character.width
-  @of_corner(x, y - 1) + @of_first(start + x) - @of_first(start)
-}
-
-pub spec fn Measure.of_rectangle(self, x: Int, y: Int, width: Int, height: Int) -> Int {
-  @of_corner(x + width, y + height)
-    - @of_corner(x, y + height)
-    - @of_corner(x + width, y)
-    + @of_corner(x, y)
-}
-
-// The sum over a tile's pixels that are left of its column x and above its row y.
-pub spec fn Measure.of_tile(self, window: Window, spot: Spot, x: Int, y: Int) -> Int {
-  opaque
-
-  (row, column) = (spot.top - @character.top, spot.left - @character.left)
-  @of_rectangle(column, row, min(x, window.width), min(y, window.height))
-}
-
-pub proof fn rectangle_of_one_pixel(measure: Measure, x: Extent, y: Extent) {
-  claim measure.of_rectangle(x, y, 1, 1) == measure.of_pixel(y * measure.character.width + x)
-}
-
-pub proof fn corners_of_whole_rows(measure: Measure, y: Int) {
-  require y >= 0
-  decreases y
-  claim measure.of_corner(0, y) == 0
-  claim measure.of_corner(measure.character.width, y)
-    == measure.of_first(y * measure.character.width)
-
-  if y > 0 { corners_of_whole_rows(measure, y - 1) }
-}
-
-// One pixel of the plain version's white frame adds its part of each sum.
-pub proof fn white_pixel_adds(
-  character: Surface,
-  white: [u8],
-  lights: [Light],
-  style: Style,
-  frame: [u8],
-  index: Int,
-) {
-  spec at = 4 * index
-  spec alpha = Int(character.colors[at + 3])
-
-  require white.size == character.colors.size, every byte in white { byte == 255 }
-  require model.is_frame(frame, character.repainted(white), lights, Style { ..style, shine: 0 })
-  require 0 <= at < frame.size
-
-  claim at + 3 < frame.size
-  claim coverage_of(character, lights, style, index + 1)
-    == coverage_of(character, lights, style, index) + alpha
-  claim luma_of(character, lights, style, index + 1)
-    == luma_of(character, lights, style, index)
-      + alpha * (299 * Int(frame[at]) + 587 * Int(frame[at + 1]) + 114 * Int(frame[at + 2]))
-
-  prove pixel_of(character.repainted(white), index) == pixel_of(character, index)
-  prove every part in 0..3 {
-    Measure { character, lights, style, part }.of_pixel(index) == alpha * frame[at + part]
-  } by {
-    unfold Measure { character, lights, style, part }.of_pixel(index)
-    unfold model.frame_byte(
-      character.repainted(white),
-      lights,
-      Style { ..style, shine: 0 },
-      at + part,
-    )
-  }
-
-  prove Measure { character, lights, style, part: 0 }.of_pixel(index) == alpha * frame[at]
-  prove Measure { character, lights, style, part: 1 }.of_pixel(index) == alpha * frame[at + 1]
-  prove Measure { character, lights, style, part: 2 }.of_pixel(index) == alpha * frame[at + 2]
-  unfold Measure { character, lights, style, part: 3 }.of_pixel(index)
 }

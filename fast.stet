@@ -1,4 +1,6 @@
 // Draws a frame tile by tile. Each tile only shades the lights that reach it.
+part proofs/fast
+
 import ./blocks {
   Index, Selection, Window, grid_column, grid_row, tile_blocks, tile_height, tile_width,
 }
@@ -7,9 +9,9 @@ import ./lanes { Vectors, scale, times }
 import ./lights { Color, Light, Style }
 import ./model { frame_byte, is_frame, pixel_of }
 import ./plain
+import ./proofs/shares { point_of }
 import ./search
 import ./shading { Look, Spot, Tile, TileTotals, are_cleared, are_normals_of }
-import ./shares { point_of }
 import ./surface { Surface }
 import ./tiles
 import ./walk
@@ -35,35 +37,6 @@ pub fn render_into(edit frame: [u8], surface: Surface, lights: [Light], style: S
   prove every at in 0..frame.size { frame[at] == frame_byte(surface, lights, style, at) } by {
     model.skipping_keeps_frame_byte(surface, lights, style, at)
   }
-}
-
-// These bytes of the frame are one job's rows.
-spec fn is_job(surface: Surface, start: Int, size: Int) -> Bool {
-  opaque
-
-  stride = 4 * surface.width
-  stride > 0
-    and 0 <= start / stride < surface.height
-    and start == start / stride * stride
-    and start + size == walk.job_end(surface, start / stride) * stride
-}
-
-proof fn chunk_is_job(surface: Surface, start: Int, size: Int) {
-  spec stride = 4 * surface.width
-
-  require surface.width > 0, surface.height > 0, 0 <= start < surface.colors.size
-  require start % (stride * walk.rows_per_job(surface)) == 0
-  require size == min(stride * walk.rows_per_job(surface), surface.colors.size - start)
-
-  claim is_job(surface, start, size)
-
-  rows = walk.rows_per_job(surface)
-  first = start / (stride * rows) * rows
-  prove start == first * stride
-  prove start / stride == first
-  prove first < surface.height
-  cases first + rows <= surface.height
-  unfold is_job(surface, start, size)
 }
 
 // `part` is the frame's bytes from `start` on, as far as the job goes.
@@ -126,134 +99,11 @@ simd fn render_job(edit part: [u8], start: Size, surface: Surface, lights: [Ligh
   })
 }
 
-proof fn byte_is_in_rows(width: Int, rows: Int, at: Int) {
-  require width > 0, 0 <= at < rows * (4 * width)
-  claim 0 <= grid_row(4 * width, at) < rows and 0 <= grid_column(4 * width, at) < width
-
-  blocks.place_in_grid(4 * width, at)
-}
-
-// This is one of the tiles of the job that has these bytes of the frame.
-spec fn is_in_job(surface: Surface, start: Int, size: Int, window: Window, spot: Spot) -> Bool {
-  opaque
-
-  (row, column) = (spot.top - surface.top, spot.left - surface.left)
-  surface.width > 0 and surface.height > 0 and is_job(surface, start, size) and {
-    first = start / (4 * surface.width)
-    row >= first and walk.is_tile(surface, walk.job_end(surface, first), row, column, window, spot)
-  }
-}
-
 // The same window, in the bytes from `start` on.
 inline fn within(window: Window, start: Size) -> Window {
   require start <= window.start
 
   Window { ..window, start: window.start - start }
-}
-
-proof fn tile_is_in_part(surface: Surface, start: Size, size: Int, window: Window, spot: Spot) {
-  require is_in_job(surface, start, size, window, spot)
-  claim start <= window.start and start + size <= surface.colors.size
-  claim within(window, start).fits(size) and window.is_covered_by(spot.wanted)
-  claim window.stride == 4 * surface.width
-    and window.width > 0
-    and window.height > 0
-    and start % 4 == 0
-  claim grid_column(window.stride, window.start - start) == spot.left - surface.left
-  claim start / window.stride + grid_row(window.stride, window.start - start)
-    == spot.top - surface.top
-
-  unfold is_in_job(surface, start, size, window, spot)
-  unfold is_job(surface, start, size)
-  (row, column) = (spot.top - surface.top, spot.left - surface.left)
-  first = start / window.stride
-  end = walk.job_end(surface, first)
-  prove start == 4 * (first * surface.width)
-  prove window.start - start == (row - first) * window.stride + 4 * column
-  prove window.start - start == 4 * ((row - first) * surface.width + column)
-  mul_monotonic(first, row, window.stride)
-  mul_monotonic(row + window.height, end, window.stride)
-  mul_monotonic(end, surface.height, window.stride)
-  blocks.place_is_unique(window.stride, row - first, 4 * column)
-}
-
-// One of the tile's bytes belongs to the pixel in its lane.
-proof fn byte_has_lane(
-  surface: Surface,
-  start: Size,
-  size: Int,
-  window: Window,
-  spot: Spot,
-  normals: Vectors,
-  at: Int,
-) {
-  spec in_part = within(window, start)
-  spec pixel = pixel_of(surface, (start + at) / 4)
-
-  require is_in_job(surface, start, size, window, spot), start <= window.start
-  require 0 <= at < size, in_part.has(at)
-
-  claim start + at < surface.colors.size and (start + at) % 4 == at % 4
-  claim has_bit32(spot.wanted, in_part.block_at(at))
-  claim walk.tile_area(window, spot).has(pixel.x, pixel.y)
-  claim if are_normals_of(
-    normals,
-    window.load(surface.normals, in_part.block_at(at)),
-    surface.green,
-  ) {
-    point_of(pixel) == spot.point(normals, in_part.block_at(at), in_part.lane_at(at))
-  }
-
-  tile_is_in_part(surface, start, size, window, spot)
-  blocks.offset_of_byte(in_part, size, at)
-  (index, k) = (in_part.block_at(at), in_part.lane_at(at))
-  (row, column) = (spot.top - surface.top, spot.left - surface.left)
-  unfold is_in_job(surface, start, size, window, spot)
-  end = walk.job_end(surface, start / window.stride)
-  walk.lane_has_pixel(surface, end, row, column, window, spot, normals, index, k)
-  prove window.offset(index, k) == start + in_part.offset(index, k) by {
-    unfold window.offset(index, k)
-    unfold in_part.offset(index, k)
-  }
-
-  (x, y) = (column + blocks.column_of(index, k), row + blocks.row_of(index, k))
-  prove (start + at) / 4 == y * surface.width + x
-  model.place_of_pixel(surface, x, y)
-}
-
-proof fn tile_lights_are_enough(
-  surface: Surface,
-  start: Size,
-  size: Int,
-  window: Window,
-  spot: Spot,
-  lights: [Light],
-  style: Style,
-  at: Int,
-) {
-  spec area = walk.tile_area(window, spot)
-
-  require is_in_job(surface, start, size, window, spot),
-    start <= window.start,
-    start + size <= surface.colors.size
-  require 0 <= at < size, within(window, start).has(at)
-
-  claim frame_byte(surface, tiles.reaching(area, lights), style, start + at)
-    == frame_byte(surface, lights, style, start + at)
-
-  byte_has_lane(surface, start, size, window, spot, Vectors {}, at)
-  unfold frame_byte(surface, tiles.reaching(area, lights), style, start + at)
-  unfold frame_byte(surface, lights, style, start + at)
-  if at % 4 < 3 {
-    model.skipping_keeps_lit_byte(
-      surface.colors[start + at],
-      at % 4,
-      pixel_of(surface, (start + at) / 4),
-      lights,
-      style,
-      area,
-    )
-  }
 }
 
 inline fn render_tile(
@@ -337,112 +187,6 @@ inline fn render_tile(
   paint(edit part, colors, in_part, spot.wanted, edit tile, edit highlights, factors)
 }
 
-proof fn unlit_byte_is_right(
-  surface: Surface,
-  start: Size,
-  lights: [Light],
-  style: Style,
-  factors: Factors,
-  at: Int,
-) {
-  require lights.size == 0, start % 4 == 0, at >= 0, start + at < surface.colors.size
-  require are_factors_of(factors, style.ambient)
-  claim unlit_byte(surface.colors[start..], at, factors)
-    == frame_byte(surface, lights, style, start + at)
-
-  if at % 4 < 3 {
-    background_is_exact(style.ambient[at % 4], surface.colors[start + at])
-  }
-
-  unfold frame_byte(surface, lights, style, start + at)
-}
-
-proof fn painted_byte_is_right(
-  surface: Surface,
-  start: Size,
-  size: Int,
-  window: Window,
-  spot: Spot,
-  lights: [Light],
-  style: Style,
-  factors: Factors,
-  tile: Tile,
-  highlights: Highlights,
-  at: Int,
-) {
-  spec in_part = within(window, start)
-
-  require is_in_job(surface, start, size, window, spot),
-    start <= window.start,
-    start + size <= surface.colors.size
-  require 0 <= at < size,
-    in_part.has(at),
-    are_factors_of(factors, style.ambient),
-    are_in_range(factors)
-  require every index in 0..tile_blocks {
-    if has_bit32(spot.wanted, index) {
-      are_normals_of(tile.normals[index], window.load(surface.normals, index), surface.green)
-    }
-  }
-
-  require tile.has_matte(lights, spot, style), highlights.count == 0
-  require if style.shine > 0 {
-    tile.has_gloss(highlights, lights, spot, style)
-  } else {
-    highlights.is_clear()
-  }
-
-  claim painted_byte(surface.colors[start..], in_part, at, tile.matte, highlights.totals, factors)
-    == frame_byte(surface, lights, style, start + at)
-
-  (index, channel, k) = (in_part.block_at(at), at % 4, in_part.lane_at(at))
-  prove 0 <= index < tile_blocks and 0 <= k < lanes.count
-  normals = tile.normals[index]
-  byte_has_lane(surface, start, size, window, spot, normals, at)
-  unfold painted_byte(surface.colors[start..], in_part, at, tile.matte, highlights.totals, factors)
-  unfold frame_byte(surface, lights, style, start + at)
-  if channel < 3 {
-    (paint, pixel) = (surface.colors[start + at], pixel_of(surface, (start + at) / 4))
-    model.totals_give_lit_byte(paint, channel, pixel, lights, style)
-    prove point_of(pixel) == spot.point(normals, index, k)
-    prove tile.matte[index][channel][k]
-        == shares.matte_total(lights, channel, point_of(pixel), style) by {
-      unfold shading.is_matte_of(tile.matte[index], lights, spot, normals, index, style)
-    }
-
-    prove highlights.totals[index][channel][k]
-        == shares.gloss_total(lights, channel, point_of(pixel), style) by {
-      unfold shading.is_gloss_of(highlights.backlog(index), lights, spot, normals, index, style)
-      prove highlights.backlog(index).level(channel, k, style)
-        == highlights.totals[index][channel][k]
-    }
-
-    shown_is_plain(
-      paint,
-      channel,
-      factors,
-      style.ambient,
-      tile.matte[index][channel][k],
-      highlights.totals[index][channel][k],
-    )
-  }
-}
-
-proof fn shown_is_plain(
-  paint: u8,
-  channel: Int,
-  factors: Factors,
-  ambient: Color,
-  matte: u16,
-  gloss: u16,
-) {
-  require 0 <= channel < 3, are_factors_of(factors, ambient), are_in_range(factors)
-  claim shown(paint, factors[channel], matte, gloss)
-    == plain.shown(paint, ambient[channel], matte, gloss)
-
-  background_is_exact(ambient[channel], paint)
-}
-
 // For each level of background light, a number in Q15 that gives paint * level / 255, rounded to
 // the nearest, for every paint. One of the two numbers beside level / 255 always does.
 const background_factors: List<i16> = List.filled_by(256, level => background_factor(level))
@@ -456,23 +200,6 @@ fn background_factor(level: Int) -> i16 {
   below
 }
 
-// How far each level's factor is off for each paint. The build tries all of them.
-const background_errors: List<Int> =
-  List.filled_by(65_536, at => background_error(at / 256, at % 256))
-
-fn background_error(level: Int, paint: Int) -> Int {
-  require 0 <= level < 256, 0 <= paint < 256
-
-  Int(times(i16(paint), background_factors[level])) - (paint * level + 127) / 255
-}
-
-proof fn background_is_exact(level: u8, paint: u8) {
-  claim times(paint, background_factors[level]) == (paint * level + 127) / 255
-
-  prove background_errors[256 * level + paint] == background_error(level, paint)
-  prove background_errors[256 * level + paint] == 0
-}
-
 // The background factors for red, green and blue.
 type Factors = [i16; 3]
 
@@ -481,10 +208,6 @@ fn factors_for(ambient: Color) -> Factors {
   claim are_factors_of(result, ambient) and are_in_range(result)
 
   [background_factors[ambient[0]], background_factors[ambient[1]], background_factors[ambient[2]]]
-}
-
-spec fn are_factors_of(factors: Factors, ambient: Color) -> Bool {
-  every channel in 0..3 { factors[channel] == background_factors[ambient[channel]] }
 }
 
 // Writes a tile that no light reaches, without reading its normals.
@@ -526,16 +249,6 @@ simd fn paint_background(
     )
     left = blocks.without_first(left)
   }
-}
-
-spec fn are_in_range(factors: Factors) -> Bool {
-  every factor in factors { factor >= 0 }
-}
-
-spec fn unlit_byte(colors: [u8], at: Int, factors: Factors) -> Int {
-  require 0 <= at < colors.size
-
-  if at % 4 == 3 { colors[at] } else { times(colors[at], factors[at % 4]) }
 }
 
 // Writes the tile's finished pixels, and clears its light for the next tile.
@@ -610,23 +323,6 @@ simd fn paint(
   }
 }
 
-spec fn painted_byte(
-  colors: [u8],
-  window: Window,
-  at: Int,
-  matte: TileTotals,
-  gloss: TileTotals,
-  factors: Factors,
-) -> Int {
-  opaque
-
-  require 0 <= at < colors.size, window.has(at)
-
-  (index, channel, k) = (window.block_at(at), at % 4, window.lane_at(at))
-  if channel == 3 { return colors[at] }
-  shown(colors[at], factors[channel], matte[index][channel][k], gloss[index][channel][k])
-}
-
 // Copies a block to the frame, with each paint replaced by `lit(paint, channel, lane)`.
 inline fn repaint(
   edit frame: [u8],
@@ -691,11 +387,6 @@ inline fn repaint(
   }
 
   window.store(edit frame, index, pixels)
-}
-
-proof fn bytes_join(low: u16, high: u16) {
-  require low <= 255, high <= 255
-  claim low | (high <<% 8) == low + 256 * high, high <<% 8 == 256 * high
 }
 
 inline fn shown(paint: u16, background_factor: i16, matte: u16, gloss: u16) -> u16 {

@@ -1,10 +1,12 @@
 // Adds up the highlights on one tile. plain.stet explains the formulas.
+part proofs/highlights
+
 import masks
 import ./blocks { Index, tile_blocks }
 import ./lanes { Row, Totals, UnsignedRow, corrected, scale }
 import ./lights { Style }
+import ./proofs/shares { gloss_strength, share }
 import ./shading { Hits, Look, accumulate }
-import ./shares { gloss_strength, share }
 
 // A highlight that one light makes in one block. `mirrored` is the z of each mirrored ray.
 pub data Glint { mirrored: Row = [0; lanes.count], arriving: UnsignedRow = [0; lanes.count] }
@@ -23,9 +25,6 @@ pub type Highlights {
 }
   claim @count <= queue_size and every at in 0..@count { u16.wrap(@tags[at]) < tile_blocks }
 
-// One block's highlights: those that have been added up, and those that are still in the queue.
-pub spec data Backlog { totals: Totals, queued: List<(Glint, u64)> }
-
 pub spec fn Highlights.backlog(self, index: Index) -> Backlog {
   opaque
 
@@ -33,19 +32,6 @@ pub spec fn Highlights.backlog(self, index: Index) -> Backlog {
   claim if @count == 0 { result.queued.size == 0 }
 
   Backlog { totals: @totals[index], queued: queued_for(index, @queue, @tags, @count) }
-}
-
-spec fn queued_for(index: Int, queue: [Glint], tags: [u64], count: Int) -> List<(Glint, u64)> {
-  require count <= queue.size, count <= tags.size
-  decreases count
-
-  if count <= 0 { return [] }
-  earlier = queued_for(index, queue, tags, count - 1)
-  if u16.wrap(tags[count - 1]) == index {
-    earlier + [(queue[count - 1], tags[count - 1])]
-  } else {
-    earlier
-  }
 }
 
 // What one lane's total will be once the queue is flushed.
@@ -57,15 +43,6 @@ pub spec fn Backlog.level(self, channel: Int, k: Int, style: Style) -> Int {
   claim if @queued.size == 0 { result == @totals[channel][k] }
 
   min(@totals[channel][k] + light_of(@queued, channel, k, style), 65_535)
-}
-
-spec fn light_of(queued: [(Glint, u64)], channel: Int, k: Int, style: Style) -> Int {
-  require 0 <= channel < 3, 0 <= k < lanes.count
-  claim result >= 0
-
-  (glint, tag) = queued.last() else return 0
-  light_of(queued[..queued.size - 1], channel, k, style)
-    + glint_share(glint.mirrored[k], glint.arriving[k], power_in(tag, channel), style)
 }
 
 pub spec fn glint_share(mirrored: Int, arriving: u16, power: u16, style: Style) -> Int {
@@ -147,27 +124,6 @@ pub inline fn Highlights.note(edit self, index: Index, tag: Tag, hits: Hits, loo
       == queued_for(i, before.queue, before.tags, before.count)
   } by {
     queued_ignores_the_rest(i, @queue, @tags, before.queue, before.tags, before.count)
-  }
-}
-
-proof fn queued_ignores_the_rest(
-  index: Int,
-  queue: [Glint],
-  tags: [u64],
-  other_queue: [Glint],
-  other_tags: [u64],
-  count: Int,
-) {
-  require count <= queue.size,
-    count <= tags.size,
-    count <= other_queue.size,
-    count <= other_tags.size
-  require every at in 0..count { queue[at] == other_queue[at] and tags[at] == other_tags[at] }
-  decreases count
-  claim queued_for(index, queue, tags, count) == queued_for(index, other_queue, other_tags, count)
-
-  if count > 0 {
-    queued_ignores_the_rest(index, queue, tags, other_queue, other_tags, count - 1)
   }
 }
 

@@ -3,8 +3,8 @@
 //
 // Sums wrap so that they need no guards. plain.stet does the same sums exactly, and bounds.stet
 // shows why the two agree.
-import ./bounds { correction, is_within, square_of }
 import ./plain { Vector, normalized }
+import ./proofs/bounds { correction, is_within, square_of }
 
 pub const count = 32
 

@@ -1,4 +1,6 @@
 // Works out which lights reach a part of the screen.
+part proofs/tiles
+
 import ./lights { Edge, Lamp, Light, is_in_circle, is_inside, reaches }
 import ./surface { Position, Surface }
 
@@ -34,29 +36,6 @@ pub fn lights_reaching(area: Area, lights: [Light]) -> List<Light> {
 
 pub spec fn reaching(area: Area, lights: [Light]) -> [Light] {
   lights.filter(light => may_reach(light, area))
-}
-
-pub proof fn reaching_twice(inner: Area, outer: Area, lights: [Light]) {
-  require outer.holds(inner)
-  claim reaching(inner, reaching(outer, lights)) == reaching(inner, lights)
-
-  if lights.last() is some(last) {
-    if may_reach(last, inner) { larger_area_is_reached(last, inner, outer) }
-    reaching_twice(inner, outer, lights[..lights.size - 1])
-  }
-}
-
-proof fn larger_area_is_reached(light: Light, inner: Area, outer: Area) {
-  require outer.holds(inner), may_reach(light, inner)
-  claim may_reach(light, outer)
-
-  if light.source() is :lamp(lamp) {
-    prove is_within_radius(lamp, outer)
-    if lamp.beam is some(beam) {
-      prove is_partly_inside(beam.first, lamp, outer)
-      prove is_partly_inside(beam.second, lamp, outer)
-    }
-  }
 }
 
 // If this is false, the light adds nothing to any pixel of the area.

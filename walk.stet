@@ -1,11 +1,13 @@
 // Splits a surface into jobs for the cores, and walks through a job's tiles with their lights.
+part proofs/walk
+
 import ./blocks { Index, Window, block_height, column_of, row_of, tile_height, tile_width }
 import ./lanes { Vectors }
 import ./lights { Light }
 import ./model { pixel_of }
+import ./proofs/shares { point_of }
 import ./search
 import ./shading { Spot, are_normals_of }
-import ./shares { point_of }
 import ./surface { Surface }
 import ./tiles { Area, reaching }
 
@@ -33,7 +35,8 @@ pub spec fn job_end(surface: Surface, first: Int) -> Int {
 }
 
 // Visits the tiles of the job that starts at row `first`. `visit` gets each one's row and column
-// first, so that an invariant there can say what's been done to the pixels before it.
+// first, so that an invariant there can say what's been done to the pixels before it. This has no
+// claims of its own, since its proof would then have to hold for whatever `visit` might capture.
 internal inline fn each_tile(
   surface: Surface,
   first: Size,
@@ -94,56 +97,4 @@ pub spec fn tile_area(window: Window, spot: Spot) -> Area {
     right: spot.left + window.width - 1,
     bottom: spot.top + window.height - 1,
   }
-}
-
-// Searching a band's lights for a tile's finds what searching all of them would.
-pub proof fn band_has_tile_lights(surface: Surface, window: Window, spot: Spot, lights: [Light]) {
-  spec band = Area { ..tiles.area_of(surface), top: spot.top, bottom: spot.top + window.height - 1 }
-  spec area = tile_area(window, spot)
-
-  require band.holds(area)
-
-  claim reaching(area, reaching(band, lights)) == reaching(area, lights)
-
-  tiles.reaching_twice(area, band, lights)
-}
-
-pub proof fn tile_lights_are_near(window: Window, spot: Spot, lights: [Light]) {
-  require window.width > 0, window.height > 0
-  claim every light in reaching(tile_area(window, spot), lights) { spot.is_near(light) }
-}
-
-// A lane that's in the window holds this pixel of the surface.
-pub proof fn lane_has_pixel(
-  surface: Surface,
-  end: Int,
-  row: Int,
-  column: Int,
-  window: Window,
-  spot: Spot,
-  normals: Vectors,
-  index: Index,
-  k: Int,
-) {
-  spec (x, y) = (column + column_of(index, k), row + row_of(index, k))
-
-  require is_tile(surface, end, row, column, window, spot), 0 <= k < lanes.count
-  require column_of(index, k) < window.width, row_of(index, k) < window.height
-
-  claim window.offset(index, k) == 4 * (y * surface.width + x)
-  claim 0 <= window.offset(index, k) and window.offset(index, k) + 4 <= surface.colors.size
-  claim if are_normals_of(normals, window.load(surface.normals, index), surface.green) {
-    point_of(pixel_of(surface, y * surface.width + x)) == spot.point(normals, index, k)
-  }
-
-  unfold window.offset(index, k)
-  model.place_of_pixel(surface, x, y)
-  prove window.offset(index, k) == 4 * (y * surface.width + x)
-  pixels = window.load(surface.normals, index)
-  pixel = pixel_of(surface, y * surface.width + x)
-  prove pixel.normal == pixels.color(k) and pixel.green == surface.green by {
-    unfold pixel_of(surface, y * surface.width + x)
-  }
-
-  unfold are_normals_of(normals, pixels, surface.green)
 }

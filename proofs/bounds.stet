@@ -1,6 +1,6 @@
 // Why plain.stet's exact sums fit in 16-bit lanes. A normal is never much longer than 1, so what's
 // worked out from it is never much longer than the ray.
-import ./plain { Pixel, Square, Vector, correction_for, dot, high, normalized, times, unit_normal }
+import ../plain { Pixel, Square, Vector, correction_for, dot, high, normalized, times, unit_normal }
 
 // A vector's squared length once it's been corrected, in Q44. The polynomial has so few inputs that
 // the build can try them all.

@@ -2,9 +2,9 @@
 // plain.stet's formula, restated for a normal that's already decoded, and `shares_are_plain` proves
 // that it is.
 import ./bounds { correction, is_unit, mirror, square_of }
-import ./lights { Bands, Beam, Color, Height, Light, Polish, Radius, Style }
-import ./plain { Channel, Fraction, Pixel, Vector, banded, dot, high, scale, times }
-import ./surface { Green, Position }
+import ../lights { Bands, Beam, Color, Height, Light, Polish, Radius, Style }
+import ../plain { Channel, Fraction, Pixel, Vector, banded, dot, high, scale, times }
+import ../surface { Green, Position }
 
 pub spec data Point { x: Int, y: Int, normal: Vector }
 
@@ -274,6 +274,15 @@ pub proof fn totals_of_one_more(
     gloss_total(before, channel, point, style) + gloss_share(lights[done], channel, point, style),
     65_535,
   )
+
+  // The prover finds this by itself, but only after a long search.
+  prove after == before + [lights[done]]
+  sum_join(before, [lights[done]], light => matte_share(light, channel, point, style))
+  sum_join(before, [lights[done]], light => gloss_share(light, channel, point, style))
+  unfold matte_total(before, channel, point, style)
+  unfold matte_total(after, channel, point, style)
+  unfold gloss_total(before, channel, point, style)
+  unfold gloss_total(after, channel, point, style)
 }
 
 pub proof fn matte_ignores_shine(lights: [Light], channel: Channel, point: Point, style: Style) {

@@ -1,0 +1,111 @@
+// Lemmas about a frame's bytes.
+part of model
+
+pub proof fn place_of_pixel(surface: Surface, x: Int, y: Int) {
+  spec index = y * surface.width + x
+
+  require 0 <= x < surface.width, 0 <= y < surface.height
+
+  claim 0 <= 4 * index and 4 * index + 4 <= surface.colors.size
+  claim pixel_of(surface, index).x == surface.left + x
+  claim pixel_of(surface, index).y == surface.top + y
+
+  prove index / surface.width == y
+}
+
+pub proof fn pixel_is_in_area(surface: Surface, index: Int) {
+  require 0 <= 4 * index < surface.colors.size
+  claim tiles.area_of(surface).has(pixel_of(surface, index).x, pixel_of(surface, index).y)
+
+  unfold pixel_of(surface, index)
+  prove index / surface.width < surface.height
+}
+
+// The lanes' totals give the same byte.
+pub proof fn totals_give_lit_byte(
+  paint: u8,
+  channel: Channel,
+  pixel: Pixel,
+  lights: [Light],
+  style: Style,
+) {
+  spec matte = matte_total(lights, channel, point_of(pixel), style)
+  spec gloss = gloss_total(lights, channel, point_of(pixel), style)
+
+  claim lit_byte(paint, channel, pixel, lights, style)
+    == shown(paint, style.ambient[channel], matte, gloss)
+  claim if style.shine == 0 { gloss == 0 }
+
+  point = point_of(pixel)
+  prove every light in lights {
+    matte_share(light, channel, point, style) == matte_light(light, channel, pixel, style)
+      and gloss_share(light, channel, point, style) == gloss_light(light, channel, pixel, style)
+  } by {
+    shares.shares_are_plain(light, channel, pixel, style)
+  }
+
+  sum_same(
+    lights,
+    light => matte_share(light, channel, point, style),
+    light => matte_light(light, channel, pixel, style),
+  )
+  sum_same(
+    lights,
+    light => gloss_share(light, channel, point, style),
+    light => gloss_light(light, channel, pixel, style),
+  )
+  unfold matte_total(lights, channel, point, style)
+  unfold gloss_total(lights, channel, point, style)
+  if style.shine == 0 {
+    prove every light in lights { gloss_share(light, channel, point, style) == 0 } by {
+      unfold gloss_share(light, channel, point, style)
+    }
+  }
+}
+
+// A light that's skipped adds 0 to the pixel's totals.
+pub proof fn skipping_keeps_lit_byte(
+  paint: u8,
+  channel: Channel,
+  pixel: Pixel,
+  lights: [Light],
+  style: Style,
+  area: Area,
+) {
+  require area.has(pixel.x, pixel.y)
+  claim lit_byte(paint, channel, pixel, reaching(area, lights), style)
+    == lit_byte(paint, channel, pixel, lights, style)
+
+  filter_sum(
+    lights,
+    light => may_reach(light, area),
+    light => matte_light(light, channel, pixel, style),
+  )
+  filter_sum(
+    lights,
+    light => may_reach(light, area),
+    light => gloss_light(light, channel, pixel, style),
+  )
+  prove reaching(area, lights).sum(light => matte_light(light, channel, pixel, style))
+    == lights.sum(light => matte_light(light, channel, pixel, style))
+  prove reaching(area, lights).sum(light => gloss_light(light, channel, pixel, style))
+    == lights.sum(light => gloss_light(light, channel, pixel, style))
+}
+
+pub proof fn skipping_keeps_frame_byte(surface: Surface, lights: [Light], style: Style, at: Int) {
+  require 0 <= at < surface.colors.size
+  claim frame_byte(surface, reaching(tiles.area_of(surface), lights), style, at)
+    == frame_byte(surface, lights, style, at)
+
+  pixel_is_in_area(surface, at / 4)
+  if at % 4 < 3 {
+    skipping_keeps_lit_byte(
+      surface.colors[at],
+      at % 4,
+      pixel_of(surface, at / 4),
+      lights,
+      style,
+      tiles.area_of(surface),
+    )
+  }
+}
