@@ -286,7 +286,7 @@ inline fn load_whole(bytes: [u8], at: Size, stride: Size) -> Pixels {
 }
 
 // Writes the part of a block that's in the picture, whose last row has to be the last in `bytes`.
-pub inline fn Window.store(self, edit bytes: [u8], index: Index, pixels: Pixels) {
+internal inline fn Window.store(self, edit bytes: [u8], index: Index, pixels: Pixels) {
   proved require @fits(bytes.size), @has_block(index)
   claim never panics
   claim every i in 0..bytes.size {

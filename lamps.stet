@@ -56,7 +56,7 @@ pub spec fn is_beside_tile(x: Int, y: Int, radius: Int) -> Bool {
     and -radius < y < tile_height + radius
 }
 
-pub inline fn Lamp.new(light: Light, left: Int, top: Int) -> Lamp {
+internal inline fn Lamp.new(light: Light, left: Int, top: Int) -> Lamp {
   proved require is_beside_tile(light.place[0] - left, light.place[1] - top, light.place[2])
   claim never panics
   claim result.x == light.place[0] - left, result.y == light.place[1] - top
@@ -82,7 +82,7 @@ const block_lefts: Row = blocks.numbered(index => index % tile_columns * block_w
 const block_tops: Row = blocks.numbered(index => index / tile_columns * block_height)
 
 // The blocks where 1 - distance² / radius² may be as high as `faintest`, in Q16.
-pub inline fn Lamp.blocks_within(self, faintest: u16) -> Selection {
+internal inline fn Lamp.blocks_within(self, faintest: u16) -> Selection {
   proved require faintest > 0
   claim never panics
   claim every index in 0..tile_blocks { has_bit32(result, index) or @is_below(faintest, index) }

@@ -161,7 +161,18 @@ pub fn falloff(x: Int, y: Int, radius: Radius) -> Fraction {
   claim if not is_in_circle(x, y, radius) { result == 0 }
 
   left = max(65_535 - squared_ratio(x.abs(), radius) - squared_ratio(y.abs(), radius), 0)
+  proof if x.abs() < radius and y.abs() < radius and not is_in_circle(x, y, radius) {
+    prove x.abs() * x.abs() == x * x and y.abs() * y.abs() == y * y
+    rim_uses_up_the_light(squared_ratio(x.abs(), radius) + squared_ratio(y.abs(), radius), radius)
+  }
+
   scale(left, left)
+}
+
+// The prover finds this by itself, but only after a long search.
+proof fn rim_uses_up_the_light(ratios: Int, radius: Int) {
+  require radius > 0, (ratios + 12) * radius * radius >= 65_536 * radius * radius
+  claim ratios >= 65_524
 }
 
 pub fn squared_ratio(distance: Int, radius: Radius) -> Fraction {

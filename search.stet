@@ -25,7 +25,7 @@ fn Target.new(area: Area) -> Target {
   }
 }
 
-pub fn lights_reaching(area: Area, lights: [Light]) -> List<Light> {
+internal fn lights_reaching(area: Area, lights: [Light]) -> List<Light> {
   proved require area.fits_a_surface()
   claim never panics
   claim terminates
@@ -37,7 +37,7 @@ pub fn lights_reaching(area: Area, lights: [Light]) -> List<Light> {
 }
 
 // Like `lights_reaching`, but overwrites a list that the caller keeps.
-pub simd fn find_reaching(edit found: List<Light>, area: Area, lights: [Light]) {
+internal simd fn find_reaching(edit found: List<Light>, area: Area, lights: [Light]) {
   proved require area.fits_a_surface()
   claim never panics
   claim terminates

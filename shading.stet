@@ -209,7 +209,7 @@ pub spec fn Tile.has_matte(self, lights: [Light], spot: Spot, style: Style) -> B
 }
 
 // Adds lights to a clear tile, without their highlights.
-pub simd fn Tile.add_matte(edit self, lights: [Light], spot: Spot, look: Look) {
+internal simd fn Tile.add_matte(edit self, lights: [Light], spot: Spot, look: Look) {
   proved require @is_clear(),
     spot.has_units(@normals),
     every light in lights { spot.is_near(light) }
@@ -247,7 +247,7 @@ inline fn Tile.add_one_matte(edit self, light: Light, spot: Spot, look: Look, ed
 }
 
 // Like `add_matte`, and adds their highlights too.
-pub simd fn Tile.add_shiny(
+internal simd fn Tile.add_shiny(
   edit self,
   lights: [Light],
   spot: Spot,

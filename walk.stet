@@ -16,7 +16,7 @@ const startup_pixels = 256
 
 // A large surface is cut into whole bands of tiles. A sprite is cut in four at most, since its jobs
 // are too short for the cores to even out a fifth.
-pub fn rows_per_job(surface: Surface) -> Int {
+internal fn rows_per_job(surface: Surface) -> Int {
   proved require surface.width > 0, surface.height > 0
   claim never panics
   claim 0 < result <= 1 << 17
