@@ -234,12 +234,6 @@ pub inline fn Window.load(self, bytes: [u8], index: Index) -> Pixels {
   }
 
   (at, stride) = (@start_of(index), @stride)
-  prove every lane in 0..lanes.count {
-    @offset(index, lane) == at + lane / 8 * stride + 4 * (lane % 8)
-  } by {
-    unfold @offset(index, lane)
-    unfold @offset(index, 0)
-  }
 
   if at + (block_height - 1) * stride + line_size <= bytes.size {
     return load_whole(bytes, at, stride)
@@ -308,16 +302,12 @@ internal inline fn Window.store(self, edit bytes: [u8], index: Index, pixels: Pi
 
   if size == line_size and at + (block_height - 1) * stride + line_size <= bytes.size {
     for row in 0..block_height {
-      invariant @has_stored(bytes, old bytes, index, pixels, row)
-
       spec before = bytes
       store_line(edit bytes[at + row * stride..][..line_size], halves, row)
       proof row_is_stored(self, bytes, before, old bytes, index, pixels, halves, row)
     }
   } else {
     for row in 0..block_height {
-      invariant @has_stored(bytes, old bytes, index, pixels, row)
-
       spec before = bytes
       start = at + row * stride
       proof row_is_inside(self, bytes.size, index, row)
@@ -339,9 +329,5 @@ inline fn store_line(edit line: [u8], halves: Halves, row: Int) {
   claim never panics
   claim every i in 0..line_size { line[i] == byte_of(halves, line_size * row + i) }
 
-  for k in 0..16 {
-    invariant every i in 0..2 * k { line[i] == byte_of(halves, line_size * row + i) }
-
-    line.store_le16(2 * k, halves[16 * row + k])
-  }
+  for k in 0..16 { line.store_le16(2 * k, halves[16 * row + k]) }
 }

@@ -171,7 +171,5 @@ inline fn strength_of(mirrored: i16, arriving: u16, look: Look) -> u16 {
   claim result == gloss_strength(mirrored, arriving, look.style.polish)
 
   t = u16.wrap(max(min(mirrored, 16_383), look.rim) -% look.rim) *% look.polish_gain
-  prove t == (Int(mirrored).clamp(look.rim, 16_383) - look.rim) * 4 * look.style.polish
-  proof unfold gloss_strength(mirrored, arriving, look.style.polish)
   scale(scale(t, t), arriving)
 }

@@ -102,13 +102,8 @@ inline fn Lamp.may_be_within(self, faintest: u16, index: Index) -> Bool {
   claim never panics
   claim if faintest > 0 { result or @is_below(faintest, index) }
 
-  proof block_is_listed(index)
   x = @least_ratio(gap(@x -% block_lefts[index], block_width))
   y = @least_ratio(gap(@y -% block_tops[index], block_height))
-  prove every k in 0..lanes.count {
-    x <= squared_ratio((@x - column_of(index, k)).abs(), @radius)
-      and y <= squared_ratio((@y - row_of(index, k)).abs(), @radius)
-  }
 
   // Halving keeps the sum in 16 bits.
   (x >> 1) +% (y >> 1) <= ~faintest >> 1
@@ -159,7 +154,6 @@ inline fn Lamp.may_be_inside(self, edge_x: i16, edge_y: i16, index: Index) -> Bo
   y = if edge_y > 0 { @y } else { @y -% (block_height - 1) }
   (across, down) = (x -% block_lefts[index], y -% block_tops[index])
   proof block_is_listed(index)
-  prove every k in 0..lanes.count { edge_x * (@x - column_of(index, k)) <= edge_x * across }
   prove every k in 0..lanes.count { edge_y * (@y - row_of(index, k)) <= edge_y * down }
   prove across <<% 2 == 4 * across and down <<% 2 == 4 * down
 
@@ -221,8 +215,6 @@ pub inline fn Axes.set(edit self, lamp: Lamp, lead: Lead) {
 
     across = lamp.axis(lamp.x -% i16(lanes.count * half), lead is :columns)
     for k in 0..lanes.count {
-      invariant every j in 0..lanes.count * half + k { @has_column(j, lamp, lead) }
-
       column = lanes.count * half + k
       @columns.offsets[column] = across.offsets[k]
       @columns.falloffs[column] = ~across.falloffs[k]
@@ -239,8 +231,6 @@ pub inline fn Axes.set(edit self, lamp: Lamp, lead: Lead) {
     invariant every j in 0..lanes.count * row { @has_row(j, lamp, lead) }
 
     for k in 0..lanes.count {
-      invariant every j in 0..lanes.count * row + k { @has_row(j, lamp, lead) }
-
       (lane, from) = (lanes.count * row + k, block_height * row + k / block_width)
       @rows.offsets[lane] = down.offsets[from]
       @rows.falloffs[lane] = down.falloffs[from]
@@ -265,11 +255,6 @@ inline fn Lamp.axis(self, first: i16, is_leading: Bool) -> Axis<32> {
   nearby = stretches[max_offset - Int(first)..][..lanes.count]
   var axis = Axis<32> {}
   for k in 0..lanes.count {
-    invariant every j in 0..k {
-      axis.holds(j, self, first - j, is_leading, false)
-        and axis.falloffs[j] == @falloff_at(first - j)
-    }
-
     (offset, stretch) = (first -% i16(k), min(nearby[k], @height_stretch))
     (along, z) = (offset *% stretch, @height *% stretch)
     proof stretch_is_listed(k - first)
@@ -309,14 +294,7 @@ pub inline fn Axes.rays(self, index: Index, lamp: Lamp, lead: Lead) -> Rays {
   (first_column, first_lane) = (block_width * (index & 7), 4 * (index & 24))
   var rays = Rays {}
   for k in 0..lanes.count {
-    invariant if @are_set(lamp, lead) and lead == lamp.lead() {
-      every j in 0..k {
-        rays.has_ray(j, lamp, lamp.x - column_of(index, j), lamp.y - row_of(index, j))
-      }
-    }
-
     (column, lane) = (first_column + k % block_width, first_lane + k)
-    prove column == column_of(index, k) and lane / block_width == row_of(index, k)
     (x, y, z, squared, arriving) = @ray(column, lane, lamp, lead)
     rays.direction.x[k] = x
     rays.direction.y[k] = y
@@ -364,19 +342,14 @@ inline fn Axes.ray(
 
   left = @columns.falloffs[column].saturating_sub(@rows.falloffs[lane])
   proof if @are_set(lamp, lead) and lead == lamp.lead() {
-    prove @has_column(column, lamp, lead) and @has_row(lane, lamp, lead) by {
-      unfold @are_set(lamp, lead)
-    }
+    prove @has_column(column, lamp, lead) and @has_row(lane, lamp, lead)
 
     fade_is_exact(lamp, across, down, left)
     if scale(left, left) > 0 {
       stretch_is_shared(lamp, across, down)
       spec ray = lamp_ray(across, down, lamp.height)
       prove x == ray.x and y == ray.y and z == ray.z
-      prove squared == square_of(ray) - middle_square
     }
-
-    unfold is_ray(Vector { x, y, z }, squared, scale(left, left), lamp, across, down)
   }
 
   (x, y, z, squared, scale(left, left))
@@ -393,9 +366,6 @@ pub inline fn Rays.depths(self, cone: Light) -> Row {
     (x, y) = (@direction.x[k], @direction.y[k])
     first = high(x, edges[0]) +% high(y, edges[1])
     second = high(x, edges[2]) +% high(y, edges[3])
-    prove max(min(first, second), 0) == beam_depth(cone.beam(), @direction.at(k)) by {
-      unfold beam_depth(cone.beam(), @direction.at(k))
-    }
 
     depths[k] = max(min(first, second), 0)
   }
@@ -409,8 +379,6 @@ pub inline fn inside_beam(depth: i16, cone: Light) -> u16 {
   claim result == smoothed(min(u16.wrap(depth) * cone.gain, 65_535))
 
   t = if u16.wrap(depth) > 65_535 / cone.gain { 65_535 } else { u16.wrap(depth) *% cone.gain }
-  prove t == min(u16.wrap(depth) * cone.gain, 65_535)
-  proof unfold smoothed(t)
   square = scale(t, t)
   square +% (scale(square, ~t) <<% 1)
 }

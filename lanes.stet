@@ -50,7 +50,6 @@ pub inline fn scale(a: u16, b: u16) -> u16 { u16((u32(a) * u32(b)) >> 16) }
 pub inline fn squared_length(x: i16, y: i16, z: i16) -> i16 {
   claim result == square_of(Vector { x, y, z }) - middle_square
 
-  proof unfold square_of(Vector { x, y, z })
   max(high(x, x) -% middle_square +% high(y, y) +% high(z, z), 12_288 - middle_square)
 }
 
@@ -69,7 +68,6 @@ inline fn correction_for(t: i16) -> i16 {
   claim corrects(result, t)
 
   upper = times(times(times(-15_198, t) +% 14_338, t) -% 7802, t) +% 9415
-  proof if -18_432 <= t <= 18_432 { unfold correction(t + middle_square) }
   times(times(upper, t) -% 12_816, t) -% 8823
 }
 
@@ -84,6 +82,5 @@ pub proof fn corrected_is_normalized(value: i16, found: i16, ray: Vector) {
   require is_within(value, ray), found == correction(square_of(ray))
   claim corrected(value, found) == normalized(value, ray)
 
-  bounds.normalized_is(value, ray)
   bounds.normalized_fits(value, ray)
 }

@@ -230,10 +230,6 @@ fn Beam.new(aim: Degrees, spread: Spread, softness: Percent) -> Beam {
 proof fn rounding_up_shortens_little(gain: F64) {
   require 3.999 <= gain <= 4096.0
   claim 0.79 <= gain / F64(gain.ceil().to_int_clamped(1, 4096)) <= 1.001
-
-  spec whole = F64(gain.ceil().to_int_clamped(1, 4096))
-  prove 3.99 <= whole <= 4096.0
-  prove gain - 0.001 <= whole <= gain + 1.001
 }
 
 fn Edge.new(degrees: F64, length: F64) -> Edge {

@@ -62,7 +62,6 @@ pub fn brightness(character: Surface, lights: [Light], style: Style) -> u8? {
   }
 
   spec pixels = character.width * character.height
-  prove total.has_parts(part => Measure { character, lights: nearby, style, part }.of_first(pixels))
   proof nearby_lights_are_enough(character, lights, style, total)
   proof average.luma_is_at_most_white(character, lights, style, pixels)
   if total.coverage == 0 { return none }
@@ -91,9 +90,7 @@ simd fn measure_job(character: Surface, first: Size, lights: [Light], look: Look
       before_tile(Measure { character, lights, style: look.style, part }, first, end, _row, _column)
     })
 
-    prove walk.is_tile(character, end, _row, _column, window, spot)
     proof walk.band_has_tile_lights(character, window, spot, lights)
-    prove reaching == tiles.reaching(walk.tile_area(window, spot), lights)
     proof walk.tile_lights_are_near(window, spot, lights)
     reading = measure_tile(character, window, spot, reaching, look, edit tile, edit alphas)
     proof tile_is_read(reading, character, end, window, spot, lights, look.style)
@@ -129,17 +126,12 @@ inline fn measure_tile(
   }
 
   visible = load_alphas(edit alphas, character.colors, window, spot.wanted)
-  spec seen = Spot { ..spot, wanted: visible }
   if not lights.is_empty() {
     tile.load_normals(character.normals, window, visible, character.green)
-    proof shading.loaded_normals_are_units(tile, character.normals, window, seen, character.green)
     tile.add_matte(lights, Spot { ..spot, wanted: visible }, look)
-  } else {
-    proof shading.clear_tile_has_no_lights(tile, lights, seen, look.style)
   }
 
   spec lit = tile
-  prove is_ready(character, window, spot, lights, look.style, tile, alphas, visible)
   reading = add_up(edit tile, alphas, visible, look.ambient)
   prove every all: List<Light> {
     if lights == tiles.reaching(walk.tile_area(window, spot), all) {
@@ -209,12 +201,7 @@ inline fn load_alphas(
     alpha = alphas_of(colors, window, index)
     alphas[index] = alpha
     is_visible = masks.bitmask_x32(k => alpha[k] != 0) != 0
-    prove is_visible or alpha == [0; lanes.count]
-    spec before = visible
     visible |= u32(is_visible) << index
-    prove every i in 0..tile_blocks {
-      has_bit32(visible, i) == (has_bit32(before, i) or (is_visible and i == index))
-    }
   })
 
   visible
@@ -237,7 +224,6 @@ inline fn alphas_of(colors: [u8], window: Window, index: Index) -> Row {
         }
     }
 
-    prove blocks.lane_columns[k] == k % 8 and blocks.lane_rows[k] == k / 8
     is_inside = (blocks.lane_columns[k] < width) & (blocks.lane_rows[k] < height)
     alpha[k] = if is_inside { i16(pixels.blue_alpha[k] >> 8) } else { 0 }
   }
@@ -275,20 +261,7 @@ inline fn add_up(edit tile: Tile, alphas: Alphas, visible: Selection, ambient: C
     alpha = alphas[index]
     edit matte = tile.matte[index]
     add_products(edit coverage, alpha, [1; lanes.count])
-    spec before = sums
     for channel in 0..3 {
-      invariant every c in 0..3 {
-        if c < channel {
-          add_up_to(
-            sums[c],
-            block_sums(c, all_matte, alphas, visible, ambient, index + 1),
-            index + 1,
-          )
-        } else {
-          sums[c] == before[c]
-        }
-      }
-
       add_products(edit sums[channel], alpha, whites(matte[channel], ambient[channel]))
     }
 
@@ -341,13 +314,7 @@ inline fn add_products(edit sums: Sums, a: Row, b: Row) {
     prove every k in 0..16 {
       sums[k] == before[k] + Int(a[2 * k]) * b[2 * k] + Int(a[2 * k + 1]) * b[2 * k + 1]
         and sums[k] >= 0
-    } by {
-      unfold are_bytes(a)
-      unfold are_bytes(b)
-      unfold are_counts(before)
     }
-
-    pairs_add_up(sums, before, a, b, 16)
   }
 }
 

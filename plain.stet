@@ -39,9 +39,6 @@ pub fn render(surface: Surface, lights: [Light], style: Style) -> List<u8> {
 
     prove pixel == pixel_of(surface, index)
     for channel in 0..3 {
-      invariant frame.size == at + channel
-      invariant every i in 0..frame.size { frame[i] == frame_byte(surface, lights, style, i) }
-
       frame.push(lit(surface.colors[at + channel], channel, pixel, lights, style))
     }
 

@@ -157,11 +157,6 @@ pub proof fn skipping_by_tile_changes_nothing(
 
   // A light that's skipped adds 0 to the pixel's total.
   spec kept = lights_reaching(tile, lights)
-  filter_sum(
-    lights,
-    light => may_reach(light, tile),
-    light => matte_light(light, channel, pixel, style),
-  )
   prove kept.sum(light => matte_light(light, channel, pixel, style))
     == lights.sum(light => matte_light(light, channel, pixel, style))
 }

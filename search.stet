@@ -79,13 +79,13 @@ inline fn list_near_groups(
   var count = 0
   for group in 0..batch.size / group_size {
     invariant 0 <= count <= group and are_in(entries[..count], batch)
+
+    // The entries so far stand for the near lights so far, in order.
     invariant listed(entries[..count], batch)
       == batch[..group_size * group].filter(light => target.is_near(light))
 
     near = target.near_lights(batch[group_size * group..][..group_size])
-    spec before = entries[..count]
     entries[count] = u32(group << 16) | near
-    prove entries[..count] == before
     prove entries[count] >> 16 == group and entries[count] & 0xffff == near
     proof picked_is_filter(batch, group_size * group, near, target, group_size)
     count += Int(near != 0)

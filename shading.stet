@@ -100,14 +100,10 @@ inline fn RawNormals.new(pixels: Pixels, green: Green) -> RawNormals {
   y_factor = if green is :up { -half } else { half }
   var raw = RawNormals {}
   for k in 0..lanes.count {
-    invariant every j in 0..k { raw.is_decoded(j, pixels, green) }
-
     // Each byte becomes a number in Q15, where 128 stands for 0.
     x = i16.wrap((pixels.red_green[k] <<% 8) ^ 0x8000)
     y = i16.wrap((pixels.red_green[k] & 0xff00) ^ 0x8000)
     z = max(i16.wrap((pixels.blue_alpha[k] <<% 8) ^ 0x8000), 0)
-    prove x == 256 * (pixels.byte(k, 0) - 128) and y == 256 * (pixels.byte(k, 1) - 128)
-    prove z == 256 * max(pixels.byte(k, 2) - 128, 0)
     proof halves_are_decoded(pixels.color(k), green, Vector { x, y, z })
     raw.vectors.x[k] = times(x, half)
     raw.vectors.y[k] = times(y, y_factor)
@@ -218,8 +214,8 @@ internal simd fn Tile.add_matte(edit self, lights: [Light], spot: Spot, look: Lo
   claim @normals == old @normals and @has_matte(lights, spot, look.style)
 
   var axes = Axes()
-  proof clear_tile_has_no_lights(self, lights[..0], spot, look.style)
   for done, light in lights {
+    // The tile has the totals of the lights so far.
     invariant @has_matte(lights[..done], spot, look.style)
 
     spec before = self
@@ -264,10 +260,9 @@ internal simd fn Tile.add_shiny(
   claim highlights.count == 0 and @has_gloss(highlights, lights, spot, look.style)
 
   var axes = Axes()
-  proof clear_tile_has_no_lights(self, lights[..0], spot, look.style)
   proof clear_highlights_have_no_lights(self, highlights, lights[..0], spot, look.style)
   for done, light in lights {
-    invariant @has_matte(lights[..done], spot, look.style)
+    // The highlights of the lights so far are in the totals, or else in the queue.
     invariant @has_gloss(highlights, lights[..done], spot, look.style)
 
     if not highlights.has_room_for_a_light() {
@@ -378,10 +373,6 @@ inline fn Hits.new(rays: Rays, normals: Vectors) -> Hits {
 
   var hits = Hits { squared_lengths: rays.squared_lengths, arriving: rays.arriving }
   for k in 0..lanes.count {
-    invariant every j in 0..k {
-      meets(hits.facing[j], hits.mirrored[j], rays.direction.at(j), normals.at(j))
-    }
-
     hits.facing[k] = dot(rays.direction, normals, k)
 
     // The product can wrap, but the difference fits, so it comes out right.
@@ -559,13 +550,7 @@ inline fn scatter(edit matte: Totals, hits: Hits, power: [u16; 3], look: Look) {
 
   var strength: UnsignedRow = [0; lanes.count]
   for k in 0..lanes.count {
-    invariant every j in 0..k {
-      strength[j]
-        == matte_strength(corrected(hits.facing[j], hits.corrections[j]), hits.arriving[j])
-    }
-
     facing = corrected(hits.facing[k], hits.corrections[k])
-    proof unfold matte_strength(facing, hits.arriving[k])
     strength[k] = scale(u16(facing.clamp(0, 16_383)) << 2, hits.arriving[k])
   }
 

@@ -29,15 +29,6 @@ pub proof fn skipping_keeps_measure(measure: Measure, pixels: Int) {
     unfold measure.of_pixel(pixels - 1)
     if 4 * (pixels - 1) < measure.character.colors.size and measure.part < 3 {
       model.pixel_is_in_area(measure.character, pixels - 1)
-      pixel = pixel_of(measure.character, pixels - 1)
-      model.skipping_keeps_lit_byte(
-        255,
-        measure.part,
-        pixel,
-        measure.lights,
-        Style { ..measure.style, shine: 0 },
-        area,
-      )
     }
   }
 }
@@ -103,22 +94,4 @@ pub proof fn white_pixel_adds(
   claim luma_of(character, lights, style, index + 1)
     == luma_of(character, lights, style, index)
       + alpha * (299 * Int(frame[at]) + 587 * Int(frame[at + 1]) + 114 * Int(frame[at + 2]))
-
-  prove pixel_of(character.repainted(white), index) == pixel_of(character, index)
-  prove every part in 0..3 {
-    Measure { character, lights, style, part }.of_pixel(index) == alpha * frame[at + part]
-  } by {
-    unfold Measure { character, lights, style, part }.of_pixel(index)
-    unfold model.frame_byte(
-      character.repainted(white),
-      lights,
-      Style { ..style, shine: 0 },
-      at + part,
-    )
-  }
-
-  prove Measure { character, lights, style, part: 0 }.of_pixel(index) == alpha * frame[at]
-  prove Measure { character, lights, style, part: 1 }.of_pixel(index) == alpha * frame[at + 1]
-  prove Measure { character, lights, style, part: 2 }.of_pixel(index) == alpha * frame[at + 2]
-  unfold Measure { character, lights, style, part: 3 }.of_pixel(index)
 }

@@ -5,28 +5,18 @@ pub proof fn place_in_grid(stride: Int, at: Int) {
   require stride > 0, stride % 4 == 0, at >= 0
   claim at == grid_row(stride, at) * stride + 4 * grid_column(stride, at) + at % 4
   claim grid_row(stride, at) >= 0 and 0 <= 4 * grid_column(stride, at) < stride
-
-  unfold grid_row(stride, at)
-  unfold grid_column(stride, at)
-  prove at / stride * stride == 4 * (at / stride * (stride / 4))
 }
 
 pub proof fn place_is_unique(stride: Int, row: Int, byte: Int) {
   require row >= 0, 0 <= byte < stride
   claim grid_row(stride, row * stride + byte) == row
   claim grid_column(stride, row * stride + byte) == byte / 4
-
-  unfold grid_row(stride, row * stride + byte)
-  unfold grid_column(stride, row * stride + byte)
-  prove (row * stride + byte) / stride == row
 }
 
 pub proof fn covering_has_every_byte(window: Window, size: Int, selection: Selection) {
   require window.fits(size), window.is_covered_by(selection)
   claim every at in 0..size {
     if window.has(at) { has_bit32(selection, window.block_at(at)) }
-  } by {
-    offset_of_byte(window, size, at)
   }
 }
 
@@ -41,8 +31,6 @@ pub proof fn offset_of_byte(window: Window, size: Int, at: Int) {
 
   place_in_grid(window.stride, at)
   place_in_grid(window.stride, window.start)
-  prove row_of(index, lane) == window.row_at(at)
-  unfold window.offset(index, lane)
 }
 
 spec fn byte_of(halves: Halves, at: Int) -> u8 {
@@ -81,14 +69,6 @@ proof fn row_is_inside(window: Window, size: Int, index: Index, row: Int) {
   } else {
     start >= size
   }
-
-  unfold window.offset(index, 0)
-  place_in_grid(window.stride, window.start)
-  if row_of(index, 0) + row < window.height {
-    mul_monotonic(row_of(index, 0) + row + 1, window.height, window.stride)
-  } else {
-    mul_monotonic(window.height, row_of(index, 0) + row, window.stride)
-  }
 }
 
 // Which bytes a block's row has.
@@ -102,19 +82,11 @@ proof fn byte_in_row(window: Window, size: Int, index: Index, row: Int, at: Int)
     == (window.has(at) and window.block_at(at) == index and window.row_at(at) % 4 == row)
   claim if is_in_row { at - start == 4 * (window.lane_at(at) - 8 * row) + at % 4 }
 
-  unfold window.offset(index, 0)
   row_is_inside(window, size, index, row)
-  place_in_grid(window.stride, window.start)
-  place_in_grid(window.stride, at)
   y = grid_row(window.stride, window.start) + row_of(index, 0) + row
   x = grid_column(window.stride, window.start) + column_of(index, 0)
   prove start == y * window.stride + 4 * x
-  if is_in_row {
-    place_is_unique(window.stride, y, 4 * x + at - start)
-    prove grid_row(window.stride, at) == y
-  } else if window.has(at) and window.block_at(at) == index and window.row_at(at) % 4 == row {
-    prove grid_row(window.stride, at) == y
-  }
+  if is_in_row { place_is_unique(window.stride, y, 4 * x + at - start) }
 }
 
 proof fn row_is_stored(

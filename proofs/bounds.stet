@@ -14,7 +14,6 @@ proof fn corrected_square_is_near_one(squared: Square) {
   claim corrected_square(squared) <= (1 << 44) / 1000 * 1002
 
   prove corrected_squares[squared - 12_288] == corrected_square(squared)
-  prove corrected_squares[squared - 12_288] <= (1 << 44) / 1000 * 1002
 }
 
 proof fn correction_is_small(squared: Square) {
@@ -44,9 +43,6 @@ pub spec fn square_of(vector: Vector) -> Square {
 pub proof fn normalized_is(value: Int, vector: Vector) {
   require -(1 << 20) <= value <= 1 << 20
   claim normalized(value, vector) == value + times(value, correction(square_of(vector)))
-
-  unfold square_of(vector)
-  unfold correction(square_of(vector))
 }
 
 // Its squared length is at most 1.005 in Q14, and it doesn't face away from the viewer.
@@ -63,16 +59,11 @@ pub proof fn unit_normal_is_unit(pixel: Pixel) {
   y = if pixel.green is :up { 128 - Int(pixel.normal[1]) } else { Int(pixel.normal[1]) - 128 }
   z = max(Int(pixel.normal[2]) - 128, 0)
   long = Vector { x: 256 * x, y: 256 * y, z: 256 * z }
-  prove square_of(long) >= x * x + y * y + z * z by { unfold square_of(long) }
   factor = 32_768 + correction(square_of(long))
   mul_monotonic(x * x + y * y + z * z, square_of(long), factor * factor)
-  normal = unit_normal(pixel)
-  prove normal.x == normalized(128 * x, long) and normal.y == normalized(128 * y, long)
-  prove normal.z == normalized(128 * z, long)
   part_is_short(x, long)
   part_is_short(y, long)
   part_is_short(z, long)
-  unfold is_unit(normal)
 }
 
 // Rounding a corrected part adds little to its square.
@@ -84,9 +75,6 @@ proof fn part_is_short(part: Int, long: Vector) {
 
   claim 65_536 * rounded * rounded <= exact * exact + 1_300_000_000
 
-  normalized_is(128 * part, long)
-  prove -128 <= 256 * rounded - exact <= 128
-  prove -4_900_000 <= exact <= 4_900_000
   rounding_adds_little(exact, 256 * rounded - exact)
 }
 
@@ -115,27 +103,25 @@ pub proof fn normalized_fits(value: Int, ray: Vector) {
   claim -32_767 <= normalized(value, ray) <= 32_767
 
   normalized_is(value, ray)
-  cases longest(ray) > 30_000
-  prove if longest(ray) > 30_000 { square_of(ray) >= 13_700 } by { unfold square_of(ray) }
+  prove if longest(ray) > 30_000 { square_of(ray) >= 13_700 }
 }
 
 pub proof fn dot_is_within(ray: Vector, normal: Vector) {
   require is_unit(normal)
   claim is_within(dot(ray, normal), ray)
 
-  unfold is_unit(normal)
   (x, y, z) = (normal.x.abs(), normal.y.abs(), normal.z)
   parts_are_short(x, y, z)
   product_is_within(ray.x, normal.x, longest(ray))
   product_is_within(ray.y, normal.y, longest(ray))
   product_is_within(ray.z, normal.z, longest(ray))
-  mul_monotonic(x + y + z, 28_672, longest(ray))
 }
 
 proof fn parts_are_short(x: Int, y: Int, z: Int) {
   require x * x + y * y + z * z <= 269_777_000
   claim x + y + z <= 28_672
 
+  // The sum is largest when the parts are equal, at about 9,500 each.
   square_is_nonnegative(x - 9500)
   square_is_nonnegative(y - 9500)
   square_is_nonnegative(z - 9500)
@@ -145,23 +131,14 @@ pub proof fn mirror_is_within(ray: Vector, normal: Vector) {
   require is_unit(normal)
   claim is_within(mirror(ray, normal), ray)
 
-  unfold is_unit(normal)
-  prove 0 <= normal.z <= 16_500
-
   // But for rounding, it's the ray's dot product with the viewer's own mirror image, in Q29.
   (x, y) = (4 * normal.x * normal.z, 4 * normal.y * normal.z)
   z = 4 * normal.z * normal.z - (1 << 29)
   exact = ray.x * normal.x + ray.y * normal.y + ray.z * normal.z
   error = 32_768 * dot(ray, normal) - exact
-  prove -49_152 <= error <= 49_152
   prove -(1 << 30) <= error * normal.z <= 1 << 30
-  prove 4 * 32_768 * dot(ray, normal) * normal.z - (1 << 29) * ray.z
-    == ray.x * x + ray.y * y + ray.z * z + 4 * error * normal.z
-  prove ((1 << 30) * mirror(ray, normal) - (ray.x * x + ray.y * y + ray.z * z)).abs() <= 8 << 30
 
   image_is_short(normal.x.abs(), normal.y.abs(), normal.z)
-  prove x.abs() == 4 * normal.x.abs() * normal.z
-  prove y.abs() == 4 * normal.y.abs() * normal.z
   product_is_within(ray.x, x, longest(ray))
   product_is_within(ray.y, y, longest(ray))
   product_is_within(ray.z, z, longest(ray))
@@ -172,7 +149,6 @@ proof fn image_is_short(x: Int, y: Int, z: Int) {
   require x * x + y * y + z * z <= 269_777_000
   claim 4 * x * z + 4 * y * z + (4 * z * z - (1 << 29)).abs() <= 960_000_000
 
-  square_is_nonnegative(z)
   if 4 * z * z >= 1 << 29 {
     square_is_nonnegative(8 * x - 3 * z)
     square_is_nonnegative(8 * y - 3 * z)

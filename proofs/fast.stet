@@ -20,21 +20,11 @@ proof fn chunk_is_job(surface: Surface, start: Int, size: Int) {
   require size == min(stride * walk.rows_per_job(surface), surface.colors.size - start)
 
   claim is_job(surface, start, size)
-
-  rows = walk.rows_per_job(surface)
-  first = start / (stride * rows) * rows
-  prove start == first * stride
-  prove start / stride == first
-  prove first < surface.height
-  cases first + rows <= surface.height
-  unfold is_job(surface, start, size)
 }
 
 proof fn byte_is_in_rows(width: Int, rows: Int, at: Int) {
   require width > 0, 0 <= at < rows * (4 * width)
   claim 0 <= grid_row(4 * width, at) < rows and 0 <= grid_column(4 * width, at) < width
-
-  blocks.place_in_grid(4 * width, at)
 }
 
 // This is one of the tiles of the job that has these bytes of the frame.
@@ -61,16 +51,9 @@ proof fn tile_is_in_part(surface: Surface, start: Size, size: Int, window: Windo
     == spot.top - surface.top
 
   unfold is_in_job(surface, start, size, window, spot)
-  unfold is_job(surface, start, size)
   (row, column) = (spot.top - surface.top, spot.left - surface.left)
   first = start / window.stride
-  end = walk.job_end(surface, first)
-  prove start == 4 * (first * surface.width)
   prove window.start - start == (row - first) * window.stride + 4 * column
-  prove window.start - start == 4 * ((row - first) * surface.width + column)
-  mul_monotonic(first, row, window.stride)
-  mul_monotonic(row + window.height, end, window.stride)
-  mul_monotonic(end, surface.height, window.stride)
   blocks.place_is_unique(window.stride, row - first, 4 * column)
 }
 
@@ -105,16 +88,11 @@ proof fn byte_has_lane(
   blocks.offset_of_byte(in_part, size, at)
   (index, k) = (in_part.block_at(at), in_part.lane_at(at))
   (row, column) = (spot.top - surface.top, spot.left - surface.left)
-  unfold is_in_job(surface, start, size, window, spot)
   end = walk.job_end(surface, start / window.stride)
   walk.lane_has_pixel(surface, end, row, column, window, spot, normals, index, k)
-  prove window.offset(index, k) == start + in_part.offset(index, k) by {
-    unfold window.offset(index, k)
-    unfold in_part.offset(index, k)
-  }
+  prove window.offset(index, k) == start + in_part.offset(index, k)
 
   (x, y) = (column + blocks.column_of(index, k), row + blocks.row_of(index, k))
-  prove (start + at) / 4 == y * surface.width + x
   model.place_of_pixel(surface, x, y)
 }
 
@@ -139,8 +117,6 @@ proof fn tile_lights_are_enough(
     == frame_byte(surface, lights, style, start + at)
 
   byte_has_lane(surface, start, size, window, spot, Vectors {}, at)
-  unfold frame_byte(surface, tiles.reaching(area, lights), style, start + at)
-  unfold frame_byte(surface, lights, style, start + at)
   if at % 4 < 3 {
     model.skipping_keeps_lit_byte(
       surface.colors[start + at],
@@ -169,8 +145,6 @@ proof fn unlit_byte_is_right(
   if at % 4 < 3 {
     background_is_exact(style.ambient[at % 4], surface.colors[start + at])
   }
-
-  unfold frame_byte(surface, lights, style, start + at)
 }
 
 proof fn painted_byte_is_right(
@@ -212,15 +186,11 @@ proof fn painted_byte_is_right(
     == frame_byte(surface, lights, style, start + at)
 
   (index, channel, k) = (in_part.block_at(at), at % 4, in_part.lane_at(at))
-  prove 0 <= index < tile_blocks and 0 <= k < lanes.count
   normals = tile.normals[index]
   byte_has_lane(surface, start, size, window, spot, normals, at)
-  unfold painted_byte(surface.colors[start..], in_part, at, tile.matte, highlights.totals, factors)
-  unfold frame_byte(surface, lights, style, start + at)
   if channel < 3 {
     (paint, pixel) = (surface.colors[start + at], pixel_of(surface, (start + at) / 4))
     model.totals_give_lit_byte(paint, channel, pixel, lights, style)
-    prove point_of(pixel) == spot.point(normals, index, k)
     prove tile.matte[index][channel][k]
         == shares.matte_total(lights, channel, point_of(pixel), style) by {
       unfold shading.is_matte_of(tile.matte[index], lights, spot, normals, index, style)
@@ -273,7 +243,6 @@ proof fn background_is_exact(level: u8, paint: u8) {
   claim times(paint, background_factors[level]) == (paint * level + 127) / 255
 
   prove background_errors[256 * level + paint] == background_error(level, paint)
-  prove background_errors[256 * level + paint] == 0
 }
 
 spec fn are_factors_of(factors: Factors, ambient: Color) -> Bool {

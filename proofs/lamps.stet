@@ -24,12 +24,8 @@ proof fn least_ratio_is_least(lamp: Lamp, distance: u16, further: Int) {
   claim scale(ratio, ratio) <= squared_ratio(further, lamp.radius)
 
   if further < lamp.radius {
-    ratio_fits(lamp, further)
-    mul_monotonic(distance, further, lamp.step_high)
     exact = (further * (0xffff_ffff / Int(lamp.radius))) >> 16
-    prove ratio <= exact
     prove ratio * ratio <= exact * exact
-    unfold squared_ratio(further, lamp.radius)
   }
 }
 
@@ -101,8 +97,6 @@ proof fn ratio_fits(lamp: Lamp, distance: Int) {
   claim exact == 65_536 * distance * lamp.step_high + distance * lamp.step_low
   claim 0 <= exact <= 0xffff_ffff
   claim if distance == lamp.radius { exact >= 0xffff_0000 }
-
-  mul_monotonic(distance, lamp.radius, 0xffff_ffff / lamp.radius)
 }
 
 proof fn larger_stretches_less(small: Int, large: Int) {
@@ -114,8 +108,6 @@ proof fn larger_stretches_less(small: Int, large: Int) {
 proof fn stretched_fits(part: Int, longest: Int) {
   require longest >= 1, part.abs() <= longest
   claim -32_767 <= part * (32_767 / longest) <= 32_767, 0 <= 32_767 / longest <= 32_767
-
-  mul_monotonic(part.abs(), longest, 32_767 / longest)
 }
 
 proof fn axis_is_exact(lamp: Lamp, offset: i16, stretch: i16) {
@@ -129,27 +121,13 @@ proof fn axis_is_exact(lamp: Lamp, offset: i16, stretch: i16) {
   claim high(z, z) -% middle_square +% high(along, along) == lamp.square_at(offset)
 
   longest = max(offset.abs(), lamp.height)
-  larger_stretches_less(max(offset.abs(), 1), longest)
   larger_stretches_less(lamp.height, longest)
-  prove stretch == 32_767 / longest
-  stretched_fits(offset, longest)
-  stretched_fits(lamp.height, longest)
-  unfold lamp.stretch_at(offset)
-  unfold lamp.offset_at(offset, true)
-  unfold lamp.height_at(offset)
-  unfold lamp.square_at(offset)
-  prove along == offset * stretch and z == lamp.height * stretch
 }
 
 proof fn fade_is_exact(lamp: Lamp, x: Int, y: Int, left: u16) {
   require left == max(65_535 - lamp.falloff_at(x) - lamp.falloff_at(y), 0)
   claim scale(left, left) == fade(x, y, lamp.radius)
   claim if scale(left, left) > 0 { x.abs() < lamp.radius and y.abs() < lamp.radius }
-
-  unfold lamp.falloff_at(x)
-  unfold lamp.falloff_at(y)
-  unfold fade(x, y, lamp.radius)
-  cases x.abs() < lamp.radius and y.abs() < lamp.radius
 }
 
 // Inside the radius, a ray's stretch is its leading axis's, or else the smaller of the two.
@@ -180,20 +158,12 @@ proof fn stretch_is_shared(lamp: Lamp, x: Int, y: Int) {
   }
 
   longest = max(max(x.abs(), y.abs()), lamp.height)
-  unfold lamp.stretch_at(x)
-  unfold lamp.stretch_at(y)
   larger_stretches_less(max(x.abs(), lamp.height), longest)
   larger_stretches_less(max(y.abs(), lamp.height), longest)
   prove stretch == 32_767 / longest
-  prove if lamp.lead() is :columns { longest == max(x.abs(), lamp.height) }
-  prove if lamp.lead() is :rows { longest == max(y.abs(), lamp.height) }
-  unfold lamp_ray(x, y, lamp.height)
-  stretched_fits(x, longest)
   stretched_fits(y, longest)
-  stretched_fits(lamp.height, longest)
 
   // The longest part is stretched to within 4,096 of the limit, so the square is at least 3/4.
   prove longest * stretch >= 28_672
   prove bounds.longest(ray) >= 28_672
-  unfold square_of(ray)
 }

@@ -22,6 +22,7 @@ proof fn nearby_lights_are_enough(
   claim total.coverage == coverage_of(character, lights, style, pixels)
   claim total.luma == luma_of(character, lights, style, pixels)
 
+  // None of the four sums is changed by the lights that were left out.
   average.skipping_keeps_measure(Measure { character, lights, style, part: 0 }, pixels)
   average.skipping_keeps_measure(Measure { character, lights, style, part: 1 }, pixels)
   average.skipping_keeps_measure(Measure { character, lights, style, part: 2 }, pixels)
@@ -159,10 +160,7 @@ proof fn lane_adds_up(
       + measure.of_tile(window, spot, x, y)
 
   unfold is_ready(character, window, spot, lights, measure.style, tile, alphas, visible)
-  unfold measure.of_tile(window, spot, x + 1, y + 1)
-  unfold measure.of_tile(window, spot, x, y + 1)
   unfold measure.of_tile(window, spot, x + 1, y)
-  unfold measure.of_tile(window, spot, x, y)
   unfold are_alphas_of(alphas[index], character.colors, window, index)
   if x < window.width and y < window.height {
     (row, column) = (spot.top - character.top, spot.left - character.left)
@@ -181,9 +179,7 @@ proof fn lane_adds_up(
     average.rectangle_of_one_pixel(measure, column + x, row + y)
     prove has_bit32(spot.wanted, index)
     prove alphas[index][k] == character.colors[4 * at + 3]
-    unfold measure.of_pixel(at)
     if has_bit32(visible, index) and measure.part < 3 {
-      model.place_of_pixel(character, column + x, row + y)
       pixel = model.pixel_of(character, at)
       unfold shading.is_matte_of(
         tile.matte[index],
@@ -193,8 +189,6 @@ proof fn lane_adds_up(
         index,
         measure.style,
       )
-      prove tile.matte[index][measure.part][k]
-        == shares.matte_total(lights, measure.part, shares.point_of(pixel), measure.style)
       white_is_plain(
         measure.part,
         pixel,
@@ -223,12 +217,8 @@ proof fn white_is_plain(
 
   claim on_white(matte, style.ambient[channel]) == model.lit_byte(255, channel, pixel, lights, dull)
 
-  point = shares.point_of(pixel)
   model.skipping_keeps_lit_byte(255, channel, pixel, lights, dull, area)
   model.totals_give_lit_byte(255, channel, pixel, kept, dull)
-  shares.matte_ignores_shine(kept, channel, point, style)
-  prove on_white(matte, style.ambient[channel])
-    == plain.shown(255, style.ambient[channel], matte, 0)
 }
 
 proof fn lanes_add_up(
@@ -270,7 +260,6 @@ proof fn lanes_add_up(
   if count > 0 {
     lanes_add_up(measure, window, spot, tile, alphas, visible, index, count - 1)
     lane_adds_up(measure, window, spot, tile, alphas, visible, index, count - 1)
-    cases count % 8 == 0
   }
 }
 
@@ -297,14 +286,9 @@ proof fn blocks_add_up(
       - measure.of_tile(window, spot, x, y)
   claim measure.of_tile(window, spot, 0, y) == 0 and measure.of_tile(window, spot, 0, y + 4) == 0
 
-  unfold measure.of_tile(window, spot, 0, y)
-  unfold measure.of_tile(window, spot, 0, y + 4)
   if count > 0 {
     blocks_add_up(measure, window, spot, tile, alphas, visible, count - 1)
     lanes_add_up(measure, window, spot, tile, alphas, visible, count - 1, lanes.count)
-    cases count % 8 == 0
-  } else {
-    unfold measure.of_tile(window, spot, tile_width, 0)
   }
 }
 
@@ -414,19 +398,4 @@ spec fn lane_total(sums: Sums, count: Int) -> Int {
   }
 
   if count <= 0 { 0 } else { lane_total(sums, count - 1) + sums[count - 1] }
-}
-
-proof fn pairs_add_up(sums: Sums, before: Sums, a: Row, b: Row, count: Int) {
-  require 0 <= count <= 16
-  require every k in 0..16 {
-    sums[k] == before[k] + Int(a[2 * k]) * b[2 * k] + Int(a[2 * k + 1]) * b[2 * k + 1]
-  }
-
-  decreases count
-  claim lane_total(sums, count) == lane_total(before, count) + products(a, b, 2 * count)
-
-  if count > 0 {
-    pairs_add_up(sums, before, a, b, count - 1)
-    unfold products(a, b, 2 * count) 2
-  }
 }

@@ -9,16 +9,11 @@ pub proof fn place_of_pixel(surface: Surface, x: Int, y: Int) {
   claim 0 <= 4 * index and 4 * index + 4 <= surface.colors.size
   claim pixel_of(surface, index).x == surface.left + x
   claim pixel_of(surface, index).y == surface.top + y
-
-  prove index / surface.width == y
 }
 
 pub proof fn pixel_is_in_area(surface: Surface, index: Int) {
   require 0 <= 4 * index < surface.colors.size
   claim tiles.area_of(surface).has(pixel_of(surface, index).x, pixel_of(surface, index).y)
-
-  unfold pixel_of(surface, index)
-  prove index / surface.width < surface.height
 }
 
 // The lanes' totals give the same byte.
@@ -54,12 +49,8 @@ pub proof fn totals_give_lit_byte(
     light => gloss_share(light, channel, point, style),
     light => gloss_light(light, channel, pixel, style),
   )
-  unfold matte_total(lights, channel, point, style)
-  unfold gloss_total(lights, channel, point, style)
   if style.shine == 0 {
-    prove every light in lights { gloss_share(light, channel, point, style) == 0 } by {
-      unfold gloss_share(light, channel, point, style)
-    }
+    prove every light in lights { gloss_share(light, channel, point, style) == 0 }
   }
 }
 
@@ -98,14 +89,4 @@ pub proof fn skipping_keeps_frame_byte(surface: Surface, lights: [Light], style:
     == frame_byte(surface, lights, style, at)
 
   pixel_is_in_area(surface, at / 4)
-  if at % 4 < 3 {
-    skipping_keeps_lit_byte(
-      surface.colors[at],
-      at % 4,
-      pixel_of(surface, at / 4),
-      lights,
-      style,
-      tiles.area_of(surface),
-    )
-  }
 }

@@ -42,13 +42,10 @@ proof fn halves_are_decoded(color: Color, green: Green, long: Vector) {
 
   doubled = Vector { x: 2 * raw.x, y: 2 * raw.y, z: 2 * raw.z }
   prove square_of(doubled) == square_of(long)
-  prove normal_of(color, green) == Vector {
-    x: plain.normalized(raw.x, doubled),
-    y: plain.normalized(raw.y, doubled),
-    z: plain.normalized(raw.z, doubled),
-  }
 
   factor = i16(bounds.correction(square_of(long)))
+
+  // Each part is corrected just as the plain version normalizes it.
   lanes.corrected_is_normalized(i16(raw.x), factor, doubled)
   lanes.corrected_is_normalized(i16(raw.y), factor, doubled)
   lanes.corrected_is_normalized(i16(raw.z), factor, doubled)
@@ -80,18 +77,6 @@ pub proof fn unwanted_gloss_is_clear(
   require highlights.count == 0, tile.has_gloss(highlights, lights, spot, style)
   claim every index in 0..tile_blocks {
     has_bit32(spot.wanted, index) or lanes.is_clear(highlights.totals[index])
-  } by {
-    unfold is_gloss_of(
-      highlights.backlog(index),
-      lights[..0],
-      spot,
-      tile.normals[index],
-      index,
-      style,
-    )
-    prove every channel in 0..3, k in 0..lanes.count {
-      highlights.backlog(index).level(channel, k, style) == highlights.totals[index][channel][k]
-    }
   }
 }
 
@@ -184,32 +169,6 @@ proof fn scattering_adds(
   }
 
   claim is_added(matte, before, light, spot, normals, index, look.style)
-
-  unfold hits.are_of(light, spot, normals, index)
-  prove every channel in 0..3, k in 0..lanes.count {
-    hits.scattered(k, power_of(light)[channel], look)
-      == matte_share(light, channel, spot.point(normals, index, k), look.style)
-  } by {
-    prove hits.is_lane_of(k, light, spot.point(normals, index, k))
-    unfold matte_share(light, channel, spot.point(normals, index, k), look.style)
-  }
-}
-
-proof fn skipped_block_has_no_share(
-  light: Light,
-  spot: Spot,
-  normals: Vectors,
-  index: Int,
-  style: Style,
-) {
-  require adds_nothing(light, spot, index, style)
-  claim every channel in 0..3, k in 0..lanes.count {
-    matte_share(light, channel, spot.point(normals, index, k), style) == 0
-      and gloss_share(light, channel, spot.point(normals, index, k), style) == 0
-  } by {
-    unfold adds_nothing(light, spot, index, style)
-    shares.unlit_has_no_share(light, channel, spot.point(normals, index, k), style)
-  }
 }
 
 proof fn nothing_is_added(tile: Tile, light: Light, spot: Spot, style: Style) {
@@ -217,14 +176,7 @@ proof fn nothing_is_added(tile: Tile, light: Light, spot: Spot, style: Style) {
     if adds_nothing(light, spot, index, style) {
       is_added(tile.matte[index], tile.matte[index], light, spot, tile.normals[index], index, style)
     }
-  } by {
-    skipped_block_has_no_share(light, spot, tile.normals[index], index, style)
   }
-}
-
-pub proof fn clear_tile_has_no_lights(tile: Tile, lights: [Light], spot: Spot, style: Style) {
-  require tile.is_clear(), lights.size == 0
-  claim tile.has_matte(lights, spot, style)
 }
 
 proof fn matte_has_one_more(
@@ -246,16 +198,6 @@ proof fn matte_has_one_more(
     }
   } by {
     normals = tile.normals[index]
-    unfold is_matte_of(before.matte[index], lights[..done], spot, normals, index, style)
-    unfold is_added(
-      tile.matte[index],
-      before.matte[index],
-      lights[done],
-      spot,
-      normals,
-      index,
-      style,
-    )
     prove every channel in 0..3, k in 0..lanes.count {
       tile.matte[index][channel][k]
         == matte_total(lights[..done + 1], channel, spot.point(normals, index, k), style)
@@ -346,7 +288,6 @@ proof fn noting_adds(
 
   claim is_noted(backlog, before, light, spot, normals, index, look.style)
 
-  unfold hits.are_of(light, spot, normals, index)
   prove every channel in 0..3, k in 0..lanes.count {
     glint_share(
       corrected(hits.mirrored[k], hits.corrections[k]),
@@ -355,9 +296,7 @@ proof fn noting_adds(
       look.style,
     ) == gloss_share(light, channel, spot.point(normals, index, k), look.style)
   } by {
-    prove hits.is_lane_of(k, light, spot.point(normals, index, k))
     prove power_in(tag, channel) == shares.gloss_power(light, channel, look.style)
-    unfold gloss_share(light, channel, spot.point(normals, index, k), look.style)
   }
 }
 
@@ -380,8 +319,6 @@ proof fn nothing_is_noted(
         style,
       )
     }
-  } by {
-    skipped_block_has_no_share(light, spot, tile.normals[index], index, style)
   }
 }
 
@@ -440,7 +377,6 @@ proof fn gloss_has_one_more(
     }
   } by {
     (normals, backlog) = (tile.normals[index], highlights.backlog(index))
-    unfold is_gloss_of(earlier.backlog(index), lights[..done], spot, normals, index, style)
     unfold is_noted(backlog, earlier.backlog(index), lights[done], spot, normals, index, style)
     prove every channel in 0..3, k in 0..lanes.count {
       backlog.level(channel, k, style)
@@ -471,8 +407,6 @@ proof fn sums_are_exact(facing: i16, mirrored: i16, rays: Vectors, normals: Vect
     prove facing == plain.dot(ray, normal)
     prove mirrored == mirror(ray, normal)
   }
-
-  unfold meets(facing, mirrored, ray, normal)
 }
 
 // Each lane has the plain version's numbers for this light, on this block's pixels.
@@ -513,8 +447,6 @@ proof fn lane_is_corrected(hits: Hits, k: Int, ray: Vector, normal: Vector) {
   bounds.mirror_is_within(ray, normal)
   lanes.corrected_is_normalized(hits.facing[k], hits.corrections[k], ray)
   lanes.corrected_is_normalized(hits.mirrored[k], hits.corrections[k], ray)
-  shares.over_length_is_plain(hits.facing[k], ray)
-  shares.over_length_is_plain(hits.mirrored[k], ray)
 }
 
 proof fn sun_hits_are_right(sun: Light, spot: Spot, normals: Vectors, index: Int) {
@@ -524,11 +456,8 @@ proof fn sun_hits_are_right(sun: Light, spot: Spot, normals: Vectors, index: Int
 
   claim hits.are_of(sun, spot, normals, index)
 
-  unfold are_units(normals)
   prove every k in 0..lanes.count { hits.is_lane_of(k, sun, spot.point(normals, index, k)) } by {
     point = spot.point(normals, index, k)
-    unfold shares.ray(sun, point.x, point.y)
-    unfold shares.arrival(sun, point.x, point.y)
     prove sun_rays(sun).direction.at(k) == shares.ray(sun, point.x, point.y)
     lane_is_corrected(hits, k, sun_rays(sun).direction.at(k), point.normal)
   }
@@ -557,13 +486,8 @@ proof fn lamp_hits_are_right(
 
   claim hits.are_of(light, spot, normals, index)
 
-  unfold are_units(normals)
   prove every k in 0..lanes.count { hits.is_lane_of(k, light, spot.point(normals, index, k)) } by {
     point = spot.point(normals, index, k)
-    (x, y) = (lamp.x - column_of(index, k), lamp.y - row_of(index, k))
-    unfold lamps.is_ray(rays.direction.at(k), rays.squared_lengths[k], rays.arriving[k], lamp, x, y)
-    unfold shares.ray(light, point.x, point.y)
-    unfold shares.arrival(light, point.x, point.y)
     if rays.arriving[k] > 0 {
       lane_is_corrected(hits, k, rays.direction.at(k), point.normal)
     }
@@ -588,7 +512,6 @@ proof fn cone_hits_are_right(
 
   claim hits.are_of(light, spot, normals, index)
 
-  unfold are_units(normals)
   prove every k in 0..lanes.count { hits.is_lane_of(k, light, spot.point(normals, index, k)) } by {
     point = spot.point(normals, index, k)
     (x, y) = (lamp.x - column_of(index, k), lamp.y - row_of(index, k))
@@ -607,8 +530,6 @@ proof fn cone_hits_are_right(
 proof fn depth_is_corrected(depth: i16, correction: i16, ray: Vector) {
   require depth >= 0, correction == bounds.correction(square_of(ray))
   claim u16.wrap(corrected(depth, correction)) == over_length(depth, ray)
-
-  unfold over_length(depth, ray)
 }
 
 // This is the light, as the tile sees it.
@@ -641,15 +562,11 @@ proof fn missed_block_is_unlit(light: Light, lamp: Lamp, spot: Spot, look: Look,
   claim adds_nothing(light, spot, index, look.style)
 
   unfold lamp.is_below(look.faintest, index)
-  unfold lamp.is_outside(edges[0], edges[1], index)
-  unfold lamp.is_outside(edges[2], edges[3], index)
   prove every k in 0..lanes.count {
     shares.is_unlit(light, spot.left + column_of(index, k), spot.top + row_of(index, k), look.style)
   } by {
     (x, y) = (spot.left + column_of(index, k), spot.top + row_of(index, k))
     if lamp.is_below(look.faintest, index) {
-      prove shares.nearness(lamp.x - column_of(index, k), lamp.y - row_of(index, k), lamp.radius)
-        < look.faintest
       shares.faint_is_unlit(light, x, y, look.style, look.faintest)
     } else {
       prove not lights.reaches(light, x, y)

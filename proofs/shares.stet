@@ -159,9 +159,7 @@ pub proof fn shares_are_plain(light: Light, channel: Channel, pixel: Pixel, styl
     == plain.gloss_light(light, channel, pixel, style)
 
   (direction, normal) = (plain.direction_to(light, pixel), plain.unit_normal(pixel))
-  prove normal_of(pixel.normal, pixel.green) == normal by {
-    unfold normal_of(pixel.normal, pixel.green)
-  }
+  prove normal_of(pixel.normal, pixel.green) == normal
 
   ray_is_plain(light, pixel)
   arrival_is_plain(light, pixel)
@@ -178,11 +176,9 @@ proof fn ray_is_plain(light: Light, pixel: Pixel) {
 pub proof fn arrival_is_plain(light: Light, pixel: Pixel) {
   claim arrival(light, pixel.x, pixel.y) == plain.arriving(light, pixel)
 
-  unfold arrival(light, pixel.x, pixel.y)
   if light.source() is :lamp(lamp) {
     (x, y) = (lamp.x - pixel.x, lamp.y - pixel.y)
     prove fade(x, y, lamp.radius) == plain.falloff(x, y, lamp.radius)
-    prove lamp_ray(x, y, lamp.height) == plain.direction_to_lamp(lamp, pixel)
     if lamp.beam is some(beam) { beam_share_is_plain(beam, lamp_ray(x, y, lamp.height)) }
   }
 }
@@ -191,16 +187,12 @@ pub proof fn beam_share_is_plain(beam: Beam, direction: Vector) {
   claim beam_share(beam, direction) == plain.inside_beam(beam, direction)
 
   unfold beam_share(beam, direction)
-  unfold beam_depth(beam, direction)
   over_length_is_plain(beam_depth(beam, direction), direction)
 }
 
 pub proof fn over_length_is_plain(value: Int, vector: Vector) {
   require -(1 << 20) <= value <= 1 << 20
   claim over_length(value, vector) == plain.normalized(value, vector)
-
-  bounds.normalized_is(value, vector)
-  unfold over_length(value, vector)
 }
 
 // So little of the light arrives here that it adds nothing.
@@ -212,9 +204,6 @@ pub proof fn unlit_has_no_share(light: Light, channel: Channel, point: Point, st
   require is_unlit(light, point.x, point.y, style)
   claim matte_share(light, channel, point, style) == 0
   claim gloss_share(light, channel, point, style) == 0
-
-  unfold matte_share(light, channel, point, style)
-  unfold gloss_share(light, channel, point, style)
 }
 
 pub proof fn faint_is_unlit(light: Light, x: Int, y: Int, style: Style, faintest: Int) {
@@ -223,11 +212,8 @@ pub proof fn faint_is_unlit(light: Light, x: Int, y: Int, style: Style, faintest
   claim is_unlit(light, x, y, style)
 
   if light.source() is :lamp(lamp) {
-    unfold arrival(light, x, y)
-    unfold fade(lamp.x - x, lamp.y - y, lamp.radius)
     left = nearness(lamp.x - x, lamp.y - y, lamp.radius)
     prove left * left <= (faintest - 1) * (faintest - 1)
-    prove arrival(light, x, y) <= fade(lamp.x - x, lamp.y - y, lamp.radius)
   }
 }
 
@@ -279,24 +265,4 @@ pub proof fn totals_of_one_more(
   prove after == before + [lights[done]]
   sum_join(before, [lights[done]], light => matte_share(light, channel, point, style))
   sum_join(before, [lights[done]], light => gloss_share(light, channel, point, style))
-  unfold matte_total(before, channel, point, style)
-  unfold matte_total(after, channel, point, style)
-  unfold gloss_total(before, channel, point, style)
-  unfold gloss_total(after, channel, point, style)
-}
-
-pub proof fn matte_ignores_shine(lights: [Light], channel: Channel, point: Point, style: Style) {
-  spec dull = Style { ..style, shine: 0 }
-
-  claim matte_total(lights, channel, point, dull) == matte_total(lights, channel, point, style)
-
-  prove every light in lights {
-    matte_share(light, channel, point, dull) == matte_share(light, channel, point, style)
-  }
-
-  sum_same(
-    lights,
-    light => matte_share(light, channel, point, dull),
-    light => matte_share(light, channel, point, style),
-  )
 }

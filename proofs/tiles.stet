@@ -17,9 +17,6 @@ proof fn larger_area_is_reached(light: Light, inner: Area, outer: Area) {
 
   if light.source() is :lamp(lamp) {
     prove is_within_radius(lamp, outer)
-    if lamp.beam is some(beam) {
-      prove is_partly_inside(beam.first, lamp, outer)
-      prove is_partly_inside(beam.second, lamp, outer)
-    }
+    if lamp.beam is some(beam) { prove is_partly_inside(beam.second, lamp, outer) }
   }
 }

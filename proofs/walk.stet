@@ -40,15 +40,4 @@ pub proof fn lane_has_pixel(
   claim if are_normals_of(normals, window.load(surface.normals, index), surface.green) {
     point_of(pixel_of(surface, y * surface.width + x)) == spot.point(normals, index, k)
   }
-
-  unfold window.offset(index, k)
-  model.place_of_pixel(surface, x, y)
-  prove window.offset(index, k) == 4 * (y * surface.width + x)
-  pixels = window.load(surface.normals, index)
-  pixel = pixel_of(surface, y * surface.width + x)
-  prove pixel.normal == pixels.color(k) and pixel.green == surface.green by {
-    unfold pixel_of(surface, y * surface.width + x)
-  }
-
-  unfold are_normals_of(normals, pixels, surface.green)
 }
