@@ -1,6 +1,8 @@
 import random
 import ./compare/scenes { Scene, any_scene }
 
+const dark = Style { ambient: [0, 0, 0] }
+
 fn flat_normals(pixels: Int) -> List<u8> {
   List.filled_by(4 * pixels, i => if i % 4 < 2 { u8(128) } else { u8(255) })
 }
@@ -30,6 +32,15 @@ test "a pile of lights stays white" {
   (colors, normals) = (List.filled(4, u8(255)), flat_normals(1))
   lamps = List.filled(each(1, 2, 17, 1000), Light.lamp(0, 0, 9, intensity: each(100, 1600)))
   expect render(Surface(1, 1, colors, normals), lamps) == colors
+}
+
+test "full light shows white paint as white, however many bands there are" {
+  (colors, normals) = (List.filled(4, u8(255)), flat_normals(1))
+  for bands in 1..=255 {
+    style = Style { ..dark, bands }
+    expect render(Surface(1, 1, colors, normals), [Light.lamp(0, 0, 9)], style) == colors
+    expect brightness(Surface(1, 1, colors, normals), [Light.lamp(0, 0, 9)], style) == 255
+  }
 }
 
 test "highlights in every block from many lights are all added" {
@@ -99,8 +110,6 @@ test "a frame of the wrong size is refused" {
     ..,
   }
 }
-
-const dark = Style { ambient: [0, 0, 0] }
 
 test "an unlit character is as bright as the background, whatever it wears" (paint: u8, level: u8) {
   (colors, normals) = ([paint, paint, paint, 255], flat_normals(1))
