@@ -113,8 +113,19 @@ pub fn gloss_light(light: Light, channel: Channel, pixel: Pixel, style: Style) -
 // Rounds to the nearest band. Doing so before the light is colored keeps its hue, and leaves the
 // background alone.
 pub fn banded(strength: Fraction, bands: Bands?) -> Fraction {
+  claim if bands is some(count) {
+    is_band(result, count) and (result - strength).abs() <= 32_768 / count + 2
+  } else {
+    result == strength
+  }
+
   count = bands else return strength
   (scale(strength, 2 * count) + 1) / 2 * (65_535 / count)
+}
+
+// The bands are evenly spaced from off to full strength, to within rounding.
+spec fn is_band(strength: Fraction, count: Bands) -> Bool {
+  any band in 0..=count { (strength * count - band * 65_535).abs() < count }
 }
 
 pub fn power(light: Light, channel: Channel) -> Fraction {

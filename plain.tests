@@ -84,8 +84,8 @@ test "banding leaves a lamp with evenly spaced rings" {
 }
 
 test "banding rounds to the nearest band" (strength: u16, bands: Bands) {
-  exact = F64(strength) * F64(bands) / 65_536.0
-  expect banded(strength, bands) == exact.round().to_int_clamped(0, 255) * (65_535 / bands)
+  nearest = (F64(strength) * F64(bands) / 65_536.0).round()
+  expect F64(banded(strength, bands)) == (65_535.0 * nearest / F64(bands)).floor()
 }
 
 // The tests below compare the integers with the textbook formulas, in floating point.
