@@ -120,12 +120,21 @@ pub fn banded(strength: Fraction, bands: Bands?) -> Fraction {
   }
 
   count = bands else return strength
-  (scale(strength, 2 * count) + 1) / 2 * (65_535 / count)
+  band = (scale(strength, 2 * count) + 1) / 2
+  proof band_is_one(band, count)
+  band * 65_535 / count
 }
 
 // The bands are evenly spaced from off to full strength, to within rounding.
 spec fn is_band(strength: Fraction, count: Bands) -> Bool {
   any band in 0..=count { (strength * count - band * 65_535).abs() < count }
+}
+
+proof fn band_is_one(band: Int, count: Bands) {
+  require 0 <= band <= count
+  claim is_band(band * 65_535 / count, count)
+
+  prove (band * 65_535 / count * count - band * 65_535).abs() < count
 }
 
 pub fn power(light: Light, channel: Channel) -> Fraction {

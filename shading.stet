@@ -7,7 +7,7 @@ import ./lamps { Axes, Lamp, Lead, Rays }
 import ./lanes {
   Row, Totals, UnsignedRow, Vectors, corrected, corrections_for, scale, squared_length, times,
 }
-import ./lights { Color, Light, Style }
+import ./lights { Bands, Color, Light, Style }
 import ./plain { Vector }
 import ./proofs/bounds { is_unit, mirror, square_of }
 import ./proofs/shares {
@@ -45,6 +45,7 @@ pub spec fn Spot.is_near(self, light: Light) -> Bool {
 }
 
 // A style, as the lanes use it. `half_bands` is twice the number of bands, or 0 for smooth light.
+// A band is `band_size` and `band_fraction` / 2^16 above the one before it.
 // A lamp adds nothing where 1 - distance² / radius² is below `faintest`, in Q16.
 pub type Look {
   pub readonly style: ProofOnly<Style>,
@@ -54,11 +55,13 @@ pub type Look {
   pub readonly polish_gain: u16,
   half_bands: u16,
   band_size: u16,
+  band_fraction: u16,
   faintest: u16,
 }
   claim @ambient == @style.ambient, @shine == @style.shine
   claim @rim == 16_383 - 16_383 / @style.polish, @polish_gain == 4 * @style.polish
   claim @half_bands == 2 * (@style.bands else 0), @band_size == 65_535 / (@style.bands else 1)
+  claim @band_fraction == band_fraction_for(@style.bands else 1)
   claim @faintest > 0 and is_too_faint(plain.scale(@faintest - 1, @faintest - 1), @style.bands)
 
 pub fn Look.new(style: Style) -> Look {
@@ -74,15 +77,21 @@ pub fn Look.new(style: Style) -> Look {
     polish_gain: u16(4 * style.polish),
     half_bands: u16(2 * bands),
     band_size: u16(65_535 / max(bands, 1)),
+    band_fraction: band_fraction_for(style.bands else 1),
     faintest: if bands == 0 { 256 } else { u16(((1 << 31) / bands).isqrt()) },
   }
 }
+
+// What 65,535 / count leaves over, in Q16. Rounding it up makes every band's strength exact.
+fn band_fraction_for(count: Bands) -> u16 { u16((65_535 % count * 65_536 + count - 1) / count) }
 
 inline fn Look.banded(self, strength: u16) -> u16 {
   claim never panics
   claim if @half_bands > 0 { result == plain.banded(strength, @style.bands) }
 
-  u16((u32(scale(strength, @half_bands)) + 1) >> 1) *% @band_size
+  band = u16((u32(scale(strength, @half_bands)) + 1) >> 1)
+  proof if @style.bands is some(count) { band_parts_add_up(band, count) }
+  band *% @band_size +% scale(band, @band_fraction)
 }
 
 // A block of a normal map, in Q14. `corrections` will scale each normal to a length of 1.

@@ -584,3 +584,15 @@ spec fn Hits.scattered(self, k: Int, power: u16, look: Look) -> Int {
     power,
   )
 }
+
+// The fraction is less than 1 / 2^16 too high, which 255 bands can't turn into a whole 1 / count.
+proof fn band_parts_add_up(band: Int, count: Bands) {
+  require 0 <= band <= count
+  claim band * (65_535 / count) + ((band * band_fraction_for(count)) >> 16) == band * 65_535 / count
+
+  (left, fraction) = (65_535 % count, Int(band_fraction_for(count)))
+  prove left * 65_536 <= fraction * count < left * 65_536 + count
+  prove band * left * 65_536 <= band * fraction * count < (band * left + 1) * 65_536
+  prove (band * fraction) >> 16 == band * left / count
+  prove band * 65_535 == band * (65_535 / count) * count + band * left
+}

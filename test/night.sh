@@ -1,8 +1,8 @@
 #!/bin/sh
 # Plays the night level, which is too much for the plain version, and checks a hash of all its
-# answers. The hash came from the first SIMD version, before the package was tuned.
+# answers. The hash only changes if one of the plain version's formulas does.
 set -e
 work=$(mktemp -d)
 trap 'rm -rf "$work"' EXIT
 stet build bench/night.stet --quiet -o "$work/night"
-"$work/night" check | grep -q '^hash 3e181001eb403c43$'
+"$work/night" check | grep -q '^hash 51453e5e98bb8676$'
