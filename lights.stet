@@ -207,11 +207,15 @@ fn Beam.new(aim: Degrees, spread: Spread, softness: Percent) -> Beam {
   spec heading = aim.floor_mod(360.0)
   spec outward = spread / 2.0 + 90.0
 
-  claim if (spread / 2.0 * F64(softness) / 100.0).to_radians().sin() <= 1.0 {
+  // The light is at full strength once the sine of a ray's angle from the edge is this much.
+  spec fade_sine = (spread / 2.0 * F64(softness) / 100.0).to_radians().sin()
+
+  claim if fade_sine <= 1.0 {
     any size: F64 {
-      0.79 <= size <= 1.001
+      0.79 <= size <= 1.0
         and points_toward(result.first, heading - outward, size)
         and points_toward(result.second, heading + outward, size)
+        and (size * F64(result.gain) * max(fade_sine, 1.0 / 1024.0) - 4.0).abs() <= 0.001
     }
   }
 
@@ -222,6 +226,7 @@ fn Beam.new(aim: Degrees, spread: Spread, softness: Percent) -> Beam {
   gain = exact_gain.ceil().to_int_clamped(1, 4096)
   length = exact_gain / F64(gain)
   proof if fade <= 1.0 { rounding_up_shortens_little(exact_gain) }
+  proof if fade <= 1.0 { shortening_undoes_rounding(max(fade, 1.0 / 1024.0), gain) }
   middle = aim.floor_mod(360.0)
   turn = spread / 2.0 + 90.0
   Beam { first: Edge(middle - turn, length), second: Edge(middle + turn, length), gain }
@@ -229,7 +234,12 @@ fn Beam.new(aim: Degrees, spread: Spread, softness: Percent) -> Beam {
 
 proof fn rounding_up_shortens_little(gain: F64) {
   require 3.999 <= gain <= 4096.0
-  claim 0.79 <= gain / F64(gain.ceil().to_int_clamped(1, 4096)) <= 1.001
+  claim 0.79 <= gain / F64(gain.ceil().to_int_clamped(1, 4096)) <= 1.0
+}
+
+proof fn shortening_undoes_rounding(fade: F64, gain: Gain) {
+  require 1.0 / 1024.0 <= fade <= 1.0
+  claim (4.0 / fade / F64(gain) * F64(gain) * fade - 4.0).abs() <= 0.001
 }
 
 fn Edge.new(degrees: F64, length: F64) -> Edge {
