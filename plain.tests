@@ -62,6 +62,33 @@ test "a cone with no spread lights nothing" {
   }
 }
 
+// The stored edges are rounded, so each of these cones is aimed to put its true edge on the pixel.
+test "rounding never lets light past the edge that a cone was given" (
+  spread_tenths: Tenths,
+  softness: Percent,
+  across: Offset,
+  down: Offset,
+) {
+  spread = F64(spread_tenths) / 10.0
+  for x in across..across + 20 {
+    for turn in [-spread / 2.0, spread / 2.0] {
+      aim = F64(down).atan2(F64(x)).to_degrees() + turn
+      cone = Light.cone(0, 0, 4096, aim, spread, softness, height: 1)
+      expect arriving(cone, pixel_at(x, down)) == 0
+    }
+  }
+}
+
+// NOTES.md asks the owner about this.
+test "a soft cone is dimmer than a lamp near its tip, the more so the higher it hangs" {
+  (softness, height, percent) =
+    each((0, 1000, 100), (30, 32, 100), (30, 600, 57), (100, 32, 99), (100, 300, 24))
+  pixel = pixel_at(100, 0)
+  whole = arriving(Light.lamp(0, 0, 280, height), pixel)
+  share = arriving(Light.cone(0, 0, 280, 0.0, 20.0, softness, height), pixel)
+  expect (100 * share + whole / 2) / whole == percent
+}
+
 test "a highlight has the light's color, even on black paint" {
   lamp = [Light.lamp(0, 0, 100, color: [255, 128, 0])]
   style = Style { ..dark, shine: 50, polish: 1 }
