@@ -1,4 +1,4 @@
-import ./lights { Height, Percent, Polish, Radius }
+import ./lights { Height, Intensity, Percent, Polish, Radius }
 
 type Offset = Int where -1000 <= it <= 1000
 type Tenths = Int where 0 <= it <= 1800
@@ -170,26 +170,55 @@ test "the sun follows Lambert's law to within a step, anywhere in the world" (
   expect (F64(shown) - 255.0 * facing).abs() <= 1.0
 }
 
-// Each pixel leans about halfway toward the sun, so that it's in or near the highlight.
+// Each light is rounded down, by up to an eighth of a step, before they're added.
+test "lights add up by their color and intensity, and then scale the paint" (
+  color: Color,
+  intensity: Intensity,
+  count: u8,
+  paint: u8,
+) {
+  suns = List.filled(count, Light.sun(0.0, 90.0, color, intensity))
+  for channel in 0..3 {
+    light = min(F64(count) * F64(color[channel]) * F64(intensity) / 100.0, 4096.0)
+    exact = min(F64(paint) * light / 255.0, 255.0)
+    shown = F64(lit(paint, channel, pixel_at(0, 0), suns, dark))
+    expect exact - 1.0 - F64(count) / 8.0 <= shown <= exact + 1.0
+  }
+}
+
 test "a highlight is where the mirrored ray points at the viewer" (
   from: i16,
   tilt: Tenths,
   polish: Polish,
 ) {
   elevation = 90.0 - F64(tilt) / 20.0
-  ray = toward_sun(F64(from), elevation)
+  expect_highlight(Light.sun(F64(from), elevation), toward_sun(F64(from), elevation), 1.0, polish)
+}
+
+test "a lamp's highlight is there too, and fades as the lamp does" (
+  x: Offset,
+  y: Offset,
+  height: Height,
+  polish: Polish,
+) {
+  fade = (1.0 - F64(x * x + y * y) / F64(1500 * 1500)).powi(2)
+  expect_highlight(Light.lamp(x, y, 1500, height), unit(F64(x), F64(y), F64(height)), fade, polish)
+}
+
+// Each pixel leans about halfway toward the light, so that it's in or near the highlight.
+fn expect_highlight(light: Light, ray: [F64; 3], fade: F64, polish: Polish) {
   for miss in 0..30 {
     leaning = unit(ray[0] + F64(miss) / 50.0, -ray[1], ray[2] + 1.0)
     color = color_for(leaning)
     normal = true_normal(color)
     mirrored = 2.0 * cosine(ray, normal) * normal[2] - ray[2]
     style = Style { ..dark, shine: 100, polish }
-    shown = F64(lit(0, 0, pixel_at(0, 0, color), [Light.sun(F64(from), elevation)], style))
+    shown = F64(lit(0, 0, pixel_at(0, 0, color), [light], style))
 
     // Each length may be 0.07% off, and the normal's counts up to four times.
-    expect highlight(mirrored - 0.004, polish) - 1.0
+    expect fade * highlight(mirrored - 0.004, polish) - 1.0
       <= shown
-      <= highlight(mirrored + 0.004, polish) + 1.0
+      <= fade * highlight(mirrored + 0.004, polish) + 1.0
   }
 }
 
