@@ -2,9 +2,10 @@
 // formula for one channel of one pixel.
 import ./average { coverage_of, luma_of }
 import ./lighting { brightness, render }
-import ./lights { Color, Height, Intensity, Light, Radius, Style, reaches }
+import ./lights { Bands, Color, Height, Intensity, Light, Radius, Style, reaches }
 import ./model
 import ./plain { Channel, Pixel, gloss_light, lit, matte_light }
+import ./proofs/overhead
 import ./surface { Coordinate, Extent, Surface }
 import ./tiles { Area, lights_reaching, may_reach }
 
@@ -45,6 +46,33 @@ pub proof fn lamp_reaches_its_circle(
 ) {
   claim reaches(Light.lamp(x, y, radius, height, color, intensity), at_x, at_y)
     == ((at_x - x) * (at_x - x) + (at_y - y) * (at_y - y) < radius * radius)
+}
+
+// The other rules would all hold if lights did nothing. With no background and no shine, a white
+// lamp at 100% shows the flat pixel right below it in just its painted color.
+pub proof fn lamp_shows_the_paint_below_it(
+  surface: Surface,
+  x: Extent,
+  y: Extent,
+  radius: Radius,
+  height: Height,
+  bands: Bands?,
+  channel: Channel,
+) {
+  spec at = 4 * (y * surface.width + x)
+  spec lamp = Light.lamp(surface.left + x, surface.top + y, radius, height)
+  spec style = Style { ambient: [0, 0, 0], bands }
+
+  require x < surface.width, y < surface.height, radius > 0
+  require surface.left + x < 1 << 31, surface.top + y < 1 << 31
+  require surface.normals[at..at + 3] == [128, 128, 255]
+
+  claim render(surface, [lamp], style)[at + channel] == surface.colors[at + channel]
+
+  model.place_of_pixel(surface, x, y)
+  pixel = model.pixel_of(surface, at / 4)
+  paint = surface.colors[at + channel]
+  overhead.shows_paint(paint, channel, pixel, pixel.x, pixel.y, radius, height, style)
 }
 
 pub proof fn frame_ignores_order(
