@@ -23,6 +23,8 @@ pub data Pixel { x: Position, y: Position, normal: Color, green: Green }
 
 pub fn render(surface: Surface, lights: [Light], style: Style) -> List<u8> {
   claim is_frame(result, surface, lights, style)
+  claim never panics except [prelude.Slice.sum]  // That would take 2^47 lights.
+  claim terminates
 
   var frame = List<u8>()
   for index in 0..surface.width * surface.height {
@@ -52,6 +54,8 @@ pub fn render(surface: Surface, lights: [Light], style: Style) -> List<u8> {
 // counting by its alpha. The weights of red, green and blue are Rec. 601's.
 pub fn brightness(character: Surface, lights: [Light], style: Style) -> u8? {
   claim is_brightness(result, character, lights, style)
+  claim never panics except [prelude.Slice.sum]  // That would take 2^47 lights.
+  claim terminates
 
   white = List.filled(character.colors.size, u8(255))
   frame = render(character.repainted(white), lights, Style { ..style, shine: 0 })
