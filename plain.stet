@@ -23,7 +23,7 @@ pub data Pixel { x: Position, y: Position, normal: Color, green: Green }
 
 pub fn render(surface: Surface, lights: [Light], style: Style) -> List<u8> {
   claim is_frame(result, surface, lights, style)
-  claim never panics except [prelude.Slice.sum]  // That would take 2^47 lights.
+  claim never panics
   claim terminates
 
   var frame = List<u8>()
@@ -54,12 +54,12 @@ pub fn render(surface: Surface, lights: [Light], style: Style) -> List<u8> {
 // counting by its alpha. The weights of red, green and blue are Rec. 601's.
 pub fn brightness(character: Surface, lights: [Light], style: Style) -> u8? {
   claim is_brightness(result, character, lights, style)
-  claim never panics except [prelude.Slice.sum]  // That would take 2^47 lights.
+  claim never panics
   claim terminates
 
   white = List.filled(character.colors.size, u8(255))
   frame = render(character.repainted(white), lights, Style { ..style, shine: 0 })
-  var total = 0, coverage = 0
+  var total = i128(0), coverage = i128(0)
   for at in 0..frame.size by 4 {
     invariant coverage == coverage_of(character, lights, style, at / 4)
     invariant total == luma_of(character, lights, style, at / 4)
@@ -70,6 +70,7 @@ pub fn brightness(character: Surface, lights: [Light], style: Style) -> u8? {
     coverage += alpha
   }
 
+  proof average.luma_is_at_most_white(character, lights, style, frame.size / 4)
   if coverage == 0 { return none }
   u8((total + 500 * coverage) / (1000 * coverage))
 }
@@ -78,9 +79,18 @@ pub fn brightness(character: Surface, lights: [Light], style: Style) -> u8? {
 pub fn lit(paint: u8, channel: Channel, pixel: Pixel, lights: [Light], style: Style) -> u8 {
   claim result == lit_byte(paint, channel, pixel, lights, style)
 
-  matte = lights.sum(light => matte_light(light, channel, pixel, style))
-  gloss = lights.sum(light => gloss_light(light, channel, pixel, style))
-  shown(paint, style.ambient[channel], min(matte, 65_535), min(gloss, 65_535))
+  var matte = 0, gloss = 0
+  for done, light in lights {
+    invariant matte
+      == min(lights[..done].sum(other => matte_light(other, channel, pixel, style)), 65_535)
+    invariant gloss
+      == min(lights[..done].sum(other => gloss_light(other, channel, pixel, style)), 65_535)
+
+    matte = min(matte + matte_light(light, channel, pixel, style), 65_535)
+    gloss = min(gloss + gloss_light(light, channel, pixel, style), 65_535)
+  }
+
+  shown(paint, style.ambient[channel], matte, gloss)
 }
 
 // Adds light, which is counted in sixteenths of a step of color, to the background.
