@@ -61,6 +61,28 @@ fn compare_artwork() {
   }
 }
 
+// The vector search wraps to 32 bits, where the world's corners are neighbors and its middle is as
+// far from them as can be.
+fn compare_corners() {
+  var rng = random.new(3)
+  (colors, normals) = (rng.bytes(4 * 70 * 20), rng.bytes(4 * 70 * 20))
+  places = [-(1 << 31), -35, 0, (1 << 31) - 35, (1 << 31) - 1]
+  var lights: List<Light> = [Light.sun(225.0, 35.0, intensity: 12)]
+  for x in places {
+    for y in places {
+      lights.push(Light.lamp(x, y, 1 + rng.below(80), intensity: 30))
+      lights.push(Light.cone(x, y, 4096, 360.0 * rng.float(), 120.0, intensity: 30))
+    }
+  }
+
+  for left in places {
+    for top in places {
+      surface = Surface(70, 20, colors, normals, left, top)
+      compare("the surface at {left}, {top}", surface, lights, Style { shine: 30 })
+    }
+  }
+}
+
 fn main() {
   for seed in 0..scene_count {
     scene = scenes.any_scene(seed)
@@ -73,6 +95,7 @@ fn main() {
   }
 
   compare_artwork()
+  compare_corners()
   compare_large_screen()
-  Console.print("{scene_count + crowded_count} random scenes, the artwork and a 4K screen match")
+  Console.print("{scene_count + crowded_count} random scenes and the fixed ones match")
 }
