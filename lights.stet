@@ -148,7 +148,8 @@ pub fn Light.lamp(
 }
 
 // A lamp that only shines toward `aim`, like a flashlight. `softness` is how far the fade at each
-// edge comes in toward the middle, so 0 gives hard edges.
+// edge comes in toward the middle, so 0 gives hard edges. The fade is an angle as the lamp sees it,
+// so it covers more of the picture when the lamp hangs higher.
 pub fn Light.cone(
   x: Coordinate,
   y: Coordinate,
