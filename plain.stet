@@ -147,8 +147,6 @@ spec fn is_band(strength: Fraction, count: Bands) -> Bool {
 proof fn band_is_one(band: Int, count: Bands) {
   require 0 <= band <= count
   claim is_band(band * 65_535 / count, count)
-
-  prove (band * 65_535 / count * count - band * 65_535).abs() < count
 }
 
 pub fn power(light: Light, channel: Channel) -> Fraction {

@@ -54,12 +54,9 @@ pub proof fn shows_paint(
 
   (direction, rise) = (direction_to(lamp, pixel), height * (32_767 / height))
   prove direction == Vector { x: 0, y: 0, z: rise }
-  prove rise >= 28_672
   prove unit_normal(pixel) == flat
-  prove normalized(dot(direction, unit_normal(pixel)), direction) == facing_for(rise)
   faces_squarely(rise)
   prove arriving(lamp, pixel) == 65_534 and power(lamp, channel) == 4080
   bands_keep_full_strength(scale(4 * facing_for(rise).clamp(0, 16_383), 65_534), style.bands)
-  prove gloss_light(lamp, channel, pixel, style) == 0
   full_light_shows_paint(paint, matte_light(lamp, channel, pixel, style))
 }

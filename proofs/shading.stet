@@ -591,8 +591,8 @@ proof fn band_parts_add_up(band: Int, count: Bands) {
   claim band * (65_535 / count) + ((band * band_fraction_for(count)) >> 16) == band * 65_535 / count
 
   (left, fraction) = (65_535 % count, Int(band_fraction_for(count)))
-  prove left * 65_536 <= fraction * count < left * 65_536 + count
   prove band * left * 65_536 <= band * fraction * count < (band * left + 1) * 65_536
+
+  // So the fraction adds back just what rounding the size down left out.
   prove (band * fraction) >> 16 == band * left / count
-  prove band * 65_535 == band * (65_535 / count) * count + band * left
 }
