@@ -1,20 +1,7 @@
 # Notes
 
 ## Open questions
-- SPEC.md doesn't mention shadows. Nothing blocks a light here: a ridge darkens its own far side, but
-  casts nothing on its neighbors, and a character behind a wall counts as lit.
-- SPEC.md doesn't say what a character is. Here it's a sprite with its own colors, normals and
-  position, so it needn't be on the screen.
-- Should a cone's height dim it? Its fade is measured as an angle from the lamp, which hangs in front
-  of the picture, so the higher it hangs, the wider its fade. 100 pixels along the middle of a 20°
-  beam with a softness of 100, a cone gives 99% of a lamp's light at a height of 32, and 24% at 300.
-  Measuring the angle flat on the picture would end that, but would change every soft cone's look,
-  and cost a second length for each of its pixels.
-- Are sharp highlights exact enough? A highlight's middle is flattened, and the ring around it is too
-  bright, by up to about 10 steps of 255 at the default polish and 70 at a polish of 64. Working the
-  lengths out more finely would shrink that, but would be slower, and shift every lit picture a little.
-- Will many faint lights overlap? Each is rounded down by up to an eighth of a step, so 100 white
-  lights at 1% show white paint as 244. Wider totals would keep that light, but would be slower.
+None.
 
 ## Rules that must always hold
 1. A pixel beyond every light's reach gets exactly the background lighting.
@@ -23,6 +10,12 @@
 4. The SIMD frame matches the plain integer version byte for byte.
 5. Adding a light never darkens a pixel, however many lights pile up.
 6. A character's brightness agrees with how it's drawn.
+7. Each pixel is exactly what it would be with no walls and only the lights that aren't hidden from
+   it.
+8. No lamp or cone strictly inside a closed loop of ordinary, full-height walls lights a pixel outside
+   it, even through a corner, unless it ignores walls.
+9. No sunlight slips between two walls that share an end.
+10. Reordering the walls never changes the picture, and rules 1 to 6 hold with any walls.
 
 ## Other rules
 - A pixel exactly on a lamp's rim or a cone's edge is beyond its reach, and so is a cone's own pixel.
@@ -41,3 +34,13 @@
   Blue below 128 counts as 128, since no visible pixel faces away from the viewer. A normal map's
   alpha is ignored.
 - A character's brightness includes the background lighting and banding, but not shine.
+- A character is a sprite with its own colors, normals and position, so it needn't be on the screen.
+- A wall's ends are up to 16,384 pixels apart on each axis, and its height is 1 to 4,096, or 4,096 if
+  it's not given. Anything else panics, as for a light.
+- A wall hides a pixel from a light exactly when the two are strictly on opposite sides of its line,
+  the ray between them meets it (its ends count), and the ray is no higher than the wall there.
+- The sun's ray follows its stored direction, which is rounded. So a shadow's edge can be a pixel to
+  either side of the true one, and further for a very long shadow.
+- A one-way wall only blocks lights on its right, as you walk on the screen from its first end.
+- A light of any kind can be marked to ignore walls.
+- A hidden pixel gets nothing from that light, not even shine. Ridges in a normal map cast no shadows.
