@@ -51,7 +51,9 @@ pub type Light {
   internal place: [i32; 4],
   internal kind: Kind,
   internal color: Color,
-  internal intensity: u16 where it <= 1600,
+
+  // Twice the intensity, plus 1 if the light ignores walls.
+  marked_intensity: u16 where it <= 3201,
   internal gain: u16 where 1 <= it <= 4096,
 
   // A cone's two edges, or the sun's x, y and z.
@@ -73,6 +75,13 @@ internal fn Light.source(self) -> Source {
 
   beam: Beam? = if @kind is :cone { @beam() } else { none }
   :lamp(Lamp { x: @place[0], y: @place[1], radius: @place[2], height: @place[3], beam })
+}
+
+internal inline fn Light.intensity(self) -> u16 { @marked_intensity / 2 }
+internal inline fn Light.ignores_walls(self) -> Bool { @marked_intensity % 2 == 1 }
+
+fn marked(intensity: Intensity, ignores_walls: Bool) -> u16 {
+  u16(2 * intensity + Int(ignores_walls))
 }
 
 internal fn Light.beam(self) -> Beam {
@@ -124,7 +133,8 @@ pub data Style {
 }
 
 // A light that shines all around, and fades to nothing at `radius` pixels. It hangs `height` pixels
-// in front of the picture, and the lower it is, the more it picks out ridges.
+// in front of the picture, and the lower it is, the more it picks out ridges. Any kind of light can
+// be marked with `ignores_walls`, for a glow or a fill light that casts no shadows.
 pub fn Light.lamp(
   x: Coordinate,
   y: Coordinate,
@@ -132,16 +142,18 @@ pub fn Light.lamp(
   height: Height = 32,
   color: Color = white,
   intensity: Intensity = 100,
+  ignores_walls: Bool = false,
 ) -> Light {
   claim result.source() == :lamp(Lamp { x, y, radius, height })
-  claim result.color == color, result.intensity == intensity
+  claim result.color == color, result.intensity() == intensity
+  claim result.ignores_walls() == ignores_walls
   claim never panics
 
   Light {
     place: [i32(x), i32(y), i32(radius), i32(height)],
     kind: :lamp,
     color,
-    intensity: u16(intensity),
+    marked_intensity: marked(intensity, ignores_walls),
     gain: 1,
     components: [0; 4],
   }
@@ -160,14 +172,16 @@ pub fn Light.cone(
   height: Height = 32,
   color: Color = white,
   intensity: Intensity = 100,
+  ignores_walls: Bool = false,
 ) -> Light {
   claim result.source() == :lamp(Lamp { x, y, radius, height, beam: Beam(aim, spread, softness) })
-  claim result.color == color, result.intensity == intensity
+  claim result.color == color, result.intensity() == intensity
+  claim result.ignores_walls() == ignores_walls
   claim never panics
 
   Beam { first, second, gain } = Beam(aim, spread, softness)
   Light {
-    ..Light.lamp(x, y, radius, height, color, intensity),
+    ..Light.lamp(x, y, radius, height, color, intensity, ignores_walls),
     kind: :cone,
     gain: u16(gain),
     components: [i16(first.x), i16(first.y), i16(second.x), i16(second.y)],
@@ -180,6 +194,7 @@ pub fn Light.sun(
   elevation: Elevation,
   color: Color = white,
   intensity: Intensity = 100,
+  ignores_walls: Bool = false,
 ) -> Light {
   spec turn = from.floor_mod(360.0).to_radians()
   spec rise = elevation.to_radians()
@@ -188,7 +203,8 @@ pub fn Light.sun(
     and is_nearest(sun.x, turn.cos() * rise.cos())
     and is_nearest(sun.y, turn.sin() * rise.cos())
     and is_nearest(sun.z, rise.sin())
-  claim result.color == color, result.intensity == intensity
+  claim result.color == color, result.intensity() == intensity
+  claim result.ignores_walls() == ignores_walls
   claim never panics
 
   (around, up) = (from.floor_mod(360.0).to_radians(), elevation.to_radians())
@@ -197,7 +213,7 @@ pub fn Light.sun(
     place: [0, 0, sun_radius, 1],
     kind: :sun,
     color,
-    intensity: u16(intensity),
+    marked_intensity: marked(intensity, ignores_walls),
     gain: 1,
     components: [i16(x), i16(y), i16(component(up.sin())), 0],
   }

@@ -32,3 +32,21 @@ test "the sun is stored as a unit vector at the angles that it was given" (
   // Near the zenith, a small step sideways is a large turn.
   expect degrees_past(sun.x, sun.y, from).to_radians().abs() * across <= 1.0
 }
+
+test "any kind of light can be marked, and keeps its intensity" (
+  intensity: Intensity,
+  is_marked: Bool,
+) {
+  for light in [
+    Light.lamp(0, 0, 9, intensity: intensity, ignores_walls: is_marked),
+    Light.cone(0, 0, 9, 0.0, 90.0, intensity: intensity, ignores_walls: is_marked),
+    Light.sun(0.0, 45.0, intensity: intensity, ignores_walls: is_marked),
+  ] {
+    expect light.intensity() == intensity and light.ignores_walls() == is_marked
+  }
+}
+
+test "a light is blocked by walls unless it's marked" {
+  light = each(Light.lamp(0, 0, 9), Light.cone(0, 0, 9, 0.0, 90.0), Light.sun(0.0, 45.0))
+  expect not light.ignores_walls()
+}

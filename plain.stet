@@ -150,7 +150,7 @@ proof fn band_is_one(band: Int, count: Bands) {
 }
 
 pub fn power(light: Light, channel: Channel) -> Fraction {
-  16 * Int(light.color[channel]) * light.intensity / 100
+  16 * Int(light.color[channel]) * light.intensity() / 100
 }
 
 // How much of a light gets as far as the pixel.

@@ -354,7 +354,7 @@ inline fn power_of(light: Light) -> [u16; 3] {
 
   var power = [u16(0); 3]
   for channel in 0..3 {
-    power[channel] = u16(16 * u32(light.color[channel]) * u32(light.intensity) / 100)
+    power[channel] = u16(16 * u32(light.color[channel]) * u32(light.intensity()) / 100)
   }
 
   power
