@@ -10,6 +10,7 @@ import ./meter
 import ./model { is_frame }
 import ./plain
 import ./surface
+import ./walls
 
 pub type Surface = surface.Surface
 pub type Coordinate = surface.Coordinate
@@ -30,6 +31,9 @@ pub type Percent = lights.Percent
 pub type Polish = lights.Polish
 pub type Bands = lights.Bands
 pub type Style = lights.Style
+
+pub type Wall = walls.Wall
+pub type Span = walls.Span
 
 // Returns the lit frame, as RGBA bytes in the surface's order.
 pub fn render(surface: Surface, lights: [Light], style: Style = Style {}) -> List<u8> {

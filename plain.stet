@@ -8,6 +8,7 @@ import ./lights {
 }
 import ./model { frame_byte, is_frame, lit_byte, pixel_of }
 import ./surface { Green, Position, Surface }
+import ./walls { Wall, hides, is_hidden }
 
 pub type Channel = Int where 0 <= it < 3
 
@@ -73,6 +74,43 @@ pub fn brightness(character: Surface, lights: [Light], style: Style) -> u8? {
   proof average.luma_is_at_most_white(character, lights, style, frame.size / 4)
   if coverage == 0 { return none }
   u8((total + 500 * coverage) / (1000 * coverage))
+}
+
+// The lights that no wall hides a pixel from.
+pub fn visible_lights(x: Position, y: Position, lights: [Light], walls: [Wall]) -> List<Light> {
+  claim result == lights.filter(light => not is_hidden(light, x, y, walls))
+
+  lights.filter(light => not walls.any(wall => is_in_the_way(wall, light, x, y)))
+}
+
+// Finds where the ray's line crosses the wall's, as exact fractions of the way along each.
+pub fn is_in_the_way(wall: Wall, light: Light, x: Position, y: Position) -> Bool {
+  claim never panics
+  claim result == hides(wall, light, x, y)
+
+  if light.ignores_walls() { return false }
+  (ray_x, ray_y, ray_z) = match light.source() {
+    :lamp(lamp) => (i128(lamp.x - x), i128(lamp.y - y), i128(lamp.height))
+    :sun(sun) => (i128(sun.x), i128(sun.y), i128(sun.z))
+  }
+
+  segment = wall.segment()
+  (to_x, to_y) = (segment.x - x, segment.y - y)
+  var whole = segment.across * ray_y - segment.down * ray_x
+  var along_ray = i128(segment.across * to_y - segment.down * to_x)
+  var along_wall = ray_x * to_y - ray_y * to_x
+
+  // The ray crosses from the wall's right to its left, so the light is on the left.
+  if whole < 0 {
+    if segment.is_one_way { return false }
+    (whole, along_ray, along_wall) = (-whole, -along_ray, -along_wall)
+  }
+
+  whole > 0
+    and along_ray > 0
+    and (along_ray < whole or light.kind is :sun)
+    and 0 <= along_wall <= whole
+    and along_ray * ray_z <= whole * segment.height
 }
 
 // Lights one channel of one pixel.

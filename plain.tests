@@ -79,7 +79,6 @@ test "rounding never lets light past the edge that a cone was given" (
   }
 }
 
-// NOTES.md asks the owner about this.
 test "a soft cone is dimmer than a lamp near its tip, the more so the higher it hangs" {
   (softness, height, percent) =
     each((0, 1000, 100), (30, 32, 100), (30, 600, 57), (100, 32, 99), (100, 300, 24))
@@ -113,6 +112,39 @@ test "banding leaves a lamp with evenly spaced rings" {
 test "banding rounds to the nearest band" (strength: u16, bands: Bands) {
   nearest = (F64(strength) * F64(bands) / 65_536.0).round()
   expect F64(banded(strength, bands)) == (65_535.0 * nearest / F64(bands)).floor()
+}
+
+test "a wall's ends count, but a pixel or a lamp on its line is never hidden" {
+  (wall, lamp) = (Wall(50, -20, 50, 20), Light.lamp(0, 0, 200))
+  for (x, y) in [(51, 0), (100, 40), (100, -40)] { expect is_in_the_way(wall, lamp, x, y) }
+  for (x, y) in [(49, 0), (50, 0), (100, 41)] { expect not is_in_the_way(wall, lamp, x, y) }
+  expect not is_in_the_way(wall, Light.lamp(50, each(0, 30), 200), each(0, 100), 0)
+}
+
+test "a low wall's shadow ends where the ray clears it" {
+  wall = Wall(50, -20, 50, 20, height: 16)
+  (light, last) = each((Light.lamp(0, 0, 200), 100), (Light.sun(180.0, 45.0), 66))
+  expect is_in_the_way(wall, light, last, 0) and not is_in_the_way(wall, light, last + 1, 0)
+}
+
+test "a one-way wall only blocks the lights on its right" {
+  // Walking down the screen, the right hand is toward the screen's left.
+  (down, up) = (Wall(50, -20, 50, 20, one_way: true), Wall(50, 20, 50, -20, one_way: true))
+  from_the_left = each(Light.lamp(0, 0, 200), Light.sun(180.0, 45.0))
+  expect is_in_the_way(down, from_the_left, 60, 0) and not is_in_the_way(up, from_the_left, 60, 0)
+}
+
+test "a level sun's shadow crosses the world, and an overhead sun casts none" {
+  wall = Wall(-(1 << 31), -20, -(1 << 31), 20, height: 1)
+  expect is_in_the_way(wall, Light.sun(180.0, 0.0), 1 << 32, 0)
+  expect not is_in_the_way(Wall(0, -20, 0, 20), Light.sun(180.0, 90.0), 1, 0)
+}
+
+test "a pixel keeps the lights that are on its side of the walls, or that ignore them" {
+  (near, far) = (Light.lamp(90, 0, 200), Light.cone(0, 0, 200, 0.0, 90.0))
+  glow = Light.lamp(0, 0, 200, ignores_walls: true)
+  walls = [Wall(500, 0, 600, 0), Wall(50, -20, 50, 20)]
+  expect visible_lights(60, 0, [near, far, glow], walls) == [near, glow]
 }
 
 // The tests below compare the integers with the textbook formulas, in floating point.
