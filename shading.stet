@@ -15,6 +15,7 @@ import ./proofs/shares {
   normal_of, over_length, share,
 }
 import ./surface { Green }
+import ./walls { Wall }
 
 // For each block, the way that its pixels face, and the light that they've scattered so far. A tile
 // is small enough to stay in the first-level cache while all of its lights are added.
@@ -28,8 +29,8 @@ pub inline fn Tile.new() -> Tile {
   Tile { normals: [Vectors {}; tile_blocks], matte: [[[0; lanes.count]; 3]; tile_blocks] }
 }
 
-// Where a tile is in the world, and which of its blocks are wanted.
-pub data Spot { left: Corner, top: Corner, wanted: Selection }
+// Where a tile is in the world, which of its blocks are wanted, and the walls that may shade it.
+pub data Spot { left: Corner, top: Corner, wanted: Selection, walls: [Wall] = [] }
 pub type Corner = Int where -(1 << 31) <= it < 3 << 30
 
 pub spec fn Spot.has_units(self, normals: [Vectors; tile_blocks]) -> Bool {

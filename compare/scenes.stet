@@ -1,6 +1,6 @@
 // Random scenes for the tests and for main.stet. They favor the ends of each range.
 import random { Rng }
-import ../lighting { Color, Green, Light, Style, Surface }
+import ../lighting { Color, Green, Light, Style, Surface, Wall }
 
 pub data Scene {
   width: Int,
@@ -56,7 +56,7 @@ fn any_colors(edit rng: Rng, pixels: Int) -> List<u8> {
 }
 
 // A light that reaches this point, or only just misses it.
-fn any_light(edit rng: Rng, near_x: Int, near_y: Int) -> Light {
+pub fn any_light(edit rng: Rng, near_x: Int, near_y: Int) -> Light {
   radius = between(edit rng, 0, any_limit(edit rng))
   x = near_x + rng.below(2 * radius + 1) - radius
   y = near_y + rng.below(2 * radius + 1) - radius
@@ -75,6 +75,30 @@ fn any_light(edit rng: Rng, near_x: Int, near_y: Int) -> Light {
   aim = if rng.chance(0.7) { toward + spread * (rng.float() - 0.5) } else { any_angle(edit rng) }
   Light.cone(x, y, radius, aim, spread, between(edit rng, 0, 100), height, color, intensity)
 }
+
+// A wall that crosses the ray from this point to the light, or only just misses it. Many have an
+// end right on the ray, or are just as high as it is.
+pub fn any_wall(edit rng: Rng, light: Light, near_x: Int, near_y: Int) -> Wall {
+  (ray_x, ray_y, ray_z) = match light.source() {
+    :lamp(lamp) => (lamp.x - near_x, lamp.y - near_y, lamp.height)
+    :sun(sun) => {
+      length = any_limit(edit rng)
+      (sun.x * length / 32_767, sun.y * length / 32_767, sun.z * length / 32_767)
+    }
+  }
+
+  share = between(edit rng, 0, 12)
+  (x, y) = (near_x + ray_x * share / 12, near_y + ray_y * share / 12)
+  most = any_of(edit rng, [2, 8, 60, 8192])
+  (across, down) = (between(edit rng, -most, most), between(edit rng, -most, most))
+  before = between(edit rng, 0, 2)
+  height = if rng.chance(0.5) { 4096 } else { ray_z * share / 12 + between(edit rng, -1, 2) }
+  (x1, y1) = (in_world(x - before * across), in_world(y - before * down))
+  (x2, y2) = (in_world(x1 + 2 * across), in_world(y1 + 2 * down))
+  Wall(x1, y1, x2, y2, height.clamp(1, 4096), one_way: rng.chance(0.3))
+}
+
+fn in_world(at: Int) -> Int { at.clamp(-(1 << 31), (1 << 31) - 1) }
 
 fn any_angle(edit rng: Rng) -> F64 { F64(rng.below(48)) * 7.5 }
 

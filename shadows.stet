@@ -1,0 +1,155 @@
+// Works out which of a tile's pixels are hidden from one light. A wall's shadow is a convex shape
+// with up to four straight sides, so a pixel is in it if four exact sums are all at least 0.
+import masks
+import ./blocks {
+  Index, Selection, block_height, block_width, column_of, row_of, tile_blocks, tile_columns,
+}
+import ./lights { Component, Light }
+import ./shading { Corner, Spot }
+import ./walls { Segment, Wall, hides, is_hidden }
+import ./lanes
+
+// The blocks that are wholly hidden, and for each of the others, a bit for each hidden lane.
+pub data Shadow { covered: Selection = 0, hidden: [u32; tile_blocks] = [0; tile_blocks] }
+
+// It's right for each pixel of the wanted blocks.
+pub spec fn Shadow.is_of(self, light: Light, spot: Spot) -> Bool {
+  opaque
+
+  every index in 0..tile_blocks, k in 0..lanes.count {
+    if has_bit32(spot.wanted, index) {
+      @has(index, k) == is_hidden(
+        light,
+        spot.left + column_of(index, k),
+        spot.top + row_of(index, k),
+        spot.walls,
+      )
+    }
+  }
+}
+
+pub spec fn Shadow.has(self, index: Index, k: Int) -> Bool {
+  has_bit32(@covered, index) or has_bit32(@hidden[index], k)
+}
+
+internal simd fn Shadow.new(light: Light, spot: Spot) -> Shadow {
+  proved require spot.is_near(light)
+  claim never panics
+  claim terminates
+  claim result.is_of(light, spot)
+
+  var shadow = Shadow {}
+  if light.ignores_walls() { return shadow }
+  for wall in spot.walls {
+    if outline_of(wall, light, spot) is some(outline) { shadow.add(outline, spot.wanted) }
+  }
+
+  shadow
+}
+
+// Only the blocks on the outline are tested pixel by pixel.
+inline fn Shadow.add(edit self, outline: Outline, wanted: Selection) {
+  touched = masks.bitmask_x32(index => outline.least(side => side.best_in(index)) >= 0)
+  @covered |= masks.bitmask_x32(index => outline.least(side => side.worst_in(index)) >= 0)
+  blocks.each_of(wanted & touched & ~@covered, index => {
+    @hidden[index] |= masks.bitmask_x32(k => outline.least(side => side.at_lane(index, k)) >= 0)
+    @covered |= u32(@hidden[index] == 0xffff_ffff) << index
+  })
+}
+
+// The sides of one wall's shadow: the wall itself, the rays past its two ends, and the line where
+// the rays clear its top.
+data Outline { near: Side, first: Side, second: Side, far: Side }
+
+inline fn Outline.least(self, value: fn(Side) -> i32) -> i32 {
+  min(min(value(@near), value(@first)), min(value(@second), value(@far)))
+}
+
+// Returns none if the wall plainly casts no shadow on the tile.
+inline fn outline_of(wall: Wall, light: Light, spot: Spot) -> Outline? {
+  Segment { x, y, across, down, height, is_one_way } = wall.segment()
+
+  // From each end toward the light, and how fast the rays gain on the wall's top.
+  (first_x, first_y, second_x, second_y, climb) = match light.source() {
+    :lamp(lamp) => {
+      (lamp.x - x, lamp.y - y, lamp.x - x - across, lamp.y - y - down, lamp.height - height)
+    }
+    :sun(sun) => (sun.x, sun.y, sun.x, sun.y, sun.z)
+  }
+
+  // A wall that's this far from a lamp is all outside its circle.
+  if max(max(first_x.abs(), first_y.abs()), max(second_x.abs(), second_y.abs())) > 32_767 {
+    return none
+  }
+
+  light_side = across * first_y - down * first_x
+  if light_side == 0 or (light_side < 0 and is_one_way) { return none }
+
+  // Each side faces the other way when the light is on the left.
+  sign = if light_side > 0 { 1 } else { -1 }
+  (start_x, start_y) = (x - spot.left, y - spot.top)
+  Outline {
+    near: Side(start_x, start_y, sign * across, sign * down, 1),
+    first: Side(start_x, start_y, sign * first_x, sign * first_y, 0),
+    second: Side(start_x + across, start_y + down, -sign * second_x, -sign * second_y, 0),
+    far: if climb > 0 {
+      Side(start_x, start_y, -sign * across, -sign * down, -(height * light_side.abs() / climb))
+    } else {
+      Side { at_corner: 0, per_column: 0, per_row: 0 }
+    },
+  }
+}
+
+// A pixel of the tile is inside if at_corner + per_column * column + per_row * row is at least 0.
+data Side { at_corner: Level, per_column: Slope, per_row: Slope }
+type Level = i32 where -max_level <= it <= max_level
+type Slope = i32 where -32_767 <= it <= 32_767
+
+// A side's sum changes by less than this across a tile, so a larger one has the same sign all over.
+const max_level = 1 << 22
+
+type Offset = Int where -(1 << 34) <= it <= 1 << 34
+type Depth = Int where -(1 << 43) <= it <= 1
+
+// The pixels on the left of the line that goes through (x, y) in this direction, by at least
+// `depth` over the direction's length.
+inline fn Side.new(x: Offset, y: Offset, across: Component, down: Component, depth: Depth) -> Side {
+  Side {
+    at_corner: i32((across * y - down * x - depth).clamp(-max_level, max_level)),
+    per_column: i32(down),
+    per_row: i32(-across),
+  }
+}
+
+// Where each block is in its tile, and each lane in its block.
+const block_lefts: Wide = widened(index => index % tile_columns * block_width)
+const block_tops: Wide = widened(index => index / tile_columns * block_height)
+const lane_columns: Wide = widened(lane => lane % block_width)
+const lane_rows: Wide = widened(lane => lane / block_width)
+
+type Wide = [i32; 32]
+
+fn widened(number_for: fn(Int) -> Int) -> Wide {
+  var row: Wide = [0; 32]
+  for k in 0..32 { row[k] = i32(number_for(k)) }
+  row
+}
+
+inline fn Side.at_block(self, index: Index) -> i32 {
+  @at_corner +% @per_column *% block_lefts[index] +% @per_row *% block_tops[index]
+}
+
+inline fn Side.at_lane(self, index: Index, k: masks.Lane32) -> i32 {
+  @at_block(index) +% (@per_column *% lane_columns[k] +% @per_row *% lane_rows[k])
+}
+
+// The sum at the block's corner that's furthest inside.
+inline fn Side.best_in(self, index: Index) -> i32 {
+  @at_block(index)
+    +% (max(@per_column, 0) * (block_width - 1) + max(@per_row, 0) * (block_height - 1))
+}
+
+inline fn Side.worst_in(self, index: Index) -> i32 {
+  @at_block(index)
+    +% (min(@per_column, 0) * (block_width - 1) + min(@per_row, 0) * (block_height - 1))
+}
