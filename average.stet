@@ -8,16 +8,30 @@ import ./model { lit_byte, pixel_of }
 import ./shading { Spot }
 import ./surface { Extent, Surface }
 import ./tiles { reaching }
+import ./walls { Wall, unhidden }
 
 // Brightness comes from four sums over the pixels. The first three are of alpha times the red,
 // green or blue that the pixel would show if it were matte white, and the last is of alpha alone.
-pub spec data Measure { character: Surface, lights: List<Light>, style: Style, part: Part }
+pub spec data Measure {
+  character: Surface,
+  lights: List<Light>,
+  style: Style,
+  walls: List<Wall>,
+  part: Part,
+}
+
 pub type Part = Int where 0 <= it < 4
 
-pub spec fn is_brightness(level: u8?, character: Surface, lights: [Light], style: Style) -> Bool {
+pub spec fn is_brightness(
+  level: u8?,
+  character: Surface,
+  lights: [Light],
+  style: Style,
+  walls: [Wall],
+) -> Bool {
   pixels = character.width * character.height
-  coverage = coverage_of(character, lights, style, pixels)
-  luma = luma_of(character, lights, style, pixels)
+  coverage = coverage_of(character, lights, style, walls, pixels)
+  luma = luma_of(character, lights, style, walls, pixels)
   if level is some(found) {
     coverage > 0 and found == (luma + 500 * coverage) / (1000 * coverage)
   } else {
@@ -25,15 +39,27 @@ pub spec fn is_brightness(level: u8?, character: Surface, lights: [Light], style
   }
 }
 
-pub spec fn coverage_of(character: Surface, lights: [Light], style: Style, pixels: Int) -> Int {
-  Measure { character, lights, style, part: 3 }.of_first(pixels)
+pub spec fn coverage_of(
+  character: Surface,
+  lights: [Light],
+  style: Style,
+  walls: [Wall],
+  pixels: Int,
+) -> Int {
+  Measure { character, lights, style, walls, part: 3 }.of_first(pixels)
 }
 
 // In thousandths of a step. The weights of red, green and blue are Rec. 601's.
-pub spec fn luma_of(character: Surface, lights: [Light], style: Style, pixels: Int) -> Int {
-  299 * Measure { character, lights, style, part: 0 }.of_first(pixels)
-    + 587 * Measure { character, lights, style, part: 1 }.of_first(pixels)
-    + 114 * Measure { character, lights, style, part: 2 }.of_first(pixels)
+pub spec fn luma_of(
+  character: Surface,
+  lights: [Light],
+  style: Style,
+  walls: [Wall],
+  pixels: Int,
+) -> Int {
+  299 * Measure { character, lights, style, walls, part: 0 }.of_first(pixels)
+    + 587 * Measure { character, lights, style, walls, part: 1 }.of_first(pixels)
+    + 114 * Measure { character, lights, style, walls, part: 2 }.of_first(pixels)
 }
 
 pub spec fn Measure.of_first(self, pixels: Int) -> Int {
@@ -51,5 +77,7 @@ pub spec fn Measure.of_pixel(self, index: Int) -> Int {
   if index < 0 or index >= @character.colors.size / 4 { return 0 }
   alpha = Int(@character.colors[4 * index + 3])
   if @part == 3 { return alpha }
-  alpha * lit_byte(255, @part, pixel_of(@character, index), @lights, Style { ..@style, shine: 0 })
+  pixel = pixel_of(@character, index)
+  seen = unhidden(@lights, pixel.x, pixel.y, @walls)
+  alpha * lit_byte(255, @part, pixel, seen, Style { ..@style, shine: 0 })
 }

@@ -15,37 +15,53 @@ import ./shading { Look, Spot, Tile, TileTotals, are_cleared, are_normals_of }
 import ./surface { Surface }
 import ./tiles
 import ./walk
+import ./walls { Wall, unhidden }
 
-pub fn render_into(edit frame: [u8], surface: Surface, lights: [Light], style: Style) {
+pub fn render_into(
+  edit frame: [u8],
+  surface: Surface,
+  lights: [Light],
+  style: Style,
+  walls: [Wall],
+) {
   require frame.size == surface.colors.size
   claim never panics
   claim terminates
-  claim is_frame(frame, surface, lights, style)
+  claim is_frame(frame, surface, lights, style, walls)
 
   if frame.is_empty() { return }
   nearby = search.lights_reaching(tiles.area_of(surface), lights)
   look = Look(style)
   frame.parallel_chunks(4 * surface.width * walk.rows_per_job(surface), (start, edit part) => {
     invariant every at in 0..min(start, frame.size) {
-      frame[at] == frame_byte(surface, nearby, style, at)
+      frame[at] == frame_byte(surface, nearby, style, walls, at)
     }
 
     proof chunk_is_job(surface, start, part.size)
-    render_job(edit part, start, surface, nearby, look)
+    render_job(edit part, start, surface, nearby, walls, look)
   })
 
-  prove every at in 0..frame.size { frame[at] == frame_byte(surface, lights, style, at) } by {
-    model.skipping_keeps_frame_byte(surface, lights, style, at)
+  prove every at in 0..frame.size {
+    frame[at] == frame_byte(surface, lights, style, walls, at)
+  } by {
+    model.skipping_keeps_frame_byte(surface, lights, style, walls, at)
   }
 }
 
 // `part` is the frame's bytes from `start` on, as far as the job goes.
-simd fn render_job(edit part: [u8], start: Size, surface: Surface, lights: [Light], look: Look) {
+simd fn render_job(
+  edit part: [u8],
+  start: Size,
+  surface: Surface,
+  lights: [Light],
+  walls: [Wall],
+  look: Look,
+) {
   proved require is_job(surface, start, part.size), start + part.size <= surface.colors.size
   claim never panics
   claim terminates
   claim every at in 0..part.size {
-    part[at] == frame_byte(surface, lights, look.style, start + at)
+    part[at] == frame_byte(surface, lights, look.style, walls, start + at)
   }
 
   proof unfold is_job(surface, start, part.size)
@@ -60,14 +76,14 @@ simd fn render_job(edit part: [u8], start: Size, surface: Surface, lights: [Ligh
     byte_is_in_rows(surface.width, end - first, at)
   }
 
-  walk.each_tile(surface, first, lights, (_row, _column, window, spot, reaching) => {
+  walk.each_tile(surface, first, lights, walls, (_row, _column, window, spot, reaching) => {
     invariant first <= _row <= end + tile_height and 0 <= _column <= surface.width + tile_width
     invariant _column % tile_width == 0
     invariant tile.is_clear() and highlights.is_clear()
     invariant every at in 0..part.size {
       (x, y) = (grid_column(4 * surface.width, at), first + grid_row(4 * surface.width, at))
       if y < _row or (y < _row + tile_height and x < _column) {
-        part[at] == frame_byte(surface, lights, look.style, start + at)
+        part[at] == frame_byte(surface, lights, look.style, walls, start + at)
       }
     }
 
@@ -91,10 +107,10 @@ simd fn render_job(edit part: [u8], start: Size, surface: Surface, lights: [Ligh
     )
     prove every at in 0..part.size {
       if within(window, start).has(at) {
-        part[at] == frame_byte(surface, lights, look.style, start + at)
+        part[at] == frame_byte(surface, lights, look.style, walls, start + at)
       }
     } by {
-      tile_lights_are_enough(surface, start, part.size, window, spot, lights, look.style, at)
+      tile_lights_are_enough(surface, start, part.size, window, spot, lights, look.style, walls, at)
     }
   })
 }
@@ -131,7 +147,7 @@ inline fn render_tile(
   claim every at in 0..part.size {
     part[at]
       == if within(window, start).has(at) {
-        frame_byte(surface, lights, look.style, start + at)
+        frame_byte(surface, lights, look.style, spot.walls, start + at)
       } else {
         (old part)[at]
       }
@@ -143,10 +159,11 @@ inline fn render_tile(
     paint_background(edit part, colors, in_part, spot.wanted, factors)
     prove every at in 0..part.size {
       if in_part.has(at) {
-        unlit_byte(colors, at, factors) == frame_byte(surface, lights, look.style, start + at)
+        unlit_byte(colors, at, factors)
+          == frame_byte(surface, lights, look.style, spot.walls, start + at)
       }
     } by {
-      unlit_byte_is_right(surface, start, lights, look.style, factors, at)
+      unlit_byte_is_right(surface, start, lights, look.style, spot.walls, factors, at)
     }
 
     return
@@ -172,7 +189,7 @@ inline fn render_tile(
   prove every at in 0..part.size {
     if in_part.has(at) {
       painted_byte(colors, in_part, at, tile.matte, highlights.totals, factors)
-        == frame_byte(surface, lights, look.style, start + at)
+        == frame_byte(surface, lights, look.style, spot.walls, start + at)
     }
   } by {
     painted_byte_is_right(

@@ -9,8 +9,17 @@ fn flat_normals(pixels: Int) -> List<u8> {
 
 test "the SIMD frame matches the plain one, which skips no lights" (seed: Int) {
   scene = any_scene(seed)
-  expected = plain.render(scene.surface(), scene.lights, scene.style)
+  expected = plain.render(scene.surface(), scene.lights, scene.style, [])
   expect render(scene.surface(), scene.lights, scene.style) == expected
+}
+
+test "with walls, the SIMD frame and the brightness match the plain ones" (seed: Int) {
+  scene = any_scene(seed)
+  Scene { lights, style, walls, .. } = scene
+  expect render(scene.surface(), lights, style, walls)
+    == plain.render(scene.surface(), lights, style, walls)
+  expect brightness(scene.surface(), lights, style, walls)
+    == plain.brightness(scene.surface(), lights, style, walls)
 }
 
 test "reordering the lights changes nothing" (seed: Int) {
@@ -49,7 +58,7 @@ test "highlights in every block from many lights are all added" {
   radii = [each(12, 500), each(12, 500), each(12, 500)]
   lamps = List.filled_by(9, n => Light.lamp(8 * n, n, radii[n % 3], height: 200, intensity: 9))
   style = Style { shine: 100, polish: 1 }
-  expect render(tile, lamps, style) == plain.render(tile, lamps, style)
+  expect render(tile, lamps, style) == plain.render(tile, lamps, style, [])
 }
 
 test "a pixel beyond a lamp's radius gets exactly the background" {
@@ -75,7 +84,7 @@ test "the widest lamp can reach a tile from any side" {
   (colors, normals) = (List.filled(4 * width * 16, u8(255)), flat_normals(width * 16))
   tile = Surface(width, 16, colors, normals)
   lamps = [Light.lamp(x, y, 4096, height: 4096, intensity: 1600)]
-  expect render(tile, lamps) == plain.render(tile, lamps, Style {})
+  expect render(tile, lamps) == plain.render(tile, lamps, Style {}, [])
 }
 
 test "a surface can run past the edge of the world" {
@@ -85,7 +94,7 @@ test "a surface can run past the edge of the world" {
   edge = Surface(40, 20, normals, normals, left: corner, top: corner)
   lights = [Light.lamp(low, low, 4096), Light.cone(high, high, 4096, 45.0, 90.0)]
   frame = render(edge, lights)
-  expect frame == plain.render(edge, lights, Style {})
+  expect frame == plain.render(edge, lights, Style {}, [])
   expect frame != render(edge, [])
 }
 
@@ -99,6 +108,8 @@ test "a frame can be reused, whatever it held" (seed: Int, stale: u8) {
   var frame = List.filled(scene.colors.size, stale)
   render_into(edit frame, scene.surface(), scene.lights, scene.style)
   expect frame == render(scene.surface(), scene.lights, scene.style)
+  render_into(edit frame, scene.surface(), scene.lights, scene.style, scene.walls)
+  expect frame == render(scene.surface(), scene.lights, scene.style, scene.walls)
 }
 
 test "a frame of the wrong size is refused" {
@@ -143,7 +154,7 @@ test "a character's brightness is that of its white silhouette in the plain vers
   scene = any_scene(seed)
   white = List.filled(scene.colors.size, u8(255))
   silhouette = Scene { ..scene, colors: white }
-  frame = plain.render(silhouette.surface(), scene.lights, Style { ..scene.style, shine: 0 })
+  frame = plain.render(silhouette.surface(), scene.lights, Style { ..scene.style, shine: 0 }, [])
   var total = 0.0, coverage = 0.0
   for pixel in 0..scene.width * scene.height {
     shown = frame[4 * pixel..]

@@ -18,6 +18,7 @@ import ./shading { Look, Spot, Tile, TileTotals, are_cleared, are_normals_of }
 import ./surface { Surface }
 import ./tiles
 import ./walk
+import ./walls { Wall, unhidden }
 
 // Sums over some pixels: their alpha, and their alpha times how bright they'd look if they were
 // white, in thousandths of a step. The largest surface's would overflow an Int.
@@ -36,68 +37,80 @@ spec fn Reading.has_parts(self, sum: fn(Part) -> Int) -> Bool {
 // How much red, green and blue count toward brightness, in thousandths. These are Rec. 601's.
 const luma_weights = [299, 587, 114]
 
-pub fn brightness(character: Surface, lights: [Light], style: Style) -> u8? {
+pub fn brightness(character: Surface, lights: [Light], style: Style, walls: [Wall]) -> u8? {
   claim never panics
   claim terminates
-  claim is_brightness(result, character, lights, style)
+  claim is_brightness(result, character, lights, style, walls)
 
   if character.colors.is_empty() { return none }
   nearby = search.lights_reaching(tiles.area_of(character), lights)
   (look, rows) = (Look(style), walk.rows_per_job(character))
   readings = parallel.filled_by(character.height.ceil_div(rows), job => {
-    measure_job(character, job * rows, nearby, look)
+    measure_job(character, job * rows, nearby, walls, look)
   })
 
   var total = Reading {}
   for job, reading in readings {
     invariant total.has_parts(part => {
-      Measure { character, lights: nearby, style, part }.of_first(
+      Measure { character, lights: nearby, style, walls, part }.of_first(
         min(job * rows, character.height) * character.width
       )
     })
 
-    prove reading == measure_job(character, job * rows, nearby, look)
+    prove reading == measure_job(character, job * rows, nearby, walls, look)
     prove walk.job_end(character, job * rows) == min((job + 1) * rows, character.height)
     total.add(reading)
   }
 
   spec pixels = character.width * character.height
-  proof nearby_lights_are_enough(character, lights, style, total)
-  proof average.luma_is_at_most_white(character, lights, style, pixels)
+  proof nearby_lights_are_enough(character, lights, style, walls, total)
+  proof average.luma_is_at_most_white(character, lights, style, walls, pixels)
   if total.coverage == 0 { return none }
   u8((total.luma + 500 * total.coverage) / (1000 * total.coverage))
 }
 
 type Alphas = [Row; tile_blocks]
 
-simd fn measure_job(character: Surface, first: Size, lights: [Light], look: Look) -> Reading {
+simd fn measure_job(
+  character: Surface,
+  first: Size,
+  lights: [Light],
+  walls: [Wall],
+  look: Look,
+) -> Reading {
   spec end = walk.job_end(character, first)
 
   proved require character.width > 0, first < character.height
   claim never panics
   claim terminates
   claim result.has_parts(part => {
-    measure = Measure { character, lights, style: look.style, part }
+    measure = Measure { character, lights, style: look.style, walls, part }
     measure.of_first(end * character.width) - measure.of_first(first * character.width)
   })
 
   var total = Reading {}, tile = Tile(), alphas: Alphas = [[0; lanes.count]; tile_blocks]
-  walk.each_tile(character, first, lights, (_row, _column, window, spot, reaching) => {
+  walk.each_tile(character, first, lights, walls, (_row, _column, window, spot, reaching) => {
     invariant first <= _row <= end + tile_height and 0 <= _column <= character.width + tile_width
     invariant _column % tile_width == 0
     invariant tile.is_clear() and total.is_within(((_row - first) << 31) + 16 * _column)
     invariant total.has_parts(part => {
-      before_tile(Measure { character, lights, style: look.style, part }, first, end, _row, _column)
+      before_tile(
+        Measure { character, lights, style: look.style, walls, part },
+        first,
+        end,
+        _row,
+        _column,
+      )
     })
 
     proof walk.band_has_tile_lights(character, window, spot, lights)
     proof walk.tile_lights_are_near(window, spot, lights)
     reading = measure_tile(character, window, spot, reaching, look, edit tile, edit alphas)
-    proof tile_is_read(reading, character, end, window, spot, lights, look.style)
+    proof tile_is_read(reading, character, end, window, spot, lights, look.style, walls)
     total.add(reading)
   })
 
-  proof job_is_read(total, character, first, end, lights, look.style)
+  proof job_is_read(total, character, first, end, lights, look.style, walls)
   total
 }
 
@@ -118,7 +131,7 @@ inline fn measure_tile(
   claim every all: List<Light> {
     if lights == tiles.reaching(walk.tile_area(window, spot), all) {
       result.has_parts(part => {
-        Measure { character, lights: all, style: look.style, part }.of_tile(
+        Measure { character, lights: all, style: look.style, walls: spot.walls, part }.of_tile(
           window, spot, tile_width, tile_height,
         )
       })
@@ -136,14 +149,14 @@ inline fn measure_tile(
   prove every all: List<Light> {
     if lights == tiles.reaching(walk.tile_area(window, spot), all) {
       reading.has_parts(part => {
-        Measure { character, lights: all, style: look.style, part }.of_tile(
+        Measure { character, lights: all, style: look.style, walls: spot.walls, part }.of_tile(
           window, spot, tile_width, tile_height,
         )
       })
     }
   } by {
     blocks_add_up(
-      Measure { character, lights: all, style: look.style, part: 0 },
+      Measure { character, lights: all, style: look.style, walls: spot.walls, part: 0 },
       window,
       spot,
       lit,
@@ -152,7 +165,7 @@ inline fn measure_tile(
       tile_blocks,
     )
     blocks_add_up(
-      Measure { character, lights: all, style: look.style, part: 1 },
+      Measure { character, lights: all, style: look.style, walls: spot.walls, part: 1 },
       window,
       spot,
       lit,
@@ -161,7 +174,7 @@ inline fn measure_tile(
       tile_blocks,
     )
     blocks_add_up(
-      Measure { character, lights: all, style: look.style, part: 2 },
+      Measure { character, lights: all, style: look.style, walls: spot.walls, part: 2 },
       window,
       spot,
       lit,
@@ -170,7 +183,7 @@ inline fn measure_tile(
       tile_blocks,
     )
     blocks_add_up(
-      Measure { character, lights: all, style: look.style, part: 3 },
+      Measure { character, lights: all, style: look.style, walls: spot.walls, part: 3 },
       window,
       spot,
       lit,

@@ -7,20 +7,34 @@ import ./plain { Channel, Pixel, gloss_light, matte_light, shown }
 import ./proofs/shares { gloss_share, gloss_total, matte_share, matte_total, point_of }
 import ./surface { Surface }
 import ./tiles { Area, may_reach, reaching }
+import ./walls { Wall, is_hidden, unhidden }
 
-pub spec fn is_frame(frame: [u8], surface: Surface, lights: [Light], style: Style) -> Bool {
+pub spec fn is_frame(
+  frame: [u8],
+  surface: Surface,
+  lights: [Light],
+  style: Style,
+  walls: [Wall],
+) -> Bool {
   frame.size == surface.colors.size
-    and every at in 0..frame.size { frame[at] == frame_byte(surface, lights, style, at) }
+    and every at in 0..frame.size { frame[at] == frame_byte(surface, lights, style, walls, at) }
 }
 
-// Red, green and blue are lit, and alpha is copied.
-pub spec fn frame_byte(surface: Surface, lights: [Light], style: Style, at: Int) -> u8 {
+// Red, green and blue are lit by the lights that aren't hidden, and alpha is copied.
+pub spec fn frame_byte(
+  surface: Surface,
+  lights: [Light],
+  style: Style,
+  walls: [Wall],
+  at: Int,
+) -> u8 {
   opaque
 
   require 0 <= at < surface.colors.size
 
   if at % 4 == 3 { return surface.colors[at] }
-  lit_byte(surface.colors[at], at % 4, pixel_of(surface, at / 4), lights, style)
+  pixel = pixel_of(surface, at / 4)
+  lit_byte(surface.colors[at], at % 4, pixel, unhidden(lights, pixel.x, pixel.y, walls), style)
 }
 
 // Pixels are numbered row by row from the top.

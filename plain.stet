@@ -1,5 +1,5 @@
-// The plain integer version, which defines every byte of a frame. It tries every light on every
-// pixel, with no tiles, vectors or wrapping, and shares no arithmetic with the fast version.
+// The plain integer version, which defines every byte of a frame. It tries every light and wall on
+// every pixel, with no tiles, vectors or wrapping, and shares no arithmetic with the fast version.
 //
 // A fraction is written "in Qn" when 2^n stands for 1.
 import ./average { coverage_of, is_brightness, luma_of }
@@ -8,7 +8,7 @@ import ./lights {
 }
 import ./model { frame_byte, is_frame, lit_byte, pixel_of }
 import ./surface { Green, Position, Surface }
-import ./walls { Wall, hides, is_hidden }
+import ./walls { Wall, hides, unhidden }
 
 pub type Channel = Int where 0 <= it < 3
 
@@ -22,15 +22,15 @@ pub type Part = Int where -32_768 <= it <= 32_768
 // A place in the world, and the color of the normal map there.
 pub data Pixel { x: Position, y: Position, normal: Color, green: Green }
 
-pub fn render(surface: Surface, lights: [Light], style: Style) -> List<u8> {
-  claim is_frame(result, surface, lights, style)
+pub fn render(surface: Surface, lights: [Light], style: Style, walls: [Wall]) -> List<u8> {
+  claim is_frame(result, surface, lights, style, walls)
   claim never panics
   claim terminates
 
   var frame = List<u8>()
   for index in 0..surface.width * surface.height {
     invariant frame.size == 4 * index
-    invariant every i in 0..frame.size { frame[i] == frame_byte(surface, lights, style, i) }
+    invariant every i in 0..frame.size { frame[i] == frame_byte(surface, lights, style, walls, i) }
 
     at = 4 * index
     pixel = Pixel {
@@ -41,8 +41,9 @@ pub fn render(surface: Surface, lights: [Light], style: Style) -> List<u8> {
     }
 
     prove pixel == pixel_of(surface, index)
+    seen = visible_lights(pixel.x, pixel.y, lights, walls)
     for channel in 0..3 {
-      frame.push(lit(surface.colors[at + channel], channel, pixel, lights, style))
+      frame.push(lit(surface.colors[at + channel], channel, pixel, seen, style))
     }
 
     frame.push(surface.colors[at + 3])
@@ -53,32 +54,32 @@ pub fn render(surface: Surface, lights: [Light], style: Style) -> List<u8> {
 
 // The average brightness that a sprite would have if it were painted matte white, with each pixel
 // counting by its alpha. The weights of red, green and blue are Rec. 601's.
-pub fn brightness(character: Surface, lights: [Light], style: Style) -> u8? {
-  claim is_brightness(result, character, lights, style)
+pub fn brightness(character: Surface, lights: [Light], style: Style, walls: [Wall]) -> u8? {
+  claim is_brightness(result, character, lights, style, walls)
   claim never panics
   claim terminates
 
   white = List.filled(character.colors.size, u8(255))
-  frame = render(character.repainted(white), lights, Style { ..style, shine: 0 })
+  frame = render(character.repainted(white), lights, Style { ..style, shine: 0 }, walls)
   var total = i128(0), coverage = i128(0)
   for at in 0..frame.size by 4 {
-    invariant coverage == coverage_of(character, lights, style, at / 4)
-    invariant total == luma_of(character, lights, style, at / 4)
+    invariant coverage == coverage_of(character, lights, style, walls, at / 4)
+    invariant total == luma_of(character, lights, style, walls, at / 4)
 
-    proof average.white_pixel_adds(character, white, lights, style, frame, at / 4)
+    proof average.white_pixel_adds(character, white, lights, style, walls, frame, at / 4)
     alpha = Int(character.colors[at + 3])
     total += alpha * (299 * Int(frame[at]) + 587 * Int(frame[at + 1]) + 114 * Int(frame[at + 2]))
     coverage += alpha
   }
 
-  proof average.luma_is_at_most_white(character, lights, style, frame.size / 4)
+  proof average.luma_is_at_most_white(character, lights, style, walls, frame.size / 4)
   if coverage == 0 { return none }
   u8((total + 500 * coverage) / (1000 * coverage))
 }
 
 // The lights that no wall hides a pixel from.
 pub fn visible_lights(x: Position, y: Position, lights: [Light], walls: [Wall]) -> List<Light> {
-  claim result == lights.filter(light => not is_hidden(light, x, y, walls))
+  claim result == unhidden(lights, x, y, walls)
 
   lights.filter(light => not walls.any(wall => is_in_the_way(wall, light, x, y)))
 }

@@ -41,7 +41,7 @@ test "a frame has each pixel's lit color, and keeps its alpha" {
   colors: [u8] = [200, 100, 50, 7, 200, 100, 50, 8]
   normals: [u8] = [128, 128, 255, 0, 128, 128, 255, 0]
   surface = Surface(1, 2, colors, normals, left: -4, top: 9)
-  frame = render(surface, [Light.lamp(-4, 10, 1, color: [255, 0, 255])], dark)
+  frame = render(surface, [Light.lamp(-4, 10, 1, color: [255, 0, 255])], dark, [])
   expect frame == [0, 0, 0, 7, 200, 0, 50, 8]
 }
 

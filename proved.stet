@@ -8,6 +8,7 @@ import ./plain { Channel, Pixel, gloss_light, lit, matte_light }
 import ./proofs/overhead
 import ./surface { Coordinate, Extent, Surface }
 import ./tiles { Area, lights_reaching, may_reach }
+import ./walls { Wall }
 
 // The pixel in column x and row y keeps its alpha, and its colors are paint * ambient / 255,
 // rounded to the nearest.
@@ -15,11 +16,12 @@ pub proof fn frame_beyond_reach_is_background(
   surface: Surface,
   lights: [Light],
   style: Style,
+  walls: [Wall],
   x: Extent,
   y: Extent,
 ) {
   spec at = 4 * (y * surface.width + x)
-  spec frame = render(surface, lights, style)
+  spec frame = render(surface, lights, style, walls)
 
   require x < surface.width, y < surface.height
   require every light in lights { not reaches(light, surface.left + x, surface.top + y) }
@@ -57,6 +59,7 @@ pub proof fn lamp_shows_the_paint_below_it(
   radius: Radius,
   height: Height,
   bands: Bands?,
+  walls: [Wall],
   channel: Channel,
 ) {
   spec at = 4 * (y * surface.width + x)
@@ -67,7 +70,7 @@ pub proof fn lamp_shows_the_paint_below_it(
   require surface.left + x < 1 << 31, surface.top + y < 1 << 31
   require surface.normals[at..at + 3] == [128, 128, 255]
 
-  claim render(surface, [lamp], style)[at + channel] == surface.colors[at + channel]
+  claim render(surface, [lamp], style, walls)[at + channel] == surface.colors[at + channel]
 
   model.place_of_pixel(surface, x, y)
   pixel = model.pixel_of(surface, at / 4)
@@ -79,10 +82,11 @@ pub proof fn frame_ignores_order(
   surface: Surface,
   lights: [Light],
   style: Style,
+  walls: [Wall],
   reordered: [Light],
 ) {
   require is_permutation(lights, reordered)
-  claim render(surface, reordered, style) == render(surface, lights, style)
+  claim render(surface, reordered, style, walls) == render(surface, lights, style, walls)
 }
 
 // Taking any one light away never makes a byte brighter.
@@ -90,11 +94,13 @@ pub proof fn frame_never_darkens(
   surface: Surface,
   lights: [Light],
   style: Style,
+  walls: [Wall],
   removed: Size,
   at: Size,
 ) {
   require removed < lights.size, at < surface.colors.size
-  claim render(surface, lights, style)[at] >= render(surface, lights.without(removed), style)[at]
+  claim render(surface, lights, style, walls)[at]
+    >= render(surface, lights.without(removed), style, walls)[at]
 }
 
 // A character's brightness is the average of its white, matte silhouette as `render` draws it,
@@ -104,20 +110,21 @@ pub proof fn brightness_agrees_with_drawing(
   white: [u8],
   lights: [Light],
   style: Style,
+  walls: [Wall],
 ) {
   spec pixels = character.colors.size / 4
-  spec drawn = render(character.repainted(white), lights, Style { ..style, shine: 0 })
+  spec drawn = render(character.repainted(white), lights, Style { ..style, shine: 0 }, walls)
   spec coverage = weighted_sum(character.colors, drawn, pixels).0
   spec luma = weighted_sum(character.colors, drawn, pixels).1
 
   require white.size == character.colors.size, every byte in white { byte == 255 }
 
-  claim (brightness(character, lights, style) is none) == (coverage == 0)
-  claim if brightness(character, lights, style) is some(level) {
+  claim (brightness(character, lights, style, walls) is none) == (coverage == 0)
+  claim if brightness(character, lights, style, walls) is some(level) {
     (1000 * level * coverage - luma).abs() <= 500 * coverage
   }
 
-  drawing_has_the_same_sums(character, white, lights, style, drawn, pixels)
+  drawing_has_the_same_sums(character, white, lights, style, walls, drawn, pixels)
 }
 
 // Over the first pixels of a sprite: the sum of its alpha, and of that times the luma that's drawn.
@@ -140,20 +147,28 @@ proof fn drawing_has_the_same_sums(
   white: [u8],
   lights: [Light],
   style: Style,
+  walls: [Wall],
   drawn: [u8],
   pixels: Int,
 ) {
   require white.size == character.colors.size, every byte in white { byte == 255 }
-  require model.is_frame(drawn, character.repainted(white), lights, Style { ..style, shine: 0 })
+  require model.is_frame(
+    drawn,
+    character.repainted(white),
+    lights,
+    Style { ..style, shine: 0 },
+    walls,
+  )
   require 0 <= 4 * pixels <= drawn.size
   decreases pixels
   claim weighted_sum(character.colors, drawn, pixels).0
-    == coverage_of(character, lights, style, pixels)
-  claim weighted_sum(character.colors, drawn, pixels).1 == luma_of(character, lights, style, pixels)
+    == coverage_of(character, lights, style, walls, pixels)
+  claim weighted_sum(character.colors, drawn, pixels).1
+    == luma_of(character, lights, style, walls, pixels)
 
   if pixels > 0 {
-    drawing_has_the_same_sums(character, white, lights, style, drawn, pixels - 1)
-    average.white_pixel_adds(character, white, lights, style, drawn, pixels - 1)
+    drawing_has_the_same_sums(character, white, lights, style, walls, drawn, pixels - 1)
+    average.white_pixel_adds(character, white, lights, style, walls, drawn, pixels - 1)
   }
 }
 

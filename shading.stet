@@ -14,8 +14,9 @@ import ./proofs/shares {
   Point, gloss_share, gloss_total, is_too_faint, matte_share, matte_strength, matte_total,
   normal_of, over_length, share,
 }
+import ./shadows { Shadow }
 import ./surface { Green }
-import ./walls { Wall }
+import ./walls { Wall, is_hidden, unhidden }
 
 // For each block, the way that its pixels face, and the light that they've scattered so far. A tile
 // is small enough to stay in the first-level cache while all of its lights are added.
@@ -241,14 +242,16 @@ inline fn Tile.add_one_matte(edit self, light: Light, spot: Spot, look: Look, ed
   claim @normals == old @normals and @has_added(old self, light, spot, look.style, tile_blocks)
 
   power = power_of(light)
+  shadow = shadows.cast(light, spot)
   spec first = self
   proof nothing_is_added(self, light, spot, look.style)
-  each_lit(light, @normals, spot, look, edit axes, (index, hits) => {
+  each_lit(light, @normals, spot, shadow.covered, look, edit axes, (index, hits) => {
     invariant @has_added(first, light, spot, look.style, index)
 
     spec before = @matte[index]
-    scatter(edit @matte[index], hits, power, look)
-    proof scattering_adds(@matte[index], before, hits, light, spot, @normals[index], index, look)
+    lit = hits.without(shadow.hidden[index])
+    scatter(edit @matte[index], lit, power, look)
+    proof scattering_adds(@matte[index], before, lit, light, spot, @normals[index], index, look)
   })
 }
 
@@ -307,29 +310,31 @@ inline fn Tile.add_one_shiny(
   claim (old self).has_noted(highlights, old highlights, light, spot, look.style, tile_blocks)
 
   power = power_of(light)
+  shadow = shadows.cast(light, spot)
   tag = tag_for(power, look)
   spec (first, earlier) = (self, highlights)
   proof nothing_is_added(self, light, spot, look.style)
   proof nothing_is_noted(self, highlights, light, spot, look.style)
-  each_lit(light, @normals, spot, look, edit axes, (index, hits) => {
+  each_lit(light, @normals, spot, shadow.covered, look, edit axes, (index, hits) => {
     invariant highlights.count <= earlier.count + index
     invariant @has_added(first, light, spot, look.style, index)
     invariant first.has_noted(highlights, earlier, light, spot, look.style, index)
 
     spec (before, backlog) = (@matte[index], highlights.backlog(index))
-    highlights.note(index, tag, hits, look)
+    lit = hits.without(shadow.hidden[index])
+    highlights.note(index, tag, lit, look)
     proof noting_adds(
       highlights.backlog(index),
       backlog,
-      hits,
+      lit,
       light,
       spot,
       @normals[index],
       index,
       look,
     )
-    scatter(edit @matte[index], hits, power, look)
-    proof scattering_adds(@matte[index], before, hits, light, spot, @normals[index], index, look)
+    scatter(edit @matte[index], lit, power, look)
+    proof scattering_adds(@matte[index], before, lit, light, spot, @normals[index], index, look)
   })
 }
 
@@ -418,6 +423,23 @@ inline fn Hits.within_beam(self, cone: Light) -> Hits {
   Hits { ..self, arriving }
 }
 
+// No light arrives in the lanes whose bits are set.
+inline fn Hits.without(self, hidden: u32) -> Hits {
+  claim never panics
+  claim result == Hits { ..self, arriving: result.arriving }
+  claim every k in 0..lanes.count {
+    result.arriving[k] == if has_bit32(hidden, k) { 0 } else { @arriving[k] }
+  }
+
+  if hidden == 0 { return self }
+  var arriving = @arriving
+  for k in 0..lanes.count {
+    arriving[k] = if (hidden >> k) & 1 == 1 { 0 } else { arriving[k] }
+  }
+
+  Hits { ..self, arriving }
+}
+
 // The wanted blocks that a lamp or a cone may show in.
 inline fn blocks_reached(light: Light, lamp: Lamp, spot: Spot, look: Look) -> Selection {
   proved require is_placed(lamp, light, spot)
@@ -450,11 +472,12 @@ inline fn blocks_reached(light: Light, lamp: Lamp, spot: Spot, look: Look) -> Se
   reached
 }
 
-// Visits each wanted block that the light may show in.
+// Visits each wanted block that the light may show in, unless a shadow has `covered` it.
 inline fn each_lit(
   light: Light,
   normals: Normals,
   spot: Spot,
+  covered: Selection,
   look: Look,
   edit axes: Axes,
   shade: fn(Int, Hits),
@@ -463,7 +486,7 @@ inline fn each_lit(
 
   if light.kind is :sun {
     rays = sun_rays(light)
-    blocks.each_of(spot.wanted, index => {
+    blocks.each_of(spot.wanted & ~covered, index => {
       hits = Hits(rays, normals[index]).with_corrections()
       proof sun_hits_are_right(light, spot, normals[index], index)
       shade(index, hits)
@@ -473,7 +496,7 @@ inline fn each_lit(
   }
 
   lamp = Lamp(light, spot.left, spot.top)
-  reached = blocks_reached(light, lamp, spot, look)
+  reached = blocks_reached(light, lamp, spot, look) & ~covered
   if reached == 0 { return }
 
   // Each call gets its own copy of the loops, with the lead built in.

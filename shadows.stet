@@ -32,14 +32,22 @@ pub spec fn Shadow.has(self, index: Index, k: Int) -> Bool {
   has_bit32(@covered, index) or has_bit32(@hidden[index], k)
 }
 
-internal simd fn Shadow.new(light: Light, spot: Spot) -> Shadow {
+internal inline fn cast(light: Light, spot: Spot) -> Shadow {
   proved require spot.is_near(light)
   claim never panics
   claim terminates
   claim result.is_of(light, spot)
 
+  if spot.walls.is_empty() or light.ignores_walls() { Shadow {} } else { trace_walls(light, spot) }
+}
+
+simd fn trace_walls(light: Light, spot: Spot) -> Shadow {
+  proved require spot.is_near(light), not light.ignores_walls()
+  claim never panics
+  claim terminates
+  claim result.is_of(light, spot)
+
   var shadow = Shadow {}
-  if light.ignores_walls() { return shadow }
   for wall in spot.walls {
     if outline_of(wall, light, spot) is some(outline) { shadow.add(outline, spot.wanted) }
   }

@@ -10,6 +10,7 @@ import ./search
 import ./shading { Spot, are_normals_of }
 import ./surface { Surface }
 import ./tiles { Area, reaching }
+import ./walls { Wall }
 
 // Starting a job costs about as much as lighting this many pixels.
 const startup_pixels = 256
@@ -41,6 +42,7 @@ internal inline fn each_tile(
   surface: Surface,
   first: Size,
   lights: [Light],
+  walls: [Wall],
   visit: fn(Int, Int, Window, Spot, [Light]),
 ) {
   end = min(first + rows_per_job(surface), surface.height)
@@ -60,7 +62,7 @@ internal inline fn each_tile(
       }
 
       window = Window { start: row * stride + 4 * column, stride, width, height }
-      spot = Spot { left, top, wanted: blocks.covering(width, height) }
+      spot = Spot { left, top, wanted: blocks.covering(width, height), walls }
       visit(row, column, window, spot, if is_one_tile { band_lights[..] } else { tile_lights[..] })
       column += tile_width
     }

@@ -60,6 +60,11 @@ internal inline fn Wall.segment(self) -> Segment {
   }
 }
 
+// The lights that no wall hides this pixel from.
+internal spec fn unhidden(lights: [Light], x: Int, y: Int, walls: [Wall]) -> [Light] {
+  lights.filter(light => not is_hidden(light, x, y, walls))
+}
+
 internal spec fn is_hidden(light: Light, x: Int, y: Int, walls: [Wall]) -> Bool {
   opaque
 

@@ -51,7 +51,7 @@ fn main() -> u8 {
   style = Style { shine: 50, bands: 4 }
   frame = time("the same, with shine and banding", screen, lights, style)
   start = Clock.monotonic()
-  expected = plain.render(screen, lights, style)
+  expected = plain.render(screen, lights, style, [])
   report("the same, by the plain version", Clock.monotonic() - start)
   if frame == expected { return 0 }
   Log.line("the frame differs from the plain version's")

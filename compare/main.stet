@@ -2,7 +2,7 @@
 // a lane at a time, so this is what tries the processor's own instructions, and its threads.
 import random
 import ../demo/art
-import ../lighting { Light, Style, Surface }
+import ../lighting { Light, Style, Surface, Wall }
 import ../plain
 import ./scenes
 
@@ -15,12 +15,13 @@ Mismatch is Shown {
   fn text(self) -> Text { "the {@answer} of {@scene} differs from the plain version's" }
 }
 
-fn compare(scene: Str, surface: Surface, lights: [Light], style: Style) {
-  if lighting.render(surface, lights, style) != plain.render(surface, lights, style) {
+fn compare(scene: Str, surface: Surface, lights: [Light], style: Style, walls: [Wall] = []) {
+  if lighting.render(surface, lights, style, walls) != plain.render(surface, lights, style, walls) {
     fail Mismatch { scene, answer: "frame" }
   }
 
-  if lighting.brightness(surface, lights, style) != plain.brightness(surface, lights, style) {
+  if lighting.brightness(surface, lights, style, walls)
+      != plain.brightness(surface, lights, style, walls) {
     fail Mismatch { scene, answer: "brightness" }
   }
 }
@@ -87,11 +88,13 @@ fn main() {
   for seed in 0..scene_count {
     scene = scenes.any_scene(seed)
     compare("seed {seed}", scene.surface(), scene.lights, scene.style)
+    compare("walled seed {seed}", scene.surface(), scene.lights, scene.style, scene.walls)
   }
 
   for seed in 0..crowded_count {
     scene = scenes.crowded_scene(seed)
     compare("crowded seed {seed}", scene.surface(), scene.lights, scene.style)
+    compare("crowded, walled seed {seed}", scene.surface(), scene.lights, scene.style, scene.walls)
   }
 
   compare_artwork()

@@ -12,6 +12,7 @@ pub data Scene {
   normals: List<u8>,
   lights: List<Light>,
   style: Style,
+  walls: List<Wall>,
 }
 
 pub fn Scene.surface(self) -> Surface {
@@ -22,14 +23,18 @@ pub fn Scene.surface(self) -> Surface {
 // short.
 pub fn any_scene(seed: Int) -> Scene { scene_up_to(seed, 70, 35, 6) }
 
-// A scene with enough lights for the vector search, and with several tiles in each job.
+// A scene with enough lights and walls for the vector search, and with several tiles in each job.
 pub fn crowded_scene(seed: Int) -> Scene { scene_up_to(seed, 140, 90, 50) }
 
-fn scene_up_to(seed: Int, max_width: Int, max_height: Int, max_lights: Int) -> Scene {
+fn scene_up_to(seed: Int, max_width: Int, max_height: Int, max_count: Int) -> Scene {
   var rng = random.new(seed)
   (width, height) = (between(edit rng, 1, max_width), between(edit rng, 1, max_height))
   far = (1 << 31) - 10_000
   (left, top) = (between(edit rng, -far, far), between(edit rng, -far, far))
+  lights = List.filled_by(between(edit rng, 1, max_count), _ => {
+    any_light(edit rng, left + rng.below(width), top + rng.below(height))
+  })
+
   Scene {
     width,
     height,
@@ -38,10 +43,12 @@ fn scene_up_to(seed: Int, max_width: Int, max_height: Int, max_lights: Int) -> S
     green: if rng.chance(0.5) { :up } else { :down },
     colors: any_colors(edit rng, width * height),
     normals: List.filled_by(4 * width * height, _ => any_byte(edit rng)),
-    lights: List.filled_by(between(edit rng, 1, max_lights), _ => {
-      any_light(edit rng, left + rng.below(width), top + rng.below(height))
-    }),
+    lights,
     style: any_style(edit rng),
+    walls: List.filled_by(between(edit rng, 1, max_count), _ => {
+      light = lights[rng.below(lights.size)]
+      any_wall(edit rng, light, left + rng.below(width), top + rng.below(height))
+    }),
   }
 }
 
@@ -63,17 +70,31 @@ pub fn any_light(edit rng: Rng, near_x: Int, near_y: Int) -> Light {
   height = between(edit rng, 1, any_limit(edit rng))
   color = any_color(edit rng)
   intensity = between(edit rng, 0, if rng.chance(0.3) { 1600 } else { 100 })
+  is_glow = rng.chance(0.1)
   if rng.chance(0.1) {
-    return Light.sun(any_angle(edit rng), F64(between(edit rng, 0, 90)), color, intensity)
+    return Light.sun(any_angle(edit rng), F64(between(edit rng, 0, 90)), color, intensity, is_glow)
   }
 
-  if rng.chance(0.5) { return Light.lamp(x, y, radius, height, color, intensity) }
+  if rng.chance(0.5) {
+    return Light.lamp(x, y, radius, height, color, intensity, is_glow)
+  }
 
   // Most cones have the point somewhere between their edges.
   spread = F64(between(edit rng, 0, 1800)) / 10.0
   toward = F64(near_y - y).atan2(F64(near_x - x)).to_degrees()
   aim = if rng.chance(0.7) { toward + spread * (rng.float() - 0.5) } else { any_angle(edit rng) }
-  Light.cone(x, y, radius, aim, spread, between(edit rng, 0, 100), height, color, intensity)
+  Light.cone(
+    x,
+    y,
+    radius,
+    aim,
+    spread,
+    between(edit rng, 0, 100),
+    height,
+    color,
+    intensity,
+    is_glow,
+  )
 }
 
 // A wall that crosses the ray from this point to the light, or only just misses it. Many have an

@@ -1,16 +1,22 @@
 // Lemmas about the sums behind a brightness.
 part of average
 
-pub proof fn luma_is_at_most_white(character: Surface, lights: [Light], style: Style, pixels: Int) {
+pub proof fn luma_is_at_most_white(
+  character: Surface,
+  lights: [Light],
+  style: Style,
+  walls: [Wall],
+  pixels: Int,
+) {
   decreases pixels
-  claim luma_of(character, lights, style, pixels)
-    <= 255_000 * coverage_of(character, lights, style, pixels)
+  claim luma_of(character, lights, style, walls, pixels)
+    <= 255_000 * coverage_of(character, lights, style, walls, pixels)
 
   if pixels > 0 {
-    luma_is_at_most_white(character, lights, style, pixels - 1)
+    luma_is_at_most_white(character, lights, style, walls, pixels - 1)
     prove every part in 0..3 {
-      Measure { character, lights, style, part }.of_pixel(pixels - 1)
-        <= 255 * Measure { character, lights, style, part: 3 }.of_pixel(pixels - 1)
+      Measure { character, lights, style, walls, part }.of_pixel(pixels - 1)
+        <= 255 * Measure { character, lights, style, walls, part: 3 }.of_pixel(pixels - 1)
     }
   }
 }
@@ -78,6 +84,7 @@ pub proof fn white_pixel_adds(
   white: [u8],
   lights: [Light],
   style: Style,
+  walls: [Wall],
   frame: [u8],
   index: Int,
 ) {
@@ -85,13 +92,19 @@ pub proof fn white_pixel_adds(
   spec alpha = Int(character.colors[at + 3])
 
   require white.size == character.colors.size, every byte in white { byte == 255 }
-  require model.is_frame(frame, character.repainted(white), lights, Style { ..style, shine: 0 })
+  require model.is_frame(
+    frame,
+    character.repainted(white),
+    lights,
+    Style { ..style, shine: 0 },
+    walls,
+  )
   require 0 <= at < frame.size
 
   claim at + 3 < frame.size
-  claim coverage_of(character, lights, style, index + 1)
-    == coverage_of(character, lights, style, index) + alpha
-  claim luma_of(character, lights, style, index + 1)
-    == luma_of(character, lights, style, index)
+  claim coverage_of(character, lights, style, walls, index + 1)
+    == coverage_of(character, lights, style, walls, index) + alpha
+  claim luma_of(character, lights, style, walls, index + 1)
+    == luma_of(character, lights, style, walls, index)
       + alpha * (299 * Int(frame[at]) + 587 * Int(frame[at + 1]) + 114 * Int(frame[at + 2]))
 }

@@ -104,6 +104,7 @@ proof fn tile_lights_are_enough(
   spot: Spot,
   lights: [Light],
   style: Style,
+  walls: [Wall],
   at: Int,
 ) {
   spec area = walk.tile_area(window, spot)
@@ -113,17 +114,18 @@ proof fn tile_lights_are_enough(
     start + size <= surface.colors.size
   require 0 <= at < size, within(window, start).has(at)
 
-  claim frame_byte(surface, tiles.reaching(area, lights), style, start + at)
-    == frame_byte(surface, lights, style, start + at)
+  claim frame_byte(surface, tiles.reaching(area, lights), style, spot.walls, start + at)
+    == frame_byte(surface, lights, style, walls, start + at)
 
   byte_has_lane(surface, start, size, window, spot, Vectors {}, at)
   if at % 4 < 3 {
-    model.skipping_keeps_lit_byte(
+    model.skipping_keeps_shaded_byte(
       surface.colors[start + at],
       at % 4,
       pixel_of(surface, (start + at) / 4),
       lights,
       style,
+      walls,
       area,
     )
   }
@@ -134,13 +136,14 @@ proof fn unlit_byte_is_right(
   start: Size,
   lights: [Light],
   style: Style,
+  walls: [Wall],
   factors: Factors,
   at: Int,
 ) {
   require lights.size == 0, start % 4 == 0, at >= 0, start + at < surface.colors.size
   require are_factors_of(factors, style.ambient)
   claim unlit_byte(surface.colors[start..], at, factors)
-    == frame_byte(surface, lights, style, start + at)
+    == frame_byte(surface, lights, style, walls, start + at)
 
   if at % 4 < 3 {
     background_is_exact(style.ambient[at % 4], surface.colors[start + at])
@@ -183,21 +186,22 @@ proof fn painted_byte_is_right(
   }
 
   claim painted_byte(surface.colors[start..], in_part, at, tile.matte, highlights.totals, factors)
-    == frame_byte(surface, lights, style, start + at)
+    == frame_byte(surface, lights, style, spot.walls, start + at)
 
   (index, channel, k) = (in_part.block_at(at), at % 4, in_part.lane_at(at))
   normals = tile.normals[index]
   byte_has_lane(surface, start, size, window, spot, normals, at)
   if channel < 3 {
     (paint, pixel) = (surface.colors[start + at], pixel_of(surface, (start + at) / 4))
-    model.totals_give_lit_byte(paint, channel, pixel, lights, style)
+    seen = unhidden(lights, pixel.x, pixel.y, spot.walls)
+    model.totals_give_lit_byte(paint, channel, pixel, seen, style)
     prove tile.matte[index][channel][k]
-        == shares.matte_total(lights, channel, point_of(pixel), style) by {
+        == shares.matte_total(seen, channel, point_of(pixel), style) by {
       unfold shading.is_matte_of(tile.matte[index], lights, spot, normals, index, style)
     }
 
     prove highlights.totals[index][channel][k]
-        == shares.gloss_total(lights, channel, point_of(pixel), style) by {
+        == shares.gloss_total(seen, channel, point_of(pixel), style) by {
       unfold shading.is_gloss_of(highlights.backlog(index), lights, spot, normals, index, style)
       prove highlights.backlog(index).level(channel, k, style)
         == highlights.totals[index][channel][k]

@@ -10,23 +10,24 @@ proof fn nearby_lights_are_enough(
   character: Surface,
   lights: [Light],
   style: Style,
+  walls: [Wall],
   total: Reading,
 ) {
   spec pixels = character.width * character.height
   spec nearby = tiles.reaching(tiles.area_of(character), lights)
 
   require total.has_parts(
-    part => Measure { character, lights: nearby, style, part }.of_first(pixels)
+    part => Measure { character, lights: nearby, style, walls, part }.of_first(pixels)
   )
 
-  claim total.coverage == coverage_of(character, lights, style, pixels)
-  claim total.luma == luma_of(character, lights, style, pixels)
+  claim total.coverage == coverage_of(character, lights, style, walls, pixels)
+  claim total.luma == luma_of(character, lights, style, walls, pixels)
 
   // None of the four sums is changed by the lights that were left out.
-  average.skipping_keeps_measure(Measure { character, lights, style, part: 0 }, pixels)
-  average.skipping_keeps_measure(Measure { character, lights, style, part: 1 }, pixels)
-  average.skipping_keeps_measure(Measure { character, lights, style, part: 2 }, pixels)
-  average.skipping_keeps_measure(Measure { character, lights, style, part: 3 }, pixels)
+  average.skipping_keeps_measure(Measure { character, lights, style, walls, part: 0 }, pixels)
+  average.skipping_keeps_measure(Measure { character, lights, style, walls, part: 1 }, pixels)
+  average.skipping_keeps_measure(Measure { character, lights, style, walls, part: 2 }, pixels)
+  average.skipping_keeps_measure(Measure { character, lights, style, walls, part: 3 }, pixels)
 }
 
 // The sum over a job's pixels that come before the tile at this row and column.
@@ -43,10 +44,11 @@ proof fn job_is_read(
   end: Int,
   lights: [Light],
   style: Style,
+  walls: [Wall],
 ) {
   require 0 <= first <= end
   require total.has_parts(
-    part => Measure { character, lights, style, part }.of_rectangle(
+    part => Measure { character, lights, style, walls, part }.of_rectangle(
       0,
       first,
       character.width,
@@ -54,17 +56,17 @@ proof fn job_is_read(
     )
   )
   claim total.has_parts(part => {
-    measure = Measure { character, lights, style, part }
+    measure = Measure { character, lights, style, walls, part }
     measure.of_first(end * character.width) - measure.of_first(first * character.width)
   })
 
   prove every part in 0..4 {
-    measure = Measure { character, lights, style, part }
+    measure = Measure { character, lights, style, walls, part }
     measure.of_rectangle(0, first, character.width, end - first)
       == measure.of_first(end * character.width) - measure.of_first(first * character.width)
   } by {
-    average.corners_of_whole_rows(Measure { character, lights, style, part }, first)
-    average.corners_of_whole_rows(Measure { character, lights, style, part }, end)
+    average.corners_of_whole_rows(Measure { character, lights, style, walls, part }, first)
+    average.corners_of_whole_rows(Measure { character, lights, style, walls, part }, end)
   }
 }
 
@@ -82,19 +84,20 @@ proof fn tile_is_read(
   spot: Spot,
   lights: [Light],
   style: Style,
+  walls: [Wall],
 ) {
   spec row = spot.top - character.top
   spec column = spot.left - character.left
 
   require walk.is_tile(character, end, row, column, window, spot)
   require reading.has_parts(
-    part => Measure { character, lights, style, part }.of_tile(
+    part => Measure { character, lights, style, walls, part }.of_tile(
       window, spot, tile_width, tile_height,
     )
   )
 
   claim reading.has_parts(
-    part => Measure { character, lights, style, part }.of_rectangle(
+    part => Measure { character, lights, style, walls, part }.of_rectangle(
       column, row, window.width, window.height,
     )
   )
@@ -194,6 +197,7 @@ proof fn lane_adds_up(
         pixel,
         measure.lights,
         measure.style,
+        measure.walls,
         walk.tile_area(window, spot),
         tile.matte[index][measure.part][k],
       )
@@ -206,18 +210,20 @@ proof fn white_is_plain(
   pixel: plain.Pixel,
   lights: [Light],
   style: Style,
+  walls: [Wall],
   area: tiles.Area,
   matte: u16,
 ) {
-  spec kept = tiles.reaching(area, lights)
+  spec seen = unhidden(lights, pixel.x, pixel.y, walls)
+  spec kept = unhidden(tiles.reaching(area, lights), pixel.x, pixel.y, walls)
   spec dull = Style { ..style, shine: 0 }
 
   require area.has(pixel.x, pixel.y),
     matte == shares.matte_total(kept, channel, shares.point_of(pixel), style)
 
-  claim on_white(matte, style.ambient[channel]) == model.lit_byte(255, channel, pixel, lights, dull)
+  claim on_white(matte, style.ambient[channel]) == model.lit_byte(255, channel, pixel, seen, dull)
 
-  model.skipping_keeps_lit_byte(255, channel, pixel, lights, dull, area)
+  model.skipping_keeps_shaded_byte(255, channel, pixel, lights, dull, walls, area)
   model.totals_give_lit_byte(255, channel, pixel, kept, dull)
 }
 

@@ -54,8 +54,29 @@ pub proof fn totals_give_lit_byte(
   }
 }
 
+pub proof fn skipping_keeps_shaded_byte(
+  paint: u8,
+  channel: Channel,
+  pixel: Pixel,
+  lights: [Light],
+  style: Style,
+  walls: [Wall],
+  area: Area,
+) {
+  spec seen = unhidden(lights, pixel.x, pixel.y, walls)
+  spec seen_nearby = unhidden(reaching(area, lights), pixel.x, pixel.y, walls)
+
+  require area.has(pixel.x, pixel.y)
+
+  claim lit_byte(paint, channel, pixel, seen_nearby, style)
+    == lit_byte(paint, channel, pixel, seen, style)
+
+  prove seen_nearby == reaching(area, seen)
+  skipping_keeps_lit_byte(paint, channel, pixel, seen, style, area)
+}
+
 // A light that's skipped adds 0 to the pixel's totals.
-pub proof fn skipping_keeps_lit_byte(
+proof fn skipping_keeps_lit_byte(
   paint: u8,
   channel: Channel,
   pixel: Pixel,
@@ -83,10 +104,16 @@ pub proof fn skipping_keeps_lit_byte(
     == lights.sum(light => gloss_light(light, channel, pixel, style))
 }
 
-pub proof fn skipping_keeps_frame_byte(surface: Surface, lights: [Light], style: Style, at: Int) {
+pub proof fn skipping_keeps_frame_byte(
+  surface: Surface,
+  lights: [Light],
+  style: Style,
+  walls: [Wall],
+  at: Int,
+) {
   require 0 <= at < surface.colors.size
-  claim frame_byte(surface, reaching(tiles.area_of(surface), lights), style, at)
-    == frame_byte(surface, lights, style, at)
+  claim frame_byte(surface, reaching(tiles.area_of(surface), lights), style, walls, at)
+    == frame_byte(surface, lights, style, walls, at)
 
   pixel_is_in_area(surface, at / 4)
 }
