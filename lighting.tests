@@ -22,6 +22,18 @@ test "with walls, the SIMD frame and the brightness match the plain ones" (seed:
     == plain.brightness(scene.surface(), lights, style, walls)
 }
 
+test "each pixel is what it would be with no walls, and only the lights it can see" (seed: Int) {
+  scene = any_scene(seed)
+  frame = render(scene.surface(), scene.lights, scene.style, scene.walls)
+  var rng = random.new(seed)
+  for _ in 0..20 {
+    (x, y) = (rng.below(scene.width), rng.below(scene.height))
+    seen = plain.visible_lights(scene.left + x, scene.top + y, scene.lights, scene.walls)
+    at = 4 * (y * scene.width + x)
+    expect frame[at..][..4] == render(scene.surface(), seen, scene.style)[at..][..4]
+  }
+}
+
 test "reordering the lights changes nothing" (seed: Int) {
   scene = any_scene(seed)
   var shuffled = copy scene.lights, rng = random.new(seed)
