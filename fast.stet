@@ -4,6 +4,7 @@ part proofs/fast
 import ./blocks {
   Index, Selection, Window, grid_column, grid_row, tile_blocks, tile_height, tile_width,
 }
+import ./corridors
 import ./highlights { Highlights }
 import ./lanes { Vectors, scale, times }
 import ./lights { Color, Light, Style }
@@ -31,14 +32,15 @@ pub fn render_into(
 
   if frame.is_empty() { return }
   nearby = search.lights_reaching(tiles.area_of(surface), lights)
+  shading_walls = corridors.walls_shading(tiles.area_of(surface), nearby, walls)
   look = Look(style)
   frame.parallel_chunks(4 * surface.width * walk.rows_per_job(surface), (start, edit part) => {
     invariant every at in 0..min(start, frame.size) {
-      frame[at] == frame_byte(surface, nearby, style, walls, at)
+      frame[at] == frame_byte(surface, nearby, style, shading_walls, at)
     }
 
     proof chunk_is_job(surface, start, part.size)
-    render_job(edit part, start, surface, nearby, walls, look)
+    render_job(edit part, start, surface, nearby, shading_walls, look)
   })
 
   prove every at in 0..frame.size {

@@ -8,6 +8,7 @@ import ./average { Measure, Part, coverage_of, is_brightness, luma_of }
 import ./blocks {
   Index, Selection, Window, column_of, row_of, tile_blocks, tile_height, tile_width,
 }
+import ./corridors
 import ./lanes { Row, Totals, UnsignedRow }
 import ./lights { Color, Light, Style }
 import ./model
@@ -44,20 +45,21 @@ pub fn brightness(character: Surface, lights: [Light], style: Style, walls: [Wal
 
   if character.colors.is_empty() { return none }
   nearby = search.lights_reaching(tiles.area_of(character), lights)
+  shading_walls = corridors.walls_shading(tiles.area_of(character), nearby, walls)
   (look, rows) = (Look(style), walk.rows_per_job(character))
   readings = parallel.filled_by(character.height.ceil_div(rows), job => {
-    measure_job(character, job * rows, nearby, walls, look)
+    measure_job(character, job * rows, nearby, shading_walls, look)
   })
 
   var total = Reading {}
   for job, reading in readings {
     invariant total.has_parts(part => {
-      Measure { character, lights: nearby, style, walls, part }.of_first(
+      Measure { character, lights: nearby, style, walls: shading_walls, part }.of_first(
         min(job * rows, character.height) * character.width
       )
     })
 
-    prove reading == measure_job(character, job * rows, nearby, walls, look)
+    prove reading == measure_job(character, job * rows, nearby, shading_walls, look)
     prove walk.job_end(character, job * rows) == min((job + 1) * rows, character.height)
     total.add(reading)
   }

@@ -3,9 +3,12 @@
 import masks
 import ./blocks {
   Index, Selection, block_height, block_width, column_of, row_of, tile_blocks, tile_columns,
+  tile_height, tile_width,
 }
+import ./corridors
 import ./lights { Component, Light }
 import ./shading { Corner, Spot }
+import ./tiles { Area }
 import ./walls { Segment, Wall, hides, is_hidden }
 import ./lanes
 
@@ -48,16 +51,33 @@ simd fn trace_walls(light: Light, spot: Spot) -> Shadow {
   claim result.is_of(light, spot)
 
   var shadow = Shadow {}
-  for wall in spot.walls {
-    if outline_of(wall, light, spot) is some(outline) { shadow.add(outline, spot.wanted) }
+  corridor = corridors.toward(whole_tile(spot), light)
+  for start in 0..spot.walls.size by corridors.group_size {
+    blocks.each_of(corridors.touching([corridor], spot.walls, start), k => {
+      if outline_of(spot.walls[start + k], light, spot) is some(outline) {
+        shadow.add(outline, spot.wanted)
+      }
+    })
+
+    if spot.wanted & ~shadow.covered == 0 { break }
   }
 
   shadow
 }
 
+inline fn whole_tile(spot: Spot) -> Area {
+  Area {
+    left: spot.left,
+    top: spot.top,
+    right: spot.left + tile_width - 1,
+    bottom: spot.top + tile_height - 1,
+  }
+}
+
 // Only the blocks on the outline are tested pixel by pixel.
 inline fn Shadow.add(edit self, outline: Outline, wanted: Selection) {
   touched = masks.bitmask_x32(index => outline.least(side => side.best_in(index)) >= 0)
+  if wanted & touched & ~@covered == 0 { return }
   @covered |= masks.bitmask_x32(index => outline.least(side => side.worst_in(index)) >= 0)
   blocks.each_of(wanted & touched & ~@covered, index => {
     @hidden[index] |= masks.bitmask_x32(k => outline.least(side => side.at_lane(index, k)) >= 0)

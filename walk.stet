@@ -1,7 +1,9 @@
-// Splits a surface into jobs for the cores, and walks through a job's tiles with their lights.
+// Splits a surface into jobs for the cores, and walks through a job's tiles with their lights
+// and walls.
 part proofs/walk
 
 import ./blocks { Index, Window, block_height, column_of, row_of, tile_height, tile_width }
+import ./corridors { Search }
 import ./lanes { Vectors }
 import ./lights { Light }
 import ./model { pixel_of }
@@ -48,21 +50,25 @@ internal inline fn each_tile(
   end = min(first + rows_per_job(surface), surface.height)
   stride = 4 * surface.width
   var band_lights = List<Light>(), tile_lights = List<Light>()
+  var band_walls = Search(), tile_walls = Search()
   var row: Int = first, column = 0
   while row < end {
     (top, height) = (surface.top + row, min(end - row, tile_height))
     band = Area { ..tiles.area_of(surface), top, bottom: top + height - 1 }
     search.find_reaching(edit band_lights, band, lights)
+    band_walls.run(band, band_lights, walls)
     is_one_tile = surface.width <= tile_width
     while column < surface.width {
       (left, width) = (surface.left + column, min(surface.width - column, tile_width))
       if not is_one_tile {
         area = Area { ..band, left, right: left + width - 1 }
         search.find_reaching(edit tile_lights, area, band_lights)
+        tile_walls.run(area, tile_lights, band_walls.found)
       }
 
       window = Window { start: row * stride + 4 * column, stride, width, height }
-      spot = Spot { left, top, wanted: blocks.covering(width, height), walls }
+      shading = if is_one_tile { band_walls.found[..] } else { tile_walls.found[..] }
+      spot = Spot { left, top, wanted: blocks.covering(width, height), walls: shading }
       visit(row, column, window, spot, if is_one_tile { band_lights[..] } else { tile_lights[..] })
       column += tile_width
     }

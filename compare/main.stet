@@ -36,10 +36,10 @@ fn compare_large_screen() {
     Light.sun(225.0, 10.0, intensity: 30),
   ]
 
-  compare("the 4K screen", Surface(3840, 2160, colors, normals), lights, Style {
-    shine: 60,
-    bands: 200,
-  })
+  (screen, style) = (Surface(3840, 2160, colors, normals), Style { shine: 60, bands: 200 })
+  compare("the 4K screen", screen, lights, style)
+  walls = [Wall(-6000, 7000, 8000, -4000, height: 90), Wall(3000, 900, 3100, 1300)]
+  compare("the walled 4K screen", screen, lights, style, walls)
 }
 
 // Random normals give nearly every block a highlight, and these give few.
@@ -69,8 +69,13 @@ fn compare_corners() {
   (colors, normals) = (rng.bytes(4 * 70 * 20), rng.bytes(4 * 70 * 20))
   places = [-(1 << 31), -35, 0, (1 << 31) - 35, (1 << 31) - 1]
   var lights: List<Light> = [Light.sun(225.0, 35.0, intensity: 12)]
+  var walls = List<Wall>()
+  for from in [0.0, 45.0, 180.0, 225.0, 315.0] { lights.push(Light.sun(from, 0.0, intensity: 20)) }
   for x in places {
     for y in places {
+      (across, down) = (if x < 0 { 1 } else { -1 }, if y < 0 { 1 } else { -1 })
+      walls.push(Wall(x + 9 * across, y, x, y + 7 * down, 1 + rng.below(40)))
+      walls.push(Wall(x + 20 * across, y + 3 * down, x + 16_384 * across, y + 9000 * down))
       lights.push(Light.lamp(x, y, 1 + rng.below(80), intensity: 30))
       lights.push(Light.cone(x, y, 4096, 360.0 * rng.float(), 120.0, intensity: 30))
     }
@@ -80,6 +85,7 @@ fn compare_corners() {
     for top in places {
       surface = Surface(70, 20, colors, normals, left, top)
       compare("the surface at {left}, {top}", surface, lights, Style { shine: 30 })
+      compare("the walled surface at {left}, {top}", surface, lights, Style { shine: 30 }, walls)
     }
   }
 }

@@ -1,0 +1,189 @@
+// Finds the walls that may shade an area, in a list that may be far longer. Such a wall has to
+// touch the corridor that a light's rays run along, and a vector tests 16 walls for that at once.
+import masks
+import ./blocks
+import ./lights { Component, Lamp, Light, Sun }
+import ./tiles { Area }
+import ./walls { Wall, hides, is_hidden }
+
+pub const group_size = 16
+
+// These walls hide just what all of them would, from these lights and in this area.
+pub spec fn are_enough(found: [Wall], walls: [Wall], area: Area, lights: [Light]) -> Bool {
+  opaque
+
+  every light in lights, x in area.left..=area.right, y in area.top..=area.bottom {
+    is_hidden(light, x, y, found) == is_hidden(light, x, y, walls)
+  }
+}
+
+internal fn walls_shading(area: Area, lights: [Light], walls: [Wall]) -> List<Wall> {
+  claim never panics
+  claim terminates
+  claim are_enough(result, walls, area, lights)
+
+  var search = Search()
+  search.run(area, lights, walls)
+  take search.found
+}
+
+// Keeps the lists that a search needs, so that the next one needn't allocate them.
+pub type Search { pub readonly found: List<Wall> = [], corridors: List<Corridor> = [] }
+
+pub inline fn Search.new() -> Search { Search {} }
+
+internal inline fn Search.run(edit self, area: Area, lights: [Light], walls: [Wall]) {
+  claim never panics
+  claim terminates
+  claim are_enough(@found, walls, area, lights)
+
+  @found.clear()
+  if walls.is_empty() { return }
+  list_corridors(edit @corridors, area, lights)
+  if not @corridors.is_empty() { add_touching(edit @found, @corridors, walls) }
+}
+
+// Each sun gets a corridor. There may be thousands of lamps, so they share a rectangle.
+fn list_corridors(edit corridors: List<Corridor>, area: Area, lights: [Light]) {
+  corridors.clear()
+  var around = area, has_lamp = false
+  for light in lights {
+    if light.ignores_walls() { continue }
+    match light.source() {
+      :lamp(lamp) => (around, has_lamp) = (stretched(around, lamp), true)
+      :sun(sun) => corridors.push(toward_sun(area, sun))
+    }
+  }
+
+  if has_lamp { corridors.push(Corridor(around, Strip {})) }
+}
+
+simd fn add_touching(edit found: List<Wall>, corridors: [Corridor], walls: [Wall]) {
+  found.reserve(min(walls.size, 64))
+  for start in 0..walls.size by group_size {
+    blocks.each_of(touching(corridors, walls, start), k => found.push(walls[start + k]))
+  }
+}
+
+// Returns a bit for each of the 16 walls from `start` on that touches one of the corridors.
+internal inline fn touching(corridors: [Corridor], walls: [Wall], start: Size) -> u32 {
+  proved require start < walls.size
+
+  if walls.size >= group_size {
+    // The last group overlaps the one before it.
+    first = min(start, walls.size - group_size)
+    return u32(touching_in(corridors, walls[first..][..group_size])) >> (start - first)
+  }
+
+  var padded = [walls[start]; group_size]
+  for k, wall in walls[start..] { padded[k] = wall }
+  u32(touching_in(corridors, padded)) & ((u32(1) << (walls.size - start)) - 1)
+}
+
+inline fn touching_in(corridors: [Corridor], group: [Wall]) -> u16 {
+  require group.size == group_size
+
+  var parts = [i32(0); 4 * group_size]
+  for index in 0..group_size {
+    for k in 0..4 { parts[4 * index + k] = group[index].parts[k] }
+  }
+
+  var found = u16(0)
+  for corridor in corridors {
+    found |= masks.bitmask_x16(k => {
+      corridor.touches(parts[4 * k], parts[4 * k + 1], parts[4 * k + 2], parts[4 * k + 3])
+    })
+  }
+
+  found
+}
+
+// The part of a strip that's within four limits. The left and top ones are for ~x and ~y.
+pub type Corridor { left: Limit, top: Limit, right: Limit, bottom: Limit, strip: Strip }
+
+inline fn Corridor.new(area: Area, strip: Strip) -> Corridor {
+  Corridor {
+    left: Limit(-area.left - 1),
+    top: Limit(-area.top - 1),
+    right: Limit(area.right),
+    bottom: Limit(area.bottom),
+    strip,
+  }
+}
+
+// Holds the rays from an area to one light.
+pub inline fn toward(area: Area, light: Light) -> Corridor {
+  match light.source() {
+    :lamp(lamp) => {
+      (x, y) = (lamp.x - (area.left + area.right) / 2, lamp.y - (area.top + area.bottom) / 2)
+      Corridor(stretched(area, lamp), Strip(area, x, y))
+    }
+    :sun(sun) => toward_sun(area, sun)
+  }
+}
+
+inline fn stretched(area: Area, lamp: Lamp) -> Area {
+  Area {
+    left: min(area.left, lamp.x),
+    top: min(area.top, lamp.y),
+    right: max(area.right, lamp.x),
+    bottom: max(area.bottom, lamp.y),
+  }
+}
+
+fn toward_sun(area: Area, sun: Sun) -> Corridor {
+  Corridor {
+    left: Limit(-area.left - 1, -sun.x, sun.z),
+    top: Limit(-area.top - 1, -sun.y, sun.z),
+    right: Limit(area.right, sun.x, sun.z),
+    bottom: Limit(area.bottom, sun.y, sun.z),
+    strip: Strip(area, sun.x, sun.y),
+  }
+}
+
+// Takes a wall's four parts.
+inline fn Corridor.touches(self, x: i32, y: i32, third: i32, fourth: i32) -> Bool {
+  (across, down, height) = (third >> 13, fourth >> 1, third & 8191)
+  @left.allows(~(x +% max(across, 0)), height)
+    & @top.allows(~(y +% max(down, 0)), height)
+    & @right.allows(x +% min(across, 0), height)
+    & @bottom.allows(y +% min(down, 0), height)
+    & @strip.touches(x, y, across, down)
+}
+
+// How far along an axis a wall can be and still matter. A wall that blocks the sun can be further
+// by `slope` sixteenths of its height.
+data Limit { edge: i32, slope: i32 }
+
+const no_limit = Limit { edge: 0x7fff_ffff, slope: 0 }
+
+// For rays that go `run` further for each `rise`, once they're past the edge.
+inline fn Limit.new(edge: Int, run: Component = 0, rise: Component = 1) -> Limit {
+  if run > 0 and rise <= 0 { return no_limit }
+  slope = if run > 0 { (16 * run).ceil_div(rise) } else { 0 }
+  if edge + 256 * slope > no_limit.edge { return no_limit }
+  Limit { edge: i32(max(edge, -(1 << 31))), slope: i32(slope) }
+}
+
+inline fn Limit.allows(self, at: i32, height: i32) -> Bool {
+  at <= @edge +% ((height *% @slope) >> 4)
+}
+
+// The places where per_x * x + per_y * y is from `low` to `low + width`, which by default is all of
+// them. The sums wrap to 32 bits, which can only make a wall seem nearer than it is.
+data Strip { per_x: i32 = 0, per_y: i32 = 0, low: i32 = 0, width: u32 = 0 }
+
+// The strip that an area sweeps out along this direction, if that's narrow enough for 32 bits.
+inline fn Strip.new(area: Area, x: Int, y: Int) -> Strip {
+  if max(x.abs(), y.abs()) > 32_767 { return Strip {} }
+  low = min(y * area.left, y * area.right) - max(x * area.top, x * area.bottom)
+  high = max(y * area.left, y * area.right) - min(x * area.top, x * area.bottom)
+  if high - low > 1 << 31 { return Strip {} }
+  Strip { per_x: i32(y), per_y: i32(-x), low: i32.wrap(low), width: u32(high - low) }
+}
+
+inline fn Strip.touches(self, x: i32, y: i32, across: i32, down: i32) -> Bool {
+  change = @per_x *% across +% @per_y *% down
+  highest = @per_x *% x +% @per_y *% y +% max(change, 0)
+  u32.wrap(highest -% @low) <= @width +% change.abs()
+}
