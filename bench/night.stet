@@ -1,8 +1,9 @@
 // Plays 600 frames of a busy night level, as a game would, and says where the time went.
 //
 // With the argument `check`, it also hashes every byte that it gets, so that two builds can be
-// compared.
-import lighting { Color, Light, Style, Surface }
+// compared. With `walls`, the level has 2,000 walls. With `far-walls`, they're all moved to where
+// they can't shade anything.
+import lighting { Color, Light, Style, Surface, Wall }
 import random { Rng }
 import ../demo/art { Art }
 
@@ -58,6 +59,40 @@ fn fixed_lights(edit rng: Rng) -> List<Light> {
   lights
 }
 
+// 100 rooms with two doorways each, 100 pillars, 200 crates and 200 low fences. All are moved down
+// the world by `drop`.
+fn level_walls(drop: Int) -> List<Wall> {
+  var rng = random.new(2), walls = List<Wall>()
+  for n in 0..600 {
+    (x, y) = (rng.below(3 * width), drop + rng.below(3 * height))
+    if n < 100 {
+      (right, bottom) = (x + between(edit rng, 150, 350), y + between(edit rng, 120, 260))
+      walls.extend(joined([(x + 40, y), (x, y), (x, bottom), (right - 100, bottom)], 160))
+      walls.extend(joined([(right - 40, bottom), (right, bottom), (right, y), (x + 100, y)], 160))
+    } else if n < 200 {
+      walls.extend(block(x, y, between(edit rng, 12, 24), 4096))
+    } else if n < 400 {
+      walls.extend(block(x, y, between(edit rng, 20, 48), between(edit rng, 12, 40)))
+    } else {
+      (across, down) = (between(edit rng, -120, 120), between(edit rng, -120, 120))
+      walls.push(Wall(x, y, x + across, y + down, between(edit rng, 8, 24)))
+    }
+  }
+
+  walls
+}
+
+// A square that's outlined clockwise, so that its own artwork stays lit.
+fn block(x: Int, y: Int, size: Int, tall: Int) -> List<Wall> {
+  joined([(x, y), (x + size, y), (x + size, y + size), (x, y + size), (x, y)], tall, one_way: true)
+}
+
+fn joined(corners: [(Int, Int)], tall: Int, one_way: Bool = false) -> List<Wall> {
+  List.filled_by(corners.size - 1, at => {
+    Wall(corners[at].0, corners[at].1, corners[at + 1].0, corners[at + 1].1, tall, one_way)
+  })
+}
+
 fn any_spark(edit rng: Rng) -> Spark {
   Spark {
     mover: Mover(edit rng),
@@ -99,7 +134,11 @@ fn report(name: Str, total: Duration) {
 }
 
 fn main() {
-  is_checking = Env.args().size > 0
+  is_checking = Env.args().has("check")
+  var walls = List<Wall>()
+  if Env.args().has("walls") { walls = level_walls(0) }
+  if Env.args().has("far-walls") { walls = level_walls(10 * height) }
+
   var rng = random.new(1)
   wall = brickwork()
   var lights = fixed_lights(edit rng)
@@ -121,7 +160,7 @@ fn main() {
 
     before_screen = Clock.monotonic()
     screen = Surface(width, height, wall.colors, wall.normals, camera.0, camera.1)
-    lighting.render_into(edit frame, screen, lights, style)
+    lighting.render_into(edit frame, screen, lights, style, walls)
     on_screen += Clock.monotonic() - before_screen
     if is_checking { mix(edit hash, frame) }
 
@@ -130,9 +169,10 @@ fn main() {
       sprite = character.sprite
       surface = Surface(sprite.width, sprite.height, sprite.colors, sprite.normals, x, y)
       before_sprite = Clock.monotonic()
-      lit = lighting.render(surface, lights, style)
+      lit = lighting.render(surface, lights, style, walls)
       before_brightness = Clock.monotonic()
-      level = lighting.brightness(surface, lights, style) else panic("a figure is transparent")
+      level =
+        lighting.brightness(surface, lights, style, walls) else panic("a figure is transparent")
       on_brightness += Clock.monotonic() - before_brightness
       on_sprites += before_brightness - before_sprite
       mix(edit hash, [level, lit[0], lit[lit.size / 2], frame[4 * width * (y - camera.1)]])
