@@ -1,7 +1,8 @@
 // Carries a torch past a brick wall, where a slime is hiding, and then shows the same wall by
-// flashlight, at dawn and as a cartoon. It saves each frame in frames/, as a BMP file.
+// flashlight, at dawn, as a cartoon and with shadows. It saves each frame in frames/, as a BMP
+// file.
 import io
-import lighting { Light, Style, Surface }
+import lighting { Light, Style, Surface, Wall }
 import ./art { Art }
 
 const width = 640
@@ -33,19 +34,37 @@ fn main() {
   magic = Light.lamp(540, 230, 220, height: 90, color: [70, 150, 255], intensity: 130)
   candle = Light.lamp(220, 190, 300, height: 160, color: [255, 200, 120], intensity: 120)
   shoot("cartoon", wall, slime, [candle, magic], Style { ..night, bands: 4 })
+
+  // The torch is where it gave the slime away, but now only its edge shows past a pillar.
+  var walls = outline(392, 246, 40, 16, 4096)
+  walls.extend(outline(250, 150, 36, 36, 18))
+  walls.extend([Wall(480, 40, 480, 150), Wall(480, 190, 480, 230)])
+  shoot("shadows", wall, slime, [torch(380)], night, walls)
+}
+
+// One-way walls that go clockwise around a rectangle, so that its shadow starts behind it.
+fn outline(left: Int, top: Int, across: Int, down: Int, tall: Int) -> List<Wall> {
+  (right, bottom) = (left + across, top + down)
+  [
+    Wall(left, top, right, top, tall, one_way: true),
+    Wall(right, top, right, bottom, tall, one_way: true),
+    Wall(right, bottom, left, bottom, tall, one_way: true),
+    Wall(left, bottom, left, top, tall, one_way: true),
+  ]
 }
 
 // Lights the wall and the slime as two layers, and says whether a guard would spot the slime.
-fn shoot(name: Str, wall: Art, slime: Art, lights: [Light], style: Style) {
+fn shoot(name: Str, wall: Art, slime: Art, lights: [Light], style: Style, walls: [Wall] = []) {
   backdrop = Surface(wall.width, wall.height, wall.colors, wall.normals)
   character = Surface(slime.width, slime.height, slime.colors, slime.normals, slime_left, slime_top)
 
-  var frame = lighting.render(backdrop, lights, style)
+  var frame = lighting.render(backdrop, lights, style, walls)
   wet = Style { ..style, shine: 80, polish: 12 }
-  draw_over(edit frame, character, lighting.render(character, lights, wet))
+  draw_over(edit frame, character, lighting.render(character, lights, wet, walls))
   io.save("frames/{name}.bmp", bmp(frame))
 
-  level = lighting.brightness(character, lights, style) else panic("the slime is transparent")
+  level =
+    lighting.brightness(character, lights, style, walls) else panic("the slime is transparent")
   Console.print("{name}: the slime is {if level < 100 { "hidden" } else { "seen" }} ({level}/255)")
 }
 

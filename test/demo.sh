@@ -1,5 +1,6 @@
 #!/bin/sh
-# Builds the demo, and checks that the torch gives the slime away as it comes closer.
+# Builds the demo, and checks that the torch gives the slime away as it comes closer, unless a
+# pillar is in the way.
 set -e
 work=$(mktemp -d)
 trap 'rm -rf "$work"' EXIT
@@ -8,6 +9,7 @@ cd "$work"
 ./demo > said
 grep -q '^torch-0: the slime is hidden (45/255)$' said
 grep -q '^torch-2: the slime is seen' said
-for name in torch-0 torch-1 torch-2 flashlight dawn cartoon; do
+grep -q '^shadows: the slime is hidden (58/255)$' said
+for name in torch-0 torch-1 torch-2 flashlight dawn cartoon shadows; do
   test "$(wc -c < "frames/$name.bmp")" -eq $((54 + 4 * 640 * 360))
 done
