@@ -3,6 +3,7 @@
 part proofs/average
 
 import ./blocks { Window }
+import ./corridors
 import ./lights { Light, Style }
 import ./model { lit_byte, pixel_of }
 import ./shading { Spot }

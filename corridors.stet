@@ -1,10 +1,13 @@
 // Finds the walls that may shade an area, in a list that may be far longer. Such a wall has to
 // touch the corridor that a light's rays run along, and a vector tests 16 walls for that at once.
+part proofs/corridors
+
 import masks
 import ./blocks
-import ./lights { Component, Lamp, Light, Sun }
+import ./lights { Component, Height, Lamp, Light, Sun }
+import ./surface { Position }
 import ./tiles { Area }
-import ./walls { Wall, hides, is_hidden }
+import ./walls { Segment, Wall, hides, is_hidden, unhidden }
 
 pub const group_size = 16
 
@@ -18,6 +21,7 @@ pub spec fn are_enough(found: [Wall], walls: [Wall], area: Area, lights: [Light]
 }
 
 internal fn walls_shading(area: Area, lights: [Light], walls: [Wall]) -> List<Wall> {
+  proved require area.holds(area)
   claim never panics
   claim terminates
   claim are_enough(result, walls, area, lights)
@@ -33,6 +37,7 @@ pub type Search { pub readonly found: List<Wall> = [], corridors: List<Corridor>
 pub inline fn Search.new() -> Search { Search {} }
 
 internal inline fn Search.run(edit self, area: Area, lights: [Light], walls: [Wall]) {
+  proved require area.holds(area)
   claim never panics
   claim terminates
   claim are_enough(@found, walls, area, lights)
@@ -41,13 +46,24 @@ internal inline fn Search.run(edit self, area: Area, lights: [Light], walls: [Wa
   if walls.is_empty() { return }
   list_corridors(edit @corridors, area, lights)
   if not @corridors.is_empty() { add_touching(edit @found, @corridors, walls) }
+  proof touching_are_enough(@found, @corridors, walls, area, lights)
 }
 
 // Each sun gets a corridor. There may be thousands of lamps, so they share a rectangle.
 fn list_corridors(edit corridors: List<Corridor>, area: Area, lights: [Light]) {
+  proved require area.holds(area)
+  claim never panics
+  claim every light in lights { is_covered(corridors, area, light) }
+
   corridors.clear()
   var around = area, has_lamp = false
-  for light in lights {
+  for done, light in lights {
+    invariant around.holds(area) and corridors.size + Int(has_lamp) <= done
+    invariant every other in lights[..done] {
+      is_covered(corridors, area, other) or (has_lamp and has_lamp_in(around, other))
+    }
+
+    proof if light.source() is :sun(sun) { sun_corridor_covers(area, light, sun) }
     if light.ignores_walls() { continue }
     match light.source() {
       :lamp(lamp) => (around, has_lamp) = (stretched(around, lamp), true)
@@ -55,19 +71,44 @@ fn list_corridors(edit corridors: List<Corridor>, area: Area, lights: [Light]) {
     }
   }
 
+  prove every light in lights {
+    if has_lamp_in(around, light) { Corridor(around, Strip {}).covers(area, light) }
+  } by {
+    rectangle_covers(around, area, light)
+  }
+
   if has_lamp { corridors.push(Corridor(around, Strip {})) }
 }
 
 simd fn add_touching(edit found: List<Wall>, corridors: [Corridor], walls: [Wall]) {
+  proved require found.is_empty()
+  claim never panics
+  claim terminates
+  claim has_touching(found, corridors, walls, walls.size)
+
   found.reserve(min(walls.size, 64))
-  for start in 0..walls.size by group_size {
-    blocks.each_of(touching(corridors, walls, start), k => found.push(walls[start + k]))
+  for group in 0..walls.size.ceil_div(group_size) {
+    invariant found.size <= min(group_size * group, walls.size)
+    invariant has_touching(found, corridors, walls, group_size * group)
+
+    start = group_size * group
+    blocks.each_of(touching(corridors, walls, start), k => {
+      invariant found.size <= min(start + min(k, group_size), walls.size)
+      invariant has_touching(found, corridors, walls, start + min(k, group_size))
+
+      found.push(walls[start + k])
+    })
   }
 }
 
 // Returns a bit for each of the 16 walls from `start` on that touches one of the corridors.
 internal inline fn touching(corridors: [Corridor], walls: [Wall], start: Size) -> u32 {
   proved require start < walls.size
+  claim never panics
+  claim every k in 0..32 {
+    has_bit32(result, k)
+      == (k < group_size and start + k < walls.size and touches_any(corridors, walls[start + k]))
+  }
 
   if walls.size >= group_size {
     // The last group overlaps the one before it.
@@ -82,14 +123,24 @@ internal inline fn touching(corridors: [Corridor], walls: [Wall], start: Size) -
 
 inline fn touching_in(corridors: [Corridor], group: [Wall]) -> u16 {
   require group.size == group_size
+  claim never panics
+  claim every k in 0..group_size { has_bit32(result, k) == touches_any(corridors, group[k]) }
 
   var parts = [i32(0); 4 * group_size]
   for index in 0..group_size {
     for k in 0..4 { parts[4 * index + k] = group[index].parts[k] }
   }
 
+  prove every i in 0..group_size {
+    every k in 0..4 { parts[4 * i + k] == group[i].parts[k] }
+  }
+
   var found = u16(0)
-  for corridor in corridors {
+  for done, corridor in corridors {
+    invariant every k in 0..group_size {
+      has_bit32(found, k) == touches_any(corridors[..done], group[k])
+    }
+
     found |= masks.bitmask_x16(k => {
       corridor.touches(parts[4 * k], parts[4 * k + 1], parts[4 * k + 2], parts[4 * k + 3])
     })
@@ -112,14 +163,22 @@ inline fn Corridor.new(area: Area, strip: Strip) -> Corridor {
 }
 
 // Holds the rays from an area to one light.
-pub inline fn toward(area: Area, light: Light) -> Corridor {
+internal inline fn toward(area: Area, light: Light) -> Corridor {
+  proved require area.holds(area)
+  claim never panics
+  claim result.covers(area, light)
+
+  proof if light.source() is :lamp(lamp) { lamp_corridor_covers(area, light, lamp) }
+  proof if light.source() is :sun(sun) { sun_corridor_covers(area, light, sun) }
   match light.source() {
-    :lamp(lamp) => {
-      (x, y) = (lamp.x - (area.left + area.right) / 2, lamp.y - (area.top + area.bottom) / 2)
-      Corridor(stretched(area, lamp), Strip(area, x, y))
-    }
+    :lamp(lamp) => toward_lamp(area, lamp)
     :sun(sun) => toward_sun(area, sun)
   }
+}
+
+inline fn toward_lamp(area: Area, lamp: Lamp) -> Corridor {
+  (x, y) = (lamp.x - (area.left + area.right) / 2, lamp.y - (area.top + area.bottom) / 2)
+  Corridor(stretched(area, lamp), Strip(area, x, y))
 }
 
 inline fn stretched(area: Area, lamp: Lamp) -> Area {
@@ -151,6 +210,9 @@ inline fn Corridor.touches(self, x: i32, y: i32, third: i32, fourth: i32) -> Boo
     & @strip.touches(x, y, across, down)
 }
 
+// A position, or the distance between two.
+type Distance = Int where -(1 << 34) <= it <= 1 << 34
+
 // How far along an axis a wall can be and still matter. A wall that blocks the sun can be further
 // by `slope` sixteenths of its height.
 data Limit { edge: i32, slope: i32 }
@@ -158,7 +220,7 @@ data Limit { edge: i32, slope: i32 }
 const no_limit = Limit { edge: 0x7fff_ffff, slope: 0 }
 
 // For rays that go `run` further for each `rise`, once they're past the edge.
-inline fn Limit.new(edge: Int, run: Component = 0, rise: Component = 1) -> Limit {
+inline fn Limit.new(edge: Distance, run: Component = 0, rise: Component = 1) -> Limit {
   if run > 0 and rise <= 0 { return no_limit }
   slope = if run > 0 { (16 * run).ceil_div(rise) } else { 0 }
   if edge + 256 * slope > no_limit.edge { return no_limit }
@@ -174,7 +236,7 @@ inline fn Limit.allows(self, at: i32, height: i32) -> Bool {
 data Strip { per_x: i32 = 0, per_y: i32 = 0, low: i32 = 0, width: u32 = 0 }
 
 // The strip that an area sweeps out along this direction, if that's narrow enough for 32 bits.
-inline fn Strip.new(area: Area, x: Int, y: Int) -> Strip {
+inline fn Strip.new(area: Area, x: Distance, y: Distance) -> Strip {
   if max(x.abs(), y.abs()) > 32_767 { return Strip {} }
   low = min(y * area.left, y * area.right) - max(x * area.top, x * area.bottom)
   high = max(y * area.left, y * area.right) - min(x * area.top, x * area.bottom)

@@ -46,7 +46,7 @@ pub fn render_into(
   prove every at in 0..frame.size {
     frame[at] == frame_byte(surface, lights, style, walls, at)
   } by {
-    model.skipping_keeps_frame_byte(surface, lights, style, walls, at)
+    model.skipping_keeps_frame_byte(surface, lights, style, walls, shading_walls, at)
   }
 }
 
@@ -92,6 +92,7 @@ simd fn render_job(
     prove walk.is_tile(surface, end, _row, _column, window, spot)
     proof walk.band_has_tile_lights(surface, window, spot, lights)
     prove reaching == tiles.reaching(walk.tile_area(window, spot), lights)
+    prove corridors.are_enough(spot.walls, walls, walk.tile_area(window, spot), reaching)
     prove is_in_job(surface, start, part.size, window, spot)
     proof tile_is_in_part(surface, start, part.size, window, spot)
     proof walk.tile_lights_are_near(window, spot, lights)

@@ -65,7 +65,7 @@ pub fn brightness(character: Surface, lights: [Light], style: Style, walls: [Wal
   }
 
   spec pixels = character.width * character.height
-  proof nearby_lights_are_enough(character, lights, style, walls, total)
+  proof nearby_lights_are_enough(character, lights, style, walls, shading_walls, total)
   proof average.luma_is_at_most_white(character, lights, style, walls, pixels)
   if total.coverage == 0 { return none }
   u8((total.luma + 500 * total.coverage) / (1000 * total.coverage))
@@ -130,10 +130,12 @@ inline fn measure_tile(
   claim never panics
   claim terminates
   claim tile.is_clear() and result.is_within(tile_width * tile_height)
-  claim every all: List<Light> {
-    if lights == tiles.reaching(walk.tile_area(window, spot), all) {
+  claim every all: List<Light>, walls: List<Wall> {
+    area = walk.tile_area(window, spot)
+    if lights == tiles.reaching(area, all)
+        and corridors.are_enough(spot.walls, walls, area, lights) {
       result.has_parts(part => {
-        Measure { character, lights: all, style: look.style, walls: spot.walls, part }.of_tile(
+        Measure { character, lights: all, style: look.style, walls, part }.of_tile(
           window, spot, tile_width, tile_height,
         )
       })
@@ -148,17 +150,19 @@ inline fn measure_tile(
 
   spec lit = tile
   reading = add_up(edit tile, alphas, visible, look.ambient)
-  prove every all: List<Light> {
-    if lights == tiles.reaching(walk.tile_area(window, spot), all) {
+  prove every all: List<Light>, walls: List<Wall> {
+    area = walk.tile_area(window, spot)
+    if lights == tiles.reaching(area, all)
+        and corridors.are_enough(spot.walls, walls, area, lights) {
       reading.has_parts(part => {
-        Measure { character, lights: all, style: look.style, walls: spot.walls, part }.of_tile(
+        Measure { character, lights: all, style: look.style, walls, part }.of_tile(
           window, spot, tile_width, tile_height,
         )
       })
     }
   } by {
     blocks_add_up(
-      Measure { character, lights: all, style: look.style, walls: spot.walls, part: 0 },
+      Measure { character, lights: all, style: look.style, walls, part: 0 },
       window,
       spot,
       lit,
@@ -167,7 +171,7 @@ inline fn measure_tile(
       tile_blocks,
     )
     blocks_add_up(
-      Measure { character, lights: all, style: look.style, walls: spot.walls, part: 1 },
+      Measure { character, lights: all, style: look.style, walls, part: 1 },
       window,
       spot,
       lit,
@@ -176,7 +180,7 @@ inline fn measure_tile(
       tile_blocks,
     )
     blocks_add_up(
-      Measure { character, lights: all, style: look.style, walls: spot.walls, part: 2 },
+      Measure { character, lights: all, style: look.style, walls, part: 2 },
       window,
       spot,
       lit,
@@ -185,7 +189,7 @@ inline fn measure_tile(
       tile_blocks,
     )
     blocks_add_up(
-      Measure { character, lights: all, style: look.style, walls: spot.walls, part: 3 },
+      Measure { character, lights: all, style: look.style, walls, part: 3 },
       window,
       spot,
       lit,

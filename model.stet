@@ -2,6 +2,7 @@
 // fast one are each proved to give this.
 part proofs/model
 
+import ./corridors { are_enough }
 import ./lights { Light, Style }
 import ./plain { Channel, Pixel, gloss_light, matte_light, shown }
 import ./proofs/shares { gloss_share, gloss_total, matte_share, matte_total, point_of }

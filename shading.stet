@@ -244,12 +244,13 @@ inline fn Tile.add_one_matte(edit self, light: Light, spot: Spot, look: Look, ed
   power = power_of(light)
   shadow = shadows.cast(light, spot)
   spec first = self
-  proof nothing_is_added(self, light, spot, look.style)
+  proof nothing_is_added(self, light, spot, shadow, look.style)
   each_lit(light, @normals, spot, shadow.covered, look, edit axes, (index, hits) => {
     invariant @has_added(first, light, spot, look.style, index)
 
     spec before = @matte[index]
     lit = hits.without(shadow.hidden[index])
+    proof shadow_shades(hits, shadow, light, spot, @normals[index], index)
     scatter(edit @matte[index], lit, power, look)
     proof scattering_adds(@matte[index], before, lit, light, spot, @normals[index], index, look)
   })
@@ -313,8 +314,8 @@ inline fn Tile.add_one_shiny(
   shadow = shadows.cast(light, spot)
   tag = tag_for(power, look)
   spec (first, earlier) = (self, highlights)
-  proof nothing_is_added(self, light, spot, look.style)
-  proof nothing_is_noted(self, highlights, light, spot, look.style)
+  proof nothing_is_added(self, light, spot, shadow, look.style)
+  proof nothing_is_noted(self, highlights, light, spot, shadow, look.style)
   each_lit(light, @normals, spot, shadow.covered, look, edit axes, (index, hits) => {
     invariant highlights.count <= earlier.count + index
     invariant @has_added(first, light, spot, look.style, index)
@@ -322,6 +323,7 @@ inline fn Tile.add_one_shiny(
 
     spec (before, backlog) = (@matte[index], highlights.backlog(index))
     lit = hits.without(shadow.hidden[index])
+    proof shadow_shades(hits, shadow, light, spot, @normals[index], index)
     highlights.note(index, tag, lit, look)
     proof noting_adds(
       highlights.backlog(index),

@@ -1,15 +1,17 @@
 // Works out which of a tile's pixels are hidden from one light. A wall's shadow is a convex shape
 // with up to four straight sides, so a pixel is in it if four exact sums are all at least 0.
+part proofs/shadows
+
 import masks
 import ./blocks {
   Index, Selection, block_height, block_width, column_of, row_of, tile_blocks, tile_columns,
   tile_height, tile_width,
 }
-import ./corridors
+import ./corridors { Corridor, group_size }
 import ./lights { Component, Light }
 import ./shading { Corner, Spot }
 import ./tiles { Area }
-import ./walls { Segment, Wall, hides, is_hidden }
+import ./walls { Segment, Wall, cross, hides, is_hidden }
 import ./lanes
 
 // The blocks that are wholly hidden, and for each of the others, a bit for each hidden lane.
@@ -52,16 +54,38 @@ simd fn trace_walls(light: Light, spot: Spot) -> Shadow {
 
   var shadow = Shadow {}
   corridor = corridors.toward(whole_tile(spot), light)
-  for start in 0..spot.walls.size by corridors.group_size {
-    blocks.each_of(corridors.touching([corridor], spot.walls, start), k => {
+  spec var done = 0
+  proof nothing_is_cast(light, spot)
+  for group in 0..spot.walls.size.ceil_div(group_size) {
+    invariant done == group_size * group and shadow.is_of_first(done, light, spot)
+
+    start = group_size * group
+    touching = corridors.touching([corridor], spot.walls, start)
+    prove every at, wall in spot.walls {
+      if start <= at < start + group_size { corridor.has(wall) == has_bit32(touching, at - start) }
+    }
+
+    blocks.each_of(touching, k => {
+      invariant start <= done <= start + min(k, group_size)
+        and shadow.is_of_first(done, light, spot)
+      invariant every at in done..start + k { not has_bit32(touching, at - start) }
+
+      proof missing_walls_add_nothing(shadow, done, start + k, corridor, light, spot)
+      spec before = shadow
       if outline_of(spot.walls[start + k], light, spot) is some(outline) {
         shadow.add(outline, spot.wanted)
       }
+
+      proof one_more_wall_is_cast(shadow, before, start + k, light, spot)
+      spec done = start + k + 1
     })
 
+    proof missing_walls_add_nothing(shadow, done, start + group_size, corridor, light, spot)
+    spec done = start + group_size
     if spot.wanted & ~shadow.covered == 0 { break }
   }
 
+  proof shadow_is_finished(shadow, done, light, spot)
   shadow
 }
 
@@ -76,13 +100,51 @@ inline fn whole_tile(spot: Spot) -> Area {
 
 // Only the blocks on the outline are tested pixel by pixel.
 inline fn Shadow.add(edit self, outline: Outline, wanted: Selection) {
-  touched = masks.bitmask_x32(index => outline.least(side => side.best_in(index)) >= 0)
-  if wanted & touched & ~@covered == 0 { return }
-  @covered |= masks.bitmask_x32(index => outline.least(side => side.worst_in(index)) >= 0)
-  blocks.each_of(wanted & touched & ~@covered, index => {
-    @hidden[index] |= masks.bitmask_x32(k => outline.least(side => side.at_lane(index, k)) >= 0)
-    @covered |= u32(@hidden[index] == 0xffff_ffff) << index
+  claim never panics
+  claim terminates
+  claim @has_added(old self, outline, wanted, tile_blocks)
+
+  prove every index in 0..tile_blocks, k in 0..lanes.count {
+    if outline.has(column_of(index, k), row_of(index, k)) {
+      outline.may_touch(index)
+    } else {
+      not outline.covers(index)
+    }
+  } by {
+    lanes_are_exact(outline, index, k)
+  }
+
+  touched = wanted & masks.bitmask_x32(index => outline.may_touch(index))
+  if touched & ~@covered == 0 { return }
+  @covered |= masks.bitmask_x32(index => outline.covers(index))
+  partly = touched & ~@covered
+  spec before = self
+  blocks.each_of(partly, index => {
+    invariant every i in 0..tile_blocks, k in 0..lanes.count {
+      is_added = i < index and has_bit32(partly, i) and outline.has(column_of(i, k), row_of(i, k))
+      @has(i, k) == (before.has(i, k) or is_added)
+    }
+
+    @add_to_block(outline, index)
   })
+}
+
+inline fn Shadow.add_to_block(edit self, outline: Outline, index: Index) {
+  claim never panics
+  claim every i in 0..tile_blocks, k in 0..lanes.count {
+    @has(i, k)
+      == ((old self).has(i, k) or (i == index and outline.has(column_of(i, k), row_of(i, k))))
+  }
+
+  inside = masks.bitmask_x32(k => outline.has_lane(index, k))
+  prove every k in 0..lanes.count {
+    has_bit32(inside, k) == outline.has(column_of(index, k), row_of(index, k))
+  } by {
+    lanes_are_exact(outline, index, k)
+  }
+
+  @hidden[index] |= inside
+  @covered |= u32(@hidden[index] == 0xffff_ffff) << index
 }
 
 // The sides of one wall's shadow: the wall itself, the rays past its two ends, and the line where
@@ -93,23 +155,51 @@ inline fn Outline.least(self, value: fn(Side) -> i32) -> i32 {
   min(min(value(@near), value(@first)), min(value(@second), value(@far)))
 }
 
+inline fn Outline.may_touch(self, index: Index) -> Bool { @least(side => side.best_in(index)) >= 0 }
+inline fn Outline.covers(self, index: Index) -> Bool { @least(side => side.worst_in(index)) >= 0 }
+
+inline fn Outline.has_lane(self, index: Index, k: masks.Lane32) -> Bool {
+  @least(side => side.at_lane(index, k)) >= 0
+}
+
 // Returns none if the wall plainly casts no shadow on the tile.
 inline fn outline_of(wall: Wall, light: Light, spot: Spot) -> Outline? {
-  Segment { x, y, across, down, height, is_one_way } = wall.segment()
+  claim never panics
 
-  // From each end toward the light, and how fast the rays gain on the wall's top.
-  (first_x, first_y, second_x, second_y, climb) = match light.source() {
+  View(wall.segment(), light).outline(wall.segment(), spot)
+}
+
+// The way from each end of a wall to a light, and how fast the rays gain on the wall's top.
+data View { first_x: Offset, first_y: Offset, second_x: Offset, second_y: Offset, climb: Component }
+
+inline fn View.new(segment: Segment, light: Light) -> View {
+  match light.source() {
     :lamp(lamp) => {
-      (lamp.x - x, lamp.y - y, lamp.x - x - across, lamp.y - y - down, lamp.height - height)
+      (first_x, first_y) = (lamp.x - segment.x, lamp.y - segment.y)
+      (second_x, second_y) = (first_x - segment.across, first_y - segment.down)
+      View { first_x, first_y, second_x, second_y, climb: lamp.height - segment.height }
     }
-    :sun(sun) => (sun.x, sun.y, sun.x, sun.y, sun.z)
+    :sun(sun) => View {
+      first_x: sun.x,
+      first_y: sun.y,
+      second_x: sun.x,
+      second_y: sun.y,
+      climb: sun.z,
+    }
   }
+}
 
-  // A wall that's this far from a lamp is all outside its circle.
-  if max(max(first_x.abs(), first_y.abs()), max(second_x.abs(), second_y.abs())) > 32_767 {
-    return none
-  }
+// A wall that has an end any further from a lamp is all outside its circle.
+inline fn View.is_short(self) -> Bool {
+  max(max(@first_x.abs(), @first_y.abs()), max(@second_x.abs(), @second_y.abs())) <= 32_767
+}
 
+inline fn View.outline(self, segment: Segment, spot: Spot) -> Outline? {
+  claim never panics
+
+  if not @is_short() { return none }
+  View { first_x, first_y, second_x, second_y, climb } = self
+  Segment { x, y, across, down, height, is_one_way } = segment
   light_side = across * first_y - down * first_x
   if light_side == 0 or (light_side < 0 and is_one_way) { return none }
 

@@ -1,4 +1,6 @@
 // The walls, and what it means for one to hide a pixel from a light.
+part proofs/walls
+
 import ./lights { Height, Light, max_distance }
 import ./surface { Coordinate }
 

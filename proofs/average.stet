@@ -21,20 +21,32 @@ pub proof fn luma_is_at_most_white(
   }
 }
 
-pub proof fn skipping_keeps_measure(measure: Measure, pixels: Int) {
+pub proof fn skipping_keeps_measure(measure: Measure, found: [Wall], pixels: Int) {
   spec area = tiles.area_of(measure.character)
-  spec nearby = Measure { ..measure, lights: reaching(area, measure.lights) }
+  spec nearby = Measure { ..measure, lights: reaching(area, measure.lights), walls: found }
 
+  require corridors.are_enough(found, measure.walls, area, reaching(area, measure.lights))
   decreases pixels
 
   claim nearby.of_first(pixels) == measure.of_first(pixels)
 
   if pixels > 0 {
-    skipping_keeps_measure(measure, pixels - 1)
+    skipping_keeps_measure(measure, found, pixels - 1)
     unfold nearby.of_pixel(pixels - 1)
     unfold measure.of_pixel(pixels - 1)
     if 4 * (pixels - 1) < measure.character.colors.size and measure.part < 3 {
       model.pixel_is_in_area(measure.character, pixels - 1)
+      (pixel, dull) = (pixel_of(measure.character, pixels - 1), Style { ..measure.style, shine: 0 })
+      model.skipping_keeps_shaded_byte(
+        255,
+        measure.part,
+        pixel,
+        measure.lights,
+        dull,
+        measure.walls,
+        area,
+        found,
+      )
     }
   }
 }

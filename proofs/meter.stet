@@ -11,23 +11,41 @@ proof fn nearby_lights_are_enough(
   lights: [Light],
   style: Style,
   walls: [Wall],
+  found: [Wall],
   total: Reading,
 ) {
   spec pixels = character.width * character.height
   spec nearby = tiles.reaching(tiles.area_of(character), lights)
 
+  require corridors.are_enough(found, walls, tiles.area_of(character), nearby)
   require total.has_parts(
-    part => Measure { character, lights: nearby, style, walls, part }.of_first(pixels)
+    part => Measure { character, lights: nearby, style, walls: found, part }.of_first(pixels)
   )
 
   claim total.coverage == coverage_of(character, lights, style, walls, pixels)
   claim total.luma == luma_of(character, lights, style, walls, pixels)
 
-  // None of the four sums is changed by the lights that were left out.
-  average.skipping_keeps_measure(Measure { character, lights, style, walls, part: 0 }, pixels)
-  average.skipping_keeps_measure(Measure { character, lights, style, walls, part: 1 }, pixels)
-  average.skipping_keeps_measure(Measure { character, lights, style, walls, part: 2 }, pixels)
-  average.skipping_keeps_measure(Measure { character, lights, style, walls, part: 3 }, pixels)
+  // None of the four sums is changed by the lights and walls that were left out.
+  average.skipping_keeps_measure(
+    Measure { character, lights, style, walls, part: 0 },
+    found,
+    pixels,
+  )
+  average.skipping_keeps_measure(
+    Measure { character, lights, style, walls, part: 1 },
+    found,
+    pixels,
+  )
+  average.skipping_keeps_measure(
+    Measure { character, lights, style, walls, part: 2 },
+    found,
+    pixels,
+  )
+  average.skipping_keeps_measure(
+    Measure { character, lights, style, walls, part: 3 },
+    found,
+    pixels,
+  )
 }
 
 // The sum over a job's pixels that come before the tile at this row and column.
@@ -110,6 +128,7 @@ spec fn is_ready(
   spot: Spot,
   lights: [Light],
   style: Style,
+  walls: [Wall],
   tile: Tile,
   alphas: Alphas,
   visible: Selection,
@@ -117,6 +136,7 @@ spec fn is_ready(
   opaque
 
   is_tile_of(character, window, spot)
+    and corridors.are_enough(spot.walls, walls, walk.tile_area(window, spot), lights)
     and are_loaded(alphas, visible, character.colors, window, spot.wanted, tile_blocks)
     and tile.has_matte(lights, Spot { ..spot, wanted: visible }, style)
     and (lights.size == 0 or every index in 0..tile_blocks {
@@ -150,7 +170,7 @@ proof fn lane_adds_up(
   spec y = row_of(index, k)
 
   require 0 <= k < lanes.count,
-    is_ready(character, window, spot, lights, measure.style, tile, alphas, visible)
+    is_ready(character, window, spot, lights, measure.style, measure.walls, tile, alphas, visible)
 
   claim (if has_bit32(visible, index) {
     lane_product(measure.part, tile.matte[index], alphas[index], measure.style.ambient, k)
@@ -162,7 +182,9 @@ proof fn lane_adds_up(
       - measure.of_tile(window, spot, x + 1, y)
       + measure.of_tile(window, spot, x, y)
 
-  unfold is_ready(character, window, spot, lights, measure.style, tile, alphas, visible)
+  unfold is_ready(
+    character, window, spot, lights, measure.style, measure.walls, tile, alphas, visible,
+  )
   unfold measure.of_tile(window, spot, x + 1, y)
   unfold are_alphas_of(alphas[index], character.colors, window, index)
   if x < window.width and y < window.height {
@@ -199,6 +221,7 @@ proof fn lane_adds_up(
         measure.style,
         measure.walls,
         walk.tile_area(window, spot),
+        spot.walls,
         tile.matte[index][measure.part][k],
       )
     }
@@ -212,18 +235,20 @@ proof fn white_is_plain(
   style: Style,
   walls: [Wall],
   area: tiles.Area,
+  found: [Wall],
   matte: u16,
 ) {
   spec seen = unhidden(lights, pixel.x, pixel.y, walls)
-  spec kept = unhidden(tiles.reaching(area, lights), pixel.x, pixel.y, walls)
+  spec kept = unhidden(tiles.reaching(area, lights), pixel.x, pixel.y, found)
   spec dull = Style { ..style, shine: 0 }
 
+  require corridors.are_enough(found, walls, area, tiles.reaching(area, lights))
   require area.has(pixel.x, pixel.y),
     matte == shares.matte_total(kept, channel, shares.point_of(pixel), style)
 
   claim on_white(matte, style.ambient[channel]) == model.lit_byte(255, channel, pixel, seen, dull)
 
-  model.skipping_keeps_shaded_byte(255, channel, pixel, lights, dull, walls, area)
+  model.skipping_keeps_shaded_byte(255, channel, pixel, lights, dull, walls, area, found)
   model.totals_give_lit_byte(255, channel, pixel, kept, dull)
 }
 
@@ -244,7 +269,9 @@ proof fn lanes_add_up(
   spec y = top + count / 8
 
   require 0 <= count <= lanes.count,
-    is_ready(measure.character, window, spot, lights, measure.style, tile, alphas, visible)
+    is_ready(
+      measure.character, window, spot, lights, measure.style, measure.walls, tile, alphas, visible,
+    )
   decreases count
 
   claim (if has_bit32(visible, index) {
@@ -283,7 +310,9 @@ proof fn blocks_add_up(
   spec y = row_of(count, 0)
 
   require 0 <= count <= tile_blocks,
-    is_ready(measure.character, window, spot, lights, measure.style, tile, alphas, visible)
+    is_ready(
+      measure.character, window, spot, lights, measure.style, measure.walls, tile, alphas, visible,
+    )
   decreases count
 
   claim block_sums(measure.part, tile.matte, alphas, visible, measure.style.ambient, count)

@@ -54,6 +54,7 @@ pub proof fn totals_give_lit_byte(
   }
 }
 
+// The lights and the walls that were found for an area give the same byte as all of them.
 pub proof fn skipping_keeps_shaded_byte(
   paint: u8,
   channel: Channel,
@@ -62,17 +63,36 @@ pub proof fn skipping_keeps_shaded_byte(
   style: Style,
   walls: [Wall],
   area: Area,
+  found: [Wall],
 ) {
   spec seen = unhidden(lights, pixel.x, pixel.y, walls)
-  spec seen_nearby = unhidden(reaching(area, lights), pixel.x, pixel.y, walls)
+  spec seen_nearby = unhidden(reaching(area, lights), pixel.x, pixel.y, found)
 
-  require area.has(pixel.x, pixel.y)
+  require area.has(pixel.x, pixel.y), are_enough(found, walls, area, reaching(area, lights))
 
   claim lit_byte(paint, channel, pixel, seen_nearby, style)
     == lit_byte(paint, channel, pixel, seen, style)
 
+  corridors.enough_leave_the_same_lights(
+    found,
+    walls,
+    area,
+    reaching(area, lights),
+    pixel.x,
+    pixel.y,
+  )
+  filters_commute(lights, area, pixel.x, pixel.y, walls)
   prove seen_nearby == reaching(area, seen)
   skipping_keeps_lit_byte(paint, channel, pixel, seen, style, area)
+}
+
+proof fn filters_commute(lights: [Light], area: Area, x: Int, y: Int, walls: [Wall]) {
+  claim unhidden(reaching(area, lights), x, y, walls)
+    == reaching(area, unhidden(lights, x, y, walls))
+
+  if lights.size > 0 {
+    filters_commute(lights[..lights.size - 1], area, x, y, walls)
+  }
 }
 
 // A light that's skipped adds 0 to the pixel's totals.
@@ -109,11 +129,20 @@ pub proof fn skipping_keeps_frame_byte(
   lights: [Light],
   style: Style,
   walls: [Wall],
+  found: [Wall],
   at: Int,
 ) {
+  spec area = tiles.area_of(surface)
+
+  require are_enough(found, walls, area, reaching(area, lights))
   require 0 <= at < surface.colors.size
-  claim frame_byte(surface, reaching(tiles.area_of(surface), lights), style, walls, at)
+
+  claim frame_byte(surface, reaching(area, lights), style, found, at)
     == frame_byte(surface, lights, style, walls, at)
 
   pixel_is_in_area(surface, at / 4)
+  if at % 4 < 3 {
+    pixel = pixel_of(surface, at / 4)
+    skipping_keeps_shaded_byte(surface.colors[at], at % 4, pixel, lights, style, walls, area, found)
+  }
 }

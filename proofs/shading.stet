@@ -8,6 +8,15 @@ pub spec fn Spot.point(self, normals: Vectors, index: Int, k: Int) -> Point {
   Point { x: @left + column_of(index, k), y: @top + row_of(index, k), normal: normals.at(k) }
 }
 
+// A wall hides the pixel in this lane from the light.
+pub spec fn Spot.hides(self, light: Light, index: Int, k: Int) -> Bool {
+  is_hidden(light, @left + column_of(index, k), @top + row_of(index, k), @walls)
+}
+
+pub spec fn Spot.seen(self, lights: [Light], index: Int, k: Int) -> [Light] {
+  unhidden(lights, @left + column_of(index, k), @top + row_of(index, k), @walls)
+}
+
 spec fn RawNormals.is_decoded(self, k: Int, pixels: Pixels, green: Green) -> Bool {
   require 0 <= k < lanes.count
 
@@ -108,7 +117,8 @@ pub spec fn is_matte_of(
 
   every channel in 0..3 {
     every k in 0..lanes.count {
-      matte[channel][k] == matte_total(lights, channel, spot.point(normals, index, k), style)
+      matte[channel][k]
+        == matte_total(spot.seen(lights, index, k), channel, spot.point(normals, index, k), style)
     }
   }
 }
@@ -144,7 +154,13 @@ spec fn is_added(
 
   every channel in 0..3 {
     every k in 0..lanes.count {
-      added = matte_share(light, channel, spot.point(normals, index, k), style)
+      point = spot.point(normals, index, k)
+      added = if spot.hides(light, index, k) {
+        0
+      } else {
+        matte_share(light, channel, point, style)
+      }
+
       matte[channel][k] == min(before[channel][k] + added, 65_535)
     }
   }
@@ -160,7 +176,7 @@ proof fn scattering_adds(
   index: Int,
   look: Look,
 ) {
-  require hits.are_of(light, spot, normals, index)
+  require hits.are_shaded(light, spot, normals, index)
   require every channel in 0..3 {
     every k in 0..lanes.count {
       matte[channel][k]
@@ -169,11 +185,14 @@ proof fn scattering_adds(
   }
 
   claim is_added(matte, before, light, spot, normals, index, look.style)
+
+  unfold hits.are_shaded(light, spot, normals, index)
 }
 
-proof fn nothing_is_added(tile: Tile, light: Light, spot: Spot, style: Style) {
+proof fn nothing_is_added(tile: Tile, light: Light, spot: Spot, shadow: Shadow, style: Style) {
+  require shadow.is_of(light, spot)
   claim every index in 0..tile_blocks {
-    if adds_nothing(light, spot, index, style) {
+    if adds_nothing(light, spot, index, style) or has_bit32(spot.wanted & shadow.covered, index) {
       is_added(tile.matte[index], tile.matte[index], light, spot, tile.normals[index], index, style)
     }
   }
@@ -199,10 +218,21 @@ proof fn matte_has_one_more(
   } by {
     normals = tile.normals[index]
     prove every channel in 0..3, k in 0..lanes.count {
-      tile.matte[index][channel][k]
-        == matte_total(lights[..done + 1], channel, spot.point(normals, index, k), style)
+      tile.matte[index][channel][k] == matte_total(
+        spot.seen(lights[..done + 1], index, k),
+        channel,
+        spot.point(normals, index, k),
+        style,
+      )
     } by {
-      shares.totals_of_one_more(lights, done, channel, spot.point(normals, index, k), style)
+      shares.totals_of_one_more(
+        lights,
+        done,
+        spot.walls,
+        channel,
+        spot.point(normals, index, k),
+        style,
+      )
     }
   }
 }
@@ -219,7 +249,7 @@ pub spec fn is_gloss_of(
 
   every channel in 0..3, k in 0..lanes.count {
     backlog.level(channel, k, style)
-      == gloss_total(lights, channel, spot.point(normals, index, k), style)
+      == gloss_total(spot.seen(lights, index, k), channel, spot.point(normals, index, k), style)
   }
 }
 
@@ -261,7 +291,8 @@ spec fn is_noted(
   opaque
 
   every channel in 0..3, k in 0..lanes.count {
-    added = gloss_share(light, channel, spot.point(normals, index, k), style)
+    point = spot.point(normals, index, k)
+    added = if spot.hides(light, index, k) { 0 } else { gloss_share(light, channel, point, style) }
     backlog.level(channel, k, style) == min(before.level(channel, k, style) + added, 65_535)
   }
 }
@@ -278,7 +309,7 @@ proof fn noting_adds(
 ) {
   spec tag = tag_for(power_of(light), look)
 
-  require hits.are_of(light, spot, normals, index)
+  require hits.are_shaded(light, spot, normals, index)
   require every channel in 0..3, k in 0..lanes.count {
     mirrored_z = corrected(hits.mirrored[k], hits.corrections[k])
     added = glint_share(mirrored_z, hits.arriving[k], power_in(tag, channel), look.style)
@@ -294,8 +325,14 @@ proof fn noting_adds(
       hits.arriving[k],
       power_in(tag, channel),
       look.style,
-    ) == gloss_share(light, channel, spot.point(normals, index, k), look.style)
+    )
+      == if spot.hides(light, index, k) {
+        0
+      } else {
+        gloss_share(light, channel, spot.point(normals, index, k), look.style)
+      }
   } by {
+    unfold hits.are_shaded(light, spot, normals, index)
     prove power_in(tag, channel) == shares.gloss_power(light, channel, look.style)
   }
 }
@@ -305,10 +342,12 @@ proof fn nothing_is_noted(
   highlights: Highlights,
   light: Light,
   spot: Spot,
+  shadow: Shadow,
   style: Style,
 ) {
+  require shadow.is_of(light, spot)
   claim every index in 0..tile_blocks {
-    if adds_nothing(light, spot, index, style) {
+    if adds_nothing(light, spot, index, style) or has_bit32(spot.wanted & shadow.covered, index) {
       is_noted(
         highlights.backlog(index),
         highlights.backlog(index),
@@ -379,10 +418,21 @@ proof fn gloss_has_one_more(
     (normals, backlog) = (tile.normals[index], highlights.backlog(index))
     unfold is_noted(backlog, earlier.backlog(index), lights[done], spot, normals, index, style)
     prove every channel in 0..3, k in 0..lanes.count {
-      backlog.level(channel, k, style)
-        == gloss_total(lights[..done + 1], channel, spot.point(normals, index, k), style)
+      backlog.level(channel, k, style) == gloss_total(
+        spot.seen(lights[..done + 1], index, k),
+        channel,
+        spot.point(normals, index, k),
+        style,
+      )
     } by {
-      shares.totals_of_one_more(lights, done, channel, spot.point(normals, index, k), style)
+      shares.totals_of_one_more(
+        lights,
+        done,
+        spot.walls,
+        channel,
+        spot.point(normals, index, k),
+        style,
+      )
     }
   }
 }
@@ -414,6 +464,36 @@ pub spec fn Hits.are_of(self, light: Light, spot: Spot, normals: Vectors, index:
   opaque
 
   every k in 0..lanes.count { @is_lane_of(k, light, spot.point(normals, index, k)) }
+}
+
+// The same, but no light arrives in the lanes that are hidden from it.
+spec fn Hits.are_shaded(self, light: Light, spot: Spot, normals: Vectors, index: Int) -> Bool {
+  opaque
+
+  every k in 0..lanes.count {
+    if spot.hides(light, index, k) {
+      @arriving[k] == 0
+    } else {
+      @is_lane_of(k, light, spot.point(normals, index, k))
+    }
+  }
+}
+
+proof fn shadow_shades(
+  hits: Hits,
+  shadow: Shadow,
+  light: Light,
+  spot: Spot,
+  normals: Vectors,
+  index: Index,
+) {
+  require hits.are_of(light, spot, normals, index), shadow.is_of(light, spot)
+  require has_bit32(spot.wanted, index), not has_bit32(shadow.covered, index)
+  claim hits.without(shadow.hidden[index]).are_shaded(light, spot, normals, index)
+
+  unfold hits.are_of(light, spot, normals, index)
+  unfold shadow.is_of(light, spot)
+  prove every k in 0..lanes.count { spot.hides(light, index, k) == shadow.has(index, k) }
 }
 
 spec fn Hits.is_lane_of(self, k: Int, light: Light, point: Point) -> Bool {

@@ -5,6 +5,7 @@ import ./bounds { correction, is_unit, mirror, square_of }
 import ../lights { Bands, Beam, Color, Height, Light, Polish, Radius, Style }
 import ../plain { Channel, Fraction, Pixel, Vector, banded, dot, high, scale, times }
 import ../surface { Green, Position }
+import ../walls { Wall, is_hidden, unhidden }
 
 pub spec data Point { x: Int, y: Int, normal: Vector }
 
@@ -244,25 +245,32 @@ pub spec fn gloss_total(lights: [Light], channel: Channel, point: Point, style: 
 pub proof fn totals_of_one_more(
   lights: [Light],
   done: Int,
+  walls: [Wall],
   channel: Channel,
   point: Point,
   style: Style,
 ) {
-  spec (before, after) = (lights[..done], lights[..done + 1])
+  spec before = unhidden(lights[..done], point.x, point.y, walls)
+  spec after = unhidden(lights[..done + 1], point.x, point.y, walls)
+  spec is_lit = not is_hidden(lights[done], point.x, point.y, walls)
+  spec matte = if is_lit { matte_share(lights[done], channel, point, style) } else { 0 }
+  spec gloss = if is_lit { gloss_share(lights[done], channel, point, style) } else { 0 }
 
   require 0 <= done < lights.size
 
-  claim matte_total(after, channel, point, style) == min(
-    matte_total(before, channel, point, style) + matte_share(lights[done], channel, point, style),
-    65_535,
-  )
-  claim gloss_total(after, channel, point, style) == min(
-    gloss_total(before, channel, point, style) + gloss_share(lights[done], channel, point, style),
-    65_535,
-  )
+  claim matte_total(after, channel, point, style)
+    == min(matte_total(before, channel, point, style) + matte, 65_535)
+  claim gloss_total(after, channel, point, style)
+    == min(gloss_total(before, channel, point, style) + gloss, 65_535)
 
   // The prover finds this by itself, but only after a long search.
-  prove after == before + [lights[done]]
+  prove lights[..done + 1] == lights[..done] + [lights[done]]
+  filter_join(
+    lights[..done],
+    [lights[done]],
+    light => not is_hidden(light, point.x, point.y, walls),
+  )
+  prove after == if is_lit { before + [lights[done]] } else { before }
   sum_join(before, [lights[done]], light => matte_share(light, channel, point, style))
   sum_join(before, [lights[done]], light => gloss_share(light, channel, point, style))
 }

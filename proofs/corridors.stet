@@ -1,0 +1,313 @@
+// Why a wall that hides a pixel touches its light's corridor, and so is found.
+part of corridors
+
+// Every wall that hides one of the area's pixels from the light touches it.
+pub spec fn Corridor.covers(self, area: Area, light: Light) -> Bool {
+  opaque
+
+  every wall: Wall, x: Position, y: Position {
+    if area.has(x, y) and hides(wall, light, x, y) { @has(wall) }
+  }
+}
+
+pub spec fn Corridor.has(self, wall: Wall) -> Bool {
+  opaque
+
+  @touches(wall.parts[0], wall.parts[1], wall.parts[2], wall.parts[3])
+}
+
+pub spec fn touches_any(corridors: [Corridor], wall: Wall) -> Bool {
+  any corridor in corridors { corridor.has(wall) }
+}
+
+spec fn has_lamp_in(area: Area, light: Light) -> Bool {
+  light.source() is :lamp(lamp) and area.has(lamp.x, lamp.y)
+}
+
+proof fn limit_allows(edge: Distance, run: Component, rise: Component, at: i32, height: Height) {
+  require at <= edge or (run > 0 and (at - edge) * rise <= height * run)
+  claim Limit(edge, run, rise).allows(at, i32(height))
+
+  if run > 0 and rise > 0 {
+    slope = (16 * run).ceil_div(rise)
+    prove slope * rise >= 16 * run and 0 < slope <= 16 * 32_767
+    prove 0 <= height * slope <= 4096 * slope
+    prove height * slope * rise >= 16 * height * run
+    prove 16 * (at - edge) <= height * slope
+  }
+}
+
+proof fn sun_limit_allows(
+  wall: Wall,
+  light: Light,
+  x: Position,
+  y: Position,
+  a: Int,
+  b: Int,
+  edge: Distance,
+  at: i32,
+) {
+  require hides(wall, light, x, y), a.abs() + b.abs() == 1
+  require at - edge <= wall.segment().least(a, b) - (a * x + b * y)
+  claim if light.source() is :sun(sun) {
+    Limit(edge, a * sun.x + b * sun.y, sun.z).allows(at, i32(wall.segment().height))
+  }
+
+  walls.wall_is_on_the_ray(wall, light, x, y, a, b)
+  if light.source() is :sun(sun) {
+    limit_allows(edge, a * sun.x + b * sun.y, sun.z, at, wall.segment().height)
+  }
+}
+
+// The wall reaches across the line through one of the area's points, from both sides.
+proof fn strip_has_wall(area: Area, x: Distance, y: Distance, segment: Segment) {
+  require segment.least(y, -x) <= highest_in(area, y, -x)
+  require segment.least(-y, x) <= highest_in(area, -y, x)
+  require area.holds(area)
+  claim Strip(area, x, y)
+    .touches(i32(segment.x), i32(segment.y), i32(segment.across), i32(segment.down))
+
+  (low, high) = (-highest_in(area, -y, x), highest_in(area, y, -x))
+  if max(x.abs(), y.abs()) <= 32_767 and high - low <= 1 << 31 {
+    prove low <= high
+    prove Strip(area, x, y)
+      == Strip { per_x: i32(y), per_y: i32(-x), low: i32.wrap(low), width: u32(high - low) }
+    change = y * segment.across - x * segment.down
+    prove change.abs() < 1 << 30
+    strip_wraps_safely(Strip(area, x, y), low, segment)
+  }
+}
+
+proof fn strip_wraps_safely(strip: Strip, low: Int, segment: Segment) {
+  spec first = strip.per_x * segment.x + strip.per_y * segment.y
+  spec change = strip.per_x * segment.across + strip.per_y * segment.down
+
+  require strip.low == i32.wrap(low), strip.width <= 1 << 31, change.abs() < 1 << 30
+  require low <= first + max(change, 0), first + min(change, 0) <= low + strip.width
+
+  claim strip.touches(i32(segment.x), i32(segment.y), i32(segment.across), i32(segment.down))
+
+  prove strip.per_x *% i32(segment.across) +% strip.per_y *% i32(segment.down) == change
+  prove strip.per_x *% i32(segment.x) +% strip.per_y *% i32(segment.y) == i32.wrap(first)
+}
+
+// The most that a * x + b * y is anywhere in the area.
+spec fn highest_in(area: Area, a: Int, b: Int) -> Int {
+  max(a * area.left, a * area.right) + max(b * area.top, b * area.bottom)
+}
+
+proof fn highest_is_highest(area: Area, x: Int, y: Int, a: Int, b: Int) {
+  require area.has(x, y)
+  claim a * x + b * y <= highest_in(area, a, b)
+
+  prove a * x <= max(a * area.left, a * area.right)
+  prove b * y <= max(b * area.top, b * area.bottom)
+}
+
+proof fn sun_corridor_has(
+  area: Area,
+  light: Light,
+  sun: Sun,
+  wall: Wall,
+  x: Position,
+  y: Position,
+) {
+  require light.source() == :sun(sun), area.has(x, y), hides(wall, light, x, y)
+  claim toward_sun(area, sun).has(wall)
+
+  segment = wall.segment()
+  (left, top) = (segment.x + min(segment.across, 0), segment.y + min(segment.down, 0))
+  (right, bottom) = (segment.x + max(segment.across, 0), segment.y + max(segment.down, 0))
+  sun_limit_allows(wall, light, x, y, -1, 0, -area.left - 1, i32(-right - 1))
+  sun_limit_allows(wall, light, x, y, 0, -1, -area.top - 1, i32(-bottom - 1))
+  sun_limit_allows(wall, light, x, y, 1, 0, area.right, i32(left))
+  sun_limit_allows(wall, light, x, y, 0, 1, area.bottom, i32(top))
+
+  walls.wall_is_on_the_ray(wall, light, x, y, sun.y, -sun.x)
+  walls.wall_is_on_the_ray(wall, light, x, y, -sun.y, sun.x)
+  highest_is_highest(area, x, y, sun.y, -sun.x)
+  highest_is_highest(area, x, y, -sun.y, sun.x)
+  strip_has_wall(area, sun.x, sun.y, segment)
+  corridor_has(toward_sun(area, sun), wall)
+}
+
+// The packed test, in terms of the wall's segment.
+proof fn corridor_has(corridor: Corridor, wall: Wall) {
+  spec segment = wall.segment()
+  spec (x, y, across, down) = (segment.x, segment.y, segment.across, segment.down)
+  spec height = segment.height
+
+  require corridor.left.allows(i32(-x - max(across, 0) - 1), i32(height))
+  require corridor.top.allows(i32(-y - max(down, 0) - 1), i32(height))
+  require corridor.right.allows(i32(x + min(across, 0)), i32(height))
+  require corridor.bottom.allows(i32(y + min(down, 0)), i32(height))
+  require corridor.strip.touches(i32(x), i32(y), i32(across), i32(down))
+
+  claim corridor.has(wall)
+
+  unfold corridor.has(wall)
+}
+
+proof fn rectangle_has(around: Area, strip: Strip, light: Light, wall: Wall, x: Int, y: Int) {
+  spec segment = wall.segment()
+
+  require has_lamp_in(around, light), around.has(x, y), hides(wall, light, x, y)
+  require strip.touches(i32(segment.x), i32(segment.y), i32(segment.across), i32(segment.down))
+
+  claim Corridor(around, strip).has(wall)
+
+  walls.wall_is_beside_the_ray(wall, light, x, y)
+  corridor_has(Corridor(around, strip), wall)
+}
+
+proof fn lamp_strip_has(area: Area, light: Light, lamp: Lamp, wall: Wall, x: Int, y: Int) {
+  spec segment = wall.segment()
+  spec (middle_x, middle_y) = ((area.left + area.right) / 2, (area.top + area.bottom) / 2)
+  spec (ray_x, ray_y) = (lamp.x - middle_x, lamp.y - middle_y)
+
+  require light.source() == :lamp(lamp), area.has(x, y), hides(wall, light, x, y)
+
+  claim Strip(area, ray_x, ray_y)
+    .touches(i32(segment.x), i32(segment.y), i32(segment.across), i32(segment.down))
+
+  // The lamp is in line with the area's middle.
+  lamp_bounds_wall(area, light, lamp, wall, x, y, middle_x, middle_y, ray_y, -ray_x)
+  lamp_bounds_wall(area, light, lamp, wall, x, y, middle_x, middle_y, -ray_y, ray_x)
+  strip_has_wall(area, ray_x, ray_y, segment)
+}
+
+proof fn lamp_bounds_wall(
+  area: Area,
+  light: Light,
+  lamp: Lamp,
+  wall: Wall,
+  x: Int,
+  y: Int,
+  middle_x: Int,
+  middle_y: Int,
+  a: Int,
+  b: Int,
+) {
+  require light.source() == :lamp(lamp), area.has(x, y), hides(wall, light, x, y)
+  require area.has(middle_x, middle_y), a * (lamp.x - middle_x) + b * (lamp.y - middle_y) == 0
+  claim wall.segment().least(a, b) <= highest_in(area, a, b)
+
+  walls.wall_is_on_the_ray(wall, light, x, y, a, b)
+  highest_is_highest(area, x, y, a, b)
+  highest_is_highest(area, middle_x, middle_y, a, b)
+}
+
+proof fn sun_corridor_covers(area: Area, light: Light, sun: Sun) {
+  require light.source() == :sun(sun)
+  claim toward_sun(area, sun).covers(area, light)
+
+  prove every wall: Wall, x: Position, y: Position {
+    if area.has(x, y) and hides(wall, light, x, y) { toward_sun(area, sun).has(wall) }
+  } by {
+    sun_corridor_has(area, light, sun, wall, x, y)
+  }
+}
+
+proof fn rectangle_covers(around: Area, area: Area, light: Light) {
+  require around.holds(area), has_lamp_in(around, light)
+  claim Corridor(around, Strip {}).covers(area, light)
+
+  prove every wall: Wall, x: Position, y: Position {
+    if area.has(x, y) and hides(wall, light, x, y) { Corridor(around, Strip {}).has(wall) }
+  } by {
+    rectangle_has(around, Strip {}, light, wall, x, y)
+  }
+}
+
+proof fn lamp_corridor_covers(area: Area, light: Light, lamp: Lamp) {
+  require light.source() == :lamp(lamp)
+  claim toward_lamp(area, lamp).covers(area, light)
+
+  prove every wall: Wall, x: Position, y: Position {
+    if area.has(x, y) and hides(wall, light, x, y) { toward_lamp(area, lamp).has(wall) }
+  } by {
+    lamp_strip_has(area, light, lamp, wall, x, y)
+    rectangle_has(stretched(area, lamp), toward_lamp(area, lamp).strip, light, wall, x, y)
+  }
+}
+
+spec fn is_covered(corridors: [Corridor], area: Area, light: Light) -> Bool {
+  light.ignores_walls() or any corridor in corridors { corridor.covers(area, light) }
+}
+
+// They're some of the walls, and include all of the first `count` that touch a corridor.
+spec fn has_touching(found: [Wall], corridors: [Corridor], walls: [Wall], count: Int) -> Bool {
+  (every wall in found { walls.has(wall) }) and every at, wall in walls {
+    if at < count and touches_any(corridors, wall) { found.has(wall) }
+  }
+}
+
+proof fn touching_are_enough(
+  found: [Wall],
+  corridors: [Corridor],
+  walls: [Wall],
+  area: Area,
+  lights: [Light],
+) {
+  require has_touching(found, corridors, walls, walls.size)
+  require every light in lights { is_covered(corridors, area, light) }
+  claim are_enough(found, walls, area, lights)
+
+  prove every light in lights, x in area.left..=area.right, y in area.top..=area.bottom {
+    is_hidden(light, x, y, found) == is_hidden(light, x, y, walls)
+  } by {
+    unfold is_hidden(light, x, y, found)
+    unfold is_hidden(light, x, y, walls)
+    prove every wall in walls {
+      if hides(wall, light, x, y) { touches_any(corridors, wall) }
+    } by {
+      prove not light.ignores_walls()
+      prove every corridor in corridors {
+        if corridor.covers(area, light) { corridor.has(wall) }
+      } by {
+        unfold corridor.covers(area, light)
+      }
+    }
+  }
+}
+
+// It's enough to search for a tile's walls among its band's.
+proof fn enough_twice(
+  found: [Wall],
+  between: [Wall],
+  walls: [Wall],
+  inner: Area,
+  outer: Area,
+  lights: [Light],
+  nearby: [Light],
+) {
+  about are_enough(between, walls, outer, lights), are_enough(found, between, inner, nearby)
+
+  require outer.holds(inner), nearby == tiles.reaching(inner, lights)
+  require are_enough(between, walls, outer, lights), are_enough(found, between, inner, nearby)
+
+  claim are_enough(found, walls, inner, nearby)
+
+  unfold are_enough(between, walls, outer, lights)
+  unfold are_enough(found, between, inner, nearby)
+  filter_is(lights, light => tiles.may_reach(light, inner))
+}
+
+internal proof fn enough_leave_the_same_lights(
+  found: [Wall],
+  walls: [Wall],
+  area: Area,
+  lights: [Light],
+  x: Int,
+  y: Int,
+) {
+  require are_enough(found, walls, area, lights), area.has(x, y)
+  claim unhidden(lights, x, y, found) == unhidden(lights, x, y, walls)
+
+  unfold are_enough(found, walls, area, lights)
+  filter_same(
+    lights,
+    light => not is_hidden(light, x, y, found),
+    light => not is_hidden(light, x, y, walls),
+  )
+}
