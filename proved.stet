@@ -2,13 +2,14 @@
 // formula for one channel of one pixel.
 import ./average { coverage_of, luma_of }
 import ./lighting { brightness, render }
-import ./lights { Bands, Color, Height, Intensity, Light, Radius, Style, reaches }
+import ./lights { Bands, Color, Height, Intensity, Lamp, Light, Radius, Style, reaches }
 import ./model
 import ./plain { Channel, Pixel, gloss_light, lit, matte_light }
+import ./proofs/loops { Point, is_off_loop, is_walled, winding }
 import ./proofs/overhead
 import ./surface { Coordinate, Extent, Surface }
 import ./tiles { Area, lights_reaching, may_reach }
-import ./walls { Wall }
+import ./walls { Wall, is_hidden, unhidden }
 
 // The pixel in column x and row y keeps its alpha, and its colors are paint * ambient / 255,
 // rounded to the nearest.
@@ -101,6 +102,128 @@ pub proof fn frame_never_darkens(
   require removed < lights.size, at < surface.colors.size
   claim render(surface, lights, style, walls)[at]
     >= render(surface, lights.without(removed), style, walls)[at]
+}
+
+// The pixel in column x and row y is what it would be with no walls, and only the lights that
+// aren't hidden from it.
+pub proof fn pixel_has_just_its_unhidden_lights(
+  surface: Surface,
+  lights: [Light],
+  style: Style,
+  walls: [Wall],
+  x: Extent,
+  y: Extent,
+  seen: [Light],
+) {
+  spec at = 4 * (y * surface.width + x)
+
+  require x < surface.width, y < surface.height
+  require seen
+    == lights.filter(light => not is_hidden(light, surface.left + x, surface.top + y, walls))
+
+  claim every channel in 0..4 {
+    render(surface, lights, style, walls)[at + channel]
+      == render(surface, seen, style)[at + channel]
+  }
+
+  model.place_of_pixel(surface, x, y)
+  filter_all(seen, light => not is_hidden(light, surface.left + x, surface.top + y, []))
+}
+
+// Neither the walls' order nor listing one twice changes the frame.
+pub proof fn frame_ignores_order_of_walls(
+  surface: Surface,
+  lights: [Light],
+  style: Style,
+  walls: [Wall],
+  reordered: [Wall],
+) {
+  require every wall in walls { reordered.has(wall) }
+  require every wall in reordered { walls.has(wall) }
+  claim render(surface, lights, style, reordered) == render(surface, lights, style, walls)
+
+  prove every at in 0..surface.colors.size {
+    model.frame_byte(surface, lights, style, reordered, at)
+      == model.frame_byte(surface, lights, style, walls, at)
+  } by {
+    pixel = model.pixel_of(surface, at / 4)
+    same_walls_hide_the_same(lights, pixel.x, pixel.y, walls, reordered)
+  }
+}
+
+proof fn same_walls_hide_the_same(
+  lights: [Light],
+  x: Int,
+  y: Int,
+  walls: [Wall],
+  reordered: [Wall],
+) {
+  require every wall in walls { reordered.has(wall) }
+  require every wall in reordered { walls.has(wall) }
+  claim unhidden(lights, x, y, reordered) == unhidden(lights, x, y, walls)
+
+  prove every light in lights {
+    is_hidden(light, x, y, reordered) == is_hidden(light, x, y, walls)
+  } by {
+    unfold is_hidden(light, x, y, reordered)
+    unfold is_hidden(light, x, y, walls)
+  }
+
+  filter_same(
+    lights,
+    light => not is_hidden(light, x, y, reordered),
+    light => not is_hidden(light, x, y, walls),
+  )
+}
+
+// A lamp or a cone that's inside a loop of ordinary, full-height walls is hidden from every pixel
+// outside it, and the other way around. The loop can be any shape, and there can be other walls.
+pub proof fn no_light_crosses_a_loop(
+  corners: [Point],
+  walls: [Wall],
+  light: Light,
+  lamp: Lamp,
+  pixel: Point,
+) {
+  spec place = Point { x: lamp.x, y: lamp.y }
+
+  require light.source() == :lamp(lamp), not light.ignores_walls(), is_walled(corners, walls)
+  require is_off_loop(corners, place), is_off_loop(corners, pixel)
+  require winding(corners, place) != winding(corners, pixel)
+
+  claim is_hidden(light, pixel.x, pixel.y, walls)
+
+  if corners.size > 0 and not is_hidden(light, pixel.x, pixel.y, walls) {
+    loops.open_sides_cancel(corners, walls, light, lamp, pixel, corners.size)
+  }
+}
+
+// That rule would also hold if no loop wound around anything, so this shows that a room's does.
+pub proof fn room_winds_around_its_inside(
+  left: Int,
+  top: Int,
+  right: Int,
+  bottom: Int,
+  point: Point,
+) {
+  spec corners = [
+    Point { x: left, y: top },
+    Point { x: right, y: top },
+    Point { x: right, y: bottom },
+    Point { x: left, y: bottom },
+  ]
+
+  require left < right, top < bottom
+
+  claim if left < point.x < right and top < point.y < bottom {
+    winding(corners, point) == 1 and is_off_loop(corners, point)
+  }
+
+  claim if not (left <= point.x <= right and top <= point.y <= bottom) {
+    winding(corners, point) == 0 and is_off_loop(corners, point)
+  }
+
+  unfold loops.crossings(corners, point, 4) 5
 }
 
 // A character's brightness is the average of its white, matte silhouette as `render` draws it,
