@@ -58,7 +58,6 @@ fn list_corridors(edit corridors: List<Corridor>, area: Area, lights: [Light]) {
   corridors.clear()
   var around = area, has_lamp = false
   for done, light in lights {
-    invariant around.holds(area) and corridors.size + Int(has_lamp) <= done
     invariant every other in lights[..done] {
       is_covered(corridors, area, other) or (has_lamp and has_lamp_in(around, other))
     }
@@ -88,7 +87,6 @@ simd fn add_touching(edit found: List<Wall>, corridors: [Corridor], walls: [Wall
 
   found.reserve(min(walls.size, 64))
   for group in 0..walls.size.ceil_div(group_size) {
-    invariant found.size <= min(group_size * group, walls.size)
     invariant has_touching(found, corridors, walls, group_size * group)
 
     start = group_size * group

@@ -92,6 +92,8 @@ simd fn render_job(
     prove walk.is_tile(surface, end, _row, _column, window, spot)
     proof walk.band_has_tile_lights(surface, window, spot, lights)
     prove reaching == tiles.reaching(walk.tile_area(window, spot), lights)
+
+    // The tile's walls hide just what all of them would.
     prove corridors.are_enough(spot.walls, walls, walk.tile_area(window, spot), reaching)
     prove is_in_job(surface, start, part.size, window, spot)
     proof tile_is_in_part(surface, start, part.size, window, spot)

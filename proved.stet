@@ -162,13 +162,6 @@ proof fn same_walls_hide_the_same(
   require every wall in reordered { walls.has(wall) }
   claim unhidden(lights, x, y, reordered) == unhidden(lights, x, y, walls)
 
-  prove every light in lights {
-    is_hidden(light, x, y, reordered) == is_hidden(light, x, y, walls)
-  } by {
-    unfold is_hidden(light, x, y, reordered)
-    unfold is_hidden(light, x, y, walls)
-  }
-
   filter_same(
     lights,
     light => not is_hidden(light, x, y, reordered),

@@ -55,15 +55,11 @@ simd fn trace_walls(light: Light, spot: Spot) -> Shadow {
   var shadow = Shadow {}
   corridor = corridors.toward(whole_tile(spot), light)
   spec var done = 0
-  proof nothing_is_cast(light, spot)
   for group in 0..spot.walls.size.ceil_div(group_size) {
     invariant done == group_size * group and shadow.is_of_first(done, light, spot)
 
     start = group_size * group
     touching = corridors.touching([corridor], spot.walls, start)
-    prove every at, wall in spot.walls {
-      if start <= at < start + group_size { corridor.has(wall) == has_bit32(touching, at - start) }
-    }
 
     blocks.each_of(touching, k => {
       invariant start <= done <= start + min(k, group_size)

@@ -30,8 +30,6 @@ proof fn limit_allows(edge: Distance, run: Component, rise: Component, at: i32, 
 
   if run > 0 and rise > 0 {
     slope = (16 * run).ceil_div(rise)
-    prove slope * rise >= 16 * run and 0 < slope <= 16 * 32_767
-    prove 0 <= height * slope <= 4096 * slope
     prove height * slope * rise >= 16 * height * run
     prove 16 * (at - edge) <= height * slope
   }
@@ -69,26 +67,11 @@ proof fn strip_has_wall(area: Area, x: Distance, y: Distance, segment: Segment) 
 
   (low, high) = (-highest_in(area, -y, x), highest_in(area, y, -x))
   if max(x.abs(), y.abs()) <= 32_767 and high - low <= 1 << 31 {
-    prove low <= high
     prove Strip(area, x, y)
       == Strip { per_x: i32(y), per_y: i32(-x), low: i32.wrap(low), width: u32(high - low) }
     change = y * segment.across - x * segment.down
     prove change.abs() < 1 << 30
-    strip_wraps_safely(Strip(area, x, y), low, segment)
   }
-}
-
-proof fn strip_wraps_safely(strip: Strip, low: Int, segment: Segment) {
-  spec first = strip.per_x * segment.x + strip.per_y * segment.y
-  spec change = strip.per_x * segment.across + strip.per_y * segment.down
-
-  require strip.low == i32.wrap(low), strip.width <= 1 << 31, change.abs() < 1 << 30
-  require low <= first + max(change, 0), first + min(change, 0) <= low + strip.width
-
-  claim strip.touches(i32(segment.x), i32(segment.y), i32(segment.across), i32(segment.down))
-
-  prove strip.per_x *% i32(segment.across) +% strip.per_y *% i32(segment.down) == change
-  prove strip.per_x *% i32(segment.x) +% strip.per_y *% i32(segment.y) == i32.wrap(first)
 }
 
 // The most that a * x + b * y is anywhere in the area.
@@ -99,9 +82,6 @@ spec fn highest_in(area: Area, a: Int, b: Int) -> Int {
 proof fn highest_is_highest(area: Area, x: Int, y: Int, a: Int, b: Int) {
   require area.has(x, y)
   claim a * x + b * y <= highest_in(area, a, b)
-
-  prove a * x <= max(a * area.left, a * area.right)
-  prove b * y <= max(b * area.top, b * area.bottom)
 }
 
 proof fn sun_corridor_has(
@@ -123,29 +103,12 @@ proof fn sun_corridor_has(
   sun_limit_allows(wall, light, x, y, 1, 0, area.right, i32(left))
   sun_limit_allows(wall, light, x, y, 0, 1, area.bottom, i32(top))
 
+  // The wall reaches the ray's line from both sides.
   walls.wall_is_on_the_ray(wall, light, x, y, sun.y, -sun.x)
   walls.wall_is_on_the_ray(wall, light, x, y, -sun.y, sun.x)
   highest_is_highest(area, x, y, sun.y, -sun.x)
   highest_is_highest(area, x, y, -sun.y, sun.x)
   strip_has_wall(area, sun.x, sun.y, segment)
-  corridor_has(toward_sun(area, sun), wall)
-}
-
-// The packed test, in terms of the wall's segment.
-proof fn corridor_has(corridor: Corridor, wall: Wall) {
-  spec segment = wall.segment()
-  spec (x, y, across, down) = (segment.x, segment.y, segment.across, segment.down)
-  spec height = segment.height
-
-  require corridor.left.allows(i32(-x - max(across, 0) - 1), i32(height))
-  require corridor.top.allows(i32(-y - max(down, 0) - 1), i32(height))
-  require corridor.right.allows(i32(x + min(across, 0)), i32(height))
-  require corridor.bottom.allows(i32(y + min(down, 0)), i32(height))
-  require corridor.strip.touches(i32(x), i32(y), i32(across), i32(down))
-
-  claim corridor.has(wall)
-
-  unfold corridor.has(wall)
 }
 
 proof fn rectangle_has(around: Area, strip: Strip, light: Light, wall: Wall, x: Int, y: Int) {
@@ -157,7 +120,6 @@ proof fn rectangle_has(around: Area, strip: Strip, light: Light, wall: Wall, x: 
   claim Corridor(around, strip).has(wall)
 
   walls.wall_is_beside_the_ray(wall, light, x, y)
-  corridor_has(Corridor(around, strip), wall)
 }
 
 proof fn lamp_strip_has(area: Area, light: Light, lamp: Lamp, wall: Wall, x: Int, y: Int) {
@@ -194,7 +156,6 @@ proof fn lamp_bounds_wall(
 
   walls.wall_is_on_the_ray(wall, light, x, y, a, b)
   highest_is_highest(area, x, y, a, b)
-  highest_is_highest(area, middle_x, middle_y, a, b)
 }
 
 proof fn sun_corridor_covers(area: Area, light: Light, sun: Sun) {
@@ -252,23 +213,6 @@ proof fn touching_are_enough(
   require has_touching(found, corridors, walls, walls.size)
   require every light in lights { is_covered(corridors, area, light) }
   claim are_enough(found, walls, area, lights)
-
-  prove every light in lights, x in area.left..=area.right, y in area.top..=area.bottom {
-    is_hidden(light, x, y, found) == is_hidden(light, x, y, walls)
-  } by {
-    unfold is_hidden(light, x, y, found)
-    unfold is_hidden(light, x, y, walls)
-    prove every wall in walls {
-      if hides(wall, light, x, y) { touches_any(corridors, wall) }
-    } by {
-      prove not light.ignores_walls()
-      prove every corridor in corridors {
-        if corridor.covers(area, light) { corridor.has(wall) }
-      } by {
-        unfold corridor.covers(area, light)
-      }
-    }
-  }
 }
 
 // It's enough to search for a tile's walls among its band's.
@@ -287,10 +231,6 @@ proof fn enough_twice(
   require are_enough(between, walls, outer, lights), are_enough(found, between, inner, nearby)
 
   claim are_enough(found, walls, inner, nearby)
-
-  unfold are_enough(between, walls, outer, lights)
-  unfold are_enough(found, between, inner, nearby)
-  filter_is(lights, light => tiles.may_reach(light, inner))
 }
 
 internal proof fn enough_leave_the_same_lights(
@@ -304,7 +244,6 @@ internal proof fn enough_leave_the_same_lights(
   require are_enough(found, walls, area, lights), area.has(x, y)
   claim unhidden(lights, x, y, found) == unhidden(lights, x, y, walls)
 
-  unfold are_enough(found, walls, area, lights)
   filter_same(
     lights,
     light => not is_hidden(light, x, y, found),

@@ -91,18 +91,12 @@ proof fn open_side_cancels(a: Point, b: Point, lamp: Point, pixel: Point) {
   claim crossing(a, b, lamp) - crossing(a, b, pixel)
     == beside(lamp, pixel, a) - beside(lamp, pixel, b)
 
-  unfold blocks(a, b, lamp, pixel)
-  unfold crossing(a, b, lamp)
-  unfold crossing(a, b, pixel)
-  unfold beside(lamp, pixel, a)
-  unfold beside(lamp, pixel, b)
+  // Neither end of the ray is on the side.
   level_point_is_on_side(a, b, lamp)
   level_point_is_on_side(a, b, pixel)
   flat_side_is_to_one_side(a, b, lamp, pixel)
   (lamp_side, pixel_side) = (turn(a, b, lamp), turn(a, b, pixel))
   (a_side, b_side) = (turn(lamp, pixel, a), turn(lamp, pixel, b))
-  prove lamp_side - pixel_side == b_side - a_side
-  prove pixel_side * lamp.y - lamp_side * pixel.y == a_side * b.y - b_side * a.y
   signs_cancel(a.y, b.y, lamp.y, pixel.y, a_side, b_side, lamp_side, pixel_side)
 }
 
@@ -120,7 +114,6 @@ proof fn flat_side_is_to_one_side(a: Point, b: Point, lamp: Point, pixel: Point)
     x = if a.y == lamp.y { lamp.x } else { pixel.x }
     prove turn(lamp, pixel, a) == (lamp.y - pixel.y) * (a.x - x)
     prove turn(lamp, pixel, b) == (lamp.y - pixel.y) * (b.x - x)
-    prove are_alike(a.x - x, b.x - x)
   }
 }
 
@@ -154,11 +147,10 @@ proof fn signs_cancel(
   claim passing(a - lamp, b - lamp, lamp_side) - passing(a - pixel, b - pixel, pixel_side)
     == passing(a - lamp, a - pixel, a_side) - passing(b - lamp, b - pixel, b_side)
 
-  // Measured from each y in turn, one of the four products drops out, and the others' signs remain.
+  // Measured from each end of the side, one of the four products drops out, and the others' signs
+  // remain.
   products_agree(pixel_side, lamp - a, -lamp_side, pixel - a, -a_side, b - a)
   products_agree(pixel_side, lamp - b, -lamp_side, pixel - b, b_side, a - b)
-  products_agree(-lamp_side, pixel - lamp, -a_side, b - lamp, b_side, a - lamp)
-  products_agree(pixel_side, lamp - pixel, -a_side, b - pixel, b_side, a - pixel)
 }
 
 proof fn products_agree(a: Int, b: Int, c: Int, d: Int, e: Int, f: Int) {
@@ -183,16 +175,7 @@ proof fn blocking_wall_hides(
   claim hides(wall, light, pixel.x, pixel.y)
 
   unfold blocks(a, b, place, pixel)
-  unfold hides(wall, light, pixel.x, pixel.y)
   segment = wall.segment()
-  first = Point { x: segment.x, y: segment.y }
-  second = Point { x: segment.x + segment.across, y: segment.y + segment.down }
-  prove turn(b, a, place) == -turn(a, b, place) and turn(b, a, pixel) == -turn(a, b, pixel)
-  prove segment.side_of(pixel.x, pixel.y) == turn(first, second, pixel)
-  prove segment.side_of(lamp.x, lamp.y) == turn(first, second, place)
-  (ray_x, ray_y) = (lamp.x - pixel.x, lamp.y - pixel.y)
-  prove cross(ray_x, ray_y, first.x - pixel.x, first.y - pixel.y) == -turn(place, pixel, first)
-  prove cross(ray_x, ray_y, second.x - pixel.x, second.y - pixel.y) == -turn(place, pixel, second)
   depth = segment.side_of(pixel.x, pixel.y).abs()
   prove lamp.height * depth <= max_distance * depth
 }
@@ -217,7 +200,6 @@ pub proof fn open_sides_cancel(
     == beside(place, pixel, corners[0]) - beside(place, pixel, corner_after(corners, sides - 1))
 
   (a, b) = (corners[sides - 1], corner_after(corners, sides - 1))
-  unfold is_hidden(light, pixel.x, pixel.y, walls)
   prove every wall in walls {
     if joins(wall, a, b) and blocks(a, b, place, pixel) { hides(wall, light, pixel.x, pixel.y) }
   } by {

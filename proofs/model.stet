@@ -82,7 +82,6 @@ pub proof fn skipping_keeps_shaded_byte(
     pixel.y,
   )
   filters_commute(lights, area, pixel.x, pixel.y, walls)
-  prove seen_nearby == reaching(area, seen)
   skipping_keeps_lit_byte(paint, channel, pixel, seen, style, area)
 }
 

@@ -185,8 +185,6 @@ proof fn scattering_adds(
   }
 
   claim is_added(matte, before, light, spot, normals, index, look.style)
-
-  unfold hits.are_shaded(light, spot, normals, index)
 }
 
 proof fn nothing_is_added(tile: Tile, light: Light, spot: Spot, shadow: Shadow, style: Style) {
@@ -490,10 +488,6 @@ proof fn shadow_shades(
   require hits.are_of(light, spot, normals, index), shadow.is_of(light, spot)
   require has_bit32(spot.wanted, index), not has_bit32(shadow.covered, index)
   claim hits.without(shadow.hidden[index]).are_shaded(light, spot, normals, index)
-
-  unfold hits.are_of(light, spot, normals, index)
-  unfold shadow.is_of(light, spot)
-  prove every k in 0..lanes.count { spot.hides(light, index, k) == shadow.has(index, k) }
 }
 
 spec fn Hits.is_lane_of(self, k: Int, light: Light, point: Point) -> Bool {

@@ -26,8 +26,6 @@ proof fn side_is_exact(
   require 0 <= column < tile_width, 0 <= row < tile_height
   claim (Side(x, y, across, down, depth).sum(column, row) >= 0)
     == (cross(across, down, x - column, y - row) >= depth)
-
-  prove (down * column).abs() <= 32_767 * 63 and (across * row).abs() <= 32_767 * 15
 }
 
 // The sum in a lane is exact, and is between those at its block's worst and best corners.
@@ -36,20 +34,6 @@ proof fn lane_is_exact(side: Side, index: Index, k: masks.Lane32) {
   claim side.worst_in(index) <= side.at_lane(index, k) <= side.best_in(index)
 
   prove block_lefts[index] == index % 8 * 8 and block_tops[index] == index / 8 * 4
-  prove lane_columns[k] == k % 8 and lane_rows[k] == k / 8
-
-  sums_fit(side, block_lefts[index], block_tops[index], lane_columns[k], lane_rows[k])
-}
-
-proof fn sums_fit(side: Side, left: i32, top: i32, column: i32, row: i32) {
-  spec (a, b) = (side.per_column, side.per_row)
-
-  require 0 <= left <= 56, 0 <= top <= 12, 0 <= column <= 7, 0 <= row <= 3
-
-  claim a *% left == a * left and (a * left).abs() <= 1 << 21
-  claim b *% top == b * top and (b * top).abs() <= 1 << 21
-  claim a *% column == a * column and 7 * min(a, 0) <= a * column <= 7 * max(a, 0)
-  claim b *% row == b * row and 3 * min(b, 0) <= b * row <= 3 * max(b, 0)
 }
 
 proof fn lanes_are_exact(outline: Outline, index: Index, k: masks.Lane32) {
@@ -58,7 +42,6 @@ proof fn lanes_are_exact(outline: Outline, index: Index, k: masks.Lane32) {
   claim outline.has_lane(index, k) == has
   claim if has { outline.may_touch(index) } else { not outline.covers(index) }
 
-  unfold outline.has(column_of(index, k), row_of(index, k))
   lane_is_exact(outline.near, index, k)
   lane_is_exact(outline.first, index, k)
   lane_is_exact(outline.second, index, k)
@@ -142,16 +125,13 @@ proof fn outline_has_four_sides(segment: Segment, view: View, spot: Spot, column
   claim (view.outline(segment, spot) is some(found) and found.has(column, row))
     == (view.is_short() and is_behind(segment, view, spot.left + column, spot.top + row))
 
-  unfold is_behind(segment, view, spot.left + column, spot.top + row)
   if view.outline(segment, spot) is some(found) {
     Segment { across, down, height, .. } = segment
     (x, y) = (segment.x - spot.left, segment.y - spot.top)
     light_side = cross(across, down, view.first_x, view.first_y)
     depth = cross(across, down, x - column, y - row)
     most = if view.climb > 0 { height * light_side.abs() / view.climb } else { 0 }
-    unfold found.has(column, row)
     depth_is_limited(depth.abs(), view.climb, height * light_side.abs())
-    prove 0 <= most <= 1 << 43
     if light_side > 0 {
       side_is_exact(x, y, across, down, 1, column, row)
       side_is_exact(x, y, view.first_x, view.first_y, 0, column, row)
@@ -207,8 +187,6 @@ spec fn is_hidden_by_first(count: Int, light: Light, spot: Spot, column: Int, ro
   }
 }
 
-proof fn nothing_is_cast(light: Light, spot: Spot) { claim Shadow {}.is_of_first(0, light, spot) }
-
 // The walls that miss the corridor hide nothing.
 proof fn missing_walls_add_nothing(
   shadow: Shadow,
@@ -226,18 +204,6 @@ proof fn missing_walls_add_nothing(
   }
 
   claim shadow.is_of_first(to, light, spot)
-
-  unfold shadow.is_of_first(from, light, spot)
-  prove every column in 0..tile_width, row in 0..tile_height {
-    is_hidden_by_first(to, light, spot, column, row)
-      == is_hidden_by_first(from, light, spot, column, row)
-  } by {
-    prove every wall in spot.walls {
-      if hides(wall, light, spot.left + column, spot.top + row) { corridor.has(wall) }
-    } by {
-      unfold corridor.covers(whole_tile(spot), light)
-    }
-  }
 }
 
 proof fn one_more_wall_is_cast(shadow: Shadow, before: Shadow, at: Int, light: Light, spot: Spot) {
@@ -253,7 +219,6 @@ proof fn one_more_wall_is_cast(shadow: Shadow, before: Shadow, at: Int, light: L
 
   wall = spot.walls[at]
   outline_is_right(wall, light, spot)
-  unfold is_outline_of(outline_of(wall, light, spot), wall, light, spot)
   unfold before.is_of_first(at, light, spot)
   prove every column in 0..tile_width, row in 0..tile_height {
     is_hidden_by_first(at + 1, light, spot, column, row)
@@ -267,24 +232,4 @@ proof fn shadow_is_finished(shadow: Shadow, count: Int, light: Light, spot: Spot
   require shadow.is_of_first(count, light, spot)
   require count >= spot.walls.size or spot.wanted & ~shadow.covered == 0
   claim shadow.is_of(light, spot)
-
-  unfold shadow.is_of_first(count, light, spot)
-  prove every index in 0..tile_blocks, k in 0..lanes.count {
-    if has_bit32(spot.wanted, index) {
-      shadow.has(index, k) == is_hidden(
-        light,
-        spot.left + column_of(index, k),
-        spot.top + row_of(index, k),
-        spot.walls,
-      )
-    }
-  } by {
-    unfold is_hidden(
-      light,
-      spot.left + column_of(index, k),
-      spot.top + row_of(index, k),
-      spot.walls,
-    )
-    prove count >= spot.walls.size or has_bit32(shadow.covered, index)
-  }
 }

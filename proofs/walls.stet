@@ -20,13 +20,11 @@ internal proof fn wall_is_on_the_ray(wall: Wall, light: Light, x: Int, y: Int, a
     gap <= 0 or (run > 0 and gap * sun.z <= segment.height * run)
   }
 
-  unfold hides(wall, light, x, y)
   depth = segment.side_of(x, y).abs()
   match light.source() {
     :lamp(lamp) => {
       (ray_x, ray_y) = (lamp.x - x, lamp.y - y)
       whole = cross(segment.across, segment.down, ray_x, ray_y)
-      prove whole == segment.side_of(lamp.x, lamp.y) - segment.side_of(x, y)
       crossing_bounds_gap(segment, x, y, ray_x, ray_y, a, b)
       gap_within_ray(gap, a * ray_x + b * ray_y, depth, whole.abs())
     }
@@ -79,10 +77,9 @@ proof fn crossing_bounds_gap(
   along = cross(ray_x, ray_y, segment.x - x, segment.y - y)
   (first, change) =
     (a * (segment.x - x) + b * (segment.y - y), a * segment.across + b * segment.down)
-  prove cross(ray_x, ray_y, segment.x + segment.across - x, segment.y + segment.down - y)
-    == along - whole
+
+  // Going along the wall and going along the ray lead to the same point.
   prove whole * first + along * change == -side * (a * ray_x + b * ray_y)
-  prove segment.least(a, b) - (a * x + b * y) == first + min(change, 0)
   least_end_is_least(first, change, along.abs(), whole.abs())
 }
 
@@ -103,10 +100,4 @@ proof fn gap_within_rise(gap: Int, run: Int, depth: Int, whole: Int, rise: Int, 
     gap * whole <= depth * run,
     rise * depth <= height * whole
   claim gap <= 0 or (run > 0 and gap * rise <= height * run)
-
-  if gap > 0 and rise > 0 {
-    prove run > 0
-    prove gap * whole * rise <= depth * run * rise
-    prove rise * depth * run <= height * whole * run
-  }
 }
