@@ -202,15 +202,19 @@ inline fn View.outline(self, segment: Segment, spot: Spot) -> Outline? {
   // Each side faces the other way when the light is on the left.
   sign = if light_side > 0 { 1 } else { -1 }
   (start_x, start_y) = (x - spot.left, y - spot.top)
+  far = if climb > 0 {
+    Side(start_x, start_y, -sign * across, -sign * down, -(height * light_side.abs() / climb))
+  } else {
+    Side { at_corner: 0, per_column: 0, per_row: 0 }
+  }
+
+  // Most low walls between a lamp and a tile have shadows that fall short of it.
+  if far.misses_tile() { return none }
   Outline {
     near: Side(start_x, start_y, sign * across, sign * down, 1),
     first: Side(start_x, start_y, sign * first_x, sign * first_y, 0),
     second: Side(start_x + across, start_y + down, -sign * second_x, -sign * second_y, 0),
-    far: if climb > 0 {
-      Side(start_x, start_y, -sign * across, -sign * down, -(height * light_side.abs() / climb))
-    } else {
-      Side { at_corner: 0, per_column: 0, per_row: 0 }
-    },
+    far,
   }
 }
 
@@ -233,6 +237,14 @@ inline fn Side.new(x: Offset, y: Offset, across: Component, down: Component, dep
     per_column: i32(down),
     per_row: i32(-across),
   }
+}
+
+inline fn Side.misses_tile(self) -> Bool {
+  claim every column in 0..tile_width, row in 0..tile_height {
+    if result { @sum(column, row) < 0 }
+  }
+
+  @at_corner + max(@per_column, 0) * (tile_width - 1) + max(@per_row, 0) * (tile_height - 1) < 0
 }
 
 // Where each block is in its tile, and each lane in its block.

@@ -125,7 +125,7 @@ proof fn outline_has_four_sides(segment: Segment, view: View, spot: Spot, column
   claim (view.outline(segment, spot) is some(found) and found.has(column, row))
     == (view.is_short() and is_behind(segment, view, spot.left + column, spot.top + row))
 
-  if view.outline(segment, spot) is some(found) {
+  if view.is_short() {
     Segment { across, down, height, .. } = segment
     (x, y) = (segment.x - spot.left, segment.y - spot.top)
     light_side = cross(across, down, view.first_x, view.first_y)
