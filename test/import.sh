@@ -11,5 +11,7 @@ stet add "$package" games/lighting > /dev/null
 sed -n '/^```stet$/,/^```$/p' "$package/README.md" | grep -v '^```' > src/main.stet
 stet release --quiet
 out/main > said
-grep -q '^Under the lamp, the wall has 255 of red$' said
+grep -q '^Under the lamp, the floor has 255 of red$' said
 grep -q '^The hero is lit to 183 of 255$' said
+grep -q '^Behind the wall, the floor has 14 of red$' said
+grep -q '^In its shadow, the hero is lit to 25 of 255$' said
