@@ -8,11 +8,11 @@ import ./blocks {
   tile_height, tile_width,
 }
 import ./corridors { Corridor, group_size }
+import ./lanes
 import ./lights { Component, Light }
 import ./shading { Corner, Spot }
 import ./tiles { Area }
 import ./walls { Segment, Wall, cross, hides, is_hidden }
-import ./lanes
 
 // The blocks that are wholly hidden, and for each of the others, a bit for each hidden lane.
 pub data Shadow { covered: Selection = 0, hidden: [u32; tile_blocks] = [0; tile_blocks] }

@@ -95,7 +95,7 @@ proof fn filters_commute(lights: [Light], area: Area, x: Int, y: Int, walls: [Wa
 }
 
 // A light that's skipped adds 0 to the pixel's totals.
-proof fn skipping_keeps_lit_byte(
+pub proof fn skipping_keeps_lit_byte(
   paint: u8,
   channel: Channel,
   pixel: Pixel,
