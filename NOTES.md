@@ -16,6 +16,8 @@ None.
    it, even through a corner, unless it ignores walls.
 9. No sunlight slips between two walls that share an end.
 10. Reordering the walls never changes the picture, and rules 1 to 6 hold with any walls.
+11. Rounding bands up never makes a pixel darker than rounding them to the nearest does.
+12. A style that doesn't ask to round up pays nothing for it: its bytes and its speed are the same.
 
 ## Other rules
 - A pixel exactly on a lamp's rim or a cone's edge is beyond its reach, and so is a cone's own pixel.
@@ -30,6 +32,13 @@ None.
 - Bands are evenly spaced from off to full strength.
 - Banding rounds each light by itself, before its color and intensity are applied. It leaves the
   background alone, and overlapping lights show overlapping rings.
+- Bands round to the nearest, unless the style asks for them to round up. Then any strength at all
+  takes the next band, so the first band runs out to a lamp's rim and a cone's edges. The sun rounds
+  up too, but highlights don't. With no bands, asking does nothing.
+- Rounding up gives nothing to a pixel that faces away from the light, is side-on to it, or is hidden
+  from it. Facing is judged in integers, so within about 0.01° of side-on it can go either way.
+- A cone's edges are stored rounded, so rounding up leaves out a pixel that's too near one to be
+  surely inside it. That's always less than a quarter of a pixel from the edge.
 - A normal is scaled to length 1, unless it's shorter than about 0.87, when it catches less light.
   Blue below 128 counts as 128, since no visible pixel faces away from the viewer. A normal map's
   alpha is ignored.
