@@ -112,6 +112,26 @@ internal spec fn is_in_beam(lamp: Lamp, x: Int, y: Int) -> Bool {
 // x and y go from the pixel to the lamp.
 internal spec fn is_inside(edge: Edge, x: Int, y: Int) -> Bool { edge.x * x + edge.y * y > 0 }
 
+// Like `reaches`, but leaves out the pixels that may only be inside a cone because its edges were
+// rounded when they were stored.
+internal spec fn surely_reaches(light: Light, x: Int, y: Int) -> Bool {
+  opaque
+
+  claim if result { reaches(light, x, y) }
+
+  :lamp(lamp) = light.source() else return true
+  (across, down) = (lamp.x - x, lamp.y - y)
+  is_in_circle(across, down, lamp.radius)
+    and if lamp.beam is some(beam) {
+      is_surely_inside(beam.first, across, down) and is_surely_inside(beam.second, across, down)
+    }
+}
+
+// Rounding moved each of the edge's components by up to a half.
+internal spec fn is_surely_inside(edge: Edge, x: Int, y: Int) -> Bool {
+  2 * (edge.x * x + edge.y * y) > x.abs() + y.abs()
+}
+
 // Beyond this, a highlight would be narrower than a normal map's bytes can describe smoothly.
 pub type Polish = Int where 1 <= it <= 64
 

@@ -5,6 +5,7 @@
 import ./average { coverage_of, is_brightness, luma_of }
 import ./lights {
   Bands, Beam, Color, Edge, Lamp, Light, Radius, Style, is_in_circle, is_inside, reaches,
+  surely_reaches,
 }
 import ./model { frame_byte, is_frame, lit_byte, pixel_of }
 import ./surface { Green, Position, Surface }
@@ -190,6 +191,21 @@ proof fn band_is_one(band: Int, count: Bands) {
 
 pub fn power(light: Light, channel: Channel) -> Fraction {
   16 * Int(light.color[channel]) * light.intensity() / 100
+}
+
+// Whether any of a light gets as far as the pixel, even if it's too little for `arriving` to count.
+pub fn is_reached(light: Light, pixel: Pixel) -> Bool {
+  claim never panics
+  claim result == surely_reaches(light, pixel.x, pixel.y)
+
+  :lamp(lamp) = light.source() else return true
+  (x, y) = (i128(lamp.x - pixel.x), i128(lamp.y - pixel.y))
+  if x * x + y * y >= lamp.radius * lamp.radius { return false }
+  beam = lamp.beam else return true
+
+  // Each stored component may be off by a half, which mustn't let light past the true edge.
+  depth = min(beam.first.x * x + beam.first.y * y, beam.second.x * x + beam.second.y * y)
+  2 * depth > x.abs() + y.abs()
 }
 
 // How much of a light gets as far as the pixel.

@@ -75,6 +75,25 @@ test "rounding never lets light past the edge that a cone was given" (
       aim = F64(down).atan2(F64(x)).to_degrees() + turn
       cone = Light.cone(0, 0, 4096, aim, spread, softness, height: 1)
       expect arriving(cone, pixel_at(x, down)) == 0
+      expect not is_reached(cone, pixel_at(x, down))
+    }
+  }
+}
+
+// Here each true edge passes a quarter of a pixel outside the pixel.
+test "a cone reaches to within a quarter of a pixel of the edge that it was given" (
+  spread_tenths: Tenths,
+  softness: Percent,
+  across: Offset,
+  down: Offset,
+) {
+  (spread, y) = (F64(spread_tenths) / 10.0, 28 * down / 10)
+  for x in 28 * across / 10..28 * across / 10 + 20 {
+    inset = (0.25 / F64(x).hypot(F64(y))).asin().to_degrees()
+    if (x == 0 and y == 0) or 2.0 * inset > spread { continue }
+    for turn in [inset - spread / 2.0, spread / 2.0 - inset] {
+      aim = F64(y).atan2(F64(x)).to_degrees() + turn
+      expect is_reached(Light.cone(0, 0, 4096, aim, spread, softness), pixel_at(x, y))
     }
   }
 }

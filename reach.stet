@@ -1,0 +1,44 @@
+// Works out which of a block's pixels a light reaches at all. Near a rim or an edge, that takes
+// exact sums, since the light that arrives there is too faint for a 16-bit lane.
+import masks
+import ./blocks { Index, block_height, block_width, column_of, lane_columns, lane_rows, row_of }
+import ./lanes
+import ./lights { Light, surely_reaches }
+import ./shading { Spot }
+
+// Returns a bit for each lane that the light reaches.
+pub inline fn lanes_reached(light: Light, spot: Spot, index: Index) -> u32 {
+  claim never panics
+  claim if spot.is_near(light) {
+    every k in 0..lanes.count {
+      has_bit32(result, k)
+        == surely_reaches(light, spot.left + column_of(index, k), spot.top + row_of(index, k))
+    }
+  }
+
+  if light.kind is :sun { return 0xffff_ffff }
+  corner = Offset {
+    x: i16.wrap(light.place[0] - spot.left - (index & 7) * block_width),
+    y: i16.wrap(light.place[1] - spot.top - (index >> 3) * block_height),
+  }
+
+  in_circle = masks.bitmask_x32(k => corner.at_lane(k).is_within(light.place[2]))
+  if light.kind is :lamp { return in_circle }
+  in_circle & masks.bitmask_x32(k => corner.at_lane(k).is_inside(light))
+}
+
+// The way from a pixel to a lamp.
+data Offset { x: i16, y: i16 }
+
+inline fn Offset.at_lane(self, k: masks.Lane32) -> Offset {
+  Offset { x: @x -% lane_columns[k], y: @y -% lane_rows[k] }
+}
+
+inline fn Offset.dot(self, x: i16, y: i16) -> i32 { i32(@x) * i32(x) +% i32(@y) * i32(y) }
+inline fn Offset.is_within(self, radius: i32) -> Bool { @dot(@x, @y) < radius *% radius }
+
+inline fn Offset.is_inside(self, cone: Light) -> Bool {
+  edges = cone.components
+  margin = (@x.abs() +% @y.abs()) >> 1
+  min(@dot(edges[0], edges[1]), @dot(edges[2], edges[3])) > i32(margin)
+}
