@@ -7,7 +7,7 @@ import ./blocks {
   tile_height, tile_rows, tile_width,
 }
 import ./lanes { Row, UnsignedRow, Vectors, high, middle_square, scale }
-import ./lights { Light, max_distance }
+import ./lights { Light, is_in_circle, max_distance }
 import ./plain { Vector }
 import ./proofs/bounds { square_of }
 import ./proofs/shares { beam_depth, fade, lamp_ray, nearness, smoothed, squared_ratio }
@@ -126,6 +126,31 @@ inline fn Lamp.least_ratio(self, distance: u16) -> u16 {
 // How far a lamp is from a run of pixels, when it's `offset` past the first of them.
 inline fn gap(offset: i16, size: i16) -> u16 {
   u16.wrap(max(max(0 -% offset, offset -% (size -% 1)), 0))
+}
+
+// The blocks that have a pixel inside the lamp's circle, however faintly it's lit.
+pub inline fn Lamp.blocks_in_circle(self) -> Selection {
+  claim never panics
+  claim every index in 0..tile_blocks { has_bit32(result, index) or @is_beyond(index) }
+
+  masks.bitmask_x32(k => @may_be_in_circle(k))
+}
+
+pub spec fn Lamp.is_beyond(self, index: Int) -> Bool {
+  opaque
+
+  every k in 0..lanes.count {
+    not is_in_circle(@x - column_of(index, k), @y - row_of(index, k), @radius)
+  }
+}
+
+inline fn Lamp.may_be_in_circle(self, index: Index) -> Bool {
+  claim never panics
+  claim result or @is_beyond(index)
+
+  x = u32(gap(@x -% block_lefts[index], block_width))
+  y = u32(gap(@y -% block_tops[index], block_height))
+  x * x +% y * y < u32(@radius) * u32(@radius)
 }
 
 // The blocks whose deepest corner may be inside one of a cone's edges.

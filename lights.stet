@@ -150,6 +150,10 @@ pub data Style {
 
   // For a cartoon look, rounds each light and its highlight to this many strengths, besides off.
   bands: Bands? = none,
+
+  // Takes each light up to its next band and not to the nearest, so that the faintest band runs
+  // right out to its rim and edges. Highlights still take the nearest. It needs `bands`.
+  rounds_up: Bool = false,
 }
 
 // A light that shines all around, and fades to nothing at `radius` pixels. It hangs `height` pixels

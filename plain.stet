@@ -147,6 +147,12 @@ pub fn matte_light(light: Light, channel: Channel, pixel: Pixel, style: Style) -
   direction = direction_to(light, pixel)
   facing = normalized(dot(direction, unit_normal(pixel)), direction)
   strength = scale(4 * facing.clamp(0, 16_383), arriving(light, pixel))
+  if style.rounds_up and style.bands is some(count) {
+    // A strength of 0 can't tell faint light from none.
+    if facing <= 0 or not is_reached(light, pixel) { return 0 }
+    return scale(rounded_up(strength, count), power(light, channel))
+  }
+
   scale(banded(strength, style.bands), power(light, channel))
 }
 
@@ -175,6 +181,17 @@ pub fn banded(strength: Fraction, bands: Bands?) -> Fraction {
 
   count = bands else return strength
   band = (scale(strength, 2 * count) + 1) / 2
+  proof band_is_one(band, count)
+  band * 65_535 / count
+}
+
+// Rounds a light up to its next band. Its strength has been rounded down, so even 0 takes the
+// first.
+pub fn rounded_up(strength: Fraction, count: Bands) -> Fraction {
+  claim is_band(result, count) and result >= 65_535 / count
+  claim strength <= result <= strength + 65_535 / count + 1
+
+  band = scale(strength, count) + 1
   proof band_is_one(band, count)
   band * 65_535 / count
 }

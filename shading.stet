@@ -14,6 +14,7 @@ import ./proofs/shares {
   Point, gloss_share, gloss_total, is_too_faint, matte_share, matte_strength, matte_total,
   normal_of, over_length, share,
 }
+import ./reach
 import ./shadows { Shadow }
 import ./surface { Green }
 import ./walls { Wall, is_hidden, unhidden }
@@ -48,7 +49,8 @@ pub spec fn Spot.is_near(self, light: Light) -> Bool {
 
 // A style, as the lanes use it. `half_bands` is twice the number of bands, or 0 for smooth light.
 // A band is `band_size` and `band_fraction` / 2^16 above the one before it.
-// A lamp adds nothing where 1 - distance² / radius² is below `faintest`, in Q16.
+// Unless it's rounded up, a lamp adds nothing where 1 - distance² / radius² is below `faintest`, in
+// Q16.
 pub type Look {
   pub readonly style: ProofOnly<Style>,
   pub readonly ambient: Color,
@@ -59,12 +61,14 @@ pub type Look {
   band_size: u16,
   band_fraction: u16,
   faintest: u16,
+  rounds_up: Bool,
 }
   claim @ambient == @style.ambient, @shine == @style.shine
   claim @rim == 16_383 - 16_383 / @style.polish, @polish_gain == 4 * @style.polish
   claim @half_bands == 2 * (@style.bands else 0), @band_size == 65_535 / (@style.bands else 1)
   claim @band_fraction == band_fraction_for(@style.bands else 1)
   claim @faintest > 0 and is_too_faint(plain.scale(@faintest - 1, @faintest - 1), @style.bands)
+  claim @rounds_up == (@style.rounds_up and @style.bands is not none)
 
 pub fn Look.new(style: Style) -> Look {
   claim never panics
@@ -81,6 +85,7 @@ pub fn Look.new(style: Style) -> Look {
     band_size: u16(65_535 / max(bands, 1)),
     band_fraction: band_fraction_for(style.bands else 1),
     faintest: if bands == 0 { 256 } else { u16(((1 << 31) / bands).isqrt()) },
+    rounds_up: style.rounds_up and bands > 0,
   }
 }
 
@@ -91,8 +96,21 @@ inline fn Look.banded(self, strength: u16) -> u16 {
   claim never panics
   claim if @half_bands > 0 { result == plain.banded(strength, @style.bands) }
 
-  band = u16((u32(scale(strength, @half_bands)) + 1) >> 1)
-  proof if @style.bands is some(count) { band_parts_add_up(band, count) }
+  @strength_of(u16((u32(scale(strength, @half_bands)) + 1) >> 1))
+}
+
+inline fn Look.rounded_up(self, strength: u16) -> u16 {
+  claim never panics
+  claim if @style.bands is some(count) { result == plain.rounded_up(strength, count) }
+
+  @strength_of(scale(strength, @half_bands >> 1) +% 1)
+}
+
+inline fn Look.strength_of(self, band: u16) -> u16 {
+  claim never panics
+  claim if @style.bands is some(count) and band <= count { result == band * 65_535 / count }
+
+  proof if @style.bands is some(count) and band <= count { band_parts_add_up(band, count) }
   band *% @band_size +% scale(band, @band_fraction)
 }
 
@@ -251,7 +269,8 @@ inline fn Tile.add_one_matte(edit self, light: Light, spot: Spot, look: Look, ed
     spec before = @matte[index]
     lit = hits.without(shadow.hidden[index])
     proof shadow_shades(hits, shadow, light, spot, @normals[index], index)
-    scatter(edit @matte[index], lit, power, look)
+    raised = lanes_to_round_up(light, spot, shadow, index, look)
+    scatter(edit @matte[index], lit, raised, power, look)
     proof scattering_adds(@matte[index], before, lit, light, spot, @normals[index], index, look)
   })
 }
@@ -335,7 +354,8 @@ inline fn Tile.add_one_shiny(
       index,
       look,
     )
-    scatter(edit @matte[index], lit, power, look)
+    raised = lanes_to_round_up(light, spot, shadow, index, look)
+    scatter(edit @matte[index], lit, raised, power, look)
     proof scattering_adds(@matte[index], before, lit, light, spot, @normals[index], index, look)
   })
 }
@@ -457,7 +477,13 @@ inline fn blocks_reached(light: Light, lamp: Lamp, spot: Spot, look: Look) -> Se
     }
   }
 
-  var reached = spot.wanted & lamp.blocks_within(look.faintest)
+  var reached = spot.wanted
+  reached &= if look.rounds_up {
+    lamp.blocks_in_circle()
+  } else {
+    lamp.blocks_within(look.faintest)
+  }
+
   if light.kind is :cone {
     reached &= lamp.blocks_inside(light.components[0], light.components[1])
     reached &= lamp.blocks_inside(light.components[2], light.components[3])
@@ -574,7 +600,22 @@ inline fn sun_rays(sun: Light) -> Rays {
   }
 }
 
-inline fn scatter(edit matte: Totals, hits: Hits, power: [u16; 3], look: Look) {
+// The lanes that get at least the first band, if they face the light.
+inline fn lanes_to_round_up(
+  light: Light,
+  spot: Spot,
+  shadow: Shadow,
+  index: Index,
+  look: Look,
+) -> u32 {
+  if look.rounds_up {
+    reach.lanes_reached(light, spot, index) & ~shadow.hidden[index]
+  } else {
+    0
+  }
+}
+
+inline fn scatter(edit matte: Totals, hits: Hits, raised: u32, power: [u16; 3], look: Look) {
   claim never panics
   claim every channel in 0..3 {
     every k in 0..lanes.count {
@@ -583,13 +624,22 @@ inline fn scatter(edit matte: Totals, hits: Hits, power: [u16; 3], look: Look) {
     }
   }
 
-  var strength: UnsignedRow = [0; lanes.count]
+  var facing: Row = [0; lanes.count], strength: UnsignedRow = [0; lanes.count]
   for k in 0..lanes.count {
-    facing = corrected(hits.facing[k], hits.corrections[k])
-    strength[k] = scale(u16(facing.clamp(0, 16_383)) << 2, hits.arriving[k])
+    facing[k] = corrected(hits.facing[k], hits.corrections[k]).clamp(0, 16_383)
+    strength[k] = scale(u16.wrap(facing[k]) <<% 2, hits.arriving[k])
   }
 
-  accumulate(edit matte, strength, power, look)
+  if look.rounds_up {
+    for k in 0..lanes.count {
+      is_lit = ((raised >> k) & 1 == 1) & (facing[k] > 0)
+      strength[k] = if is_lit { look.rounded_up(strength[k]) } else { 0 }
+    }
+
+    add_colored(edit matte, strength, power)
+  } else {
+    accumulate(edit matte, strength, power, look)
+  }
 }
 
 pub inline fn accumulate(edit totals: Totals, strength: UnsignedRow, power: [u16; 3], look: Look) {
@@ -614,9 +664,21 @@ pub inline fn accumulate(edit totals: Totals, strength: UnsignedRow, power: [u16
     }
   }
 
+  add_colored(edit totals, banded, power)
+}
+
+inline fn add_colored(edit totals: Totals, strength: UnsignedRow, power: [u16; 3]) {
+  claim never panics
+  claim every channel in 0..3 {
+    every k in 0..lanes.count {
+      totals[channel][k]
+        == min((old totals)[channel][k] + scale(strength[k], power[channel]), 65_535)
+    }
+  }
+
   for channel in 0..3 {
     for k in 0..lanes.count {
-      totals[channel][k] = totals[channel][k].saturating_add(scale(banded[k], power[channel]))
+      totals[channel][k] = totals[channel][k].saturating_add(scale(strength[k], power[channel]))
     }
   }
 }

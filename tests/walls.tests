@@ -1,29 +1,11 @@
 // Shadows, as a game sees them. Pixels are flat, opaque and white, so the background shows as 32.
-import lighting { Light, Style, Surface, Wall }
+import lighting { Light, Style, Wall }
 import random { Rng }
 import ../compare/scenes { any_scene }
+import ./sheets { Sheet, gray_at }
 
 const lamp = Light.lamp(0, 0, 200)
 const wall = Wall(50, -20, 50, 20)
-
-data Sheet { left: Int, top: Int, width: Int, height: Int, colors: List<u8>, normals: List<u8> }
-
-fn Sheet.new(left: Int, top: Int, width: Int, height: Int) -> Sheet {
-  size = 4 * width * height
-  normals = List.filled_by(size, at => if at % 4 < 2 { u8(128) } else { u8(255) })
-  Sheet { left, top, width, height, colors: List.filled(size, u8(255)), normals }
-}
-
-fn Sheet.surface(self) -> Surface { Surface(@width, @height, @colors, @normals, @left, @top) }
-
-// Draws the pixel in the middle of a tile and by itself, and returns its red, green and blue.
-fn gray_at(x: Int, y: Int, lights: [Light], walls: [Wall], style: Style = Style {}) -> Int {
-  frame = lighting.render(Sheet(x - 21, y - 6, 40, 9).surface(), lights, style, walls)
-  pixel = frame[4 * (6 * 40 + 21)..][..4]
-  expect pixel == [pixel[0], pixel[0], pixel[0], 255]
-  expect pixel == lighting.render(Sheet(x, y, 1, 1).surface(), lights, style, walls)
-  pixel[0]
-}
 
 fn joined(corners: [(Int, Int)], one_way: Bool = false) -> List<Wall> {
   List.filled_by(corners.size, at => {

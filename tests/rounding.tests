@@ -1,0 +1,80 @@
+// Bands that round up, as a game sees them. Unless a test says otherwise, pixels are flat, opaque
+// and white, so the background shows as 32, and the first of four bands as 96.
+import lighting { Color, Light, Style, Surface, Wall }
+import ./sheets { Sheet, gray_at }
+
+const lamp = Light.lamp(0, 0, 400)
+const up = Style { bands: 4, rounds_up: true }
+
+fn gray_facing(normal: Color, x: Int, y: Int, light: Light) -> Int {
+  (colors, normals) = (List.filled(4, u8(255)), [normal[0], normal[1], normal[2], 255])
+  frame = lighting.render(Surface(1, 1, colors, normals, x, y), [light], up)
+  expect frame == [frame[0], frame[0], frame[0], 255]
+  frame[0]
+}
+
+test "a lamp takes the next band up, and the nearest unless it's asked to" {
+  places = [(0, 0), (20, 0), (40, 0), (80, 0), (150, 0), (300, 0), (399, 0), (282, 282)]
+  expect places.map(((x, y)) => gray_at(x, y, [lamp], [], up))
+    == [255, 255, 223, 159, 96, 96, 96, 96]
+  expect places.map(((x, y)) => gray_at(x, y, [lamp], [], Style { bands: 4 }))
+    == [255, 223, 159, 96, 96, 32, 32, 32]
+}
+
+test "one band fills a lamp's circle, and is colored after it's rounded" {
+  one = Style { ..up, bands: 1 }
+  expect gray_at(each(53, 399), 0, [lamp], [], one) == 255
+  orange = Light.lamp(0, 0, 400, color: [255, 128, 0], intensity: 50)
+  expect lighting.render(Sheet(399, 0, 1, 1).surface(), [orange], one) == [159, 96, 32, 255]
+}
+
+test "the widest and lowest lamp shows right out to its rim, and no further" {
+  lamps = [Light.lamp(0, 0, 4096, height: 1)]
+  for (x, y) in [(4095, 0), (4095, 90), (-2896, 2896)] { expect gray_at(x, y, lamps, [], up) == 96 }
+  for (x, y) in [(4096, 0), (4095, 91), (-2896, 2897)] { expect gray_at(x, y, lamps, [], up) == 32 }
+}
+
+test "the softest cone shows right out to its edges, and no further" {
+  cones = [Light.cone(0, 0, 400, aim: 0.0, spread: 90.0, softness: 100)]
+  for (x, y) in [(200, 0), (399, 0), (200, 199), (200, -199)] {
+    expect gray_at(x, y, cones, [], up) == 96
+  }
+
+  for (x, y) in [(0, 0), (400, 0), (200, 200), (200, -200), (-1, 0)] {
+    expect gray_at(x, y, cones, [], up) == 32
+  }
+}
+
+test "the sun rounds up, but gives nothing side-on" {
+  (elevation, gray) = each((5.0, 96), (35.0, 223), (90.0, 255), (0.0, 32))
+  expect gray_at(0, 0, [Light.sun(180.0, elevation)], [], up) == gray
+}
+
+test "a pixel that faces away from a lamp, or is side-on to it, gets none of it" {
+  expect gray_facing([0, 128, 128], 100, 0, lamp) == 255
+  expect gray_facing([255, 128, 128], 100, 0, lamp) == 32
+  expect gray_facing([128, each(0, 255), 128], 100, 0, lamp) == 32
+}
+
+test "each light is rounded by itself, and a faint highlight isn't rounded up" {
+  expect gray_at(300, 0, [lamp], [], Style { ..up, shine: 100 }) == 96
+  expect gray_at(300, 0, [lamp], [], Style { ..up, shine: 100, polish: 1 }) == 96
+  expect gray_at(300, 0, [lamp, Light.lamp(600, 0, 400)], [], up) == 159
+}
+
+test "a character's brightness rounds up too" {
+  expect lighting.brightness(Sheet(300, -4, 8, 8).surface(), [lamp], up) == 96
+}
+
+test "with no bands, rounding up does nothing" {
+  (sheet, smooth) = (Sheet(-10, -10, 420, 20), Style { rounds_up: true })
+  expect lighting.render(sheet.surface(), [lamp], smooth)
+    == lighting.render(sheet.surface(), [lamp])
+  expect gray_at(120, 0, [lamp], [], smooth) == 86
+}
+
+test "a hidden pixel isn't rounded up" {
+  (walls, style) = ([Wall(50, -20, 50, 20)], Style { ..up, shine: each(0, 100) })
+  expect gray_at(300, 120, [lamp], walls, style) == 32
+  expect gray_at(300, 121, [lamp], walls, style) == 96
+}
