@@ -22,6 +22,15 @@ test "with walls, the SIMD frame and the brightness match the plain ones" (seed:
     == plain.brightness(scene.surface(), lights, style, walls)
 }
 
+test "so do they when the bands round up" (seed: Int, has_walls: Bool) {
+  scene = any_scene(seed)
+  (style, walls) = (scene.rounding_up(), if has_walls { scene.walls[..] } else { scene.walls[..0] })
+  expect render(scene.surface(), scene.lights, style, walls)
+    == plain.render(scene.surface(), scene.lights, style, walls)
+  expect brightness(scene.surface(), scene.lights, style, walls)
+    == plain.brightness(scene.surface(), scene.lights, style, walls)
+}
+
 test "each pixel is what it would be with no walls, and only the lights it can see" (seed: Int) {
   scene = any_scene(seed)
   frame = render(scene.surface(), scene.lights, scene.style, scene.walls)

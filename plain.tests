@@ -221,6 +221,33 @@ test "the sun follows Lambert's law to within a step, anywhere in the world" (
   expect (F64(shown) - 255.0 * facing).abs() <= 1.0
 }
 
+// Near a boundary between bands, or near side-on, the integers may take either side.
+test "a lamp that's rounded up takes the band above Lambert's law" (
+  radius: Radius,
+  height: Height,
+  across: Offset,
+  down: Offset,
+  right: i8,
+  up: i8,
+  bands: Bands,
+) {
+  (x, y) = (across * radius / 1000, down * radius / 1000)
+  normal = normal_color(right, up)
+  style = Style { ..dark, bands, rounds_up: true }
+  shown = F64(lit(255, 0, pixel_at(0, 0, normal), [Light.lamp(x, y, radius, height)], style))
+  facing = cosine(unit(F64(x), F64(y), F64(height)), true_normal(normal))
+  side_on = (0.015).to_radians()
+  if x * x + y * y >= radius * radius or facing < -side_on {
+    expect shown == 0.0
+    return
+  }
+
+  strength = facing * (1.0 - F64(x * x + y * y) / F64(radius * radius)).powi(2)
+  lowest = max(((strength - 0.002) * F64(bands)).ceil(), if facing > side_on { 1.0 } else { 0.0 })
+  highest = ((strength + 0.002) * F64(bands)).ceil()
+  expect 255.0 * lowest / F64(bands) - 1.0 <= shown <= 255.0 * highest / F64(bands) + 1.0
+}
+
 // Each light is rounded down, by up to an eighth of a step, before they're added.
 test "lights add up by their color and intensity, and then scale the paint" (
   color: Color,

@@ -49,6 +49,11 @@ fn main() -> u8 {
   lights = lamps(64, 200)
   _ = time("64 lamps of radius 200", screen, lights)
   style = Style { shine: 50, bands: 4 }
+  _ = time("the same, with shine and bands rounded up", screen, lights, Style {
+    ..style,
+    rounds_up: true,
+  })
+
   frame = time("the same, with shine and banding", screen, lights, style)
   start = Clock.monotonic()
   expected = plain.render(screen, lights, style, [])

@@ -8,6 +8,7 @@ import ./scenes
 
 const scene_count = 3000
 const crowded_count = 200
+const rounding_up = Style { shine: 30, bands: 4, rounds_up: true }
 
 type Mismatch { scene: Text, answer: Text }
 
@@ -40,6 +41,7 @@ fn compare_large_screen() {
   compare("the 4K screen", screen, lights, style)
   walls = [Wall(-6000, 7000, 8000, -4000, height: 90), Wall(3000, 900, 3100, 1300)]
   compare("the walled 4K screen", screen, lights, style, walls)
+  compare("the rounded 4K screen", screen, lights, Style { ..style, rounds_up: true }, walls)
 }
 
 // Random normals give nearly every block a highlight, and these give few.
@@ -59,6 +61,7 @@ fn compare_artwork() {
     surface = Surface(picture.width, picture.height, picture.colors, picture.normals)
     compare("the artwork", surface, lights, Style { shine: 30 })
     compare("the banded artwork", surface, lights, Style { shine: 30, bands: 4 })
+    compare("the rounded artwork", surface, lights, rounding_up)
   }
 }
 
@@ -86,6 +89,7 @@ fn compare_corners() {
       surface = Surface(70, 20, colors, normals, left, top)
       compare("the surface at {left}, {top}", surface, lights, Style { shine: 30 })
       compare("the walled surface at {left}, {top}", surface, lights, Style { shine: 30 }, walls)
+      compare("the rounded surface at {left}, {top}", surface, lights, rounding_up, walls)
     }
   }
 }
@@ -95,12 +99,14 @@ fn main() {
     scene = scenes.any_scene(seed)
     compare("seed {seed}", scene.surface(), scene.lights, scene.style)
     compare("walled seed {seed}", scene.surface(), scene.lights, scene.style, scene.walls)
+    compare("rounded seed {seed}", scene.surface(), scene.lights, scene.rounding_up(), scene.walls)
   }
 
   for seed in 0..crowded_count {
     scene = scenes.crowded_scene(seed)
     compare("crowded seed {seed}", scene.surface(), scene.lights, scene.style)
     compare("crowded, walled seed {seed}", scene.surface(), scene.lights, scene.style, scene.walls)
+    compare("crowded, rounded seed {seed}", scene.surface(), scene.lights, scene.rounding_up())
   }
 
   compare_artwork()

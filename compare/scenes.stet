@@ -19,6 +19,11 @@ pub fn Scene.surface(self) -> Surface {
   Surface(@width, @height, @colors, @normals, @left, @top, @green)
 }
 
+// The scene's style with bands that round up. It has four if it had none.
+pub fn Scene.rounding_up(self) -> Style {
+  Style { ..@style, bands: @style.bands else 4, rounds_up: true }
+}
+
 // A scene of up to two tiles across and three down, whose last tiles and blocks are usually cut
 // short.
 pub fn any_scene(seed: Int) -> Scene { scene_up_to(seed, 70, 35, 6) }

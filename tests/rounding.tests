@@ -1,6 +1,7 @@
 // Bands that round up, as a game sees them. Unless a test says otherwise, pixels are flat, opaque
 // and white, so the background shows as 32, and the first of four bands as 96.
 import lighting { Color, Light, Style, Surface, Wall }
+import ../compare/scenes { any_scene }
 import ./sheets { Sheet, gray_at }
 
 const lamp = Light.lamp(0, 0, 400)
@@ -77,4 +78,40 @@ test "a hidden pixel isn't rounded up" {
   (walls, style) = ([Wall(50, -20, 50, 20)], Style { ..up, shine: each(0, 100) })
   expect gray_at(300, 120, [lamp], walls, style) == 32
   expect gray_at(300, 121, [lamp], walls, style) == 96
+}
+
+test "the first band covers exactly the inside of a lamp's circle, however high it hangs" {
+  (radius, height) = (each(0, 1, 5, 13, 25), each(1, 32, 4096))
+  lamps = [Light.lamp(0, 0, radius, height)]
+  frame = lighting.render(Sheet(-39, -27, 70, 55).surface(), lamps, Style { ..up, bands: 1 })
+  for y in -27..28 {
+    for x in -39..31 {
+      expected = if x * x + y * y < radius * radius { 255 } else { 32 }
+      expect frame[4 * (70 * (y + 27) + x + 39)] == u8(expected)
+    }
+  }
+}
+
+test "a cone with no spread still lights nothing" {
+  sheet = Sheet(-20, -20, 41, 41)
+  cones = List.filled_by(48, turn => Light.cone(0, 0, 4096, 7.5 * F64(turn), 0.0))
+  expect lighting.render(sheet.surface(), cones, up) == lighting.render(sheet.surface(), [])
+}
+
+test "rounding up never darkens a pixel" (seed: Int) {
+  scene = any_scene(seed)
+  style = scene.rounding_up()
+  raised = lighting.render(scene.surface(), scene.lights, style, scene.walls)
+  nearest =
+    lighting.render(scene.surface(), scene.lights, Style { ..style, rounds_up: false }, scene.walls)
+  for at, byte in nearest { expect raised[at] >= byte }
+}
+
+test "on black paint, which shows only highlights, rounding up changes nothing" (seed: Int) {
+  scene = any_scene(seed)
+  black = List.filled(scene.colors.size, u8(0))
+  surface = Surface(scene.width, scene.height, black, scene.normals, scene.left, scene.top)
+  style = scene.rounding_up()
+  expect lighting.render(surface, scene.lights, style)
+    == lighting.render(surface, scene.lights, Style { ..style, rounds_up: false })
 }
