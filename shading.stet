@@ -248,13 +248,27 @@ internal simd fn Tile.add_matte(edit self, lights: [Light], spot: Spot, look: Lo
     invariant @has_matte(lights[..done], spot, look.style)
 
     spec before = self
-    @add_one_matte(light, spot, look, edit axes)
+
+    // Each call gets its own copy of the loops, so that other styles don't pay for rounding up.
+    if look.rounds_up {
+      @add_one_matte(light, spot, look, true, edit axes)
+    } else {
+      @add_one_matte(light, spot, look, false, edit axes)
+    }
+
     proof matte_has_one_more(self, before, lights, done, spot, look.style)
   }
 }
 
-inline fn Tile.add_one_matte(edit self, light: Light, spot: Spot, look: Look, edit axes: Axes) {
-  proved require spot.is_near(light), spot.has_units(@normals)
+inline fn Tile.add_one_matte(
+  edit self,
+  light: Light,
+  spot: Spot,
+  look: Look,
+  rounds_up: Bool,
+  edit axes: Axes,
+) {
+  proved require spot.is_near(light), spot.has_units(@normals), rounds_up == look.rounds_up
   claim never panics
   claim terminates
   claim @normals == old @normals and @has_added(old self, light, spot, look.style, tile_blocks)
@@ -263,14 +277,19 @@ inline fn Tile.add_one_matte(edit self, light: Light, spot: Spot, look: Look, ed
   shadow = shadows.cast(light, spot)
   spec first = self
   proof nothing_is_added(self, light, spot, shadow, look.style)
-  each_lit(light, @normals, spot, shadow.covered, look, edit axes, (index, hits) => {
+  each_lit(light, @normals, spot, shadow.covered, look, rounds_up, edit axes, (index, hits) => {
     invariant @has_added(first, light, spot, look.style, index)
 
     spec before = @matte[index]
     lit = hits.without(shadow.hidden[index])
     proof shadow_shades(hits, shadow, light, spot, @normals[index], index)
-    raised = lanes_to_round_up(light, spot, shadow, index, look)
-    scatter(edit @matte[index], lit, raised, power, look)
+    if rounds_up {
+      reached = reach.lanes_reached(light, spot, index) & ~shadow.hidden[index]
+      scatter_rounded_up(edit @matte[index], lit, reached, power, look)
+    } else {
+      scatter(edit @matte[index], lit, power, look)
+    }
+
     proof scattering_adds(@matte[index], before, lit, light, spot, @normals[index], index, look)
   })
 }
@@ -305,7 +324,12 @@ internal simd fn Tile.add_shiny(
     }
 
     spec (before, earlier) = (self, highlights)
-    @add_one_shiny(light, spot, look, edit axes, edit highlights)
+    if look.rounds_up {
+      @add_one_shiny(light, spot, look, true, edit axes, edit highlights)
+    } else {
+      @add_one_shiny(light, spot, look, false, edit axes, edit highlights)
+    }
+
     proof matte_has_one_more(self, before, lights, done, spot, look.style)
     proof gloss_has_one_more(self, before, highlights, earlier, lights, done, spot, look.style)
   }
@@ -320,10 +344,12 @@ inline fn Tile.add_one_shiny(
   light: Light,
   spot: Spot,
   look: Look,
+  rounds_up: Bool,
   edit axes: Axes,
   edit highlights: Highlights,
 ) {
   proved require spot.is_near(light), spot.has_units(@normals), highlights.has_room_for_a_light()
+  proved require rounds_up == look.rounds_up
   claim never panics
   claim terminates
   claim @normals == old @normals and @has_added(old self, light, spot, look.style, tile_blocks)
@@ -335,7 +361,7 @@ inline fn Tile.add_one_shiny(
   spec (first, earlier) = (self, highlights)
   proof nothing_is_added(self, light, spot, shadow, look.style)
   proof nothing_is_noted(self, highlights, light, spot, shadow, look.style)
-  each_lit(light, @normals, spot, shadow.covered, look, edit axes, (index, hits) => {
+  each_lit(light, @normals, spot, shadow.covered, look, rounds_up, edit axes, (index, hits) => {
     invariant highlights.count <= earlier.count + index
     invariant @has_added(first, light, spot, look.style, index)
     invariant first.has_noted(highlights, earlier, light, spot, look.style, index)
@@ -354,8 +380,13 @@ inline fn Tile.add_one_shiny(
       index,
       look,
     )
-    raised = lanes_to_round_up(light, spot, shadow, index, look)
-    scatter(edit @matte[index], lit, raised, power, look)
+    if rounds_up {
+      reached = reach.lanes_reached(light, spot, index) & ~shadow.hidden[index]
+      scatter_rounded_up(edit @matte[index], lit, reached, power, look)
+    } else {
+      scatter(edit @matte[index], lit, power, look)
+    }
+
     proof scattering_adds(@matte[index], before, lit, light, spot, @normals[index], index, look)
   })
 }
@@ -463,8 +494,14 @@ inline fn Hits.without(self, hidden: u32) -> Hits {
 }
 
 // The wanted blocks that a lamp or a cone may show in.
-inline fn blocks_reached(light: Light, lamp: Lamp, spot: Spot, look: Look) -> Selection {
-  proved require is_placed(lamp, light, spot)
+inline fn blocks_reached(
+  light: Light,
+  lamp: Lamp,
+  spot: Spot,
+  look: Look,
+  rounds_up: Bool,
+) -> Selection {
+  proved require is_placed(lamp, light, spot), rounds_up == look.rounds_up
   claim never panics
   claim every index in 0..tile_blocks {
     if has_bit32(result, index) { has_bit32(spot.wanted, index) }
@@ -477,13 +514,8 @@ inline fn blocks_reached(light: Light, lamp: Lamp, spot: Spot, look: Look) -> Se
     }
   }
 
-  var reached = spot.wanted
-  reached &= if look.rounds_up {
-    lamp.blocks_in_circle()
-  } else {
-    lamp.blocks_within(look.faintest)
-  }
-
+  near = if rounds_up { lamp.blocks_in_circle() } else { lamp.blocks_within(look.faintest) }
+  var reached = spot.wanted & near
   if light.kind is :cone {
     reached &= lamp.blocks_inside(light.components[0], light.components[1])
     reached &= lamp.blocks_inside(light.components[2], light.components[3])
@@ -507,10 +539,11 @@ inline fn each_lit(
   spot: Spot,
   covered: Selection,
   look: Look,
+  rounds_up: Bool,
   edit axes: Axes,
   shade: fn(Int, Hits),
 ) {
-  proved require spot.is_near(light), spot.has_units(normals)
+  proved require spot.is_near(light), spot.has_units(normals), rounds_up == look.rounds_up
 
   if light.kind is :sun {
     rays = sun_rays(light)
@@ -524,7 +557,7 @@ inline fn each_lit(
   }
 
   lamp = Lamp(light, spot.left, spot.top)
-  reached = blocks_reached(light, lamp, spot, look) & ~covered
+  reached = blocks_reached(light, lamp, spot, look, rounds_up) & ~covered
   if reached == 0 { return }
 
   // Each call gets its own copy of the loops, with the lead built in.
@@ -600,22 +633,7 @@ inline fn sun_rays(sun: Light) -> Rays {
   }
 }
 
-// The lanes that get at least the first band, if they face the light.
-inline fn lanes_to_round_up(
-  light: Light,
-  spot: Spot,
-  shadow: Shadow,
-  index: Index,
-  look: Look,
-) -> u32 {
-  if look.rounds_up {
-    reach.lanes_reached(light, spot, index) & ~shadow.hidden[index]
-  } else {
-    0
-  }
-}
-
-inline fn scatter(edit matte: Totals, hits: Hits, raised: u32, power: [u16; 3], look: Look) {
+inline fn scatter(edit matte: Totals, hits: Hits, power: [u16; 3], look: Look) {
   claim never panics
   claim every channel in 0..3 {
     every k in 0..lanes.count {
@@ -624,22 +642,33 @@ inline fn scatter(edit matte: Totals, hits: Hits, raised: u32, power: [u16; 3], 
     }
   }
 
-  var facing: Row = [0; lanes.count], strength: UnsignedRow = [0; lanes.count]
+  var strength: UnsignedRow = [0; lanes.count]
   for k in 0..lanes.count {
-    facing[k] = corrected(hits.facing[k], hits.corrections[k]).clamp(0, 16_383)
-    strength[k] = scale(u16.wrap(facing[k]) <<% 2, hits.arriving[k])
+    facing = corrected(hits.facing[k], hits.corrections[k])
+    strength[k] = scale(u16(facing.clamp(0, 16_383)) << 2, hits.arriving[k])
   }
 
-  if look.rounds_up {
-    for k in 0..lanes.count {
-      is_lit = ((raised >> k) & 1 == 1) & (facing[k] > 0)
-      strength[k] = if is_lit { look.rounded_up(strength[k]) } else { 0 }
-    }
+  accumulate(edit matte, strength, power, look)
+}
 
-    add_colored(edit matte, strength, power)
-  } else {
-    accumulate(edit matte, strength, power, look)
+// Each lane that's `reached` and faces the light gets at least the first band.
+inline fn scatter_rounded_up(
+  edit matte: Totals,
+  hits: Hits,
+  reached: u32,
+  power: [u16; 3],
+  look: Look,
+) {
+  claim never panics
+
+  var banded: UnsignedRow = [0; lanes.count]
+  for k in 0..lanes.count {
+    facing = corrected(hits.facing[k], hits.corrections[k])
+    strength = scale(u16(facing.clamp(0, 16_383)) << 2, hits.arriving[k])
+    banded[k] = if ((reached >> k) & 1 == 1) & (facing > 0) { look.rounded_up(strength) } else { 0 }
   }
+
+  add_colored(edit matte, banded, power)
 }
 
 pub inline fn accumulate(edit totals: Totals, strength: UnsignedRow, power: [u16; 3], look: Look) {
