@@ -1,4 +1,4 @@
-// Stands in for a game's image files, by painting a brick wall and a slime.
+// Stands in for a game's image files, by painting a brick wall, some props and a slime.
 import random
 
 // RGBA bytes, as an image decoder would give them.
@@ -12,6 +12,16 @@ fn Art.push(edit self, color: [F64; 4], x: F64, y: F64, z: F64) {
   length = x.hypot(y).hypot(z)
   for part in color { @colors.push(byte(part)) }
   for part in [x, y, z, length] { @normals.push(byte(127.5 + 127.5 * part / length)) }
+}
+
+// Paints an opaque picture over this one.
+pub fn Art.paste(edit self, picture: Art, left: Int, top: Int) {
+  size = 4 * picture.width
+  for row in 0..picture.height {
+    at = 4 * ((top + row) * @width + left)
+    @colors[at..][..size].copy_from(picture.colors[row * size..][..size])
+    @normals[at..][..size].copy_from(picture.normals[row * size..][..size])
+  }
 }
 
 fn byte(value: F64) -> u8 { u8(value.round().to_int_clamped(0, 255)) }
@@ -60,6 +70,41 @@ fn bumps(x: Int, y: Int, size: Int) -> F64 {
 fn noise(x: Int, y: Int) -> F64 {
   var rng = random.new(y * 65_536 + x)
   rng.float()
+}
+
+// Pale stone with beveled edges, for the top of a pillar or a wall.
+pub fn stone(width: Int, height: Int) -> Art {
+  var art = Art { width, height }
+  for y in 0..height {
+    for x in 0..width {
+      shade = 0.85 + 0.15 * bumps(x, y, 4)
+      color = [110.0 * shade, 135.0 * shade, 190.0 * shade, 255.0]
+      art.push(color, bevel(x, width), -bevel(y, height), 1.0)
+    }
+  }
+
+  art
+}
+
+// A square wooden lid, with a frame and a cross brace over darker planks.
+pub fn crate(size: Int) -> Art {
+  var art = Art { width: size, height: size }
+  for y in 0..size {
+    for x in 0..size {
+      (across, down) = (min(x, size - 1 - x), min(y, size - 1 - y))
+      is_raised = min(across, down) < 5 or (across - down).abs() < 3
+      shade = if is_raised { 1.0 } else if x % 6 == 0 { 0.3 } else { 0.55 }
+      color = [240.0 * shade, 200.0 * shade, 110.0 * shade, 255.0]
+      art.push(color, bevel(x, size), -bevel(y, size), 1.0)
+    }
+  }
+
+  art
+}
+
+// How far a prop's top leans along one axis. The two pixels at each end lean outward.
+fn bevel(at: Int, size: Int) -> F64 {
+  if at < 2 { -1.0 } else if at >= size - 2 { 1.0 } else { 0.0 }
 }
 
 // A green dome with two eyes, in flat colors.

@@ -36,10 +36,27 @@ fn main() {
   shoot("cartoon", wall, slime, [candle, magic], Style { ..night, bands: 4 })
 
   // The torch is where it gave the slime away, but now only its edge shows past a pillar.
-  var walls = outline(392, 246, 40, 16, 4096)
-  walls.extend(outline(250, 150, 36, 36, 18))
-  walls.extend([Wall(480, 40, 480, 150), Wall(480, 190, 480, 230)])
-  shoot("shadows", wall, slime, [torch(380)], night, walls)
+  var room = Room { backdrop: wall }
+  room.add_prop(art.stone(41, 17), 392, 246, tall: 4096)
+  room.add_prop(art.crate(37), 250, 150, tall: 18)
+  room.add_wall(480, 40, 150)
+  room.add_wall(480, 190, 230)
+  shoot("shadows", room.backdrop, slime, [torch(380)], night, room.walls)
+}
+
+// The package doesn't draw walls, so each thing that casts a shadow is also painted.
+data Room { backdrop: Art, walls: List<Wall> = [] }
+
+fn Room.add_prop(edit self, picture: Art, left: Int, top: Int, tall: Int) {
+  @backdrop.paste(picture, left, top)
+  @walls.extend(outline(left, top, picture.width - 1, picture.height - 1, tall))
+}
+
+// A wall has no thickness, so it's painted to both sides of its line, and the far side is in
+// shadow.
+fn Room.add_wall(edit self, x: Int, top: Int, bottom: Int) {
+  @backdrop.paste(art.stone(9, bottom - top + 1), x - 4, top)
+  @walls.push(Wall(x, top, x, bottom))
 }
 
 // One-way walls that go clockwise around a rectangle, so that its shadow starts behind it.

@@ -13,3 +13,12 @@ grep -q '^shadows: the slime is hidden (58/255)$' said
 for name in torch-0 torch-1 torch-2 flashlight dawn cartoon shadows; do
   test "$(wc -c < "frames/$name.bmp")" -eq $((54 + 4 * 640 * 360))
 done
+
+# Prints the blue, green and red at a picture's x and y.
+pixel() { echo $(od -An -tu1 -N3 -j $((54 + 4 * (640 * (359 - $3) + $2))) "frames/$1.bmp"); }
+
+# The pillar, the crate and both walls are painted.
+test "$(pixel shadows 412 254)" = '194 196 204'
+test "$(pixel shadows 268 168)" = '62 133 192'
+test "$(pixel shadows 479 100)" = '79 60 56'
+test "$(pixel shadows 479 210)" = '115 102 103'
