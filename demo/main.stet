@@ -1,6 +1,6 @@
 // Carries a torch past a brick wall, where a slime is hiding, and then shows the same wall by
-// flashlight, at dawn, as a cartoon and with shadows. It saves each frame in frames/, as a BMP
-// file.
+// flashlight, at dawn, as a cartoon, with bands that round up and with shadows. It saves each frame
+// in frames/, as a BMP file.
 import io
 import lighting { Light, Style, Surface, Wall }
 import ./art { Art }
@@ -34,6 +34,12 @@ fn main() {
   magic = Light.lamp(540, 230, 220, height: 90, color: [70, 150, 255], intensity: 130)
   candle = Light.lamp(220, 190, 300, height: 160, color: [255, 200, 120], intensity: 120)
   shoot("cartoon", wall, slime, [candle, magic], Style { ..night, bands: 4 })
+
+  // With the bands rounded up, the lantern fills its circle, and the guard's cone shows all that it
+  // covers.
+  lantern = Light.lamp(140, 220, 130, color: [255, 200, 120], intensity: 150)
+  guard = Light.cone(610, 20, 400, aim: 122.0, spread: 40.0, color: [200, 230, 255], intensity: 150)
+  shoot("rounded-up", wall, slime, [lantern, guard], Style { ..night, bands: 4, rounds_up: true })
 
   // The torch is where it gave the slime away, but now only its edge shows past a pillar.
   var room = Room { backdrop: wall }

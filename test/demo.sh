@@ -9,8 +9,9 @@ cd "$work"
 ./demo > said
 grep -q '^torch-0: the slime is hidden (45/255)$' said
 grep -q '^torch-2: the slime is seen' said
+grep -q '^rounded-up: the slime is seen (118/255)$' said
 grep -q '^shadows: the slime is hidden (58/255)$' said
-for name in torch-0 torch-1 torch-2 flashlight dawn cartoon shadows; do
+for name in torch-0 torch-1 torch-2 flashlight dawn cartoon rounded-up shadows; do
   test "$(wc -c < "frames/$name.bmp")" -eq $((54 + 4 * 640 * 360))
 done
 
@@ -22,3 +23,7 @@ test "$(pixel shadows 412 254)" = '194 196 204'
 test "$(pixel shadows 268 168)" = '62 133 192'
 test "$(pixel shadows 479 100)" = '79 60 56'
 test "$(pixel shadows 479 210)" = '115 102 103'
+
+# With its bands rounded up, the lantern shows on the last pixel before its rim.
+test "$(pixel rounded-up 269 220)" = '34 46 96'
+test "$(pixel rounded-up 270 220)" = '21 17 27'
