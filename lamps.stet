@@ -20,7 +20,7 @@ pub data Rays {
 }
 
 // One lane has the plain version's ray, for a pixel that the lamp is x and y past. Its direction
-// doesn't matter if no light arrives.
+// doesn't matter outside the lamp's circle.
 pub spec fn Rays.has_ray(self, k: Int, lamp: Lamp, x: Int, y: Int) -> Bool {
   require 0 <= k < lanes.count
 
@@ -150,6 +150,16 @@ inline fn Lamp.may_be_in_circle(self, index: Index) -> Bool {
 
   x = u32(gap(@x -% block_lefts[index], block_width))
   y = u32(gap(@y -% block_tops[index], block_height))
+  proof block_is_listed(index)
+  prove x <= max_offset and y <= max_offset
+  prove every k in 0..lanes.count {
+    (across, down) = (@x - column_of(index, k), @y - row_of(index, k))
+    Int(x) * x + Int(y) * y <= across * across + down * down
+  } by {
+    nearer_has_smaller_square(x, @x - column_of(index, k))
+    nearer_has_smaller_square(y, @y - row_of(index, k))
+  }
+
   x * x +% y * y < u32(@radius) * u32(@radius)
 }
 
@@ -370,7 +380,7 @@ inline fn Axes.ray(
     prove @has_column(column, lamp, lead) and @has_row(lane, lamp, lead)
 
     fade_is_exact(lamp, across, down, left)
-    if scale(left, left) > 0 {
+    if scale(left, left) > 0 or is_in_circle(across, down, lamp.radius) {
       stretch_is_shared(lamp, across, down)
       spec ray = lamp_ray(across, down, lamp.height)
       prove x == ray.x and y == ray.y and z == ray.z

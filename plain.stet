@@ -189,7 +189,7 @@ pub fn banded(strength: Fraction, bands: Bands?) -> Fraction {
 // first.
 pub fn rounded_up(strength: Fraction, count: Bands) -> Fraction {
   claim is_band(result, count) and result >= 65_535 / count
-  claim strength <= result <= strength + 65_535 / count + 1
+  claim strength - 1 <= result <= strength + 65_535 / count + 1
 
   band = scale(strength, count) + 1
   proof band_is_one(band, count)

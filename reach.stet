@@ -1,9 +1,11 @@
 // Works out which of a block's pixels a light reaches at all. Near a rim or an edge, that takes
 // exact sums, since the light that arrives there is too faint for a 16-bit lane.
+part proofs/reach
+
 import masks
 import ./blocks { Index, block_height, block_width, column_of, lane_columns, lane_rows, row_of }
 import ./lanes
-import ./lights { Light, surely_reaches }
+import ./lights { Light, is_in_circle, is_surely_inside, max_distance, surely_reaches }
 import ./shading { Spot }
 
 // Returns a bit for each lane that the light reaches.
@@ -22,6 +24,17 @@ pub inline fn lanes_reached(light: Light, spot: Spot, index: Index) -> u32 {
     y: i16.wrap(light.place[1] - spot.top - (index >> 3) * block_height),
   }
 
+  prove every k in 0..lanes.count {
+    (x, y) = (spot.left + column_of(index, k), spot.top + row_of(index, k))
+    if spot.is_near(light) {
+      corner.at_lane(k).is_reached(light) == surely_reaches(light, x, y)
+    }
+  } by {
+    (x, y) = (spot.left + column_of(index, k), spot.top + row_of(index, k))
+    lane_is_listed(k)
+    if spot.is_near(light) { offset_is_exact(corner.at_lane(k), light, x, y) }
+  }
+
   in_circle = masks.bitmask_x32(k => corner.at_lane(k).is_within(light.place[2]))
   if light.kind is :lamp { return in_circle }
   in_circle & masks.bitmask_x32(k => corner.at_lane(k).is_inside(light))
@@ -34,7 +47,12 @@ inline fn Offset.at_lane(self, k: masks.Lane32) -> Offset {
   Offset { x: @x -% lane_columns[k], y: @y -% lane_rows[k] }
 }
 
-inline fn Offset.dot(self, x: i16, y: i16) -> i32 { i32(@x) * i32(x) +% i32(@y) * i32(y) }
+inline fn Offset.dot(self, x: i16, y: i16) -> i32 {
+  claim if @x.abs() <= 2 * max_distance { result == Int(@x) * x + Int(@y) * y }
+
+  i32(@x) * i32(x) +% i32(@y) * i32(y)
+}
+
 inline fn Offset.is_within(self, radius: i32) -> Bool { @dot(@x, @y) < radius *% radius }
 
 inline fn Offset.is_inside(self, cone: Light) -> Bool {

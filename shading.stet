@@ -7,12 +7,12 @@ import ./lamps { Axes, Lamp, Lead, Rays }
 import ./lanes {
   Row, Totals, UnsignedRow, Vectors, corrected, corrections_for, scale, squared_length, times,
 }
-import ./lights { Bands, Color, Light, Style }
+import ./lights { Bands, Color, Light, Style, surely_reaches }
 import ./plain { Vector }
 import ./proofs/bounds { is_unit, mirror, square_of }
 import ./proofs/shares {
   Point, gloss_share, gloss_total, is_too_faint, matte_share, matte_strength, matte_total,
-  normal_of, over_length, share,
+  normal_of, over_length, rounded_up_share, share,
 }
 import ./reach
 import ./shadows { Shadow }
@@ -286,11 +286,22 @@ inline fn Tile.add_one_matte(
     if rounds_up {
       reached = reach.lanes_reached(light, spot, index) & ~shadow.hidden[index]
       scatter_rounded_up(edit @matte[index], lit, reached, power, look)
+      proof unhidden_lanes_are_reached(shadow, light, spot, index)
+      proof rounding_up_adds(
+        @matte[index],
+        before,
+        lit,
+        reached,
+        light,
+        spot,
+        @normals[index],
+        index,
+        look,
+      )
     } else {
       scatter(edit @matte[index], lit, power, look)
+      proof scattering_adds(@matte[index], before, lit, light, spot, @normals[index], index, look)
     }
-
-    proof scattering_adds(@matte[index], before, lit, light, spot, @normals[index], index, look)
   })
 }
 
@@ -383,11 +394,22 @@ inline fn Tile.add_one_shiny(
     if rounds_up {
       reached = reach.lanes_reached(light, spot, index) & ~shadow.hidden[index]
       scatter_rounded_up(edit @matte[index], lit, reached, power, look)
+      proof unhidden_lanes_are_reached(shadow, light, spot, index)
+      proof rounding_up_adds(
+        @matte[index],
+        before,
+        lit,
+        reached,
+        light,
+        spot,
+        @normals[index],
+        index,
+        look,
+      )
     } else {
       scatter(edit @matte[index], lit, power, look)
+      proof scattering_adds(@matte[index], before, lit, light, spot, @normals[index], index, look)
     }
-
-    proof scattering_adds(@matte[index], before, lit, light, spot, @normals[index], index, look)
   })
 }
 
@@ -660,6 +682,12 @@ inline fn scatter_rounded_up(
   look: Look,
 ) {
   claim never panics
+  claim if look.rounds_up {
+    every channel in 0..3, k in 0..lanes.count {
+      added = hits.rounded_up(k, reached, power[channel], look)
+      matte[channel][k] == min((old matte)[channel][k] + added, 65_535)
+    }
+  }
 
   var banded: UnsignedRow = [0; lanes.count]
   for k in 0..lanes.count {

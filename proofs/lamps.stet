@@ -5,7 +5,7 @@ pub spec fn is_ray(direction: Vector, t: i16, arriving: u16, lamp: Lamp, x: Int,
   opaque
 
   arriving == fade(x, y, lamp.radius)
-    and if arriving > 0 {
+    and if arriving > 0 or is_in_circle(x, y, lamp.radius) {
       direction == lamp_ray(x, y, lamp.height) and t == square_of(direction) - middle_square
     }
 }
@@ -27,6 +27,11 @@ proof fn least_ratio_is_least(lamp: Lamp, distance: u16, further: Int) {
     exact = (further * (0xffff_ffff / Int(lamp.radius))) >> 16
     prove ratio * ratio <= exact * exact
   }
+}
+
+proof fn nearer_has_smaller_square(distance: Int, offset: Int) {
+  require 0 <= distance <= offset.abs()
+  claim distance * distance <= offset * offset
 }
 
 proof fn block_is_listed(index: Index) {
@@ -127,7 +132,9 @@ proof fn axis_is_exact(lamp: Lamp, offset: i16, stretch: i16) {
 proof fn fade_is_exact(lamp: Lamp, x: Int, y: Int, left: u16) {
   require left == max(65_535 - lamp.falloff_at(x) - lamp.falloff_at(y), 0)
   claim scale(left, left) == fade(x, y, lamp.radius)
-  claim if scale(left, left) > 0 { x.abs() < lamp.radius and y.abs() < lamp.radius }
+  claim if scale(left, left) > 0 or is_in_circle(x, y, lamp.radius) {
+    x.abs() < lamp.radius and y.abs() < lamp.radius
+  }
 }
 
 // Inside the radius, a ray's stretch is its leading axis's, or else the smaller of the two.

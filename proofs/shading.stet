@@ -176,7 +176,7 @@ proof fn scattering_adds(
   index: Int,
   look: Look,
 ) {
-  require hits.are_shaded(light, spot, normals, index)
+  require hits.are_shaded(light, spot, normals, index), not look.rounds_up
   require every channel in 0..3 {
     every k in 0..lanes.count {
       matte[channel][k]
@@ -185,6 +185,49 @@ proof fn scattering_adds(
   }
 
   claim is_added(matte, before, light, spot, normals, index, look.style)
+}
+
+proof fn rounding_up_adds(
+  matte: Totals,
+  before: Totals,
+  hits: Hits,
+  reached: u32,
+  light: Light,
+  spot: Spot,
+  normals: Vectors,
+  index: Int,
+  look: Look,
+) {
+  require hits.are_shaded(light, spot, normals, index), look.rounds_up
+  require are_reached(reached, light, spot, index)
+  require every channel in 0..3, k in 0..lanes.count {
+    added = hits.rounded_up(k, reached, power_of(light)[channel], look)
+    matte[channel][k] == min(before[channel][k] + added, 65_535)
+  }
+
+  claim is_added(matte, before, light, spot, normals, index, look.style)
+}
+
+// There's a bit for each lane that the light reaches, and isn't hidden from.
+spec fn are_reached(reached: u32, light: Light, spot: Spot, index: Int) -> Bool {
+  opaque
+
+  every k in 0..lanes.count {
+    has_bit32(reached, k)
+      == (surely_reaches(light, spot.left + column_of(index, k), spot.top + row_of(index, k))
+        and not spot.hides(light, index, k))
+  }
+}
+
+proof fn unhidden_lanes_are_reached(shadow: Shadow, light: Light, spot: Spot, index: Index) {
+  require spot.is_near(light), shadow.is_of(light, spot)
+  require has_bit32(spot.wanted, index), not has_bit32(shadow.covered, index)
+  claim are_reached(
+    reach.lanes_reached(light, spot, index) & ~shadow.hidden[index],
+    light,
+    spot,
+    index,
+  )
 }
 
 proof fn nothing_is_added(tile: Tile, light: Light, spot: Spot, shadow: Shadow, style: Style) {
@@ -495,7 +538,7 @@ spec fn Hits.is_lane_of(self, k: Int, light: Light, point: Point) -> Bool {
 
   ray = shares.ray(light, point.x, point.y)
   @arriving[k] == shares.arrival(light, point.x, point.y)
-    and if @arriving[k] > 0 {
+    and if @arriving[k] > 0 or surely_reaches(light, point.x, point.y) {
       corrected(@facing[k], @corrections[k]) == over_length(plain.dot(ray, point.normal), ray)
         and corrected(@mirrored[k], @corrections[k]) == over_length(mirror(ray, point.normal), ray)
     }
@@ -562,7 +605,7 @@ proof fn lamp_hits_are_right(
 
   prove every k in 0..lanes.count { hits.is_lane_of(k, light, spot.point(normals, index, k)) } by {
     point = spot.point(normals, index, k)
-    if rays.arriving[k] > 0 {
+    if rays.arriving[k] > 0 or surely_reaches(light, point.x, point.y) {
       lane_is_corrected(hits, k, rays.direction.at(k), point.normal)
     }
   }
@@ -592,7 +635,7 @@ proof fn cone_hits_are_right(
     unfold lamps.is_ray(rays.direction.at(k), rays.squared_lengths[k], rays.arriving[k], lamp, x, y)
     unfold shares.ray(light, point.x, point.y)
     unfold shares.arrival(light, point.x, point.y)
-    if rays.arriving[k] > 0 {
+    if rays.arriving[k] > 0 or surely_reaches(light, point.x, point.y) {
       lane_is_corrected(hits, k, rays.direction.at(k), point.normal)
       depth_is_corrected(hits.beam_depths[k], hits.corrections[k], rays.direction.at(k))
       unfold shares.beam_share(light.beam(), rays.direction.at(k))
@@ -628,7 +671,7 @@ proof fn missed_block_is_unlit(light: Light, lamp: Lamp, spot: Spot, look: Look,
   spec edges = light.components
 
   require is_placed(lamp, light, spot)
-  require lamp.is_below(look.faintest, index)
+  require (if look.rounds_up { lamp.is_beyond(index) } else { lamp.is_below(look.faintest, index) })
     or (light.kind is :cone
       and (lamp.is_outside(edges[0], edges[1], index)
         or lamp.is_outside(edges[2], edges[3], index)))
@@ -636,11 +679,12 @@ proof fn missed_block_is_unlit(light: Light, lamp: Lamp, spot: Spot, look: Look,
   claim adds_nothing(light, spot, index, look.style)
 
   unfold lamp.is_below(look.faintest, index)
+  unfold lamp.is_beyond(index)
   prove every k in 0..lanes.count {
     shares.is_unlit(light, spot.left + column_of(index, k), spot.top + row_of(index, k), look.style)
   } by {
     (x, y) = (spot.left + column_of(index, k), spot.top + row_of(index, k))
-    if lamp.is_below(look.faintest, index) {
+    if not look.rounds_up and lamp.is_below(look.faintest, index) {
       shares.faint_is_unlit(light, x, y, look.style, look.faintest)
     } else {
       prove not lights.reaches(light, x, y)
@@ -657,6 +701,13 @@ spec fn Hits.scattered(self, k: Int, power: u16, look: Look) -> Int {
     look.style.bands,
     power,
   )
+}
+
+spec fn Hits.rounded_up(self, k: Int, reached: u32, power: u16, look: Look) -> Int {
+  require 0 <= k < lanes.count
+
+  facing = corrected(@facing[k], @corrections[k])
+  rounded_up_share(facing, @arriving[k], has_bit32(reached, k), look.style.bands else 1, power)
 }
 
 // The fraction is less than 1 / 2^16 too high, which 255 bands can't turn into a whole 1 / count.

@@ -2,7 +2,7 @@
 // plain.stet's formula, restated for a normal that's already decoded, and `shares_are_plain` proves
 // that it is.
 import ./bounds { correction, is_unit, mirror, square_of }
-import ../lights { Bands, Beam, Color, Height, Light, Polish, Radius, Style }
+import ../lights { Bands, Beam, Color, Height, Light, Polish, Radius, Style, surely_reaches }
 import ../plain { Channel, Fraction, Pixel, Vector, banded, dot, high, scale, times }
 import ../surface { Green, Position }
 import ../walls { Wall, is_hidden, unhidden }
@@ -28,11 +28,27 @@ pub spec fn matte_share(light: Light, channel: Channel, point: Point, style: Sty
 
   facing =
     over_length(dot(ray(light, point.x, point.y), point.normal), ray(light, point.x, point.y))
-  share(
-    matte_strength(facing, arrival(light, point.x, point.y)),
-    style.bands,
-    plain.power(light, channel),
-  )
+  (arriving, power) = (arrival(light, point.x, point.y), plain.power(light, channel))
+  if style.rounds_up and style.bands is some(count) {
+    rounded_up_share(facing, arriving, surely_reaches(light, point.x, point.y), count, power)
+  } else {
+    share(matte_strength(facing, arriving), style.bands, power)
+  }
+}
+
+pub spec fn rounded_up_share(
+  facing: Int,
+  arriving: Fraction,
+  is_reached: Bool,
+  count: Bands,
+  power: Fraction,
+) -> Fraction {
+  opaque
+
+  claim if not is_reached { result == 0 }
+
+  if not is_reached or facing <= 0 { return 0 }
+  scale(plain.rounded_up(matte_strength(facing, arriving), count), power)
 }
 
 pub spec fn gloss_share(light: Light, channel: Channel, point: Point, style: Style) -> Fraction {
@@ -199,6 +215,7 @@ pub proof fn over_length_is_plain(value: Int, vector: Vector) {
 // So little of the light arrives here that it adds nothing.
 pub spec fn is_unlit(light: Light, x: Int, y: Int, style: Style) -> Bool {
   is_too_faint(arrival(light, x, y), style.bands)
+    and if style.rounds_up and style.bands is not none { not surely_reaches(light, x, y) }
 }
 
 pub proof fn unlit_has_no_share(light: Light, channel: Channel, point: Point, style: Style) {
@@ -210,6 +227,7 @@ pub proof fn unlit_has_no_share(light: Light, channel: Channel, point: Point, st
 pub proof fn faint_is_unlit(light: Light, x: Int, y: Int, style: Style, faintest: Int) {
   require 0 < faintest <= 65_535, is_too_faint(scale(faintest - 1, faintest - 1), style.bands)
   require light.source() is :lamp(lamp) and nearness(lamp.x - x, lamp.y - y, lamp.radius) < faintest
+  require not style.rounds_up or style.bands is none
   claim is_unlit(light, x, y, style)
 
   if light.source() is :lamp(lamp) {
