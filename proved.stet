@@ -2,11 +2,14 @@
 // formula for one channel of one pixel.
 import ./average { coverage_of, luma_of }
 import ./lighting { brightness, render }
-import ./lights { Bands, Color, Height, Intensity, Lamp, Light, Radius, Style, reaches }
+import ./lights {
+  Bands, Color, Height, Intensity, Lamp, Light, Radius, Style, reaches, surely_reaches,
+}
 import ./model
-import ./plain { Channel, Pixel, gloss_light, lit, matte_light }
+import ./plain { Channel, Pixel, gloss_light, lit, matte_light, power, scale, shown }
 import ./proofs/loops { Point, is_off_loop, is_walled, winding }
 import ./proofs/overhead
+import ./proofs/rounding
 import ./surface { Coordinate, Extent, Surface }
 import ./tiles { Area, lights_reaching, may_reach }
 import ./walls { Wall, is_hidden, unhidden }
@@ -49,6 +52,8 @@ pub proof fn lamp_reaches_its_circle(
 ) {
   claim reaches(Light.lamp(x, y, radius, height, color, intensity), at_x, at_y)
     == ((at_x - x) * (at_x - x) + (at_y - y) * (at_y - y) < radius * radius)
+  claim surely_reaches(Light.lamp(x, y, radius, height, color, intensity), at_x, at_y)
+    == ((at_x - x) * (at_x - x) + (at_y - y) * (at_y - y) < radius * radius)
 }
 
 // The other rules would all hold if lights did nothing. With no background and no shine, a white
@@ -60,12 +65,13 @@ pub proof fn lamp_shows_the_paint_below_it(
   radius: Radius,
   height: Height,
   bands: Bands?,
+  rounds_up: Bool,
   walls: [Wall],
   channel: Channel,
 ) {
   spec at = 4 * (y * surface.width + x)
   spec lamp = Light.lamp(surface.left + x, surface.top + y, radius, height)
-  spec style = Style { ambient: [0, 0, 0], bands }
+  spec style = Style { ambient: [0, 0, 0], bands, rounds_up }
 
   require x < surface.width, y < surface.height, radius > 0
   require surface.left + x < 1 << 31, surface.top + y < 1 << 31
@@ -77,6 +83,56 @@ pub proof fn lamp_shows_the_paint_below_it(
   pixel = model.pixel_of(surface, at / 4)
   paint = surface.colors[at + channel]
   overhead.shows_paint(paint, channel, pixel, pixel.x, pixel.y, radius, height, style)
+}
+
+// Rounding up never makes a byte darker. It changes nothing if there are no bands, or on black
+// paint, which shows only the highlights.
+pub proof fn rounding_up_never_darkens(
+  surface: Surface,
+  lights: [Light],
+  style: Style,
+  walls: [Wall],
+  at: Size,
+) {
+  spec up = render(surface, lights, Style { ..style, rounds_up: true }, walls)
+  spec nearest = render(surface, lights, Style { ..style, rounds_up: false }, walls)
+
+  require at < surface.colors.size
+
+  claim up[at] >= nearest[at]
+  claim if style.bands is none or surface.colors[at] == 0 { up[at] == nearest[at] }
+
+  if at % 4 < 3 {
+    pixel = model.pixel_of(surface, at / 4)
+    seen = unhidden(lights, pixel.x, pixel.y, walls)
+    rounding.never_darkens(surface.colors[at], at % 4, pixel, seen, style)
+  }
+}
+
+// When bands round up, a lamp or a cone gives at least its first band to every flat pixel that it
+// surely reaches, whatever its height and softness.
+pub proof fn first_band_fills_the_reach(
+  surface: Surface,
+  light: Light,
+  style: Style,
+  count: Bands,
+  x: Extent,
+  y: Extent,
+  channel: Channel,
+) {
+  spec at = 4 * (y * surface.width + x)
+  spec first_band = scale(65_535 / count, power(light, channel))
+
+  require x < surface.width, y < surface.height, surface.normals[at..at + 3] == [128, 128, 255]
+  require style.rounds_up, style.bands == count
+  require light.kind is not :sun, surely_reaches(light, surface.left + x, surface.top + y)
+
+  claim render(surface, [light], style)[at + channel]
+    >= shown(surface.colors[at + channel], style.ambient[channel], first_band, 0)
+
+  model.place_of_pixel(surface, x, y)
+  pixel = model.pixel_of(surface, at / 4)
+  rounding.flat_pixel_gets_a_band(surface.colors[at + channel], channel, pixel, light, style, count)
 }
 
 pub proof fn frame_ignores_order(
