@@ -150,8 +150,6 @@ inline fn Lamp.may_be_in_circle(self, index: Index) -> Bool {
 
   x = u32(gap(@x -% block_lefts[index], block_width))
   y = u32(gap(@y -% block_tops[index], block_height))
-  proof block_is_listed(index)
-  prove x <= max_offset and y <= max_offset
   prove every k in 0..lanes.count {
     (across, down) = (@x - column_of(index, k), @y - row_of(index, k))
     Int(x) * x + Int(y) * y <= across * across + down * down

@@ -31,7 +31,6 @@ pub inline fn lanes_reached(light: Light, spot: Spot, index: Index) -> u32 {
     }
   } by {
     (x, y) = (spot.left + column_of(index, k), spot.top + row_of(index, k))
-    lane_is_listed(k)
     if spot.is_near(light) { offset_is_exact(corner.at_lane(k), light, x, y) }
   }
 

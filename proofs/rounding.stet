@@ -1,6 +1,5 @@
 // Why rounding up never darkens a pixel, and why a flat one gets the first band however far it is
 // from the lamp.
-import ./bounds
 import ../lights {
   Bands, Edge, Height, Lamp, Light, Radius, Style, is_in_circle, is_surely_inside, surely_reaches,
 }
@@ -36,11 +35,6 @@ pub proof fn never_darkens(
     light => matte_light(light, channel, pixel, nearest),
     light => matte_light(light, channel, pixel, up),
   )
-  sum_same(
-    lights,
-    light => gloss_light(light, channel, pixel, nearest),
-    light => gloss_light(light, channel, pixel, up),
-  )
   if style.bands is none {
     sum_same(
       lights,
@@ -48,14 +42,6 @@ pub proof fn never_darkens(
       light => matte_light(light, channel, pixel, up),
     )
   }
-
-  more_light_shows_more(
-    paint,
-    style.ambient[channel],
-    min(lights.sum(light => matte_light(light, channel, pixel, nearest)), 65_535),
-    min(lights.sum(light => matte_light(light, channel, pixel, up)), 65_535),
-    min(lights.sum(light => gloss_light(light, channel, pixel, up)), 65_535),
-  )
 }
 
 proof fn more_light_shows_more(
@@ -87,9 +73,6 @@ spec fn facing_of(light: Light, pixel: Pixel) -> Int {
 proof fn band_is_no_lower(strength: Fraction, count: Bands, full: Fraction) {
   claim scale(banded(strength, count), full) <= scale(rounded_up(strength, count), full)
   claim scale(65_535 / count, full) <= scale(rounded_up(strength, count), full)
-
-  prove (scale(strength, 2 * count) + 1) / 2 <= scale(strength, count) + 1
-  prove banded(strength, count) <= rounded_up(strength, count)
 }
 
 // So the margin at a cone's edge takes away nothing that rounding to the nearest would show.
@@ -108,6 +91,8 @@ proof fn deep_is_surely_inside(edge: Edge, lamp: Lamp, pixel: Pixel) {
   claim if depth_inside(edge, direction_to_lamp(lamp, pixel)) > 0 { is_surely_inside(edge, x, y) }
 
   stretch = 32_767 / max(max(x.abs(), y.abs()), lamp.height)
+
+  // A depth of 1 needs a stretched sum of 2^16, and the stretched parts add up to less than that.
   prove stretch * (x.abs() + y.abs()) < 65_536
   prove if depth_inside(edge, direction_to_lamp(lamp, pixel)) > 0 {
     stretch * (edge.x * x + edge.y * y) >= 65_536
@@ -149,19 +134,13 @@ proof fn flat_pixel_faces_lamp(light: Light, pixel: Pixel) {
   prove normal.x == 0 and normal.y == 0 and normal.z >= 16_000
   if light.source() is :lamp(lamp) {
     (x, y) = (lamp.x - pixel.x, lamp.y - pixel.y)
-    prove is_in_circle(x, y, lamp.radius)
     ray_rises(x, y, lamp.radius, lamp.height)
   }
 
   prove direction.z >= 7
-  prove dot(direction, normal) >= 3
-  bounds.normalized_is(dot(direction, normal), direction)
 }
 
 proof fn ray_rises(x: Int, y: Int, radius: Radius, height: Height) {
   require is_in_circle(x, y, radius)
   claim height * (32_767 / max(max(x.abs(), y.abs()), height)) >= 7
-
-  prove x.abs() <= 4096 and y.abs() <= 4096
-  prove 32_767 / max(max(x.abs(), y.abs()), height) >= 7
 }
