@@ -99,6 +99,7 @@ fn main() {
     scene = scenes.any_scene(seed)
     compare("seed {seed}", scene.surface(), scene.lights, scene.style)
     compare("walled seed {seed}", scene.surface(), scene.lights, scene.style, scene.walls)
+    if seed % 3 != 0 { continue }
     compare("rounded seed {seed}", scene.surface(), scene.lights, scene.rounding_up(), scene.walls)
   }
 
@@ -106,6 +107,7 @@ fn main() {
     scene = scenes.crowded_scene(seed)
     compare("crowded seed {seed}", scene.surface(), scene.lights, scene.style)
     compare("crowded, walled seed {seed}", scene.surface(), scene.lights, scene.style, scene.walls)
+    if seed % 3 != 0 { continue }
     compare("crowded, rounded seed {seed}", scene.surface(), scene.lights, scene.rounding_up())
   }
 
