@@ -75,6 +75,10 @@ pub fn Look.new(style: Style) -> Look {
   claim result.style == style
 
   bands = style.bands else 0
+  proof if style.bands is some(count) {
+    below_faintest_is_too_faint(((1 << 31) / count).isqrt(), count)
+  }
+
   Look {
     style: proof_only(style),
     ambient: style.ambient,

@@ -710,6 +710,16 @@ spec fn Hits.rounded_up(self, k: Int, reached: u32, power: u16, look: Look) -> I
   rounded_up_share(facing, @arriving[k], has_bit32(reached, k), look.style.bands else 1, power)
 }
 
+// Such a lamp's strength is less than half a band.
+proof fn below_faintest_is_too_faint(faintest: Int, count: Bands) {
+  require 1 <= faintest <= 65_535, faintest * faintest <= (1 << 31) / count
+  claim plain.scale(faintest - 1, faintest - 1) <= 32_767 / count
+
+  square = (faintest - 1) * (faintest - 1)
+  prove square * count < 1 << 31
+  prove (square >> 16) * count < 32_768
+}
+
 // The fraction is less than 1 / 2^16 too high, which 255 bands can't turn into a whole 1 / count.
 proof fn band_parts_add_up(band: Int, count: Bands) {
   require 0 <= band <= count
