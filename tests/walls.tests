@@ -98,6 +98,16 @@ test "the longest wall hides what's behind it" {
   expect gray_at(51, 0, [lamp], [Wall(50, -8192, 50, 8192)]) == 32
 }
 
+test "a long, slanting wall hides what's behind it" {
+  walls = [Wall(-8000, 8100, 8100, -8000)]
+  expect [49, 50, 51].map(x => gray_at(x, 50, [lamp], walls)) == [114, 112, 32]
+  expect [49, 50].map(x => gray_at(x, 50, [lamp], [])) == [114, 112]
+
+  far = [Light.lamp(-600, -600, 4096, height: 300)]
+  expect gray_at(0, 0, far, []) == 110
+  expect gray_at(0, 0, far, [Wall(-4000, 3000, 3000, -4000)]) == 32
+}
+
 test "reordering the walls changes nothing, and adding one never brightens a pixel" (seed: Int) {
   scene = any_scene(seed)
   var shuffled = copy scene.walls, rng = random.new(seed)
