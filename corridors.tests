@@ -48,3 +48,16 @@ test "walls whose sun shadows fall short, beside or beyond are left out" {
   expect walls_shading(screen, [Light.sun(225.0, 45.0)], [low, tall, beside, beyond]) == [tall]
   expect walls_shading(screen, [Light.sun(225.0, 0.0)], [low, beside, beyond]) == [low]
 }
+
+test "long, slanting walls that pass a corner of the screen are left out" {
+  (sign_x, sign_y) = (each(1, -1), each(1, -1))
+  (x, y) = (if sign_x > 0 { 0 } else { 1920 }, if sign_y > 0 { 0 } else { 1080 })
+  walls = List.filled_by(2000, i => {
+    Wall(x - sign_x * (4000 + i), y + sign_y * 3000, x + sign_x * (3000 - i), y - sign_y * 4000)
+  })
+
+  lamps = List.filled_by(64, n => Light.lamp(120 + 240 * (n % 8), 67 + 135 * (n / 8), 200))
+  expect walls_shading(Area { left: 0, top: 0, right: 1919, bottom: 1079 }, lamps, walls).size == 0
+  character = Area { left: 100, top: 40, right: 147, bottom: 103 }
+  expect walls_shading(character, lamps[..1], walls).size == 0
+}
