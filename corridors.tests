@@ -61,3 +61,57 @@ test "long, slanting walls that pass a corner of the screen are left out" {
   character = Area { left: 100, top: 40, right: 147, bottom: 103 }
   expect walls_shading(character, lamps[..1], walls).size == 0
 }
+
+// How far the rays from an area to a light get in the direction (a, b), while they're no higher
+// than `height`. A lamp counts as far as the lamp itself.
+fn furthest_along(a: F64, b: F64, area: Area, light: Light, height: Height) -> F64 {
+  corner =
+    max(a * F64(area.left), a * F64(area.right)) + max(b * F64(area.top), b * F64(area.bottom))
+  match light.source() {
+    :lamp(lamp) => max(corner, a * F64(lamp.x) + b * F64(lamp.y))
+    :sun(sun) => corner + max(a * F64(sun.x) + b * F64(sun.y), 0.0) * F64(height) / F64(sun.z)
+  }
+}
+
+// A long wall at any slant, whose line passes at least 150 pixels outside all of the lights' rays.
+fn any_passing_wall(edit rng: random.Rng, area: Area, lights: [Light]) -> Wall {
+  across = (1000 + rng.below(7193)) * (2 * rng.below(2) - 1)
+  down = (1000 + rng.below(7193)) * (2 * rng.below(2) - 1)
+  height = [1, 24, 300, 4096][rng.below(4)]
+  (a, b) = (F64(down) / F64(across).hypot(F64(down)), F64(-across) / F64(across).hypot(F64(down)))
+  start = a * F64(area.left) + b * F64(area.top)
+  var offset = 0.0
+  for light in lights {
+    offset = max(offset, furthest_along(a, b, area, light, height) - start)
+  }
+
+  offset += 150.0 + 600.0 * rng.float()
+  x = area.left + ((a * offset).to_int() else panic("the offset is finite"))
+  y = area.top + ((b * offset).to_int() else panic("the offset is finite"))
+  Wall(x - across, y - down, x + across, y + down, height, one_way: rng.chance(0.3))
+}
+
+test "a long wall that passes outside every ray is left out, whatever its slant and the lights" (
+  seed: Int,
+) {
+  var rng = random.new(seed)
+  (left, top) = (rng.below(4_000_000_000) - 2_000_000_000, rng.below(4_000_000_000) - 2_000_000_000)
+  (width, height) = [(1, 1), (48, 64), (1920, 16), (3840, 2160)][rng.below(4)]
+  area = Area { left, top, right: left + width - 1, bottom: top + height - 1 }
+  lights = List.filled_by(1 + rng.below(6), _ => {
+    if rng.chance(0.2) {
+      return Light.sun(360.0 * rng.float(), 20.0 + 70.0 * rng.float())
+    }
+
+    radius = [24, 200, 4096][rng.below(3)]
+    x = left - radius + rng.below(width + 2 * radius)
+    Light.lamp(x, top - radius + rng.below(height + 2 * radius), radius, 1 + rng.below(400))
+  })
+
+  walls = List.filled_by(20, _ => any_passing_wall(edit rng, area, lights))
+  expect walls_shading(area, lights, walls).size == 0
+
+  // Nor does a light try a wall that only matters to the others.
+  expect touching([toward(area, lights[0])], [any_passing_wall(edit rng, area, lights[..1])], 0)
+    == 0
+}
