@@ -5,6 +5,7 @@ part proofs/corridors
 import masks
 import ./blocks
 import ./lights { Component, Height, Lamp, Light, Sun }
+import ./sightlines { Distance, Sightlines, is_slanting }
 import ./surface { Position }
 import ./tiles { Area }
 import ./walls { Segment, Wall, hides, is_hidden, unhidden }
@@ -71,12 +72,12 @@ fn list_corridors(edit corridors: List<Corridor>, area: Area, lights: [Light]) {
   }
 
   prove every light in lights {
-    if has_lamp_in(around, light) { Corridor(around, Strip {}).covers(area, light) }
+    if has_lamp_in(around, light) { rectangle(around).covers(area, light) }
   } by {
     rectangle_covers(around, area, light)
   }
 
-  if has_lamp { corridors.push(Corridor(around, Strip {})) }
+  if has_lamp { corridors.push(rectangle(around)) }
 }
 
 simd fn add_touching(edit found: List<Wall>, corridors: [Corridor], walls: [Wall]) {
@@ -133,30 +134,68 @@ inline fn touching_in(corridors: [Corridor], group: [Wall]) -> u16 {
     every k in 0..4 { parts[4 * i + k] == group[i].parts[k] }
   }
 
+  slanting = masks.bitmask_x16(k => is_slanting(parts[4 * k + 2] >> 13, parts[4 * k + 3] >> 1))
   var found = u16(0)
   for done, corridor in corridors {
     invariant every k in 0..group_size {
       has_bit32(found, k) == touches_any(corridors[..done], group[k])
     }
 
-    found |= masks.bitmask_x16(k => {
-      corridor.touches(parts[4 * k], parts[4 * k + 1], parts[4 * k + 2], parts[4 * k + 3])
-    })
+    var near = if corridor.is_rectangle {
+      mask_of(parts, (x, y, across, down, _) => corridor.allows(x, y, across, down, 0))
+    } else {
+      mask_of(parts, (x, y, across, down, height) => corridor.touches(x, y, across, down, height))
+    }
+
+    if near & slanting != 0 {
+      missed = mask_of(parts, (x, y, across, down, height) => {
+        corridor.sightlines.miss(x, y, across, down, height)
+      })
+
+      near &= ~(slanting & missed)
+    }
+
+    found |= near
   }
 
   found
 }
 
-// The part of a strip that's within four limits. The left and top ones are for ~x and ~y.
-pub type Corridor { left: Limit, top: Limit, right: Limit, bottom: Limit, strip: Strip }
+// Unpacks each wall of a group, and returns a bit for each that passes the test.
+inline fn mask_of(
+  parts: [i32; 4 * group_size],
+  passes: fn(i32, i32, i32, i32, i32) -> Bool,
+) -> u16 {
+  masks.bitmask_x16(k => {
+    (third, fourth) = (parts[4 * k + 2], parts[4 * k + 3])
+    passes(parts[4 * k], parts[4 * k + 1], third >> 13, fourth >> 1, third & 8191)
+  })
+}
 
-inline fn Corridor.new(area: Area, strip: Strip) -> Corridor {
+// The part of a strip that's within four limits. The left and top ones are for ~x and ~y. A
+// slanting wall only touches it if the sightlines don't miss it.
+pub type Corridor {
+  left: Limit,
+  top: Limit,
+  right: Limit,
+  bottom: Limit,
+  strip: Strip,
+  sightlines: Sightlines,
+
+  // It has no slopes and no strip, so its limits are tested without multiplying.
+  is_rectangle: Bool = false,
+}
+
+// Holds the rays from an area to any lamps that are inside it.
+inline fn rectangle(area: Area) -> Corridor {
   Corridor {
     left: Limit(-area.left - 1),
     top: Limit(-area.top - 1),
     right: Limit(area.right),
     bottom: Limit(area.bottom),
-    strip,
+    strip: Strip {},
+    sightlines: sightlines.within(area),
+    is_rectangle: true,
   }
 }
 
@@ -176,7 +215,12 @@ internal inline fn toward(area: Area, light: Light) -> Corridor {
 
 inline fn toward_lamp(area: Area, lamp: Lamp) -> Corridor {
   (x, y) = (lamp.x - (area.left + area.right) / 2, lamp.y - (area.top + area.bottom) / 2)
-  Corridor(stretched(area, lamp), Strip(area, x, y))
+  Corridor {
+    ..rectangle(stretched(area, lamp)),
+    strip: Strip(area, x, y),
+    sightlines: sightlines.to_lamp(area, lamp),
+    is_rectangle: false,
+  }
 }
 
 inline fn stretched(area: Area, lamp: Lamp) -> Area {
@@ -195,21 +239,21 @@ fn toward_sun(area: Area, sun: Sun) -> Corridor {
     right: Limit(area.right, sun.x, sun.z),
     bottom: Limit(area.bottom, sun.y, sun.z),
     strip: Strip(area, sun.x, sun.y),
+    sightlines: sightlines.to_sun(area, sun),
   }
 }
 
-// Takes a wall's four parts.
-inline fn Corridor.touches(self, x: i32, y: i32, third: i32, fourth: i32) -> Bool {
-  (across, down, height) = (third >> 13, fourth >> 1, third & 8191)
+inline fn Corridor.touches(self, x: i32, y: i32, across: i32, down: i32, height: i32) -> Bool {
+  @allows(x, y, across, down, height) & @strip.touches(x, y, across, down)
+}
+
+// The wall's bounding rectangle is partly within all four limits.
+inline fn Corridor.allows(self, x: i32, y: i32, across: i32, down: i32, height: i32) -> Bool {
   @left.allows(~(x +% max(across, 0)), height)
     & @top.allows(~(y +% max(down, 0)), height)
     & @right.allows(x +% min(across, 0), height)
     & @bottom.allows(y +% min(down, 0), height)
-    & @strip.touches(x, y, across, down)
 }
-
-// A position, or the distance between two.
-type Distance = Int where -(1 << 34) <= it <= 1 << 34
 
 // How far along an axis a wall can be and still matter. A wall that blocks the sun can be further
 // by `slope` sixteenths of its height.

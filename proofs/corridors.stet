@@ -13,7 +13,15 @@ pub spec fn Corridor.covers(self, area: Area, light: Light) -> Bool {
 pub spec fn Corridor.has(self, wall: Wall) -> Bool {
   opaque
 
-  @touches(wall.parts[0], wall.parts[1], wall.parts[2], wall.parts[3])
+  [x, y, third, fourth] = wall.parts
+  (across, down, height) = (third >> 13, fourth >> 1, third & 8191)
+  is_near = if @is_rectangle {
+    @allows(x, y, across, down, 0)
+  } else {
+    @touches(x, y, across, down, height)
+  }
+
+  is_near and not (is_slanting(across, down) and @sightlines.miss(x, y, across, down, height))
 }
 
 pub spec fn touches_any(corridors: [Corridor], wall: Wall) -> Bool {
@@ -109,17 +117,17 @@ proof fn sun_corridor_has(
   highest_is_highest(area, x, y, sun.y, -sun.x)
   highest_is_highest(area, x, y, -sun.y, sun.x)
   strip_has_wall(area, sun.x, sun.y, segment)
+  sightlines.hiding_wall_is_before_sun(area, light, sun, wall, x, y)
 }
 
-proof fn rectangle_has(around: Area, strip: Strip, light: Light, wall: Wall, x: Int, y: Int) {
-  spec segment = wall.segment()
-
+proof fn rectangle_has(around: Area, light: Light, wall: Wall, x: Int, y: Int) {
   require has_lamp_in(around, light), around.has(x, y), hides(wall, light, x, y)
-  require strip.touches(i32(segment.x), i32(segment.y), i32(segment.across), i32(segment.down))
-
-  claim Corridor(around, strip).has(wall)
+  claim rectangle(around).has(wall)
 
   walls.wall_is_beside_the_ray(wall, light, x, y)
+  if light.source() is :lamp(lamp) {
+    sightlines.hiding_wall_is_within(around, light, lamp, wall, x, y)
+  }
 }
 
 proof fn lamp_strip_has(area: Area, light: Light, lamp: Lamp, wall: Wall, x: Int, y: Int) {
@@ -171,12 +179,12 @@ proof fn sun_corridor_covers(area: Area, light: Light, sun: Sun) {
 
 proof fn rectangle_covers(around: Area, area: Area, light: Light) {
   require around.holds(area), has_lamp_in(around, light)
-  claim Corridor(around, Strip {}).covers(area, light)
+  claim rectangle(around).covers(area, light)
 
   prove every wall: Wall, x: Position, y: Position {
-    if area.has(x, y) and hides(wall, light, x, y) { Corridor(around, Strip {}).has(wall) }
+    if area.has(x, y) and hides(wall, light, x, y) { rectangle(around).has(wall) }
   } by {
-    rectangle_has(around, Strip {}, light, wall, x, y)
+    rectangle_has(around, light, wall, x, y)
   }
 }
 
@@ -188,7 +196,8 @@ proof fn lamp_corridor_covers(area: Area, light: Light, lamp: Lamp) {
     if area.has(x, y) and hides(wall, light, x, y) { toward_lamp(area, lamp).has(wall) }
   } by {
     lamp_strip_has(area, light, lamp, wall, x, y)
-    rectangle_has(stretched(area, lamp), toward_lamp(area, lamp).strip, light, wall, x, y)
+    walls.wall_is_beside_the_ray(wall, light, x, y)
+    sightlines.hiding_wall_is_before_lamp(area, light, lamp, wall, x, y)
   }
 }
 

@@ -1,0 +1,104 @@
+// A long, slanting wall fills little of its bounding rectangle, so it can touch a corridor's limits
+// and still pass far from every ray. This tests an area and its light against the wall's own line.
+part proofs/sightlines
+
+import ./lights { Component, Height, Lamp, Light, Sun }
+import ./tiles { Area }
+import ./walls { Segment, Wall, hides }
+
+// A wall that spans less than this on either axis is near all of its bounding rectangle, so it
+// isn't worth the test.
+const least_span = 128
+
+pub inline fn is_slanting(across: i32, down: i32) -> Bool {
+  min(across.abs(), down.abs()) >= least_span
+}
+
+// With no offset above this, a side of a wall fits in 32 bits.
+const max_offset = 32_767
+
+// A position, or the distance between two.
+pub type Distance = Int where -(1 << 34) <= it <= 1 << 34
+
+// The rays from an area to a light. By default, they aren't known to miss any wall.
+pub type Sightlines {
+  left: i32 = 0,
+  top: i32 = 0,
+  width: i32 = 0,
+  height: i32 = 0,
+
+  // The way to the light, from the area's top left corner.
+  x: i32 = 0,
+  y: i32 = 0,
+  z: i32 = 0,
+
+  // All ones for a lamp. It's a mask since a Bool would keep `miss` out of the vector lanes.
+  lamp_mask: i32 = 0,
+
+  // Only a wall that starts nearer than this to the corner is tested.
+  range: u32 = 0,
+}
+
+// The rays to any lamps that are inside the area. With no way to a light, a wall is only missed if
+// the whole area is on one side of it.
+pub inline fn within(area: Area) -> Sightlines { from(area, 0, 0, 0, 0) }
+
+pub inline fn to_lamp(area: Area, lamp: Lamp) -> Sightlines {
+  from(area, lamp.x - area.left, lamp.y - area.top, lamp.height, -1)
+}
+
+pub inline fn to_sun(area: Area, sun: Sun) -> Sightlines { from(area, sun.x, sun.y, sun.z, 0) }
+
+inline fn from(area: Area, x: Distance, y: Distance, z: Component, lamp_mask: i32) -> Sightlines {
+  (width, height) = (area.right - area.left, area.bottom - area.top)
+  if max(max(width.abs(), height.abs()), max(x.abs(), y.abs())) > max_offset {
+    return Sightlines {}
+  }
+
+  Sightlines {
+    left: i32.of(area.left) else return Sightlines {},
+    top: i32.of(area.top) else return Sightlines {},
+    width: i32(width),
+    height: i32(height),
+    x: i32(x),
+    y: i32(y),
+    z: i32(z),
+    lamp_mask,
+    range: max_offset + 1,
+  }
+}
+
+// Whether the wall surely hides none of the area from the light.
+pub inline fn Sightlines.miss(self, x: i32, y: i32, across: i32, down: i32, height: i32) -> Bool {
+  (max(apart(x, @left), apart(y, @top)) < @range)
+    & @sides_of(x, y, across, down).are_clear(height, @z -% (height & @lamp_mask))
+}
+
+inline fn apart(a: i32, b: i32) -> u32 { u32.wrap(max(a, b) -% min(a, b)) }
+
+// Which side of a wall's line the light is on, as in walls.stet, and the least and the most that
+// any pixel's side is.
+data Sides { light: i32, least: i32, most: i32 }
+
+inline fn Sightlines.sides_of(self, x: i32, y: i32, across: i32, down: i32) -> Sides {
+  corner = across *% (@top -% y) -% down *% (@left -% x)
+  (downward, leftward) = (across *% @height, down *% @width)
+  Sides {
+    light: across *% @y -% down *% @x +% (corner & @lamp_mask),
+    least: corner +% min(downward, 0) -% max(leftward, 0),
+    most: corner +% max(downward, 0) -% min(leftward, 0),
+  }
+}
+
+// No pixel is behind the wall, or the light casts no shadow that reaches the nearest one.
+inline fn Sides.are_clear(self, height: i32, climb: i32) -> Bool {
+  nearest = if @light > 0 { 0 -% @most } else { @least }
+  furthest = if @light > 0 { 0 -% @least } else { @most }
+  (furthest <= 0) | ((nearest >= 0) & ((@light == 0) | falls_short(nearest, @light, height, climb)))
+}
+
+// A ray from this far behind a wall clears it, if it gains on the wall's top by `climb`. The sides
+// lose 15 bits so that the products fit, which can only make a shadow seem longer.
+inline fn falls_short(depth: i32, light_side: i32, height: i32, climb: i32) -> Bool {
+  climb *% (depth >> 15) > height *% (i32.wrap(light_side.abs() >> 15) +% 1)
+}
