@@ -12,6 +12,9 @@ import ./walls { Segment, Wall, hides, is_hidden, unhidden }
 
 pub const group_size = 16
 
+// Lamps that are this near an area add next to nothing to its rectangle.
+const near_margin = 64
+
 // These walls hide just what all of them would, from these lights and in this area.
 pub spec fn are_enough(found: [Wall], walls: [Wall], area: Area, lights: [Light]) -> Bool {
   opaque
@@ -29,7 +32,14 @@ internal fn walls_shading(area: Area, lights: [Light], walls: [Wall]) -> List<Wa
 
   var search = Search()
   search.run(area, lights, walls)
-  take search.found
+  slanting = search.found.count(wall => is_slanting(wall.parts[2] >> 13, wall.parts[3] >> 1))
+  if 4 * slanting <= search.found.size { return take search.found }
+
+  // A slanting wall can cut a corner of the lamps' rectangle, and pass nowhere near a ray. Giving
+  // each far lamp a corridor costs a search for each, so it's only done if many of the walls slant.
+  var again = Search()
+  again.run(area, lights, search.found, margin: near_margin)
+  take again.found
 }
 
 // Keeps the lists that a search needs, so that the next one needn't allocate them.
@@ -37,7 +47,13 @@ pub type Search { pub readonly found: List<Wall> = [], corridors: List<Corridor>
 
 pub inline fn Search.new() -> Search { Search {} }
 
-internal inline fn Search.run(edit self, area: Area, lights: [Light], walls: [Wall]) {
+internal inline fn Search.run(
+  edit self,
+  area: Area,
+  lights: [Light],
+  walls: [Wall],
+  margin: Int? = none,
+) {
   proved require area.holds(area)
   claim never panics
   claim terminates
@@ -45,13 +61,14 @@ internal inline fn Search.run(edit self, area: Area, lights: [Light], walls: [Wa
 
   @found.clear()
   if walls.is_empty() { return }
-  list_corridors(edit @corridors, area, lights)
+  list_corridors(edit @corridors, area, lights, margin)
   if not @corridors.is_empty() { add_touching(edit @found, @corridors, walls) }
   proof touching_are_enough(@found, @corridors, walls, area, lights)
 }
 
-// Each sun gets a corridor. There may be thousands of lamps, so they share a rectangle.
-fn list_corridors(edit corridors: List<Corridor>, area: Area, lights: [Light]) {
+// Each sun gets a corridor. There may be thousands of lamps, so they share a rectangle, apart from
+// any that are further than `margin` from the area.
+fn list_corridors(edit corridors: List<Corridor>, area: Area, lights: [Light], margin: Int?) {
   proved require area.holds(area)
   claim never panics
   claim every light in lights { is_covered(corridors, area, light) }
@@ -63,11 +80,12 @@ fn list_corridors(edit corridors: List<Corridor>, area: Area, lights: [Light]) {
       is_covered(corridors, area, other) or (has_lamp and has_lamp_in(around, other))
     }
 
-    proof if light.source() is :sun(sun) { sun_corridor_covers(area, light, sun) }
     if light.ignores_walls() { continue }
-    match light.source() {
-      :lamp(lamp) => (around, has_lamp) = (stretched(around, lamp), true)
-      :sun(sun) => corridors.push(toward_sun(area, sun))
+    if light.source() is :lamp(lamp)
+        and (margin is not some(most) or area.distance_to(lamp) <= most) {
+      (around, has_lamp) = (stretched(around, lamp), true)
+    } else {
+      corridors.push(toward(area, light))
     }
   }
 

@@ -82,4 +82,9 @@ fn is_within_radius(lamp: Lamp, area: Area) -> Bool {
   x < lamp.radius and y < lamp.radius and x * x + y * y < lamp.radius * lamp.radius
 }
 
+// How far outside the area a lamp is, on the axis where it's further.
+pub inline fn Area.distance_to(self, lamp: Lamp) -> Int {
+  max(gap(lamp.x, @left, @right), gap(lamp.y, @top, @bottom))
+}
+
 fn gap(at: Int, first: Int, last: Int) -> Int { max(max(first - at, at - last), 0) }
