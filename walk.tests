@@ -15,3 +15,28 @@ test "the jobs' tiles cover each pixel once, whatever the surface's shape" {
 
   expect visits.all(count => count == 1)
 }
+
+// How many walls each of the `near` lights goes through on one whole tile, in order.
+fn walls_tried(left: Int, top: Int, near: [Light], far: [Light], walls: [Wall]) -> List<Int> {
+  // This makes four jobs of one tile each.
+  bytes = List.filled(4 * tile_width * 4 * tile_height, u8(0))
+  surface = Surface(tile_width, 4 * tile_height, bytes, bytes, left, top)
+  var counts = List<Int>()
+  each_tile(surface, 0, near + far, walls, (_, _, _, spot, _) => {
+    counts.append(near.map(_ => spot.walls.size))
+  })
+
+  expect counts.size == near.size
+  counts
+}
+
+test "far lamps don't make a lamp and a spark go through more walls" {
+  walls = List.filled_by(3000, n => {
+    (x, y) = (-1920 + 96 * (n % 60), -1080 + 64 * (n / 60))
+    if (n % 60 + n / 60) % 2 == 0 { Wall(x, y, x + 32, y, 24) } else { Wall(x, y, x, y + 32, 24) }
+  })
+
+  near = [Light.lamp(840, 472, 200), Light.lamp(969, 522, 24, height: 8)]
+  far = [Light.lamp(-1500, -1000, 4096, height: 300), Light.lamp(3400, 2000, 4096, height: 300)]
+  expect walls_tried(960, 512, near, far, walls) == walls_tried(960, 512, near, [], walls)
+}
