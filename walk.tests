@@ -1,3 +1,5 @@
+import random
+
 test "the jobs' tiles cover each pixel once, whatever the surface's shape" {
   (width, height) =
     each((1, 1), (16, 16), (48, 64), (52, 67), (65, 130), (700, 3), (600, 129), (40, 1700))
@@ -39,4 +41,42 @@ test "far lamps don't make a lamp and a spark go through more walls" {
   near = [Light.lamp(840, 472, 200), Light.lamp(969, 522, 24, height: 8)]
   far = [Light.lamp(-1500, -1000, 4096, height: 300), Light.lamp(3400, 2000, 4096, height: 300)]
   expect walls_tried(960, 512, near, far, walls) == walls_tried(960, 512, near, [], walls)
+}
+
+// Up to 64 walls aren't worth a list of their own.
+test "far lights of any kind leave the near lamps with no more walls than they have alone" (
+  seed: Int,
+) {
+  var rng = random.new(seed)
+  (left, top) = (rng.below(4_000_000_000) - 2_000_000_000, rng.below(4_000_000_000) - 2_000_000_000)
+  extent = [300, 1000, 4000][rng.below(3)]
+  walls = List.filled_by(100 + rng.below(900), _ => {
+    (x, y) = (left + rng.below(2 * extent) - extent, top + rng.below(2 * extent) - extent)
+    span = [8, 60, 2000][rng.below(3)]
+    (across, down) = (rng.below(2 * span) - span, rng.below(2 * span) - span)
+    Wall(x, y, x + across, y + down, [1, 24, 4096][rng.below(3)], rng.chance(0.3))
+  })
+
+  near = List.filled_by(2 + rng.below(10), _ => {
+    Light.lamp(left + rng.below(280) - 140, top + rng.below(280) - 140, 200)
+  })
+
+  far = List.filled_by(1 + rng.below(8), _ => {
+    turn = 360.0 * rng.float()
+    if rng.chance(0.2) { return Light.sun(turn, 40.0 * rng.float()) }
+    distance = 800.0 + 3200.0 * rng.float()
+    x = left - (distance * turn.to_radians().cos()).to_int_clamped(-4000, 4000)
+    y = top - (distance * turn.to_radians().sin()).to_int_clamped(-4000, 4000)
+    if rng.chance(0.5) { Light.lamp(x, y, 4096) } else { Light.cone(x, y, 4096, turn, 60.0) }
+  })
+
+  var search = Search()
+  search.run(
+    Area { left, top, right: left + tile_width - 1, bottom: top + tile_height - 1 },
+    near,
+    walls,
+  )
+  for count in walls_tried(left, top, near, far, walls) {
+    expect count <= max(search.found.size, 64)
+  }
 }
