@@ -141,7 +141,7 @@ inline fn render_tile(
 ) {
   proved require is_in_job(surface, start, part.size, window, spot), start <= window.start
   proved require start + part.size <= surface.colors.size
-  proved require every light in lights { spot.is_near(light) }
+  proved require every light in lights { spot.is_near(light) and spot.has_walls_for(light) }
   proved require are_factors_of(factors, look.ambient),
     are_in_range(factors),
     tile.is_clear(),

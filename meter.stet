@@ -126,7 +126,7 @@ inline fn measure_tile(
   edit alphas: Alphas,
 ) -> Reading {
   proved require is_tile_of(character, window, spot), tile.is_clear()
-  proved require every light in lights { spot.is_near(light) }
+  proved require every light in lights { spot.is_near(light) and spot.has_walls_for(light) }
   claim never panics
   claim terminates
   claim tile.is_clear() and result.is_within(tile_width * tile_height)

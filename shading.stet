@@ -15,6 +15,7 @@ import ./proofs/shares {
   normal_of, over_length, rounded_up_share, share,
 }
 import ./reach
+import ./rings { Ring }
 import ./shadows { Shadow }
 import ./surface { Green }
 import ./walls { Wall, is_hidden, unhidden }
@@ -32,8 +33,26 @@ pub inline fn Tile.new() -> Tile {
 }
 
 // Where a tile is in the world, which of its blocks are wanted, and the walls that may shade it.
-pub data Spot { left: Corner, top: Corner, wanted: Selection, walls: [Wall] = [] }
+// The rings have shorter lists of those for the nearer lamps.
+pub data Spot {
+  left: Corner,
+  top: Corner,
+  wanted: Selection,
+  walls: [Wall] = [],
+  rings: [Ring] = [],
+}
+
 pub type Corner = Int where -(1 << 31) <= it < 3 << 30
+
+// The walls that a light has to go through, which are fewer if it's in one of the rings.
+internal inline fn Spot.walls_for(self, light: Light) -> [Wall] {
+  rings.walls_for(@rings, rings.whole_tile(@left, @top), light, @walls)
+}
+
+// Those hide just what all of the spot's walls would.
+internal spec fn Spot.has_walls_for(self, light: Light) -> Bool {
+  rings.serve(@rings, rings.whole_tile(@left, @top), light, @walls)
+}
 
 pub spec fn Spot.has_units(self, normals: [Vectors; tile_blocks]) -> Bool {
   every index in 0..tile_blocks {
@@ -241,7 +260,7 @@ pub spec fn Tile.has_matte(self, lights: [Light], spot: Spot, style: Style) -> B
 internal simd fn Tile.add_matte(edit self, lights: [Light], spot: Spot, look: Look) {
   proved require @is_clear(),
     spot.has_units(@normals),
-    every light in lights { spot.is_near(light) }
+    every light in lights { spot.is_near(light) and spot.has_walls_for(light) }
   claim never panics
   claim terminates
   claim @normals == old @normals and @has_matte(lights, spot, look.style)
@@ -272,6 +291,7 @@ inline fn Tile.add_one_matte(
   rounds_up: Bool,
   edit axes: Axes,
 ) {
+  proved require spot.has_walls_for(light)
   proved require spot.is_near(light), spot.has_units(@normals), rounds_up == look.rounds_up
   claim never panics
   claim terminates
@@ -319,7 +339,7 @@ internal simd fn Tile.add_shiny(
 ) {
   proved require @is_clear(),
     spot.has_units(@normals),
-    every light in lights { spot.is_near(light) }
+    every light in lights { spot.is_near(light) and spot.has_walls_for(light) }
   proved require highlights.is_clear()
   claim never panics
   claim terminates
@@ -363,6 +383,7 @@ inline fn Tile.add_one_shiny(
   edit axes: Axes,
   edit highlights: Highlights,
 ) {
+  proved require spot.has_walls_for(light)
   proved require spot.is_near(light), spot.has_units(@normals), highlights.has_room_for_a_light()
   proved require rounds_up == look.rounds_up
   claim never panics

@@ -10,6 +10,7 @@ import ./blocks {
 import ./corridors { Corridor, group_size }
 import ./lanes
 import ./lights { Component, Light }
+import ./rings
 import ./shading { Corner, Spot }
 import ./tiles { Area }
 import ./walls { Segment, Wall, cross, hides, is_hidden }
@@ -38,12 +39,14 @@ pub spec fn Shadow.has(self, index: Index, k: Int) -> Bool {
 }
 
 internal inline fn cast(light: Light, spot: Spot) -> Shadow {
-  proved require spot.is_near(light)
+  proved require spot.is_near(light), spot.has_walls_for(light)
   claim never panics
   claim terminates
   claim result.is_of(light, spot)
 
-  if spot.walls.is_empty() or light.ignores_walls() { Shadow {} } else { trace_walls(light, spot) }
+  if spot.walls.is_empty() or light.ignores_walls() { return Shadow {} }
+  own = Spot { ..spot, walls: spot.walls_for(light) }
+  if own.walls.is_empty() { Shadow {} } else { trace_walls(light, own) }
 }
 
 simd fn trace_walls(light: Light, spot: Spot) -> Shadow {
@@ -85,14 +88,7 @@ simd fn trace_walls(light: Light, spot: Spot) -> Shadow {
   shadow
 }
 
-inline fn whole_tile(spot: Spot) -> Area {
-  Area {
-    left: spot.left,
-    top: spot.top,
-    right: spot.left + tile_width - 1,
-    bottom: spot.top + tile_height - 1,
-  }
-}
+inline fn whole_tile(spot: Spot) -> Area { rings.whole_tile(spot.left, spot.top) }
 
 // Only the blocks on the outline are tested pixel by pixel.
 inline fn Shadow.add(edit self, outline: Outline, wanted: Selection) {

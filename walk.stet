@@ -8,6 +8,7 @@ import ./lanes { Vectors }
 import ./lights { Light }
 import ./model { pixel_of }
 import ./proofs/shares { point_of }
+import ./rings
 import ./search
 import ./shading { Spot, are_normals_of }
 import ./surface { Surface }
@@ -50,7 +51,7 @@ internal inline fn each_tile(
   end = min(first + rows_per_job(surface), surface.height)
   stride = 4 * surface.width
   var band_lights = List<Light>(), tile_lights = List<Light>()
-  var band_walls = Search(), tile_walls = Search()
+  var band_walls = Search(), tile_walls = Search(), tile_rings = rings.new()
   var row: Int = first, column = 0
   while row < end {
     (top, height) = (surface.top + row, min(end - row, tile_height))
@@ -68,8 +69,11 @@ internal inline fn each_tile(
 
       window = Window { start: row * stride + 4 * column, stride, width, height }
       shading = if is_one_tile { band_walls.found[..] } else { tile_walls.found[..] }
-      spot = Spot { left, top, wanted: blocks.covering(width, height), walls: shading }
-      visit(row, column, window, spot, if is_one_tile { band_lights[..] } else { tile_lights[..] })
+      nearby = if is_one_tile { band_lights[..] } else { tile_lights[..] }
+      ring_count = rings.fill(edit tile_rings, rings.whole_tile(left, top), nearby, shading)
+      wanted = blocks.covering(width, height)
+      spot = Spot { left, top, wanted, walls: shading, rings: tile_rings[..ring_count] }
+      visit(row, column, window, spot, nearby)
       column += tile_width
     }
 

@@ -25,7 +25,7 @@ fn walls_tried(left: Int, top: Int, near: [Light], far: [Light], walls: [Wall]) 
   surface = Surface(tile_width, 4 * tile_height, bytes, bytes, left, top)
   var counts = List<Int>()
   each_tile(surface, 0, near + far, walls, (_, _, _, spot, _) => {
-    counts.append(near.map(_ => spot.walls.size))
+    counts.append(near.map(light => spot.walls_for(light).size))
   })
 
   expect counts.size == near.size

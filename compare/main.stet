@@ -8,6 +8,7 @@ import ./scenes
 
 const scene_count = 3000
 const crowded_count = 200
+const maze_count = 100
 const rounding_up = Style { shine: 30, bands: 4, rounds_up: true }
 
 type Mismatch { scene: Text, answer: Text }
@@ -111,8 +112,13 @@ fn main() {
     compare("crowded, rounded seed {seed}", scene.surface(), scene.lights, scene.rounding_up())
   }
 
+  for seed in 0..maze_count {
+    scene = scenes.maze_scene(seed)
+    compare("maze seed {seed}", scene.surface(), scene.lights, scene.style, scene.walls)
+  }
+
   compare_artwork()
   compare_corners()
   compare_large_screen()
-  Console.print("{scene_count + crowded_count} random scenes and the fixed ones match")
+  Console.print("{scene_count + crowded_count + maze_count} random scenes and the fixed ones match")
 }

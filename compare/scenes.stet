@@ -26,17 +26,26 @@ pub fn Scene.rounding_up(self) -> Style {
 
 // A scene of up to two tiles across and three down, whose last tiles and blocks are usually cut
 // short.
-pub fn any_scene(seed: Int) -> Scene { scene_up_to(seed, 70, 35, 6) }
+pub fn any_scene(seed: Int) -> Scene { scene_up_to(seed, 70, 35, 6, 6) }
 
 // A scene with enough lights and walls for the vector search, and with several tiles in each job.
-pub fn crowded_scene(seed: Int) -> Scene { scene_up_to(seed, 140, 90, 50) }
+pub fn crowded_scene(seed: Int) -> Scene { scene_up_to(seed, 140, 90, 50, 50) }
 
-fn scene_up_to(seed: Int, max_width: Int, max_height: Int, max_count: Int) -> Scene {
+// A scene with enough walls for a tile's nearer lamps to get their own lists.
+pub fn maze_scene(seed: Int) -> Scene { scene_up_to(seed, 140, 35, 20, 300) }
+
+fn scene_up_to(
+  seed: Int,
+  max_width: Int,
+  max_height: Int,
+  max_lights: Int,
+  max_walls: Int,
+) -> Scene {
   var rng = random.new(seed)
   (width, height) = (between(edit rng, 1, max_width), between(edit rng, 1, max_height))
   far = (1 << 31) - 10_000
   (left, top) = (between(edit rng, -far, far), between(edit rng, -far, far))
-  lights = List.filled_by(between(edit rng, 1, max_count), _ => {
+  lights = List.filled_by(between(edit rng, 1, max_lights), _ => {
     any_light(edit rng, left + rng.below(width), top + rng.below(height))
   })
 
@@ -50,7 +59,7 @@ fn scene_up_to(seed: Int, max_width: Int, max_height: Int, max_count: Int) -> Sc
     normals: List.filled_by(4 * width * height, _ => any_byte(edit rng)),
     lights,
     style: any_style(edit rng),
-    walls: List.filled_by(between(edit rng, 1, max_count), _ => {
+    walls: List.filled_by(between(edit rng, 1, max_walls), _ => {
       light = lights[rng.below(lights.size)]
       any_wall(edit rng, light, left + rng.below(width), top + rng.below(height))
     }),
