@@ -14,6 +14,17 @@ import ./surface { Coordinate, Extent, Surface }
 import ./tiles { Area, lights_reaching, may_reach }
 import ./walls { Wall, is_hidden, unhidden }
 
+// A game can tell two walls apart exactly when they read back differently.
+pub proof fn walls_are_equal_by_their_numbers(a: Wall, b: Wall) {
+  claim (a == b)
+    == (a.x1() == b.x1()
+      and a.y1() == b.y1()
+      and a.x2() == b.x2()
+      and a.y2() == b.y2()
+      and a.height() == b.height()
+      and a.one_way() == b.one_way())
+}
+
 // The pixel in column x and row y keeps its alpha, and its colors are paint * ambient / 255,
 // rounded to the nearest.
 pub proof fn frame_beyond_reach_is_background(

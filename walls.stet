@@ -31,6 +31,8 @@ pub type Wall {
     Coordinate.of(Int(parts[0]) + (parts[2] >> 13)) is not none,
     Coordinate.of(Int(parts[1]) + (parts[3] >> 1)) is not none
 
+Wall is Equal
+
 // A wall from (x1, y1) to (x2, y2), which stands `height` pixels out from the picture. A one-way
 // wall only blocks the lights on its right, as you walk on the screen from its first end.
 pub fn Wall.new(
@@ -44,12 +46,22 @@ pub fn Wall.new(
   require (x2 - x1).abs() <= max_span, (y2 - y1).abs() <= max_span
   claim result.segment()
     == Segment { x: x1, y: y1, across: x2 - x1, down: y2 - y1, height, is_one_way: one_way }
+  claim result.x1() == x1, result.y1() == y1, result.x2() == x2, result.y2() == y2
+  claim result.height() == height, result.one_way() == one_way
   claim never panics
 
   Wall {
     parts: [i32(x1), i32(y1), i32((x2 - x1) * 8192 + height), i32((y2 - y1) * 2 + Int(one_way))],
   }
 }
+
+// These read back what the wall was made from.
+pub fn Wall.x1(self) -> Coordinate { @segment().x }
+pub fn Wall.y1(self) -> Coordinate { @segment().y }
+pub fn Wall.x2(self) -> Coordinate { @segment().x + @segment().across }
+pub fn Wall.y2(self) -> Coordinate { @segment().y + @segment().down }
+pub fn Wall.height(self) -> Height { @segment().height }
+pub fn Wall.one_way(self) -> Bool { @segment().is_one_way }
 
 internal inline fn Wall.segment(self) -> Segment {
   Segment {
