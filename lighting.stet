@@ -20,6 +20,7 @@ pub type Grid = surface.Grid
 pub type WrongSize = surface.WrongSize
 
 pub type Light = lights.Light
+pub type Kind = lights.Kind
 pub type Color = lights.Color
 pub type Radius = lights.Radius
 pub type Height = lights.Height

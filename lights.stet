@@ -49,8 +49,8 @@ pub type Source = lamp(Lamp) | sun(Sun)
 pub type Light {
   // x, y, radius and height, as an array so that one vector load gets all four.
   internal place: [i32; 4],
-  internal kind: Kind,
-  internal color: Color,
+  pub readonly kind: Kind,
+  pub readonly color: Color,
 
   // Twice the intensity, plus 1 if the light ignores walls.
   marked_intensity: u16 where it <= 3201,
@@ -61,6 +61,9 @@ pub type Light {
 }
   where if kind is :sun { place[2] == sun_radius } else { 0 <= place[2] <= max_distance },
     1 <= place[3] <= max_distance
+
+// Angles and softness are compared as they're stored, which is rounded.
+Light is Equal
 
 pub type Kind = lamp | cone | sun
 type PackedComponent = i16 where it >= -32_767
@@ -77,8 +80,24 @@ internal fn Light.source(self) -> Source {
   :lamp(Lamp { x: @place[0], y: @place[1], radius: @place[2], height: @place[3], beam })
 }
 
-internal inline fn Light.intensity(self) -> u16 { @marked_intensity / 2 }
-internal inline fn Light.ignores_walls(self) -> Bool { @marked_intensity % 2 == 1 }
+pub inline fn Light.intensity(self) -> Intensity { @marked_intensity / 2 }
+pub inline fn Light.ignores_walls(self) -> Bool { @marked_intensity % 2 == 1 }
+
+// A lamp's or a cone's x and y. A sun has no position, radius or height.
+pub fn Light.position(self) -> (Coordinate, Coordinate)? {
+  :lamp(lamp) = @source() else return none
+  (lamp.x, lamp.y)
+}
+
+pub fn Light.radius(self) -> Radius? {
+  :lamp(lamp) = @source() else return none
+  lamp.radius
+}
+
+pub fn Light.height(self) -> Height? {
+  :lamp(lamp) = @source() else return none
+  lamp.height
+}
 
 fn marked(intensity: Intensity, ignores_walls: Bool) -> u16 {
   u16(2 * intensity + Int(ignores_walls))
@@ -169,7 +188,8 @@ pub fn Light.lamp(
   ignores_walls: Bool = false,
 ) -> Light {
   claim result.source() == :lamp(Lamp { x, y, radius, height })
-  claim result.color == color, result.intensity() == intensity
+  claim result.position() == (x, y), result.radius() == radius, result.height() == height
+  claim result.kind is :lamp, result.color == color, result.intensity() == intensity
   claim result.ignores_walls() == ignores_walls
   claim never panics
 
@@ -199,7 +219,8 @@ pub fn Light.cone(
   ignores_walls: Bool = false,
 ) -> Light {
   claim result.source() == :lamp(Lamp { x, y, radius, height, beam: Beam(aim, spread, softness) })
-  claim result.color == color, result.intensity() == intensity
+  claim result.position() == (x, y), result.radius() == radius, result.height() == height
+  claim result.kind is :cone, result.color == color, result.intensity() == intensity
   claim result.ignores_walls() == ignores_walls
   claim never panics
 
@@ -227,7 +248,8 @@ pub fn Light.sun(
     and is_nearest(sun.x, turn.cos() * rise.cos())
     and is_nearest(sun.y, turn.sin() * rise.cos())
     and is_nearest(sun.z, rise.sin())
-  claim result.color == color, result.intensity() == intensity
+  claim result.position() is none, result.radius() is none, result.height() is none
+  claim result.kind is :sun, result.color == color, result.intensity() == intensity
   claim result.ignores_walls() == ignores_walls
   claim never panics
 

@@ -25,6 +25,14 @@ pub proof fn walls_are_equal_by_their_numbers(a: Wall, b: Wall) {
       and a.one_way() == b.one_way())
 }
 
+// Lights that read back differently are never equal.
+pub proof fn equal_lights_read_alike(a: Light, b: Light) {
+  require a == b
+  claim a.kind == b.kind, a.color == b.color, a.intensity() == b.intensity()
+  claim a.ignores_walls() == b.ignores_walls()
+  claim a.position() == b.position(), a.radius() == b.radius(), a.height() == b.height()
+}
+
 // The pixel in column x and row y keeps its alpha, and its colors are paint * ambient / 255,
 // rounded to the nearest.
 pub proof fn frame_beyond_reach_is_background(
