@@ -51,5 +51,6 @@ None.
 - The sun's ray follows its stored direction, which is rounded. So a shadow's edge can be a pixel to
   either side of the true one, and further for a very long shadow.
 - A one-way wall only blocks lights on its right, as you walk on the screen from its first end.
+- A prop's top is lit as if it were on the floor, so only a lone, convex outline keeps it lit.
 - A light of any kind can be marked to ignore walls.
 - A hidden pixel gets nothing from that light, not even shine. Ridges in a normal map cast no shadows.

@@ -7,10 +7,10 @@ import ./sheets { Sheet, gray_at }
 const lamp = Light.lamp(0, 0, 200)
 const wall = Wall(50, -20, 50, 20)
 
-fn joined(corners: [(Int, Int)], one_way: Bool = false) -> List<Wall> {
+fn joined(corners: [(Int, Int)], one_way: Bool = false, height: Int = 4096) -> List<Wall> {
   List.filled_by(corners.size, at => {
     (from, to) = (corners[at], corners[(at + 1) % corners.size])
-    Wall(from.0, from.1, to.0, to.1, one_way: one_way)
+    Wall(from.0, from.1, to.0, to.1, height, one_way)
   })
 }
 
@@ -58,6 +58,32 @@ test "a crate of one-way walls keeps its own artwork lit" {
   (x, y, gray) = each((50, 0, 153), (60, 0, 131), (80, -21, 95), (61, 0, 32), (80, -20, 32))
   expect gray_at(x, y, [lamp], joined(corners, one_way: true)) == gray
   expect gray_at(50, 0, [lamp], joined(corners)) == 32
+}
+
+fn crate(left: Int, right: Int) -> List<Wall> {
+  joined([(left, -10), (right, -10), (right, 10), (left, 10)], one_way: true, height: 18)
+}
+
+test "crates that touch shade each other, unless they're outlined as one" {
+  expect gray_at(70, 0, [lamp], crate(60, 80)) == 114
+  expect gray_at(70, 0, [lamp], crate(40, 60) + crate(60, 80)) == 32
+  expect [50, 70, 81].map(x => gray_at(x, 0, [lamp], crate(40, 80))) == [153, 114, 32]
+}
+
+test "an L-shaped prop shades its own arm, unless it's a sprite that's lit without its own walls" {
+  own = joined(
+    [(40, -10), (50, -10), (50, 20), (90, 20), (90, 30), (40, 30)],
+    one_way: true,
+    height: 18,
+  )
+  others = [Wall(-50, -20, -50, 20)]
+  level = own + others
+  expect gray_at(70, 25, [lamp], level) == 32
+
+  sprite = Sheet(40, -10, 50, 40)
+  expect lighting.render(sprite.surface(), [lamp], walls: level.filter(other => not own.has(other)))
+    == lighting.render(sprite.surface(), [lamp])
+  expect gray_at(70, 25, [lamp], others) > 100
 }
 
 test "the sun casts a shadow as long as its elevation gives, even from off the surface" {
