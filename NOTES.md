@@ -36,7 +36,8 @@ None.
   takes the next band, so the first band runs out to a lamp's rim and a cone's edges. The sun rounds
   up too, but highlights don't. With no bands, asking does nothing.
 - Rounding up gives nothing to a pixel that faces away from the light, is side-on to it, or is hidden
-  from it. Facing is judged in integers, so within 0.015° of side-on it can go either way.
+  from it. Facing is judged in integers, so within 0.015° of side-on it can go either way. That
+  widens to 0.4° for a normal that's nearly zero.
 - A cone's edges are stored rounded, so rounding up leaves out a pixel that's too near one to be
   surely inside it. That's always less than a quarter of a pixel from the edge.
 - A normal is scaled to length 1, unless it's shorter than about 0.87, when it catches less light.

@@ -1,3 +1,4 @@
+import arrays
 import ./lights { Height, Intensity, Percent, Polish, Radius }
 
 type Offset = Int where -1000 <= it <= 1000
@@ -289,7 +290,7 @@ fn expect_highlight(light: Light, ray: [F64; 3], fade: F64, polish: Polish) {
     leaning = unit(ray[0] + F64(miss) / 50.0, -ray[1], ray[2] + 1.0)
     color = color_for(leaning)
     normal = true_normal(color)
-    mirrored = 2.0 * cosine(ray, normal) * normal[2] - ray[2]
+    mirrored = mirrored_z(ray, normal)
     style = Style { ..dark, shine: 100, polish }
     shown = F64(lit(0, 0, pixel_at(0, 0, color), [light], style))
 
@@ -298,6 +299,74 @@ fn expect_highlight(light: Light, ray: [F64; 3], fade: F64, polish: Polish) {
       <= shown
       <= fade * highlight(mirrored + 0.004, polish) + 1.0
   }
+}
+
+test "the sharpest highlight can be 95 steps off, on a normal that's a little short" {
+  (normal, style) = ([u8(133), 132, 248], Style { ..dark, shine: 100, polish: 64 })
+  expect lit(0, 0, pixel_at(0, 0, normal), [Light.sun(8.0, 84.0)], style) == 249
+  expect highlight(mirrored_z(toward_sun(8.0, 84.0), true_normal(normal)), 64).round() == 154.0
+}
+
+// Filtering leaves normals short, and a careless tool may leave them long.
+test "a highlight is within the README's steps, for any normal that's 0.87 long or more" (
+  right: i8,
+  up: i8,
+  length: Tenths,
+) {
+  color = color_for(
+    arrays.map(unit(F64(right), F64(up), 300.0), part => part * (0.88 + F64(length) / 6000.0))
+  )
+  normal = true_normal(color)
+
+  // The sun moves through the pixel's highlight.
+  from = normal[1].atan2(normal[0]).to_degrees()
+  for step in -60..=60 {
+    elevation = (90.0 - 2.0 * normal[2].acos().to_degrees() + F64(step) / 2.0).clamp(0.0, 90.0)
+    mirrored = mirrored_z(toward_sun(from, elevation), normal)
+    for (polish, steps) in [(8, 17.0), (64, 115.0)] {
+      style = Style { ..dark, shine: 100, polish }
+      shown = F64(lit(0, 0, pixel_at(0, 0, color), [Light.sun(from, elevation)], style))
+      expect (shown - highlight(mirrored, polish)).abs() <= steps
+    }
+  }
+}
+
+test "facing is right beyond 0.015 degrees of side-on, or 0.4 for a normal that's too short" (
+  right: i8,
+  up: i8,
+  out: u8,
+  turn: i16,
+) {
+  shrink = each(1, 4, 16, 64, 128)
+  (x, y, z) = (Int(right) / shrink, Int(up) / shrink, Int(out) / 2 / shrink)
+  if x == 0 and y == 0 and z == 0 { return }
+  color = [u8(128 + x), u8(128 + y), u8(128 + z)]
+  margin = if x * x + y * y + z * z >= 111 * 111 { 0.015 } else { 0.4 }
+
+  // The sun is side-on at this elevation, if there is one.
+  (normal, from) = (true_normal(color), F64(turn) / 90.0)
+  side_on = (-cosine(toward_sun(from, 0.0), normal)).atan2(normal[2]).to_degrees()
+  for step in -30..=30 {
+    elevation = (side_on + margin * F64(step) / 10.0).clamp(0.0, 90.0)
+    degrees = cosine(toward_sun(from, elevation), normal).asin().to_degrees()
+    if degrees.abs() > margin {
+      expect faces(color, Light.sun(from, elevation)) == (degrees > 0.0)
+    }
+  }
+}
+
+test "a level sun misses the shortest normal as far as 0.19 degrees from side-on" {
+  expect not faces([129, 128, 128], Light.sun(90.0 - 0.19, 0.0))
+  expect faces([129, 128, 128], Light.sun(90.0 - 0.2, 0.0))
+}
+
+// With one band that rounds up, a pixel is lit exactly when it's judged to face the sun.
+fn faces(normal: Color, sun: Light) -> Bool {
+  lit(255, 0, pixel_at(0, 0, normal), [sun], Style { ..dark, bands: 1, rounds_up: true }) > 0
+}
+
+fn mirrored_z(ray: [F64; 3], normal: [F64; 3]) -> F64 {
+  2.0 * cosine(ray, normal) * normal[2] - ray[2]
 }
 
 fn highlight(mirrored: F64, polish: Polish) -> F64 {
