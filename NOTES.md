@@ -18,6 +18,8 @@ None.
 10. Reordering the walls never changes the picture, and rules 1 to 6 hold with any walls.
 11. Rounding bands up never makes a pixel darker than rounding them to the nearest does.
 12. A style that doesn't ask to round up pays nothing for it: its bytes and its speed are the same.
+13. A wall or a light reads back exactly the numbers that it was made from, apart from angles and
+    softness, which can't be read.
 
 ## Other rules
 - A pixel exactly on a lamp's rim or a cone's edge is beyond its reach, and so is a cone's own pixel.

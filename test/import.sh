@@ -15,3 +15,4 @@ grep -q '^Under the lamp, the floor has 255 of red$' said
 grep -q '^The hero is lit to 183 of 255$' said
 grep -q '^Behind the wall, the floor has 14 of red$' said
 grep -q '^In its shadow, the hero is lit to 25 of 255$' said
+grep -q "^The lamp is at 100, 90, and the wall that's left is 12 high$" said
