@@ -57,6 +57,18 @@ test "a pixel that faces away from a lamp, or is side-on to it, gets none of it"
   expect gray_facing([128, each(0, 255), 128], 100, 0, lamp) == 32
 }
 
+test "(127, 127, 255) isn't flat, so it faces away from a very low lamp on one side" {
+  low = Light.lamp(0, 0, 400, height: 1)
+  expect [300, -300].map(x => gray_facing([127, 127, 255], x, 0, low)) == [96, 32]
+  expect [300, -300].map(x => gray_facing([128, 128, 255], x, 0, low)) == [96, 96]
+}
+
+test "cones that share an edge leave a dark seam, and cones that overlap don't" {
+  (spread, seam) = each((90.0, 32), (92.0, 159))
+  cones = [Light.cone(0, 0, 400, 0.0, spread), Light.cone(0, 0, 400, 90.0, spread)]
+  expect [80, 100, 120].map(y => gray_at(100, y, cones, [], up)) == [96, seam, 96]
+}
+
 test "each light is rounded by itself, and a faint highlight isn't rounded up" {
   expect gray_at(300, 0, [lamp], [], Style { ..up, shine: 100 }) == 96
   expect gray_at(300, 0, [lamp], [], Style { ..up, shine: 100, polish: 1 }) == 96
