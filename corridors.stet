@@ -296,8 +296,9 @@ inline fn Limit.allows(self, at: i32, height: i32) -> Bool {
 data Strip { per_x: i32 = 0, per_y: i32 = 0, low: i32 = 0, width: u32 = 0 }
 
 // The strip that an area sweeps out along this direction, if that's narrow enough for 32 bits.
-inline fn Strip.new(area: Area, x: Distance, y: Distance) -> Strip {
-  if max(x.abs(), y.abs()) > 32_767 { return Strip {} }
+inline fn Strip.new(area: Area, across: Distance, down: Distance) -> Strip {
+  x = Component.of(across) else return Strip {}
+  y = Component.of(down) else return Strip {}
   low = min(y * area.left, y * area.right) - max(x * area.top, x * area.bottom)
   high = max(y * area.left, y * area.right) - min(x * area.top, x * area.bottom)
   if high - low > 1 << 31 { return Strip {} }

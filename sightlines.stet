@@ -16,6 +16,7 @@ pub inline fn is_slanting(across: i32, down: i32) -> Bool {
 
 // With no offset above this, a side of a wall fits in 32 bits.
 const max_offset = 32_767
+type Offset = i32 where -max_offset <= it <= max_offset
 
 // A position, or the distance between two.
 pub type Distance = Int where -(1 << 34) <= it <= 1 << 34
@@ -50,18 +51,13 @@ pub inline fn to_lamp(area: Area, lamp: Lamp) -> Sightlines {
 pub inline fn to_sun(area: Area, sun: Sun) -> Sightlines { from(area, sun.x, sun.y, sun.z, 0) }
 
 inline fn from(area: Area, x: Distance, y: Distance, z: Component, lamp_mask: i32) -> Sightlines {
-  (width, height) = (area.right - area.left, area.bottom - area.top)
-  if max(max(width.abs(), height.abs()), max(x.abs(), y.abs())) > max_offset {
-    return Sightlines {}
-  }
-
   Sightlines {
     left: i32.of(area.left) else return Sightlines {},
     top: i32.of(area.top) else return Sightlines {},
-    width: i32(width),
-    height: i32(height),
-    x: i32(x),
-    y: i32(y),
+    width: Offset.of(area.right - area.left) else return Sightlines {},
+    height: Offset.of(area.bottom - area.top) else return Sightlines {},
+    x: Offset.of(x) else return Sightlines {},
+    y: Offset.of(y) else return Sightlines {},
     z: i32(z),
     lamp_mask,
     range: max_offset + 1,
