@@ -58,9 +58,10 @@ proof fn sides_are_exact(
   product_fits(segment.down, area.right - area.left)
   product_fits(segment.across, y)
   product_fits(segment.down, x)
-  prove i32(corner) & mask == if mask == 0 { 0 } else { corner } by { cases mask == 0 }
+  prove i32(corner) & mask == if mask == 0 { 0 } else { corner }
 }
 
+// Rounding the depth down and the light's side up can't make a shadow seem to fall short.
 proof fn shadow_only_seems_longer(depth: i32, light_side: i32, height: Height, climb: Component) {
   require depth >= 0
   claim if falls_short(depth, light_side, i32(height), i32(climb)) {
