@@ -1,4 +1,3 @@
-import arrays
 import ./lights { Height, Intensity, Percent, Polish, Radius }
 
 type Offset = Int where -1000 <= it <= 1000
@@ -313,9 +312,9 @@ test "a highlight is within the README's steps, for any normal that's 0.87 long 
   up: i8,
   length: Tenths,
 ) {
-  color = color_for(
-    arrays.map(unit(F64(right), F64(up), 300.0), part => part * (0.88 + F64(length) / 6000.0))
-  )
+  [x, y, z] = unit(F64(right), F64(up), 300.0)
+  size = 0.88 + F64(length) / 6000.0
+  color = color_for([size * x, size * y, size * z])
   normal = true_normal(color)
 
   // The sun moves through the pixel's highlight.
