@@ -1,12 +1,17 @@
 // Flat, opaque, white surfaces for the other tests.
 import lighting { Light, Style, Surface, Wall }
 
+pub const dark = Style { ambient: [0, 0, 0] }
+
+pub fn flat_normals(pixels: Int) -> List<u8> {
+  List.filled_by(4 * pixels, i => if i % 4 < 2 { u8(128) } else { u8(255) })
+}
+
 pub data Sheet { left: Int, top: Int, width: Int, height: Int, colors: List<u8>, normals: List<u8> }
 
 pub fn Sheet.new(left: Int, top: Int, width: Int, height: Int) -> Sheet {
-  size = 4 * width * height
-  normals = List.filled_by(size, at => if at % 4 < 2 { u8(128) } else { u8(255) })
-  Sheet { left, top, width, height, colors: List.filled(size, u8(255)), normals }
+  normals = flat_normals(width * height)
+  Sheet { left, top, width, height, colors: List.filled(normals.size, u8(255)), normals }
 }
 
 pub fn Sheet.surface(self) -> Surface { Surface(@width, @height, @colors, @normals, @left, @top) }
