@@ -6,6 +6,7 @@
 import lighting { Color, Light, Style, Surface, Wall }
 import random { Rng }
 import ../demo/art { Art }
+import ../test/fixtures { closed_loop, open_path }
 
 const width = 1920
 const height = 1080
@@ -21,8 +22,8 @@ fn Mover.new(edit rng: Rng) -> Mover {
   Mover {
     x: rng.below(width),
     y: rng.below(height),
-    right: between(edit rng, -4, 4),
-    down: between(edit rng, -4, 4),
+    right: rng.between(-4, 4),
+    down: rng.between(-4, 4),
   }
 }
 
@@ -33,10 +34,8 @@ fn Mover.place(self, tick: Int, camera: (Int, Int)) -> (Int, Int) {
   )
 }
 
-fn between(edit rng: Rng, low: Int, high: Int) -> Int { low + rng.below(high - low + 1) }
-
 fn any_color(edit rng: Rng) -> Color {
-  [u8(between(edit rng, 60, 255)), u8(between(edit rng, 60, 255)), u8(between(edit rng, 60, 255))]
+  [u8(rng.between(60, 255)), u8(rng.between(60, 255)), u8(rng.between(60, 255))]
 }
 
 // The lights that stay put, on a level that's three screens wide and three high.
@@ -44,15 +43,15 @@ fn fixed_lights(edit rng: Rng) -> List<Light> {
   var lights: List<Light> = [Light.sun(225.0, 35.0, color: [150, 170, 255], intensity: 12)]
   for _ in 0..240 {
     (x, y) = (rng.below(3 * width), rng.below(3 * height))
-    (radius, above) = (between(edit rng, 100, 400), between(edit rng, 24, 96))
-    lights.push(Light.lamp(x, y, radius, above, any_color(edit rng), between(edit rng, 60, 160)))
+    (radius, above) = (rng.between(100, 400), rng.between(24, 96))
+    lights.push(Light.lamp(x, y, radius, above, any_color(edit rng), rng.between(60, 160)))
   }
 
   for _ in 0..60 {
     (x, y) = (rng.below(3 * width), rng.below(3 * height))
-    (radius, above) = (between(edit rng, 300, 900), between(edit rng, 24, 96))
+    (radius, above) = (rng.between(300, 900), rng.between(24, 96))
     (aim, spread) = (360.0 * rng.float(), 30.0 + 50.0 * rng.float())
-    softness = between(edit rng, 30, 80)
+    softness = rng.between(30, 80)
     lights.push(Light.cone(x, y, radius, aim, spread, softness, above, any_color(edit rng), 150))
   }
 
@@ -66,16 +65,18 @@ fn level_walls(drop: Int) -> List<Wall> {
   for n in 0..600 {
     (x, y) = (rng.below(3 * width), drop + rng.below(3 * height))
     if n < 100 {
-      (right, bottom) = (x + between(edit rng, 150, 350), y + between(edit rng, 120, 260))
-      walls.extend(joined([(x + 40, y), (x, y), (x, bottom), (right - 100, bottom)], 160))
-      walls.extend(joined([(right - 40, bottom), (right, bottom), (right, y), (x + 100, y)], 160))
+      (right, bottom) = (x + rng.between(150, 350), y + rng.between(120, 260))
+      walls.extend(open_path([(x + 40, y), (x, y), (x, bottom), (right - 100, bottom)], 160))
+      walls.extend(
+        open_path([(right - 40, bottom), (right, bottom), (right, y), (x + 100, y)], 160)
+      )
     } else if n < 200 {
-      walls.extend(block(x, y, between(edit rng, 12, 24), 4096))
+      walls.extend(block(x, y, rng.between(12, 24), 4096))
     } else if n < 400 {
-      walls.extend(block(x, y, between(edit rng, 20, 48), between(edit rng, 12, 40)))
+      walls.extend(block(x, y, rng.between(20, 48), rng.between(12, 40)))
     } else {
-      (across, down) = (between(edit rng, -120, 120), between(edit rng, -120, 120))
-      walls.push(Wall(x, y, x + across, y + down, between(edit rng, 8, 24)))
+      (across, down) = (rng.between(-120, 120), rng.between(-120, 120))
+      walls.push(Wall(x, y, x + across, y + down, rng.between(8, 24)))
     }
   }
 
@@ -84,26 +85,20 @@ fn level_walls(drop: Int) -> List<Wall> {
 
 // A square that's outlined clockwise, so that its own artwork stays lit.
 fn block(x: Int, y: Int, size: Int, tall: Int) -> List<Wall> {
-  joined([(x, y), (x + size, y), (x + size, y + size), (x, y + size), (x, y)], tall, one_way: true)
-}
-
-fn joined(corners: [(Int, Int)], tall: Int, one_way: Bool = false) -> List<Wall> {
-  List.filled_by(corners.size - 1, at => {
-    Wall(corners[at].0, corners[at].1, corners[at + 1].0, corners[at + 1].1, tall, one_way)
-  })
+  closed_loop([(x, y), (x + size, y), (x + size, y + size), (x, y + size)], tall, one_way: true)
 }
 
 fn any_spark(edit rng: Rng) -> Spark {
   Spark {
     mover: Mover(edit rng),
-    radius: between(edit rng, 8, 40),
-    height: between(edit rng, 8, 32),
-    color: [255, u8(between(edit rng, 120, 220)), u8(between(edit rng, 20, 90))],
+    radius: rng.between(8, 40),
+    height: rng.between(8, 32),
+    color: [255, u8(rng.between(120, 220)), u8(rng.between(20, 90))],
   }
 }
 
 fn any_character(edit rng: Rng) -> Character {
-  sprite = art.figure(between(edit rng, 44, 52), between(edit rng, 60, 68))
+  sprite = art.figure(rng.between(44, 52), rng.between(60, 68))
   Character { mover: Mover(edit rng), sprite }
 }
 

@@ -1,6 +1,7 @@
 // Times scenes where many walls can't matter to most of the lights, and adds up each frame's bytes.
 // The screen and the characters are flat, opaque and white.
 import lighting { Light, Surface, Wall }
+import ../test/fixtures { flat_normals }
 
 const width = 1920
 const height = 1080
@@ -56,7 +57,7 @@ fn time(name: Str, screen: Surface, lights: [Light], walls: [Wall]) {
 
 fn main() {
   colors = List.filled(4 * width * height, u8(255))
-  normals = List.filled_by(colors.size, at => if at % 4 < 2 { u8(128) } else { u8(255) })
+  normals = flat_normals(width * height)
   screen = Surface(width, height, colors, normals)
   lamps = grid(8, 8, (i, j) => Light.lamp(120 + 240 * i, 67 + 135 * j, 200))
   time("64 lamps, no walls", screen, lamps, [])

@@ -42,10 +42,10 @@ fn scene_up_to(
   max_walls: Int,
 ) -> Scene {
   var rng = random.new(seed)
-  (width, height) = (between(edit rng, 1, max_width), between(edit rng, 1, max_height))
+  (width, height) = (any_int(edit rng, 1, max_width), any_int(edit rng, 1, max_height))
   far = (1 << 31) - 10_000
-  (left, top) = (between(edit rng, -far, far), between(edit rng, -far, far))
-  lights = List.filled_by(between(edit rng, 1, max_lights), _ => {
+  (left, top) = (any_int(edit rng, -far, far), any_int(edit rng, -far, far))
+  lights = List.filled_by(any_int(edit rng, 1, max_lights), _ => {
     any_light(edit rng, left + rng.below(width), top + rng.below(height))
   })
 
@@ -59,7 +59,7 @@ fn scene_up_to(
     normals: List.filled_by(4 * width * height, _ => any_byte(edit rng)),
     lights,
     style: any_style(edit rng),
-    walls: List.filled_by(between(edit rng, 1, max_walls), _ => {
+    walls: List.filled_by(any_int(edit rng, 1, max_walls), _ => {
       light = lights[rng.below(lights.size)]
       any_wall(edit rng, light, left + rng.below(width), top + rng.below(height))
     }),
@@ -78,15 +78,15 @@ fn any_colors(edit rng: Rng, pixels: Int) -> List<u8> {
 
 // A light that reaches this point, or only just misses it.
 pub fn any_light(edit rng: Rng, near_x: Int, near_y: Int) -> Light {
-  radius = between(edit rng, 0, any_limit(edit rng))
+  radius = any_int(edit rng, 0, any_limit(edit rng))
   x = near_x + rng.below(2 * radius + 1) - radius
   y = near_y + rng.below(2 * radius + 1) - radius
-  height = between(edit rng, 1, any_limit(edit rng))
+  height = any_int(edit rng, 1, any_limit(edit rng))
   color = any_color(edit rng)
-  intensity = between(edit rng, 0, if rng.chance(0.3) { 1600 } else { 100 })
+  intensity = any_int(edit rng, 0, if rng.chance(0.3) { 1600 } else { 100 })
   is_glow = rng.chance(0.1)
   if rng.chance(0.1) {
-    return Light.sun(any_angle(edit rng), F64(between(edit rng, 0, 90)), color, intensity, is_glow)
+    return Light.sun(any_angle(edit rng), F64(any_int(edit rng, 0, 90)), color, intensity, is_glow)
   }
 
   if rng.chance(0.5) {
@@ -94,7 +94,7 @@ pub fn any_light(edit rng: Rng, near_x: Int, near_y: Int) -> Light {
   }
 
   // Most cones have the point somewhere between their edges.
-  spread = F64(between(edit rng, 0, 1800)) / 10.0
+  spread = F64(any_int(edit rng, 0, 1800)) / 10.0
   toward = F64(near_y - y).atan2(F64(near_x - x)).to_degrees()
   aim = if rng.chance(0.7) { toward + spread * (rng.float() - 0.5) } else { any_angle(edit rng) }
   Light.cone(
@@ -103,7 +103,7 @@ pub fn any_light(edit rng: Rng, near_x: Int, near_y: Int) -> Light {
     radius,
     aim,
     spread,
-    between(edit rng, 0, 100),
+    any_int(edit rng, 0, 100),
     height,
     color,
     intensity,
@@ -122,12 +122,12 @@ pub fn any_wall(edit rng: Rng, light: Light, near_x: Int, near_y: Int) -> Wall {
     }
   }
 
-  share = between(edit rng, 0, 12)
+  share = any_int(edit rng, 0, 12)
   (x, y) = (near_x + ray_x * share / 12, near_y + ray_y * share / 12)
   most = any_of(edit rng, [2, 8, 60, 8192])
-  (across, down) = (between(edit rng, -most, most), between(edit rng, -most, most))
-  before = between(edit rng, 0, 2)
-  height = if rng.chance(0.5) { 4096 } else { ray_z * share / 12 + between(edit rng, -1, 2) }
+  (across, down) = (any_int(edit rng, -most, most), any_int(edit rng, -most, most))
+  before = any_int(edit rng, 0, 2)
+  height = if rng.chance(0.5) { 4096 } else { ray_z * share / 12 + any_int(edit rng, -1, 2) }
   (x1, y1) = (in_world(x - before * across), in_world(y - before * down))
   (x2, y2) = (in_world(x1 + 2 * across), in_world(y1 + 2 * down))
   Wall(x1, y1, x2, y2, height.clamp(1, 4096), one_way: rng.chance(0.3))
@@ -146,9 +146,9 @@ fn any_style(edit rng: Rng) -> Style {
 
   Style {
     ambient,
-    shine: if rng.chance(0.3) { 0 } else { between(edit rng, 0, 100) },
-    polish: between(edit rng, 1, any_of(edit rng, [4, 64])),
-    bands: if rng.chance(0.7) { none } else { between(edit rng, 1, any_of(edit rng, [6, 255])) },
+    shine: if rng.chance(0.3) { 0 } else { any_int(edit rng, 0, 100) },
+    polish: any_int(edit rng, 1, any_of(edit rng, [4, 64])),
+    bands: if rng.chance(0.7) { none } else { any_int(edit rng, 1, any_of(edit rng, [6, 255])) },
   }
 }
 
@@ -159,12 +159,13 @@ fn any_color(edit rng: Rng) -> Color {
   [any_byte(edit rng), any_byte(edit rng), any_byte(edit rng)]
 }
 
-fn any_byte(edit rng: Rng) -> u8 { u8(between(edit rng, 0, 255)) }
+fn any_byte(edit rng: Rng) -> u8 { u8(any_int(edit rng, 0, 255)) }
 
-fn between(edit rng: Rng, low: Int, high: Int) -> Int {
+// One time in five, this is an end of the range.
+fn any_int(edit rng: Rng, low: Int, high: Int) -> Int {
   match rng.below(10) {
     0 => low
     1 => high
-    else => low + rng.below(high - low + 1)
+    else => rng.between(low, high)
   }
 }

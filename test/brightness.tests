@@ -2,7 +2,8 @@
 import ../lighting { Light, Style, Surface, brightness }
 import ../compare/scenes { Scene, any_scene }
 import ../plain
-import ./sheets { dark, flat_normals }
+import ./fixtures { flat_normals }
+import ./sheets { dark }
 
 test "an unlit character is as bright as the background, whatever it wears" (paint: u8, level: u8) {
   (colors, normals) = ([paint, paint, paint, 255], flat_normals(1))

@@ -3,7 +3,8 @@ import random
 import ../lighting { Color, Light, Style, Surface, WrongSize, brightness, render, render_into }
 import ../compare/scenes { Scene, any_scene }
 import ../plain
-import ./sheets { dark, flat_normals }
+import ./fixtures { flat_normals }
+import ./sheets { dark }
 
 test "the SIMD frame matches the plain one, which skips no lights" (seed: Int) {
   scene = any_scene(seed)

@@ -2,17 +2,11 @@
 import lighting { Light, Style, Wall }
 import random { Rng }
 import ../compare/scenes { any_scene }
+import ./fixtures { closed_loop }
 import ./sheets { Sheet, gray_at }
 
 const lamp = Light.lamp(0, 0, 200)
 const wall = Wall(50, -20, 50, 20)
-
-fn joined(corners: [(Int, Int)], one_way: Bool = false, height: Int = 4096) -> List<Wall> {
-  List.filled_by(corners.size, at => {
-    (from, to) = (corners[at], corners[(at + 1) % corners.size])
-    Wall(from.0, from.1, to.0, to.1, height, one_way)
-  })
-}
 
 test "a wall hides what's behind it, anywhere in the world" {
   (x, y) = each((0, 0), (2_000_000_000, -2_000_000_000))
@@ -39,7 +33,7 @@ test "a low wall casts a short shadow" {
 }
 
 test "a room keeps its light in, unless the lamp is on a wall" {
-  room = joined([(-30, -30), (30, -30), (30, 30), (-30, 30)])
+  room = closed_loop([(-30, -30), (30, -30), (30, 30), (-30, 30)])
   expect gray_at(30, 30, [lamp], room) == 172
   expect gray_at(each(0, 60), 0, [Light.lamp(30, 0, 200)], room) == 210
 
@@ -56,12 +50,12 @@ test "a room keeps its light in, unless the lamp is on a wall" {
 test "a crate of one-way walls keeps its own artwork lit" {
   corners = [(40, -10), (60, -10), (60, 10), (40, 10)]
   (x, y, gray) = each((50, 0, 153), (60, 0, 131), (80, -21, 95), (61, 0, 32), (80, -20, 32))
-  expect gray_at(x, y, [lamp], joined(corners, one_way: true)) == gray
-  expect gray_at(50, 0, [lamp], joined(corners)) == 32
+  expect gray_at(x, y, [lamp], closed_loop(corners, one_way: true)) == gray
+  expect gray_at(50, 0, [lamp], closed_loop(corners)) == 32
 }
 
 fn crate(left: Int, right: Int) -> List<Wall> {
-  joined([(left, -10), (right, -10), (right, 10), (left, 10)], one_way: true, height: 18)
+  closed_loop([(left, -10), (right, -10), (right, 10), (left, 10)], height: 18, one_way: true)
 }
 
 test "crates that touch shade each other, unless they're outlined as one" {
@@ -71,10 +65,10 @@ test "crates that touch shade each other, unless they're outlined as one" {
 }
 
 test "an L-shaped prop shades its own arm, unless it's a sprite that's lit without its own walls" {
-  own = joined(
+  own = closed_loop(
     [(40, -10), (50, -10), (50, 20), (90, 20), (90, 30), (40, 30)],
-    one_way: true,
     height: 18,
+    one_way: true,
   )
   others = [Wall(-50, -20, -50, 20)]
   level = own + others
@@ -177,7 +171,7 @@ test "no light gets into or out of a loop of walls, even through a corner" (seed
     Light.cone(x, y, 4096, 45.0 * F64(rng.below(8)), 180.0, 0, height, intensity: 1600),
   ]
 
-  frame = lighting.render(Sheet(-16, -16, 33, 33).surface(), lights, walls: joined(corners))
+  frame = lighting.render(Sheet(-16, -16, 33, 33).surface(), lights, walls: closed_loop(corners))
   for at in 0..33 * 33 {
     if is_inside(corners, at % 33 - 16, at / 33 - 16) == not lamp_is_inside {
       expect frame[4 * at] == 32
@@ -190,7 +184,7 @@ test "no sunlight slips between walls that share an end" (seed: Int) {
   corners = any_loop(edit rng)
   from = if rng.chance(0.5) { 45.0 * F64(rng.below(8)) } else { 360.0 * rng.float() }
   sun = Light.sun(from, 1.0 + 88.0 * rng.float(), intensity: 1600)
-  frame = lighting.render(Sheet(-16, -16, 33, 33).surface(), [sun], walls: joined(corners))
+  frame = lighting.render(Sheet(-16, -16, 33, 33).surface(), [sun], walls: closed_loop(corners))
   for at in 0..33 * 33 {
     if is_inside(corners, at % 33 - 16, at / 33 - 16) == true { expect frame[4 * at] == 32 }
   }

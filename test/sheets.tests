@@ -1,11 +1,8 @@
 // Flat, opaque, white surfaces for the other tests.
 import lighting { Light, Style, Surface, Wall }
+import ./fixtures { flat_normals }
 
 pub const dark = Style { ambient: [0, 0, 0] }
-
-pub fn flat_normals(pixels: Int) -> List<u8> {
-  List.filled_by(4 * pixels, i => if i % 4 < 2 { u8(128) } else { u8(255) })
-}
 
 pub data Sheet { left: Int, top: Int, width: Int, height: Int, colors: List<u8>, normals: List<u8> }
 
