@@ -33,7 +33,7 @@ test "the sun is stored as a unit vector at the angles that it was given" (
   expect degrees_past(sun.x, sun.y, from).to_radians().abs() * across <= 1.0
 }
 
-test "any kind of light can be marked, and keeps its intensity" (
+test "any kind of light can be marked to ignore walls, and keeps its intensity" (
   intensity: Intensity,
   is_marked: Bool,
 ) {

@@ -264,7 +264,7 @@ test "lights add up by their color and intensity, and then scale the paint" (
   }
 }
 
-test "a highlight is where the mirrored ray points at the viewer" (
+test "the sun's highlight is where its mirrored ray points at the viewer" (
   from: i16,
   tilt: Tenths,
   polish: Polish,
@@ -273,7 +273,7 @@ test "a highlight is where the mirrored ray points at the viewer" (
   expect_highlight(Light.sun(F64(from), elevation), toward_sun(F64(from), elevation), 1.0, polish)
 }
 
-test "a lamp's highlight is there too, and fades as the lamp does" (
+test "a lamp's highlight is where its mirrored ray points at the viewer, and fades with the lamp" (
   x: Offset,
   y: Offset,
   height: Height,

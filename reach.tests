@@ -23,7 +23,7 @@ test "the lanes that a light reaches are the plain version's pixels" (seed: Int)
   expect_plain_lanes(any_light(edit rng, rng.below(tile_width), rng.below(tile_height)), 0, 0)
 }
 
-test "so are those where the widest cone's edge meets its rim" {
+test "the reached lanes are the plain version's pixels where the widest cone's edge meets its rim" {
   (aim, left, top) = each((0.0, 2870, 2890), (180.0, -2930, -2900), (45.0, 4090, -8))
   expect_plain_lanes(Light.cone(0, 0, 4096, aim, 90.0, softness: each(0, 100)), left, top)
 }

@@ -20,7 +20,7 @@ fn any_light(edit rng: random.Rng) -> Light {
   }
 }
 
-test "the search finds what testing every light would" (seed: Int, count: u8) {
+test "the search for lights finds what testing every light would" (seed: Int, count: u8) {
   var rng = random.new(seed)
   lights = List.filled_by(count, _ => any_light(edit rng))
   (left, top) = (near_a_landmark(edit rng), near_a_landmark(edit rng))

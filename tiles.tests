@@ -1,8 +1,10 @@
-const tile = Area { left: 0, top: 0, right: 31, bottom: 15 }
+import ./blocks { tile_height, tile_width }
+
+const tile = Area { left: 0, top: 0, right: tile_width - 1, bottom: tile_height - 1 }
 
 test "a lamp reaches a tile when the nearest pixel is inside its radius" {
   // These are 5 pixels from each side, and from two of the corners.
-  (x, y) = each((-5, 8), (36, 8), (16, -5), (16, 20), (-3, -4), (35, 18))
+  (x, y) = each((-5, 8), (68, 8), (16, -5), (16, 20), (-3, -4), (67, 18))
   expect not may_reach(Light.lamp(x, y, 5), tile)
   expect may_reach(Light.lamp(x, y, 6), tile)
 }
@@ -16,7 +18,7 @@ test "a lamp at the far end of the world is skipped" {
 }
 
 test "a tile keeps just the lights that reach it" {
-  (inside, beside, far) = (Light.lamp(8, 8, 2), Light.lamp(40, 8, 20), Light.lamp(90, 8, 20))
+  (inside, beside, far) = (Light.lamp(8, 8, 2), Light.lamp(72, 8, 20), Light.lamp(122, 8, 20))
   expect lights_reaching(tile, [inside, far, beside]) == [inside, beside]
 }
 

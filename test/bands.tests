@@ -14,7 +14,7 @@ fn gray_facing(normal: Color, x: Int, y: Int, light: Light) -> Int {
   frame[0]
 }
 
-test "a lamp takes the next band up, and the nearest unless it's asked to" {
+test "a lamp takes the next band up if the style rounds up, and the nearest if it doesn't" {
   places = [(0, 0), (20, 0), (40, 0), (80, 0), (150, 0), (300, 0), (399, 0), (282, 282)]
   expect places.map(((x, y)) => gray_at(x, y, [lamp], [], up))
     == [255, 255, 223, 159, 96, 96, 96, 96]
@@ -22,20 +22,20 @@ test "a lamp takes the next band up, and the nearest unless it's asked to" {
     == [255, 223, 159, 96, 96, 32, 32, 32]
 }
 
-test "one band fills a lamp's circle, and is colored after it's rounded" {
+test "rounded up, one band fills a lamp's circle, and is colored after it's rounded" {
   one = Style { ..up, bands: 1 }
   expect gray_at(each(53, 399), 0, [lamp], [], one) == 255
   orange = Light.lamp(0, 0, 400, color: [255, 128, 0], intensity: 50)
   expect lighting.render(Sheet(399, 0, 1, 1).surface(), [orange], one) == [159, 96, 32, 255]
 }
 
-test "the widest and lowest lamp shows right out to its rim, and no further" {
+test "rounded up, the widest and lowest lamp shows right out to its rim, and no further" {
   lamps = [Light.lamp(0, 0, 4096, height: 1)]
   for (x, y) in [(4095, 0), (4095, 90), (-2896, 2896)] { expect gray_at(x, y, lamps, [], up) == 96 }
   for (x, y) in [(4096, 0), (4095, 91), (-2896, 2897)] { expect gray_at(x, y, lamps, [], up) == 32 }
 }
 
-test "the softest cone shows right out to its edges, and no further" {
+test "rounded up, the softest cone shows right out to its edges, and no further" {
   cones = [Light.cone(0, 0, 400, aim: 0.0, spread: 90.0, softness: 100)]
   for (x, y) in [(200, 0), (399, 0), (200, 199), (200, -199)] {
     expect gray_at(x, y, cones, [], up) == 96
@@ -51,7 +51,7 @@ test "the sun rounds up, but gives nothing side-on" {
   expect gray_at(0, 0, [Light.sun(180.0, elevation)], [], up) == gray
 }
 
-test "a pixel that faces away from a lamp, or is side-on to it, gets none of it" {
+test "rounded up, a pixel that faces away from a lamp, or is side-on to it, gets none of it" {
   expect gray_facing([0, 128, 128], 100, 0, lamp) == 255
   expect gray_facing([255, 128, 128], 100, 0, lamp) == 32
   expect gray_facing([128, each(0, 255), 128], 100, 0, lamp) == 32
@@ -63,7 +63,7 @@ test "(127, 127, 255) isn't flat, so it faces away from a very low lamp on one s
   expect [300, -300].map(x => gray_facing([128, 128, 255], x, 0, low)) == [96, 96]
 }
 
-test "cones that share an edge leave a dark seam, and cones that overlap don't" {
+test "rounded up, cones that share an edge leave a dark seam, and cones that overlap don't" {
   (spread, seam) = each((90.0, 32), (92.0, 159))
   cones = [Light.cone(0, 0, 400, 0.0, spread), Light.cone(0, 0, 400, 90.0, spread)]
   expect [80, 100, 120].map(y => gray_at(100, y, cones, [], up)) == [96, seam, 96]
@@ -75,7 +75,7 @@ test "each light is rounded by itself, and a faint highlight isn't rounded up" {
   expect gray_at(300, 0, [lamp, Light.lamp(600, 0, 400)], [], up) == 159
 }
 
-test "a character's brightness rounds up too" {
+test "bands that round up raise a character's brightness" {
   expect lighting.brightness(Sheet(300, -4, 8, 8).surface(), [lamp], up) == 96
 }
 
@@ -92,7 +92,7 @@ test "a hidden pixel isn't rounded up" {
   expect gray_at(300, 121, [lamp], walls, style) == 96
 }
 
-test "the first band covers exactly the inside of a lamp's circle, however high it hangs" {
+test "rounded up, the first band covers just the inside of a lamp's circle, however high it hangs" {
   (radius, height) = (each(0, 1, 5, 13, 25), each(1, 32, 4096))
   lamps = [Light.lamp(0, 0, radius, height)]
   frame = lighting.render(Sheet(-39, -27, 70, 55).surface(), lamps, Style { ..up, bands: 1 })
@@ -104,7 +104,7 @@ test "the first band covers exactly the inside of a lamp's circle, however high 
   }
 }
 
-test "a cone with no spread still lights nothing" {
+test "rounded up, a cone with no spread lights nothing" {
   sheet = Sheet(-20, -20, 41, 41)
   cones = List.filled_by(48, turn => Light.cone(0, 0, 4096, 7.5 * F64(turn), 0.0))
   expect lighting.render(sheet.surface(), cones, up) == lighting.render(sheet.surface(), [])

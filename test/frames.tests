@@ -21,7 +21,10 @@ test "with walls, the SIMD frame and the brightness match the plain ones" (seed:
     == plain.brightness(scene.surface(), lights, style, walls)
 }
 
-test "so do they when the bands round up" (seed: Int, has_walls: Bool) {
+test "with bands that round up, the SIMD frame and the brightness match the plain ones" (
+  seed: Int,
+  has_walls: Bool,
+) {
   scene = any_scene(seed)
   (style, walls) = (scene.rounding_up(), if has_walls { scene.walls[..] } else { scene.walls[..0] })
   expect render(scene.surface(), scene.lights, style, walls)

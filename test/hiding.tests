@@ -88,7 +88,7 @@ test "the sun casts a shadow as long as its elevation gives, even from off the s
   expect gray_at(1, 0, [Light.sun(180.0, 90.0)], walls) == 255
 }
 
-test "a character is measured pixel by pixel" {
+test "a character that a wall partly hides is measured pixel by pixel" {
   (hiding, peeking) = (Sheet(100, -4, 8, 8), Sheet(49, 0, 3, 1))
   glow = Light.lamp(0, 0, 200, ignores_walls: true)
   expect lighting.brightness(hiding.surface(), [lamp], walls: [wall]) == 32
