@@ -1,18 +1,11 @@
 // Bands that round up, as a game sees them. Unless a test says otherwise, pixels are flat, opaque
 // and white, so the background shows as 32, and the first of four bands as 96.
-import lighting { Color, Light, Style, Surface, Wall }
+import lighting { Light, Style, Surface, Wall }
 import ../compare/scenes { any_scene }
-import ./sheets { Sheet, gray_at }
+import ./sheets { Sheet, gray_at, gray_facing }
 
 const lamp = Light.lamp(0, 0, 400)
 const up = Style { bands: 4, rounds_up: true }
-
-fn gray_facing(normal: Color, x: Int, y: Int, light: Light) -> Int {
-  (colors, normals) = (List.filled(4, u8(255)), [normal[0], normal[1], normal[2], 255])
-  frame = lighting.render(Surface(1, 1, colors, normals, x, y), [light], up)
-  expect frame == [frame[0], frame[0], frame[0], 255]
-  frame[0]
-}
 
 test "a lamp takes the next band up if the style rounds up, and the nearest if it doesn't" {
   places = [(0, 0), (20, 0), (40, 0), (80, 0), (150, 0), (300, 0), (399, 0), (282, 282)]
@@ -52,15 +45,15 @@ test "the sun rounds up, but gives nothing side-on" {
 }
 
 test "rounded up, a pixel that faces away from a lamp, or is side-on to it, gets none of it" {
-  expect gray_facing([0, 128, 128], 100, 0, lamp) == 255
-  expect gray_facing([255, 128, 128], 100, 0, lamp) == 32
-  expect gray_facing([128, each(0, 255), 128], 100, 0, lamp) == 32
+  expect gray_facing([0, 128, 128], 100, 0, lamp, up) == 255
+  expect gray_facing([255, 128, 128], 100, 0, lamp, up) == 32
+  expect gray_facing([128, each(0, 255), 128], 100, 0, lamp, up) == 32
 }
 
 test "(127, 127, 255) isn't flat, so it faces away from a very low lamp on one side" {
   low = Light.lamp(0, 0, 400, height: 1)
-  expect [300, -300].map(x => gray_facing([127, 127, 255], x, 0, low)) == [96, 32]
-  expect [300, -300].map(x => gray_facing([128, 128, 255], x, 0, low)) == [96, 96]
+  expect [300, -300].map(x => gray_facing([127, 127, 255], x, 0, low, up)) == [96, 32]
+  expect [300, -300].map(x => gray_facing([128, 128, 255], x, 0, low, up)) == [96, 96]
 }
 
 test "rounded up, cones that share an edge leave a dark seam, and cones that overlap don't" {
@@ -84,6 +77,11 @@ test "with no bands, rounding up does nothing" {
   expect lighting.render(sheet.surface(), [lamp], smooth)
     == lighting.render(sheet.surface(), [lamp])
   expect gray_at(120, 0, [lamp], [], smooth) == 86
+}
+
+test "rounding up gives nothing to a lamp that has no intensity, or is black" {
+  unlit = each(Light.lamp(0, 0, 200, intensity: 0), Light.lamp(0, 0, 200, color: [0, 0, 0]))
+  expect gray_at(50, 0, [unlit], [], Style { ..up, shine: 100 }) == 32
 }
 
 test "a hidden pixel isn't rounded up" {

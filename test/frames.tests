@@ -4,7 +4,7 @@ import ../lighting { Color, Light, Style, Surface, WrongSize, brightness, render
 import ../compare/scenes { Scene, any_scene }
 import ../plain
 import ./fixtures { flat_normals }
-import ./sheets { dark }
+import ./sheets { dark, gray_at, gray_facing }
 
 test "the SIMD frame matches the plain one, which skips no lights" (seed: Int) {
   scene = any_scene(seed)
@@ -58,6 +58,35 @@ test "adding a light never darkens a pixel" (seed: Int) {
   before = render(scene.surface(), scene.lights[1..], scene.style)
   after = render(scene.surface(), scene.lights, scene.style)
   for at, byte in before { expect after[at] >= byte }
+}
+
+test "a normal's green means up, unless the surface says that it means down" {
+  sun = Light.sun(270.0, 30.0, intensity: 50)
+  expect gray_facing([128, 218, 218], 0, 0, sun) == 155
+  expect gray_facing([128, 218, 218], 0, 0, sun, green: :down) == 32
+  expect gray_facing([128, 38, 218], 0, 0, sun, green: :down) == 155
+}
+
+test "a normal's blue counts as 128 if it's any less" {
+  expect gray_facing([255, 128, each(128, 0)], 0, 0, Light.sun(0.0, 30.0, intensity: 50)) == 142
+}
+
+test "a short normal catches less light, and one with no length catches none" {
+  expect gray_facing([128, 128, 192], 0, 0, Light.sun(0.0, 90.0)) == 179
+  expect gray_facing([128, 128, 128], 0, 0, Light.sun(0.0, 90.0)) == 32
+}
+
+test "a pixel is lit the same whatever its alpha, which it keeps" {
+  alpha = u8(each(0, 255))
+  (colors, normals) = ([200, 100, 50, alpha], flat_normals(1))
+  expect render(Surface(1, 1, colors, normals, 50, 0), [Light.lamp(0, 0, 200)])
+    == [120, 60, 30, alpha]
+}
+
+test "the widest hard cone lights the pixels just inside its edges, but not those on them" {
+  cones = [Light.cone(0, 0, 200, aim: 0.0, spread: 180.0, softness: 0)]
+  for y in [100, -100] { expect gray_at(1, y, cones, []) == 76 }
+  for (x, y) in [(0, 100), (-1, 100), (0, 0)] { expect gray_at(x, y, cones, []) == 32 }
 }
 
 test "a pile of lights stays white" {

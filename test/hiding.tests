@@ -32,6 +32,13 @@ test "a low wall casts a short shadow" {
   expect gray_at(150, 0, [lamp], []) == 42
 }
 
+test "a low, one-way wall shades a cone's light from one side, as far as its height allows" {
+  cones = [Light.cone(0, 0, 200, aim: 0.0, spread: 90.0, softness: 0)]
+  facing = [Wall(50, -20, 50, 20, height: 16, one_way: true)]
+  expect [100, 101].map(x => gray_at(x, 0, cones, facing)) == [32, 75]
+  expect gray_at(100, 0, cones, [Wall(50, 20, 50, -20, height: 16, one_way: true)]) == 76
+}
+
 test "a room keeps its light in, unless the lamp is on a wall" {
   room = closed_loop([(-30, -30), (30, -30), (30, 30), (-30, 30)])
   expect gray_at(30, 30, [lamp], room) == 172
