@@ -5,8 +5,8 @@ part proofs/corridors
 import masks
 import ./blocks
 import ./lights { Component, Height, Lamp, Light, Sun }
-import ./sightlines { Distance, Sightlines, is_slanting }
-import ./surface { Position }
+import ./sightlines { Sightlines, is_slanting }
+import ./surface { Distance, Position }
 import ./tiles { Area }
 import ./walls { Segment, Wall, hides, is_hidden, unhidden }
 
@@ -30,24 +30,24 @@ internal fn walls_shading(area: Area, lights: [Light], walls: [Wall]) -> List<Wa
   claim terminates
   claim are_enough(result, walls, area, lights)
 
-  var search = Search()
+  var search = WallSearch()
   search.run(area, lights, walls)
   slanting = search.found.count(wall => is_slanting(wall.parts[2] >> 13, wall.parts[3] >> 1))
   if 4 * slanting <= search.found.size { return take search.found }
 
   // A slanting wall can cut a corner of the lamps' rectangle, and pass nowhere near a ray. Giving
   // each far lamp a corridor costs a search for each, so it's only done if many of the walls slant.
-  var again = Search()
+  var again = WallSearch()
   again.run(area, lights, search.found, margin: near_margin)
   take again.found
 }
 
 // Keeps the lists that a search needs, so that the next one needn't allocate them.
-pub type Search { pub readonly found: List<Wall> = [], corridors: List<Corridor> = [] }
+pub type WallSearch { pub readonly found: List<Wall> = [], corridors: List<Corridor> = [] }
 
-pub inline fn Search.new() -> Search { Search {} }
+pub inline fn WallSearch.new() -> WallSearch { WallSearch {} }
 
-internal inline fn Search.run(
+internal inline fn WallSearch.run(
   edit self,
   area: Area,
   lights: [Light],

@@ -7,11 +7,11 @@ import ./blocks {
 import ./corridors
 import ./highlights { Highlights }
 import ./lanes { Vectors, scale, times }
+import ./light_search
 import ./lights { Color, Light, Style }
 import ./model { frame_byte, is_frame, pixel_of }
 import ./plain
-import ./proofs/shares { point_of }
-import ./search
+import ./proofs/shares { facet_of }
 import ./shading { Look, Spot, Tile, TileTotals, are_cleared, are_normals_of }
 import ./surface { Surface }
 import ./tiles
@@ -31,7 +31,7 @@ pub fn render_into(
   claim is_frame(frame, surface, lights, style, walls)
 
   if frame.is_empty() { return }
-  nearby = search.lights_reaching(tiles.area_of(surface), lights)
+  nearby = light_search.lights_reaching(tiles.area_of(surface), lights)
   shading_walls = corridors.walls_shading(tiles.area_of(surface), nearby, walls)
   look = Look(style)
   frame.parallel_chunks(4 * surface.width * walk.rows_per_job(surface), (start, edit part) => {

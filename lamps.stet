@@ -21,7 +21,7 @@ pub data Rays {
 
 // One lane has the plain version's ray, for a pixel that the lamp is x and y past. Its direction
 // doesn't matter outside the lamp's circle.
-pub spec fn Rays.has_ray(self, k: Int, lamp: Lamp, x: Int, y: Int) -> Bool {
+pub spec fn Rays.has_ray(self, k: Int, lamp: TileLamp, x: Int, y: Int) -> Bool {
   require 0 <= k < lanes.count
 
   is_ray(@direction.at(k), @squared_lengths[k], @arriving[k], lamp, x, y)
@@ -36,7 +36,7 @@ const stretches: List<i16> =
   List.filled_by(2 * max_offset + 1, i => { i16(32_767 / max((i - max_offset).abs(), 1)) })
 
 // A lamp, as one tile sees it. x and y are how far it is past the tile's first column and row.
-pub type Lamp {
+pub type TileLamp {
   pub readonly x: i16,
   pub readonly y: i16,
   pub readonly radius: u16,
@@ -56,7 +56,7 @@ pub spec fn is_beside_tile(x: Int, y: Int, radius: Int) -> Bool {
     and -radius < y < tile_height + radius
 }
 
-internal inline fn Lamp.new(light: Light, left: Int, top: Int) -> Lamp {
+internal inline fn TileLamp.new(light: Light, left: Int, top: Int) -> TileLamp {
   proved require is_beside_tile(light.place[0] - left, light.place[1] - top, light.place[2])
   claim never panics
   claim result.x == light.place[0] - left, result.y == light.place[1] - top
@@ -66,7 +66,7 @@ internal inline fn Lamp.new(light: Light, left: Int, top: Int) -> Lamp {
 
   // distance * step >> 16 is done in halves, so that it stays in 16-bit lanes.
   step = 0xffff_ffff / u32(light.place[2])
-  Lamp {
+  TileLamp {
     x: i16(light.place[0] - left),
     y: i16(light.place[1] - top),
     radius: u16(light.place[2]),
@@ -82,7 +82,7 @@ const block_lefts: Row = blocks.numbered(index => index % tile_columns * block_w
 const block_tops: Row = blocks.numbered(index => index / tile_columns * block_height)
 
 // The blocks where 1 - distance² / radius² may be as high as `faintest`, in Q16.
-internal inline fn Lamp.blocks_within(self, faintest: u16) -> Selection {
+internal inline fn TileLamp.blocks_within(self, faintest: u16) -> Selection {
   proved require faintest > 0
   claim never panics
   claim every index in 0..tile_blocks { has_bit32(result, index) or @is_below(faintest, index) }
@@ -90,7 +90,7 @@ internal inline fn Lamp.blocks_within(self, faintest: u16) -> Selection {
   masks.bitmask_x32(k => @may_be_within(faintest, k))
 }
 
-pub spec fn Lamp.is_below(self, faintest: Int, index: Int) -> Bool {
+pub spec fn TileLamp.is_below(self, faintest: Int, index: Int) -> Bool {
   opaque
 
   every k in 0..lanes.count {
@@ -98,7 +98,7 @@ pub spec fn Lamp.is_below(self, faintest: Int, index: Int) -> Bool {
   }
 }
 
-inline fn Lamp.may_be_within(self, faintest: u16, index: Index) -> Bool {
+inline fn TileLamp.may_be_within(self, faintest: u16, index: Index) -> Bool {
   claim never panics
   claim if faintest > 0 { result or @is_below(faintest, index) }
 
@@ -110,7 +110,7 @@ inline fn Lamp.may_be_within(self, faintest: u16, index: Index) -> Bool {
 }
 
 // distance² / radius², rounded down further than for any pixel that's at least this far away.
-inline fn Lamp.least_ratio(self, distance: u16) -> u16 {
+inline fn TileLamp.least_ratio(self, distance: u16) -> u16 {
   claim every further in distance..65_536 { result <= squared_ratio(further, @radius) }
 
   ratio = min(distance, @radius) *% @step_high
@@ -129,14 +129,14 @@ inline fn gap(offset: i16, size: i16) -> u16 {
 }
 
 // The blocks that have a pixel inside the lamp's circle, however faintly it's lit.
-pub inline fn Lamp.blocks_in_circle(self) -> Selection {
+pub inline fn TileLamp.blocks_in_circle(self) -> Selection {
   claim never panics
   claim every index in 0..tile_blocks { has_bit32(result, index) or @is_beyond(index) }
 
   masks.bitmask_x32(k => @may_be_in_circle(k))
 }
 
-pub spec fn Lamp.is_beyond(self, index: Int) -> Bool {
+pub spec fn TileLamp.is_beyond(self, index: Int) -> Bool {
   opaque
 
   every k in 0..lanes.count {
@@ -144,7 +144,7 @@ pub spec fn Lamp.is_beyond(self, index: Int) -> Bool {
   }
 }
 
-inline fn Lamp.may_be_in_circle(self, index: Index) -> Bool {
+inline fn TileLamp.may_be_in_circle(self, index: Index) -> Bool {
   claim never panics
   claim result or @is_beyond(index)
 
@@ -162,7 +162,7 @@ inline fn Lamp.may_be_in_circle(self, index: Index) -> Bool {
 }
 
 // The blocks whose deepest corner may be inside one of a cone's edges.
-pub inline fn Lamp.blocks_inside(self, edge_x: i16, edge_y: i16) -> Selection {
+pub inline fn TileLamp.blocks_inside(self, edge_x: i16, edge_y: i16) -> Selection {
   claim never panics
   claim every index in 0..tile_blocks {
     has_bit32(result, index) or @is_outside(edge_x, edge_y, index)
@@ -171,7 +171,7 @@ pub inline fn Lamp.blocks_inside(self, edge_x: i16, edge_y: i16) -> Selection {
   masks.bitmask_x32(k => @may_be_inside(edge_x, edge_y, k))
 }
 
-pub spec fn Lamp.is_outside(self, edge_x: i16, edge_y: i16, index: Int) -> Bool {
+pub spec fn TileLamp.is_outside(self, edge_x: i16, edge_y: i16, index: Int) -> Bool {
   opaque
 
   every k in 0..lanes.count {
@@ -179,7 +179,7 @@ pub spec fn Lamp.is_outside(self, edge_x: i16, edge_y: i16, index: Int) -> Bool 
   }
 }
 
-inline fn Lamp.may_be_inside(self, edge_x: i16, edge_y: i16, index: Index) -> Bool {
+inline fn TileLamp.may_be_inside(self, edge_x: i16, edge_y: i16, index: Index) -> Bool {
   claim never panics
   claim result or @is_outside(edge_x, edge_y, index)
 
@@ -199,13 +199,13 @@ inline fn Lamp.may_be_inside(self, edge_x: i16, edge_y: i16, index: Index) -> Bo
 pub type Lead = columns | rows | mixed
 
 // Pixels beyond the radius get no light, so it doesn't matter what their stretch is.
-pub inline fn Lamp.lead(self) -> Lead {
+pub inline fn TileLamp.lead(self) -> Lead {
   (nearest_x, furthest_x) = @span(@x, tile_width)
   (nearest_y, furthest_y) = @span(@y, tile_height)
   if nearest_x >= furthest_y { :columns } else if nearest_y >= furthest_x { :rows } else { :mixed }
 }
 
-inline fn Lamp.span(self, offset: Int, size: Int) -> (Int, Int) {
+inline fn TileLamp.span(self, offset: Int, size: Int) -> (Int, Int) {
   furthest = max(offset, size - 1 - offset)
   (max(furthest - (size - 1), @height), min(furthest, @radius))
 }
@@ -232,14 +232,14 @@ pub type Axes { columns: Axis<tile_width>, rows: Axis<row_lanes> }
 
 pub inline fn Axes.new() -> Axes { Axes { columns: Axis {}, rows: Axis {} } }
 
-pub spec fn Axes.are_set(self, lamp: Lamp, lead: Lead) -> Bool {
+pub spec fn Axes.are_set(self, lamp: TileLamp, lead: Lead) -> Bool {
   opaque
 
   (every column in 0..tile_width { @has_column(column, lamp, lead) })
     and (every lane in 0..row_lanes { @has_row(lane, lamp, lead) })
 }
 
-pub inline fn Axes.set(edit self, lamp: Lamp, lead: Lead) {
+pub inline fn Axes.set(edit self, lamp: TileLamp, lead: Lead) {
   claim never panics
   claim @are_set(lamp, lead)
 
@@ -277,7 +277,7 @@ pub inline fn Axes.set(edit self, lamp: Lamp, lead: Lead) {
 }
 
 // `first` is how far the lamp is past the first column or row.
-inline fn Lamp.axis(self, first: i16, is_leading: Bool) -> Axis<32> {
+inline fn TileLamp.axis(self, first: i16, is_leading: Bool) -> Axis<32> {
   proved require -max_distance - lanes.count <= first <= max_offset
   claim never panics
   claim every k in 0..lanes.count {
@@ -303,7 +303,7 @@ inline fn Lamp.axis(self, first: i16, is_leading: Bool) -> Axis<32> {
 }
 
 // At the radius this comes to 65,534 and not 65,535, but what's left squares to 0 either way.
-inline fn Lamp.falloff(self, offset: i16) -> u16 {
+inline fn TileLamp.falloff(self, offset: i16) -> u16 {
   claim never panics
   claim result == @falloff_at(offset)
 
@@ -316,7 +316,7 @@ inline fn Lamp.falloff(self, offset: i16) -> u16 {
   scale(ratio, ratio)
 }
 
-pub inline fn Axes.rays(self, index: Index, lamp: Lamp, lead: Lead) -> Rays {
+pub inline fn Axes.rays(self, index: Index, lamp: TileLamp, lead: Lead) -> Rays {
   claim never panics
   claim if @are_set(lamp, lead) and lead == lamp.lead() {
     every k in 0..lanes.count {
@@ -344,7 +344,7 @@ inline fn Axes.ray(
   self,
   column: Int,
   lane: Int,
-  lamp: Lamp,
+  lamp: TileLamp,
   lead: Lead,
 ) -> (i16, i16, i16, i16, u16) {
   spec across = lamp.x - column

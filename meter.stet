@@ -10,11 +10,11 @@ import ./blocks {
 }
 import ./corridors
 import ./lanes { Row, Totals, UnsignedRow }
+import ./light_search
 import ./lights { Color, Light, Style }
 import ./model
 import ./plain
 import ./proofs/shares
-import ./search
 import ./shading { Look, Spot, Tile, TileTotals, are_cleared, are_normals_of }
 import ./surface { Surface }
 import ./tiles
@@ -44,7 +44,7 @@ pub fn brightness(character: Surface, lights: [Light], style: Style, walls: [Wal
   claim is_brightness(result, character, lights, style, walls)
 
   if character.colors.is_empty() { return none }
-  nearby = search.lights_reaching(tiles.area_of(character), lights)
+  nearby = light_search.lights_reaching(tiles.area_of(character), lights)
   shading_walls = corridors.walls_shading(tiles.area_of(character), nearby, walls)
   (look, rows) = (Look(style), walk.rows_per_job(character))
   readings = parallel.filled_by(character.height.ceil_div(rows), job => {

@@ -5,10 +5,10 @@ part proofs/model
 import ./corridors { are_enough }
 import ./lights { Light, Style }
 import ./plain { Channel, Pixel, gloss_light, matte_light, shown }
-import ./proofs/shares { gloss_share, gloss_total, matte_share, matte_total, point_of }
+import ./proofs/shares { facet_of, gloss_share, gloss_total, matte_share, matte_total }
 import ./surface { Surface }
 import ./tiles { Area, may_reach, reaching }
-import ./walls { Wall, is_hidden, unhidden }
+import ./walls { Wall, unhidden }
 
 pub spec fn is_frame(
   frame: [u8],

@@ -17,8 +17,8 @@ pub type Channel = Int where 0 <= it < 3
 pub type Fraction = Int where 0 <= it <= 65_535
 
 // x is to the right, y is down, and z is toward the viewer.
-pub data Vector { x: Part, y: Part, z: Part }
-pub type Part = Int where -32_768 <= it <= 32_768
+pub data Vector { x: VectorPart, y: VectorPart, z: VectorPart }
+pub type VectorPart = Int where -32_768 <= it <= 32_768
 
 // A place in the world, and the color of the normal map there.
 pub data Pixel { x: Position, y: Position, normal: Color, green: Green }

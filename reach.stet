@@ -19,7 +19,7 @@ pub inline fn lanes_reached(light: Light, spot: Spot, index: Index) -> u32 {
   }
 
   if light.kind is :sun { return 0xffff_ffff }
-  corner = Offset {
+  corner = ToLamp {
     x: i16.wrap(light.place[0] - spot.left - (index & 7) * block_width),
     y: i16.wrap(light.place[1] - spot.top - (index >> 3) * block_height),
   }
@@ -31,7 +31,7 @@ pub inline fn lanes_reached(light: Light, spot: Spot, index: Index) -> u32 {
     }
   } by {
     (x, y) = (spot.left + column_of(index, k), spot.top + row_of(index, k))
-    if spot.is_near(light) { offset_is_exact(corner.at_lane(k), light, x, y) }
+    if spot.is_near(light) { lane_is_exact(corner.at_lane(k), light, x, y) }
   }
 
   in_circle = masks.bitmask_x32(k => corner.at_lane(k).is_within(light.place[2]))
@@ -40,21 +40,21 @@ pub inline fn lanes_reached(light: Light, spot: Spot, index: Index) -> u32 {
 }
 
 // The way from a pixel to a lamp.
-data Offset { x: i16, y: i16 }
+data ToLamp { x: i16, y: i16 }
 
-inline fn Offset.at_lane(self, k: masks.Lane32) -> Offset {
-  Offset { x: @x -% lane_columns[k], y: @y -% lane_rows[k] }
+inline fn ToLamp.at_lane(self, k: masks.Lane32) -> ToLamp {
+  ToLamp { x: @x -% lane_columns[k], y: @y -% lane_rows[k] }
 }
 
-inline fn Offset.dot(self, x: i16, y: i16) -> i32 {
+inline fn ToLamp.dot(self, x: i16, y: i16) -> i32 {
   claim if @x.abs() <= 2 * max_distance { result == Int(@x) * x + Int(@y) * y }
 
   i32(@x) * i32(x) +% i32(@y) * i32(y)
 }
 
-inline fn Offset.is_within(self, radius: i32) -> Bool { @dot(@x, @y) < radius *% radius }
+inline fn ToLamp.is_within(self, radius: i32) -> Bool { @dot(@x, @y) < radius *% radius }
 
-inline fn Offset.is_inside(self, cone: Light) -> Bool {
+inline fn ToLamp.is_inside(self, cone: Light) -> Bool {
   edges = cone.components
   margin = (@x.abs() +% @y.abs()) >> 1
   min(@dot(edges[0], edges[1]), @dot(edges[2], edges[3])) > i32(margin)

@@ -1,7 +1,7 @@
 // A far light makes a tile's list of walls long, and each light goes through the list that it's
 // given. So the lamps in a ring around the tile get a shorter list, as if the others weren't there.
 import ./blocks { tile_height, tile_width }
-import ./corridors { Search, are_enough, group_size }
+import ./corridors { WallSearch, are_enough, group_size }
 import ./lights { Light, max_distance }
 import ./shading { Corner }
 import ./tiles { Area }
@@ -14,7 +14,7 @@ const few_walls = 4 * group_size
 const least_margin = tile_width / 2
 
 // The lamps within `margin` of a tile, and the walls that may hide them from it.
-pub type Ring { margin: Int = 0, lamps: List<Light> = [], search: Search = Search() }
+pub type Ring { margin: Int = 0, lamps: List<Light> = [], search: WallSearch = WallSearch() }
 
 // The second is inside the first.
 pub type Rings = [Ring; 2]

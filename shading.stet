@@ -3,7 +3,7 @@ part proofs/shading
 
 import ./blocks { Index, Pixels, Selection, Window, column_of, row_of, tile_blocks }
 import ./highlights { Backlog, Highlights, glint_share, power_in, tag_for }
-import ./lamps { Axes, Lamp, Lead, Rays }
+import ./lamps { Axes, Lead, Rays, TileLamp }
 import ./lanes {
   Row, Totals, UnsignedRow, Vectors, corrected, corrections_for, scale, squared_length, times,
 }
@@ -11,7 +11,7 @@ import ./lights { Bands, Color, Light, Style, surely_reaches }
 import ./plain { Vector }
 import ./proofs/bounds { is_unit, mirror, square_of }
 import ./proofs/shares {
-  Point, gloss_share, gloss_total, is_too_faint, matte_share, matte_strength, matte_total,
+  Facet, gloss_share, gloss_total, is_too_faint, matte_share, matte_strength, matte_total,
   normal_of, over_length, rounded_up_share, share,
 }
 import ./reach
@@ -543,7 +543,7 @@ inline fn Hits.without(self, hidden: u32) -> Hits {
 // The wanted blocks that a lamp or a cone may show in.
 inline fn blocks_reached(
   light: Light,
-  lamp: Lamp,
+  lamp: TileLamp,
   spot: Spot,
   look: Look,
   rounds_up: Bool,
@@ -603,7 +603,7 @@ inline fn each_lit(
     return
   }
 
-  lamp = Lamp(light, spot.left, spot.top)
+  lamp = TileLamp(light, spot.left, spot.top)
   reached = blocks_reached(light, lamp, spot, look, rounds_up) & ~covered
   if reached == 0 { return }
 
@@ -619,7 +619,7 @@ inline fn each_traced(
   light: Light,
   normals: Normals,
   _spot: Spot,
-  lamp: Lamp,
+  lamp: TileLamp,
   lead: Lead,
   reached: Selection,
   edit axes: Axes,

@@ -11,7 +11,8 @@ import ./corridors { Corridor, group_size }
 import ./lanes
 import ./lights { Component, Light }
 import ./rings
-import ./shading { Corner, Spot }
+import ./shading { Spot }
+import ./surface { Distance }
 import ./tiles { Area }
 import ./walls { Segment, Wall, cross, hides, is_hidden }
 
@@ -162,7 +163,13 @@ inline fn outline_of(wall: Wall, light: Light, spot: Spot) -> Outline? {
 }
 
 // The way from each end of a wall to a light, and how fast the rays gain on the wall's top.
-data View { first_x: Offset, first_y: Offset, second_x: Offset, second_y: Offset, climb: Component }
+data View {
+  first_x: Distance,
+  first_y: Distance,
+  second_x: Distance,
+  second_y: Distance,
+  climb: Component,
+}
 
 inline fn View.new(segment: Segment, light: Light) -> View {
   match light.source() {
@@ -222,12 +229,17 @@ type Slope = i32 where -32_767 <= it <= 32_767
 // A side's sum changes by less than this across a tile, so a larger one has the same sign all over.
 const max_level = 1 << 22
 
-type Offset = Int where -(1 << 34) <= it <= 1 << 34
 type Depth = Int where -(1 << 43) <= it <= 1
 
 // The pixels on the left of the line that goes through (x, y) in this direction, by at least
 // `depth` over the direction's length.
-inline fn Side.new(x: Offset, y: Offset, across: Component, down: Component, depth: Depth) -> Side {
+inline fn Side.new(
+  x: Distance,
+  y: Distance,
+  across: Component,
+  down: Component,
+  depth: Depth,
+) -> Side {
   Side {
     at_corner: i32((across * y - down * x - depth).clamp(-max_level, max_level)),
     per_column: i32(down),

@@ -3,6 +3,7 @@
 part proofs/sightlines
 
 import ./lights { Component, Height, Lamp, Light, Sun }
+import ./surface { Distance }
 import ./tiles { Area }
 import ./walls { Segment, Wall, hides }
 
@@ -14,19 +15,16 @@ pub inline fn is_slanting(across: i32, down: i32) -> Bool {
   min(across.abs(), down.abs()) >= least_span
 }
 
-// With no offset above this, a side of a wall fits in 32 bits.
-const max_offset = 32_767
-type Offset = i32 where -max_offset <= it <= max_offset
-
-// A position, or the distance between two.
-pub type Distance = Int where -(1 << 34) <= it <= 1 << 34
+// With no distance above this, a side of a wall fits in 32 bits.
+const max_short_distance = 32_767
+type ShortDistance = i32 where -max_short_distance <= it <= max_short_distance
 
 // The rays from an area to a light. By default, they aren't known to miss any wall.
 pub type Sightlines {
   left: i32 = 0,
   top: i32 = 0,
-  width: i32 = 0,
-  height: i32 = 0,
+  area_width: i32 = 0,
+  area_height: i32 = 0,
 
   // The way to the light, from the area's top left corner.
   x: i32 = 0,
@@ -54,13 +52,13 @@ inline fn from(area: Area, x: Distance, y: Distance, z: Component, lamp_mask: i3
   Sightlines {
     left: i32.of(area.left) else return Sightlines {},
     top: i32.of(area.top) else return Sightlines {},
-    width: Offset.of(area.right - area.left) else return Sightlines {},
-    height: Offset.of(area.bottom - area.top) else return Sightlines {},
-    x: Offset.of(x) else return Sightlines {},
-    y: Offset.of(y) else return Sightlines {},
+    area_width: ShortDistance.of(area.right - area.left) else return Sightlines {},
+    area_height: ShortDistance.of(area.bottom - area.top) else return Sightlines {},
+    x: ShortDistance.of(x) else return Sightlines {},
+    y: ShortDistance.of(y) else return Sightlines {},
     z: i32(z),
     lamp_mask,
-    range: max_offset + 1,
+    range: max_short_distance + 1,
   }
 }
 
@@ -78,7 +76,7 @@ data Sides { light: i32, least: i32, most: i32 }
 
 inline fn Sightlines.sides_of(self, x: i32, y: i32, across: i32, down: i32) -> Sides {
   corner = across *% (@top -% y) -% down *% (@left -% x)
-  (downward, leftward) = (across *% @height, down *% @width)
+  (downward, leftward) = (across *% @area_height, down *% @area_width)
   Sides {
     light: across *% @y -% down *% @x +% (corner & @lamp_mask),
     least: corner +% min(downward, 0) -% max(leftward, 0),

@@ -7,6 +7,9 @@ pub type Extent = Int where 0 <= it < 1 << 30
 // Where a pixel is along one axis, which is its surface's corner plus a row or a column.
 pub type Position = Int where -(1 << 32) <= it <= 1 << 32
 
+// A position, or the distance between two.
+pub type Distance = Int where -(1 << 34) <= it <= 1 << 34
+
 // Which way a pixel faces when its normal has a lot of green. OpenGL's maps use up, and DirectX's
 // use down.
 pub type Green = up | down

@@ -3,13 +3,13 @@
 part proofs/walk
 
 import ./blocks { Index, Window, block_height, column_of, row_of, tile_height, tile_width }
-import ./corridors { Search }
+import ./corridors { WallSearch }
 import ./lanes { Vectors }
+import ./light_search
 import ./lights { Light }
 import ./model { pixel_of }
-import ./proofs/shares { point_of }
+import ./proofs/shares { facet_of }
 import ./rings
-import ./search
 import ./shading { Spot, are_normals_of }
 import ./surface { Surface }
 import ./tiles { Area, reaching }
@@ -51,19 +51,19 @@ internal inline fn each_tile(
   end = min(first + rows_per_job(surface), surface.height)
   stride = 4 * surface.width
   var band_lights = List<Light>(), tile_lights = List<Light>()
-  var band_walls = Search(), tile_walls = Search(), tile_rings = rings.new()
+  var band_walls = WallSearch(), tile_walls = WallSearch(), tile_rings = rings.new()
   var row: Int = first, column = 0
   while row < end {
     (top, height) = (surface.top + row, min(end - row, tile_height))
     band = Area { ..tiles.area_of(surface), top, bottom: top + height - 1 }
-    search.find_reaching(edit band_lights, band, lights)
+    light_search.find_reaching(edit band_lights, band, lights)
     band_walls.run(band, band_lights, walls)
     is_one_tile = surface.width <= tile_width
     while column < surface.width {
       (left, width) = (surface.left + column, min(surface.width - column, tile_width))
       if not is_one_tile {
         area = Area { ..band, left, right: left + width - 1 }
-        search.find_reaching(edit tile_lights, area, band_lights)
+        light_search.find_reaching(edit tile_lights, area, band_lights)
         tile_walls.run(area, tile_lights, band_walls.found)
       }
 

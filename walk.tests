@@ -70,7 +70,7 @@ test "far lights of any kind leave the near lamps with no more walls than they h
     if rng.chance(0.5) { Light.lamp(x, y, 4096) } else { Light.cone(x, y, 4096, turn, 60.0) }
   })
 
-  var search = Search()
+  var search = WallSearch()
   search.run(
     Area { left, top, right: left + tile_width - 1, bottom: top + tile_height - 1 },
     near,

@@ -81,7 +81,7 @@ proof fn byte_has_lane(
     window.load(surface.normals, in_part.block_at(at)),
     surface.green,
   ) {
-    point_of(pixel) == spot.point(normals, in_part.block_at(at), in_part.lane_at(at))
+    facet_of(pixel) == spot.facet(normals, in_part.block_at(at), in_part.lane_at(at))
   }
 
   tile_is_in_part(surface, start, size, window, spot)
@@ -198,12 +198,12 @@ proof fn painted_byte_is_right(
     seen = unhidden(lights, pixel.x, pixel.y, spot.walls)
     model.totals_give_lit_byte(paint, channel, pixel, seen, style)
     prove tile.matte[index][channel][k]
-        == shares.matte_total(seen, channel, point_of(pixel), style) by {
+        == shares.matte_total(seen, channel, facet_of(pixel), style) by {
       unfold shading.is_matte_of(tile.matte[index], lights, spot, normals, index, style)
     }
 
     prove highlights.totals[index][channel][k]
-        == shares.gloss_total(seen, channel, point_of(pixel), style) by {
+        == shares.gloss_total(seen, channel, facet_of(pixel), style) by {
       unfold shading.is_gloss_of(highlights.backlog(index), lights, spot, normals, index, style)
       prove highlights.backlog(index).level(channel, k, style)
         == highlights.totals[index][channel][k]

@@ -1,7 +1,14 @@
 // Why a lamp's rays are the plain version's, and the margins that skip a block are safe.
 part of lamps
 
-pub spec fn is_ray(direction: Vector, t: i16, arriving: u16, lamp: Lamp, x: Int, y: Int) -> Bool {
+pub spec fn is_ray(
+  direction: Vector,
+  t: i16,
+  arriving: u16,
+  lamp: TileLamp,
+  x: Int,
+  y: Int,
+) -> Bool {
   opaque
 
   arriving == fade(x, y, lamp.radius)
@@ -16,7 +23,7 @@ proof fn stretch_is_listed(offset: Int) {
   claim stretches[max_offset + offset] == 32_767 / max(offset.abs(), 1)
 }
 
-proof fn least_ratio_is_least(lamp: Lamp, distance: u16, further: Int) {
+proof fn least_ratio_is_least(lamp: TileLamp, distance: u16, further: Int) {
   spec ratio = min(distance, lamp.radius) *% lamp.step_high
 
   require further >= distance
@@ -39,39 +46,39 @@ proof fn block_is_listed(index: Index) {
 }
 
 // What an axis holds for a column or a row that the lamp is `offset` past.
-spec fn Lamp.stretch_at(self, offset: Int) -> Int {
+spec fn TileLamp.stretch_at(self, offset: Int) -> Int {
   opaque
 
   32_767 / max(offset.abs(), @height)
 }
 
-spec fn Lamp.offset_at(self, offset: Int, is_leading: Bool) -> Int {
+spec fn TileLamp.offset_at(self, offset: Int, is_leading: Bool) -> Int {
   opaque
 
   if is_leading { offset * @stretch_at(offset) } else { offset }
 }
 
-spec fn Lamp.height_at(self, offset: Int) -> Int {
+spec fn TileLamp.height_at(self, offset: Int) -> Int {
   opaque
 
   @height * @stretch_at(offset)
 }
 
-spec fn Lamp.square_at(self, offset: Int) -> Int {
+spec fn TileLamp.square_at(self, offset: Int) -> Int {
   opaque
 
   (z, along) = (@height_at(offset), @offset_at(offset, true))
   ((z * z) >> 16) + ((along * along) >> 16) - middle_square
 }
 
-spec fn Lamp.falloff_at(self, offset: Int) -> Int {
+spec fn TileLamp.falloff_at(self, offset: Int) -> Int {
   opaque
 
   if offset.abs() >= @radius { 65_534 } else { squared_ratio(offset.abs(), @radius) }
 }
 
 // Holds what `rays` reads of an axis that leads, that follows, or (with neither) that's mixed.
-spec fn Axis.holds(self, k: Int, lamp: Lamp, offset: Int, leads: Bool, follows: Bool) -> Bool {
+spec fn Axis.holds(self, k: Int, lamp: TileLamp, offset: Int, leads: Bool, follows: Bool) -> Bool {
   require 0 <= k < n
 
   @offsets[k] == lamp.offset_at(offset, leads)
@@ -80,21 +87,21 @@ spec fn Axis.holds(self, k: Int, lamp: Lamp, offset: Int, leads: Bool, follows: 
       or (@heights[k] == lamp.height_at(offset) and @squares[k] == lamp.square_at(offset)))
 }
 
-spec fn Axes.has_column(self, column: Int, lamp: Lamp, lead: Lead) -> Bool {
+spec fn Axes.has_column(self, column: Int, lamp: TileLamp, lead: Lead) -> Bool {
   require 0 <= column < tile_width
 
   @columns.holds(column, lamp, lamp.x - column, lead is :columns, lead is :rows)
     and @columns.falloffs[column] == 65_535 - lamp.falloff_at(lamp.x - column)
 }
 
-spec fn Axes.has_row(self, lane: Int, lamp: Lamp, lead: Lead) -> Bool {
+spec fn Axes.has_row(self, lane: Int, lamp: TileLamp, lead: Lead) -> Bool {
   require 0 <= lane < row_lanes
 
   @rows.holds(lane, lamp, lamp.y - lane / block_width, lead is :rows, lead is :columns)
     and @rows.falloffs[lane] == lamp.falloff_at(lamp.y - lane / block_width)
 }
 
-proof fn ratio_fits(lamp: Lamp, distance: Int) {
+proof fn ratio_fits(lamp: TileLamp, distance: Int) {
   spec exact = distance * (0xffff_ffff / lamp.radius)
 
   require 0 <= distance <= lamp.radius
@@ -115,7 +122,7 @@ proof fn stretched_fits(part: Int, longest: Int) {
   claim -32_767 <= part * (32_767 / longest) <= 32_767, 0 <= 32_767 / longest <= 32_767
 }
 
-proof fn axis_is_exact(lamp: Lamp, offset: i16, stretch: i16) {
+proof fn axis_is_exact(lamp: TileLamp, offset: i16, stretch: i16) {
   spec (along, z) = (offset *% stretch, lamp.height *% stretch)
 
   require stretch == min(32_767 / max(offset.abs(), 1), lamp.height_stretch)
@@ -129,7 +136,7 @@ proof fn axis_is_exact(lamp: Lamp, offset: i16, stretch: i16) {
   larger_stretches_less(lamp.height, longest)
 }
 
-proof fn fade_is_exact(lamp: Lamp, x: Int, y: Int, left: u16) {
+proof fn fade_is_exact(lamp: TileLamp, x: Int, y: Int, left: u16) {
   require left == max(65_535 - lamp.falloff_at(x) - lamp.falloff_at(y), 0)
   claim scale(left, left) == fade(x, y, lamp.radius)
   claim if scale(left, left) > 0 or is_in_circle(x, y, lamp.radius) {
@@ -138,7 +145,7 @@ proof fn fade_is_exact(lamp: Lamp, x: Int, y: Int, left: u16) {
 }
 
 // Inside the radius, a ray's stretch is its leading axis's, or else the smaller of the two.
-proof fn stretch_is_shared(lamp: Lamp, x: Int, y: Int) {
+proof fn stretch_is_shared(lamp: TileLamp, x: Int, y: Int) {
   spec ray = lamp_ray(x, y, lamp.height)
   spec stretch = min(lamp.stretch_at(x), lamp.stretch_at(y))
   spec (xx, yy, zz) = (plain.high(ray.x, ray.x), plain.high(ray.y, ray.y), plain.high(ray.z, ray.z))

@@ -244,7 +244,7 @@ proof fn white_is_plain(
 
   require corridors.are_enough(found, walls, area, tiles.reaching(area, lights))
   require area.has(pixel.x, pixel.y),
-    matte == shares.matte_total(kept, channel, shares.point_of(pixel), style)
+    matte == shares.matte_total(kept, channel, shares.facet_of(pixel), style)
 
   claim on_white(matte, style.ambient[channel]) == model.lit_byte(255, channel, pixel, seen, dull)
 

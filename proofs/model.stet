@@ -24,33 +24,33 @@ pub proof fn totals_give_lit_byte(
   lights: [Light],
   style: Style,
 ) {
-  spec matte = matte_total(lights, channel, point_of(pixel), style)
-  spec gloss = gloss_total(lights, channel, point_of(pixel), style)
+  spec matte = matte_total(lights, channel, facet_of(pixel), style)
+  spec gloss = gloss_total(lights, channel, facet_of(pixel), style)
 
   claim lit_byte(paint, channel, pixel, lights, style)
     == shown(paint, style.ambient[channel], matte, gloss)
   claim if style.shine == 0 { gloss == 0 }
 
-  point = point_of(pixel)
+  facet = facet_of(pixel)
   prove every light in lights {
-    matte_share(light, channel, point, style) == matte_light(light, channel, pixel, style)
-      and gloss_share(light, channel, point, style) == gloss_light(light, channel, pixel, style)
+    matte_share(light, channel, facet, style) == matte_light(light, channel, pixel, style)
+      and gloss_share(light, channel, facet, style) == gloss_light(light, channel, pixel, style)
   } by {
     shares.shares_are_plain(light, channel, pixel, style)
   }
 
   sum_same(
     lights,
-    light => matte_share(light, channel, point, style),
+    light => matte_share(light, channel, facet, style),
     light => matte_light(light, channel, pixel, style),
   )
   sum_same(
     lights,
-    light => gloss_share(light, channel, point, style),
+    light => gloss_share(light, channel, facet, style),
     light => gloss_light(light, channel, pixel, style),
   )
   if style.shine == 0 {
-    prove every light in lights { gloss_share(light, channel, point, style) == 0 }
+    prove every light in lights { gloss_share(light, channel, facet, style) == 0 }
   }
 }
 

@@ -2,10 +2,10 @@
 part of shading
 
 // The pixel in one lane of one block, given the block's normals.
-pub spec fn Spot.point(self, normals: Vectors, index: Int, k: Int) -> Point {
+pub spec fn Spot.facet(self, normals: Vectors, index: Int, k: Int) -> Facet {
   require 0 <= k < lanes.count
 
-  Point { x: @left + column_of(index, k), y: @top + row_of(index, k), normal: normals.at(k) }
+  Facet { x: @left + column_of(index, k), y: @top + row_of(index, k), normal: normals.at(k) }
 }
 
 // A wall hides the pixel in this lane from the light.
@@ -118,7 +118,7 @@ pub spec fn is_matte_of(
   every channel in 0..3 {
     every k in 0..lanes.count {
       matte[channel][k]
-        == matte_total(spot.seen(lights, index, k), channel, spot.point(normals, index, k), style)
+        == matte_total(spot.seen(lights, index, k), channel, spot.facet(normals, index, k), style)
     }
   }
 }
@@ -154,11 +154,11 @@ spec fn is_added(
 
   every channel in 0..3 {
     every k in 0..lanes.count {
-      point = spot.point(normals, index, k)
+      facet = spot.facet(normals, index, k)
       added = if spot.hides(light, index, k) {
         0
       } else {
-        matte_share(light, channel, point, style)
+        matte_share(light, channel, facet, style)
       }
 
       matte[channel][k] == min(before[channel][k] + added, 65_535)
@@ -262,7 +262,7 @@ proof fn matte_has_one_more(
       tile.matte[index][channel][k] == matte_total(
         spot.seen(lights[..done + 1], index, k),
         channel,
-        spot.point(normals, index, k),
+        spot.facet(normals, index, k),
         style,
       )
     } by {
@@ -271,7 +271,7 @@ proof fn matte_has_one_more(
         done,
         spot.walls,
         channel,
-        spot.point(normals, index, k),
+        spot.facet(normals, index, k),
         style,
       )
     }
@@ -290,7 +290,7 @@ pub spec fn is_gloss_of(
 
   every channel in 0..3, k in 0..lanes.count {
     backlog.level(channel, k, style)
-      == gloss_total(spot.seen(lights, index, k), channel, spot.point(normals, index, k), style)
+      == gloss_total(spot.seen(lights, index, k), channel, spot.facet(normals, index, k), style)
   }
 }
 
@@ -332,8 +332,8 @@ spec fn is_noted(
   opaque
 
   every channel in 0..3, k in 0..lanes.count {
-    point = spot.point(normals, index, k)
-    added = if spot.hides(light, index, k) { 0 } else { gloss_share(light, channel, point, style) }
+    facet = spot.facet(normals, index, k)
+    added = if spot.hides(light, index, k) { 0 } else { gloss_share(light, channel, facet, style) }
     backlog.level(channel, k, style) == min(before.level(channel, k, style) + added, 65_535)
   }
 }
@@ -370,7 +370,7 @@ proof fn noting_adds(
       == if spot.hides(light, index, k) {
         0
       } else {
-        gloss_share(light, channel, spot.point(normals, index, k), look.style)
+        gloss_share(light, channel, spot.facet(normals, index, k), look.style)
       }
   } by {
     unfold hits.are_shaded(light, spot, normals, index)
@@ -462,7 +462,7 @@ proof fn gloss_has_one_more(
       backlog.level(channel, k, style) == gloss_total(
         spot.seen(lights[..done + 1], index, k),
         channel,
-        spot.point(normals, index, k),
+        spot.facet(normals, index, k),
         style,
       )
     } by {
@@ -471,7 +471,7 @@ proof fn gloss_has_one_more(
         done,
         spot.walls,
         channel,
-        spot.point(normals, index, k),
+        spot.facet(normals, index, k),
         style,
       )
     }
@@ -504,7 +504,7 @@ proof fn sums_are_exact(facing: i16, mirrored: i16, rays: Vectors, normals: Vect
 pub spec fn Hits.are_of(self, light: Light, spot: Spot, normals: Vectors, index: Int) -> Bool {
   opaque
 
-  every k in 0..lanes.count { @is_lane_of(k, light, spot.point(normals, index, k)) }
+  every k in 0..lanes.count { @is_lane_of(k, light, spot.facet(normals, index, k)) }
 }
 
 // The same, but no light arrives in the lanes that are hidden from it.
@@ -515,7 +515,7 @@ spec fn Hits.are_shaded(self, light: Light, spot: Spot, normals: Vectors, index:
     if spot.hides(light, index, k) {
       @arriving[k] == 0
     } else {
-      @is_lane_of(k, light, spot.point(normals, index, k))
+      @is_lane_of(k, light, spot.facet(normals, index, k))
     }
   }
 }
@@ -533,14 +533,14 @@ proof fn shadow_shades(
   claim hits.without(shadow.hidden[index]).are_shaded(light, spot, normals, index)
 }
 
-spec fn Hits.is_lane_of(self, k: Int, light: Light, point: Point) -> Bool {
+spec fn Hits.is_lane_of(self, k: Int, light: Light, facet: Facet) -> Bool {
   require 0 <= k < lanes.count
 
-  ray = shares.ray(light, point.x, point.y)
-  @arriving[k] == shares.arrival(light, point.x, point.y)
-    and if @arriving[k] > 0 or surely_reaches(light, point.x, point.y) {
-      corrected(@facing[k], @corrections[k]) == over_length(plain.dot(ray, point.normal), ray)
-        and corrected(@mirrored[k], @corrections[k]) == over_length(mirror(ray, point.normal), ray)
+  ray = shares.ray(light, facet.x, facet.y)
+  @arriving[k] == shares.arrival(light, facet.x, facet.y)
+    and if @arriving[k] > 0 or surely_reaches(light, facet.x, facet.y) {
+      corrected(@facing[k], @corrections[k]) == over_length(plain.dot(ray, facet.normal), ray)
+        and corrected(@mirrored[k], @corrections[k]) == over_length(mirror(ray, facet.normal), ray)
     }
 }
 
@@ -573,14 +573,14 @@ proof fn sun_hits_are_right(sun: Light, spot: Spot, normals: Vectors, index: Int
 
   claim hits.are_of(sun, spot, normals, index)
 
-  prove every k in 0..lanes.count { hits.is_lane_of(k, sun, spot.point(normals, index, k)) } by {
-    point = spot.point(normals, index, k)
-    prove sun_rays(sun).direction.at(k) == shares.ray(sun, point.x, point.y)
-    lane_is_corrected(hits, k, sun_rays(sun).direction.at(k), point.normal)
+  prove every k in 0..lanes.count { hits.is_lane_of(k, sun, spot.facet(normals, index, k)) } by {
+    facet = spot.facet(normals, index, k)
+    prove sun_rays(sun).direction.at(k) == shares.ray(sun, facet.x, facet.y)
+    lane_is_corrected(hits, k, sun_rays(sun).direction.at(k), facet.normal)
   }
 }
 
-spec fn are_rays_of(rays: Rays, lamp: Lamp, index: Int) -> Bool {
+spec fn are_rays_of(rays: Rays, lamp: TileLamp, index: Int) -> Bool {
   every k in 0..lanes.count {
     rays.has_ray(k, lamp, lamp.x - column_of(index, k), lamp.y - row_of(index, k))
   }
@@ -588,7 +588,7 @@ spec fn are_rays_of(rays: Rays, lamp: Lamp, index: Int) -> Bool {
 
 proof fn lamp_hits_are_right(
   light: Light,
-  lamp: Lamp,
+  lamp: TileLamp,
   spot: Spot,
   rays: Rays,
   normals: Vectors,
@@ -603,17 +603,17 @@ proof fn lamp_hits_are_right(
 
   claim hits.are_of(light, spot, normals, index)
 
-  prove every k in 0..lanes.count { hits.is_lane_of(k, light, spot.point(normals, index, k)) } by {
-    point = spot.point(normals, index, k)
-    if rays.arriving[k] > 0 or surely_reaches(light, point.x, point.y) {
-      lane_is_corrected(hits, k, rays.direction.at(k), point.normal)
+  prove every k in 0..lanes.count { hits.is_lane_of(k, light, spot.facet(normals, index, k)) } by {
+    facet = spot.facet(normals, index, k)
+    if rays.arriving[k] > 0 or surely_reaches(light, facet.x, facet.y) {
+      lane_is_corrected(hits, k, rays.direction.at(k), facet.normal)
     }
   }
 }
 
 proof fn cone_hits_are_right(
   light: Light,
-  lamp: Lamp,
+  lamp: TileLamp,
   spot: Spot,
   rays: Rays,
   normals: Vectors,
@@ -629,14 +629,14 @@ proof fn cone_hits_are_right(
 
   claim hits.are_of(light, spot, normals, index)
 
-  prove every k in 0..lanes.count { hits.is_lane_of(k, light, spot.point(normals, index, k)) } by {
-    point = spot.point(normals, index, k)
+  prove every k in 0..lanes.count { hits.is_lane_of(k, light, spot.facet(normals, index, k)) } by {
+    facet = spot.facet(normals, index, k)
     (x, y) = (lamp.x - column_of(index, k), lamp.y - row_of(index, k))
     unfold lamps.is_ray(rays.direction.at(k), rays.squared_lengths[k], rays.arriving[k], lamp, x, y)
-    unfold shares.ray(light, point.x, point.y)
-    unfold shares.arrival(light, point.x, point.y)
-    if rays.arriving[k] > 0 or surely_reaches(light, point.x, point.y) {
-      lane_is_corrected(hits, k, rays.direction.at(k), point.normal)
+    unfold shares.ray(light, facet.x, facet.y)
+    unfold shares.arrival(light, facet.x, facet.y)
+    if rays.arriving[k] > 0 or surely_reaches(light, facet.x, facet.y) {
+      lane_is_corrected(hits, k, rays.direction.at(k), facet.normal)
       depth_is_corrected(hits.beam_depths[k], hits.corrections[k], rays.direction.at(k))
       unfold shares.beam_share(light.beam(), rays.direction.at(k))
     }
@@ -650,7 +650,7 @@ proof fn depth_is_corrected(depth: i16, correction: i16, ray: Vector) {
 }
 
 // This is the light, as the tile sees it.
-spec fn is_placed(lamp: Lamp, light: Light, spot: Spot) -> Bool {
+spec fn is_placed(lamp: TileLamp, light: Light, spot: Spot) -> Bool {
   light.kind is not :sun
     and lamp.x == light.place[0] - spot.left
     and lamp.y == light.place[1] - spot.top
@@ -667,7 +667,7 @@ spec fn adds_nothing(light: Light, spot: Spot, index: Int, style: Style) -> Bool
   }
 }
 
-proof fn missed_block_is_unlit(light: Light, lamp: Lamp, spot: Spot, look: Look, index: Index) {
+proof fn missed_block_is_unlit(light: Light, lamp: TileLamp, spot: Spot, look: Look, index: Index) {
   spec edges = light.components
 
   require is_placed(lamp, light, spot)

@@ -15,8 +15,8 @@ spec fn Outline.has(self, column: Int, row: Int) -> Bool {
 }
 
 proof fn side_is_exact(
-  x: Offset,
-  y: Offset,
+  x: Distance,
+  y: Distance,
   across: Component,
   down: Component,
   depth: Depth,

@@ -7,10 +7,11 @@ import ../plain { Channel, Fraction, Pixel, Vector, banded, dot, high, scale, ti
 import ../surface { Green, Position }
 import ../walls { Wall, is_hidden, unhidden }
 
-pub spec data Point { x: Int, y: Int, normal: Vector }
+// A pixel whose normal has been decoded.
+pub spec data Facet { x: Int, y: Int, normal: Vector }
 
-pub spec fn point_of(pixel: Pixel) -> Point {
-  Point { x: pixel.x, y: pixel.y, normal: normal_of(pixel.normal, pixel.green) }
+pub spec fn facet_of(pixel: Pixel) -> Facet {
+  Facet { x: pixel.x, y: pixel.y, normal: normal_of(pixel.normal, pixel.green) }
 }
 
 pub spec fn normal_of(color: Color, green: Green) -> Vector {
@@ -23,14 +24,14 @@ pub spec fn normal_of(color: Color, green: Green) -> Vector {
   plain.unit_normal(pixel)
 }
 
-pub spec fn matte_share(light: Light, channel: Channel, point: Point, style: Style) -> Fraction {
+pub spec fn matte_share(light: Light, channel: Channel, facet: Facet, style: Style) -> Fraction {
   opaque
 
   facing =
-    over_length(dot(ray(light, point.x, point.y), point.normal), ray(light, point.x, point.y))
-  (arriving, power) = (arrival(light, point.x, point.y), plain.power(light, channel))
+    over_length(dot(ray(light, facet.x, facet.y), facet.normal), ray(light, facet.x, facet.y))
+  (arriving, power) = (arrival(light, facet.x, facet.y), plain.power(light, channel))
   if style.rounds_up and style.bands is some(count) {
-    rounded_up_share(facing, arriving, surely_reaches(light, point.x, point.y), count, power)
+    rounded_up_share(facing, arriving, surely_reaches(light, facet.x, facet.y), count, power)
   } else {
     share(matte_strength(facing, arriving), style.bands, power)
   }
@@ -51,12 +52,12 @@ pub spec fn rounded_up_share(
   scale(plain.rounded_up(matte_strength(facing, arriving), count), power)
 }
 
-pub spec fn gloss_share(light: Light, channel: Channel, point: Point, style: Style) -> Fraction {
+pub spec fn gloss_share(light: Light, channel: Channel, facet: Facet, style: Style) -> Fraction {
   opaque
 
   mirrored =
-    over_length(mirror(ray(light, point.x, point.y), point.normal), ray(light, point.x, point.y))
-  strength = gloss_strength(mirrored, arrival(light, point.x, point.y), style.polish)
+    over_length(mirror(ray(light, facet.x, facet.y), facet.normal), ray(light, facet.x, facet.y))
+  strength = gloss_strength(mirrored, arrival(light, facet.x, facet.y), style.polish)
   share(strength, style.bands, gloss_power(light, channel, style))
 }
 
@@ -170,9 +171,9 @@ pub spec fn smoothed(t: Fraction) -> Fraction {
 }
 
 pub proof fn shares_are_plain(light: Light, channel: Channel, pixel: Pixel, style: Style) {
-  claim matte_share(light, channel, point_of(pixel), style)
+  claim matte_share(light, channel, facet_of(pixel), style)
     == plain.matte_light(light, channel, pixel, style)
-  claim gloss_share(light, channel, point_of(pixel), style)
+  claim gloss_share(light, channel, facet_of(pixel), style)
     == plain.gloss_light(light, channel, pixel, style)
 
   (direction, normal) = (plain.direction_to(light, pixel), plain.unit_normal(pixel))
@@ -182,8 +183,8 @@ pub proof fn shares_are_plain(light: Light, channel: Channel, pixel: Pixel, styl
   arrival_is_plain(light, pixel)
   over_length_is_plain(dot(direction, normal), direction)
   over_length_is_plain(mirror(direction, normal), direction)
-  unfold matte_share(light, channel, point_of(pixel), style)
-  unfold gloss_share(light, channel, point_of(pixel), style)
+  unfold matte_share(light, channel, facet_of(pixel), style)
+  unfold gloss_share(light, channel, facet_of(pixel), style)
 }
 
 proof fn ray_is_plain(light: Light, pixel: Pixel) {
@@ -218,10 +219,10 @@ pub spec fn is_unlit(light: Light, x: Int, y: Int, style: Style) -> Bool {
     and if style.rounds_up and style.bands is not none { not surely_reaches(light, x, y) }
 }
 
-pub proof fn unlit_has_no_share(light: Light, channel: Channel, point: Point, style: Style) {
-  require is_unlit(light, point.x, point.y, style)
-  claim matte_share(light, channel, point, style) == 0
-  claim gloss_share(light, channel, point, style) == 0
+pub proof fn unlit_has_no_share(light: Light, channel: Channel, facet: Facet, style: Style) {
+  require is_unlit(light, facet.x, facet.y, style)
+  claim matte_share(light, channel, facet, style) == 0
+  claim gloss_share(light, channel, facet, style) == 0
 }
 
 pub proof fn faint_is_unlit(light: Light, x: Int, y: Int, style: Style, faintest: Int) {
@@ -243,20 +244,20 @@ pub proof fn beyond_reach_is_unlit(light: Light, x: Position, y: Position, style
   arrival_is_plain(light, Pixel { x, y, normal: [0, 0, 0], green: :up })
 }
 
-pub spec fn matte_total(lights: [Light], channel: Channel, point: Point, style: Style) -> Fraction {
+pub spec fn matte_total(lights: [Light], channel: Channel, facet: Facet, style: Style) -> Fraction {
   opaque
 
   claim if lights.size == 0 { result == 0 }
 
-  min(lights.sum(light => matte_share(light, channel, point, style)), 65_535)
+  min(lights.sum(light => matte_share(light, channel, facet, style)), 65_535)
 }
 
-pub spec fn gloss_total(lights: [Light], channel: Channel, point: Point, style: Style) -> Fraction {
+pub spec fn gloss_total(lights: [Light], channel: Channel, facet: Facet, style: Style) -> Fraction {
   opaque
 
   claim if lights.size == 0 { result == 0 }
 
-  min(lights.sum(light => gloss_share(light, channel, point, style)), 65_535)
+  min(lights.sum(light => gloss_share(light, channel, facet, style)), 65_535)
 }
 
 // Stopping at the limit after each light gives the same total as stopping once, at the end.
@@ -265,30 +266,30 @@ pub proof fn totals_of_one_more(
   done: Int,
   walls: [Wall],
   channel: Channel,
-  point: Point,
+  facet: Facet,
   style: Style,
 ) {
-  spec before = unhidden(lights[..done], point.x, point.y, walls)
-  spec after = unhidden(lights[..done + 1], point.x, point.y, walls)
-  spec is_lit = not is_hidden(lights[done], point.x, point.y, walls)
-  spec matte = if is_lit { matte_share(lights[done], channel, point, style) } else { 0 }
-  spec gloss = if is_lit { gloss_share(lights[done], channel, point, style) } else { 0 }
+  spec before = unhidden(lights[..done], facet.x, facet.y, walls)
+  spec after = unhidden(lights[..done + 1], facet.x, facet.y, walls)
+  spec is_lit = not is_hidden(lights[done], facet.x, facet.y, walls)
+  spec matte = if is_lit { matte_share(lights[done], channel, facet, style) } else { 0 }
+  spec gloss = if is_lit { gloss_share(lights[done], channel, facet, style) } else { 0 }
 
   require 0 <= done < lights.size
 
-  claim matte_total(after, channel, point, style)
-    == min(matte_total(before, channel, point, style) + matte, 65_535)
-  claim gloss_total(after, channel, point, style)
-    == min(gloss_total(before, channel, point, style) + gloss, 65_535)
+  claim matte_total(after, channel, facet, style)
+    == min(matte_total(before, channel, facet, style) + matte, 65_535)
+  claim gloss_total(after, channel, facet, style)
+    == min(gloss_total(before, channel, facet, style) + gloss, 65_535)
 
   // The prover finds this by itself, but only after a long search.
   prove lights[..done + 1] == lights[..done] + [lights[done]]
   filter_join(
     lights[..done],
     [lights[done]],
-    light => not is_hidden(light, point.x, point.y, walls),
+    light => not is_hidden(light, facet.x, facet.y, walls),
   )
   prove after == if is_lit { before + [lights[done]] } else { before }
-  sum_join(before, [lights[done]], light => matte_share(light, channel, point, style))
-  sum_join(before, [lights[done]], light => gloss_share(light, channel, point, style))
+  sum_join(before, [lights[done]], light => matte_share(light, channel, facet, style))
+  sum_join(before, [lights[done]], light => gloss_share(light, channel, facet, style))
 }

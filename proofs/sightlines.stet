@@ -1,6 +1,8 @@
 // Why the sightlines never miss a wall that hides one of their pixels.
 part of sightlines
 
+import ../surface
+
 pub spec fn Sightlines.miss_wall(self, segment: Segment) -> Bool {
   @miss(i32(segment.x), i32(segment.y), i32(segment.across), i32(segment.down), i32(segment.height))
 }
@@ -28,8 +30,8 @@ proof fn side_is_between(segment: Segment, area: Area, x: Int, y: Int) {
 }
 
 proof fn product_fits(a: Int, b: Int) {
-  require a.abs() <= walls.max_span, b.abs() <= max_offset
-  claim (a * b).abs() <= walls.max_span * max_offset
+  require a.abs() <= walls.max_span, b.abs() <= max_short_distance
+  claim (a * b).abs() <= walls.max_span * max_short_distance
 }
 
 // Nothing wraps for a wall that's in range.

@@ -38,6 +38,6 @@ pub proof fn lane_has_pixel(
   claim window.offset(index, k) == 4 * (y * surface.width + x)
   claim 0 <= window.offset(index, k) and window.offset(index, k) + 4 <= surface.colors.size
   claim if are_normals_of(normals, window.load(surface.normals, index), surface.green) {
-    point_of(pixel_of(surface, y * surface.width + x)) == spot.point(normals, index, k)
+    facet_of(pixel_of(surface, y * surface.width + x)) == spot.facet(normals, index, k)
   }
 }

@@ -1,6 +1,6 @@
 // Finds the lights that reach an area, in a list that may be far longer. A vector test of 16
 // lights' bounding squares rules out most of them, and the exact test in tiles.stet does the rest.
-part proofs/search
+part proofs/light_search
 
 import masks
 import ./lights { Light }

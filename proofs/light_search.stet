@@ -1,5 +1,5 @@
 // Why the vector search loses no light, and keeps their order.
-part of search
+part of light_search
 
 spec fn Target.is_near(self, light: Light) -> Bool {
   across = i32.wrap((@x -% light.place[0]).abs()) -% @half_width
