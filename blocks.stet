@@ -6,7 +6,8 @@ import ./lanes { Row, UnsignedRow }
 
 pub const block_width = 8
 pub const block_height = 4
-pub const tile_columns = 8
+const tile_column_bits = 3
+pub const tile_columns = 1 << tile_column_bits
 pub const tile_rows = 4
 pub const tile_blocks = tile_columns * tile_rows
 pub const tile_width = tile_columns * block_width
@@ -24,6 +25,42 @@ pub type Selection = u32
 // The column and row in its tile of a block's lane.
 pub spec fn column_of(index: Int, lane: Int) -> Int { index % 8 * 8 + lane % 8 }
 pub spec fn row_of(index: Int, lane: Int) -> Int { index / 8 * 4 + lane / 8 }
+
+// A block's first column and row in its tile.
+pub inline fn left_of(index: Index) -> Int { (index & (tile_columns - 1)) * block_width }
+pub inline fn top_of(index: Index) -> Int { (index >> tile_column_bits) * block_height }
+
+// How many lanes the blocks straight above this one have. That's `block_width * top_of(index)`, but
+// this way saves an instruction in the hottest loop.
+pub inline fn lanes_above(index: Index) -> Int {
+  (index & (tile_blocks - tile_columns)) * (lanes.count / tile_columns)
+}
+
+// Each block's first column and row, for a vector that has a lane for each block.
+pub const block_lefts: Row = numbered(index => left_of(index))
+pub const block_tops: Row = numbered(index => top_of(index))
+
+// Each lane's column and row in its block.
+pub const lane_columns: Row = numbered(lane => lane % block_width)
+pub const lane_rows: Row = numbered(lane => lane / block_width)
+
+// Those four again, for sums that need 32 bits. Widening them on each use would be slower.
+pub const wide_block_lefts = widened(block_lefts)
+pub const wide_block_tops = widened(block_tops)
+pub const wide_lane_columns = widened(lane_columns)
+pub const wide_lane_rows = widened(lane_rows)
+
+fn numbered(number_for: fn(Int) -> Int) -> Row {
+  var row: Row = [0; lanes.count]
+  for k in 0..lanes.count { row[k] = i16(number_for(k)) }
+  row
+}
+
+fn widened(row: Row) -> [i32; lanes.count] {
+  var wide = [i32(0); lanes.count]
+  for k in 0..lanes.count { wide[k] = row[k] }
+  wide
+}
 
 // The blocks that cover the top left corner of a tile, when it's cut down to this many pixels.
 pub fn covering(width: Int, height: Int) -> Selection {
@@ -123,16 +160,6 @@ pub spec fn Pixels.color(self, lane: Int) -> [u8; 3] {
   [@byte(lane, 0), @byte(lane, 1), @byte(lane, 2)]
 }
 
-// Each lane's column and row in its block.
-pub const lane_columns: Row = numbered(lane => lane % block_width)
-pub const lane_rows: Row = numbered(lane => lane / block_width)
-
-pub fn numbered(number_for: fn(Int) -> Int) -> Row {
-  var row: Row = [0; lanes.count]
-  for k in 0..lanes.count { row[k] = i16(number_for(k)) }
-  row
-}
-
 // Where a tile's pixels are in a grid's bytes. At the surface's edges, it may have fewer rows or
 // columns than a whole tile.
 pub data Window { start: Size, stride: Size, width: Size, height: Size }
@@ -198,12 +225,12 @@ inline fn Window.start_of(self, index: Index) -> Int {
   claim result == @offset(index, 0) and 0 <= result <= 1 << 57
 
   proof unfold @offset(index, 0)
-  @start + (index >> 3) * block_height * @stride + (index & 7) * line_size
+  @start + top_of(index) * @stride + 4 * left_of(index)
 }
 
 // How many columns and rows the window has, from a block's corner on.
 pub inline fn Window.room_at(self, index: Index) -> (i16, i16) {
-  (i16(@width - (index & 7) * block_width), i16(@height - (index >> 3) * block_height))
+  (i16(@width - left_of(index)), i16(@height - top_of(index)))
 }
 
 // Fetches one block's share of the next tile. A tile's rows are far apart, and are too many for the

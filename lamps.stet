@@ -3,8 +3,8 @@ part proofs/lamps
 
 import masks
 import ./blocks {
-  Index, Selection, block_height, block_width, column_of, row_of, tile_blocks, tile_columns,
-  tile_height, tile_rows, tile_width,
+  Index, Selection, block_height, block_lefts, block_tops, block_width, column_of, row_of,
+  tile_blocks, tile_height, tile_rows, tile_width,
 }
 import ./lanes { Row, UnsignedRow, Vectors, high, middle_square, scale }
 import ./lights { Light, is_in_circle, max_distance }
@@ -76,10 +76,6 @@ internal inline fn TileLamp.new(light: Light, left: Int, top: Int) -> TileLamp {
     step_low: u16.wrap(step),
   }
 }
-
-// Where each block is in its tile.
-const block_lefts: Row = blocks.numbered(index => index % tile_columns * block_width)
-const block_tops: Row = blocks.numbered(index => index / tile_columns * block_height)
 
 // The blocks where 1 - distance² / radius² may be as high as `faintest`, in Q16.
 internal inline fn TileLamp.blocks_within(self, faintest: u16) -> Selection {
@@ -324,7 +320,7 @@ pub inline fn Axes.rays(self, index: Index, lamp: TileLamp, lead: Lead) -> Rays 
     }
   }
 
-  (first_column, first_lane) = (block_width * (index & 7), 4 * (index & 24))
+  (first_column, first_lane) = (blocks.left_of(index), blocks.lanes_above(index))
   var rays = Rays {}
   for k in 0..lanes.count {
     (column, lane) = (first_column + k % block_width, first_lane + k)

@@ -3,9 +3,9 @@
 part proofs/reach
 
 import masks
-import ./blocks { Index, block_height, block_width, column_of, lane_columns, lane_rows, row_of }
+import ./blocks { Index, column_of, lane_columns, lane_rows, row_of }
 import ./lanes
-import ./lights { Light, is_in_circle, is_surely_inside, max_distance, surely_reaches }
+import ./lights { Light, max_distance, surely_reaches }
 import ./shading { Spot }
 
 // Returns a bit for each lane that the light reaches.
@@ -20,8 +20,8 @@ pub inline fn lanes_reached(light: Light, spot: Spot, index: Index) -> u32 {
 
   if light.kind is :sun { return 0xffff_ffff }
   corner = ToLamp {
-    x: i16.wrap(light.place[0] - spot.left - (index & 7) * block_width),
-    y: i16.wrap(light.place[1] - spot.top - (index >> 3) * block_height),
+    x: i16.wrap(light.place[0] - spot.left - blocks.left_of(index)),
+    y: i16.wrap(light.place[1] - spot.top - blocks.top_of(index)),
   }
 
   prove every k in 0..lanes.count {

@@ -1,5 +1,5 @@
 import random
-import ./blocks { tile_blocks, tile_columns, tile_height, tile_width }
+import ./blocks { block_height, block_width, tile_blocks, tile_columns, tile_height, tile_width }
 import ./compare/scenes { any_light }
 import ./plain { Pixel }
 import ./tiles { Area }

@@ -4,8 +4,8 @@ part proofs/shadows
 
 import masks
 import ./blocks {
-  Index, Selection, block_height, block_width, column_of, row_of, tile_blocks, tile_columns,
-  tile_height, tile_width,
+  Index, Selection, block_height, block_width, column_of, row_of, tile_blocks, tile_height,
+  tile_width, wide_block_lefts, wide_block_tops, wide_lane_columns, wide_lane_rows,
 }
 import ./corridors { Corridor, group_size }
 import ./lanes
@@ -255,26 +255,12 @@ inline fn Side.misses_tile(self) -> Bool {
   @at_corner + max(@per_column, 0) * (tile_width - 1) + max(@per_row, 0) * (tile_height - 1) < 0
 }
 
-// Where each block is in its tile, and each lane in its block.
-const block_lefts: Wide = widened(index => index % tile_columns * block_width)
-const block_tops: Wide = widened(index => index / tile_columns * block_height)
-const lane_columns: Wide = widened(lane => lane % block_width)
-const lane_rows: Wide = widened(lane => lane / block_width)
-
-type Wide = [i32; 32]
-
-fn widened(number_for: fn(Int) -> Int) -> Wide {
-  var row: Wide = [0; 32]
-  for k in 0..32 { row[k] = i32(number_for(k)) }
-  row
-}
-
 inline fn Side.at_block(self, index: Index) -> i32 {
-  @at_corner +% @per_column *% block_lefts[index] +% @per_row *% block_tops[index]
+  @at_corner +% @per_column *% wide_block_lefts[index] +% @per_row *% wide_block_tops[index]
 }
 
 inline fn Side.at_lane(self, index: Index, k: masks.Lane32) -> i32 {
-  @at_block(index) +% (@per_column *% lane_columns[k] +% @per_row *% lane_rows[k])
+  @at_block(index) +% (@per_column *% wide_lane_columns[k] +% @per_row *% wide_lane_rows[k])
 }
 
 // The sum at the block's corner that's furthest inside.

@@ -33,7 +33,7 @@ proof fn lane_is_exact(side: Side, index: Index, k: masks.Lane32) {
   claim side.at_lane(index, k) == side.sum(column_of(index, k), row_of(index, k))
   claim side.worst_in(index) <= side.at_lane(index, k) <= side.best_in(index)
 
-  prove block_lefts[index] == index % 8 * 8 and block_tops[index] == index / 8 * 4
+  prove wide_block_lefts[index] == index % 8 * 8 and wide_block_tops[index] == index / 8 * 4
 }
 
 proof fn lanes_are_exact(outline: Outline, index: Index, k: masks.Lane32) {
