@@ -8,9 +8,7 @@ import ./lights { Component, Height, Lamp, Light, Sun }
 import ./sightlines { Sightlines, is_slanting }
 import ./surface { Distance, Position }
 import ./tiles { Area }
-import ./walls { Segment, Wall, hides, is_hidden, unhidden }
-
-pub const group_size = 16
+import ./walls { Group, Segment, Segment32, Wall, group_size, hides, is_hidden, unhidden }
 
 // Lamps that are this near an area add next to nothing to its rectangle.
 const near_margin = 64
@@ -32,7 +30,7 @@ internal fn walls_shading(area: Area, lights: [Light], walls: [Wall]) -> List<Wa
 
   var search = WallSearch()
   search.run(area, lights, walls)
-  slanting = search.found.count(wall => is_slanting(wall.parts[2] >> 13, wall.parts[3] >> 1))
+  slanting = search.found.count(wall => is_slanting(wall.segment32()))
   if 4 * slanting <= search.found.size { return take search.found }
 
   // A slanting wall can cut a corner of the lamps' rectangle, and pass nowhere near a ray. Giving
@@ -138,38 +136,27 @@ internal inline fn touching(corridors: [Corridor], walls: [Wall], start: Size) -
   u32(touching_in(corridors, padded)) & ((u32(1) << (walls.size - start)) - 1)
 }
 
-inline fn touching_in(corridors: [Corridor], group: [Wall]) -> u16 {
-  require group.size == group_size
+inline fn touching_in(corridors: [Corridor], walls: [Wall]) -> u16 {
+  require walls.size == group_size
   claim never panics
-  claim every k in 0..group_size { has_bit32(result, k) == touches_any(corridors, group[k]) }
+  claim every k in 0..group_size { has_bit32(result, k) == touches_any(corridors, walls[k]) }
 
-  var parts = [i32(0); 4 * group_size]
-  for index in 0..group_size {
-    for k in 0..4 { parts[4 * index + k] = group[index].parts[k] }
-  }
-
-  prove every i in 0..group_size {
-    every k in 0..4 { parts[4 * i + k] == group[i].parts[k] }
-  }
-
-  slanting = masks.bitmask_x16(k => is_slanting(parts[4 * k + 2] >> 13, parts[4 * k + 3] >> 1))
+  group = Group(walls)
+  slanting = masks.bitmask_x16(k => is_slanting(group.at(k)))
   var found = u16(0)
   for done, corridor in corridors {
     invariant every k in 0..group_size {
-      has_bit32(found, k) == touches_any(corridors[..done], group[k])
+      has_bit32(found, k) == touches_any(corridors[..done], walls[k])
     }
 
     var near = if corridor.is_rectangle {
-      mask_of(parts, (x, y, across, down, _) => corridor.allows(x, y, across, down, 0))
+      masks.bitmask_x16(k => corridor.allows(group.at(k), 0))
     } else {
-      mask_of(parts, (x, y, across, down, height) => corridor.touches(x, y, across, down, height))
+      masks.bitmask_x16(k => corridor.touches(group.at(k)))
     }
 
     if near & slanting != 0 {
-      missed = mask_of(parts, (x, y, across, down, height) => {
-        corridor.sightlines.miss(x, y, across, down, height)
-      })
-
+      missed = masks.bitmask_x16(k => corridor.sightlines.miss(group.at(k)))
       near &= ~(slanting & missed)
     }
 
@@ -177,17 +164,6 @@ inline fn touching_in(corridors: [Corridor], group: [Wall]) -> u16 {
   }
 
   found
-}
-
-// Unpacks each wall of a group, and returns a bit for each that passes the test.
-inline fn mask_of(
-  parts: [i32; 4 * group_size],
-  passes: fn(i32, i32, i32, i32, i32) -> Bool,
-) -> u16 {
-  masks.bitmask_x16(k => {
-    (third, fourth) = (parts[4 * k + 2], parts[4 * k + 3])
-    passes(parts[4 * k], parts[4 * k + 1], third >> 13, fourth >> 1, third & 8191)
-  })
 }
 
 // The part of a strip that's within four limits. The left and top ones are for ~x and ~y. A
@@ -261,12 +237,13 @@ fn toward_sun(area: Area, sun: Sun) -> Corridor {
   }
 }
 
-inline fn Corridor.touches(self, x: i32, y: i32, across: i32, down: i32, height: i32) -> Bool {
-  @allows(x, y, across, down, height) & @strip.touches(x, y, across, down)
+inline fn Corridor.touches(self, wall: Segment32) -> Bool {
+  @allows(wall, wall.height) & @strip.touches(wall)
 }
 
-// The wall's bounding rectangle is partly within all four limits.
-inline fn Corridor.allows(self, x: i32, y: i32, across: i32, down: i32, height: i32) -> Bool {
+// The wall's bounding rectangle is partly within all four limits, as they are at this height.
+inline fn Corridor.allows(self, wall: Segment32, height: i32) -> Bool {
+  Segment32 { x, y, across, down, .. } = wall
   @left.allows(~(x +% max(across, 0)), height)
     & @top.allows(~(y +% max(down, 0)), height)
     & @right.allows(x +% min(across, 0), height)
@@ -305,8 +282,8 @@ inline fn Strip.new(area: Area, across: Distance, down: Distance) -> Strip {
   Strip { per_x: i32(y), per_y: i32(-x), low: i32.wrap(low), width: u32(high - low) }
 }
 
-inline fn Strip.touches(self, x: i32, y: i32, across: i32, down: i32) -> Bool {
-  change = @per_x *% across +% @per_y *% down
-  highest = @per_x *% x +% @per_y *% y +% max(change, 0)
+inline fn Strip.touches(self, wall: Segment32) -> Bool {
+  change = @per_x *% wall.across +% @per_y *% wall.down
+  highest = @per_x *% wall.x +% @per_y *% wall.y +% max(change, 0)
   u32.wrap(highest -% @low) <= @width +% change.abs()
 }

@@ -7,14 +7,14 @@ import ./blocks {
   Index, Selection, block_height, block_width, column_of, row_of, tile_blocks, tile_height,
   tile_width, wide_block_lefts, wide_block_tops, wide_lane_columns, wide_lane_rows,
 }
-import ./corridors { Corridor, group_size }
+import ./corridors { Corridor }
 import ./lanes
 import ./lights { Component, Light }
 import ./rings
 import ./shading { Spot }
 import ./surface { Distance }
 import ./tiles { Area }
-import ./walls { Segment, Wall, cross, hides, is_hidden }
+import ./walls { Segment, Wall, cross, group_size, hides, is_hidden }
 
 // The blocks that are wholly hidden, and for each of the others, a bit for each hidden lane.
 pub data Shadow { covered: Selection = 0, hidden: [u32; tile_blocks] = [0; tile_blocks] }

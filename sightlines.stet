@@ -5,14 +5,14 @@ part proofs/sightlines
 import ./lights { Component, Height, Lamp, Light, Sun }
 import ./surface { Distance }
 import ./tiles { Area }
-import ./walls { Segment, Wall, hides }
+import ./walls { Segment, Segment32, Wall, hides }
 
 // A wall that spans less than this on either axis is near all of its bounding rectangle, so it
 // isn't worth the test.
 const least_span = 128
 
-pub inline fn is_slanting(across: i32, down: i32) -> Bool {
-  min(across.abs(), down.abs()) >= least_span
+pub inline fn is_slanting(wall: Segment32) -> Bool {
+  min(wall.across.abs(), wall.down.abs()) >= least_span
 }
 
 // With no distance above this, a side of a wall fits in 32 bits.
@@ -63,9 +63,9 @@ inline fn from(area: Area, x: Distance, y: Distance, z: Component, lamp_mask: i3
 }
 
 // Whether the wall surely hides none of the area from the light.
-pub inline fn Sightlines.miss(self, x: i32, y: i32, across: i32, down: i32, height: i32) -> Bool {
-  (max(apart(x, @left), apart(y, @top)) < @range)
-    & @sides_of(x, y, across, down).are_clear(height, @z -% (height & @lamp_mask))
+pub inline fn Sightlines.miss(self, wall: Segment32) -> Bool {
+  (max(apart(wall.x, @left), apart(wall.y, @top)) < @range)
+    & @sides_of(wall).are_clear(wall.height, @z -% (wall.height & @lamp_mask))
 }
 
 inline fn apart(a: i32, b: i32) -> u32 { u32.wrap(max(a, b) -% min(a, b)) }
@@ -74,7 +74,8 @@ inline fn apart(a: i32, b: i32) -> u32 { u32.wrap(max(a, b) -% min(a, b)) }
 // any pixel's side is.
 data Sides { light: i32, least: i32, most: i32 }
 
-inline fn Sightlines.sides_of(self, x: i32, y: i32, across: i32, down: i32) -> Sides {
+inline fn Sightlines.sides_of(self, wall: Segment32) -> Sides {
+  Segment32 { x, y, across, down, .. } = wall
   corner = across *% (@top -% y) -% down *% (@left -% x)
   (downward, leftward) = (across *% @area_height, down *% @area_width)
   Sides {

@@ -1,6 +1,7 @@
 // The walls, and what it means for one to hide a pixel from a light.
 part proofs/walls
 
+import masks
 import ./lights { Height, Light, max_distance }
 import ./surface { Coordinate }
 
@@ -19,17 +20,27 @@ pub data Segment {
   is_one_way: Bool,
 }
 
+// The same numbers, as the 32-bit lanes of a vector hold them.
+pub data Segment32 { x: i32, y: i32, across: i32, down: i32, height: i32 }
+
 // Every call reads the caller's whole list to find the walls that matter, so a wall is packed into
-// 16 bytes that one vector load gets. `segment` unpacks it.
+// 16 bytes that one vector load gets. `segment` unpacks it, and `Group` unpacks many at once.
 pub type Wall {
   // x, y, across * 2^13 + height, and down * 2 + 1 if it's one-way.
-  internal parts: [i32; 4],
+  parts: [i32; 4],
 }
-  where -max_span <= parts[2] >> 13 <= max_span,
-    -max_span <= parts[3] >> 1 <= max_span,
-    1 <= parts[2] & 8191 <= max_distance,
-    Coordinate.of(Int(parts[0]) + (parts[2] >> 13)) is not none,
-    Coordinate.of(Int(parts[1]) + (parts[3] >> 1)) is not none
+  where -max_span <= across_in(parts[2]) <= max_span,
+    -max_span <= down_in(parts[3]) <= max_span,
+    1 <= height_in(parts[2]) <= max_distance,
+    Coordinate.of(Int(parts[0]) + across_in(parts[2])) is not none,
+    Coordinate.of(Int(parts[1]) + down_in(parts[3])) is not none
+
+const height_bits = 13
+
+inline fn across_in(part: i32) -> i32 { part >> height_bits }
+inline fn height_in(part: i32) -> i32 { part & ((1 << height_bits) - 1) }
+inline fn down_in(part: i32) -> i32 { part >> 1 }
+inline fn is_one_way_in(part: i32) -> Bool { part & 1 == 1 }
 
 Wall is Equal
 
@@ -50,9 +61,9 @@ pub fn Wall.new(
   claim result.height() == height, result.one_way() == one_way
   claim never panics
 
-  Wall {
-    parts: [i32(x1), i32(y1), i32((x2 - x1) * 8192 + height), i32((y2 - y1) * 2 + Int(one_way))],
-  }
+  across_and_height = (x2 - x1) * (1 << height_bits) + height
+  down_and_mark = (y2 - y1) * 2 + Int(one_way)
+  Wall { parts: [i32(x1), i32(y1), i32(across_and_height), i32(down_and_mark)] }
 }
 
 // These read back what the wall was made from.
@@ -64,15 +75,49 @@ pub fn Wall.height(self) -> Height { @segment().height }
 pub fn Wall.one_way(self) -> Bool { @segment().is_one_way }
 
 internal inline fn Wall.segment(self) -> Segment {
-  Segment {
-    x: @parts[0],
-    y: @parts[1],
-    across: @parts[2] >> 13,
-    down: @parts[3] >> 1,
-    height: @parts[2] & 8191,
-    is_one_way: @parts[3] & 1 == 1,
+  Segment32 { x, y, across, down, height } = @segment32()
+  Segment { x, y, across, down, height, is_one_way: is_one_way_in(@parts[3]) }
+}
+
+internal inline fn Wall.segment32(self) -> Segment32 { unpacked(@parts, 0) }
+
+// The wall whose parts start at `at`.
+inline fn unpacked<n>(parts: [i32; n], at: Size) -> Segment32 {
+  require at + 4 <= n
+
+  Segment32 {
+    x: parts[at],
+    y: parts[at + 1],
+    across: across_in(parts[at + 2]),
+    down: down_in(parts[at + 3]),
+    height: height_in(parts[at + 2]),
   }
 }
+
+pub const group_size = 16
+
+// As many walls as a vector tests at once. Their parts are in one array, which the compiler can
+// shuffle into lanes.
+pub type Group { parts: [i32; 4 * group_size] }
+
+pub inline fn Group.new(walls: [Wall]) -> Group {
+  require walls.size == group_size
+  claim never panics
+  claim every k in 0..group_size { result.at(k) == walls[k].segment32() }
+
+  var parts = [i32(0); 4 * group_size]
+  for index in 0..group_size {
+    for k in 0..4 { parts[4 * index + k] = walls[index].parts[k] }
+  }
+
+  prove every i in 0..group_size {
+    every k in 0..4 { parts[4 * i + k] == walls[i].parts[k] }
+  }
+
+  Group { parts }
+}
+
+pub inline fn Group.at(self, k: masks.Lane16) -> Segment32 { unpacked(@parts, 4 * k) }
 
 // The lights that no wall hides this pixel from.
 internal spec fn unhidden(lights: [Light], x: Int, y: Int, walls: [Wall]) -> [Light] {

@@ -13,15 +13,9 @@ pub spec fn Corridor.covers(self, area: Area, light: Light) -> Bool {
 pub spec fn Corridor.has(self, wall: Wall) -> Bool {
   opaque
 
-  [x, y, third, fourth] = wall.parts
-  (across, down, height) = (third >> 13, fourth >> 1, third & 8191)
-  is_near = if @is_rectangle {
-    @allows(x, y, across, down, 0)
-  } else {
-    @touches(x, y, across, down, height)
-  }
-
-  is_near and not (is_slanting(across, down) and @sightlines.miss(x, y, across, down, height))
+  segment = wall.segment32()
+  is_near = if @is_rectangle { @allows(segment, 0) } else { @touches(segment) }
+  is_near and not (is_slanting(segment) and @sightlines.miss(segment))
 }
 
 pub spec fn touches_any(corridors: [Corridor], wall: Wall) -> Bool {
@@ -70,8 +64,7 @@ proof fn strip_has_wall(area: Area, x: Distance, y: Distance, segment: Segment) 
   require segment.least(y, -x) <= highest_in(area, y, -x)
   require segment.least(-y, x) <= highest_in(area, -y, x)
   require area.holds(area)
-  claim Strip(area, x, y)
-    .touches(i32(segment.x), i32(segment.y), i32(segment.across), i32(segment.down))
+  claim Strip(area, x, y).touches(segment.narrowed())
 
   (low, high) = (-highest_in(area, -y, x), highest_in(area, y, -x))
   if max(x.abs(), y.abs()) <= 32_767 and high - low <= 1 << 31 {
@@ -137,8 +130,7 @@ proof fn lamp_strip_has(area: Area, light: Light, lamp: Lamp, wall: Wall, x: Int
 
   require light.source() == :lamp(lamp), area.has(x, y), hides(wall, light, x, y)
 
-  claim Strip(area, ray_x, ray_y)
-    .touches(i32(segment.x), i32(segment.y), i32(segment.across), i32(segment.down))
+  claim Strip(area, ray_x, ray_y).touches(segment.narrowed())
 
   // The lamp is in line with the area's middle.
   lamp_bounds_wall(area, light, lamp, wall, x, y, middle_x, middle_y, ray_y, -ray_x)

@@ -3,14 +3,6 @@ part of sightlines
 
 import ../surface
 
-pub spec fn Sightlines.miss_wall(self, segment: Segment) -> Bool {
-  @miss(i32(segment.x), i32(segment.y), i32(segment.across), i32(segment.down), i32(segment.height))
-}
-
-spec fn Sightlines.sides_of_wall(self, segment: Segment) -> Sides {
-  @sides_of(i32(segment.x), i32(segment.y), i32(segment.across), i32(segment.down))
-}
-
 // The least that a wall's side is anywhere in the area.
 spec fn least_side(segment: Segment, area: Area) -> Int {
   segment.side_of(area.left, area.top)
@@ -44,10 +36,10 @@ proof fn sides_are_exact(
   mask: i32,
 ) {
   spec lines = from(area, x, y, z, mask)
-  spec sides = lines.sides_of_wall(segment)
+  spec sides = lines.sides_of(segment.narrowed())
   spec corner = segment.side_of(area.left, area.top)
 
-  require lines.miss_wall(segment), mask == 0 or mask == -1
+  require lines.miss(segment.narrowed()), mask == 0 or mask == -1
 
   claim sides.least == least_side(segment, area), sides.most == most_side(segment, area)
   claim sides.least > -(1 << 31), sides.most > -(1 << 31)
@@ -94,12 +86,12 @@ internal proof fn hiding_wall_is_within(
 ) {
   require light.source() == :lamp(lamp), area.has(lamp.x, lamp.y)
   require area.has(x, y), hides(wall, light, x, y)
-  claim not within(area).miss_wall(wall.segment())
+  claim not within(area).miss(wall.segment32())
 
   segment = wall.segment()
   side_is_between(segment, area, x, y)
   side_is_between(segment, area, lamp.x, lamp.y)
-  if within(area).miss_wall(segment) { sides_are_exact(segment, area, 0, 0, 0, 0) }
+  if within(area).miss(segment.narrowed()) { sides_are_exact(segment, area, 0, 0, 0, 0) }
 }
 
 internal proof fn hiding_wall_is_before_lamp(
@@ -111,13 +103,13 @@ internal proof fn hiding_wall_is_before_lamp(
   y: Int,
 ) {
   require light.source() == :lamp(lamp), area.has(x, y), hides(wall, light, x, y)
-  claim not to_lamp(area, lamp).miss_wall(wall.segment())
+  claim not to_lamp(area, lamp).miss(wall.segment32())
 
   (segment, lines) = (wall.segment(), to_lamp(area, lamp))
-  if lines.miss_wall(segment) {
+  if lines.miss(segment.narrowed()) {
     side_is_between(segment, area, x, y)
     sides_are_exact(segment, area, lamp.x - area.left, lamp.y - area.top, lamp.height, -1)
-    sides = lines.sides_of_wall(segment)
+    sides = lines.sides_of(segment.narrowed())
     prove sides.light == segment.side_of(lamp.x, lamp.y)
     clear_sides_hide_nothing(
       sides,
@@ -137,14 +129,14 @@ internal proof fn hiding_wall_is_before_sun(
   y: Int,
 ) {
   require light.source() == :sun(sun), area.has(x, y), hides(wall, light, x, y)
-  claim not to_sun(area, sun).miss_wall(wall.segment())
+  claim not to_sun(area, sun).miss(wall.segment32())
 
   (segment, lines) = (wall.segment(), to_sun(area, sun))
-  if lines.miss_wall(segment) {
+  if lines.miss(segment.narrowed()) {
     side_is_between(segment, area, x, y)
     sides_are_exact(segment, area, sun.x, sun.y, sun.z, 0)
     clear_sides_hide_nothing(
-      lines.sides_of_wall(segment),
+      lines.sides_of(segment.narrowed()),
       segment.side_of(x, y),
       segment.height,
       sun.z,

@@ -1,6 +1,10 @@
 // Where a wall has to be, if it hides a pixel.
 part of walls
 
+pub spec fn Segment.narrowed(self) -> Segment32 {
+  Segment32 { x: i32(@x), y: i32(@y), across: i32(@across), down: i32(@down), height: i32(@height) }
+}
+
 // The least that a * x + b * y is anywhere on the wall.
 pub spec fn Segment.least(self, a: Int, b: Int) -> Int {
   a * @x + b * @y + min(a * @across + b * @down, 0)
