@@ -4,11 +4,11 @@ part proofs/corridors
 
 import masks
 import ./blocks
-import ./lights { Component, Height, Lamp, Light, Sun }
+import ./lights { Component, Height, Lamp, Light, Sun, group_size }
 import ./sightlines { Sightlines, is_slanting }
 import ./surface { Distance, Position }
 import ./tiles { Area }
-import ./walls { Group, Segment, Segment32, Wall, group_size, hides, is_hidden, unhidden }
+import ./walls { Segment, Segment32, Wall, WallGroup, hides, is_hidden, unhidden }
 
 // Lamps that are this near an area add next to nothing to its rectangle.
 const near_margin = 64
@@ -141,7 +141,7 @@ inline fn touching_in(corridors: [Corridor], walls: [Wall]) -> u16 {
   claim never panics
   claim every k in 0..group_size { has_bit32(result, k) == touches_any(corridors, walls[k]) }
 
-  group = Group(walls)
+  group = WallGroup(walls)
   slanting = masks.bitmask_x16(k => is_slanting(group.at(k)))
   var found = u16(0)
   for done, corridor in corridors {

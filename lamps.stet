@@ -7,7 +7,7 @@ import ./blocks {
   tile_blocks, tile_height, tile_rows, tile_width,
 }
 import ./lanes { Row, UnsignedRow, Vectors, high, middle_square, scale }
-import ./lights { Light, is_in_circle, max_distance }
+import ./lights { Beam, Edge, Light, is_in_circle, max_distance }
 import ./plain { Vector }
 import ./proofs/bounds { square_of }
 import ./proofs/shares { beam_depth, fade, lamp_ray, nearness, smoothed, squared_ratio }
@@ -57,21 +57,22 @@ pub spec fn is_beside_tile(x: Int, y: Int, radius: Int) -> Bool {
 }
 
 internal inline fn TileLamp.new(light: Light, left: Int, top: Int) -> TileLamp {
-  proved require is_beside_tile(light.place[0] - left, light.place[1] - top, light.place[2])
+  proved require is_beside_tile(light.place().x - left, light.place().y - top, light.place().radius)
   claim never panics
-  claim result.x == light.place[0] - left, result.y == light.place[1] - top
-  claim result.radius == light.place[2], result.height == light.place[3]
+  claim result.x == light.place().x - left, result.y == light.place().y - top
+  claim result.radius == light.place().radius, result.height == light.place().height
 
-  proof stretch_is_listed(light.place[3])
+  place = light.place()
+  proof stretch_is_listed(place.height)
 
   // distance * step >> 16 is done in halves, so that it stays in 16-bit lanes.
-  step = 0xffff_ffff / u32(light.place[2])
+  step = 0xffff_ffff / u32(place.radius)
   TileLamp {
-    x: i16(light.place[0] - left),
-    y: i16(light.place[1] - top),
-    radius: u16(light.place[2]),
-    height: i16(light.place[3]),
-    height_stretch: stretches[max_offset + Int(light.place[3])],
+    x: i16(place.x - left),
+    y: i16(place.y - top),
+    radius: u16(place.radius),
+    height: i16(place.height),
+    height_stretch: stretches[max_offset + Int(place.height)],
     step_high: u16(step >> 16),
     step_low: u16.wrap(step),
   }
@@ -158,36 +159,34 @@ inline fn TileLamp.may_be_in_circle(self, index: Index) -> Bool {
 }
 
 // The blocks whose deepest corner may be inside one of a cone's edges.
-pub inline fn TileLamp.blocks_inside(self, edge_x: i16, edge_y: i16) -> Selection {
+pub inline fn TileLamp.blocks_inside(self, edge: Edge) -> Selection {
   claim never panics
-  claim every index in 0..tile_blocks {
-    has_bit32(result, index) or @is_outside(edge_x, edge_y, index)
-  }
+  claim every index in 0..tile_blocks { has_bit32(result, index) or @is_outside(edge, index) }
 
-  masks.bitmask_x32(k => @may_be_inside(edge_x, edge_y, k))
+  masks.bitmask_x32(k => @may_be_inside(edge, k))
 }
 
-pub spec fn TileLamp.is_outside(self, edge_x: i16, edge_y: i16, index: Int) -> Bool {
+pub spec fn TileLamp.is_outside(self, edge: Edge, index: Int) -> Bool {
   opaque
 
   every k in 0..lanes.count {
-    edge_x * (@x - column_of(index, k)) + edge_y * (@y - row_of(index, k)) <= 0
+    edge.x * (@x - column_of(index, k)) + edge.y * (@y - row_of(index, k)) <= 0
   }
 }
 
-inline fn TileLamp.may_be_inside(self, edge_x: i16, edge_y: i16, index: Index) -> Bool {
+inline fn TileLamp.may_be_inside(self, edge: Edge, index: Index) -> Bool {
   claim never panics
-  claim result or @is_outside(edge_x, edge_y, index)
+  claim result or @is_outside(edge, index)
 
-  x = if edge_x > 0 { @x } else { @x -% (block_width - 1) }
-  y = if edge_y > 0 { @y } else { @y -% (block_height - 1) }
+  x = if edge.x > 0 { @x } else { @x -% (block_width - 1) }
+  y = if edge.y > 0 { @y } else { @y -% (block_height - 1) }
   (across, down) = (x -% block_lefts[index], y -% block_tops[index])
   proof block_is_listed(index)
-  prove every k in 0..lanes.count { edge_y * (@y - row_of(index, k)) <= edge_y * down }
+  prove every k in 0..lanes.count { edge.y * (@y - row_of(index, k)) <= edge.y * down }
   prove across <<% 2 == 4 * across and down <<% 2 == 4 * down
 
   // Each product is rounded down, so a sum that's just above 0 can come out as -1.
-  high(across <<% 2, edge_x) +% high(down <<% 2, edge_y) >= -1
+  high(across <<% 2, i16(edge.x)) +% high(down <<% 2, i16(edge.y)) >= -1
 }
 
 // A ray's stretch is set by its longest component. If that's known for a whole tile, then most of
@@ -389,25 +388,27 @@ pub inline fn Rays.depths(self, cone: Light) -> Row {
   claim never panics
   claim every k in 0..lanes.count { result[k] == beam_depth(cone.beam(), @direction.at(k)) }
 
-  edges = cone.components
+  Beam { first, second, .. } = cone.beam()
   var depths: Row = [0; lanes.count]
   for k in 0..lanes.count {
     (x, y) = (@direction.x[k], @direction.y[k])
-    first = high(x, edges[0]) +% high(y, edges[1])
-    second = high(x, edges[2]) +% high(y, edges[3])
-
-    depths[k] = max(min(first, second), 0)
+    depths[k] = max(min(depth_inside(first, x, y), depth_inside(second, x, y)), 0)
   }
 
   depths
 }
 
+inline fn depth_inside(edge: Edge, x: i16, y: i16) -> i16 {
+  high(x, i16(edge.x)) +% high(y, i16(edge.y))
+}
+
 // Goes from 0 at a cone's edge to 1 inside it.
 pub inline fn inside_beam(depth: i16, cone: Light) -> u16 {
   claim never panics
-  claim result == smoothed(min(u16.wrap(depth) * cone.gain, 65_535))
+  claim result == smoothed(min(u16.wrap(depth) * cone.beam().gain, 65_535))
 
-  t = if u16.wrap(depth) > 65_535 / cone.gain { 65_535 } else { u16.wrap(depth) *% cone.gain }
+  gain = u16(cone.beam().gain)
+  t = if u16.wrap(depth) > 65_535 / gain { 65_535 } else { u16.wrap(depth) *% gain }
   square = scale(t, t)
   square +% (scale(square, ~t) <<% 1)
 }

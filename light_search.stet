@@ -3,10 +3,8 @@
 part proofs/light_search
 
 import masks
-import ./lights { Light }
+import ./lights { Light, LightGroup, group_size }
 import ./tiles { Area, may_reach, reaching }
-
-const group_size = 16
 
 // How many groups are tested before any of their lights is looked at.
 const batch_size = 128
@@ -130,23 +128,16 @@ inline fn add_listed(edit found: List<Light>, area: Area, batch: [Light], entrie
 }
 
 // Returns a bit for each light whose bounding square touches the area.
-inline fn Target.near_lights(self, group: [Light]) -> u16 {
-  require group.size == group_size
+inline fn Target.near_lights(self, lights: [Light]) -> u16 {
+  require lights.size == group_size
   claim never panics
-  claim every k in 0..group_size { has_bit(result, k) == @is_near(group[k]) }
+  claim every k in 0..group_size { has_bit(result, k) == @is_near(lights[k]) }
 
-  var places = [i32(0); 4 * group_size]
-  for index in 0..group_size {
-    for k in 0..4 { places[4 * index + k] = group[index].place[k] }
-  }
-
-  prove every i in 0..group_size {
-    every k in 0..3 { places[4 * i + k] == group[i].place[k] }
-  }
-
+  group = LightGroup(lights)
   masks.bitmask_x16(k => {
-    across = i32.wrap((@x -% places[4 * k]).abs()) -% @half_width
-    down = i32.wrap((@y -% places[4 * k + 1]).abs()) -% @half_height
-    max(across, down) <= places[4 * k + 2]
+    place = group.at(k)
+    across = i32.wrap((@x -% place.x).abs()) -% @half_width
+    down = i32.wrap((@y -% place.y).abs()) -% @half_height
+    max(across, down) <= place.radius
   })
 }

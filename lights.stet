@@ -1,4 +1,5 @@
 // The lights, and the style that they're drawn in. Everything here is stored as integers.
+import masks
 import ./surface { Coordinate }
 
 // Offsets from a lamp have to fit in 16-bit lanes with a few bits to spare.
@@ -44,23 +45,30 @@ pub data Lamp { x: Coordinate, y: Coordinate, radius: Radius, height: Height, be
 pub data Sun { x: Component, y: Component, z: Component }
 pub type Source = lamp(Lamp) | sun(Sun)
 
+// Where a lamp or a cone is, and how far it reaches. The sun is at (0, 0), with `sun_radius`.
+pub data Place { x: i32, y: i32, radius: i32, height: i32 }
+
 // Every call reads the caller's whole list to find the few lights that matter, so a light is packed
 // into 32 bytes. `source` unpacks it.
 pub type Light {
-  // x, y, radius and height, as an array so that one vector load gets all four.
-  internal place: [i32; 4],
+  // The Place, as an array so that one vector load gets all four numbers.
+  packed_place: [i32; 4],
   pub readonly kind: Kind,
   pub readonly color: Color,
 
   // Twice the intensity, plus 1 if the light ignores walls.
   marked_intensity: u16 where it <= 3201,
-  internal gain: u16 where 1 <= it <= 4096,
+  gain: u16 where 1 <= it <= 4096,
 
-  // A cone's two edges, or the sun's x, y and z.
-  internal components: [PackedComponent; 4],
+  // A cone's two edges, which `beam` reads, or the sun's x, y and z, which `toward_sun` reads.
+  components: [PackedComponent; 4],
 }
-  where if kind is :sun { place[2] == sun_radius } else { 0 <= place[2] <= max_distance },
-    1 <= place[3] <= max_distance
+  where if kind is :sun {
+    packed_place[2] == sun_radius
+  } else {
+    0 <= packed_place[2] <= max_distance
+  },
+    1 <= packed_place[3] <= max_distance
 
 // Angles and softness are compared as they're stored, which is rounded.
 Light is Equal
@@ -72,12 +80,10 @@ type PackedComponent = i16 where it >= -32_767
 const sun_radius = 0x7fff_ffff
 
 internal fn Light.source(self) -> Source {
-  if @kind is :sun {
-    return :sun(Sun { x: @components[0], y: @components[1], z: @components[2] })
-  }
-
+  if @kind is :sun { return :sun(@toward_sun()) }
   beam: Beam? = if @kind is :cone { @beam() } else { none }
-  :lamp(Lamp { x: @place[0], y: @place[1], radius: @place[2], height: @place[3], beam })
+  Place { x, y, radius, height } = @place()
+  :lamp(Lamp { x, y, radius, height, beam })
 }
 
 pub inline fn Light.intensity(self) -> Intensity { @marked_intensity / 2 }
@@ -103,13 +109,53 @@ fn marked(intensity: Intensity, ignores_walls: Bool) -> u16 {
   u16(2 * intensity + Int(ignores_walls))
 }
 
-internal fn Light.beam(self) -> Beam {
+internal inline fn Light.place(self) -> Place { unpacked(@packed_place, 0) }
+
+// The place whose numbers start at `at`.
+inline fn unpacked<n>(numbers: [i32; n], at: Size) -> Place {
+  require at + 4 <= n
+
+  Place { x: numbers[at], y: numbers[at + 1], radius: numbers[at + 2], height: numbers[at + 3] }
+}
+
+// This only means anything for the sun.
+internal inline fn Light.toward_sun(self) -> Sun {
+  Sun { x: @components[0], y: @components[1], z: @components[2] }
+}
+
+// This only means anything for a cone.
+internal inline fn Light.beam(self) -> Beam {
   Beam {
     first: Edge { x: @components[0], y: @components[1] },
     second: Edge { x: @components[2], y: @components[3] },
     gain: @gain,
   }
 }
+
+// How many lights or walls a vector tests at once.
+pub const group_size = 16
+
+// The places of a group of lights. They're in one array, which the compiler can shuffle into lanes.
+pub type LightGroup { places: [i32; 4 * group_size] }
+
+pub inline fn LightGroup.new(lights: [Light]) -> LightGroup {
+  require lights.size == group_size
+  claim never panics
+  claim every k in 0..group_size { result.at(k) == lights[k].place() }
+
+  var places = [i32(0); 4 * group_size]
+  for index in 0..group_size {
+    for k in 0..4 { places[4 * index + k] = lights[index].packed_place[k] }
+  }
+
+  prove every i in 0..group_size {
+    every k in 0..4 { places[4 * i + k] == lights[i].packed_place[k] }
+  }
+
+  LightGroup { places }
+}
+
+pub inline fn LightGroup.at(self, k: masks.Lane16) -> Place { unpacked(@places, 4 * k) }
 
 // What it means for a light to reach a pixel, in exact geometry. The rim and the edges are outside.
 internal spec fn reaches(light: Light, x: Int, y: Int) -> Bool {
@@ -194,7 +240,7 @@ pub fn Light.lamp(
   claim never panics
 
   Light {
-    place: [i32(x), i32(y), i32(radius), i32(height)],
+    packed_place: [i32(x), i32(y), i32(radius), i32(height)],
     kind: :lamp,
     color,
     marked_intensity: marked(intensity, ignores_walls),
@@ -256,7 +302,7 @@ pub fn Light.sun(
   (around, up) = (from.floor_mod(360.0).to_radians(), elevation.to_radians())
   (x, y) = (component(around.cos() * up.cos()), component(around.sin() * up.cos()))
   Light {
-    place: [0, 0, sun_radius, 1],
+    packed_place: [0, 0, sun_radius, 1],
     kind: :sun,
     color,
     marked_intensity: marked(intensity, ignores_walls),

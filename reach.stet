@@ -5,7 +5,7 @@ part proofs/reach
 import masks
 import ./blocks { Index, column_of, lane_columns, lane_rows, row_of }
 import ./lanes
-import ./lights { Light, max_distance, surely_reaches }
+import ./lights { Beam, Light, max_distance, surely_reaches }
 import ./shading { Spot }
 
 // Returns a bit for each lane that the light reaches.
@@ -20,8 +20,8 @@ pub inline fn lanes_reached(light: Light, spot: Spot, index: Index) -> u32 {
 
   if light.kind is :sun { return 0xffff_ffff }
   corner = ToLamp {
-    x: i16.wrap(light.place[0] - spot.left - blocks.left_of(index)),
-    y: i16.wrap(light.place[1] - spot.top - blocks.top_of(index)),
+    x: i16.wrap(light.place().x - spot.left - blocks.left_of(index)),
+    y: i16.wrap(light.place().y - spot.top - blocks.top_of(index)),
   }
 
   prove every k in 0..lanes.count {
@@ -34,7 +34,7 @@ pub inline fn lanes_reached(light: Light, spot: Spot, index: Index) -> u32 {
     if spot.is_near(light) { lane_is_exact(corner.at_lane(k), light, x, y) }
   }
 
-  in_circle = masks.bitmask_x32(k => corner.at_lane(k).is_within(light.place[2]))
+  in_circle = masks.bitmask_x32(k => corner.at_lane(k).is_within(light.place().radius))
   if light.kind is :lamp { return in_circle }
   in_circle & masks.bitmask_x32(k => corner.at_lane(k).is_inside(light))
 }
@@ -55,7 +55,7 @@ inline fn ToLamp.dot(self, x: i16, y: i16) -> i32 {
 inline fn ToLamp.is_within(self, radius: i32) -> Bool { @dot(@x, @y) < radius *% radius }
 
 inline fn ToLamp.is_inside(self, cone: Light) -> Bool {
-  edges = cone.components
+  Beam { first, second, .. } = cone.beam()
   margin = (@x.abs() +% @y.abs()) >> 1
-  min(@dot(edges[0], edges[1]), @dot(edges[2], edges[3])) > i32(margin)
+  min(@dot(i16(first.x), i16(first.y)), @dot(i16(second.x), i16(second.y))) > i32(margin)
 }

@@ -2,10 +2,10 @@
 // given. So the lamps in a ring around the tile get a shorter list, as if the others weren't there.
 import ./blocks { tile_height, tile_width }
 import ./corridors { WallSearch, are_enough }
-import ./lights { Light, max_distance }
+import ./lights { Light, group_size, max_distance }
 import ./shading { Corner }
 import ./tiles { Area }
-import ./walls { Wall, group_size, is_hidden }
+import ./walls { Wall, is_hidden }
 
 // Going through this many walls costs a light less than a ring would.
 const few_walls = 4 * group_size

@@ -63,7 +63,7 @@ pub spec fn Spot.has_units(self, normals: [Vectors; tile_blocks]) -> Bool {
 // The light is the sun, or its bounding square touches the tile.
 pub spec fn Spot.is_near(self, light: Light) -> Bool {
   light.kind is :sun
-    or lamps.is_beside_tile(light.place[0] - @left, light.place[1] - @top, light.place[2])
+    or lamps.is_beside_tile(light.place().x - @left, light.place().y - @top, light.place().radius)
 }
 
 // A style, as the lanes use it. `half_bands` is twice the number of bands, or 0 for smooth light.
@@ -564,8 +564,8 @@ inline fn blocks_reached(
   near = if rounds_up { lamp.blocks_in_circle() } else { lamp.blocks_within(look.faintest) }
   var reached = spot.wanted & near
   if light.kind is :cone {
-    reached &= lamp.blocks_inside(light.components[0], light.components[1])
-    reached &= lamp.blocks_inside(light.components[2], light.components[3])
+    reached &= lamp.blocks_inside(light.beam().first)
+    reached &= lamp.blocks_inside(light.beam().second)
   }
 
   prove every index in 0..tile_blocks {
@@ -672,7 +672,8 @@ inline fn each_traced(
 }
 
 inline fn sun_rays(sun: Light) -> Rays {
-  (x, y, z) = (sun.components[0], sun.components[1], sun.components[2])
+  toward = sun.toward_sun()
+  (x, y, z) = (i16(toward.x), i16(toward.y), i16(toward.z))
   Rays {
     direction: Vectors { x: [x; lanes.count], y: [y; lanes.count], z: [z; lanes.count] },
     squared_lengths: [squared_length(x, y, z); lanes.count],

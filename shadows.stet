@@ -9,12 +9,12 @@ import ./blocks {
 }
 import ./corridors { Corridor }
 import ./lanes
-import ./lights { Component, Light }
+import ./lights { Component, Light, group_size }
 import ./rings
 import ./shading { Spot }
 import ./surface { Distance }
 import ./tiles { Area }
-import ./walls { Segment, Wall, cross, group_size, hides, is_hidden }
+import ./walls { Segment, Wall, cross, hides, is_hidden }
 
 // The blocks that are wholly hidden, and for each of the others, a bit for each hidden lane.
 pub data Shadow { covered: Selection = 0, hidden: [u32; tile_blocks] = [0; tile_blocks] }

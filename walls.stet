@@ -2,7 +2,7 @@
 part proofs/walls
 
 import masks
-import ./lights { Height, Light, max_distance }
+import ./lights { Height, Light, group_size, max_distance }
 import ./surface { Coordinate }
 
 pub const max_span = 16_384
@@ -24,7 +24,7 @@ pub data Segment {
 pub data Segment32 { x: i32, y: i32, across: i32, down: i32, height: i32 }
 
 // Every call reads the caller's whole list to find the walls that matter, so a wall is packed into
-// 16 bytes that one vector load gets. `segment` unpacks it, and `Group` unpacks many at once.
+// 16 bytes that one vector load gets. `segment` unpacks it, and `WallGroup` unpacks many at once.
 pub type Wall {
   // x, y, across * 2^13 + height, and down * 2 + 1 if it's one-way.
   parts: [i32; 4],
@@ -94,13 +94,10 @@ inline fn unpacked<n>(parts: [i32; n], at: Size) -> Segment32 {
   }
 }
 
-pub const group_size = 16
+// The parts of a group of walls. They're in one array, which the compiler can shuffle into lanes.
+pub type WallGroup { parts: [i32; 4 * group_size] }
 
-// As many walls as a vector tests at once. Their parts are in one array, which the compiler can
-// shuffle into lanes.
-pub type Group { parts: [i32; 4 * group_size] }
-
-pub inline fn Group.new(walls: [Wall]) -> Group {
+pub inline fn WallGroup.new(walls: [Wall]) -> WallGroup {
   require walls.size == group_size
   claim never panics
   claim every k in 0..group_size { result.at(k) == walls[k].segment32() }
@@ -114,10 +111,10 @@ pub inline fn Group.new(walls: [Wall]) -> Group {
     every k in 0..4 { parts[4 * i + k] == walls[i].parts[k] }
   }
 
-  Group { parts }
+  WallGroup { parts }
 }
 
-pub inline fn Group.at(self, k: masks.Lane16) -> Segment32 { unpacked(@parts, 4 * k) }
+pub inline fn WallGroup.at(self, k: masks.Lane16) -> Segment32 { unpacked(@parts, 4 * k) }
 
 // The lights that no wall hides this pixel from.
 internal spec fn unhidden(lights: [Light], x: Int, y: Int, walls: [Wall]) -> [Light] {

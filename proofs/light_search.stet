@@ -2,9 +2,9 @@
 part of light_search
 
 spec fn Target.is_near(self, light: Light) -> Bool {
-  across = i32.wrap((@x -% light.place[0]).abs()) -% @half_width
-  down = i32.wrap((@y -% light.place[1]).abs()) -% @half_height
-  max(across, down) <= light.place[2]
+  across = i32.wrap((@x -% light.place().x).abs()) -% @half_width
+  down = i32.wrap((@y -% light.place().y).abs()) -% @half_height
+  max(across, down) <= light.place().radius
 }
 
 // The quick test never rules out a light that the exact one would keep.

@@ -652,10 +652,10 @@ proof fn depth_is_corrected(depth: i16, correction: i16, ray: Vector) {
 // This is the light, as the tile sees it.
 spec fn is_placed(lamp: TileLamp, light: Light, spot: Spot) -> Bool {
   light.kind is not :sun
-    and lamp.x == light.place[0] - spot.left
-    and lamp.y == light.place[1] - spot.top
-    and lamp.radius == light.place[2]
-    and lamp.height == light.place[3]
+    and lamp.x == light.place().x - spot.left
+    and lamp.y == light.place().y - spot.top
+    and lamp.radius == light.place().radius
+    and lamp.height == light.place().height
 }
 
 // The light has no share of any pixel in the block, whichever way that faces.
@@ -668,13 +668,12 @@ spec fn adds_nothing(light: Light, spot: Spot, index: Int, style: Style) -> Bool
 }
 
 proof fn missed_block_is_unlit(light: Light, lamp: TileLamp, spot: Spot, look: Look, index: Index) {
-  spec edges = light.components
+  spec beam = light.beam()
 
   require is_placed(lamp, light, spot)
   require (if look.rounds_up { lamp.is_beyond(index) } else { lamp.is_below(look.faintest, index) })
     or (light.kind is :cone
-      and (lamp.is_outside(edges[0], edges[1], index)
-        or lamp.is_outside(edges[2], edges[3], index)))
+      and (lamp.is_outside(beam.first, index) or lamp.is_outside(beam.second, index)))
 
   claim adds_nothing(light, spot, index, look.style)
 
