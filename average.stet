@@ -6,7 +6,7 @@ import ./blocks { Window }
 import ./corridors
 import ./lights { Light, Style }
 import ./model { lit_byte, pixel_of }
-import ./shading { Spot }
+import ./spots { Spot }
 import ./surface { Extent, Surface }
 import ./tiles { reaching }
 import ./walls { Wall, unhidden }

@@ -9,10 +9,13 @@ import ./highlights { Highlights }
 import ./lanes { Vectors, scale, times }
 import ./light_search
 import ./lights { Color, Light, Style }
+import ./looks { Look }
 import ./model { frame_byte, is_frame, pixel_of }
+import ./normal_maps { are_normals_of }
 import ./plain
 import ./proofs/shares { facet_of }
-import ./shading { Look, Spot, Tile, TileTotals, are_cleared, are_normals_of }
+import ./shading { Tile, TileTotals, are_cleared }
+import ./spots { Spot }
 import ./surface { Surface }
 import ./tiles
 import ./walk
@@ -176,7 +179,7 @@ inline fn render_tile(
 
   is_first = spot.left == surface.left
   if is_first { window.prefetch(surface.normals) }
-  tile.load_normals(surface.normals, window, spot.wanted, surface.green)
+  normal_maps.load(edit tile.normals, surface.normals, window, spot.wanted, surface.green)
   proof shading.loaded_normals_are_units(tile, surface.normals, window, spot, surface.green)
   if is_first { window.prefetch(surface.colors) }
   if look.shine > 0 {

@@ -12,10 +12,13 @@ import ./corridors
 import ./lanes { Row, Totals, UnsignedRow }
 import ./light_search
 import ./lights { Color, Light, Style }
+import ./looks { Look }
 import ./model
+import ./normal_maps { are_normals_of }
 import ./plain
 import ./proofs/shares
-import ./shading { Look, Spot, Tile, TileTotals, are_cleared, are_normals_of }
+import ./shading { Tile, TileTotals, are_cleared }
+import ./spots { Spot }
 import ./surface { Surface }
 import ./tiles
 import ./walk
@@ -144,7 +147,7 @@ inline fn measure_tile(
 
   visible = load_alphas(edit alphas, character.colors, window, spot.wanted)
   if not lights.is_empty() {
-    tile.load_normals(character.normals, window, visible, character.green)
+    normal_maps.load(edit tile.normals, character.normals, window, visible, character.green)
     tile.add_matte(lights, Spot { ..spot, wanted: visible }, look)
   }
 

@@ -6,7 +6,7 @@ import masks
 import ./blocks { Index, column_of, lane_columns, lane_rows, row_of }
 import ./lanes
 import ./lights { Beam, Light, max_distance, surely_reaches }
-import ./shading { Spot }
+import ./spots { Spot }
 
 // Returns a bit for each lane that the light reaches.
 pub inline fn lanes_reached(light: Light, spot: Spot, index: Index) -> u32 {

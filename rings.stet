@@ -3,7 +3,7 @@
 import ./blocks { tile_height, tile_width }
 import ./corridors { WallSearch, are_enough }
 import ./lights { Light, group_size, max_distance }
-import ./shading { Corner }
+import ./spots { Corner }
 import ./tiles { Area }
 import ./walls { Wall, is_hidden }
 

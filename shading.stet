@@ -1,244 +1,35 @@
 // Adds up the light on one tile, a block at a time. plain.stet explains the formulas.
 part proofs/shading
 
-import ./blocks { Index, Pixels, Selection, Window, column_of, row_of, tile_blocks }
+import ./blocks { Index, Selection, Window, column_of, row_of, tile_blocks }
 import ./highlights { Backlog, Highlights, glint_share, power_in, tag_for }
 import ./lamps { Axes, Lead, Rays, TileLamp }
 import ./lanes {
   Row, Totals, UnsignedRow, Vectors, corrected, corrections_for, scale, squared_length, times,
 }
-import ./lights { Bands, Color, Light, Style, surely_reaches }
+import ./lights { Light, Style, surely_reaches }
+import ./looks { Look, accumulate, add_colored }
+import ./normal_maps { Normals, are_normals_of, are_units }
 import ./plain { Vector }
 import ./proofs/bounds { is_unit, mirror, square_of }
 import ./proofs/shares {
-  Facet, gloss_share, gloss_total, is_too_faint, matte_share, matte_strength, matte_total,
-  normal_of, over_length, rounded_up_share, share,
+  Facet, gloss_share, gloss_total, matte_share, matte_strength, matte_total, over_length,
+  rounded_up_share, share,
 }
 import ./reach
-import ./rings { Ring }
 import ./shadows { Shadow }
+import ./spots { Spot }
 import ./surface { Green }
-import ./walls { Wall, is_hidden, unhidden }
 
 // For each block, the way that its pixels face, and the light that they've scattered so far. A tile
 // is small enough to stay in the first-level cache while all of its lights are added.
 pub data Tile { normals: Normals, matte: TileTotals }
 pub type TileTotals = [Totals; tile_blocks]
-type Normals = [Vectors; tile_blocks]
 
 pub inline fn Tile.new() -> Tile {
   claim result.is_clear()
 
   Tile { normals: [Vectors {}; tile_blocks], matte: [[[0; lanes.count]; 3]; tile_blocks] }
-}
-
-// Where a tile is in the world, which of its blocks are wanted, and the walls that may shade it.
-// The rings have shorter lists of those for the nearer lamps.
-pub data Spot {
-  left: Corner,
-  top: Corner,
-  wanted: Selection,
-  walls: [Wall] = [],
-  rings: [Ring] = [],
-}
-
-pub type Corner = Int where -(1 << 31) <= it < 3 << 30
-
-// The walls that a light has to go through, which are fewer if it's in one of the rings.
-internal inline fn Spot.walls_for(self, light: Light) -> [Wall] {
-  rings.walls_for(@rings, rings.whole_tile(@left, @top), light, @walls)
-}
-
-// Those hide just what all of the spot's walls would.
-internal spec fn Spot.has_walls_for(self, light: Light) -> Bool {
-  rings.serve(@rings, rings.whole_tile(@left, @top), light, @walls)
-}
-
-pub spec fn Spot.has_units(self, normals: [Vectors; tile_blocks]) -> Bool {
-  every index in 0..tile_blocks {
-    if has_bit32(@wanted, index) { are_units(normals[index]) }
-  }
-}
-
-// The light is the sun, or its bounding square touches the tile.
-pub spec fn Spot.is_near(self, light: Light) -> Bool {
-  light.kind is :sun
-    or lamps.is_beside_tile(light.place().x - @left, light.place().y - @top, light.place().radius)
-}
-
-// A style, as the lanes use it. `half_bands` is twice the number of bands, or 0 for smooth light.
-// A band is `band_size` and `band_fraction` / 2^16 above the one before it.
-// Unless it's rounded up, a lamp adds nothing where 1 - distance² / radius² is below `faintest`, in
-// Q16.
-pub type Look {
-  pub readonly style: ProofOnly<Style>,
-  pub readonly ambient: Color,
-  pub readonly shine: u8,
-  pub readonly rim: i16,
-  pub readonly polish_gain: u16,
-  half_bands: u16,
-  band_size: u16,
-  band_fraction: u16,
-  faintest: u16,
-  rounds_up: Bool,
-}
-  claim @ambient == @style.ambient, @shine == @style.shine
-  claim @rim == 16_383 - 16_383 / @style.polish, @polish_gain == 4 * @style.polish
-  claim @half_bands == 2 * (@style.bands else 0), @band_size == 65_535 / (@style.bands else 1)
-  claim @band_fraction == band_fraction_for(@style.bands else 1)
-  claim @faintest > 0 and is_too_faint(plain.scale(@faintest - 1, @faintest - 1), @style.bands)
-  claim @rounds_up == (@style.rounds_up and @style.bands is not none)
-
-pub fn Look.new(style: Style) -> Look {
-  claim never panics
-  claim result.style == style
-
-  bands = style.bands else 0
-  proof if style.bands is some(count) {
-    below_faintest_is_too_faint(((1 << 31) / count).isqrt(), count)
-  }
-
-  Look {
-    style: proof_only(style),
-    ambient: style.ambient,
-    shine: u8(style.shine),
-    rim: i16(16_383 - 16_383 / style.polish),
-    polish_gain: u16(4 * style.polish),
-    half_bands: u16(2 * bands),
-    band_size: u16(65_535 / max(bands, 1)),
-    band_fraction: band_fraction_for(style.bands else 1),
-    faintest: if bands == 0 { 256 } else { u16(((1 << 31) / bands).isqrt()) },
-    rounds_up: style.rounds_up and bands > 0,
-  }
-}
-
-// What 65,535 / count leaves over, in Q16. Rounding it up makes every band's strength exact.
-fn band_fraction_for(count: Bands) -> u16 { u16((65_535 % count * 65_536 + count - 1) / count) }
-
-inline fn Look.banded(self, strength: u16) -> u16 {
-  claim never panics
-  claim if @half_bands > 0 { result == plain.banded(strength, @style.bands) }
-
-  @strength_of(u16((u32(scale(strength, @half_bands)) + 1) >> 1))
-}
-
-inline fn Look.rounded_up(self, strength: u16) -> u16 {
-  claim never panics
-  claim if @style.bands is some(count) { result == plain.rounded_up(strength, count) }
-
-  @strength_of(scale(strength, @half_bands >> 1) +% 1)
-}
-
-inline fn Look.strength_of(self, band: u16) -> u16 {
-  claim never panics
-  claim if @style.bands is some(count) and band <= count { result == band * 65_535 / count }
-
-  proof if @style.bands is some(count) and band <= count { band_parts_add_up(band, count) }
-  band *% @band_size +% scale(band, @band_fraction)
-}
-
-// A block of a normal map, in Q14. `corrections` will scale each normal to a length of 1.
-data RawNormals {
-  vectors: Vectors = Vectors {},
-  squared_lengths: Row = [0; lanes.count],
-  corrections: Row = [0; lanes.count],
-}
-
-inline fn RawNormals.new(pixels: Pixels, green: Green) -> RawNormals {
-  claim never panics
-  claim every k in 0..lanes.count { result.is_decoded(k, pixels, green) }
-
-  half: i16 = 16_384
-  y_factor = if green is :up { -half } else { half }
-  var raw = RawNormals {}
-  for k in 0..lanes.count {
-    // Each byte becomes a number in Q15, where 128 stands for 0.
-    x = i16.wrap((pixels.red_green[k] <<% 8) ^ 0x8000)
-    y = i16.wrap((pixels.red_green[k] & 0xff00) ^ 0x8000)
-    z = max(i16.wrap((pixels.blue_alpha[k] <<% 8) ^ 0x8000), 0)
-    proof halves_are_decoded(pixels.color(k), green, Vector { x, y, z })
-    raw.vectors.x[k] = times(x, half)
-    raw.vectors.y[k] = times(y, y_factor)
-    raw.vectors.z[k] = times(z, half)
-    raw.squared_lengths[k] = squared_length(x, y, z)
-  }
-
-  raw
-}
-
-inline fn RawNormals.with_corrections(self) -> RawNormals {
-  RawNormals { ..self, corrections: corrections_for(@squared_lengths) }
-}
-
-inline fn RawNormals.write_to(self, edit unit: Vectors) {
-  claim never panics
-  claim every k in 0..lanes.count {
-    unit.x[k] == corrected(@vectors.x[k], @corrections[k])
-      and unit.y[k] == corrected(@vectors.y[k], @corrections[k])
-      and unit.z[k] == corrected(@vectors.z[k], @corrections[k])
-  }
-
-  for k in 0..lanes.count {
-    unit.x[k] = corrected(@vectors.x[k], @corrections[k])
-    unit.y[k] = corrected(@vectors.y[k], @corrections[k])
-    unit.z[k] = corrected(@vectors.z[k], @corrections[k])
-  }
-}
-
-// These are the normals that a block of a normal map stands for.
-pub spec fn are_normals_of(normals: Vectors, pixels: Pixels, green: Green) -> Bool {
-  opaque
-
-  every k in 0..lanes.count { normals.at(k) == normal_of(pixels.color(k), green) }
-}
-
-pub simd fn Tile.load_normals(
-  edit self,
-  normals: [u8],
-  window: Window,
-  selection: Selection,
-  green: Green,
-) {
-  claim never panics
-  claim terminates
-  claim @matte == old @matte
-  claim every index in 0..tile_blocks {
-    if has_bit32(selection, index) {
-      are_normals_of(@normals[index], window.load(normals, index), green)
-    }
-  }
-
-  blocks.each_staged(
-    selection,
-    index => {
-      window.prefetch_next(normals, index)
-      RawNormals(window.load(normals, index), green)
-    },
-    raw => raw.with_corrections(),
-    (index, raw) => {
-      invariant every i in 0..tile_blocks {
-        if has_bit32(selection, i) and i < index {
-          are_normals_of(@normals[i], window.load(normals, i), green)
-        }
-      }
-
-      raw.write_to(edit @normals[index])
-      spec pixels = window.load(normals, index)
-      prove every k in 0..lanes.count { raw.is_decoded(k, pixels, green) }
-      prove every k in 0..lanes.count { lanes.corrects(raw.corrections[k], raw.squared_lengths[k]) }
-      prove every k in 0..lanes.count {
-        @normals[index].at(k) == normal_of(pixels.color(k), green)
-      } by {
-        unfold decodes_to(
-          raw.vectors.at(k),
-          raw.squared_lengths[k],
-          normal_of(pixels.color(k), green),
-        )
-      }
-
-      prove are_normals_of(@normals[index], pixels, green)
-    },
-  )
 }
 
 pub spec fn Tile.is_clear(self) -> Bool {
@@ -723,45 +514,4 @@ inline fn scatter_rounded_up(
   }
 
   add_colored(edit matte, banded, power)
-}
-
-pub inline fn accumulate(edit totals: Totals, strength: UnsignedRow, power: [u16; 3], look: Look) {
-  claim never panics
-  claim every channel in 0..3 {
-    every k in 0..lanes.count {
-      totals[channel][k] == min(
-        (old totals)[channel][k] + share(strength[k], look.style.bands, power[channel]),
-        65_535,
-      )
-    }
-  }
-
-  var banded = strength
-  if look.half_bands > 0 {
-    for k in 0..lanes.count { banded[k] = look.banded(strength[k]) }
-  }
-
-  prove every channel in 0..3 {
-    every k in 0..lanes.count {
-      scale(banded[k], power[channel]) == share(strength[k], look.style.bands, power[channel])
-    }
-  }
-
-  add_colored(edit totals, banded, power)
-}
-
-inline fn add_colored(edit totals: Totals, strength: UnsignedRow, power: [u16; 3]) {
-  claim never panics
-  claim every channel in 0..3 {
-    every k in 0..lanes.count {
-      totals[channel][k]
-        == min((old totals)[channel][k] + scale(strength[k], power[channel]), 65_535)
-    }
-  }
-
-  for channel in 0..3 {
-    for k in 0..lanes.count {
-      totals[channel][k] = totals[channel][k].saturating_add(scale(strength[k], power[channel]))
-    }
-  }
 }

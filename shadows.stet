@@ -11,7 +11,7 @@ import ./corridors { Corridor }
 import ./lanes
 import ./lights { Component, Light, group_size }
 import ./rings
-import ./shading { Spot }
+import ./spots { Spot }
 import ./surface { Distance }
 import ./tiles { Area }
 import ./walls { Segment, Wall, cross, hides, is_hidden }

@@ -4,7 +4,7 @@ import ./lanes
 import ./plain
 import ./tiles
 
-fn expect_plain_shadow(walls: [Wall], light: Light, left: shading.Corner, top: shading.Corner) {
+fn expect_plain_shadow(walls: [Wall], light: Light, left: spots.Corner, top: spots.Corner) {
   shadow = cast(light, Spot { left, top, wanted: 0xffff_ffff, walls })
   for index in 0..tile_blocks {
     for k in 0..lanes.count {

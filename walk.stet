@@ -8,9 +8,10 @@ import ./lanes { Vectors }
 import ./light_search
 import ./lights { Light }
 import ./model { pixel_of }
+import ./normal_maps { are_normals_of }
 import ./proofs/shares { facet_of }
 import ./rings
-import ./shading { Spot, are_normals_of }
+import ./spots { Spot }
 import ./surface { Surface }
 import ./tiles { Area, reaching }
 import ./walls { Wall }

@@ -1,65 +1,6 @@
 // Why a tile's lanes hold the plain version's totals.
 part of shading
 
-// The pixel in one lane of one block, given the block's normals.
-pub spec fn Spot.facet(self, normals: Vectors, index: Int, k: Int) -> Facet {
-  require 0 <= k < lanes.count
-
-  Facet { x: @left + column_of(index, k), y: @top + row_of(index, k), normal: normals.at(k) }
-}
-
-// A wall hides the pixel in this lane from the light.
-pub spec fn Spot.hides(self, light: Light, index: Int, k: Int) -> Bool {
-  is_hidden(light, @left + column_of(index, k), @top + row_of(index, k), @walls)
-}
-
-pub spec fn Spot.seen(self, lights: [Light], index: Int, k: Int) -> [Light] {
-  unhidden(lights, @left + column_of(index, k), @top + row_of(index, k), @walls)
-}
-
-spec fn RawNormals.is_decoded(self, k: Int, pixels: Pixels, green: Green) -> Bool {
-  require 0 <= k < lanes.count
-
-  decodes_to(@vectors.at(k), @squared_lengths[k], normal_of(pixels.color(k), green))
-}
-
-// Correcting this vector for this squared length gives the normal.
-spec fn decodes_to(raw: Vector, t: i16, normal: Vector) -> Bool {
-  opaque
-
-  -18_432 <= t <= 18_432 and bounds.longest(raw) <= 16_384 and {
-    factor = i16(bounds.correction(t + lanes.middle_square))
-    normal == Vector {
-      x: corrected(i16(raw.x), factor),
-      y: corrected(i16(raw.y), factor),
-      z: corrected(i16(raw.z), factor),
-    }
-  }
-}
-
-proof fn halves_are_decoded(color: Color, green: Green, long: Vector) {
-  spec raw = Vector {
-    x: long.x / 2,
-    y: if green is :up { -long.y / 2 } else { long.y / 2 },
-    z: long.z / 2,
-  }
-
-  require long.x == 256 * (color[0] - 128), long.y == 256 * (color[1] - 128)
-  require long.z == 256 * max(color[2] - 128, 0)
-
-  claim decodes_to(raw, i16(square_of(long) - lanes.middle_square), normal_of(color, green))
-
-  doubled = Vector { x: 2 * raw.x, y: 2 * raw.y, z: 2 * raw.z }
-  prove square_of(doubled) == square_of(long)
-
-  factor = i16(bounds.correction(square_of(long)))
-
-  // Each part is corrected just as the plain version normalizes it.
-  lanes.corrected_is_normalized(i16(raw.x), factor, doubled)
-  lanes.corrected_is_normalized(i16(raw.y), factor, doubled)
-  lanes.corrected_is_normalized(i16(raw.z), factor, doubled)
-}
-
 pub proof fn loaded_normals_are_units(
   tile: Tile,
   normals: [u8],
@@ -544,12 +485,6 @@ spec fn Hits.is_lane_of(self, k: Int, light: Light, facet: Facet) -> Bool {
     }
 }
 
-pub spec fn are_units(normals: Vectors) -> Bool {
-  opaque
-
-  every k in 0..lanes.count { is_unit(normals.at(k)) }
-}
-
 // Dividing by the ray's length gives the plain version's numbers.
 proof fn lane_is_corrected(hits: Hits, k: Int, ray: Vector, normal: Vector) {
   require 0 <= k < lanes.count,
@@ -707,26 +642,4 @@ spec fn Hits.rounded_up(self, k: Int, reached: u32, power: u16, look: Look) -> I
 
   facing = corrected(@facing[k], @corrections[k])
   rounded_up_share(facing, @arriving[k], has_bit32(reached, k), look.style.bands else 1, power)
-}
-
-// Such a lamp's strength is less than half a band.
-proof fn below_faintest_is_too_faint(faintest: Int, count: Bands) {
-  require 1 <= faintest <= 65_535, faintest * faintest <= (1 << 31) / count
-  claim plain.scale(faintest - 1, faintest - 1) <= 32_767 / count
-
-  square = (faintest - 1) * (faintest - 1)
-  prove square * count < 1 << 31
-  prove (square >> 16) * count < 32_768
-}
-
-// The fraction is less than 1 / 2^16 too high, which 255 bands can't turn into a whole 1 / count.
-proof fn band_parts_add_up(band: Int, count: Bands) {
-  require 0 <= band <= count
-  claim band * (65_535 / count) + ((band * band_fraction_for(count)) >> 16) == band * 65_535 / count
-
-  (left, fraction) = (65_535 % count, Int(band_fraction_for(count)))
-  prove band * left * 65_536 <= band * fraction * count < (band * left + 1) * 65_536
-
-  // So the fraction adds back just what rounding the size down left out.
-  prove (band * fraction) >> 16 == band * left / count
 }
