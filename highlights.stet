@@ -3,11 +3,11 @@ part proofs/highlights
 
 import masks
 import ./blocks { Index, tile_blocks }
+import ./hits { Hits }
 import ./lanes { Row, Totals, UnsignedRow, corrected, scale }
 import ./lights { Style }
 import ./looks { Look, accumulate }
 import ./proofs/shares { gloss_strength, share }
-import ./shading { Hits }
 
 // A highlight that one light makes in one block. `mirrored` is the z of each mirrored ray.
 pub data Glint { mirrored: Row = [0; lanes.count], arriving: UnsignedRow = [0; lanes.count] }

@@ -3,18 +3,15 @@ part proofs/shading
 
 import ./blocks { Index, Selection, Window, column_of, row_of, tile_blocks }
 import ./highlights { Backlog, Highlights, glint_share, power_in, tag_for }
-import ./lamps { Axes, Lead, Rays, TileLamp }
-import ./lanes {
-  Row, Totals, UnsignedRow, Vectors, corrected, corrections_for, scale, squared_length, times,
-}
+import ./hits { Hits, adds_nothing, each_lit }
+import ./lamps { Axes }
+import ./lanes { Totals, UnsignedRow, Vectors, corrected, scale }
 import ./lights { Light, Style, surely_reaches }
 import ./looks { Look, accumulate, add_colored }
-import ./normal_maps { Normals, are_normals_of, are_units }
-import ./plain { Vector }
-import ./proofs/bounds { is_unit, mirror, square_of }
+import ./normal_maps { Normals, are_normals_of }
+import ./plain
 import ./proofs/shares {
-  Facet, gloss_share, gloss_total, matte_share, matte_strength, matte_total, over_length,
-  rounded_up_share, share,
+  gloss_share, gloss_total, matte_share, matte_strength, matte_total, rounded_up_share, share,
 }
 import ./reach
 import ./shadows { Shadow }
@@ -257,227 +254,12 @@ inline fn power_of(light: Light) -> [u16; 3] {
   power
 }
 
-// How one light's rays meet one block's pixels. The first three are still multiplied by each ray's
-// length, and `corrections` divides that out.
-pub data Hits {
-  facing: Row = [0; lanes.count],
-
-  // The z of each mirrored ray.
-  mirrored: Row = [0; lanes.count],
-  beam_depths: Row = [0; lanes.count],
-  squared_lengths: Row = [0; lanes.count],
-  corrections: Row = [0; lanes.count],
-  arriving: UnsignedRow = [0; lanes.count],
-}
-
-inline fn Hits.new(rays: Rays, normals: Vectors) -> Hits {
-  claim never panics
-  claim result.squared_lengths == rays.squared_lengths, result.arriving == rays.arriving
-  claim every k in 0..lanes.count {
-    meets(result.facing[k], result.mirrored[k], rays.direction.at(k), normals.at(k))
-  }
-
-  var hits = Hits { squared_lengths: rays.squared_lengths, arriving: rays.arriving }
-  for k in 0..lanes.count {
-    hits.facing[k] = dot(rays.direction, normals, k)
-
-    // The product can wrap, but the difference fits, so it comes out right.
-    hits.mirrored[k] = times(hits.facing[k], normals.z[k]) *% 4 -% (rays.direction.z[k] >> 1)
-    proof sums_are_exact(hits.facing[k], hits.mirrored[k], rays.direction, normals, k)
-  }
-
-  hits
-}
-
-inline fn dot(a: Vectors, b: Vectors, k: Int) -> i16 {
-  times(a.x[k], b.x[k]) +% times(a.y[k], b.y[k]) +% times(a.z[k], b.z[k])
-}
-
-inline fn Hits.with_corrections(self) -> Hits {
-  Hits { ..self, corrections: corrections_for(@squared_lengths) }
-}
-
-inline fn Hits.within_beam(self, cone: Light) -> Hits {
-  claim never panics
-  claim result == Hits { ..self, arriving: result.arriving }
-  claim every k in 0..lanes.count {
-    result.arriving[k]
-      == scale(@arriving[k], lamps.inside_beam(corrected(@beam_depths[k], @corrections[k]), cone))
-  }
-
-  var arriving = @arriving
-  for k in 0..lanes.count {
-    arriving[k] =
-      scale(arriving[k], lamps.inside_beam(corrected(@beam_depths[k], @corrections[k]), cone))
-  }
-
-  Hits { ..self, arriving }
-}
-
-// No light arrives in the lanes whose bits are set.
-inline fn Hits.without(self, hidden: u32) -> Hits {
-  claim never panics
-  claim result == Hits { ..self, arriving: result.arriving }
-  claim every k in 0..lanes.count {
-    result.arriving[k] == if has_bit32(hidden, k) { 0 } else { @arriving[k] }
-  }
-
-  if hidden == 0 { return self }
-  var arriving = @arriving
-  for k in 0..lanes.count {
-    arriving[k] = if (hidden >> k) & 1 == 1 { 0 } else { arriving[k] }
-  }
-
-  Hits { ..self, arriving }
-}
-
-// The wanted blocks that a lamp or a cone may show in.
-inline fn blocks_reached(
-  light: Light,
-  lamp: TileLamp,
-  spot: Spot,
-  look: Look,
-  rounds_up: Bool,
-) -> Selection {
-  proved require is_placed(lamp, light, spot), rounds_up == look.rounds_up
-  claim never panics
-  claim every index in 0..tile_blocks {
-    if has_bit32(result, index) { has_bit32(spot.wanted, index) }
-  }
-
-  // A wanted block is only skipped if the light would have added nothing to it.
-  claim every index in 0..tile_blocks {
-    if has_bit32(spot.wanted, index) and not has_bit32(result, index) {
-      adds_nothing(light, spot, index, look.style)
-    }
-  }
-
-  near = if rounds_up { lamp.blocks_in_circle() } else { lamp.blocks_within(look.faintest) }
-  var reached = spot.wanted & near
-  if light.kind is :cone {
-    reached &= lamp.blocks_inside(light.beam().first)
-    reached &= lamp.blocks_inside(light.beam().second)
-  }
-
-  prove every index in 0..tile_blocks {
-    if has_bit32(spot.wanted, index) and not has_bit32(reached, index) {
-      adds_nothing(light, spot, index, look.style)
-    }
-  } by {
-    missed_block_is_unlit(light, lamp, spot, look, index)
-  }
-
-  reached
-}
-
-// Visits each wanted block that the light may show in, unless a shadow has `covered` it.
-inline fn each_lit(
-  light: Light,
-  normals: Normals,
-  spot: Spot,
-  covered: Selection,
-  look: Look,
-  rounds_up: Bool,
-  edit axes: Axes,
-  shade: fn(Int, Hits),
-) {
-  proved require spot.is_near(light), spot.has_units(normals), rounds_up == look.rounds_up
-
-  if light.kind is :sun {
-    rays = sun_rays(light)
-    blocks.each_of(spot.wanted & ~covered, index => {
-      hits = Hits(rays, normals[index]).with_corrections()
-      proof sun_hits_are_right(light, spot, normals[index], index)
-      shade(index, hits)
-    })
-
-    return
-  }
-
-  lamp = TileLamp(light, spot.left, spot.top)
-  reached = blocks_reached(light, lamp, spot, look, rounds_up) & ~covered
-  if reached == 0 { return }
-
-  // Each call gets its own copy of the loops, with the lead built in.
-  match lamp.lead() {
-    :columns => each_traced(light, normals, spot, lamp, :columns, reached, edit axes, shade)
-    :rows => each_traced(light, normals, spot, lamp, :rows, reached, edit axes, shade)
-    :mixed => each_traced(light, normals, spot, lamp, :mixed, reached, edit axes, shade)
-  }
-}
-
-inline fn each_traced(
-  light: Light,
-  normals: Normals,
-  _spot: Spot,
-  lamp: TileLamp,
-  lead: Lead,
-  reached: Selection,
-  edit axes: Axes,
-  shade: fn(Int, Hits),
-) {
-  proved require is_placed(lamp, light, _spot), lead == lamp.lead()
-  proved require Spot { .._spot, wanted: reached }.has_units(normals)
-
-  axes.set(lamp, lead)
-  if light.kind is :cone {
-    blocks.each_staged(
-      reached,
-      index => {
-        rays = axes.rays(index, lamp, lead)
-        Hits { ..Hits(rays, normals[index]), beam_depths: rays.depths(light) }
-      },
-      hits => hits.with_corrections(),
-      (index, hits) => {
-        proof cone_hits_are_right(
-          light,
-          lamp,
-          _spot,
-          axes.rays(index, lamp, lead),
-          normals[index],
-          index,
-        )
-        prove hits.within_beam(light).are_of(light, _spot, normals[index], index)
-        shade(index, hits.within_beam(light))
-      },
-    )
-  } else {
-    blocks.each_staged(
-      reached,
-      index => Hits(axes.rays(index, lamp, lead), normals[index]),
-      hits => hits.with_corrections(),
-      (index, hits) => {
-        proof lamp_hits_are_right(
-          light,
-          lamp,
-          _spot,
-          axes.rays(index, lamp, lead),
-          normals[index],
-          index,
-        )
-        prove hits.are_of(light, _spot, normals[index], index)
-        shade(index, hits)
-      },
-    )
-  }
-}
-
-inline fn sun_rays(sun: Light) -> Rays {
-  toward = sun.toward_sun()
-  (x, y, z) = (i16(toward.x), i16(toward.y), i16(toward.z))
-  Rays {
-    direction: Vectors { x: [x; lanes.count], y: [y; lanes.count], z: [z; lanes.count] },
-    squared_lengths: [squared_length(x, y, z); lanes.count],
-    arriving: [65_535; lanes.count],
-  }
-}
-
 inline fn scatter(edit matte: Totals, hits: Hits, power: [u16; 3], look: Look) {
   claim never panics
   claim every channel in 0..3 {
     every k in 0..lanes.count {
       matte[channel][k]
-        == min((old matte)[channel][k] + hits.scattered(k, power[channel], look), 65_535)
+        == min((old matte)[channel][k] + scattered(hits, k, power[channel], look), 65_535)
     }
   }
 
@@ -501,7 +283,7 @@ inline fn scatter_rounded_up(
   claim never panics
   claim if look.rounds_up {
     every channel in 0..3, k in 0..lanes.count {
-      added = hits.rounded_up(k, reached, power[channel], look)
+      added = rounded_up(hits, k, reached, power[channel], look)
       matte[channel][k] == min((old matte)[channel][k] + added, 65_535)
     }
   }
