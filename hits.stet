@@ -2,6 +2,7 @@
 // it can't show in. plain.stet explains the formulas.
 part proofs/hits
 
+import masks
 import ./blocks { Index, Selection, column_of, row_of, tile_blocks }
 import ./lamps { Axes, Lead, Rays, TileLamp }
 import ./lanes {
@@ -12,7 +13,7 @@ import ./looks { Look }
 import ./normal_maps { Normals, are_units }
 import ./plain { Vector }
 import ./proofs/bounds { is_unit, mirror, square_of }
-import ./proofs/shares { Facet, over_length }
+import ./proofs/shares { Facet, matte_strength, over_length }
 import ./spots { Spot }
 
 // How one light's rays meet one block's pixels. The first three are still multiplied by each ray's
@@ -72,6 +73,19 @@ inline fn Hits.within_beam(self, cone: Light) -> Hits {
   Hits { ..self, arriving }
 }
 
+// How squarely one lane's pixel faces the light, in Q14.
+pub inline fn Hits.facing_at(self, k: masks.Lane32) -> i16 {
+  corrected(@facing[k], @corrections[k])
+}
+
+// How much of the light that pixel scatters, before it's banded or colored.
+pub inline fn Hits.strength_at(self, k: masks.Lane32) -> u16 {
+  claim never panics
+  claim result == matte_strength(@facing_at(k), @arriving[k])
+
+  scale(u16(@facing_at(k).clamp(0, 16_383)) << 2, @arriving[k])
+}
+
 // No light arrives in the lanes whose bits are set.
 pub inline fn Hits.without(self, hidden: u32) -> Hits {
   claim never panics
@@ -96,11 +110,10 @@ internal inline fn each_lit(
   spot: Spot,
   covered: Selection,
   look: Look,
-  rounds_up: Bool,
   edit axes: Axes,
   shade: fn(Int, Hits),
 ) {
-  proved require spot.is_near(light), spot.has_units(normals), rounds_up == look.rounds_up
+  proved require spot.is_near(light), spot.has_units(normals)
 
   if light.kind is :sun {
     rays = sun_rays(light)
@@ -114,7 +127,7 @@ internal inline fn each_lit(
   }
 
   lamp = TileLamp(light, spot.left, spot.top)
-  reached = blocks_reached(light, lamp, spot, look, rounds_up) & ~covered
+  reached = blocks_reached(light, lamp, spot, look) & ~covered
   if reached == 0 { return }
 
   // Each call gets its own copy of the loops, with the lead built in.
@@ -126,14 +139,8 @@ internal inline fn each_lit(
 }
 
 // The wanted blocks that a lamp or a cone may show in.
-inline fn blocks_reached(
-  light: Light,
-  lamp: TileLamp,
-  spot: Spot,
-  look: Look,
-  rounds_up: Bool,
-) -> Selection {
-  proved require is_placed(lamp, light, spot), rounds_up == look.rounds_up
+inline fn blocks_reached(light: Light, lamp: TileLamp, spot: Spot, look: Look) -> Selection {
+  proved require is_placed(lamp, light, spot)
   claim never panics
   claim every index in 0..tile_blocks {
     if has_bit32(result, index) { has_bit32(spot.wanted, index) }
@@ -146,7 +153,7 @@ inline fn blocks_reached(
     }
   }
 
-  near = if rounds_up { lamp.blocks_in_circle() } else { lamp.blocks_within(look.faintest) }
+  near = if look.rounds_up { lamp.blocks_in_circle() } else { lamp.blocks_within(look.faintest) }
   var reached = spot.wanted & near
   if light.kind is :cone {
     reached &= lamp.blocks_inside(light.beam().first)

@@ -52,6 +52,16 @@ pub fn Look.new(style: Style) -> Look {
   }
 }
 
+// Passes on the same look, with `rounds_up` as a constant. Each side gets its own copy of `work`,
+// so that a style that doesn't round up has no test for it in its loops.
+pub inline fn Look.with_rounding_known(self, work: fn(Look)) {
+  if @rounds_up {
+    work(Look { ..self, rounds_up: true })
+  } else {
+    work(Look { ..self, rounds_up: false })
+  }
+}
+
 // What 65,535 / count leaves over, in Q16. Rounding it up makes every band's strength exact.
 fn band_fraction_for(count: Bands) -> u16 { u16((65_535 % count * 65_536 + count - 1) / count) }
 

@@ -5,7 +5,7 @@ import ./blocks { Index, Selection, Window, column_of, row_of, tile_blocks }
 import ./highlights { Backlog, Highlights, glint_share, power_in, tag_for }
 import ./hits { Hits, adds_nothing, each_lit }
 import ./lamps { Axes }
-import ./lanes { Totals, UnsignedRow, Vectors, corrected, scale }
+import ./lanes { Totals, UnsignedRow, Vectors, corrected }
 import ./lights { Light, Style, surely_reaches }
 import ./looks { Look, accumulate, add_colored }
 import ./normal_maps { Normals, are_normals_of }
@@ -59,28 +59,14 @@ internal simd fn Tile.add_matte(edit self, lights: [Light], spot: Spot, look: Lo
     invariant @has_matte(lights[..done], spot, look.style)
 
     spec before = self
-
-    // Each call gets its own copy of the loops, so that other styles don't pay for rounding up.
-    if look.rounds_up {
-      @add_one_matte(light, spot, look, true, edit axes)
-    } else {
-      @add_one_matte(light, spot, look, false, edit axes)
-    }
-
+    look.with_rounding_known(known => @add_one_matte(light, spot, known, edit axes))
     proof matte_has_one_more(self, before, lights, done, spot, look.style)
   }
 }
 
-inline fn Tile.add_one_matte(
-  edit self,
-  light: Light,
-  spot: Spot,
-  look: Look,
-  rounds_up: Bool,
-  edit axes: Axes,
-) {
+inline fn Tile.add_one_matte(edit self, light: Light, spot: Spot, look: Look, edit axes: Axes) {
   proved require spot.has_walls_for(light)
-  proved require spot.is_near(light), spot.has_units(@normals), rounds_up == look.rounds_up
+  proved require spot.is_near(light), spot.has_units(@normals)
   claim never panics
   claim terminates
   claim @normals == old @normals and @has_added(old self, light, spot, look.style, tile_blocks)
@@ -89,31 +75,12 @@ inline fn Tile.add_one_matte(
   shadow = shadows.cast(light, spot)
   spec first = self
   proof nothing_is_added(self, light, spot, shadow, look.style)
-  each_lit(light, @normals, spot, shadow.covered, look, rounds_up, edit axes, (index, hits) => {
+  each_lit(light, @normals, spot, shadow.covered, look, edit axes, (index, hits) => {
     invariant @has_added(first, light, spot, look.style, index)
 
-    spec before = @matte[index]
     lit = hits.without(shadow.hidden[index])
     proof shadow_shades(hits, shadow, light, spot, @normals[index], index)
-    if rounds_up {
-      reached = reach.lanes_reached(light, spot, index) & ~shadow.hidden[index]
-      scatter_rounded_up(edit @matte[index], lit, reached, power, look)
-      proof unhidden_lanes_are_reached(shadow, light, spot, index)
-      proof rounding_up_adds(
-        @matte[index],
-        before,
-        lit,
-        reached,
-        light,
-        spot,
-        @normals[index],
-        index,
-        look,
-      )
-    } else {
-      scatter(edit @matte[index], lit, power, look)
-      proof scattering_adds(@matte[index], before, lit, light, spot, @normals[index], index, look)
-    }
+    add_block(edit @matte[index], lit, shadow, power, light, spot, @normals[index], index, look)
   })
 }
 
@@ -147,11 +114,9 @@ internal simd fn Tile.add_shiny(
     }
 
     spec (before, earlier) = (self, highlights)
-    if look.rounds_up {
-      @add_one_shiny(light, spot, look, true, edit axes, edit highlights)
-    } else {
-      @add_one_shiny(light, spot, look, false, edit axes, edit highlights)
-    }
+    look.with_rounding_known(known => {
+      @add_one_shiny(light, spot, known, edit axes, edit highlights)
+    })
 
     proof matte_has_one_more(self, before, lights, done, spot, look.style)
     proof gloss_has_one_more(self, before, highlights, earlier, lights, done, spot, look.style)
@@ -167,13 +132,11 @@ inline fn Tile.add_one_shiny(
   light: Light,
   spot: Spot,
   look: Look,
-  rounds_up: Bool,
   edit axes: Axes,
   edit highlights: Highlights,
 ) {
   proved require spot.has_walls_for(light)
   proved require spot.is_near(light), spot.has_units(@normals), highlights.has_room_for_a_light()
-  proved require rounds_up == look.rounds_up
   claim never panics
   claim terminates
   claim @normals == old @normals and @has_added(old self, light, spot, look.style, tile_blocks)
@@ -185,12 +148,12 @@ inline fn Tile.add_one_shiny(
   spec (first, earlier) = (self, highlights)
   proof nothing_is_added(self, light, spot, shadow, look.style)
   proof nothing_is_noted(self, highlights, light, spot, shadow, look.style)
-  each_lit(light, @normals, spot, shadow.covered, look, rounds_up, edit axes, (index, hits) => {
+  each_lit(light, @normals, spot, shadow.covered, look, edit axes, (index, hits) => {
     invariant highlights.count <= earlier.count + index
     invariant @has_added(first, light, spot, look.style, index)
     invariant first.has_noted(highlights, earlier, light, spot, look.style, index)
 
-    spec (before, backlog) = (@matte[index], highlights.backlog(index))
+    spec backlog = highlights.backlog(index)
     lit = hits.without(shadow.hidden[index])
     proof shadow_shades(hits, shadow, light, spot, @normals[index], index)
     highlights.note(index, tag, lit, look)
@@ -204,25 +167,7 @@ inline fn Tile.add_one_shiny(
       index,
       look,
     )
-    if rounds_up {
-      reached = reach.lanes_reached(light, spot, index) & ~shadow.hidden[index]
-      scatter_rounded_up(edit @matte[index], lit, reached, power, look)
-      proof unhidden_lanes_are_reached(shadow, light, spot, index)
-      proof rounding_up_adds(
-        @matte[index],
-        before,
-        lit,
-        reached,
-        light,
-        spot,
-        @normals[index],
-        index,
-        look,
-      )
-    } else {
-      scatter(edit @matte[index], lit, power, look)
-      proof scattering_adds(@matte[index], before, lit, light, spot, @normals[index], index, look)
-    }
+    add_block(edit @matte[index], lit, shadow, power, light, spot, @normals[index], index, look)
   })
 }
 
@@ -254,6 +199,36 @@ inline fn power_of(light: Light) -> [u16; 3] {
   power
 }
 
+// Adds the light that one block scatters, given hits that have had the shadow taken out.
+inline fn add_block(
+  edit matte: Totals,
+  lit: Hits,
+  shadow: Shadow,
+  power: [u16; 3],
+  light: Light,
+  spot: Spot,
+  _normals: Vectors,
+  index: Index,
+  look: Look,
+) {
+  proved require spot.is_near(light), shadow.is_of(light, spot), power == power_of(light)
+  proved require has_bit32(spot.wanted, index), not has_bit32(shadow.covered, index)
+  proved require lit.are_shaded(light, spot, _normals, index)
+  claim never panics
+  claim is_added(matte, old matte, light, spot, _normals, index, look.style)
+
+  spec before = matte
+  if look.rounds_up {
+    reached = reach.lanes_reached(light, spot, index) & ~shadow.hidden[index]
+    scatter_rounded_up(edit matte, lit, reached, power, look)
+    proof unhidden_lanes_are_reached(shadow, light, spot, index)
+    proof rounding_up_adds(matte, before, lit, reached, light, spot, _normals, index, look)
+  } else {
+    scatter(edit matte, lit, power, look)
+    proof scattering_adds(matte, before, lit, light, spot, _normals, index, look)
+  }
+}
+
 inline fn scatter(edit matte: Totals, hits: Hits, power: [u16; 3], look: Look) {
   claim never panics
   claim every channel in 0..3 {
@@ -264,11 +239,7 @@ inline fn scatter(edit matte: Totals, hits: Hits, power: [u16; 3], look: Look) {
   }
 
   var strength: UnsignedRow = [0; lanes.count]
-  for k in 0..lanes.count {
-    facing = corrected(hits.facing[k], hits.corrections[k])
-    strength[k] = scale(u16(facing.clamp(0, 16_383)) << 2, hits.arriving[k])
-  }
-
+  for k in 0..lanes.count { strength[k] = hits.strength_at(k) }
   accumulate(edit matte, strength, power, look)
 }
 
@@ -290,9 +261,9 @@ inline fn scatter_rounded_up(
 
   var banded: UnsignedRow = [0; lanes.count]
   for k in 0..lanes.count {
-    facing = corrected(hits.facing[k], hits.corrections[k])
-    strength = scale(u16(facing.clamp(0, 16_383)) << 2, hits.arriving[k])
-    banded[k] = if ((reached >> k) & 1 == 1) & (facing > 0) { look.rounded_up(strength) } else { 0 }
+    is_lit = ((reached >> k) & 1 == 1) & (hits.facing_at(k) > 0)
+    strength = hits.strength_at(k)
+    banded[k] = if is_lit { look.rounded_up(strength) } else { 0 }
   }
 
   add_colored(edit matte, banded, power)
