@@ -3,12 +3,12 @@
 part proofs/average
 
 import ./blocks { Window }
-import ./corridors
 import ./lights { Light, Style }
 import ./model { lit_byte, pixel_of }
 import ./spots { Spot }
 import ./surface { Extent, Surface }
 import ./tiles { reaching }
+import ./wall_search
 import ./walls { Wall, unhidden }
 
 // Brightness comes from four sums over the pixels. The first three are of alpha times the red,

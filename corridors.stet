@@ -1,72 +1,22 @@
-// Finds the walls that may shade an area, in a list that may be far longer. Such a wall has to
-// touch the corridor that a light's rays run along, and a vector tests 16 walls for that at once.
+// A wall can only shade an area if it touches the corridor that a light's rays run along, and a
+// vector tests 16 walls for that at once. wall_search.stet says where this is used.
 part proofs/corridors
 
 import masks
-import ./blocks
 import ./lights { Component, Height, Lamp, Light, Sun, group_size }
 import ./sightlines { Sightlines, is_slanting }
 import ./surface { Distance, Position }
 import ./tiles { Area }
-import ./walls { Segment, Segment32, Wall, WallGroup, hides, is_hidden, unhidden }
-
-// Lamps that are this near an area add next to nothing to its rectangle.
-const near_margin = 64
-
-// These walls hide just what all of them would, from these lights and in this area.
-pub spec fn are_enough(found: [Wall], walls: [Wall], area: Area, lights: [Light]) -> Bool {
-  opaque
-
-  every light in lights, x in area.left..=area.right, y in area.top..=area.bottom {
-    is_hidden(light, x, y, found) == is_hidden(light, x, y, walls)
-  }
-}
-
-internal fn walls_shading(area: Area, lights: [Light], walls: [Wall]) -> List<Wall> {
-  proved require area.holds(area)
-  claim never panics
-  claim terminates
-  claim are_enough(result, walls, area, lights)
-
-  var search = WallSearch()
-  search.run(area, lights, walls)
-  slanting = search.found.count(wall => is_slanting(wall.segment32()))
-  if 4 * slanting <= search.found.size { return take search.found }
-
-  // A slanting wall can cut a corner of the lamps' rectangle, and pass nowhere near a ray. Giving
-  // each far lamp a corridor costs a search for each, so it's only done if many of the walls slant.
-  var again = WallSearch()
-  again.run(area, lights, search.found, margin: near_margin)
-  take again.found
-}
-
-// Keeps the lists that a search needs, so that the next one needn't allocate them.
-pub type WallSearch { pub readonly found: List<Wall> = [], corridors: List<Corridor> = [] }
-
-pub inline fn WallSearch.new() -> WallSearch { WallSearch {} }
-
-internal inline fn WallSearch.run(
-  edit self,
-  area: Area,
-  lights: [Light],
-  walls: [Wall],
-  margin: Int? = none,
-) {
-  proved require area.holds(area)
-  claim never panics
-  claim terminates
-  claim are_enough(@found, walls, area, lights)
-
-  @found.clear()
-  if walls.is_empty() { return }
-  list_corridors(edit @corridors, area, lights, margin)
-  if not @corridors.is_empty() { add_touching(edit @found, @corridors, walls) }
-  proof touching_are_enough(@found, @corridors, walls, area, lights)
-}
+import ./walls { Segment, Segment32, Wall, WallGroup, hides }
 
 // Each sun gets a corridor. There may be thousands of lamps, so they share a rectangle, apart from
 // any that are further than `margin` from the area.
-fn list_corridors(edit corridors: List<Corridor>, area: Area, lights: [Light], margin: Int?) {
+internal fn list_corridors(
+  edit corridors: List<Corridor>,
+  area: Area,
+  lights: [Light],
+  margin: Int?,
+) {
   proved require area.holds(area)
   claim never panics
   claim every light in lights { is_covered(corridors, area, light) }
@@ -94,26 +44,6 @@ fn list_corridors(edit corridors: List<Corridor>, area: Area, lights: [Light], m
   }
 
   if has_lamp { corridors.push(rectangle(around)) }
-}
-
-simd fn add_touching(edit found: List<Wall>, corridors: [Corridor], walls: [Wall]) {
-  proved require found.is_empty()
-  claim never panics
-  claim terminates
-  claim has_touching(found, corridors, walls, walls.size)
-
-  found.reserve(min(walls.size, 64))
-  for group in 0..walls.size.ceil_div(group_size) {
-    invariant has_touching(found, corridors, walls, group_size * group)
-
-    start = group_size * group
-    blocks.each_of(touching(corridors, walls, start), k => {
-      invariant found.size <= min(start + min(k, group_size), walls.size)
-      invariant has_touching(found, corridors, walls, start + min(k, group_size))
-
-      found.push(walls[start + k])
-    })
-  }
 }
 
 // Returns a bit for each of the 16 walls from `start` on that touches one of the corridors.

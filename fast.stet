@@ -4,7 +4,6 @@ part proofs/fast
 import ./blocks {
   Index, Selection, Window, grid_column, grid_row, tile_blocks, tile_height, tile_width,
 }
-import ./corridors
 import ./highlights { Highlights }
 import ./lanes { Vectors, scale, times }
 import ./light_search
@@ -19,6 +18,7 @@ import ./spots { Spot }
 import ./surface { Surface }
 import ./tiles
 import ./walk
+import ./wall_search
 import ./walls { Wall, unhidden }
 
 pub fn render_into(
@@ -35,7 +35,7 @@ pub fn render_into(
 
   if frame.is_empty() { return }
   nearby = light_search.lights_reaching(tiles.area_of(surface), lights)
-  shading_walls = corridors.walls_shading(tiles.area_of(surface), nearby, walls)
+  shading_walls = wall_search.walls_shading(tiles.area_of(surface), nearby, walls)
   look = Look(style)
   frame.parallel_chunks(4 * surface.width * walk.rows_per_job(surface), (start, edit part) => {
     invariant every at in 0..min(start, frame.size) {
@@ -97,7 +97,7 @@ simd fn render_job(
     prove reaching == tiles.reaching(walk.tile_area(window, spot), lights)
 
     // The tile's walls hide just what all of them would.
-    prove corridors.are_enough(spot.walls, walls, walk.tile_area(window, spot), reaching)
+    prove wall_search.are_enough(spot.walls, walls, walk.tile_area(window, spot), reaching)
     prove is_in_job(surface, start, part.size, window, spot)
     proof tile_is_in_part(surface, start, part.size, window, spot)
     proof walk.tile_lights_are_near(window, spot, lights)

@@ -8,7 +8,6 @@ import ./average { Measure, Part, coverage_of, is_brightness, luma_of }
 import ./blocks {
   Index, Selection, Window, column_of, row_of, tile_blocks, tile_height, tile_width,
 }
-import ./corridors
 import ./lanes { Row, Totals, UnsignedRow }
 import ./light_search
 import ./lights { Color, Light, Style }
@@ -22,6 +21,7 @@ import ./spots { Spot }
 import ./surface { Surface }
 import ./tiles
 import ./walk
+import ./wall_search
 import ./walls { Wall, unhidden }
 
 // Sums over some pixels: their alpha, and their alpha times how bright they'd look if they were
@@ -48,7 +48,7 @@ pub fn brightness(character: Surface, lights: [Light], style: Style, walls: [Wal
 
   if character.colors.is_empty() { return none }
   nearby = light_search.lights_reaching(tiles.area_of(character), lights)
-  shading_walls = corridors.walls_shading(tiles.area_of(character), nearby, walls)
+  shading_walls = wall_search.walls_shading(tiles.area_of(character), nearby, walls)
   (look, rows) = (Look(style), walk.rows_per_job(character))
   readings = parallel.filled_by(character.height.ceil_div(rows), job => {
     measure_job(character, job * rows, nearby, shading_walls, look)
@@ -136,7 +136,7 @@ inline fn measure_tile(
   claim every all: List<Light>, walls: List<Wall> {
     area = walk.tile_area(window, spot)
     if lights == tiles.reaching(area, all)
-        and corridors.are_enough(spot.walls, walls, area, lights) {
+        and wall_search.are_enough(spot.walls, walls, area, lights) {
       result.has_parts(part => {
         Measure { character, lights: all, style: look.style, walls, part }.of_tile(
           window, spot, tile_width, tile_height,
@@ -156,7 +156,7 @@ inline fn measure_tile(
   prove every all: List<Light>, walls: List<Wall> {
     area = walk.tile_area(window, spot)
     if lights == tiles.reaching(area, all)
-        and corridors.are_enough(spot.walls, walls, area, lights) {
+        and wall_search.are_enough(spot.walls, walls, area, lights) {
       reading.has_parts(part => {
         Measure { character, lights: all, style: look.style, walls, part }.of_tile(
           window, spot, tile_width, tile_height,

@@ -2,12 +2,12 @@
 // fast one are each proved to give this.
 part proofs/model
 
-import ./corridors { are_enough }
 import ./lights { Light, Style }
 import ./plain { Channel, Pixel, gloss_light, matte_light, shown }
 import ./proofs/shares { facet_of, gloss_share, gloss_total, matte_share, matte_total }
 import ./surface { Surface }
 import ./tiles { Area, may_reach, reaching }
+import ./wall_search { are_enough }
 import ./walls { Wall, unhidden }
 
 pub spec fn is_frame(

@@ -1,10 +1,10 @@
 // A far light makes a tile's list of walls long, and each light goes through the list that it's
 // given. So the lamps in a ring around the tile get a shorter list, as if the others weren't there.
 import ./blocks { tile_height, tile_width }
-import ./corridors { WallSearch, are_enough }
 import ./lights { Light, group_size, max_distance }
 import ./spots { Corner }
 import ./tiles { Area }
+import ./wall_search { WallSearch, are_enough }
 import ./walls { Wall, is_hidden }
 
 // Going through this many walls costs a light less than a ring would.

@@ -3,7 +3,6 @@
 part proofs/walk
 
 import ./blocks { Index, Window, block_height, column_of, row_of, tile_height, tile_width }
-import ./corridors { WallSearch }
 import ./lanes { Vectors }
 import ./light_search
 import ./lights { Light }
@@ -14,6 +13,7 @@ import ./rings
 import ./spots { Spot }
 import ./surface { Surface }
 import ./tiles { Area, reaching }
+import ./wall_search { WallSearch }
 import ./walls { Wall }
 
 // Starting a job costs about as much as lighting this many pixels.

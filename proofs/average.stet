@@ -25,7 +25,7 @@ pub proof fn skipping_keeps_measure(measure: Measure, found: [Wall], pixels: Int
   spec area = tiles.area_of(measure.character)
   spec nearby = Measure { ..measure, lights: reaching(area, measure.lights), walls: found }
 
-  require corridors.are_enough(found, measure.walls, area, reaching(area, measure.lights))
+  require wall_search.are_enough(found, measure.walls, area, reaching(area, measure.lights))
   decreases pixels
 
   claim nearby.of_first(pixels) == measure.of_first(pixels)

@@ -113,7 +113,7 @@ proof fn tile_lights_are_enough(
     start <= window.start,
     start + size <= surface.colors.size
   require 0 <= at < size, within(window, start).has(at)
-  require corridors.are_enough(spot.walls, walls, area, tiles.reaching(area, lights))
+  require wall_search.are_enough(spot.walls, walls, area, tiles.reaching(area, lights))
 
   claim frame_byte(surface, tiles.reaching(area, lights), style, spot.walls, start + at)
     == frame_byte(surface, lights, style, walls, start + at)

@@ -17,7 +17,7 @@ proof fn nearby_lights_are_enough(
   spec pixels = character.width * character.height
   spec nearby = tiles.reaching(tiles.area_of(character), lights)
 
-  require corridors.are_enough(found, walls, tiles.area_of(character), nearby)
+  require wall_search.are_enough(found, walls, tiles.area_of(character), nearby)
   require total.has_parts(
     part => Measure { character, lights: nearby, style, walls: found, part }.of_first(pixels)
   )
@@ -136,7 +136,7 @@ spec fn is_ready(
   opaque
 
   is_tile_of(character, window, spot)
-    and corridors.are_enough(spot.walls, walls, walk.tile_area(window, spot), lights)
+    and wall_search.are_enough(spot.walls, walls, walk.tile_area(window, spot), lights)
     and are_loaded(alphas, visible, character.colors, window, spot.wanted, tile_blocks)
     and tile.has_matte(lights, Spot { ..spot, wanted: visible }, style)
     and (lights.size == 0 or every index in 0..tile_blocks {
@@ -242,7 +242,7 @@ proof fn white_is_plain(
   spec kept = unhidden(tiles.reaching(area, lights), pixel.x, pixel.y, found)
   spec dull = Style { ..style, shine: 0 }
 
-  require corridors.are_enough(found, walls, area, tiles.reaching(area, lights))
+  require wall_search.are_enough(found, walls, area, tiles.reaching(area, lights))
   require area.has(pixel.x, pixel.y),
     matte == shares.matte_total(kept, channel, shares.facet_of(pixel), style)
 

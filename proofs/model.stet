@@ -73,7 +73,7 @@ pub proof fn skipping_keeps_shaded_byte(
   claim lit_byte(paint, channel, pixel, seen_nearby, style)
     == lit_byte(paint, channel, pixel, seen, style)
 
-  corridors.enough_leave_the_same_lights(
+  wall_search.enough_leave_the_same_lights(
     found,
     walls,
     area,

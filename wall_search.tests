@@ -1,5 +1,7 @@
 import random
 import ./compare/scenes
+import ./corridors { toward }
+import ./lights { Height }
 import ./plain
 
 const screen = Area { left: 0, top: 0, right: 639, bottom: 359 }
