@@ -13,6 +13,7 @@ import ./model { frame_byte, is_frame, pixel_of }
 import ./normal_maps { are_normals_of }
 import ./plain
 import ./proofs/shares { facet_of }
+import ./rings { TileLights }
 import ./shading { Tile, TileTotals, are_cleared }
 import ./spots { Spot }
 import ./surface { Surface }
@@ -94,10 +95,10 @@ simd fn render_job(
 
     prove walk.is_tile(surface, end, _row, _column, window, spot)
     proof walk.band_has_tile_lights(surface, window, spot, lights)
-    prove reaching == tiles.reaching(walk.tile_area(window, spot), lights)
+    prove reaching.all == tiles.reaching(walk.tile_area(window, spot), lights)
 
     // The tile's walls hide just what all of them would.
-    prove wall_search.are_enough(spot.walls, walls, walk.tile_area(window, spot), reaching)
+    prove wall_search.are_enough(spot.walls, walls, walk.tile_area(window, spot), reaching.all)
     prove is_in_job(surface, start, part.size, window, spot)
     proof tile_is_in_part(surface, start, part.size, window, spot)
     proof walk.tile_lights_are_near(window, spot, lights)
@@ -136,7 +137,7 @@ inline fn render_tile(
   surface: Surface,
   window: Window,
   spot: Spot,
-  lights: [Light],
+  lights: TileLights,
   look: Look,
   factors: Factors,
   edit tile: Tile,
@@ -144,7 +145,7 @@ inline fn render_tile(
 ) {
   proved require is_in_job(surface, start, part.size, window, spot), start <= window.start
   proved require start + part.size <= surface.colors.size
-  proved require every light in lights { spot.is_near(light) and spot.has_walls_for(light) }
+  proved require lights.suit(spot)
   proved require are_factors_of(factors, look.ambient),
     are_in_range(factors),
     tile.is_clear(),
@@ -155,7 +156,7 @@ inline fn render_tile(
   claim every at in 0..part.size {
     part[at]
       == if within(window, start).has(at) {
-        frame_byte(surface, lights, look.style, spot.walls, start + at)
+        frame_byte(surface, lights.all, look.style, spot.walls, start + at)
       } else {
         (old part)[at]
       }
@@ -163,15 +164,15 @@ inline fn render_tile(
 
   proof tile_is_in_part(surface, start, part.size, window, spot)
   (colors, in_part) = (surface.colors[start..], within(window, start))
-  if lights.is_empty() {
+  if lights.all.is_empty() {
     paint_background(edit part, colors, in_part, spot.wanted, factors)
     prove every at in 0..part.size {
       if in_part.has(at) {
         unlit_byte(colors, at, factors)
-          == frame_byte(surface, lights, look.style, spot.walls, start + at)
+          == frame_byte(surface, lights.all, look.style, spot.walls, start + at)
       }
     } by {
-      unlit_byte_is_right(surface, start, lights, look.style, spot.walls, factors, at)
+      unlit_byte_is_right(surface, start, lights.all, look.style, spot.walls, factors, at)
     }
 
     return
@@ -189,7 +190,7 @@ inline fn render_tile(
   }
 
   prove if look.shine > 0 {
-    tile.has_gloss(highlights, lights, spot, look.style)
+    tile.has_gloss(highlights, lights.all, spot, look.style)
   } else {
     highlights.is_clear()
   }
@@ -197,16 +198,17 @@ inline fn render_tile(
   prove every at in 0..part.size {
     if in_part.has(at) {
       painted_byte(colors, in_part, at, tile.matte, highlights.totals, factors)
-        == frame_byte(surface, lights, look.style, spot.walls, start + at)
+        == frame_byte(surface, lights.all, look.style, spot.walls, start + at)
     }
   } by {
     painted_byte_is_right(
-      surface, start, part.size, window, spot, lights, look.style, factors, tile, highlights, at,
+      surface, start, part.size, window, spot, lights.all, look.style, factors, tile, highlights,
+      at,
     )
   }
 
   proof if look.shine > 0 {
-    shading.unwanted_gloss_is_clear(tile, highlights, lights, spot, look.style)
+    shading.unwanted_gloss_is_clear(tile, highlights, lights.all, spot, look.style)
   }
 
   paint(edit part, colors, in_part, spot.wanted, edit tile, edit highlights, factors)

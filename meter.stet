@@ -16,6 +16,7 @@ import ./model
 import ./normal_maps { are_normals_of }
 import ./plain
 import ./proofs/shares
+import ./rings { TileLights }
 import ./shading { Tile, TileTotals, are_cleared }
 import ./spots { Spot }
 import ./surface { Surface }
@@ -123,22 +124,22 @@ inline fn measure_tile(
   character: Surface,
   window: Window,
   spot: Spot,
-  lights: [Light],
+  lights: TileLights,
   look: Look,
   edit tile: Tile,
   edit alphas: Alphas,
 ) -> Reading {
   proved require is_tile_of(character, window, spot), tile.is_clear()
-  proved require every light in lights { spot.is_near(light) and spot.has_walls_for(light) }
+  proved require lights.suit(spot)
   claim never panics
   claim terminates
   claim tile.is_clear() and result.is_within(tile_width * tile_height)
-  claim every all: List<Light>, walls: List<Wall> {
+  claim every level: List<Light>, walls: List<Wall> {
     area = walk.tile_area(window, spot)
-    if lights == tiles.reaching(area, all)
-        and wall_search.are_enough(spot.walls, walls, area, lights) {
+    if lights.all == tiles.reaching(area, level)
+        and wall_search.are_enough(spot.walls, walls, area, lights.all) {
       result.has_parts(part => {
-        Measure { character, lights: all, style: look.style, walls, part }.of_tile(
+        Measure { character, lights: level, style: look.style, walls, part }.of_tile(
           window, spot, tile_width, tile_height,
         )
       })
@@ -146,26 +147,26 @@ inline fn measure_tile(
   }
 
   visible = load_alphas(edit alphas, character.colors, window, spot.wanted)
-  if not lights.is_empty() {
+  if not lights.all.is_empty() {
     normal_maps.load(edit tile.normals, character.normals, window, visible, character.green)
     tile.add_matte(lights, Spot { ..spot, wanted: visible }, look)
   }
 
   spec lit = tile
   reading = add_up(edit tile, alphas, visible, look.ambient)
-  prove every all: List<Light>, walls: List<Wall> {
+  prove every level: List<Light>, walls: List<Wall> {
     area = walk.tile_area(window, spot)
-    if lights == tiles.reaching(area, all)
-        and wall_search.are_enough(spot.walls, walls, area, lights) {
+    if lights.all == tiles.reaching(area, level)
+        and wall_search.are_enough(spot.walls, walls, area, lights.all) {
       reading.has_parts(part => {
-        Measure { character, lights: all, style: look.style, walls, part }.of_tile(
+        Measure { character, lights: level, style: look.style, walls, part }.of_tile(
           window, spot, tile_width, tile_height,
         )
       })
     }
   } by {
     blocks_add_up(
-      Measure { character, lights: all, style: look.style, walls, part: 0 },
+      Measure { character, lights: level, style: look.style, walls, part: 0 },
       window,
       spot,
       lit,
@@ -174,7 +175,7 @@ inline fn measure_tile(
       tile_blocks,
     )
     blocks_add_up(
-      Measure { character, lights: all, style: look.style, walls, part: 1 },
+      Measure { character, lights: level, style: look.style, walls, part: 1 },
       window,
       spot,
       lit,
@@ -183,7 +184,7 @@ inline fn measure_tile(
       tile_blocks,
     )
     blocks_add_up(
-      Measure { character, lights: all, style: look.style, walls, part: 2 },
+      Measure { character, lights: level, style: look.style, walls, part: 2 },
       window,
       spot,
       lit,
@@ -192,7 +193,7 @@ inline fn measure_tile(
       tile_blocks,
     )
     blocks_add_up(
-      Measure { character, lights: all, style: look.style, walls, part: 3 },
+      Measure { character, lights: level, style: look.style, walls, part: 3 },
       window,
       spot,
       lit,

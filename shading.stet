@@ -14,6 +14,7 @@ import ./proofs/shares {
   gloss_share, gloss_total, matte_share, matte_strength, matte_total, rounded_up_share, share,
 }
 import ./reach
+import ./rings { TileLights }
 import ./shadows { Shadow }
 import ./spots { Spot }
 import ./surface { Green }
@@ -45,34 +46,39 @@ pub spec fn Tile.has_matte(self, lights: [Light], spot: Spot, style: Style) -> B
 }
 
 // Adds lights to a clear tile, without their highlights.
-internal simd fn Tile.add_matte(edit self, lights: [Light], spot: Spot, look: Look) {
-  proved require @is_clear(),
-    spot.has_units(@normals),
-    every light in lights { spot.is_near(light) and spot.has_walls_for(light) }
+internal simd fn Tile.add_matte(edit self, lights: TileLights, spot: Spot, look: Look) {
+  proved require @is_clear(), spot.has_units(@normals), lights.suit(spot)
   claim never panics
   claim terminates
-  claim @normals == old @normals and @has_matte(lights, spot, look.style)
+  claim @normals == old @normals and @has_matte(lights.all, spot, look.style)
 
   var axes = Axes()
-  for done, light in lights {
+  for done, light in lights.all {
     // The tile has the totals of the lights so far.
-    invariant @has_matte(lights[..done], spot, look.style)
+    invariant @has_matte(lights.all[..done], spot, look.style)
 
     spec before = self
-    look.with_rounding_known(known => @add_one_matte(light, spot, known, edit axes))
-    proof matte_has_one_more(self, before, lights, done, spot, look.style)
+    shadow = shadows.cast(light, spot, lights.walls_for(light, spot))
+    look.with_rounding_known(known => @add_one_matte(light, shadow, spot, known, edit axes))
+    proof matte_has_one_more(self, before, lights.all, done, spot, look.style)
   }
 }
 
-inline fn Tile.add_one_matte(edit self, light: Light, spot: Spot, look: Look, edit axes: Axes) {
-  proved require spot.has_walls_for(light)
+inline fn Tile.add_one_matte(
+  edit self,
+  light: Light,
+  shadow: Shadow,
+  spot: Spot,
+  look: Look,
+  edit axes: Axes,
+) {
+  proved require shadow.is_of(light, spot)
   proved require spot.is_near(light), spot.has_units(@normals)
   claim never panics
   claim terminates
   claim @normals == old @normals and @has_added(old self, light, spot, look.style, tile_blocks)
 
   power = power_of(light)
-  shadow = shadows.cast(light, spot)
   spec first = self
   proof nothing_is_added(self, light, spot, shadow, look.style)
   each_lit(light, @normals, spot, shadow.covered, look, edit axes, (index, hits) => {
@@ -87,55 +93,55 @@ inline fn Tile.add_one_matte(edit self, light: Light, spot: Spot, look: Look, ed
 // Like `add_matte`, and adds their highlights too.
 internal simd fn Tile.add_shiny(
   edit self,
-  lights: [Light],
+  lights: TileLights,
   spot: Spot,
   look: Look,
   edit highlights: Highlights,
 ) {
-  proved require @is_clear(),
-    spot.has_units(@normals),
-    every light in lights { spot.is_near(light) and spot.has_walls_for(light) }
+  proved require @is_clear(), spot.has_units(@normals), lights.suit(spot)
   proved require highlights.is_clear()
   claim never panics
   claim terminates
-  claim @normals == old @normals and @has_matte(lights, spot, look.style)
-  claim highlights.count == 0 and @has_gloss(highlights, lights, spot, look.style)
+  claim @normals == old @normals and @has_matte(lights.all, spot, look.style)
+  claim highlights.count == 0 and @has_gloss(highlights, lights.all, spot, look.style)
 
   var axes = Axes()
-  proof clear_highlights_have_no_lights(self, highlights, lights[..0], spot, look.style)
-  for done, light in lights {
+  proof clear_highlights_have_no_lights(self, highlights, lights.all[..0], spot, look.style)
+  for done, light in lights.all {
     // The highlights of the lights so far are in the totals, or else in the queue.
-    invariant @has_gloss(highlights, lights[..done], spot, look.style)
+    invariant @has_gloss(highlights, lights.all[..done], spot, look.style)
 
     if not highlights.has_room_for_a_light() {
       spec full = highlights
       highlights.flush(look)
-      proof flushing_keeps_gloss(self, highlights, full, lights[..done], spot, look.style)
+      proof flushing_keeps_gloss(self, highlights, full, lights.all[..done], spot, look.style)
     }
 
     spec (before, earlier) = (self, highlights)
+    shadow = shadows.cast(light, spot, lights.walls_for(light, spot))
     look.with_rounding_known(known => {
-      @add_one_shiny(light, spot, known, edit axes, edit highlights)
+      @add_one_shiny(light, shadow, spot, known, edit axes, edit highlights)
     })
 
-    proof matte_has_one_more(self, before, lights, done, spot, look.style)
-    proof gloss_has_one_more(self, before, highlights, earlier, lights, done, spot, look.style)
+    proof matte_has_one_more(self, before, lights.all, done, spot, look.style)
+    proof gloss_has_one_more(self, before, highlights, earlier, lights.all, done, spot, look.style)
   }
 
   spec last = highlights
   highlights.flush(look)
-  proof flushing_keeps_gloss(self, highlights, last, lights, spot, look.style)
+  proof flushing_keeps_gloss(self, highlights, last, lights.all, spot, look.style)
 }
 
 inline fn Tile.add_one_shiny(
   edit self,
   light: Light,
+  shadow: Shadow,
   spot: Spot,
   look: Look,
   edit axes: Axes,
   edit highlights: Highlights,
 ) {
-  proved require spot.has_walls_for(light)
+  proved require shadow.is_of(light, spot)
   proved require spot.is_near(light), spot.has_units(@normals), highlights.has_room_for_a_light()
   claim never panics
   claim terminates
@@ -143,7 +149,6 @@ inline fn Tile.add_one_shiny(
   claim (old self).has_noted(highlights, old highlights, light, spot, look.style, tile_blocks)
 
   power = power_of(light)
-  shadow = shadows.cast(light, spot)
   tag = tag_for(power, look)
   spec (first, earlier) = (self, highlights)
   proof nothing_is_added(self, light, spot, shadow, look.style)

@@ -10,10 +10,8 @@ import ./blocks {
 import ./corridors { Corridor }
 import ./lanes
 import ./lights { Component, Light, group_size }
-import ./rings
 import ./spots { Spot }
 import ./surface { Distance }
-import ./tiles { Area }
 import ./walls { Segment, Wall, cross, hides, is_hidden }
 
 // The blocks that are wholly hidden, and for each of the others, a bit for each hidden lane.
@@ -39,57 +37,55 @@ pub spec fn Shadow.has(self, index: Index, k: Int) -> Bool {
   has_bit32(@covered, index) or has_bit32(@hidden[index], k)
 }
 
-internal inline fn cast(light: Light, spot: Spot) -> Shadow {
-  proved require spot.is_near(light), spot.has_walls_for(light)
+// `walls` may be a shorter list than the spot's. This is stage 5 in wall_search.stet.
+internal inline fn cast(light: Light, spot: Spot, walls: [Wall]) -> Shadow {
+  proved require spot.is_near(light), spot.needs_only(walls, light)
   claim never panics
   claim terminates
   claim result.is_of(light, spot)
 
-  if spot.walls.is_empty() or light.ignores_walls() { return Shadow {} }
-  own = Spot { ..spot, walls: spot.walls_for(light) }
-  if own.walls.is_empty() { Shadow {} } else { trace_walls(light, own) }
+  if walls.is_empty() or light.ignores_walls() { return Shadow {} }
+  trace_walls(light, spot, walls)
 }
 
-simd fn trace_walls(light: Light, spot: Spot) -> Shadow {
-  proved require spot.is_near(light), not light.ignores_walls()
+simd fn trace_walls(light: Light, spot: Spot, walls: [Wall]) -> Shadow {
+  proved require spot.is_near(light), spot.needs_only(walls, light), not light.ignores_walls()
   claim never panics
   claim terminates
   claim result.is_of(light, spot)
 
   var shadow = Shadow {}
-  corridor = corridors.toward(whole_tile(spot), light)
+  corridor = corridors.toward(spot.whole_tile(), light)
   spec var done = 0
-  for group in 0..spot.walls.size.ceil_div(group_size) {
-    invariant done == group_size * group and shadow.is_of_first(done, light, spot)
+  for group in 0..walls.size.ceil_div(group_size) {
+    invariant done == group_size * group and shadow.is_of_first(done, walls, light, spot)
 
     start = group_size * group
-    touching = corridors.touching([corridor], spot.walls, start)
+    touching = corridors.touching([corridor], walls, start)
 
     blocks.each_of(touching, k => {
       invariant start <= done <= start + min(k, group_size)
-        and shadow.is_of_first(done, light, spot)
+        and shadow.is_of_first(done, walls, light, spot)
       invariant every at in done..start + k { not has_bit32(touching, at - start) }
 
-      proof missing_walls_add_nothing(shadow, done, start + k, corridor, light, spot)
+      proof missing_walls_add_nothing(shadow, done, start + k, corridor, walls, light, spot)
       spec before = shadow
-      if outline_of(spot.walls[start + k], light, spot) is some(outline) {
+      if outline_of(walls[start + k], light, spot) is some(outline) {
         shadow.add(outline, spot.wanted)
       }
 
-      proof one_more_wall_is_cast(shadow, before, start + k, light, spot)
+      proof one_more_wall_is_cast(shadow, before, start + k, walls, light, spot)
       spec done = start + k + 1
     })
 
-    proof missing_walls_add_nothing(shadow, done, start + group_size, corridor, light, spot)
+    proof missing_walls_add_nothing(shadow, done, start + group_size, corridor, walls, light, spot)
     spec done = start + group_size
     if spot.wanted & ~shadow.covered == 0 { break }
   }
 
-  proof shadow_is_finished(shadow, done, light, spot)
+  proof shadow_is_finished(shadow, done, walls, light, spot)
   shadow
 }
-
-inline fn whole_tile(spot: Spot) -> Area { rings.whole_tile(spot.left, spot.top) }
 
 // Only the blocks on the outline are tested pixel by pixel.
 inline fn Shadow.add(edit self, outline: Outline, wanted: Selection) {

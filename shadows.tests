@@ -5,7 +5,7 @@ import ./plain
 import ./tiles
 
 fn expect_plain_shadow(walls: [Wall], light: Light, left: spots.Corner, top: spots.Corner) {
-  shadow = cast(light, Spot { left, top, wanted: 0xffff_ffff, walls })
+  shadow = cast(light, Spot { left, top, wanted: 0xffff_ffff, walls }, walls)
   for index in 0..tile_blocks {
     for k in 0..lanes.count {
       (x, y) = (left + index % 8 * 8 + k % 8, top + index / 8 * 4 + k / 8)

@@ -1,33 +1,30 @@
 // A tile's place in the world, which is what each stage of its shading starts from.
-import ./blocks { Selection, column_of, row_of, tile_blocks }
+import ./blocks { Selection, column_of, row_of, tile_blocks, tile_height, tile_width }
 import ./lamps
 import ./lanes { Vectors }
 import ./lights { Light }
 import ./normal_maps { Normals, are_units }
 import ./proofs/shares { Facet }
-import ./rings { Ring }
+import ./tiles { Area }
 import ./walls { Wall, is_hidden, unhidden }
 
 // Where a tile is in the world, which of its blocks are wanted, and the walls that may shade it.
-// The rings have shorter lists of those for the nearer lamps.
-pub data Spot {
-  left: Corner,
-  top: Corner,
-  wanted: Selection,
-  walls: [Wall] = [],
-  rings: [Ring] = [],
-}
-
+pub data Spot { left: Corner, top: Corner, wanted: Selection, walls: [Wall] = [] }
 pub type Corner = Int where -(1 << 31) <= it < 3 << 30
 
-// The walls that a light has to go through, which are fewer if it's in one of the rings.
-internal inline fn Spot.walls_for(self, light: Light) -> [Wall] {
-  rings.walls_for(@rings, rings.whole_tile(@left, @top), light, @walls)
+// All of the tile, even if its surface ends partway across it.
+pub inline fn Spot.whole_tile(self) -> Area {
+  Area { left: @left, top: @top, right: @left + tile_width - 1, bottom: @top + tile_height - 1 }
 }
 
-// Those hide just what all of the spot's walls would.
-internal spec fn Spot.has_walls_for(self, light: Light) -> Bool {
-  rings.serve(@rings, rings.whole_tile(@left, @top), light, @walls)
+// These walls hide just what all of the spot's would, from this light.
+pub spec fn Spot.needs_only(self, walls: [Wall], light: Light) -> Bool {
+  opaque
+
+  tile = @whole_tile()
+  every x in tile.left..=tile.right, y in tile.top..=tile.bottom {
+    is_hidden(light, x, y, walls) == is_hidden(light, x, y, @walls)
+  }
 }
 
 // The light is the sun, or its bounding square touches the tile.

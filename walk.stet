@@ -1,5 +1,5 @@
 // Splits a surface into jobs for the cores, and walks through a job's tiles with their lights
-// and walls.
+// and walls. Finding those for a band and for a tile are stages 2 and 3 in wall_search.stet.
 part proofs/walk
 
 import ./blocks { Index, Window, block_height, column_of, row_of, tile_height, tile_width }
@@ -9,7 +9,7 @@ import ./lights { Light }
 import ./model { pixel_of }
 import ./normal_maps { are_normals_of }
 import ./proofs/shares { facet_of }
-import ./rings
+import ./rings { TileLights }
 import ./spots { Spot }
 import ./surface { Surface }
 import ./tiles { Area, reaching }
@@ -39,6 +39,20 @@ pub spec fn job_end(surface: Surface, first: Int) -> Int {
   min(first + rows_per_job(surface), surface.height)
 }
 
+// The lights that reach an area, and the walls that may shade it from them.
+type Nearby { lights: List<Light> = [], walls: WallSearch = WallSearch() }
+
+inline fn Nearby.find(edit self, area: Area, lights: [Light], walls: [Wall]) {
+  proved require area.fits_a_surface()
+  claim never panics
+  claim terminates
+  claim @lights == reaching(area, lights)
+  claim wall_search.are_enough(@walls.found, walls, area, @lights)
+
+  light_search.find_reaching(edit @lights, area, lights)
+  @walls.run(area, @lights, walls)
+}
+
 // Visits the tiles of the job that starts at row `first`. `visit` gets each one's row and column
 // first, so that an invariant there can say what's been done to the pixels before it. This has no
 // claims of its own, since its proof would then have to hold for whatever `visit` might capture.
@@ -47,34 +61,33 @@ internal inline fn each_tile(
   first: Size,
   lights: [Light],
   walls: [Wall],
-  visit: fn(Int, Int, Window, Spot, [Light]),
+  visit: fn(Int, Int, Window, Spot, TileLights),
 ) {
   end = min(first + rows_per_job(surface), surface.height)
   stride = 4 * surface.width
-  var band_lights = List<Light>(), tile_lights = List<Light>()
-  var band_walls = WallSearch(), tile_walls = WallSearch(), tile_rings = rings.new()
+  var in_band = Nearby {}, in_tile = Nearby {}, tile_rings = rings.new()
   var row: Int = first, column = 0
   while row < end {
     (top, height) = (surface.top + row, min(end - row, tile_height))
     band = Area { ..tiles.area_of(surface), top, bottom: top + height - 1 }
-    light_search.find_reaching(edit band_lights, band, lights)
-    band_walls.run(band, band_lights, walls)
-    is_one_tile = surface.width <= tile_width
+    in_band.find(band, lights, walls)
     while column < surface.width {
       (left, width) = (surface.left + column, min(surface.width - column, tile_width))
-      if not is_one_tile {
+
+      // A band that's just one tile needn't be searched again.
+      nearby = if surface.width <= tile_width {
+        in_band
+      } else {
         area = Area { ..band, left, right: left + width - 1 }
-        light_search.find_reaching(edit tile_lights, area, band_lights)
-        tile_walls.run(area, tile_lights, band_walls.found)
+        in_tile.find(area, in_band.lights, in_band.walls.found)
+        in_tile
       }
 
       window = Window { start: row * stride + 4 * column, stride, width, height }
-      shading = if is_one_tile { band_walls.found[..] } else { tile_walls.found[..] }
-      nearby = if is_one_tile { band_lights[..] } else { tile_lights[..] }
-      ring_count = rings.fill(edit tile_rings, rings.whole_tile(left, top), nearby, shading)
-      wanted = blocks.covering(width, height)
-      spot = Spot { left, top, wanted, walls: shading, rings: tile_rings[..ring_count] }
-      visit(row, column, window, spot, nearby)
+      spot = Spot { left, top, wanted: blocks.covering(width, height), walls: nearby.walls.found }
+      ring_count = rings.fill(edit tile_rings, spot, nearby.lights)
+      tile_lights = TileLights { all: nearby.lights, rings: tile_rings[..ring_count] }
+      visit(row, column, window, spot, tile_lights)
       column += tile_width
     }
 

@@ -24,8 +24,8 @@ fn walls_tried(left: Int, top: Int, near: [Light], far: [Light], walls: [Wall]) 
   bytes = List.filled(4 * tile_width * 4 * tile_height, u8(0))
   surface = Surface(tile_width, 4 * tile_height, bytes, bytes, left, top)
   var counts = List<Int>()
-  each_tile(surface, 0, near + far, walls, (_, _, _, spot, _) => {
-    counts.append(near.map(light => spot.walls_for(light).size))
+  each_tile(surface, 0, near + far, walls, (_, _, _, spot, lights) => {
+    counts.append(near.map(light => lights.walls_for(light, spot).size))
   })
 
   expect counts.size == near.size

@@ -169,20 +169,27 @@ spec fn Shadow.has_added(
   }
 }
 
-// It's right for the spot's first `count` walls.
-spec fn Shadow.is_of_first(self, count: Int, light: Light, spot: Spot) -> Bool {
+// It's right for the first `count` walls.
+spec fn Shadow.is_of_first(self, count: Int, walls: [Wall], light: Light, spot: Spot) -> Bool {
   opaque
 
   every index in 0..tile_blocks, k in 0..lanes.count {
     if has_bit32(spot.wanted, index) {
       @has(index, k)
-        == is_hidden_by_first(count, light, spot, column_of(index, k), row_of(index, k))
+        == is_hidden_by_first(count, walls, light, spot, column_of(index, k), row_of(index, k))
     }
   }
 }
 
-spec fn is_hidden_by_first(count: Int, light: Light, spot: Spot, column: Int, row: Int) -> Bool {
-  any at, wall in spot.walls {
+spec fn is_hidden_by_first(
+  count: Int,
+  walls: [Wall],
+  light: Light,
+  spot: Spot,
+  column: Int,
+  row: Int,
+) -> Bool {
+  any at, wall in walls {
     at < count and hides(wall, light, spot.left + column, spot.top + row)
   }
 }
@@ -193,43 +200,51 @@ proof fn missing_walls_add_nothing(
   from: Int,
   to: Int,
   corridor: Corridor,
+  walls: [Wall],
   light: Light,
   spot: Spot,
 ) {
   require from <= to,
-    shadow.is_of_first(from, light, spot),
-    corridor.covers(whole_tile(spot), light)
-  require every at, wall in spot.walls {
+    shadow.is_of_first(from, walls, light, spot),
+    corridor.covers(spot.whole_tile(), light)
+  require every at, wall in walls {
     if from <= at < to { not corridor.has(wall) }
   }
 
-  claim shadow.is_of_first(to, light, spot)
+  claim shadow.is_of_first(to, walls, light, spot)
 }
 
-proof fn one_more_wall_is_cast(shadow: Shadow, before: Shadow, at: Int, light: Light, spot: Spot) {
-  require 0 <= at < spot.walls.size, spot.is_near(light), not light.ignores_walls()
-  require before.is_of_first(at, light, spot)
-  require if outline_of(spot.walls[at], light, spot) is some(outline) {
+proof fn one_more_wall_is_cast(
+  shadow: Shadow,
+  before: Shadow,
+  at: Int,
+  walls: [Wall],
+  light: Light,
+  spot: Spot,
+) {
+  require 0 <= at < walls.size, spot.is_near(light), not light.ignores_walls()
+  require before.is_of_first(at, walls, light, spot)
+  require if outline_of(walls[at], light, spot) is some(outline) {
     shadow.has_added(before, outline, spot.wanted, tile_blocks)
   } else {
     shadow == before
   }
 
-  claim shadow.is_of_first(at + 1, light, spot)
+  claim shadow.is_of_first(at + 1, walls, light, spot)
 
-  wall = spot.walls[at]
+  wall = walls[at]
   outline_is_right(wall, light, spot)
-  unfold before.is_of_first(at, light, spot)
+  unfold before.is_of_first(at, walls, light, spot)
   prove every column in 0..tile_width, row in 0..tile_height {
-    is_hidden_by_first(at + 1, light, spot, column, row)
-      == (is_hidden_by_first(at, light, spot, column, row)
+    is_hidden_by_first(at + 1, walls, light, spot, column, row)
+      == (is_hidden_by_first(at, walls, light, spot, column, row)
         or hides(wall, light, spot.left + column, spot.top + row))
   }
 }
 
 // Once every wanted block is covered, the other walls can add nothing.
-proof fn shadow_is_finished(shadow: Shadow, count: Int, light: Light, spot: Spot) {
-  require shadow.is_of_first(count, light, spot)
-  require count >= spot.walls.size or spot.wanted & ~shadow.covered == 0
+proof fn shadow_is_finished(shadow: Shadow, count: Int, walls: [Wall], light: Light, spot: Spot) {
+  require shadow.is_of_first(count, walls, light, spot), spot.needs_only(walls, light)
+  require count >= walls.size or spot.wanted & ~shadow.covered == 0
   claim shadow.is_of(light, spot)
 }
