@@ -216,21 +216,32 @@ inline fn add_block(
   index: Index,
   look: Look,
 ) {
-  proved require spot.is_near(light), shadow.is_of(light, spot), power == power_of(light)
-  proved require has_bit32(spot.wanted, index), not has_bit32(shadow.covered, index)
-  proved require lit.are_shaded(light, spot, _normals, index)
+  // These can't be a `proved require`, since this is called from a closure of `each_lit`'s.
+  spec is_ready = spot.is_near(light)
+    and power == power_of(light)
+    and shadow.is_of(light, spot)
+    and has_bit32(spot.wanted, index)
+    and not has_bit32(shadow.covered, index)
+    and lit.are_shaded(light, spot, _normals, index)
+
   claim never panics
-  claim is_added(matte, old matte, light, spot, _normals, index, look.style)
+  claim if is_ready {
+    is_added(matte, old matte, light, spot, _normals, index, look.style)
+  }
 
   spec before = matte
   if look.rounds_up {
     reached = reach.lanes_reached(light, spot, index) & ~shadow.hidden[index]
     scatter_rounded_up(edit matte, lit, reached, power, look)
-    proof unhidden_lanes_are_reached(shadow, light, spot, index)
-    proof rounding_up_adds(matte, before, lit, reached, light, spot, _normals, index, look)
+    proof if is_ready {
+      unhidden_lanes_are_reached(shadow, light, spot, index)
+      rounding_up_adds(matte, before, lit, reached, light, spot, _normals, index, look)
+    }
   } else {
     scatter(edit matte, lit, power, look)
-    proof scattering_adds(matte, before, lit, light, spot, _normals, index, look)
+    proof if is_ready {
+      scattering_adds(matte, before, lit, light, spot, _normals, index, look)
+    }
   }
 }
 

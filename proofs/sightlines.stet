@@ -52,6 +52,8 @@ proof fn sides_are_exact(
   product_fits(segment.down, area.right - area.left)
   product_fits(segment.across, y)
   product_fits(segment.down, x)
+  prove lines.left == area.left and lines.top == area.top and lines.x == x and lines.y == y
+  prove lines.area_width == area.right - area.left and lines.area_height == area.bottom - area.top
   prove i32(corner) & mask == if mask == 0 { 0 } else { corner }
 }
 
