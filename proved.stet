@@ -1,40 +1,25 @@
-// The package's rules, proved of the answers that a caller gets, and below those of the plain
-// formula for one channel of one pixel.
+// The package's rules, proved of the answers that a caller gets.
+part proofs/proved
+
 import ./average { coverage_of, luma_of }
 import ./lighting { brightness, render }
 import ./lights {
   Bands, Color, Height, Intensity, Lamp, Light, Radius, Style, reaches, surely_reaches,
 }
 import ./model
-import ./plain { Channel, Pixel, gloss_light, lit, matte_light, power, scale, shown }
+import ./plain { Channel, power, scale, shown }
 import ./proofs/loops { Point, is_off_loop, is_walled, winding }
 import ./proofs/overhead
 import ./proofs/rounding
 import ./surface { Coordinate, Extent, Surface }
-import ./tiles { Area, lights_reaching, may_reach }
+import ./tiles { Area, lights_reaching }
+import ./wall_search
 import ./walls { Wall, is_hidden, unhidden }
 
-// A game can tell two walls apart exactly when they read back differently.
-pub proof fn walls_are_equal_by_their_numbers(a: Wall, b: Wall) {
-  claim (a == b)
-    == (a.x1() == b.x1()
-      and a.y1() == b.y1()
-      and a.x2() == b.x2()
-      and a.y2() == b.y2()
-      and a.height() == b.height()
-      and a.one_way() == b.one_way())
-}
+// ---- The rules in SPEC.md
 
-// Lights that read back differently are never equal.
-pub proof fn equal_lights_read_alike(a: Light, b: Light) {
-  require a == b
-  claim a.kind == b.kind, a.color == b.color, a.intensity() == b.intensity()
-  claim a.ignores_walls() == b.ignores_walls()
-  claim a.position() == b.position(), a.radius() == b.radius(), a.height() == b.height()
-}
-
-// The pixel in column x and row y keeps its alpha, and its colors are paint * ambient / 255,
-// rounded to the nearest.
+// A pixel beyond every light's reach gets exactly the background. The one in column x and row y
+// keeps its alpha, and its colors are paint * ambient / 255, rounded to the nearest.
 pub proof fn frame_beyond_reach_is_background(
   surface: Surface,
   lights: [Light],
@@ -56,6 +41,61 @@ pub proof fn frame_beyond_reach_is_background(
   claim frame[at + 3] == surface.colors[at + 3]
 
   model.place_of_pixel(surface, x, y)
+}
+
+// Skipping lights by tile never changes the picture. A byte is the same with just the lights that
+// reach its pixel's tile, whatever the size of that.
+pub proof fn frame_ignores_skipped_lights(
+  surface: Surface,
+  lights: [Light],
+  style: Style,
+  walls: [Wall],
+  tile: Area,
+  at: Size,
+) {
+  spec pixel = model.pixel_of(surface, at / 4)
+
+  require at < surface.colors.size, tile.has(pixel.x, pixel.y)
+
+  claim render(surface, lights_reaching(tile, lights), style, walls)[at]
+    == render(surface, lights, style, walls)[at]
+
+  if at % 4 < 3 {
+    prove wall_search.are_enough(walls, walls, tile, tiles.reaching(tile, lights))
+    paint = surface.colors[at]
+    model.skipping_keeps_shaded_byte(paint, at % 4, pixel, lights, style, walls, tile, walls)
+  }
+}
+
+// Reordering the lights never changes the picture.
+pub proof fn frame_ignores_order(
+  surface: Surface,
+  lights: [Light],
+  style: Style,
+  walls: [Wall],
+  reordered: [Light],
+) {
+  require is_permutation(lights, reordered)
+  claim render(surface, reordered, style, walls) == render(surface, lights, style, walls)
+}
+
+// The SIMD frame matches the plain version byte for byte. That's `claim same as plain.render`, on
+// `render` itself in lighting.stet.
+
+// ---- Light
+
+// Taking any one light away never makes a byte brighter.
+pub proof fn frame_never_darkens(
+  surface: Surface,
+  lights: [Light],
+  style: Style,
+  walls: [Wall],
+  removed: Size,
+  at: Size,
+) {
+  require removed < lights.size, at < surface.colors.size
+  claim render(surface, lights, style, walls)[at]
+    >= render(surface, lights.without(removed), style, walls)[at]
 }
 
 // A lamp reaches just the inside of the circle that its caller asked for.
@@ -103,6 +143,47 @@ pub proof fn lamp_shows_the_paint_below_it(
   paint = surface.colors[at + channel]
   overhead.shows_paint(paint, channel, pixel, pixel.x, pixel.y, radius, height, style)
 }
+
+// A character's brightness is the average of its white, matte silhouette as `render` draws it,
+// weighted by alpha and rounded to the nearest. It has none only if it's all transparent.
+pub proof fn brightness_agrees_with_drawing(
+  character: Surface,
+  white: [u8],
+  lights: [Light],
+  style: Style,
+  walls: [Wall],
+) {
+  spec pixels = character.colors.size / 4
+  spec drawn = render(character.repainted(white), lights, Style { ..style, shine: 0 }, walls)
+  spec coverage = weighted_sum(character.colors, drawn, pixels).0
+  spec luma = weighted_sum(character.colors, drawn, pixels).1
+
+  require white.size == character.colors.size, every byte in white { byte == 255 }
+
+  claim (brightness(character, lights, style, walls) is none) == (coverage == 0)
+  claim if brightness(character, lights, style, walls) is some(level) {
+    (1000 * level * coverage - luma).abs() <= 500 * coverage
+  }
+
+  drawing_has_the_same_sums(character, white, lights, style, walls, drawn, pixels)
+}
+
+// Over the first pixels of a sprite: the sum of its alpha, and of that times the luma that's drawn.
+spec fn weighted_sum(colors: [u8], drawn: [u8], pixels: Int) -> (Int, Int) {
+  require 4 * pixels <= colors.size, colors.size == drawn.size
+  decreases pixels
+
+  if pixels <= 0 { return (0, 0) }
+  at = 4 * (pixels - 1)
+  (coverage, luma) = weighted_sum(colors, drawn, pixels - 1)
+  alpha = Int(colors[at + 3])
+  (
+    coverage + alpha,
+    luma + alpha * (299 * Int(drawn[at]) + 587 * Int(drawn[at + 1]) + 114 * Int(drawn[at + 2])),
+  )
+}
+
+// ---- Bands that round up
 
 // Rounding up never makes a byte darker. It changes nothing if there are no bands, or on black
 // paint, which shows only the highlights.
@@ -154,30 +235,7 @@ pub proof fn first_band_fills_the_reach(
   rounding.flat_pixel_gets_a_band(surface.colors[at + channel], channel, pixel, light, style, count)
 }
 
-pub proof fn frame_ignores_order(
-  surface: Surface,
-  lights: [Light],
-  style: Style,
-  walls: [Wall],
-  reordered: [Light],
-) {
-  require is_permutation(lights, reordered)
-  claim render(surface, reordered, style, walls) == render(surface, lights, style, walls)
-}
-
-// Taking any one light away never makes a byte brighter.
-pub proof fn frame_never_darkens(
-  surface: Surface,
-  lights: [Light],
-  style: Style,
-  walls: [Wall],
-  removed: Size,
-  at: Size,
-) {
-  require removed < lights.size, at < surface.colors.size
-  claim render(surface, lights, style, walls)[at]
-    >= render(surface, lights.without(removed), style, walls)[at]
-}
+// ---- Walls
 
 // The pixel in column x and row y is what it would be with no walls, and only the lights that
 // aren't hidden from it.
@@ -224,24 +282,6 @@ pub proof fn frame_ignores_order_of_walls(
     pixel = model.pixel_of(surface, at / 4)
     same_walls_hide_the_same(lights, pixel.x, pixel.y, walls, reordered)
   }
-}
-
-proof fn same_walls_hide_the_same(
-  lights: [Light],
-  x: Int,
-  y: Int,
-  walls: [Wall],
-  reordered: [Wall],
-) {
-  require every wall in walls { reordered.has(wall) }
-  require every wall in reordered { walls.has(wall) }
-  claim unhidden(lights, x, y, reordered) == unhidden(lights, x, y, walls)
-
-  filter_same(
-    lights,
-    light => not is_hidden(light, x, y, reordered),
-    light => not is_hidden(light, x, y, walls),
-  )
 }
 
 // A lamp or a cone that's inside a loop of ordinary, full-height walls is hidden from every pixel
@@ -294,127 +334,23 @@ pub proof fn room_winds_around_its_inside(
   unfold loops.crossings(corners, point, 4) 5
 }
 
-// A character's brightness is the average of its white, matte silhouette as `render` draws it,
-// weighted by alpha and rounded to the nearest. It has none only if it's all transparent.
-pub proof fn brightness_agrees_with_drawing(
-  character: Surface,
-  white: [u8],
-  lights: [Light],
-  style: Style,
-  walls: [Wall],
-) {
-  spec pixels = character.colors.size / 4
-  spec drawn = render(character.repainted(white), lights, Style { ..style, shine: 0 }, walls)
-  spec coverage = weighted_sum(character.colors, drawn, pixels).0
-  spec luma = weighted_sum(character.colors, drawn, pixels).1
+// ---- Comparing walls and lights
 
-  require white.size == character.colors.size, every byte in white { byte == 255 }
-
-  claim (brightness(character, lights, style, walls) is none) == (coverage == 0)
-  claim if brightness(character, lights, style, walls) is some(level) {
-    (1000 * level * coverage - luma).abs() <= 500 * coverage
-  }
-
-  drawing_has_the_same_sums(character, white, lights, style, walls, drawn, pixels)
+// A game can tell two walls apart exactly when they read back differently.
+pub proof fn walls_are_equal_by_their_numbers(a: Wall, b: Wall) {
+  claim (a == b)
+    == (a.x1() == b.x1()
+      and a.y1() == b.y1()
+      and a.x2() == b.x2()
+      and a.y2() == b.y2()
+      and a.height() == b.height()
+      and a.one_way() == b.one_way())
 }
 
-// Over the first pixels of a sprite: the sum of its alpha, and of that times the luma that's drawn.
-spec fn weighted_sum(colors: [u8], drawn: [u8], pixels: Int) -> (Int, Int) {
-  require 4 * pixels <= colors.size, colors.size == drawn.size
-  decreases pixels
-
-  if pixels <= 0 { return (0, 0) }
-  at = 4 * (pixels - 1)
-  (coverage, luma) = weighted_sum(colors, drawn, pixels - 1)
-  alpha = Int(colors[at + 3])
-  (
-    coverage + alpha,
-    luma + alpha * (299 * Int(drawn[at]) + 587 * Int(drawn[at + 1]) + 114 * Int(drawn[at + 2])),
-  )
-}
-
-proof fn drawing_has_the_same_sums(
-  character: Surface,
-  white: [u8],
-  lights: [Light],
-  style: Style,
-  walls: [Wall],
-  drawn: [u8],
-  pixels: Int,
-) {
-  require white.size == character.colors.size, every byte in white { byte == 255 }
-  require model.is_frame(
-    drawn,
-    character.repainted(white),
-    lights,
-    Style { ..style, shine: 0 },
-    walls,
-  )
-  require 0 <= 4 * pixels <= drawn.size
-  decreases pixels
-  claim weighted_sum(character.colors, drawn, pixels).0
-    == coverage_of(character, lights, style, walls, pixels)
-  claim weighted_sum(character.colors, drawn, pixels).1
-    == luma_of(character, lights, style, walls, pixels)
-
-  if pixels > 0 {
-    drawing_has_the_same_sums(character, white, lights, style, walls, drawn, pixels - 1)
-    average.white_pixel_adds(character, white, lights, style, walls, drawn, pixels - 1)
-  }
-}
-
-// The background is paint * ambient / 255, rounded to the nearest.
-pub proof fn beyond_reach_is_background(
-  paint: u8,
-  channel: Channel,
-  pixel: Pixel,
-  lights: [Light],
-  style: Style,
-) {
-  require every light in lights { not reaches(light, pixel.x, pixel.y) }
-  claim -127
-    <= 255 * lit(paint, channel, pixel, lights, style) - paint * style.ambient[channel]
-    <= 127
-}
-
-pub proof fn skipping_by_tile_changes_nothing(
-  paint: u8,
-  channel: Channel,
-  pixel: Pixel,
-  lights: [Light],
-  style: Style,
-  tile: Area,
-) {
-  require tile.has(pixel.x, pixel.y)
-  claim lit(paint, channel, pixel, lights_reaching(tile, lights), style)
-    == lit(paint, channel, pixel, lights, style)
-
-  // A light that's skipped adds 0 to the pixel's total.
-  spec kept = lights_reaching(tile, lights)
-  prove kept.sum(light => matte_light(light, channel, pixel, style))
-    == lights.sum(light => matte_light(light, channel, pixel, style))
-}
-
-pub proof fn order_changes_nothing(
-  paint: u8,
-  channel: Channel,
-  pixel: Pixel,
-  lights: [Light],
-  style: Style,
-  reordered: [Light],
-) {
-  require is_permutation(lights, reordered)
-  claim lit(paint, channel, pixel, reordered, style) == lit(paint, channel, pixel, lights, style)
-}
-
-pub proof fn another_light_never_darkens(
-  paint: u8,
-  channel: Channel,
-  pixel: Pixel,
-  lights: [Light],
-  style: Style,
-) {
-  require lights.size > 0
-  claim lit(paint, channel, pixel, lights, style)
-    >= lit(paint, channel, pixel, lights[..lights.size - 1], style)
+// Lights that read back differently are never equal.
+pub proof fn equal_lights_read_alike(a: Light, b: Light) {
+  require a == b
+  claim a.kind == b.kind, a.color == b.color, a.intensity() == b.intensity()
+  claim a.ignores_walls() == b.ignores_walls()
+  claim a.position() == b.position(), a.radius() == b.radius(), a.height() == b.height()
 }
