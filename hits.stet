@@ -60,14 +60,15 @@ inline fn Hits.within_beam(self, cone: Light) -> Hits {
   claim never panics
   claim result == Hits { ..self, arriving: result.arriving }
   claim every k in 0..lanes.count {
-    result.arriving[k]
-      == scale(@arriving[k], lamps.inside_beam(corrected(@beam_depths[k], @corrections[k]), cone))
+    depth = corrected(@beam_depths[k], @corrections[k])
+    result.arriving[k] == scale(@arriving[k], lamps.inside_beam(depth, u16(cone.beam().gain)))
   }
 
+  gain = u16(cone.beam().gain)
   var arriving = @arriving
   for k in 0..lanes.count {
     arriving[k] =
-      scale(arriving[k], lamps.inside_beam(corrected(@beam_depths[k], @corrections[k]), cone))
+      scale(arriving[k], lamps.inside_beam(corrected(@beam_depths[k], @corrections[k]), gain))
   }
 
   Hits { ..self, arriving }

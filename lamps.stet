@@ -403,11 +403,11 @@ inline fn depth_inside(edge: Edge, x: i16, y: i16) -> i16 {
 }
 
 // Goes from 0 at a cone's edge to 1 inside it.
-pub inline fn inside_beam(depth: i16, cone: Light) -> u16 {
+pub inline fn inside_beam(depth: i16, gain: u16) -> u16 {
+  require gain > 0
   claim never panics
-  claim result == smoothed(min(u16.wrap(depth) * cone.beam().gain, 65_535))
+  claim result == smoothed(min(u16.wrap(depth) * gain, 65_535))
 
-  gain = u16(cone.beam().gain)
   t = if u16.wrap(depth) > 65_535 / gain { 65_535 } else { u16.wrap(depth) *% gain }
   square = scale(t, t)
   square +% (scale(square, ~t) <<% 1)

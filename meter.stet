@@ -134,12 +134,12 @@ inline fn measure_tile(
   claim never panics
   claim terminates
   claim tile.is_clear() and result.is_within(tile_width * tile_height)
-  claim every level: List<Light>, walls: List<Wall> {
+  claim every given: List<Light>, walls: List<Wall> {
     area = walk.tile_area(window, spot)
-    if lights.all == tiles.reaching(area, level)
+    if lights.all == tiles.reaching(area, given)
         and wall_search.are_enough(spot.walls, walls, area, lights.all) {
       result.has_parts(part => {
-        Measure { character, lights: level, style: look.style, walls, part }.of_tile(
+        Measure { character, lights: given, style: look.style, walls, part }.of_tile(
           window, spot, tile_width, tile_height,
         )
       })
@@ -154,19 +154,19 @@ inline fn measure_tile(
 
   spec lit = tile
   reading = add_up(edit tile, alphas, visible, look.ambient)
-  prove every level: List<Light>, walls: List<Wall> {
+  prove every given: List<Light>, walls: List<Wall> {
     area = walk.tile_area(window, spot)
-    if lights.all == tiles.reaching(area, level)
+    if lights.all == tiles.reaching(area, given)
         and wall_search.are_enough(spot.walls, walls, area, lights.all) {
       reading.has_parts(part => {
-        Measure { character, lights: level, style: look.style, walls, part }.of_tile(
+        Measure { character, lights: given, style: look.style, walls, part }.of_tile(
           window, spot, tile_width, tile_height,
         )
       })
     }
   } by {
     blocks_add_up(
-      Measure { character, lights: level, style: look.style, walls, part: 0 },
+      Measure { character, lights: given, style: look.style, walls, part: 0 },
       window,
       spot,
       lit,
@@ -175,7 +175,7 @@ inline fn measure_tile(
       tile_blocks,
     )
     blocks_add_up(
-      Measure { character, lights: level, style: look.style, walls, part: 1 },
+      Measure { character, lights: given, style: look.style, walls, part: 1 },
       window,
       spot,
       lit,
@@ -184,7 +184,7 @@ inline fn measure_tile(
       tile_blocks,
     )
     blocks_add_up(
-      Measure { character, lights: level, style: look.style, walls, part: 2 },
+      Measure { character, lights: given, style: look.style, walls, part: 2 },
       window,
       spot,
       lit,
@@ -193,7 +193,7 @@ inline fn measure_tile(
       tile_blocks,
     )
     blocks_add_up(
-      Measure { character, lights: level, style: look.style, walls, part: 3 },
+      Measure { character, lights: given, style: look.style, walls, part: 3 },
       window,
       spot,
       lit,

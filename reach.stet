@@ -19,9 +19,10 @@ pub inline fn lanes_reached(light: Light, spot: Spot, index: Index) -> u32 {
   }
 
   if light.kind is :sun { return 0xffff_ffff }
+  place = light.place()
   corner = ToLamp {
-    x: i16.wrap(light.place().x - spot.left - blocks.left_of(index)),
-    y: i16.wrap(light.place().y - spot.top - blocks.top_of(index)),
+    x: i16.wrap(place.x - spot.left - blocks.left_of(index)),
+    y: i16.wrap(place.y - spot.top - blocks.top_of(index)),
   }
 
   prove every k in 0..lanes.count {
@@ -34,9 +35,10 @@ pub inline fn lanes_reached(light: Light, spot: Spot, index: Index) -> u32 {
     if spot.is_near(light) { lane_is_exact(corner.at_lane(k), light, x, y) }
   }
 
-  in_circle = masks.bitmask_x32(k => corner.at_lane(k).is_within(light.place().radius))
+  in_circle = masks.bitmask_x32(k => corner.at_lane(k).is_within(place.radius))
   if light.kind is :lamp { return in_circle }
-  in_circle & masks.bitmask_x32(k => corner.at_lane(k).is_inside(light))
+  beam = light.beam()
+  in_circle & masks.bitmask_x32(k => corner.at_lane(k).is_inside(beam))
 }
 
 // The way from a pixel to a lamp.
@@ -54,8 +56,8 @@ inline fn ToLamp.dot(self, x: i16, y: i16) -> i32 {
 
 inline fn ToLamp.is_within(self, radius: i32) -> Bool { @dot(@x, @y) < radius *% radius }
 
-inline fn ToLamp.is_inside(self, cone: Light) -> Bool {
-  Beam { first, second, .. } = cone.beam()
+inline fn ToLamp.is_inside(self, beam: Beam) -> Bool {
+  Beam { first, second, .. } = beam
   margin = (@x.abs() +% @y.abs()) >> 1
   min(@dot(i16(first.x), i16(first.y)), @dot(i16(second.x), i16(second.y))) > i32(margin)
 }

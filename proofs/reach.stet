@@ -2,7 +2,7 @@
 part of reach
 
 spec fn ToLamp.is_reached(self, light: Light) -> Bool {
-  @is_within(light.place().radius) and (light.kind is :lamp or @is_inside(light))
+  @is_within(light.place().radius) and (light.kind is :lamp or @is_inside(light.beam()))
 }
 
 // A pixel of a tile is never so far from a lamp that's near it that the sums wrap.
