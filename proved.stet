@@ -13,7 +13,6 @@ import ./proofs/overhead
 import ./proofs/rounding
 import ./surface { Coordinate, Extent, Surface }
 import ./tiles { Area, lights_reaching }
-import ./wall_search
 import ./walls { Wall, is_hidden, unhidden }
 
 // ---- The rules in SPEC.md
@@ -61,7 +60,6 @@ pub proof fn frame_ignores_skipped_lights(
     == render(surface, lights, style, walls)[at]
 
   if at % 4 < 3 {
-    prove wall_search.are_enough(walls, walls, tile, tiles.reaching(tile, lights))
     paint = surface.colors[at]
     model.skipping_keeps_shaded_byte(paint, at % 4, pixel, lights, style, walls, tile, walls)
   }
