@@ -4,6 +4,13 @@ These are for native programs. To run a benchmark, build it first:
 
     stet build bench/main.stet -o tmp/bench && tmp/bench
 
+A game's build of the package can keep other guards than a build in this folder does. So judge a
+change in a game, with the old version beside it, and again with `--no-avx512` after each program:
+
+    mkdir -p tmp/before && git archive HEAD | tar -x -C tmp/before
+    bench/in_game.sh tmp/before tmp/old && bench/in_game.sh . tmp/new
+    stet profile tmp/old tmp/new --for 2m --command '$PROGRAM > /dev/null'
+
 A surface is cut into tiles of 64 by 16 pixels, which are shared among the cores. Each tile finds the
 lights that reach it, and shades them in 16-bit vector lanes, in just the blocks of 8 by 4 pixels
 where they can show.

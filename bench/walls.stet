@@ -71,6 +71,7 @@ fn main() {
   near = lamps + grid(50, 30, (i, j) => Light.lamp(19 + 38 * i, 18 + 36 * j, 24, height: 8))
   far = [Light.lamp(-1500, -1000, 4096, height: 300), Light.lamp(3400, 2000, 4096, height: 300)]
   all = near + far
+  time("no walls, lamps, sparks and far lamps", screen, all, [])
   for (name, walls) in [("low", short_walls(24)), ("tall", short_walls(4096))] {
     time("{name} walls, lamps and sparks", screen, near, walls)
     time("{name} walls, two far lamps", screen, far, walls)
