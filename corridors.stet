@@ -48,22 +48,27 @@ internal fn list_corridors(
 
 // Returns a bit for each of the 16 walls from `start` on that touches one of the corridors.
 internal inline fn touching(corridors: [Corridor], walls: [Wall], start: Size) -> u32 {
-  proved require start < walls.size
+  require start < walls.size
   claim never panics
   claim every k in 0..32 {
     has_bit32(result, k)
       == (k < group_size and start + k < walls.size and touches_any(corridors, walls[start + k]))
   }
 
-  if walls.size >= group_size {
+  count = min(walls.size - start, group_size)
+  found = if walls.size >= group_size {
     // The last group overlaps the one before it.
-    first = min(start, walls.size - group_size)
-    return u32(touching_in(corridors, walls[first..][..group_size])) >> (start - first)
+    overlap = group_size - count
+    u32(touching_in(corridors, walls[start - overlap..][..group_size])) >> overlap
+  } else {
+    var padded = [walls[start]; group_size]
+    for k, wall in walls[start..] { padded[k] = wall }
+    u32(touching_in(corridors, padded))
   }
 
-  var padded = [walls[start]; group_size]
-  for k, wall in walls[start..] { padded[k] = wall }
-  u32(touching_in(corridors, padded)) & ((u32(1) << (walls.size - start)) - 1)
+  // This drops the padding's bits. Doing it for every group shows a build that each bit is one of
+  // the walls, so the callers' loops over them need no guard.
+  found & ((u32(1) << count) - 1)
 }
 
 inline fn touching_in(corridors: [Corridor], walls: [Wall]) -> u16 {
