@@ -52,6 +52,16 @@ internal simd fn Tile.add_matte(edit self, lights: TileLights, spot: Spot, look:
   claim terminates
   claim @normals == old @normals and @has_matte(lights.all, spot, look.style)
 
+  look.with_rounding_known(known => @add_each_matte(lights, spot, known))
+}
+
+// The loop is inside `with_rounding_known`, so that the look isn't copied for each light.
+inline fn Tile.add_each_matte(edit self, lights: TileLights, spot: Spot, look: Look) {
+  proved require @is_clear(), spot.has_units(@normals), lights.suit(spot)
+  claim never panics
+  claim terminates
+  claim @normals == old @normals and @has_matte(lights.all, spot, look.style)
+
   var axes = Axes()
   for done, light in lights.all {
     // The tile has the totals of the lights so far.
@@ -59,7 +69,7 @@ internal simd fn Tile.add_matte(edit self, lights: TileLights, spot: Spot, look:
 
     spec before = self
     shadow = shadows.cast(light, spot, lights.walls_for(light, spot))
-    look.with_rounding_known(known => @add_one_matte(light, shadow, spot, known, edit axes))
+    @add_one_matte(light, shadow, spot, look, edit axes)
     proof matte_has_one_more(self, before, lights.all, done, spot, look.style)
   }
 }
@@ -105,6 +115,23 @@ internal simd fn Tile.add_shiny(
   claim @normals == old @normals and @has_matte(lights.all, spot, look.style)
   claim highlights.count == 0 and @has_gloss(highlights, lights.all, spot, look.style)
 
+  look.with_rounding_known(known => @add_each_shiny(lights, spot, known, edit highlights))
+}
+
+inline fn Tile.add_each_shiny(
+  edit self,
+  lights: TileLights,
+  spot: Spot,
+  look: Look,
+  edit highlights: Highlights,
+) {
+  proved require @is_clear(), spot.has_units(@normals), lights.suit(spot)
+  proved require highlights.is_clear()
+  claim never panics
+  claim terminates
+  claim @normals == old @normals and @has_matte(lights.all, spot, look.style)
+  claim highlights.count == 0 and @has_gloss(highlights, lights.all, spot, look.style)
+
   var axes = Axes()
   proof clear_highlights_have_no_lights(self, highlights, lights.all[..0], spot, look.style)
   for done, light in lights.all {
@@ -119,10 +146,7 @@ internal simd fn Tile.add_shiny(
 
     spec (before, earlier) = (self, highlights)
     shadow = shadows.cast(light, spot, lights.walls_for(light, spot))
-    look.with_rounding_known(known => {
-      @add_one_shiny(light, shadow, spot, known, edit axes, edit highlights)
-    })
-
+    @add_one_shiny(light, shadow, spot, look, edit axes, edit highlights)
     proof matte_has_one_more(self, before, lights.all, done, spot, look.style)
     proof gloss_has_one_more(self, before, highlights, earlier, lights.all, done, spot, look.style)
   }
