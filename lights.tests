@@ -1,3 +1,6 @@
+import sim
+import tasks
+
 // The proofs take `sin` and `cos` on trust, so these measure the stored vectors back in degrees.
 
 type Thousandths = Int where 0 <= it <= 1000
@@ -49,4 +52,25 @@ test "any kind of light can be marked to ignore walls, and keeps its intensity" 
 test "a light is blocked by walls unless it's marked" {
   light = each(Light.lamp(0, 0, 9), Light.cone(0, 0, 9, 0.0, 90.0), Light.sun(0.0, 45.0))
   expect not light.ignores_walls()
+}
+
+fn is_refused(height: Int, is_cone: Bool) -> Bool {
+  sim.allow_panics(1)
+  _ = tasks.isolated(() => {
+    if is_cone {
+      Light.cone(0, 0, 200, 0.0, 90.0, height: height)
+    } else {
+      Light.lamp(0, 0, 200, height)
+    }
+  }) catch _ {
+    return true
+  }
+
+  false
+}
+
+test "a lamp's or a cone's height is from 1 to 4,096" {
+  is_cone = each(false, true)
+  expect not is_refused(each(1, 4096), is_cone)
+  expect is_refused(each(0, 4097), is_cone)
 }

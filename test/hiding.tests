@@ -32,6 +32,11 @@ test "a low wall casts a short shadow" {
   expect gray_at(150, 0, [lamp], []) == 42
 }
 
+test "the lowest wall still casts a shadow" {
+  walls = [Wall(50, -20, 50, 20, height: 1)]
+  expect [50, 51, 52].map(x => gray_at(x, 0, [lamp], walls)) == [153, 32, 148]
+}
+
 test "a low, one-way wall shades a cone's light from one side, as far as its height allows" {
   cones = [Light.cone(0, 0, 200, aim: 0.0, spread: 90.0, softness: 0)]
   facing = [Wall(50, -20, 50, 20, height: 16, one_way: true)]
