@@ -1,7 +1,9 @@
 #!/bin/sh
-# Checks that README.md's table gives both ends of a height's range, and that they're right.
+# Checks that README.md's table gives both ends of every range that a game has to keep to, and that
+# they're right.
 set -e
-types=Height
+types=$(stet doc lighting.stet | sed -n -E 's/^pub type ([A-Za-z]+) = .* where .*[<>].*/\1/p')
+test -n "$types"
 
 # Takes a type, and then the least and the most that it should allow.
 has_range() {
