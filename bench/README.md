@@ -4,8 +4,9 @@ These are for native programs. To run a benchmark, build it first:
 
     stet build bench/main.stet -o tmp/bench && tmp/bench
 
-A game's build of the package can keep other guards than a build in this folder does. So judge a
-change in a game, with the old version beside it, and again with `--no-avx512` after each program:
+A game's build of the package can keep other guards than a build in this folder does, and
+test/guards.sh fails if it gains one. So judge a change in a game, with the old version beside it, and
+again with `--no-avx512` at the end of each build:
 
     mkdir -p tmp/before && git archive HEAD | tar -x -C tmp/before
     bench/in_game.sh tmp/before tmp/old && bench/in_game.sh . tmp/new
