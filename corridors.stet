@@ -48,6 +48,8 @@ internal fn list_corridors(
 
 // Returns a bit for each of the 16 walls from `start` on that touches one of the corridors.
 internal inline fn touching(corridors: [Corridor], walls: [Wall], start: Size) -> u32 {
+  // Callers have to prove this, but only a plain `require` removes guards from the body.
+  proved require start < walls.size
   require start < walls.size
   claim never panics
   claim every k in 0..32 {
